@@ -1,0 +1,65 @@
+// A flat, rectangular panel, as a parts list describes it. It's seen from face A, with its length
+// running from left to right. A hole's x is measured from edge W1, and its y from edge L1.
+//
+//            L2
+//        ┌────────┐
+//     W1 │ face A │ W2
+//        └────────┘
+//            L1
+
+pub type Mm = Decimal(2)
+
+// No board is ten meters long, so a larger size is a slip of the hand.
+pub type Length = Mm where 0 < it <= 10_000
+
+// The way that the grain runs. It's `any` if the list doesn't say, so a new part may be cut either
+// way, and an old piece may have been.
+pub type Grain = lengthwise | crosswise | any
+
+pub table Edge | label: Str | place: Str {
+  l1           | "L1"       | "near edge"
+  l2           | "L2"       | "far edge"
+  w1           | "W1"       | "left end"
+  w2           | "W2"       | "right end"
+}
+
+// Where the drill goes in, and how deep.
+pub type Bore =
+  | through
+  | face_a(depth: Length)
+  | face_b(depth: Length)
+  | edge(edge: Edge, depth: Length)
+
+pub data Hole { x: Mm, y: Mm, diameter: Length, bore: Bore = :through }
+
+pub data Panel {
+  length: Length,
+  width: Length,
+  thickness: Length,
+  material: Text = "",
+  grain: Grain = :any,
+  finished: List<Edge> = [],
+  holes: List<Hole> = [],
+}
+
+pub data Bounds { left: Mm, right: Mm, near: Mm, far: Mm }
+
+// In square millimeters, rounded up so that every panel has some.
+pub fn Panel.area(self) -> Int { (@length.units * @width.units).ceil_div(10_000) }
+
+pub fn Panel.edge_length(self, edge: Edge) -> Mm {
+  if edge is :l1 | :l2 { @length } else { @width }
+}
+
+// The rectangle round a hole, seen from above. One that's drilled into an edge is a tunnel.
+pub fn Hole.bounds(self) -> Bounds {
+  radius = Mm.units((@diameter.units + 1) / 2)
+  around = Bounds { left: @x - radius, right: @x + radius, near: @y - radius, far: @y + radius }
+  match @bore {
+    :edge(:l1, depth) => Bounds { ..around, near: @y, far: @y + depth }
+    :edge(:l2, depth) => Bounds { ..around, near: @y - depth, far: @y }
+    :edge(:w1, depth) => Bounds { ..around, left: @x, right: @x + depth }
+    :edge(:w2, depth) => Bounds { ..around, left: @x - depth, right: @x }
+    else => around
+  }
+}

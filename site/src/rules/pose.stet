@@ -1,0 +1,97 @@
+// The eight ways to lay a panel on the bench, and what each does to its grain, edges and holes.
+import ./panel { Bore, Edge, Grain, Hole, Mm, Panel }
+
+// Turns are counterclockwise.
+pub type Turn = straight | quarter | half | three_quarters
+
+// A panel that's flipped is rolled over its long axis first, and turned after that.
+pub data Pose { turn: Turn = :straight, is_flipped: Bool = false }
+
+// The simplest come first, so that they win ties.
+pub const all_poses: List<Pose> =
+  [false, true].flat_map(is_flipped => { Turn.all.map(turn => Pose { turn, is_flipped }) })
+
+pub fn Pose.is_sideways(self) -> Bool { @turn is :quarter | :three_quarters }
+
+// Describes the panel as it lies, so that whatever is now on top is its face A.
+pub fn Pose.lay(self, panel: Panel) -> Panel {
+  Panel {
+    length: if @is_sideways() { panel.width } else { panel.length },
+    width: if @is_sideways() { panel.length } else { panel.width },
+    thickness: panel.thickness,
+    material: panel.material,
+    grain: @move_grain(panel.grain),
+    finished: panel.finished.map(edge => @move_edge(edge)),
+    holes: panel.holes.map(hole => @move_hole(hole, panel)),
+  }
+}
+
+fn Pose.move_grain(self, grain: Grain) -> Grain {
+  match grain {
+    :lengthwise if @is_sideways() => :crosswise
+    :crosswise if @is_sideways() => :lengthwise
+    else => grain
+  }
+}
+
+// Where one of the panel's edges ends up.
+pub fn Pose.move_edge(self, edge: Edge) -> Edge {
+  rolled = if @is_flipped and edge is :l1 | :l2 { opposite(edge) } else { edge }
+  match @turn {
+    :straight => rolled
+    :quarter => next_edge(rolled)
+    :half => opposite(rolled)
+    :three_quarters => next_edge(opposite(rolled))
+  }
+}
+
+table next_edge(edge: Edge) -> Edge {
+  :l1 => :w2
+  :w2 => :l2
+  :l2 => :w1
+  :w1 => :l1
+}
+
+fn opposite(edge: Edge) -> Edge { next_edge(next_edge(edge)) }
+
+// Where one of the panel's holes ends up.
+pub fn Pose.move_hole(self, hole: Hole, panel: Panel) -> Hole {
+  along = hole.x
+  across: Mm = if @is_flipped { panel.width - hole.y } else { hole.y }
+  (x, y) = match @turn {
+    :straight => (along, across)
+    :quarter => (panel.width - across, along)
+    :half => (panel.length - along, panel.width - across)
+    :three_quarters => (across, panel.length - along)
+  }
+
+  Hole { x, y, diameter: hole.diameter, bore: @move_bore(hole.bore) }
+}
+
+fn Pose.move_bore(self, bore: Bore) -> Bore {
+  match bore {
+    :face_a(depth) if @is_flipped => :face_b(depth)
+    :face_b(depth) if @is_flipped => :face_a(depth)
+    :edge(edge, depth) => :edge(@move_edge(edge), depth)
+    else => bore
+  }
+}
+
+spec fn distance_to(edge: Edge, hole: Hole, panel: Panel) -> Int {
+  match edge {
+    :l1 => hole.y.units
+    :l2 => panel.width.units - hole.y.units
+    :w1 => hole.x.units
+    :w2 => panel.length.units - hole.x.units
+  }
+}
+
+// However a panel is laid, it keeps every hole, and each stays as far from each edge as it was.
+pub proof fn laying_is_rigid(pose: Pose, panel: Panel, edge: Edge) {
+  spec laid = pose.lay(panel)
+  claim laid.holes.size == panel.holes.size
+  claim every i in 0..panel.holes.size {
+    distance_to(pose.move_edge(edge), laid.holes[i], laid)
+      == distance_to(edge, panel.holes[i], panel)
+  }
+}
