@@ -1,0 +1,118 @@
+// Decides whether a new part may be taken from a given place in an old piece. Whoever suggests the
+// place, this file has the last word.
+import ./panel { Edge, Hole, Mm, Panel }
+import ./pose { Pose }
+
+pub type Clearance = Mm where 0 <= it <= 100, "Enter 0 to 100 mm."
+
+// What this workshop allows. `clearance` is the least board between the new part and a hole that's
+// cut away.
+pub data Shop { can_flip: Bool = true, clearance: Clearance = 3 }
+
+// The old piece is laid in `pose`, and the new part's near left corner is at (x, y) on it.
+pub data Placement { pose: Pose, x: Mm, y: Mm }
+
+pub fn is_sound(piece: Panel, part: Panel, at: Placement, shop: Shop) -> Bool {
+  (shop.can_flip or not at.pose.is_flipped) and fits_as_laid(at.pose.lay(piece), part, at, shop)
+}
+
+// `laid` is the piece in the placement's pose. A search lays it once, and tries many places.
+pub fn fits_as_laid(laid: Panel, part: Panel, at: Placement, shop: Shop) -> Bool {
+  laid.thickness == part.thickness
+    and has_material(laid, part)
+    and has_grain(laid, part)
+    and 0 <= at.x <= laid.length - part.length
+    and 0 <= at.y <= laid.width - part.width
+    and laid.holes.all(hole => is_harmless(at.measure_from_part(hole), part, shop))
+}
+
+pub fn has_material(piece: Panel, part: Panel) -> Bool {
+  piece.material.equals_no_case_ascii(part.material)
+}
+
+pub fn has_grain(laid: Panel, part: Panel) -> Bool {
+  part.grain == :any or part.grain == laid.grain
+}
+
+// Takes a hole of the laid piece, and measures it from the new part's corner.
+pub fn Placement.measure_from_part(self, hole: Hole) -> Hole {
+  Hole { ..hole, x: hole.x - @x, y: hole.y - @y }
+}
+
+// An old hole has to go with the offcut, unless the new part has that very hole.
+fn is_harmless(hole: Hole, part: Panel, shop: Shop) -> Bool {
+  bounds = hole.bounds()
+  bounds.right + shop.clearance <= 0
+    or bounds.left - shop.clearance >= part.length
+    or bounds.far + shop.clearance <= 0
+    or bounds.near - shop.clearance >= part.width
+    or part.holes.has(hole)
+}
+
+// The claims below say what must never come out of the workshop, without using the tests above.
+
+pub proof fn never_larger_or_of_another_thickness(
+  piece: Panel,
+  part: Panel,
+  at: Placement,
+  shop: Shop,
+) {
+  require is_sound(piece, part, at, shop)
+  claim max(part.length.units, part.width.units) <= max(piece.length.units, piece.width.units)
+  claim min(part.length.units, part.width.units) <= min(piece.length.units, piece.width.units)
+  claim part.thickness == piece.thickness
+}
+
+spec fn grain_runs_beside(edge: Edge, panel: Panel) -> Bool {
+  panel.grain == if edge is :l1 | :l2 { :lengthwise } else { :crosswise }
+}
+
+// If the part needs its grain to run beside an edge, then it runs beside the edge of the piece that
+// has been laid there.
+pub proof fn never_against_the_grain(
+  piece: Panel,
+  part: Panel,
+  at: Placement,
+  shop: Shop,
+  edge: Edge,
+) {
+  require is_sound(piece, part, at, shop)
+  claim if grain_runs_beside(at.pose.move_edge(edge), part) { grain_runs_beside(edge, piece) }
+}
+
+// Whether a spot, in hundredths of a millimeter, is over the board that a drill has taken away. For
+// a hole in a face, that counts the whole square round it.
+spec fn is_drilled_out(hole: Hole, x: Int, y: Int) -> Bool {
+  (dx, dy) = (x - hole.x.units, y - hole.y.units)
+  is_in_column = -hole.diameter.units <= 2 * dx <= hole.diameter.units
+  is_in_row = -hole.diameter.units <= 2 * dy <= hole.diameter.units
+  match hole.bore {
+    :edge(:l1, depth) => is_in_column and 0 <= dy <= depth.units
+    :edge(:l2, depth) => is_in_column and 0 <= -dy <= depth.units
+    :edge(:w1, depth) => is_in_row and 0 <= dx <= depth.units
+    :edge(:w2, depth) => is_in_row and 0 <= -dx <= depth.units
+    else => is_in_column and is_in_row
+  }
+}
+
+// If any spot inside the trimmed piece has been drilled out, the new part asks for that hole.
+pub proof fn no_unwanted_hole_remains(
+  piece: Panel,
+  part: Panel,
+  at: Placement,
+  shop: Shop,
+  index: Size,
+  x: Int,
+  y: Int,
+) {
+  require is_sound(piece, part, at, shop) and index < piece.holes.size
+  require 0 < x < part.length.units and 0 < y < part.width.units
+
+  spec hole = at.measure_from_part(at.pose.lay(piece).holes[index])
+  claim if is_drilled_out(hole, x, y) { part.holes.has(hole) }
+}
+
+// The rules aren't kept by refusing everything: a part that hasn't changed fits as it lies.
+pub proof fn an_unchanged_part_fits(panel: Panel, shop: Shop) {
+  claim is_sound(panel, panel, Placement { pose: Pose {}, x: 0, y: 0 }, shop)
+}

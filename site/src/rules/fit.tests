@@ -1,0 +1,62 @@
+const blank = Panel { length: 800, width: 400, thickness: 18, material: "Oak", grain: :lengthwise }
+const shelf = Panel { ..blank, length: 600 }
+
+fn fits(piece: Panel, part: Panel, x: Mm = 0, pose: Pose = Pose {}, shop: Shop = Shop {}) -> Bool {
+  is_sound(piece, part, Placement { pose, x, y: 0 }, shop)
+}
+
+fn drilled(panel: Panel, hole: Hole) -> Panel { Panel { ..panel, holes: [hole] } }
+
+test "a part has to lie wholly on the piece" {
+  expect fits(blank, shelf) and fits(blank, shelf, x: 200)
+  expect not fits(blank, shelf, x: 200.01) and not fits(blank, shelf, x: -0.01)
+  expect not fits(blank, Panel { ..shelf, width: 400.01 })
+}
+
+test "the thickness and the material have to match, but not the material's capitals" {
+  expect not fits(blank, Panel { ..shelf, thickness: 16 })
+  expect not fits(blank, Panel { ..shelf, material: "White" })
+  expect fits(blank, Panel { ..shelf, material: "OAK" })
+}
+
+test "a piece may be turned across its grain only for a part that doesn't mind" {
+  square = Panel { ..blank, length: 300, width: 300 }
+  sideways = Pose { turn: :quarter }
+  expect not fits(blank, square, pose: sideways)
+  expect fits(blank, Panel { ..square, grain: :any }, pose: sideways)
+  expect fits(blank, Panel { ..square, grain: :crosswise }, pose: sideways)
+}
+
+test "a piece whose grain isn't known can't be a part that needs one" {
+  expect not fits(Panel { ..blank, grain: :any }, shelf)
+}
+
+test "a hole that's cut away has to clear the cut" {
+  expect fits(drilled(blank, Hole { x: 607, y: 50, diameter: 8 }), shelf)
+  expect not fits(drilled(blank, Hole { x: 606.99, y: 50, diameter: 8 }), shelf)
+  expect fits(drilled(blank, Hole { x: 604, y: 50, diameter: 8 }), shelf, shop: Shop {
+    clearance: 0,
+  })
+}
+
+test "a hole in an edge is gone only once its whole depth is" {
+  piece = drilled(blank, Hole { x: 0, y: 50, diameter: 8, bore: :edge(:w1, 30) })
+  expect not fits(piece, shelf, x: 32) and fits(piece, shelf, x: 33)
+}
+
+test "a hole stays only if its place, size, face and depth are all wanted" {
+  hole = Hole { x: 300, y: 50, diameter: 5, bore: :face_a(12) }
+  piece = drilled(blank, hole)
+  expect fits(piece, drilled(shelf, hole))
+  expect fits(piece, drilled(shelf, Hole { ..hole, x: 250 }), x: 50)
+  expect not fits(piece, drilled(shelf, Hole { ..hole, y: 50.5 }))
+  expect not fits(piece, drilled(shelf, Hole { ..hole, diameter: 8 }))
+  expect not fits(piece, drilled(shelf, Hole { ..hole, bore: :face_b(12) }))
+  expect not fits(piece, drilled(shelf, Hole { ..hole, bore: :face_a(10) }))
+}
+
+test "a piece is flipped only where the workshop allows it" {
+  flipped = Pose { is_flipped: true }
+  expect fits(blank, shelf, pose: flipped)
+  expect not fits(blank, shelf, pose: flipped, shop: Shop { can_flip: false })
+}
