@@ -1,0 +1,61 @@
+// What has to be done to an old piece to make a new part of it.
+import ./fit { Placement }
+import ./panel { Edge, Hole, Mm, Panel }
+
+// `amount` includes what the blade takes.
+pub data Cut { edge: Edge, amount: Mm }
+
+// Edges and holes are named and measured as the new part's are.
+pub data Work {
+  cuts: List<Cut>,
+  to_finish: List<Edge>,
+  to_drill: List<Hole>,
+  // The old finish that's left after the cuts, whether or not the new part needs it.
+  still_finished: List<Edge>,
+}
+
+pub fn work_for(piece: Panel, part: Panel, at: Placement) -> Work {
+  spec old_holes = at.pose.lay(piece).holes.map(hole => at.measure_from_part(hole))
+
+  // Each hole that the part needs is either there already or drilled, and nothing else is drilled.
+  claim every hole in part.holes { old_holes.has(hole) != result.to_drill.has(hole) }
+  claim every hole in result.to_drill { part.holes.has(hole) }
+
+  // An edge that needs a finish gets one, unless it has one and the saw doesn't touch it.
+  claim every edge in part.finished {
+    result.to_finish.has(edge)
+      or (at.pose.lay(piece).finished.has(edge)
+        and overhang(at.pose.lay(piece), part, at, edge) == 0)
+  }
+
+  laid = at.pose.lay(piece)
+  holes = laid.holes.map(hole => at.measure_from_part(hole))
+  still_finished = laid.finished.filter(edge => overhang(laid, part, at, edge) == 0)
+  Work {
+    cuts: Edge.all
+      .map(edge => Cut { edge, amount: overhang(laid, part, at, edge) })
+      .filter(cut => cut.amount > 0),
+    to_finish: part.finished.filter(edge => not still_finished.has(edge)),
+    to_drill: part.holes.filter(hole => not holes.has(hole)),
+    still_finished,
+  }
+}
+
+// How far the laid piece sticks out past one of the part's edges.
+fn overhang(laid: Panel, part: Panel, at: Placement, edge: Edge) -> Mm {
+  match edge {
+    :l1 => at.y
+    :l2 => laid.width - part.width - at.y
+    :w1 => at.x
+    :w2 => laid.length - part.length - at.x
+  }
+}
+
+pub fn Work.is_needed(self) -> Bool { @effort() > 0 }
+
+// A rough score, which only serves to choose between ways of salvaging. Setting up the drill counts
+// for much more than one more hole does.
+pub fn Work.effort(self) -> Int {
+  drilling = if @to_drill.is_empty() { 0 } else { 10 + @to_drill.size }
+  10 * @cuts.size + 12 * @to_finish.size + drilling
+}
