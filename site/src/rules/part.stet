@@ -1,0 +1,11 @@
+import ./panel { Panel }
+
+pub type Count = Int where 0 <= it <= 99_999, "Enter a whole number from 0 to 99,999."
+
+// One line of a parts list. `quantity` is how many go into one wardrobe.
+pub data Part { key code: Text, name: Text, quantity: Count, panel: Panel }
+
+pub fn Part.title(self) -> Text { "{@code} {@name}".trim() }
+
+// So many of one part, either on the shop floor or wanted there.
+pub data Batch { part: Part, count: Size }

@@ -1,0 +1,63 @@
+// What becomes of every old piece, and where every new part comes from. Other files can't write a
+// Plan's fields, so the claims below hold for any plan that the page shows or prints.
+import ./fit { Placement, Shop, is_sound }
+import ./part { Batch }
+
+// `count` pieces of `stock[from]` become the part of `needs[to]`.
+pub data Lot { from: Size, to: Size, count: Size, at: Placement }
+
+pub type Plan {
+  pub readonly stock: List<Batch>,
+  pub readonly needs: List<Batch>,
+  pub readonly shop: Shop,
+  pub readonly lots: List<Lot>,
+  pub readonly scrapped: List<Size>,
+  pub readonly to_cut: List<Size>,
+}
+  claim @scrapped.size == @stock.size and @to_cut.size == @needs.size
+  // Every pairing keeps the rules on size, thickness, grain and holes.
+  claim every lot in @lots {
+    lot.from < @stock.size
+      and lot.to < @needs.size
+      and is_sound(@stock[lot.from].part.panel, @needs[lot.to].part.panel, lot.at, @shop)
+  }
+  // Every piece is in one lot or in the scrap, and none is counted twice.
+  claim every from in 0..@stock.size {
+    @lots.sum(lot => if lot.from == from { lot.count } else { 0 }) + @scrapped[from]
+      == @stock[from].count
+  }
+  // Every part that's needed is either salvaged or cut, and none is made to spare.
+  claim every to in 0..@needs.size {
+    @lots.sum(lot => if lot.to == to { lot.count } else { 0 }) + @to_cut[to] == @needs[to].count
+  }
+
+// A plan begins by scrapping everything, and cutting everything anew.
+pub fn Plan.new(stock: [Batch], needs: [Batch], shop: Shop) -> Plan {
+  Plan {
+    stock,
+    needs,
+    shop,
+    lots: [],
+    scrapped: stock.map(batch => batch.count),
+    to_cut: needs.map(batch => batch.count),
+  }
+}
+
+// Takes as many of the lot's pieces out of the scrap as there are, and as are still needed. Returns
+// how many that was, which is 0 for a lot that breaks a rule.
+pub fn Plan.salvage(edit self, lot: Lot) -> Size {
+  require lot.from < @stock.size and lot.to < @needs.size
+  claim @stock == old @stock and @needs == old @needs and @shop == old @shop
+
+  if not is_sound(@stock[lot.from].part.panel, @needs[lot.to].part.panel, lot.at, @shop) {
+    return 0
+  }
+
+  count = min(lot.count, min(@scrapped[lot.from], @to_cut[lot.to]))
+  if count == 0 { return 0 }
+
+  @lots.push(Lot { ..lot, count })
+  @scrapped[lot.from] -= count
+  @to_cut[lot.to] -= count
+  count
+}
