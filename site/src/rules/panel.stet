@@ -63,3 +63,11 @@ pub fn Hole.bounds(self) -> Bounds {
     else => around
   }
 }
+
+// Writes a size without needless zeros, as in 600 or 18.5.
+pub fn mm_text(size: Mm) -> Text {
+  text = "{size}"
+  text.strip_suffix(".00") else (text.strip_suffix("0") else text[..])
+}
+
+expect [mm_text(600), mm_text(18.5), mm_text(6.35), mm_text(0)] == ["600", "18.5", "6.35", "0"]

@@ -1,0 +1,144 @@
+// A part as a person wrote it, in a file or in the form. Both are checked here, in the same way.
+import ../rules/panel { Bore, Edge, Grain, Hole, Length, Mm, Panel, mm_text }
+import ../rules/part { Count, Part }
+
+pub data Problem { message: Text }
+
+// Where the drill goes in. A file has these names.
+pub table Entry | label: Str | edge: Edge? {
+  through       | "Through"  | none
+  a             | "Face A"   | none
+  b             | "Face B"   | none
+  l1            | "Edge L1"  | Edge.l1
+  l2            | "Edge L2"  | Edge.l2
+  w1            | "Edge W1"  | Edge.w1
+  w2            | "Edge W2"  | Edge.w2
+}
+
+pub data HoleDraft {
+  x: Text = "",
+  y: Text = "",
+  diameter: Text = "",
+  entry: Entry = :through,
+  depth: Text = "",
+}
+
+pub data PartDraft {
+  code: Text = "",
+  name: Text = "",
+  quantity: Text = "1",
+  material: Text = "",
+  length: Text = "",
+  width: Text = "",
+  thickness: Text = "",
+  grain: Grain = :lengthwise,
+  finished: List<Edge> = [],
+  holes: List<HoleDraft> = [],
+}
+
+pub fn PartDraft.of(part: Part) -> PartDraft {
+  PartDraft {
+    code: part.code,
+    name: part.name,
+    quantity: "{part.quantity}",
+    material: part.panel.material,
+    length: mm_text(part.panel.length),
+    width: mm_text(part.panel.width),
+    thickness: mm_text(part.panel.thickness),
+    grain: part.panel.grain,
+    finished: part.panel.finished,
+    holes: part.panel.holes.map(HoleDraft.of),
+  }
+}
+
+pub fn HoleDraft.of(hole: Hole) -> HoleDraft {
+  draft = HoleDraft { x: mm_text(hole.x), y: mm_text(hole.y), diameter: mm_text(hole.diameter) }
+  (entry, depth) = match hole.bore {
+    :through => return draft
+    :face_a(depth) => (Entry.a, depth)
+    :face_b(depth) => (Entry.b, depth)
+    :edge(edge, depth) => (Entry.from_name(edge.name) else panic("each edge is an entry"), depth)
+  }
+
+  HoleDraft { ..draft, entry, depth: mm_text(depth) }
+}
+
+pub fn PartDraft.to_part(self) -> Part {
+  if @code.is_blank() { fail Problem { message: "The part needs a code." } }
+  quantity = Count.of(@quantity.trim().to_int() else -1)
+    else fail Problem { message: "The quantity has to be a whole number from 0 to 99,999." }
+
+  var panel = @to_undrilled_panel()
+  for i, draft in @holes {
+    hole = draft.to_hole(panel) catch problem {
+      fail Problem { message: "Hole {i + 1}: {problem.message}" }
+    }
+
+    if not panel.holes.has(hole) { panel.holes.push(hole) }
+  }
+
+  Part { code: @code.trim(), name: @name.trim(), quantity, panel }
+}
+
+pub fn PartDraft.to_undrilled_panel(self) -> Panel {
+  Panel {
+    length: read_length(@length, "length"),
+    width: read_length(@width, "width"),
+    thickness: read_length(@thickness, "thickness"),
+    material: @material.trim(),
+    grain: @grain,
+    finished: Edge.all.filter(edge => @finished.has(edge)),
+  }
+}
+
+pub fn HoleDraft.to_hole(self, panel: Panel) -> Hole {
+  x = read_position(@x, "x", panel.length)
+  y = read_position(@y, "y", panel.width)
+  if @entry.edge is some(edge) {
+    (axis, given, needed) = match edge {
+      :l1 => ("y", y, Mm.units(0))
+      :l2 => ("y", y, panel.width)
+      :w1 => ("x", x, Mm.units(0))
+      :w2 => ("x", x, panel.length)
+    }
+
+    if given != needed {
+      fail Problem { message: "In edge {edge.label}, {axis} has to be {mm_text(needed)}." }
+    }
+  }
+
+  Hole { x, y, diameter: read_length(@diameter, "diameter"), bore: @to_bore(panel) }
+}
+
+fn HoleDraft.to_bore(self, panel: Panel) -> Bore {
+  if @entry == :through { return :through }
+  depth = read_length(@depth, "depth")
+  if @entry.edge is some(edge) { return :edge(edge, depth) }
+
+  // CAD programs often write a through hole as one that's as deep as the board.
+  if depth >= panel.thickness {
+    :through
+  } else if @entry == :a {
+    :face_a(depth)
+  } else {
+    :face_b(depth)
+  }
+}
+
+fn read_length(text: Str, name: Str) -> Length {
+  Length.of(read_mm(text) else 0) else fail Problem {
+    message: "The {name} has to be in millimeters, above 0 and up to 10000, with at most two decimals.",
+  }
+}
+
+fn read_position(text: Str, axis: Str, most: Mm) -> Mm {
+  if read_mm(text) is some(position) and 0 <= position <= most { return position }
+  fail Problem { message: "To be on the panel, {axis} has to be from 0 to {mm_text(most)}." }
+}
+
+// Takes a decimal point or comma. Three decimals are refused, since 1,200 may well mean 1200.
+fn read_mm(text: Str) -> Mm? {
+  number = text.trim().replace(",", ".")
+  if number.cut('.').1 is some(decimals) and decimals.size > 2 { return none }
+  Mm.read(number)
+}

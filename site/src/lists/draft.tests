@@ -1,0 +1,43 @@
+const shelf = PartDraft {
+  code: " SH ",
+  name: "Shelf",
+  length: "600",
+  width: "400",
+  thickness: "18,5",
+}
+
+fn problem_with(draft: PartDraft) -> Text {
+  _ = draft.to_part() catch problem { return problem.message }
+  ""
+}
+
+fn drilled(hole: HoleDraft) -> PartDraft { PartDraft { ..shelf, holes: [hole] } }
+
+test "a code is trimmed, and a decimal comma is read" {
+  expect shelf.to_part().code == "SH" and shelf.to_part().panel.thickness == 18.5
+}
+
+test "a size that's missing, unclear or out of range is refused" {
+  length = each("", "0", "-5", "1,200", "1.200", "60cm", "10001", "99999999999999999999")
+  expect problem_with(PartDraft { ..shelf, length }).starts_with("The length has to be")
+}
+
+test "a part needs a code and a whole quantity" {
+  expect problem_with(PartDraft { ..shelf, code: " " }) == "The part needs a code."
+  expect problem_with(PartDraft { ..shelf, quantity: "1.5" }).starts_with("The quantity")
+}
+
+test "a hole has to be on the panel, and one in an edge has to start at that edge" {
+  hole = HoleDraft { x: "37", y: "401", diameter: "8" }
+  expect problem_with(drilled(hole)) == "Hole 1: To be on the panel, y has to be from 0 to 400."
+  expect problem_with(drilled(HoleDraft { ..hole, y: "50", entry: :w2, depth: "30" }))
+    == "Hole 1: In edge W2, x has to be 600."
+  expect problem_with(drilled(HoleDraft { ..hole, y: "50", entry: :a }))
+    .starts_with("Hole 1: The depth")
+}
+
+test "a hole that's as deep as the board goes through, and one that's listed twice counts once" {
+  hole = HoleDraft { x: "37", y: "50", diameter: "8", entry: :b, depth: "18.5" }
+  expect PartDraft { ..shelf, holes: [hole, hole] }.to_part().panel.holes
+    == [Hole { x: 37, y: 50, diameter: 8 }]
+}
