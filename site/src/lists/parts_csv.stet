@@ -1,0 +1,137 @@
+// Reads and writes a parts list as CSV. A list with any mistake is refused whole, since a part that
+// had quietly lost a hole would be salvaged for the wrong thing.
+import csv
+import ../rules/panel { Edge, Grain }
+import ../rules/part { Part }
+import ./draft { Entry, HoleDraft, PartDraft, Problem }
+
+pub data BadList { problems: List<Text> }
+
+// All of these have to be there, so that a misspelled heading can't pass for an empty column.
+pub const columns: List<Text> = [
+  "code", "name", "quantity", "material", "length", "width", "thickness", "grain", "edges", "holes",
+]
+
+pub fn read_parts(text: Str) -> List<Part> {
+  read_rows(text) catch csv.ParseError(error) {
+    fail BadList { problems: ["Line {error.line}: {error.kind.message()}."] }
+  }
+}
+
+fn read_rows(text: Str) -> List<Part> {
+  separator = csv.guess_separator(text)
+  repaired = csv.repair(text, separator)
+  var reader = csv.named_reader(repaired, separator)
+  reader.rename_columns(name => usual_heading(name.trim().lower_ascii()))
+  missing = columns.filter(name => not reader.names.has(name))
+  if not missing.is_empty() {
+    fail BadList { problems: ["The first line lacks these headings: {missing.join(", ")}."] }
+  }
+
+  var parts = List<Part>(), problems = List<Text>()
+  while reader.next() {
+    if reader.row.all(cell => cell.is_blank()) { continue }
+    part = read_draft(reader).to_part() catch problem {
+      problems.push("Line {reader.line}: {problem.message}")
+      continue
+    }
+
+    if parts.any(other => other.code == part.code) {
+      problems.push("Line {reader.line}: The code {part.code} is used twice.")
+    }
+
+    parts.push(part)
+  }
+
+  if parts.is_empty() and problems.is_empty() {
+    problems.push("There are no parts under the headings.")
+  }
+
+  if not problems.is_empty() { fail BadList { problems } }
+  parts
+}
+
+fn usual_heading(name: Str) -> Text {
+  match name {
+    "qty" => "quantity"
+    "finished edges" => "edges"
+    else => name
+  }
+}
+
+fn cell(reader: csv.Reader, name: Str) -> Text {
+  csv.unescape_formula(reader.get(name) else panic("the headings were checked")).trim()
+}
+
+fn read_draft(reader: csv.Reader) -> PartDraft {
+  holes = cell(reader, "holes").replace("|", ";")
+  PartDraft {
+    code: cell(reader, "code"),
+    name: cell(reader, "name"),
+    quantity: cell(reader, "quantity"),
+    material: cell(reader, "material"),
+    length: cell(reader, "length"),
+    width: cell(reader, "width"),
+    thickness: cell(reader, "thickness"),
+    grain: read_grain(cell(reader, "grain")),
+    finished: cell(reader, "edges").replace(",", " ").words().list().map(word => read_edge(word)),
+    holes: holes.split(';').list().filter(hole => not hole.is_blank()).map(hole => read_hole(hole)),
+  }
+}
+
+fn read_grain(text: Str) -> Grain {
+  match text.lower_ascii() {
+    "lengthwise" | "length" | "l" => :lengthwise
+    "crosswise" | "width" | "w" => :crosswise
+    "any" | "none" | "" => :any
+    else => fail Problem {
+      message: "The grain has to be lengthwise, crosswise or any, not “{text}”.",
+    }
+  }
+}
+
+fn read_edge(word: Str) -> Edge {
+  Edge.from_name(word.lower_ascii())
+    else fail Problem { message: "An edge has to be L1, L2, W1 or W2, not “{word}”." }
+}
+
+fn read_hole(text: Str) -> HoleDraft {
+  match text.words().list() {
+    [x, y, diameter] => HoleDraft { x, y, diameter }
+    [x, y, diameter, side, depth] if Entry.from_name(side.lower_ascii()) is some(entry) => {
+      HoleDraft { x, y, diameter, entry, depth }
+    }
+    else => fail Problem {
+      message: "“{text.trim()}” isn't a hole such as “100 22 5” or “100 22 35 B 13”.",
+    }
+  }
+}
+
+pub fn write_parts(parts: [Part]) -> Text {
+  var writer = csv.Writer.for_people(',')
+  writer.write_row(columns)
+  for part in parts {
+    draft = PartDraft.of(part)
+    edges = draft.finished.map(edge => edge.label).join(" ")
+    holes = draft.holes.map(hole_text).join("; ")
+    writer.write_row([
+      draft.code,
+      draft.name,
+      draft.quantity,
+      draft.material,
+      draft.length,
+      draft.width,
+      draft.thickness,
+      draft.grain.name,
+      edges,
+      holes,
+    ])
+  }
+
+  writer.take_text()
+}
+
+fn hole_text(hole: HoleDraft) -> Text {
+  bore = if hole.entry == :through { "" } else { " {hole.entry.name.upper_ascii()} {hole.depth}" }
+  "{hole.x} {hole.y} {hole.diameter}{bore}"
+}
