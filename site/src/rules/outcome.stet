@@ -1,0 +1,88 @@
+// A plan as the page shows and prints it: stacks of like pieces that share a fate, and their
+// totals.
+import ./fit { Placement, is_sound }
+import ./part { Batch, Part }
+import ./plan { Lot, Plan }
+import ./work { Work, work_for }
+
+pub table Fate | label: Str {
+  reuse        | "Use as is"
+  rework       | "Rework"
+  scrap        | "Scrap"
+}
+
+pub data Pairing { part: Part, at: Placement, work: Work }
+
+pub fn Pairing.new(piece: Part, part: Part, at: Placement) -> Pairing {
+  Pairing { part, at, work: work_for(piece.panel, part.panel, at) }
+}
+
+// A stack with no pairing is scrap.
+pub data Stack { piece: Part, count: Size, pairing: Pairing? }
+
+pub fn Stack.fate(self) -> Fate {
+  pairing = @pairing else return :scrap
+  if pairing.work.is_needed() { :rework } else { :reuse }
+}
+
+pub fn Stack.new_code(self) -> Text? { @pairing.map(pairing => pairing.part.code) }
+
+pub fn Stack.has_new_role(self) -> Bool { @new_code() is some(code) and code != @piece.code }
+
+// Tells a stack from the others in its plan, and stays the same when the plan changes.
+pub fn Stack.id(self) -> Text { "{@piece.code.size}:{@piece.code}>{@new_code() else ""}" }
+
+// The stacks that one old part's pieces are sorted into.
+pub fn stacks_of(plan: Plan, from: Size) -> List<Stack> {
+  require from < plan.stock.size
+  claim result.sum(stack => stack.count) == plan.stock[from].count
+  claim every stack in result { stack.piece == plan.stock[from].part }
+  claim every stack in result {
+    if stack.pairing is some(pairing) {
+      is_sound(stack.piece.panel, pairing.part.panel, pairing.at, plan.shop)
+    }
+  }
+
+  piece = plan.stock[from].part
+  var stacks = List<Stack>()
+  for i, lot in plan.lots {
+    invariant stacks.sum(stack => stack.count)
+      == plan.lots[..i].sum(done => if done.from == from { done.count } else { 0 })
+
+    if lot.from == from {
+      stacks.push(Stack {
+        piece,
+        count: lot.count,
+        pairing: Pairing(piece, plan.needs[lot.to].part, lot.at),
+      })
+    }
+  }
+
+  if plan.scrapped[from] > 0 {
+    stacks.push(Stack { piece, count: plan.scrapped[from], pairing: none })
+  }
+
+  stacks
+}
+
+pub fn all_stacks(plan: Plan) -> List<Stack> {
+  claim result.sum(stack => stack.count) == plan.stock.sum(batch => batch.count)
+
+  var stacks = List<Stack>()
+  for from in 0..plan.stock.size { stacks.append(stacks_of(plan, from)) }
+
+  stacks
+}
+
+pub fn count_with(fate: Fate, stacks: [Stack]) -> Int {
+  stacks.sum(stack => if stack.fate() == fate { stack.count } else { 0 })
+}
+
+// The new board that the salvaged pieces save, in square millimeters.
+pub fn area_saved(plan: Plan) -> Int {
+  plan.lots.sum(lot => lot.count * plan.needs[lot.to].part.panel.area())
+}
+
+pub fn area_of(batches: [Batch]) -> Int {
+  batches.sum(batch => batch.count * batch.part.panel.area())
+}

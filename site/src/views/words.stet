@@ -1,0 +1,8 @@
+// How sizes and panels are put into words, wherever they're shown.
+import ../rules/panel { Panel, mm_text }
+
+pub fn size_text(panel: Panel) -> Text {
+  "{mm_text(panel.length)} × {mm_text(panel.width)} × {mm_text(panel.thickness)}"
+}
+
+pub fn area_text(square_mm: Int) -> Text { "{(F64(square_mm) / 1_000_000.0).to_fixed(2)} m²" }
