@@ -5,6 +5,7 @@
 :root {
   --gutter: max(1rem, 2vw, calc((100vw - 84rem) / 2));
   --wood: #e9c996;
+  --paper: #faf7f1;
   --new-work: light-dark(#1763c6, #6fb0ff);
 }
 

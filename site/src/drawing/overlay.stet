@@ -1,0 +1,121 @@
+// Draws a new part over the old piece that it's taken from, to scale.
+import ../rules/outcome { Pairing }
+import ../rules/panel { Edge, Panel, mm_text }
+import ./marks { Board, FinishedEdge, HoleMark, OldOutline, SawLine }
+import ./sheet { Area, Sheet }
+
+// The room that a full drawing leaves round the panel, for its labels.
+const side_margin = 80.0
+const top_margin = 52.0
+
+// With no pairing, the panel is drawn by itself.
+pub view Overlay(piece: Panel, pairing: Pairing?, label: Str) {
+  laid = as_laid(piece, pairing)
+  frame = frame_for(laid)
+  sheet = Sheet(laid, frame)
+
+  <svg
+    class="overlay"
+    role="img"
+    aria-label={label}
+    viewBox="0 0 {frame.right() + side_margin} {frame.bottom() + top_margin}"
+  >
+    <Panels laid={laid} pairing={pairing} sheet={sheet} least_hole={7.0}/>
+    <Labels laid={laid} pairing={pairing} sheet={sheet}/>
+  </svg>
+}
+
+pub view Thumbnail(piece: Panel, pairing: Pairing? = none) {
+  laid = as_laid(piece, pairing)
+  sheet = Sheet(laid, Area { x: 5.0, y: 5.0, width: 110.0, height: 46.0 })
+
+  <svg class="thumbnail" viewBox="0 0 120 56" aria-hidden="true">
+    <Panels laid={laid} pairing={pairing} sheet={sheet} least_hole={2.0}/>
+  </svg>
+}
+
+fn as_laid(piece: Panel, pairing: Pairing?) -> Panel {
+  if pairing is some(paired) { paired.at.pose.lay(piece) } else { piece }
+}
+
+// A narrow panel gets a lower frame, so that its drawing isn't mostly blank.
+fn frame_for(panel: Panel) -> Area {
+  largest = Area { x: side_margin, y: top_margin, width: 600.0, height: 250.0 }
+  Area { ..largest, height: max(60.0, Sheet(panel, largest).span(panel.width)) }
+}
+
+view Panels(laid: Panel, pairing: Pairing?, sheet: Sheet, least_hole: F64) {
+  outline = sheet.outline(laid)
+
+  if pairing is some(paired) {
+    <OldOutline area={outline}/>
+    for edge in laid.finished {
+      <FinishedEdge line={outline.side(edge)} mark={:removed}/>
+    }
+    <NewPart
+      pairing={paired}
+      outline={outline}
+      sheet={sheet.from_corner(paired.at.x, paired.at.y)}
+      least_hole={least_hole}
+    />
+    for i, hole in laid.holes key i {
+      if not paired.part.panel.holes.has(paired.at.measure_from_part(hole)) {
+        <HoleMark hole={hole} sheet={sheet} mark={:removed} least={least_hole}/>
+      }
+    }
+  } else {
+    <Board area={outline} grain={laid.grain}/>
+    for edge in laid.finished { <FinishedEdge line={outline.side(edge)} mark={:kept}/> }
+    for i, hole in laid.holes key i {
+      <HoleMark hole={hole} sheet={sheet} mark={:kept} least={least_hole}/>
+    }
+  }
+}
+
+view NewPart(pairing: Pairing, outline: Area, sheet: Sheet, least_hole: F64) {
+  (panel, work) = (pairing.part.panel, pairing.work)
+  area = sheet.outline(panel)
+
+  <Board area={area} grain={panel.grain}/>
+  for cut in work.cuts key cut.edge { <SawLine line={area.side_across(cut.edge, outline)}/> }
+  for edge in work.still_finished { <FinishedEdge line={area.side(edge)} mark={:kept}/> }
+  for edge in work.to_finish { <FinishedEdge line={area.side(edge)} mark={:added}/> }
+  for i, hole in panel.holes key i {
+    <HoleMark
+      hole={hole}
+      sheet={sheet}
+      mark={if work.to_drill.has(hole) { :added } else { :kept }}
+      least={least_hole}
+    />
+  }
+}
+
+// Beside each edge is its name and finished length, and under that what's cut off there.
+view Labels(laid: Panel, pairing: Pairing?, sheet: Sheet) {
+  panel = pairing?.part.panel else laid
+  area = sheet.from_corner(pairing?.at.x else 0, pairing?.at.y else 0).outline(panel)
+
+  for edge in Edge.all {
+    cut = pairing?.work.cuts.first_where(other => other.edge == edge)
+    (x, y) = label_place(edge, area, sheet.outline(laid), if cut is none { 0.0 } else { 17.0 })
+    <text class="size" x={x} y={y}>
+      <tspan class="edge-name">"{edge.label} "</tspan>
+      {mm_text(panel.edge_length(edge))}
+    </text>
+    if cut is some(made) {
+      <text class="trim" x={x} y={y + 17.0}>"cut {mm_text(made.amount)}"</text>
+    }
+  }
+}
+
+// A label is level with the middle of the part, and outside the old piece. `extra` is the height of
+// its second line.
+fn label_place(edge: Edge, part: Area, piece: Area, extra: F64) -> (F64, F64) {
+  level = part.center_y() + 5.0 - extra / 2.0
+  match edge {
+    :l1 => (part.center_x(), piece.bottom() + 22.0)
+    :l2 => (part.center_x(), piece.y - 12.0 - extra)
+    :w1 => (piece.x - side_margin / 2.0, level)
+    :w2 => (piece.right() + side_margin / 2.0, level)
+  }
+}
