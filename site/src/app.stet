@@ -2,7 +2,7 @@
 import icons { Icon }
 import site
 import ./state
-import ./views/summary { Summary }
+import ./views/plan_screen { PlanScreen }
 
 const config = site.Config { base: "./" }
 
@@ -12,6 +12,6 @@ view Page() {
       <strong class="product"><Icon name={icons.crop}/>"Parts Salvage"</strong>
       <span class="job-title">{state.job.title}</span>
     </header>
-    <main><Summary/></main>
+    <main><PlanScreen/></main>
   </div>
 }

@@ -4,7 +4,9 @@ import storage
 import ./lists/sample { sample_job }
 import ./rules/job { Job }
 import ./rules/outcome { all_stacks }
-import ./rules/planner { all_fits, propose }
+import ./rules/part { Part }
+import ./rules/planner { all_fits, position_of, propose }
+import ./rules/search { Fit }
 
 data Saved { job: Job }
 Saved is Json
@@ -17,7 +19,13 @@ pub live job = @store.value.job
 live old_parts = @job.old_parts()
 live new_parts = @job.new_parts
 live shop = @job.shop
-pub live fits = all_fits(@old_parts, @new_parts, @shop)
+live fits = all_fits(@old_parts, @new_parts, @shop)
 
 pub live plan = propose(@job, @fits)
 pub live stacks = all_stacks(@plan)
+
+// Each new part, with how it fits the old part that has this code.
+pub fn fits_of(piece: Str) -> List<(Part, Fit)> {
+  from = position_of(piece, @job.stock) else return []
+  List.filled_by(@new_parts.size, to => (@new_parts[to], @fits[from][to]))
+}

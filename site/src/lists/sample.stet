@@ -7,7 +7,7 @@ import ./parts_csv { read_parts }
 pub const old_list: Str = embed "sample_old.csv"
 pub const new_list: Str = embed "sample_new.csv"
 
-const pieces_cut: List<Size> = [14, 8, 16, 18, 9, 10, 8, 32, 4]
+const pieces_cut: List<Size> = [14, 8, 16, 28, 9, 10, 8, 32, 4]
 
 pub const sample_job = Job {
   title: "Sample: Alder wardrobe, revision B to C",

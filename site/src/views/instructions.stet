@@ -68,13 +68,14 @@ fn bore_text(bore: Bore) -> Text {
   }
 }
 
-// The same work in a few words, such as "1 cut, 2 holes".
+// The same work in a few words, such as "Rework: 1 cut, 2 holes".
 pub fn brief_work(pairing: Pairing) -> Text {
   work = pairing.work
+  if not work.is_needed() { return "Use as is" }
   var jobs = List<Text>()
   if pairing.at.pose.is_flipped { jobs.push("flip") }
   if not work.cuts.is_empty() { jobs.push(work.cuts.size.with_noun("cut", "cuts")) }
   if not work.to_finish.is_empty() { jobs.push(work.to_finish.size.with_noun("edge", "edges")) }
   if not work.to_drill.is_empty() { jobs.push(work.to_drill.size.with_noun("hole", "holes")) }
-  if jobs.is_empty() { "no work" } else { jobs.join(", ") }
+  "Rework: {jobs.join(", ")}"
 }

@@ -16,7 +16,7 @@ test "the steps follow the piece from the way it's laid to its new label" {
   panel = Panel { length: 400, width: 300, thickness: 18, finished: [:w2], holes }
   at = Placement { pose: Pose { turn: :quarter, is_flipped: true }, x: 30, y: 0 }
   pairing = Pairing(door, Part { code: "SH", name: "Shelf", quantity: 1, panel }, at)
-  expect brief_work(pairing) == "flip, 3 cuts, 1 edge, 3 holes"
+  expect brief_work(pairing) == "Rework: flip, 3 cuts, 1 edge, 3 holes"
   expect steps_for(door, pairing) == [
     "Lay it with face B up and edge W1 nearest you. From here on, its faces and edges have the new part's names.",
     "Cut 600 mm off the far edge (L2), leaving 300.",

@@ -1,10 +1,11 @@
 import test_tabs { css, open_tab }
 
 // Worked out by hand from the sample's lists. As they are: 10 filler strips and 32 drawer sides.
-// Reworked: 12 + 8 sides, 16 tops, 18 doors, 9 hat shelves, and the 2 left sides that are spare.
+// Reworked: 12 + 8 sides, 16 tops, 28 doors, 9 hat shelves, and the 2 left sides that are spare.
 // Scrapped: 8 drawer fronts and 4 backs. Twelve wardrobes have 216 parts.
 test "the sample's totals" with test_tabs {
   tab = open_tab("/")
-  expect tab.texts(css("h1")) == ["107 of 119 pieces saved"]
-  expect tab.texts(css(".summary dd")) == ["42", "65", "12", "109"]
+  expect tab.texts(css("h1")) == ["117 of 129 pieces saved"]
+  expect tab.texts(css(".summary dd")) == ["42", "75", "12", "99"]
+  expect tab.is_visible("They supply 62.92 m² of the 102.35 m² needed for 12 wardrobes.")
 }

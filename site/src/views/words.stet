@@ -1,4 +1,5 @@
 // How sizes and panels are put into words, wherever they're shown.
+import ../rules/outcome { Stack }
 import ../rules/panel { Panel, mm_text }
 
 pub fn size_text(panel: Panel) -> Text {
@@ -6,3 +7,11 @@ pub fn size_text(panel: Panel) -> Text {
 }
 
 pub fn area_text(square_mm: Int) -> Text { "{(F64(square_mm) / 1_000_000.0).to_fixed(2)} m²" }
+
+pub fn panel_text(panel: Panel) -> Text {
+  "{"{size_text(panel)} {panel.material}".trim()}, {panel.grain.name} grain"
+}
+
+pub fn stack_title(stack: Stack) -> Text {
+  "{stack.piece.title()} → {stack.pairing?.part.title() else "Scrap"}"
+}

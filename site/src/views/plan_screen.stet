@@ -1,0 +1,74 @@
+// The plan: every old part's stacks down one side, and the chosen stack beside them.
+import icons { Icon }
+import ../drawing/overlay { Thumbnail }
+import ../rules/outcome { Stack }
+import ../state
+import ./instructions { brief_work }
+import ./stack_detail { StackDetail }
+import ./summary { Summary }
+import ./words { size_text, stack_title }
+
+pub view PlanScreen() {
+  var chosen: (Text, Text?)? = none
+  live shown = stack_to_show(state.stacks, @chosen)
+
+  fn choose(stack: Stack) {
+    @chosen = (stack.piece.code, stack.new_code())
+    if Window.matches_media("(width < 60rem)") { Window.scroll_to("detail") }
+  }
+
+  <Summary/>
+  <div class="plan">
+    <div class="stacks">
+      for batch in state.job.stock if batch.count > 0 key batch.part.code {
+        <section>
+          <h2>
+            "{batch.part.title()} "
+            <small>
+              "{batch.count.with_noun("piece", "pieces")} · {size_text(batch.part.panel)}"
+            </small>
+          </h2>
+          for stack in state.stacks if stack.piece.code == batch.part.code key stack.id() {
+            <StackRow
+              stack={stack}
+              is_shown={@shown?.id() == stack.id()}
+              on.choose={choose(stack)}
+            />
+          }
+        </section>
+      }
+    </div>
+    <div id="detail">
+      if @shown is some(stack) { <StackDetail key={stack.id()} stack={stack}/> }
+    </div>
+  </div>
+}
+
+// If the chosen stack has left the plan, another of the same old part takes its place.
+fn stack_to_show(stacks: [Stack], chosen: (Text, Text?)?) -> Stack? {
+  (piece, part) = chosen else return stacks.first()
+  stacks.min_by(stack => (stack.piece.code != piece, stack.new_code() != part))
+}
+
+view StackRow(stack: Stack, is_shown: Bool, on.choose) {
+  <button
+    class="plain stack-row"
+    data-fate={stack.fate()}
+    aria-label="{stack.count} × {stack_title(stack)}"
+    aria-pressed={is_shown}
+    on.click={on.choose()}
+  >
+    <Thumbnail piece={stack.piece.panel} pairing={stack.pairing}/>
+    <span class="about">
+      <strong>
+        "{stack.count} "
+        <Icon name={icons.arrow_right}/>
+        " {stack.pairing?.part.title() else "Scrap"}"
+      </strong>
+      if stack.pairing is some(pairing) {
+        <small>{brief_work(pairing)}</small>
+      }
+    </span>
+    if stack.has_new_role() { <span class="badge">"New role"</span> }
+  </button>
+}
