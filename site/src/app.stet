@@ -1,6 +1,7 @@
 // Plans what to do with the pieces that were cut before a wardrobe's design changed.
 import icons { Icon }
 import site
+import widgets/tooltips
 import ./state
 import ./views/plan_screen { PlanScreen }
 
@@ -13,5 +14,6 @@ view Page() {
       <span class="job-title">{state.job.title}</span>
     </header>
     <main><PlanScreen/></main>
+    <tooltips.Tooltips/>
   </div>
 }

@@ -3,7 +3,8 @@ import json { Json }
 import storage
 import ./lists/sample { sample_job }
 import ./rules/job { Job }
-import ./rules/outcome { all_stacks }
+import ./rules/moves { Move }
+import ./rules/outcome { Stack, all_stacks }
 import ./rules/part { Part }
 import ./rules/planner { all_fits, position_of, propose }
 import ./rules/search { Fit }
@@ -29,3 +30,23 @@ pub fn fits_of(piece: Str) -> List<(Part, Fit)> {
   from = position_of(piece, @job.stock) else return []
   List.filled_by(@new_parts.size, to => (@new_parts[to], @fits[from][to]))
 }
+
+fn change(make_change: pure fn(edit Job)) { @store.change(saved => make_change(edit saved.job)) }
+
+pub fn make_move(move: Move) {
+  shown = copy @stacks
+  change(it => move.apply(edit it, shown))
+}
+
+// Keeps a stack as it is, whatever else changes.
+pub fn lock(stack: Stack) {
+  change(it => it.overrides.set(stack.piece.code, stack.new_code(), stack.count))
+}
+
+pub fn is_locked(stack: Stack) -> Bool {
+  @job.overrides.count(stack.piece.code, stack.new_code()) is not none
+}
+
+pub fn release(piece: Str, part: Text?) { change(it => it.overrides.release(piece, part)) }
+
+pub fn release_all() { change(it => it.overrides.all.clear()) }

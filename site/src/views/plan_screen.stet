@@ -1,9 +1,11 @@
 // The plan: every old part's stacks down one side, and the chosen stack beside them.
 import icons { Icon }
 import ../drawing/overlay { Thumbnail }
+import ../rules/moves { Move }
 import ../rules/outcome { Stack }
 import ../state
 import ./instructions { brief_work }
+import ./override_list { OverrideList }
 import ./stack_detail { StackDetail }
 import ./summary { Summary }
 import ./words { size_text, stack_title }
@@ -17,7 +19,13 @@ pub view PlanScreen() {
     if Window.matches_media("(width < 60rem)") { Window.scroll_to("detail") }
   }
 
+  fn make_move(move: Move) {
+    @chosen = (move.piece, move.to)
+    state.make_move(move)
+  }
+
   <Summary/>
+  <OverrideList/>
   <div class="plan">
     <div class="stacks">
       for batch in state.job.stock if batch.count > 0 key batch.part.code {
@@ -38,8 +46,10 @@ pub view PlanScreen() {
         </section>
       }
     </div>
-    <div id="detail">
-      if @shown is some(stack) { <StackDetail key={stack.id()} stack={stack}/> }
+    <div id="detail" tabindex="-1">
+      if @shown is some(stack) {
+        <StackDetail key={stack.id()} stack={stack} on.move={make_move(value)}/>
+      }
     </div>
   </div>
 }
@@ -69,6 +79,7 @@ view StackRow(stack: Stack, is_shown: Bool, on.choose) {
         <small>{brief_work(pairing)}</small>
       }
     </span>
+    if state.is_locked(stack) { <Icon name={icons.lock}/> }
     if stack.has_new_role() { <span class="badge">"New role"</span> }
   </button>
 }

@@ -1,4 +1,5 @@
-header { display: flex; gap: 1rem; align-items: start; justify-content: space-between; padding: 1rem 1.25rem; }
+header { display: flex; flex-wrap: wrap; gap: 0.5rem; align-items: start; padding: 1rem 1.25rem; }
+header div { flex: 1 1 16rem; }
 h2 { font-size: 1.2rem; }
 h3 { margin-bottom: 0.4rem; font-size: 0.95rem; }
 

@@ -1,14 +1,17 @@
 // One stack in full: its drawing, its steps, and why it can't be the other parts.
+import icons { Icon }
 import extra/zoomable { Zoomable }
 import ../drawing/marks { Legend }
 import ../drawing/overlay { Overlay }
+import ../rules/moves { Move }
 import ../rules/outcome { Stack }
 import ../rules/search { Obstacle }
 import ../state
 import ./instructions { steps_for }
+import ./move_picker { MovePicker }
 import ./words { panel_text, stack_title }
 
-pub view StackDetail(stack: Stack) {
+pub view StackDetail(stack: Stack, on.move: Move) {
   <article data-fate={stack.fate()}>
     <header>
       <div>
@@ -18,6 +21,7 @@ pub view StackDetail(stack: Stack) {
           if stack.pairing is some(pairing) { " → {panel_text(pairing.part.panel)}" }
         </p>
       </div>
+      if stack.pairing is not none { <LockButton stack={stack}/> }
       <span class="fate">{stack.fate().label}</span>
     </header>
     <figure class="light">
@@ -34,7 +38,26 @@ pub view StackDetail(stack: Stack) {
       <Steps stack={stack}/>
       <Obstacles piece={stack.piece.code}/>
     </div>
+    <MovePicker key={stack.count} stack={stack} on.move={on.move(value)}/>
   </article>
+}
+
+view LockButton(stack: Stack) {
+  live is_locked = state.is_locked(stack)
+
+  <button
+    class="ghost small"
+    data-tip="A locked stack stays as it is when the rest is planned again"
+    on.click={
+      if @is_locked { state.release(stack.piece.code, stack.new_code()) } else { state.lock(stack) }
+    }
+  >
+    if @is_locked {
+      <Icon name={icons.lock_open}/>"Unlock"
+    } else {
+      <Icon name={icons.lock}/>"Lock"
+    }
+  </button>
 }
 
 view Steps(stack: Stack) {
@@ -54,11 +77,21 @@ view Steps(stack: Stack) {
 }
 
 fn why_scrapped(stack: Stack) -> Text {
-  if state.fits_of(stack.piece.code).all(((_, fit)) => fit is :impossible(_)) {
-    "No part of the new design can be made from it."
-  } else {
-    "No more are needed of the parts that it could become."
+  if state.job.overrides.count(stack.piece.code, none) is some(count) {
+    return "You chose to scrap {min(count, stack.count)} of these."
   }
+
+  var reason = "No part of the new design can be made from it."
+  for to, (_, fit) in state.fits_of(stack.piece.code) {
+    if fit is :impossible(_) { continue }
+    if state.plan.to_cut[to] > 0 {
+      return "Your overrides keep it from a part that's still needed."
+    }
+
+    reason = "No more are needed of the parts that it could become."
+  }
+
+  reason
 }
 
 view Obstacles(piece: Str) {

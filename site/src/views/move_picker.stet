@@ -1,0 +1,80 @@
+// Lets the supervisor send some of a stack elsewhere. It offers only what the rules allow.
+import icons { Icon }
+import ../drawing/overlay { Thumbnail }
+import ../rules/moves { Move }
+import ../rules/outcome { Pairing, Stack }
+import ../state
+import ./instructions { brief_work }
+
+pub view MovePicker(stack: Stack, on.move: Move) {
+  var wanted: Int? = stack.count
+  live count: Size = if @wanted is some(number) and 1 <= number <= stack.count { number } else { 0 }
+  live choices = other_pairings(stack)
+
+  if @choices.is_empty() and stack.pairing is none { return }
+  <section class="picker">
+    <header>
+      <h3>"Use it for something else"</h3>
+      <label>
+        "Pieces to move" <input type="number" min="1" max={stack.count} value={edit @wanted}/>
+      </label>
+    </header>
+    if @count == 0 {
+      <p class="danger" role="alert">"Enter a number from 1 to {stack.count}."</p>
+    }
+    <div class="choices">
+      for pairing in @choices key pairing.part.code {
+        <Choice stack={stack} pairing={pairing} count={@count} on.move={on.move(value)}/>
+      }
+      if stack.pairing is not none {
+        <Choice stack={stack} pairing={none} count={@count} on.move={on.move(value)}/>
+      }
+    </div>
+  </section>
+}
+
+fn other_pairings(stack: Stack) -> List<Pairing> {
+  var pairings = List<Pairing>()
+  for (part, fit) in state.fits_of(stack.piece.code) {
+    if fit is :possible(at, _) and stack.new_code() != part.code {
+      pairings.push(Pairing(stack.piece, part, at))
+    }
+  }
+
+  pairings
+}
+
+// The second click of a double click is ignored, since another choice is under the pointer by then.
+view Choice(stack: Stack, pairing: Pairing?, count: Size, on.move: Move) {
+  live move = Move {
+    piece: stack.piece.code,
+    from: stack.new_code(),
+    to: pairing.map(paired => paired.part.code),
+    count,
+  }
+
+  live room = @move.room(state.job, state.stacks)
+  live title = pairing?.part.title() else "Scrap"
+
+  <button
+    class="plain choice"
+    aria-label="Move to {@title}"
+    disabled={@room == 0}
+    on.click={if event.click_count <= 1 { on.move(@move) }}
+  >
+    if pairing is none {
+      <span class="bin"><Icon name={icons.trash_2}/></span>
+    } else {
+      <Thumbnail piece={stack.piece.panel} pairing={pairing}/>
+    }
+    <span class="about">
+      <strong>{@title}</strong>
+      if pairing is some(paired) { <small>{brief_work(paired)}</small> }
+      if @room < count {
+        <small class="limit">
+          if @room == 0 { "No more are needed" } else { "Room for only {@room}" }
+        </small>
+      }
+    </span>
+  </button>
+}

@@ -1,0 +1,63 @@
+import test_tabs { css, open_tab }
+
+with test_tabs
+
+test "some of a stack is moved, and the totals, the list and the detail follow" {
+  tab = open_tab("/")
+  tab.click("9 × HS Hat shelf → HS Hat shelf")
+  expect tab.texts(css(".choice strong"))
+    == ["SS Small shelf", "PL Plinth", "DF Drawer front", "Scrap"]
+  tab.type("Pieces to move", "3")
+  tab.click("Move to SS Small shelf")
+  expect tab.texts(css("#detail h2")) == ["3 × HS Hat shelf → SS Small shelf"]
+  expect tab.texts(css(".overrides p")) == ["Make 3 × SS from HS", "Make 6 × HS from HS"]
+
+  tab.type("Pieces to move", "1")
+  tab.click("Move to Scrap")
+  expect tab.is_visible("You chose to scrap 1 of these.")
+  tab.reload()
+  expect tab.texts(css(".summary dd")) == ["42", "74", "13", "100"]
+  tab.click("Release all")
+  expect tab.texts(css(".summary dd")) == ["42", "75", "12", "99"]
+}
+
+test "a move pushes out the planner's pieces, but not a locked stack" {
+  tab = open_tab("/")
+  tab.click("10 × FS Filler strip → PL Plinth")
+  tab.click("Lock")
+  tab.click("9 × HS Hat shelf → HS Hat shelf")
+  expect tab.texts(css(".limit")) == ["Room for only 2"]
+  tab.click("Release: Make 10 × PL from FS")
+  tab.click("Move to PL Plinth")
+  expect tab.is_visible("3 × FS Filler strip → PL Plinth")
+  tab.click("7 × FS Filler strip → Scrap")
+  expect tab.is_visible("No more are needed of the parts that it could become.")
+  expect tab.is_disabled("Move to PL Plinth")
+}
+
+test "more pieces than the stack has can't be moved, and nor can none" {
+  tab = open_tab("/")
+  for count in ["13", "0", "", "-1"] {
+    tab.type("Pieces to move", count)
+    expect tab.is_disabled("Move to Scrap") and tab.is_visible("Enter a number from 1 to 12.")
+  }
+
+  tab.click("8 × SR Right side → SR Right side")
+  expect tab.value("Pieces to move") == "8"
+}
+
+test "a double click makes one move" {
+  tab = open_tab("/")
+  tab.resize(1400, 1200)
+  _ = tab.bounding_box("Move to DV Divider")
+  tab.double_click("Move to DV Divider")
+  expect tab.texts(css(".overrides p")) == ["Make 12 × DV from SL", "Make no SL from SL"]
+}
+
+test "scrap that an override keeps from a needed part says so" {
+  tab = open_tab("/")
+  tab.click("32 × DS Drawer side → DS Drawer side")
+  tab.click("Move to Scrap")
+  tab.click("Release: Scrap 32 × DS")
+  expect tab.is_visible("Your overrides keep it from a part that's still needed.")
+}
