@@ -1,6 +1,6 @@
 .top-bar {
   display: flex;
-  gap: 1rem;
+  gap: 0.4rem;
   align-items: center;
   min-height: 3.25rem;
   padding: 0.4rem var(--gutter);
@@ -10,7 +10,7 @@
 
 .product { display: flex; gap: 0.5rem; align-items: center; font-size: 1.05rem; white-space: nowrap; }
 .product :global(svg) { color: var(--wood); }
-.job-title { flex: 1; overflow: hidden; opacity: 0.8; text-overflow: ellipsis; white-space: nowrap; }
+.job-title { flex: 1; margin-inline-start: 0.6rem; overflow: hidden; opacity: 0.8; text-overflow: ellipsis; white-space: nowrap; }
 
 main { padding: 1.5rem var(--gutter) 3rem; }
 

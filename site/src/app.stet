@@ -1,17 +1,52 @@
 // Plans what to do with the pieces that were cut before a wardrobe's design changed.
 import icons { Icon }
 import site
+import widgets/shortcuts
 import widgets/tooltips
 import ./state
 import ./views/plan_screen { PlanScreen }
 
 const config = site.Config { base: "./" }
 
+type Shortcut = undo | redo
+
+const commands = [
+  shortcuts.Command { id: Shortcut.undo, label: "Undo", keys: "mod+z" },
+  shortcuts.Command { id: Shortcut.redo, label: "Redo", keys: "mod+shift+z" },
+]
+
+fn run(shortcut: Shortcut) {
+  match shortcut {
+    :undo => state.undo_change()
+    :redo => state.redo_change()
+  }
+}
+
 view Page() {
-  <div class="app">
-    <header class="top-bar">
+  var listener = shortcuts.Listener()
+
+  <div class="app" on.keydown={if @listener.press(event, commands) is some(id) { run(id) }}>
+    <header class="top-bar dark">
       <strong class="product"><Icon name={icons.crop}/>"Parts Salvage"</strong>
       <span class="job-title">{state.job.title}</span>
+      <button
+        class="ghost icon"
+        aria-label="Undo"
+        data-tip="Undo"
+        disabled={not state.can_undo}
+        on.click={run(:undo)}
+      >
+        <Icon name={icons.undo_2}/>
+      </button>
+      <button
+        class="ghost icon"
+        aria-label="Redo"
+        data-tip="Redo"
+        disabled={not state.can_redo}
+        on.click={run(:redo)}
+      >
+        <Icon name={icons.redo_2}/>
+      </button>
     </header>
     <main><PlanScreen/></main>
     <tooltips.Tooltips/>

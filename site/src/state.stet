@@ -1,6 +1,7 @@
 // The job, which is saved in the browser, and the plan that follows from it.
 import json { Json }
 import storage
+import extra/undo
 import ./lists/sample { sample_job }
 import ./rules/job { Job }
 import ./rules/moves { Move }
@@ -12,7 +13,14 @@ import ./rules/search { Fit }
 data Saved { job: Job }
 Saved is Json
 
-live store = storage.slot("salvage-job", Saved { job: sample_job })
+var history = undo.History<Job>.new(max_steps: 100)
+
+// Undo would erase what another tab has done, so a change from there clears the history.
+live store =
+  storage.slot("salvage-job", Saved { job: sample_job }, on.outside_change: @history.clear())
+
+pub live can_undo = @history.can_undo()
+pub live can_redo = @history.can_redo()
 
 pub live job = @store.value.job
 
@@ -31,7 +39,22 @@ pub fn fits_of(piece: Str) -> List<(Part, Fit)> {
   List.filled_by(@new_parts.size, to => (@new_parts[to], @fits[from][to]))
 }
 
-fn change(make_change: pure fn(edit Job)) { @store.change(saved => make_change(edit saved.job)) }
+// Every change to the job goes through here, and is one step to undo.
+fn change(make_change: pure fn(edit Job)) {
+  before = copy @job
+  @store.change(saved => make_change(edit saved.job))
+  if @job != before { @history.record(before) }
+}
+
+pub fn undo_change() {
+  var restored = @job
+  if @history.undo(edit restored) { @store.set(Saved { job: restored }) }
+}
+
+pub fn redo_change() {
+  var restored = @job
+  if @history.redo(edit restored) { @store.set(Saved { job: restored }) }
+}
 
 pub fn make_move(move: Move) {
   shown = copy @stacks
