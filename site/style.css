@@ -12,3 +12,14 @@
 [data-fate="reuse"] { --fate: light-dark(#27804f, #5fc48b); }
 [data-fate="rework"] { --fate: light-dark(#c9820f, #e9b04e); }
 [data-fate="scrap"] { --fate: light-dark(#bb4231, #ef8675); }
+
+.screen-header { display: flex; flex-wrap: wrap; gap: 0.5rem; align-items: center; margin-bottom: 1rem; }
+.screen-header hgroup { flex: 1 1 18rem; }
+
+@media screen {
+  .print-only { display: none; }
+}
+
+@media print {
+  .screen-header button { display: none; }
+}

@@ -12,9 +12,13 @@
 .product :global(svg) { color: var(--wood); }
 .job-title { flex: 1; margin-inline-start: 0.6rem; overflow: hidden; opacity: 0.8; text-overflow: ellipsis; white-space: nowrap; }
 
-main { padding: 1.5rem var(--gutter) 3rem; }
+nav { padding: 0.25rem var(--gutter) 0; border-bottom: 1px solid var(--border); background: var(--card); }
+nav :global([role="tablist"]) { margin: 0; border: 0; box-shadow: none; }
+
+main :global([role="tabpanel"]) { display: block; padding: 0; }
+main { padding: 1.25rem var(--gutter) 3rem; }
 
 @media print {
-  .top-bar { display: none; }
+  .top-bar, nav { display: none; }
   main { padding: 0; }
 }

@@ -2,9 +2,12 @@
 import icons { Icon }
 import site
 import widgets/shortcuts
+import widgets/tabs
 import widgets/tooltips
+import ./screens { Screen }
 import ./state
 import ./views/plan_screen { PlanScreen }
+import ./views/tickets_screen { TicketsScreen }
 
 const config = site.Config { base: "./" }
 
@@ -48,7 +51,25 @@ view Page() {
         <Icon name={icons.redo_2}/>
       </button>
     </header>
-    <main><PlanScreen/></main>
+    <nav>
+      <tabs.Tabs
+        id="screens"
+        aria-label="Screens"
+        items={Screen.all}
+        selected={screens.current}
+        on.select={screens.show(value)}
+      >
+        view label(screen) { {screen.label} }
+      </tabs.Tabs>
+    </nav>
+    <main>
+      <tabs.Panel id="screens">
+        match screens.current {
+          :plan => <PlanScreen/>
+          :tickets => <TicketsScreen/>
+        }
+      </tabs.Panel>
+    </main>
     <tooltips.Tooltips/>
   </div>
 }

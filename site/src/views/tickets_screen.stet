@@ -1,0 +1,93 @@
+// The paper for the shop floor: a sheet for sorting the old pieces, and a ticket for each stack
+// that needs rework.
+import fields
+import icons { Icon }
+import extra/data_table { column }
+import ../drawing/marks { Legend }
+import ../drawing/overlay { Overlay }
+import ../rules/outcome { Stack }
+import ../rules/part { Part }
+import ../state
+import ./instructions { steps_for }
+import ./words { panel_text, size_text, stack_title }
+
+pub view TicketsScreen() {
+  live reworked = state.stacks.filter(stack => stack.fate() == :rework)
+
+  <header class="screen-header">
+    <hgroup>
+      <h1>"Rework tickets"</h1>
+      <p>"Sort the old pieces by this sheet, and put each ticket on its stack."</p>
+      <p class="print-only">{state.job.title}</p>
+    </hgroup>
+    <button class="primary" disabled={state.stacks.is_empty()} on.click={Window.print()}>
+      <Icon name={icons.printer}/>"Print"
+    </button>
+  </header>
+  <SortingSheet reworked={@reworked}/>
+  if @reworked.is_empty() {
+    <p class="empty">"No piece needs rework, so there are no tickets."</p>
+  }
+  <div class="tickets">
+    for i, stack in @reworked key stack.id() {
+      <Ticket stack={stack} number={i + 1} total={@reworked.size}/>
+    }
+  </div>
+}
+
+data SortingRow { id: Text, piece: Text, size: Text, count: Int, goes_to: Text, becomes: Text }
+SortingRow is fields.Fields
+
+const sorting_columns = [
+  column("piece", "Old part"),
+  column("size", "Size in mm", sortable: false),
+  column("count", "Pieces"),
+  column("goes_to", "Goes to"),
+  column("becomes", "Becomes"),
+]
+
+fn sorting_row(stack: Stack, reworked: [Stack]) -> SortingRow {
+  ticket = reworked.find_where(other => other.id() == stack.id())
+  SortingRow {
+    id: stack.id(),
+    piece: stack.piece.title(),
+    size: size_text(stack.piece.panel),
+    count: stack.count,
+    goes_to: if ticket is some(i) { "Ticket {i + 1}" } else { stack.fate().label },
+    becomes: stack.pairing?.part.title() else "",
+  }
+}
+
+view SortingSheet(reworked: [Stack]) {
+  live rows = state.stacks.map(stack => sorting_row(stack, reworked))
+  live table = data_table.table(@rows, row => row.id, sorting_columns, is_paged: false)
+
+  <data_table.Table table={@table} label="Sorting sheet" empty="There are no old pieces to sort."/>
+}
+
+view Ticket(stack: Stack, number: Int, total: Int) {
+  pairing = stack.pairing else return
+
+  <article class="ticket light">
+    <header><strong>"Ticket {number} of {total}"</strong><span>{state.job.title}</span></header>
+    <div class="route">
+      <p class="count">"{stack.count} ×"</p>
+      <End label="Take old" part={stack.piece}/>
+      <End label="Make new" part={pairing.part}/>
+    </div>
+    <Overlay piece={stack.piece.panel} pairing={pairing} label="Drawing of {stack_title(stack)}"/>
+    <Legend/>
+    <ol>
+      for step in steps_for(stack.piece, pairing) { <li>{step}</li> }
+    </ol>
+    <footer>
+      <p>"Sizes are finished sizes, in mm. A hole's place is (from W1, from L1), after cutting."</p>
+      <span>"Done by"</span>
+      <span>"Checked by"</span>
+    </footer>
+  </article>
+}
+
+view End(label: Str, part: Part) {
+  <div><small>{label}</small><h2>{part.title()}</h2><small>{panel_text(part.panel)}</small></div>
+}

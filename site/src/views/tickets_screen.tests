@@ -1,0 +1,53 @@
+import test_tabs { css, open_tab }
+
+with test_tabs
+
+test "the sorting sheet sends every piece to a ticket, to assembly or to the scrap" {
+  tab = open_tab("/")
+  tab.click("Tickets")
+  expect tab.texts(css("tbody tr:has(td + td)")) == [
+    "SL Left side 2100 × 580 × 18 12 Ticket 1 SL Left side",
+    "SL Left side 2100 × 580 × 18 2 Ticket 2 SR Right side",
+    "SR Right side 2100 × 580 × 18 8 Ticket 3 SR Right side",
+    "TB Top and bottom 964 × 580 × 18 16 Ticket 4 TB Top and bottom",
+    "DR Door 2016 × 497 × 18 24 Ticket 5 DR Door",
+    "DR Door 2016 × 497 × 18 4 Ticket 6 DV Divider",
+    "HS Hat shelf 962 × 540 × 18 9 Ticket 7 HS Hat shelf",
+    "FS Filler strip 864 × 80 × 18 10 Use as is PL Plinth",
+    "DF Drawer front 958 × 180 × 18 8 Scrap",
+    "DS Drawer side 380 × 140 × 16 32 Use as is DS Drawer side",
+    "BK Back 2010 × 990 × 3 4 Scrap",
+  ]
+}
+
+test "a ticket follows an override, and has all that the bench needs" {
+  tab = open_tab("/")
+  tab.type("Pieces to move", "5")
+  tab.click("Move to Scrap")
+  tab.click("Tickets")
+  ticket = ".ticket:first-child"
+  expect tab.texts(css("{ticket} :is(strong, .count, h2, small, ol li)")) == [
+    "Ticket 1 of 7",
+    "7 ×",
+    "Take old",
+    "SL Left side",
+    "2100 × 580 × 18 Oak, lengthwise grain",
+    "Make new",
+    "SL Left side",
+    "2000 × 580 × 18 Oak, lengthwise grain",
+    "Lay it with face A up and edge L1 nearest you.",
+    "Cut 100 mm off the right end (W2), leaving 2000.",
+    "Finish the right end (W2).",
+    "Drill Ø8 × 12 deep in face A (on top) at (1991, 50), (1991, 530).",
+  ]
+}
+
+test "the printout has the tickets and none of the controls" {
+  tab = open_tab("/")
+  tab.click("Tickets")
+  controls = ["Print", "Undo", "Plan"]
+  expect controls.all(control => tab.is_visible(control))
+  tab.set_printing(true)
+  expect not controls.any(control => tab.is_visible(control))
+  expect tab.count(css(".ticket")) == 7
+}
