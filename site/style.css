@@ -9,6 +9,8 @@
   --new-work: light-dark(#1763c6, #6fb0ff);
 }
 
+h1, h2, h3, p { margin: 0; }
+
 [data-fate="reuse"] { --fate: light-dark(#27804f, #5fc48b); }
 [data-fate="rework"] { --fate: light-dark(#c9820f, #e9b04e); }
 [data-fate="scrap"] { --fate: light-dark(#bb4231, #ef8675); }

@@ -58,6 +58,9 @@ pub fn stacks_of(plan: Plan, from: Size) -> List<Stack> {
     }
   }
 
+  // The lots are in the order that they were decided, which would renumber the tickets at each
+  // lock.
+  stacks.sort_by(stack => (stack.has_new_role(), stack.new_code() else ""))
   if plan.scrapped[from] > 0 {
     stacks.push(Stack { piece, count: plan.scrapped[from], pairing: none })
   }

@@ -26,12 +26,9 @@ fn laying_step(pose: Pose) -> Text {
   nearest =
     Edge.all.first_where(edge => pose.move_edge(edge) == :l1) else panic("one edge is nearest")
   face = if pose.is_flipped { "B" } else { "A" }
-  step = "Lay it with face {face} up and edge {nearest.label} nearest you."
-  if pose == Pose {} {
-    step
-  } else {
-    "{step} From here on, its faces and edges have the new part's names."
-  }
+  if pose == Pose {} { return "Lay it with face A up and edge L1 nearest you." }
+  "Lay it as drawn, with its old face {face} up and its old edge {nearest.label} nearest you. "
+    + "They're now face A and edge L1."
 }
 
 // Each says what's left, since that's what the fence is set to.

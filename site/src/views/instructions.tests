@@ -18,7 +18,7 @@ test "the steps follow the piece from the way it's laid to its new label" {
   pairing = Pairing(door, Part { code: "SH", name: "Shelf", quantity: 1, panel }, at)
   expect brief_work(pairing) == "Rework: flip, 3 cuts, 1 edge, 3 holes"
   expect steps_for(door, pairing) == [
-    "Lay it with face B up and edge W1 nearest you. From here on, its faces and edges have the new part's names.",
+    "Lay it as drawn, with its old face B up and its old edge W1 nearest you. They're now face A and edge L1.",
     "Cut 600 mm off the far edge (L2), leaving 300.",
     "Cut 30 mm off the left end (W1), leaving 470.",
     "Cut 70 mm off the right end (W2), leaving 400.",

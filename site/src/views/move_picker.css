@@ -4,7 +4,7 @@ h3 { font-size: 0.95rem; }
 label { display: flex; gap: 0.5rem; align-items: center; }
 input { width: 5.5rem; }
 
-.choices { display: grid; grid-template-columns: repeat(auto-fill, minmax(min(16rem, 100%), 1fr)); gap: 0.4rem; }
+.choices { display: grid; grid-template-columns: repeat(auto-fill, minmax(min(19rem, 100%), 1fr)); gap: 0.4rem; }
 
 .choice {
   display: flex;
@@ -18,7 +18,7 @@ input { width: 5.5rem; }
 
 .choice:enabled:hover { border-color: var(--primary); background: var(--muted); }
 .choice:disabled { opacity: 0.55; }
-.about { display: grid; line-height: 1.25; overflow-wrap: anywhere; }
+.about { display: grid; flex: 1; line-height: 1.25; overflow-wrap: anywhere; }
 small { color: var(--muted-foreground); font-size: 0.75rem; }
 .limit { color: var(--foreground); font-weight: 600; }
 .bin { display: grid; flex: none; place-items: center; width: 5.6rem; height: 2.6rem; color: var(--destructive); }

@@ -61,3 +61,13 @@ test "scrap that an override keeps from a needed part says so" {
   tab.click("Release: Scrap 32 × DS")
   expect tab.is_visible("Your overrides keep it from a part that's still needed.")
 }
+
+test "locking a stack leaves the plan and its order alone" {
+  tab = open_tab("/")
+  rows = tab.texts(css(".stack-row"))
+  tab.click("4 × DR Door → DV Divider")
+  tab.click("Lock")
+  expect tab.texts(css(".stack-row")) == rows and tab.is_visible("Release all")
+  tab.click("Unlock")
+  expect not tab.is_visible("Release all")
+}
