@@ -18,6 +18,9 @@ h1, h2, h3, p { margin: 0; }
 .screen-header { display: flex; flex-wrap: wrap; gap: 0.5rem; align-items: center; margin-bottom: 1rem; }
 .screen-header hgroup { flex: 1 1 18rem; }
 
+.stats { margin-bottom: 1rem; }
+td.main-figure { font-size: 1.1rem; font-weight: 700; }
+
 @media screen {
   .print-only { display: none; }
 }

@@ -6,6 +6,7 @@ import widgets/tabs
 import widgets/tooltips
 import ./screens { Screen }
 import ./state
+import ./views/cut_screen { CutScreen }
 import ./views/plan_screen { PlanScreen }
 import ./views/tickets_screen { TicketsScreen }
 
@@ -67,6 +68,7 @@ view Page() {
         match screens.current {
           :plan => <PlanScreen/>
           :tickets => <TicketsScreen/>
+          :cut_list => <CutScreen/>
         }
       </tabs.Panel>
     </main>

@@ -3,6 +3,7 @@
 pub table Screen | label: Str {
   plan           | "Plan"
   tickets        | "Tickets"
+  cut_list       | "Cut list"
 }
 
 pub var current = Screen.plan

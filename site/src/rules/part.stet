@@ -3,7 +3,7 @@ import ./panel { Panel }
 pub type Count = Int where 0 <= it <= 99_999, "Enter a whole number from 0 to 99,999."
 
 // One line of a parts list. `quantity` is how many go into one wardrobe.
-pub data Part { key code: Text, name: Text, quantity: Count, panel: Panel }
+pub data Part { key code: Text, name: Text, quantity: Size, panel: Panel }
 
 pub fn Part.title(self) -> Text { "{@code} {@name}".trim() }
 

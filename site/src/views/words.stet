@@ -15,3 +15,9 @@ pub fn panel_text(panel: Panel) -> Text {
 pub fn stack_title(stack: Stack) -> Text {
   "{stack.piece.title()} → {stack.pairing?.part.title() else "Scrap"}"
 }
+
+pub fn board_text(panel: Panel) -> Text { "{mm_text(panel.thickness)} mm {panel.material}".trim() }
+
+pub fn edges_text(panel: Panel) -> Text {
+  if panel.finished.is_empty() { "none" } else { panel.finished.map(edge => edge.label).join(" ") }
+}

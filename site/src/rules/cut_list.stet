@@ -1,0 +1,43 @@
+// What still has to be cut from new board.
+import ./fit { has_material }
+import ./panel { Panel }
+import ./part { Part }
+import ./plan { Plan }
+
+pub data CutLine { part: Part, needed: Size, to_cut: Size }
+
+// Has a line for each part that the salvage doesn't cover, with those from one board together.
+pub fn cut_list(plan: Plan) -> List<CutLine> {
+  claim result.sum(line => line.to_cut) == plan.to_cut.sum()
+
+  var lines = List<CutLine>()
+  for to, to_cut in plan.to_cut {
+    if to_cut > 0 {
+      lines.push(CutLine { part: plan.needs[to].part, needed: plan.needs[to].count, to_cut })
+    }
+  }
+
+  lines.sort_by(
+    line => (0 - line.part.panel.thickness.units, line.part.panel.material.lower_ascii())
+  )
+  lines
+}
+
+// `like` is one of the panels from this board. `area` is in square millimeters, and allows for no
+// waste.
+pub data Board { like: Panel, pieces: Int, area: Int }
+
+pub fn boards_for(lines: [CutLine]) -> List<Board> {
+  var boards = List<Board>()
+  for line in lines {
+    panel = line.part.panel
+    at = boards.find_where(
+      board => board.like.thickness == panel.thickness and has_material(board.like, panel)
+    ) else boards.size
+    if at == boards.size { boards.push(Board { like: panel, pieces: 0, area: 0 }) }
+    boards[at].pieces += line.to_cut
+    boards[at].area += line.to_cut * panel.area()
+  }
+
+  boards
+}
