@@ -3,10 +3,12 @@ import icons { Icon }
 import site
 import widgets/shortcuts
 import widgets/tabs
+import widgets/toasts
 import widgets/tooltips
 import ./screens { Screen }
 import ./state
 import ./views/cut_screen { CutScreen }
+import ./views/parts_screen { PartsScreen }
 import ./views/plan_screen { PlanScreen }
 import ./views/tickets_screen { TicketsScreen }
 
@@ -66,12 +68,14 @@ view Page() {
     <main>
       <tabs.Panel id="screens">
         match screens.current {
+          :parts => <PartsScreen/>
           :plan => <PlanScreen/>
           :tickets => <TicketsScreen/>
           :cut_list => <CutScreen/>
         }
       </tabs.Panel>
     </main>
+    <toasts.ToastList/>
     <tooltips.Tooltips/>
   </div>
 }

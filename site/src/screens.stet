@@ -1,6 +1,7 @@
 // Which of the page's screens is showing.
 
 pub table Screen | label: Str {
+  parts          | "Parts lists"
   plan           | "Plan"
   tickets        | "Tickets"
   cut_list       | "Cut list"

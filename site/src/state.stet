@@ -3,10 +3,11 @@ import json { Json }
 import storage
 import extra/undo
 import ./lists/sample { sample_job }
+import ./rules/fit { Clearance }
 import ./rules/job { Job }
 import ./rules/moves { Move }
 import ./rules/outcome { Stack, all_stacks }
-import ./rules/part { Part }
+import ./rules/part { Count, Part }
 import ./rules/planner { all_fits, position_of, propose }
 import ./rules/search { Fit }
 
@@ -73,3 +74,10 @@ pub fn is_locked(stack: Stack) -> Bool {
 pub fn release(piece: Str, part: Text?) { change(it => it.overrides.release(piece, part)) }
 
 pub fn release_all() { change(it => it.overrides.all.clear()) }
+
+pub fn set_title(title: Str) { change(it => it.title = title.trim()) }
+pub fn set_wardrobes(count: Count) { change(it => it.wardrobes = count) }
+pub fn set_can_flip(can_flip: Bool) { change(it => it.shop.can_flip = can_flip) }
+pub fn set_clearance(clearance: Clearance) { change(it => it.shop.clearance = clearance) }
+pub fn set_pieces_cut(code: Str, count: Count) { change(it => it.set_pieces_cut(code, count)) }
+pub fn fill_pieces_cut(wardrobes: Count) { change(it => it.fill_pieces_cut(wardrobes)) }

@@ -18,3 +18,27 @@ pub fn Job.old_parts(self) -> List<Part> { @stock.map(batch => batch.part) }
 pub fn Job.needs(self) -> List<Batch> {
   @new_parts.map(part => Batch { part, count: part.quantity * @wardrobes })
 }
+
+pub table Design | word: Str {
+  previous       | "old"
+  revised        | "new"
+}
+
+pub fn Job.parts(self, design: Design) -> List<Part> {
+  if design == :previous { @old_parts() } else { @new_parts }
+}
+
+pub fn Job.pieces_cut(self, code: Str) -> Size {
+  @stock.first_where(batch => batch.part.code == code)?.count else 0
+}
+
+pub fn Job.set_pieces_cut(edit self, code: Str, count: Size) {
+  for edit batch in @stock {
+    if batch.part.code == code { batch.count = count }
+  }
+}
+
+// Counts every old part as cut for this many wardrobes.
+pub fn Job.fill_pieces_cut(edit self, wardrobes: Count) {
+  for edit batch in @stock { batch.count = batch.part.quantity * wardrobes }
+}

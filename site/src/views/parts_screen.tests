@@ -1,0 +1,73 @@
+import test_tabs { BrowserTab, css, open_tab }
+
+with test_tabs
+
+fn parts_tab() -> BrowserTab {
+  tab = open_tab("/")
+  tab.click("Parts lists")
+  tab
+}
+
+// Returns the pieces to use as they are, to rework and to scrap, and then those to cut.
+fn totals(tab: BrowserTab) -> List<Text> {
+  tab.click("Plan")
+  tab.texts(css(".summary dd"))
+}
+
+test "the new design says how each part has changed" {
+  expect parts_tab().texts(css(".changes")) == [
+    "size, holes", "size, holes", "size, holes", "size, holes", "new part", "size", "new part",
+    "new part", "size, grain, holes", "nothing", "size, thickness",
+  ]
+}
+
+test "a count that's typed and left reaches the plan" {
+  tab = parts_tab()
+  tab.type("Pieces cut of DS Drawer side", "50")
+  expect totals(tab) == ["58", "75", "14", "83"]
+}
+
+test "a count that can't be right is turned down" {
+  tab = parts_tab()
+  for typed in ["-3", "2.5", "100000"] {
+    tab.type("Pieces cut of BK Back", typed)
+    tab.press("tab")
+    expect tab.value("Pieces cut of BK Back") == "4"
+  }
+
+  expect tab.is_disabled("Undo")
+}
+
+test "every count can be set from a number of wardrobes" {
+  tab = parts_tab()
+  tab.type("Whole wardrobes cut", "3")
+  tab.click("Set every count")
+  expect tab.value("Pieces cut of SL Left side") == "3"
+  expect tab.value("Pieces cut of DS Drawer side") == "12"
+}
+
+test "the workshop's settings decide what can be salvaged" {
+  tab = parts_tab()
+  tab.click("Pieces may be flipped over")
+  tab.click("Plan")
+  expect not tab.is_visible("2 × SL Left side → SR Right side")
+  tab.click("Undo")
+  expect tab.is_visible("2 × SL Left side → SR Right side")
+
+  // The old hinge holes end 10.5 mm from the new door.
+  for (gap, is_saved) in [("10.5", true), ("10.6", false)] {
+    tab.click("Parts lists")
+    tab.type("Least gap from cut to old hole, in mm", gap)
+    tab.click("Plan")
+    expect tab.is_visible(css(`[aria-label$="DR Door → DR Door"]`)) == is_saved
+  }
+}
+
+test "an override says when a smaller run leaves no room for it" {
+  tab = open_tab("/")
+  tab.click("Lock")
+  tab.click("Parts lists")
+  tab.type("New wardrobes to build", "5")
+  tab.click("Plan")
+  expect tab.texts(css(".unmet")) == ["Make 12 × SL from SL (the counts allow only 5)"]
+}
