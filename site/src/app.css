@@ -12,7 +12,17 @@
 .product :global(svg) { color: var(--wood); }
 .job-title { flex: 1; margin-inline-start: 0.6rem; overflow: hidden; opacity: 0.8; text-overflow: ellipsis; white-space: nowrap; }
 
-nav { padding: 0.25rem var(--gutter) 0; border-bottom: 1px solid var(--border); background: var(--card); }
+nav {
+  display: flex;
+  flex-wrap: wrap-reverse;
+  column-gap: 2rem;
+  align-items: center;
+  justify-content: space-between;
+  padding: 0.25rem var(--gutter) 0;
+  border-bottom: 1px solid var(--border);
+  background: var(--card);
+}
+
 nav :global([role="tablist"]) { margin: 0; border: 0; box-shadow: none; }
 
 main :global([role="tabpanel"]) { display: block; padding: 0; }

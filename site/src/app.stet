@@ -1,6 +1,7 @@
 // Plans what to do with the pieces that were cut before a wardrobe's design changed.
 import icons { Icon }
 import site
+import widgets/dialog
 import widgets/shortcuts
 import widgets/tabs
 import widgets/toasts
@@ -8,6 +9,7 @@ import widgets/tooltips
 import ./screens { Screen }
 import ./state
 import ./views/cut_screen { CutScreen }
+import ./views/job_menu { JobMenu, SampleNotice }
 import ./views/parts_screen { PartsScreen }
 import ./views/plan_screen { PlanScreen }
 import ./views/tickets_screen { TicketsScreen }
@@ -53,6 +55,7 @@ view Page() {
       >
         <Icon name={icons.redo_2}/>
       </button>
+      <JobMenu/>
     </header>
     <nav>
       <tabs.Tabs
@@ -64,6 +67,7 @@ view Page() {
       >
         view label(screen) { {screen.label} }
       </tabs.Tabs>
+      <SampleNotice/>
     </nav>
     <main>
       <tabs.Panel id="screens">
@@ -75,6 +79,7 @@ view Page() {
         }
       </tabs.Panel>
     </main>
+    <dialog.ConfirmDialog/>
     <toasts.ToastList/>
     <tooltips.Tooltips/>
   </div>

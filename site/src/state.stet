@@ -4,7 +4,7 @@ import storage
 import extra/undo
 import ./lists/sample { sample_job }
 import ./rules/fit { Clearance }
-import ./rules/job { Job }
+import ./rules/job { Design, Job }
 import ./rules/moves { Move }
 import ./rules/outcome { Stack, all_stacks }
 import ./rules/part { Count, Part }
@@ -24,6 +24,9 @@ pub live can_undo = @history.can_undo()
 pub live can_redo = @history.can_redo()
 
 pub live job = @store.value.job
+pub live is_unreadable = @store.is_unreadable
+pub live is_sample = @old_parts == sample_job.old_parts() and @new_parts == sample_job.new_parts
+pub live has_own_work = @job != sample_job and @job != Job { shop: @job.shop }
 
 // These are kept apart from the job, so that a new count or override doesn't repeat the search.
 live old_parts = @job.old_parts()
@@ -81,3 +84,7 @@ pub fn set_can_flip(can_flip: Bool) { change(it => it.shop.can_flip = can_flip) 
 pub fn set_clearance(clearance: Clearance) { change(it => it.shop.clearance = clearance) }
 pub fn set_pieces_cut(code: Str, count: Count) { change(it => it.set_pieces_cut(code, count)) }
 pub fn fill_pieces_cut(wardrobes: Count) { change(it => it.fill_pieces_cut(wardrobes)) }
+
+pub fn set_parts(design: Design, parts: [Part]) { change(it => it.set_parts(design, parts)) }
+pub fn start_new_job() { change(it => it = Job { shop: it.shop }) }
+pub fn open_sample() { change(it => it = sample_job) }

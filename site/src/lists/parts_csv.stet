@@ -113,7 +113,9 @@ pub fn write_parts(parts: [Part]) -> Text {
   for part in parts {
     draft = PartDraft.of(part)
     edges = draft.finished.map(edge => edge.label).join(" ")
-    holes = draft.holes.map(hole_text).join("; ")
+
+    // A semicolon is read too, but many spreadsheets would take it for the end of the cell.
+    holes = draft.holes.map(hole_text).join(" | ")
     writer.write_row([
       draft.code,
       draft.name,

@@ -42,3 +42,16 @@ pub fn Job.set_pieces_cut(edit self, code: Str, count: Size) {
 pub fn Job.fill_pieces_cut(edit self, wardrobes: Count) {
   for edit batch in @stock { batch.count = batch.part.quantity * wardrobes }
 }
+
+// Replaces a design's parts. Counts and overrides stay with the codes that are still there.
+pub fn Job.set_parts(edit self, design: Design, parts: [Part]) {
+  match design {
+    :previous => @stock = parts.map(part => Batch { part, count: @pieces_cut(part.code) })
+    :revised => @new_parts = parts
+  }
+
+  @overrides.all.retain(override => {
+    code = (if design == :previous { some(override.piece) } else { override.part }) else return true
+    parts.any(part => part.code == code)
+  })
+}

@@ -1,7 +1,10 @@
 // Where a job is entered: the run, the two parts lists, and how many old pieces there are.
+import icons { Icon }
 import ../rules/job { Design }
 import ../rules/part { Count }
 import ../state
+import ./download { download_parts }
+import ./load_dialog { LoadDialog }
 import ./parts_table { PartsTable }
 
 pub view PartsScreen() {
@@ -50,11 +53,35 @@ view RunSettings() {
 }
 
 view DesignCard(design: Design) {
+  var is_loading = false
+  live parts = state.job.parts(design)
+
   <section class="design" data-design={design}>
-    <header><h2>"The {design.word} design"</h2></header>
-    <PartsTable design={design}/>
-    if design == :previous { <FillCounts/> }
+    <header>
+      <h2>"The {design.word} design"</h2>
+      <button aria-label="Load the {design.word} list" on.click={@is_loading = true}>
+        <Icon name={icons.upload}/>"Load"
+      </button>
+      <button
+        class="ghost icon"
+        aria-label="Download the {design.word} list"
+        data-tip="Download as CSV"
+        disabled={@parts.is_empty()}
+        on.click={download_parts(@parts, "{design.word}-parts.csv")}
+      >
+        <Icon name={icons.download}/>
+      </button>
+    </header>
+    if @parts.is_empty() {
+      <p class="empty">"There are no parts yet. Load a CSV file, or paste from a spreadsheet."</p>
+    } else {
+      <PartsTable design={design}/>
+      if design == :previous { <FillCounts/> }
+    }
   </section>
+  if @is_loading {
+    <LoadDialog design={design} on.close={@is_loading = false}/>
+  }
 }
 
 view FillCounts() {

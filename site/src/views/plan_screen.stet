@@ -3,6 +3,7 @@ import icons { Icon }
 import ../drawing/overlay { Thumbnail }
 import ../rules/moves { Move }
 import ../rules/outcome { Stack }
+import ../screens
 import ../state
 import ./instructions { brief_work }
 import ./override_list { OverrideList }
@@ -11,6 +12,25 @@ import ./summary { Summary }
 import ./words { size_text, stack_title }
 
 pub view PlanScreen() {
+  if missing_entry() is some(advice) {
+    <div class="empty">
+      <h1>"There's nothing to plan yet"</h1>
+      <p>{advice}</p>
+      <button class="primary" on.click={screens.show(:parts)}>"Go to the parts lists"</button>
+    </div>
+  } else {
+    <Proposal/>
+  }
+}
+
+fn missing_entry() -> Text? {
+  if state.job.stock.is_empty() { return "Load the old design's parts list." }
+  if state.job.new_parts.is_empty() { return "Load the new design's parts list." }
+  if state.stacks.is_empty() { return "Enter how many of the old pieces have been cut." }
+  none
+}
+
+view Proposal() {
   var chosen: (Text, Text?)? = none
   live shown = stack_to_show(state.stacks, @chosen)
 

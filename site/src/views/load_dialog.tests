@@ -1,0 +1,95 @@
+import test_tabs { css, open_tab }
+import ../lists/sample
+
+with test_tabs
+
+const headings = "code,name,quantity,material,length,width,thickness,grain,edges,holes\n"
+
+test "a job goes from two lists and a count to its tickets and cut list" {
+  tab = open_tab("/")
+  tab.click("Start your own job")
+  tab.add_file("old.csv", "text/csv", "{headings}A,Side,2,Ash,900,400,18,l,L1,850 50 8".bytes)
+  tab.click("Load the old list")
+  tab.drop_files(css(".drop"), ["old.csv"])
+  expect tab.is_visible("Loaded 1 part. Now check how many of each are cut.")
+  tab.click("Load the new list")
+  tab.paste(
+    "Or paste from a spreadsheet",
+    "{headings}B,Shelf,3,Ash,800,400,18,l,L1,".replace(",", "\t"),
+  )
+  tab.click("Load pasted list")
+  tab.click("Plan")
+  expect tab.is_visible("Enter how many of the old pieces have been cut.")
+
+  tab.click("Go to the parts lists")
+  tab.type("Pieces cut of A Side", "5")
+  tab.type("New wardrobes to build", "4")
+  tab.click("Tickets")
+  expect tab.texts(css(".ticket ol li"))[1..]
+    == ["Cut 100 mm off the right end (W2), leaving 800.", "Relabel it B Shelf."]
+  tab.reload()
+  tab.click("Cut list")
+  expect tab.texts(css("h1")) == ["7 pieces still to cut"]
+}
+
+test "a list with a mistake, or a file that isn't text, changes nothing" {
+  tab = open_tab("/")
+  tab.click("Parts lists")
+  tab.click("Load the new list")
+  tab.paste("Or paste from a spreadsheet", "{headings}A,,1,,9,9,9,,,\nB,,1,,9,9,9,,,10 5 2")
+  tab.click("Load pasted list")
+  expect tab.texts(css(".problems p"))
+    == ["Line 3: Hole 1: To be on the panel, x has to be from 0 to 9."]
+  tab.add_file("list.xlsx", "application/zip", [0x50, 0xff, 0xfe])
+  tab.drop_files(css(".drop"), ["list.xlsx"])
+  expect tab.has_text(css(".problems"), "CSV UTF-8")
+  tab.click("Cancel")
+  expect tab.is_disabled("Undo")
+}
+
+test "a list that's loaded again keeps the counts and overrides of the codes that remain" {
+  tab = open_tab("/")
+  tab.click("Lock")
+  tab.click("9 × HS Hat shelf → HS Hat shelf")
+  tab.click("Lock")
+  tab.click("Parts lists")
+  tab.click("Load the old list")
+  tab.paste("Or paste from a spreadsheet", sample.old_list.replace("SL,", "XX,"))
+  tab.click("Load pasted list")
+  expect tab.value("Pieces cut of XX Left side") == "0"
+    and tab.value("Pieces cut of DR Door") == "28"
+  tab.click("Download the old list")
+  expect tab.downloads()[0].text().contains("\nXX,Left side,1,Oak,2100,")
+  tab.click("Plan")
+  expect tab.texts(css(".overrides p")) == ["Make 9 × HS from HS"]
+}
+
+test "a job with work in it is replaced only after a yes, and each screen copes with an empty one" {
+  tab = open_tab("/")
+  tab.click("Lock")
+  tab.click("Start your own job")
+  tab.click("Cancel")
+  expect tab.is_visible("Unlock")
+  tab.click("Job menu")
+  tab.click("New job")
+  tab.click("Replace")
+  for (screen, words) in [
+    ("Plan", "Load the old design's parts list."),
+    ("Tickets", "There are no old pieces to sort."),
+    ("Cut list", "Nothing has to be cut."),
+  ] {
+    tab.click(screen)
+    expect tab.is_visible(words)
+  }
+
+  tab.click("Job menu")
+  tab.click("Open the sample")
+  expect tab.is_visible("117 of 129 pieces saved")
+}
+
+test "a saved job that can't be read is reported" {
+  tab = open_tab("/")
+  tab.store(:local, "salvage-job", "\{\"job\": 7")
+  tab.reload()
+  expect tab.has_text(css(".sample-notice"), "couldn't be read")
+}
