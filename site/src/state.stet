@@ -44,10 +44,11 @@ pub fn fits_of(piece: Str) -> List<(Part, Fit)> {
 }
 
 // Every change to the job goes through here, and is one step to undo.
-fn change(make_change: pure fn(edit Job)) {
+fn change<R: Owned>(make_change: pure fn(edit Job) -> R) -> R {
   before = copy @job
-  @store.change(saved => make_change(edit saved.job))
+  answer = @store.change(saved => make_change(edit saved.job))
   if @job != before { @history.record(before) }
+  answer
 }
 
 pub fn undo_change() {
@@ -88,3 +89,9 @@ pub fn fill_pieces_cut(wardrobes: Count) { change(it => it.fill_pieces_cut(wardr
 pub fn set_parts(design: Design, parts: [Part]) { change(it => it.set_parts(design, parts)) }
 pub fn start_new_job() { change(it => it = Job { shop: it.shop }) }
 pub fn open_sample() { change(it => it = sample_job) }
+pub fn remove_part(design: Design, code: Str) { change(it => it.remove_part(design, code)) }
+
+// Returns false if another part of the design has this one's code.
+pub fn put_part(design: Design, replacing: Text?, part: Part) -> Bool {
+  change(it => it.put_part(design, replacing, part))
+}

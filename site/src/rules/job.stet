@@ -55,3 +55,34 @@ pub fn Job.set_parts(edit self, design: Design, parts: [Part]) {
     parts.any(part => part.code == code)
   })
 }
+
+// Adds a part, or puts it in place of the one whose code is `replacing`, which hands on its count
+// and its overrides. Returns false, and changes nothing, if another part has its code.
+pub fn Job.put_part(edit self, design: Design, replacing: Text?, part: Part) -> Bool {
+  var parts = @parts(design)
+  if replacing != part.code and parts.any(other => other.code == part.code) { return false }
+  if parts.find_where(other => replacing == other.code) is some(at) {
+    @rename(design, parts[at].code, part.code)
+    parts[at] = part
+  } else {
+    parts.push(part)
+  }
+
+  @set_parts(design, parts)
+  true
+}
+
+fn Job.rename(edit self, design: Design, from: Str, to: Str) {
+  for edit batch in @stock {
+    if design == :previous and batch.part.code == from { batch.part.code = to }
+  }
+
+  for edit override in @overrides.all {
+    if design == :previous and override.piece == from { override.piece = to }
+    if design == :revised and override.part == from { override.part = to }
+  }
+}
+
+pub fn Job.remove_part(edit self, design: Design, code: Str) {
+  @set_parts(design, @parts(design).filter(part => part.code != code))
+}

@@ -1,10 +1,11 @@
 // Where a job is entered: the run, the two parts lists, and how many old pieces there are.
 import icons { Icon }
 import ../rules/job { Design }
-import ../rules/part { Count }
+import ../rules/part { Count, Part }
 import ../state
 import ./download { download_parts }
 import ./load_dialog { LoadDialog }
+import ./part_dialog { PartDialog }
 import ./parts_table { PartsTable }
 
 pub view PartsScreen() {
@@ -52,15 +53,20 @@ view RunSettings() {
   </section>
 }
 
+type OpenDialog = closed | load | part(original: Part?)
+
 view DesignCard(design: Design) {
-  var is_loading = false
+  var dialog = OpenDialog.closed
   live parts = state.job.parts(design)
 
   <section class="design" data-design={design}>
     <header>
       <h2>"The {design.word} design"</h2>
-      <button aria-label="Load the {design.word} list" on.click={@is_loading = true}>
+      <button aria-label="Load the {design.word} list" on.click={@dialog = :load}>
         <Icon name={icons.upload}/>"Load"
+      </button>
+      <button aria-label="Add a part to the {design.word} list" on.click={@dialog = :part(none)}>
+        <Icon name={icons.plus}/>"Add a part"
       </button>
       <button
         class="ghost icon"
@@ -73,14 +79,21 @@ view DesignCard(design: Design) {
       </button>
     </header>
     if @parts.is_empty() {
-      <p class="empty">"There are no parts yet. Load a CSV file, or paste from a spreadsheet."</p>
+      <p class="empty">"There are no parts yet. Load a list, or add them one by one."</p>
     } else {
-      <PartsTable design={design}/>
+      <PartsTable design={design} on.open={@dialog = :part(value)}/>
       if design == :previous { <FillCounts/> }
     }
   </section>
-  if @is_loading {
-    <LoadDialog design={design} on.close={@is_loading = false}/>
+  match @dialog {
+    :closed => {}
+    :load => <LoadDialog design={design} on.close={@dialog = :closed}/>
+    :part(original) => <PartDialog
+      key={original?.code else ""}
+      design={design}
+      original={original}
+      on.close={@dialog = :closed}
+    />
   }
 }
 

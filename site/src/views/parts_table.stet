@@ -1,6 +1,7 @@
 // One design's parts. The old design's have a field for the pieces cut, and the new design's say
 // what has changed.
 import fields
+import icons { Icon }
 import extra/data_table { Column, column }
 import widgets/toasts
 import ../drawing/overlay { Thumbnail }
@@ -22,10 +23,11 @@ fn columns_for(design: Design) -> List<Column> {
     } else {
       column("changes", "Changed", cell_class: "wrap", has_data: false)
     },
+    data_table.actions_column("Edit"),
   ]
 }
 
-pub view PartsTable(design: Design) {
+pub view PartsTable(design: Design, on.open: Part) {
   live parts = state.job.parts(design)
   live rows =
     @parts.map(part => PartRow { code: part.code, title: part.title(), quantity: part.quantity })
@@ -39,6 +41,15 @@ pub view PartsTable(design: Design) {
         "title" => <PartName part={part}/>
         "pieces" => <PiecesField part={part}/>
         "changes" => <span class="changes">{changes_text(part, state.job.old_parts())}</span>
+        "actions" => {
+          <button
+            class="ghost icon"
+            aria-label="Edit {design.word} {row.title}"
+            on.click={on.open(part)}
+          >
+            <Icon name={icons.pencil}/>
+          </button>
+        }
         else => "{row.quantity}"
       }
     }

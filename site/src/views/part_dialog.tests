@@ -1,0 +1,84 @@
+import test_tabs { BrowserTab, css, open_tab }
+
+with test_tabs
+
+fn open_form(tab: BrowserTab, button: Str) {
+  tab.click("Parts lists")
+  tab.click(button)
+}
+
+test "a part that's added by hand gives the scrapped drawer fronts a use" {
+  tab = open_tab("/")
+  open_form(tab, "Add a part to the new list")
+  for (field, text) in [
+    ("Code", "TF"), ("Name", "Tray"), ("Material", "oak"), ("Length in mm", "180"),
+    ("Width in mm", "450"), ("Thickness in mm", "18"),
+  ] {
+    tab.type(field, text)
+  }
+
+  tab.click("W1, left end")
+  tab.click("Add a hole")
+  expect tab.is_focused("Hole 1 x")
+  for (field, text) in [("x", "90"), ("y", "415"), ("diameter", "5")] {
+    tab.type("Hole 1 {field}", text)
+  }
+
+  expect tab.count(css("dialog .hole")) == 1 and tab.count(css("dialog .edge")) == 1
+  tab.click("Save")
+  tab.click("Plan")
+  expect tab.texts(css(".stack-row")).has("8 TF Tray Rework: 1 cut New role")
+}
+
+test "a half-filled hole or a code that's taken stops the save, and Cancel forgets both" {
+  tab = open_tab("/")
+  open_form(tab, "Edit old HS Hat shelf")
+  tab.type("Code", "DR")
+  tab.click("Add a hole")
+  tab.click("Save")
+  expect tab.is_visible("Hole 1: To be on the panel, x has to be from 0 to 962.")
+  tab.click("Remove hole 1")
+  tab.click("Save")
+  expect tab.is_visible("Another part already has the code DR.")
+  tab.click("Cancel")
+  expect tab.is_disabled("Undo")
+  tab.click("Edit old HS Hat shelf")
+  expect tab.value("Code") == "HS"
+}
+
+test "a part that gets a new code keeps its count and its overrides" {
+  tab = open_tab("/")
+  tab.click("Lock")
+  for (design, code) in [("old", "S1"), ("new", "S2")] {
+    open_form(tab, "Edit {design} SL Left side")
+    tab.type("Code", code)
+    tab.click("Save")
+  }
+
+  expect tab.value("Pieces cut of S1 Left side") == "14"
+  tab.click("Plan")
+  expect tab.texts(css(".overrides p")) == ["Make 12 × S2 from S1"]
+}
+
+test "a locked pairing is dropped from the plan once one of its holes isn't wanted" {
+  tab = open_tab("/")
+  tab.click("Lock")
+  open_form(tab, "Edit new SL Left side")
+  tab.click("Remove hole 5")
+  expect tab.value("Hole 5 y") == "543"
+  tab.click("Save")
+  tab.click("Plan")
+  expect tab.texts(css(".unmet"))
+    == ["Make 12 × SL from SL (not followed: an unwanted hole would remain)"]
+  expect not tab.is_visible("12 × SL Left side → SL Left side")
+}
+
+test "a part that's removed takes its pieces with it, until Undo" {
+  tab = open_tab("/")
+  open_form(tab, "Edit old BK Back")
+  tab.click("Remove part")
+  tab.click("Plan")
+  expect tab.is_visible("117 of 125 pieces saved")
+  tab.click("Undo")
+  expect tab.is_visible("117 of 129 pieces saved")
+}
