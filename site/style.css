@@ -19,6 +19,9 @@ h1, h2, h3, p { margin: 0; }
 .screen-header hgroup { flex: 1 1 18rem; }
 
 .stats { margin-bottom: 1rem; }
+
+/* Columns of equal width would cut sizes short, above all on paper. */
+.app table { table-layout: auto; }
 td.main-figure { font-size: 1.1rem; font-weight: 700; }
 
 @media screen {
@@ -27,4 +30,5 @@ td.main-figure { font-size: 1.1rem; font-weight: 700; }
 
 @media print {
   .screen-header button { display: none; }
+  .app table { font-size: 9pt; }
 }

@@ -24,3 +24,13 @@ test "two tabs share the job, and neither can undo the other's work" {
   for tab in [first, second] { expect tab.texts(css("h1")) == ["96 of 129 pieces saved"] }
   expect first.is_disabled("Undo") and second.is_enabled("Undo")
 }
+
+test "every screen fits a phone" {
+  tab = open_tab("/")
+  tab.resize(360, 740)
+  tab.click("Move to DV Divider")
+  for screen in Screen.all {
+    tab.click(screen.label)
+    expect not tab.overflows_horizontally(css("html"))
+  }
+}

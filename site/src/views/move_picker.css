@@ -1,4 +1,4 @@
-.picker { display: grid; gap: 0.6rem; padding: 0.8rem 1.25rem 1.25rem; border-top: 1px solid var(--border); }
+.picker { display: grid; gap: 0.6rem; align-content: start; }
 header { display: flex; flex-wrap: wrap; gap: 0.5rem 1rem; align-items: center; justify-content: space-between; }
 h3 { font-size: 0.95rem; }
 label { display: flex; gap: 0.5rem; align-items: center; }

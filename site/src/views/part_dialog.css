@@ -16,5 +16,6 @@ footer p { flex: 1 0 100%; }
 
 @media (width < 40rem) {
   .sizes { grid-template-columns: 1fr 1fr; }
-  .hole-row input { padding-inline: 0.2rem; }
+  .hole-row { grid-template-columns: 1fr 1fr 1fr 1.7fr 0.8fr 1.75rem; font-size: 0.8rem; }
+  .hole-row :is(input, select) { padding-inline: 0.2rem; background-image: none; }
 }

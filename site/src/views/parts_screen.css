@@ -16,9 +16,9 @@
   margin-top: 1.5rem;
 }
 
-.design { padding: 1rem; border: 1px solid var(--border); border-radius: 10px; background: var(--card); }
+.design { padding: 1rem; border: 1px solid var(--border); border-radius: 10px; }
 .design header { display: flex; flex-wrap: wrap; gap: 0.4rem; align-items: center; margin-bottom: 0.5rem; }
-h2 { flex: 1 0 9rem; font-size: 1.1rem; }
+h2 { flex: 1 0 15rem; font-size: 1.1rem; }
 
 .fill { display: flex; flex-flow: row wrap; gap: 0.5rem; align-items: center; justify-content: end; margin-top: 0.9rem; }
 .fill label { display: flex; gap: 0.5rem; align-items: center; }

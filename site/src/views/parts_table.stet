@@ -17,11 +17,11 @@ PartRow is fields.Fields
 fn columns_for(design: Design) -> List<Column> {
   [
     column("title", "Part", cell_class: "wrap"),
-    column("quantity", "Per unit", sortable: false),
+    column("quantity", "Qty", sortable: false, width: 56),
     if design == :previous {
-      column("pieces", "Pieces cut", has_data: false)
+      column("pieces", "Pieces cut", width: 144, has_data: false)
     } else {
-      column("changes", "Changed", cell_class: "wrap", has_data: false)
+      column("changes", "Changed", width: 120, cell_class: "wrap", has_data: false)
     },
     data_table.actions_column("Edit"),
   ]

@@ -21,6 +21,12 @@ figure { margin: 0; border-block: 1px solid var(--border); background: var(--pap
   padding: 1rem 1.25rem;
 }
 
+.reading { display: grid; gap: 1rem; align-content: start; padding-top: 0.45rem; }
 ol { margin: 0; padding-inline-start: 1.3rem; }
 ul { margin: 0; padding: 0; font-size: 0.85rem; list-style: none; }
 li { margin: 0 0 0.25rem; }
+
+/* This leaves room for the zoom buttons, which would cover a corner of so small a drawing. */
+@media (width < 40rem) {
+  figure :global(.overlay) { padding-bottom: 2rem; }
+}

@@ -35,10 +35,12 @@ pub view StackDetail(stack: Stack, on.move: Move) {
       <Legend/>
     </figure>
     <div class="notes">
-      <Steps stack={stack}/>
-      <Obstacles piece={stack.piece.code}/>
+      <div class="reading">
+        <Steps stack={stack}/>
+        <Obstacles piece={stack.piece.code}/>
+      </div>
+      <MovePicker key={stack.count} stack={stack} on.move={on.move(value)}/>
     </div>
-    <MovePicker key={stack.count} stack={stack} on.move={on.move(value)}/>
   </article>
 }
 
