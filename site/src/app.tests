@@ -34,3 +34,40 @@ test "every screen fits a phone" {
     expect not tab.overflows_horizontally(css("html"))
   }
 }
+
+// Sixty parts of one board, of which every sixth is a side with a hundred shelf-pin holes.
+fn long_list(shortened_by: Int) -> Text {
+  var list = "code,name,quantity,material,length,width,thickness,grain,edges,holes\n"
+  for i in 0..60 {
+    (length, pairs) = if i % 6 == 0 { (2000 + i, 50) } else { (400 + 20 * i, i % 5) }
+    holes =
+      List.filled_by(pairs, n => "{100 + 32 * n} 37 5 A 12|{100 + 32 * n} 263 5 A 12").join("|")
+    list.add("P{i},Part,2,Oak,{length - shortened_by},{300 + 4 * i},18,any,L1,{holes}\n")
+  }
+
+  list
+}
+
+test "a large job is planned, and all of its cut list is printed" {
+  set_time_limit(120s)
+  tab = open_tab("/")
+  tab.click("Parts lists")
+  for (design, shortened_by) in [("old", 0), ("new", 50)] {
+    tab.click("Load the {design} list")
+    tab.paste("Or paste from a spreadsheet", long_list(shortened_by))
+    tab.click("Load pasted list")
+  }
+
+  tab.type("Whole wardrobes cut", "5")
+  tab.press("enter")
+  tab.click("Plan")
+  expect tab.texts(css("h1")) == ["600 of 600 pieces saved"]
+  tab.click("Cut list")
+  tab.set_printing(true)
+  expect tab.texts(css("td.main-figure")).sum(count => count.to_int() else 0) == 1440 - 600
+}
+
+test "random use never breaks the page" {
+  set_time_limit(120s)
+  open_tab("/").run_random_steps(120)
+}
