@@ -44,7 +44,6 @@ fn other_pairings(stack: Stack) -> List<Pairing> {
   pairings
 }
 
-// The second click of a double click is ignored, since another choice is under the pointer by then.
 view Choice(stack: Stack, pairing: Pairing?, count: Size, on.move: Move) {
   live move = Move {
     piece: stack.piece.code,
@@ -60,7 +59,7 @@ view Choice(stack: Stack, pairing: Pairing?, count: Size, on.move: Move) {
     class="plain choice"
     aria-label="Move to {@title}"
     disabled={@room == 0}
-    on.click={if event.click_count <= 1 { on.move(@move) }}
+    on.click={on.move(@move)}
   >
     if pairing is none {
       <span class="bin"><Icon name={icons.trash_2}/></span>

@@ -123,6 +123,7 @@ view Holes(edit holes: List<HoleDraft>) {
   </fieldset>
 }
 
+// A double click removes one hole, and not also the one that moves up into its row.
 view HoleRow(edit hole: HoleDraft, number: Int, on.remove) {
   <div class="hole-row">
     <input

@@ -75,7 +75,11 @@ view Ticket(stack: Stack, number: Int, total: Int) {
       <End label="Take old" part={stack.piece}/>
       <End label="Make new" part={pairing.part}/>
     </div>
-    <Overlay piece={stack.piece.panel} pairing={pairing} label="Drawing of {stack_title(stack)}"/>
+    <Overlay
+      piece={stack.piece.panel}
+      pairing={stack.pairing}
+      label="Drawing of {stack_title(stack)}"
+    />
     <Legend/>
     <ol>
       for step in steps_for(stack.piece, pairing) { <li>{step}</li> }
