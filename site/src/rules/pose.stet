@@ -90,6 +90,7 @@ spec fn distance_to(edge: Edge, hole: Hole, panel: Panel) -> Int {
 pub proof fn laying_is_rigid(pose: Pose, panel: Panel, edge: Edge) {
   spec laid = pose.lay(panel)
   claim laid.holes.size == panel.holes.size
+  claim every i in 0..panel.holes.size { laid.holes[i].diameter == panel.holes[i].diameter }
   claim every i in 0..panel.holes.size {
     distance_to(pose.move_edge(edge), laid.holes[i], laid)
       == distance_to(edge, panel.holes[i], panel)

@@ -17,6 +17,14 @@ pub data Work {
 pub fn work_for(piece: Panel, part: Panel, at: Placement) -> Work {
   spec old_holes = at.pose.lay(piece).holes.map(hole => at.measure_from_part(hole))
 
+  // The cuts leave exactly the part's length and width.
+  claim at.pose.lay(piece).length.units
+      - result.cuts.sum(cut => if cut.edge is :w1 | :w2 { cut.amount.units } else { 0 })
+    == part.length.units
+  claim at.pose.lay(piece).width.units
+      - result.cuts.sum(cut => if cut.edge is :l1 | :l2 { cut.amount.units } else { 0 })
+    == part.width.units
+
   // Each hole that the part needs is either there already or drilled, and nothing else is drilled.
   claim every hole in part.holes { old_holes.has(hole) != result.to_drill.has(hole) }
   claim every hole in result.to_drill { part.holes.has(hole) }
@@ -34,7 +42,7 @@ pub fn work_for(piece: Panel, part: Panel, at: Placement) -> Work {
   Work {
     cuts: Edge.all
       .map(edge => Cut { edge, amount: overhang(laid, part, at, edge) })
-      .filter(cut => cut.amount > 0),
+      .filter(cut => cut.amount != 0),
     to_finish: part.finished.filter(edge => not still_finished.has(edge)),
     to_drill: part.holes.filter(hole => not holes.has(hole)),
     still_finished,
