@@ -71,3 +71,17 @@ test "locking a stack leaves the plan and its order alone" {
   tab.click("Unlock")
   expect not tab.is_visible("Release all")
 }
+
+test "pieces that are scrapped one at a time add up, and can be taken back out" {
+  tab = open_tab("/")
+  for _ in 0..3 {
+    tab.click(css(`[aria-label$="→ PL Plinth"]`))
+    tab.type("Pieces to move", "1")
+    tab.click("Move to Scrap")
+  }
+
+  expect tab.texts(css(".overrides p")) == ["Scrap 3 × FS", "Make 7 × PL from FS"]
+  tab.type("Pieces to move", "2")
+  tab.click("Move to PL Plinth")
+  expect tab.texts(css(".overrides p")) == ["Make 9 × PL from FS", "Scrap 1 × FS"]
+}

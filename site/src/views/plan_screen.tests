@@ -76,3 +76,15 @@ test "scrap says what stands in the way of each new part" {
     "The grain wouldn't run the right way: PL Plinth, DF Drawer front",
   ]
 }
+
+test "a flipped piece is drawn as it will lie, under its old and new sizes" {
+  tab = open_tab("/")
+  tab.click("2 × SL Left side → SR Right side")
+  expect tab.texts(css(".stacks h2"))[0] == "SL Left side 14 pieces · 2100 × 580 × 18"
+  expect tab.texts(css("#detail header p"))
+    == ["2100 × 580 × 18 Oak, lengthwise grain → 2000 × 580 × 18 Oak, lengthwise grain"]
+  expect tab.count(css(".overlay .underneath[data-mark=removed]")) == 2
+
+  right_end = number(tab, ".board", "x") + number(tab, ".board", "width")
+  for end in ["x1", "x2"] { expect (number(tab, ".saw", end) - right_end).abs() < 0.01 }
+}

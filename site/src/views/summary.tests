@@ -9,3 +9,10 @@ test "the sample's totals" with test_tabs {
   expect tab.texts(css(".summary dd")) == ["42", "75", "12", "99"]
   expect tab.is_visible("They supply 62.92 m² of the 102.35 m² needed for 12 wardrobes.")
 }
+
+test "the bar is shared out as the pieces are" with test_tabs {
+  tab = open_tab("/")
+  for (fate, count) in [("reuse", 42), ("rework", 75), ("scrap", 12)] {
+    expect tab.attribute(css(".bar [data-fate={fate}]"), "style") == "flex-grow: {count};"
+  }
+}
