@@ -34,13 +34,15 @@ view Proposal() {
   var chosen: (Text, Text?)? = none
   live shown = stack_to_show(state.stacks, @chosen)
 
-  fn choose(stack: Stack) {
-    @chosen = (stack.piece.code, stack.new_code())
+  // Brings the stack's drawing into view. On a narrow screen, it's below the list.
+  fn choose(piece: Text, part: Text?) {
+    @chosen = (piece, part)
+    Window.scroll("detail", 0, 0)
     if Window.matches_media("(width < 60rem)") { Window.scroll_to("detail") }
   }
 
   fn make_move(move: Move) {
-    @chosen = (move.piece, move.to)
+    choose(move.piece, move.to)
     state.make_move(move)
   }
 
@@ -60,7 +62,7 @@ view Proposal() {
             <StackRow
               stack={stack}
               is_shown={@shown?.id() == stack.id()}
-              on.choose={choose(stack)}
+              on.choose={choose(stack.piece.code, stack.new_code())}
             />
           }
         </section>
