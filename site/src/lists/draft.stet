@@ -64,6 +64,22 @@ pub fn HoleDraft.of(hole: Hole) -> HoleDraft {
 }
 
 pub fn PartDraft.to_part(self) -> Part {
+  claim if succeeds { @describes_board(result.panel) }
+
+  // The part has every hole that was written and no other. A hole that got lost here would be left
+  // in a piece whatever the rules proved.
+  claim if succeeds {
+    every draft in @holes {
+      any hole in result.panel.holes { draft.describes(hole, result.panel.thickness) }
+    }
+  }
+
+  claim if succeeds {
+    every hole in result.panel.holes {
+      any draft in @holes { draft.describes(hole, result.panel.thickness) }
+    }
+  }
+
   if @code.is_blank() { fail Problem { message: "The part needs a code." } }
   quantity = Count.of(@quantity.trim().to_int() else -1)
     else fail Problem { message: "The quantity has to be a whole number from 0 to 99,999." }
@@ -81,6 +97,8 @@ pub fn PartDraft.to_part(self) -> Part {
 }
 
 pub fn PartDraft.to_undrilled_panel(self) -> Panel {
+  claim if succeeds { @describes_board(result) and result.holes.is_empty() }
+
   Panel {
     length: read_length(@length, "length"),
     width: read_length(@width, "width"),
@@ -92,6 +110,8 @@ pub fn PartDraft.to_undrilled_panel(self) -> Panel {
 }
 
 pub fn HoleDraft.to_hole(self, panel: Panel) -> Hole {
+  claim if succeeds { @describes(result, panel.thickness) }
+
   x = read_position(@x, "x", panel.length)
   y = read_position(@y, "y", panel.width)
   if @entry.edge is some(edge) {
@@ -141,4 +161,30 @@ fn read_mm(text: Str) -> Mm? {
   number = text.trim().replace(",", ".")
   if number.cut('.').1 is some(decimals) and decimals.size > 2 { return none }
   Mm.read(number)
+}
+
+// What a draft means, for the claims above. They take `read_mm`'s word for each number.
+
+spec fn PartDraft.describes_board(self, panel: Panel) -> Bool {
+  read_mm(@length) == panel.length
+    and read_mm(@width) == panel.width
+    and read_mm(@thickness) == panel.thickness
+    and panel.material == @material.trim()
+    and panel.grain == @grain
+    and every edge: Edge { panel.finished.has(edge) == @finished.has(edge) }
+}
+
+spec fn HoleDraft.describes(self, hole: Hole, thickness: Mm) -> Bool {
+  has_bore = match hole.bore {
+    :through => @entry == :through
+      or (@entry is :a | :b and read_mm(@depth) is some(depth) and depth >= thickness)
+    :face_a(depth) => @entry == :a and read_mm(@depth) == depth and depth < thickness
+    :face_b(depth) => @entry == :b and read_mm(@depth) == depth and depth < thickness
+    :edge(edge, depth) => @entry.name == edge.name and read_mm(@depth) == depth
+  }
+
+  has_bore
+    and read_mm(@x) == hole.x
+    and read_mm(@y) == hole.y
+    and read_mm(@diameter) == hole.diameter
 }

@@ -41,3 +41,44 @@ test "a hole that's as deep as the board goes through, and one that's listed twi
   expect PartDraft { ..shelf, holes: [hole, hole] }.to_part().panel.holes
     == [Hole { x: 37, y: 50, diameter: 8 }]
 }
+
+test "holes in one place are all kept if they differ in face, depth or diameter" {
+  pin = HoleDraft { x: "100", y: "37", diameter: "5", entry: :a, depth: "8" }
+  holes: List<HoleDraft> = [
+    pin,
+    HoleDraft { ..pin, entry: :b },
+    HoleDraft { ..pin, depth: "9" },
+    HoleDraft { ..pin, diameter: "10" },
+    HoleDraft { ..pin, entry: :through },
+  ]
+
+  expect PartDraft { ..shelf, holes }.to_part().panel.holes == [
+    Hole { x: 100, y: 37, diameter: 5, bore: :face_a(8) },
+    Hole { x: 100, y: 37, diameter: 5, bore: :face_b(8) },
+    Hole { x: 100, y: 37, diameter: 5, bore: :face_a(9) },
+    Hole { x: 100, y: 37, diameter: 10, bore: :face_a(8) },
+    Hole { x: 100, y: 37, diameter: 5 },
+  ]
+}
+
+test "each edge takes a hole at that edge, and at no other" {
+  mouths = [
+    (Entry.l1, "50", "0"),
+    (Entry.l2, "50", "400"),
+    (Entry.w1, "0", "50"),
+    (Entry.w2, "600", "50"),
+  ]
+  for (entry, _, _) in mouths {
+    for (place, x, y) in mouths {
+      hole = HoleDraft { x, y, diameter: "8", entry, depth: "30" }
+      expect problem_with(drilled(hole)).is_empty() == (entry == place)
+    }
+  }
+}
+
+test "a size is read to the hundredth, with a point or a comma" (whole: u16, hundredths: u8) {
+  for mark in [".", ","] {
+    expect read_mm(" {whole}{mark}{(hundredths % 100).zero_pad(2)} ")
+      == Mm.units(100 * Int(whole) + hundredths % 100)
+  }
+}
