@@ -1,4 +1,5 @@
-import ../rules/panel { Hole, Panel }
+import random
+import ../rules/panel { Bore, Hole, Mm, Panel }
 import ./sample
 
 const headings = "code,name,quantity,material,length,width,thickness,grain,edges,holes\n"
@@ -30,6 +31,99 @@ test "a list is read with any separator, and its headings in any order and case"
 
   expect read_parts("\u{feff}" + list.replace(";", each(";", ",", "\t")))
     == [Part { code: "DR", name: "Door", quantity: 2, panel }]
+}
+
+test "every word for a grain is read as its direction, in any capitals" {
+  for (words, grain) in [
+    (["lengthwise", "length", "l"], Grain.lengthwise),
+    (["crosswise", "width", "w"], Grain.crosswise),
+    (["any", "none", ""], Grain.any),
+  ] {
+    for word in words {
+      rows = "A,,1,,600,400,18,{word},,\nB,,1,,600,400,18, {word.upper_ascii()} ,,"
+      expect read_parts(headings + rows).map(part => part.panel.grain) == [grain, grain]
+    }
+  }
+}
+
+test "a grain that could mean either direction isn't guessed at" {
+  word = each("yes", "1", "horizontal", "vertical", "lw", "length or width")
+  expect problems_in("{headings}A,,1,,600,400,18,{word},,")
+    == ["Line 2: The grain has to be lengthwise, crosswise or any, not “{word}”."]
+}
+
+// Returns a hole, and how README.md says to write it. There are so few places that holes often
+// share one.
+fn random_hole(edit rng: random.Rng, panel: Panel) -> (Hole, Text) {
+  sizes: List<Mm> = [5, 8.25]
+  (x, y) = (sizes[rng.below(2)] * 3, sizes[rng.below(2)] * 2)
+  (diameter, depth) = (sizes[rng.below(2)], sizes[rng.below(2)] + 1)
+  kinds: List<(Mm, Mm, Bore, Text)> = [
+    (x, y, :through, ""),
+    (x, y, :face_a(depth), " A {depth}"),
+    (x, y, :face_b(depth), " B {depth}"),
+    (x, 0, :edge(:l1, depth), " L1 {depth}"),
+    (x, panel.width, :edge(:l2, depth), " L2 {depth}"),
+    (0, y, :edge(:w1, depth), " W1 {depth}"),
+    (panel.length, y, :edge(:w2, depth), " W2 {depth}"),
+  ]
+
+  (from_w1, from_l1, bore, ending) = kinds[rng.below(kinds.size)]
+  (Hole { x: from_w1, y: from_l1, diameter, bore }, "{from_w1} {from_l1} {diameter}{ending}")
+}
+
+// Returns a part, and its cells in the order of `headings`. They're written without the page's own
+// writer, which could share a mistake with the reader.
+fn random_row(edit rng: random.Rng, code: Str) -> (Part, List<Text>) {
+  (grain, grain_word) = [
+    (Grain.lengthwise, "lengthwise"),
+    (Grain.crosswise, "crosswise"),
+    (Grain.any, "any"),
+  ][rng.below(3)]
+  edges = [(Edge.l1, "L1"), (Edge.l2, "L2"), (Edge.w1, "W1"), (Edge.w2, "W2")].filter(
+    _ => rng.below(2) == 0
+  )
+  var panel = Panel {
+    length: Mm.units(3000 + rng.below(997_001)),
+    width: Mm.units(3000 + rng.below(997_001)),
+    thickness: Mm.units(1000 + rng.below(2000)),
+    material: "Oak {rng.below(9)}",
+    grain,
+    finished: edges.map(edge => edge.0),
+  }
+
+  var holes = List<Text>()
+  for _ in 0..rng.below(12) {
+    (hole, text) = random_hole(edit rng, panel)
+    holes.push(text)
+    if not panel.holes.has(hole) { panel.holes.push(hole) }
+  }
+
+  part = Part { code, name: "Side {rng.below(9)}", quantity: rng.below(100_000), panel }
+  cells: List<Text> = [
+    code, part.name, "{part.quantity}", panel.material, "{panel.length}", "{panel.width}",
+    "{panel.thickness}", grain_word, edges.map(edge => edge.1).join(" "), holes.join(" | "),
+  ]
+
+  (part, cells)
+}
+
+test "a list is read as it was meant, whatever its columns' order, and survives a download" (
+  seed: u32,
+) {
+  var rng = random.new(seed), order = List.filled_by(10, i => i)
+  rng.shuffle(edit order)
+  separator = [",", ";", "\t"][rng.below(3)]
+  names = headings.trim().split(',').list()
+  var list = order.map(i => names[i]).join(separator), parts = List<Part>()
+  for number in 0..3 {
+    (part, cells) = random_row(edit rng, "P{number}")
+    parts.push(part)
+    list.add("\n{order.map(i => cells[i]).join(separator)}")
+  }
+
+  expect read_parts(list) == parts
+  expect read_parts(write_parts(parts)) == parts
 }
 
 test "a list that's written reads back the same" {
