@@ -63,7 +63,25 @@ fn cell(reader: csv.Reader, name: Str) -> Text {
   csv.unescape_formula(reader.get(name) else panic("the headings were checked")).trim()
 }
 
+// A spreadsheet that splits a cell of holes spills them to the right, and saves the extra columns
+// with empty headings. Columns before the first heading can't have come from that.
+fn spilled_cell(reader: csv.Reader) -> Text? {
+  first = try reader.names.find_where(name => not name.is_empty())
+  for column in first..reader.names.size {
+    text = reader.row[column].trim()
+    if reader.names[column].is_empty() and not text.is_empty() { return text }
+  }
+
+  none
+}
+
 fn read_draft(reader: csv.Reader) -> PartDraft {
+  if spilled_cell(reader) is some(text) {
+    fail Problem {
+      message: "“{text}” is in a column with no heading. A part's holes all go in one cell.",
+    }
+  }
+
   holes = cell(reader, "holes").replace("|", ";")
   PartDraft {
     code: cell(reader, "code"),

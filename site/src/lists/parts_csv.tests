@@ -156,6 +156,18 @@ test "a list with a missing column, a short line or no parts is refused" {
   expect problems_in("").size == 1
 }
 
+test "holes that a spreadsheet has split into cells with no heading aren't lost" {
+  wider = headings.replace("\n", ",,\n")
+  expect problems_in("{wider}A,,1,,600,400,18,,,10 10 5,,\nB,,1,,600,400,18,,,10 10 5, 20 20 5,")
+    == ["Line 3: “20 20 5” is in a column with no heading. A part's holes all go in one cell."]
+  expect problems_in("{wider}A,,1,,600,400,18,,,10 10 5,,20 20 5").size == 1
+}
+
+test "an empty column needs no heading, and nor do row numbers at the left" {
+  list = ",{headings.replace("\n", ",\n")}7,A,,1,,600,400,18,,,10 10 5, "
+  expect read_parts(list) == read_parts("{headings}A,,1,,600,400,18,,,10 10 5")
+}
+
 test "no text makes the reader panic" (text: Text) {
   _ = problems_in(text)
   _ = problems_in("{headings}A,,1,,600,400,18,,,{text}")
