@@ -2,6 +2,7 @@
 // place, this file has the last word.
 import ./panel { Edge, Hole, Mm, Panel }
 import ./pose { Pose }
+import ./solid { is_over_hole }
 
 pub type Clearance = Mm where 0 <= it <= 100, "Enter 0 to 100 mm."
 
@@ -80,21 +81,6 @@ pub proof fn never_against_the_grain(
   claim if grain_runs_beside(at.pose.move_edge(edge), part) { grain_runs_beside(edge, piece) }
 }
 
-// Whether a spot, in hundredths of a millimeter, is over the board that a drill has taken away. For
-// a hole in a face, that counts the whole square round it.
-spec fn is_drilled_out(hole: Hole, x: Int, y: Int) -> Bool {
-  (dx, dy) = (x - hole.x.units, y - hole.y.units)
-  is_in_column = -hole.diameter.units <= 2 * dx <= hole.diameter.units
-  is_in_row = -hole.diameter.units <= 2 * dy <= hole.diameter.units
-  match hole.bore {
-    :edge(:l1, depth) => is_in_column and 0 <= dy <= depth.units
-    :edge(:l2, depth) => is_in_column and 0 <= -dy <= depth.units
-    :edge(:w1, depth) => is_in_row and 0 <= dx <= depth.units
-    :edge(:w2, depth) => is_in_row and 0 <= -dx <= depth.units
-    else => is_in_column and is_in_row
-  }
-}
-
 // If any spot inside the trimmed piece has been drilled out, the new part asks for that hole.
 pub proof fn no_unwanted_hole_remains(
   piece: Panel,
@@ -109,7 +95,7 @@ pub proof fn no_unwanted_hole_remains(
   require 0 < x < part.length.units and 0 < y < part.width.units
 
   spec hole = at.measure_from_part(at.pose.lay(piece).holes[index])
-  claim if is_drilled_out(hole, x, y) { part.holes.has(hole) }
+  claim if is_over_hole(hole, x, y) { part.holes.has(hole) }
 }
 
 // The rules aren't kept by refusing everything: a part that hasn't changed fits as it lies.

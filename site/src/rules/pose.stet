@@ -1,5 +1,6 @@
 // The eight ways to lay a panel on the bench, and what each does to its grain, edges and holes.
 import ./panel { Bore, Edge, Grain, Hole, Mm, Panel }
+import ./solid { Spot, carried, inset, is_drilled_out }
 
 // Turns are counterclockwise.
 pub type Turn = straight | quarter | half | three_quarters
@@ -95,4 +96,35 @@ pub proof fn laying_is_rigid(pose: Pose, panel: Panel, edge: Edge) {
     distance_to(pose.move_edge(edge), laid.holes[i], laid)
       == distance_to(edge, panel.holes[i], panel)
   }
+}
+
+// A blind hole keeps its depth. It stays in its edge, and changes face only if the panel is
+// flipped.
+pub proof fn laying_keeps_each_bore(pose: Pose, panel: Panel, index: Size) {
+  require index < panel.holes.size
+
+  spec bore = pose.lay(panel).holes[index].bore
+  claim match panel.holes[index].bore {
+    :through => bore == :through
+    :face_a(depth) => if pose.is_flipped { bore == :face_b(depth) } else { bore == :face_a(depth) }
+    :face_b(depth) => if pose.is_flipped { bore == :face_a(depth) } else { bore == :face_b(depth) }
+    :edge(edge, depth) => bore == :edge(pose.move_edge(edge), depth)
+  }
+}
+
+// `lay` describes the real panel: each hole takes away the same board as it did, now in the place
+// that the board was carried to. A mirror image that didn't swap the faces would break this.
+pub proof fn holes_move_with_the_board(pose: Pose, panel: Panel, index: Size, spot: Spot) {
+  require index < panel.holes.size
+
+  spec laid = pose.lay(panel)
+  claim is_drilled_out(carried(spot, pose, panel), laid.holes[index], laid)
+    == is_drilled_out(spot, panel.holes[index], panel)
+}
+
+// Each edge goes where the board that's beside it goes, and takes its finish along.
+pub proof fn edges_move_with_the_board(pose: Pose, panel: Panel, edge: Edge, spot: Spot) {
+  spec laid = pose.lay(panel)
+  claim inset(carried(spot, pose, panel), pose.move_edge(edge), laid) == inset(spot, edge, panel)
+  claim laid.finished.has(pose.move_edge(edge)) == panel.finished.has(edge)
 }

@@ -1,0 +1,75 @@
+// A panel as a solid block of board, for the claims about holes. It calls none of the code that it
+// checks, and none of it is built into the page. Sizes are in hundredths of a millimeter.
+import ./panel { Edge, Hole, Panel }
+import ./pose { Pose }
+
+// x and y are measured as a hole's are, and z is the height above face B.
+pub spec data Spot { x: Int, y: Int, z: Int }
+
+// How far a spot is inside one of the panel's edges. It's below zero for a spot beyond that edge.
+pub spec fn inset(spot: Spot, edge: Edge, panel: Panel) -> Int {
+  match edge {
+    :l1 => spot.y
+    :l2 => panel.width.units - spot.y
+    :w1 => spot.x
+    :w2 => panel.length.units - spot.x
+  }
+}
+
+// Whether (x, y) is over the board that a drill has taken away. For a hole in a face, that counts
+// the whole square round it.
+pub spec fn is_over_hole(hole: Hole, x: Int, y: Int) -> Bool {
+  (dx, dy) = (x - hole.x.units, y - hole.y.units)
+  is_in_column = -hole.diameter.units <= 2 * dx <= hole.diameter.units
+  is_in_row = -hole.diameter.units <= 2 * dy <= hole.diameter.units
+  match hole.bore {
+    :edge(:l1, depth) => is_in_column and 0 <= dy <= depth.units
+    :edge(:l2, depth) => is_in_column and 0 <= -dy <= depth.units
+    :edge(:w1, depth) => is_in_row and 0 <= dx <= depth.units
+    :edge(:w2, depth) => is_in_row and 0 <= -dx <= depth.units
+    else => is_in_column and is_in_row
+  }
+}
+
+pub spec fn is_drilled_out(spot: Spot, hole: Hole, panel: Panel) -> Bool {
+  top = panel.thickness.units
+  is_in_layer = match hole.bore {
+    :through => true
+    :face_a(depth) => spot.z >= top - depth.units
+    :face_b(depth) => spot.z <= depth.units
+    :edge(_, _) => -hole.diameter.units <= 2 * spot.z - top <= hole.diameter.units
+  }
+
+  is_in_layer and is_over_hole(hole, spot.x, spot.y)
+}
+
+// Where a spot of the panel ends up when someone picks the panel up and lays it in this pose.
+pub spec fn carried(spot: Spot, pose: Pose, panel: Panel) -> Spot {
+  start = if pose.is_flipped { rolled_over(spot, panel) } else { spot }
+  once = turned(start, panel.width.units)
+  twice = turned(once, panel.length.units)
+  match pose.turn {
+    :straight => start
+    :quarter => once
+    :half => twice
+    :three_quarters => turned(twice, panel.width.units)
+  }
+}
+
+spec fn rolled_over(spot: Spot, panel: Panel) -> Spot {
+  Spot { x: spot.x, y: panel.width.units - spot.y, z: panel.thickness.units - spot.z }
+}
+
+// A quarter turn, counterclockwise, of a block whose far edge is at `far`.
+spec fn turned(spot: Spot, far: Int) -> Spot { Spot { x: far - spot.y, y: spot.x, z: spot.z } }
+
+// Hands can't make a mirror image. Steps along, across and up the panel stay right-handed, so it's
+// reversed as seen from above just when it's upside down.
+pub proof fn carrying_never_mirrors(spot: Spot, pose: Pose, panel: Panel) {
+  spec from = carried(spot, pose, panel)
+  spec along = carried(Spot { ..spot, x: spot.x + 1 }, pose, panel)
+  spec across = carried(Spot { ..spot, y: spot.y + 1 }, pose, panel)
+  spec up = carried(Spot { ..spot, z: spot.z + 1 }, pose, panel)
+  claim (along.x - from.x) * (across.y - from.y) - (along.y - from.y) * (across.x - from.x)
+    == up.z - from.z
+}
