@@ -2,7 +2,7 @@
 // place, this file has the last word.
 import ./panel { Edge, Hole, Mm, Panel }
 import ./pose { Pose }
-import ./solid { is_over_hole }
+import ./solid { Spot, carried, inset, is_drilled_out, is_over_hole }
 
 pub type Clearance = Mm where 0 <= it <= 100, "Enter 0 to 100 mm."
 
@@ -64,6 +64,24 @@ pub proof fn never_larger_or_of_another_thickness(
   claim part.thickness == piece.thickness
 }
 
+pub proof fn never_against_the_workshop(piece: Panel, part: Panel, at: Placement, shop: Shop) {
+  require is_sound(piece, part, at, shop)
+  claim part.material.lower_ascii() == piece.material.lower_ascii()
+  claim shop.can_flip or not at.pose.is_flipped
+}
+
+// Where a spot of the old piece is on the new part.
+pub spec fn on_part(spot: Spot, piece: Panel, at: Placement) -> Spot {
+  laid = carried(spot, at.pose, piece)
+  Spot { x: laid.x - at.x.units, y: laid.y - at.y.units, z: laid.z }
+}
+
+pub proof fn never_over_an_edge(piece: Panel, part: Panel, at: Placement, shop: Shop, spot: Spot) {
+  require is_sound(piece, part, at, shop)
+  require every edge: Edge { inset(on_part(spot, piece, at), edge, part) >= 0 }
+  claim every edge: Edge { inset(spot, edge, piece) >= 0 }
+}
+
 spec fn grain_runs_beside(edge: Edge, panel: Panel) -> Bool {
   panel.grain == if edge is :l1 | :l2 { :lengthwise } else { :crosswise }
 }
@@ -96,6 +114,31 @@ pub proof fn no_unwanted_hole_remains(
 
   spec hole = at.measure_from_part(at.pose.lay(piece).holes[index])
   claim if is_over_hole(hole, x, y) { part.holes.has(hole) }
+}
+
+// The same from the piece as it's listed, without trusting `lay` or `measure_from_part`, and with
+// the gap round the part. If a hole comes nearer to the part than the clearance, on any side, the
+// part has a hole that takes away exactly the same board.
+pub proof fn every_hole_is_wanted_or_clear(
+  piece: Panel,
+  part: Panel,
+  at: Placement,
+  shop: Shop,
+  index: Size,
+  near: Spot,
+) {
+  require is_sound(piece, part, at, shop) and index < piece.holes.size
+  require is_drilled_out(near, piece.holes[index], piece)
+  require every edge: Edge {
+    inset(on_part(near, piece, at), edge, part) > -shop.clearance.units
+  }
+
+  claim any wanted in part.holes {
+    every spot: Spot {
+      is_drilled_out(on_part(spot, piece, at), wanted, part)
+        == is_drilled_out(spot, piece.holes[index], piece)
+    }
+  }
 }
 
 // The rules aren't kept by refusing everything: a part that hasn't changed fits as it lies.

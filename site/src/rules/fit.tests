@@ -39,6 +39,25 @@ test "a hole that's cut away has to clear the cut" {
   })
 }
 
+test "the gap is just the clearance beyond each of the part's four edges" {
+  part = Panel { ..blank, length: 600, width: 200 }
+  at = Placement { pose: Pose {}, x: 100, y: 100 }
+  pin = Hole { x: 400, y: 200, diameter: 8 }
+  for (clear, too_near) in [
+    (Hole { ..pin, y: 93 }, Hole { ..pin, y: 93.01 }),
+    (Hole { ..pin, y: 307 }, Hole { ..pin, y: 306.99 }),
+    (Hole { ..pin, x: 93 }, Hole { ..pin, x: 93.01 }),
+    (Hole { ..pin, x: 707 }, Hole { ..pin, x: 706.99 }),
+    (Hole { ..pin, y: 0, bore: :edge(:l1, 97) }, Hole { ..pin, y: 0, bore: :edge(:l1, 97.01) }),
+    (Hole { ..pin, y: 400, bore: :edge(:l2, 97) }, Hole { ..pin, y: 400, bore: :edge(:l2, 97.01) }),
+    (Hole { ..pin, x: 0, bore: :edge(:w1, 97) }, Hole { ..pin, x: 0, bore: :edge(:w1, 97.01) }),
+    (Hole { ..pin, x: 800, bore: :edge(:w2, 97) }, Hole { ..pin, x: 800, bore: :edge(:w2, 97.01) }),
+  ] {
+    expect is_sound(drilled(blank, clear), part, at, Shop {})
+    expect not is_sound(drilled(blank, too_near), part, at, Shop {})
+  }
+}
+
 test "a hole in an edge is gone only once its whole depth is" {
   piece = drilled(blank, Hole { x: 0, y: 50, diameter: 8, bore: :edge(:w1, 30) })
   expect not fits(piece, shelf, x: 32) and fits(piece, shelf, x: 33)
