@@ -1,5 +1,5 @@
 // What has to be done to an old piece to make a new part of it.
-import ./fit { Placement }
+import ./fit { Placement, Shop, is_sound }
 import ./panel { Edge, Hole, Mm, Panel }
 
 // `amount` includes what the blade takes.
@@ -25,6 +25,11 @@ pub fn work_for(piece: Panel, part: Panel, at: Placement) -> Work {
       - result.cuts.sum(cut => if cut.edge is :l1 | :l2 { cut.amount.units } else { 0 })
     == part.width.units
 
+  // They leave the very place that was checked for holes, and no edge is cut twice.
+  claim result.cuts.sum(cut => if cut.edge == :w1 { cut.amount.units } else { 0 }) == at.x.units
+  claim result.cuts.sum(cut => if cut.edge == :l1 { cut.amount.units } else { 0 }) == at.y.units
+  claim every edge: Edge { result.cuts.count(cut => cut.edge == edge) <= 1 }
+
   // Each hole that the part needs is either there already or drilled, and nothing else is drilled.
   claim every hole in part.holes { old_holes.has(hole) != result.to_drill.has(hole) }
   claim every hole in result.to_drill { part.holes.has(hole) }
@@ -34,6 +39,16 @@ pub fn work_for(piece: Panel, part: Panel, at: Placement) -> Work {
     result.to_finish.has(edge)
       or (at.pose.lay(piece).finished.has(edge)
         and overhang(at.pose.lay(piece), part, at, edge) == 0)
+  }
+
+  // The same by the cuts that are listed, and no other edge is finished.
+  claim every edge: Edge {
+    result.still_finished.has(edge)
+      == (at.pose.lay(piece).finished.has(edge) and every cut in result.cuts { cut.edge != edge })
+  }
+
+  claim every edge: Edge {
+    result.to_finish.has(edge) == (part.finished.has(edge) and not result.still_finished.has(edge))
   }
 
   laid = at.pose.lay(piece)
@@ -59,11 +74,30 @@ fn overhang(laid: Panel, part: Panel, at: Placement, edge: Edge) -> Mm {
   }
 }
 
-pub fn Work.is_needed(self) -> Bool { @effort() > 0 }
+pub fn Work.is_needed(self) -> Bool {
+  claim result == not (@cuts.is_empty() and @to_finish.is_empty() and @to_drill.is_empty())
+
+  @effort() > 0
+}
 
 // A rough score, which only serves to choose between ways of salvaging. Setting up the drill counts
 // for much more than one more hole does.
 pub fn Work.effort(self) -> Int {
   drilling = if @to_drill.is_empty() { 0 } else { 10 + @to_drill.size }
   10 * @cuts.size + 12 * @to_finish.size + drilling
+}
+
+pub proof fn every_cut_takes_something_off(piece: Panel, part: Panel, at: Placement, shop: Shop) {
+  require is_sound(piece, part, at, shop)
+  claim every cut in work_for(piece, part, at).cuts { cut.amount > 0 }
+}
+
+// A piece that needs no work gets no ticket and goes straight to assembly, so it has to be right.
+pub proof fn only_a_ready_piece_is_used_as_is(piece: Panel, part: Panel, at: Placement) {
+  require not work_for(piece, part, at).is_needed()
+
+  spec laid = at.pose.lay(piece)
+  claim laid.length == part.length and laid.width == part.width
+  claim every hole in part.holes { laid.holes.has(hole) }
+  claim every edge in part.finished { laid.finished.has(edge) }
 }
