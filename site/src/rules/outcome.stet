@@ -21,6 +21,9 @@ pub fn Pairing.new(piece: Part, part: Part, at: Placement) -> Pairing {
 pub data Stack { piece: Part, count: Size, pairing: Pairing? }
 
 pub fn Stack.fate(self) -> Fate {
+  claim (result == :scrap) == (@pairing is none)
+  claim if @pairing is some(paired) { (result == :rework) == paired.work.is_needed() }
+
   pairing = @pairing else return :scrap
   if pairing.work.is_needed() { :rework } else { :reuse }
 }
@@ -32,6 +35,25 @@ pub fn Stack.has_new_role(self) -> Bool { @new_code() is some(code) and code != 
 // Tells a stack from the others in its plan, and stays the same when the plan changes.
 pub fn Stack.id(self) -> Text { "{@piece.code.size}:{@piece.code}>{@new_code() else ""}" }
 
+// The stack is one of the plan's lots, and its work is that of the lot's placement.
+spec fn Stack.is_lot(self, lot: Lot, plan: Plan) -> Bool {
+  pairing = @pairing else return false
+  @piece == plan.stock[lot.from].part
+    and @count == lot.count
+    and pairing.part == plan.needs[lot.to].part
+    and pairing.at == lot.at
+    and pairing.work == work_for(@piece.panel, pairing.part.panel, pairing.at)
+}
+
+// How many of a new part these stacks make.
+pub spec fn pieces_made(stacks: [Stack], part: Part) -> Int {
+  stacks.sum(stack => if stack.pairing is some(pairing) and pairing.part == part {
+    stack.count
+  } else {
+    0
+  })
+}
+
 // The stacks that one old part's pieces are sorted into.
 pub fn stacks_of(plan: Plan, from: Size) -> List<Stack> {
   require from < plan.stock.size
@@ -41,6 +63,16 @@ pub fn stacks_of(plan: Plan, from: Size) -> List<Stack> {
     if stack.pairing is some(pairing) {
       is_sound(stack.piece.panel, pairing.part.panel, pairing.at, plan.shop)
     }
+  }
+
+  claim every stack in result {
+    stack.pairing is none or any lot in plan.lots { stack.is_lot(lot, plan) }
+  }
+
+  claim every part: Part {
+    pieces_made(result, part) == plan.lots.sum(lot => {
+      if lot.from == from and plan.needs[lot.to].part == part { lot.count } else { 0 }
+    })
   }
 
   piece = plan.stock[from].part
@@ -70,9 +102,30 @@ pub fn stacks_of(plan: Plan, from: Size) -> List<Stack> {
 
 pub fn all_stacks(plan: Plan) -> List<Stack> {
   claim result.sum(stack => stack.count) == plan.stock.sum(batch => batch.count)
+  claim every piece: Part {
+    result.sum(stack => if stack.piece == piece { stack.count } else { 0 })
+      == plan.stock.sum(batch => if batch.part == piece { batch.count } else { 0 })
+  }
+
+  claim every stack in result {
+    stack.pairing is none or any lot in plan.lots { stack.is_lot(lot, plan) }
+  }
+
+  claim every part: Part {
+    pieces_made(result, part)
+      == plan.lots.sum(lot => if plan.needs[lot.to].part == part { lot.count } else { 0 })
+  }
 
   var stacks = List<Stack>()
-  for from in 0..plan.stock.size { stacks.append(stacks_of(plan, from)) }
+  for from in 0..plan.stock.size {
+    invariant every part: Part {
+      pieces_made(stacks, part) == plan.lots.sum(lot => {
+        if lot.from < from and plan.needs[lot.to].part == part { lot.count } else { 0 }
+      })
+    }
+
+    stacks.append(stacks_of(plan, from))
+  }
 
   stacks
 }

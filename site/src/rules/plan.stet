@@ -31,6 +31,13 @@ pub type Plan {
     @lots.sum(lot => if lot.to == to { lot.count } else { 0 }) + @to_cut[to] == @needs[to].count
   }
 
+// No other new part has the code of `needs[to]`.
+pub spec fn Plan.lists_once(self, to: Int) -> Bool {
+  every other in 0..@needs.size {
+    other == to or @needs[other].part.code != @needs[to].part.code
+  }
+}
+
 // A plan begins by scrapping everything, and cutting everything anew.
 pub fn Plan.new(stock: [Batch], needs: [Batch], shop: Shop) -> Plan {
   Plan {
