@@ -55,6 +55,13 @@ pub fn Plan.new(stock: [Batch], needs: [Batch], shop: Shop) -> Plan {
 pub fn Plan.salvage(edit self, lot: Lot) -> Size {
   require lot.from < @stock.size and lot.to < @needs.size
   claim @stock == old @stock and @needs == old @needs and @shop == old @shop
+  claim @scrapped == (old @scrapped).with_item_at(lot.from, old @scrapped[lot.from] - result)
+
+  // A sound lot isn't turned down, or cut short while there are pieces left and parts needed.
+  claim if is_sound(@stock[lot.from].part.panel, @needs[lot.to].part.panel, lot.at, @shop) {
+    result == lot.count
+      or (result < lot.count and (@scrapped[lot.from] == 0 or @to_cut[lot.to] == 0))
+  }
 
   if not is_sound(@stock[lot.from].part.panel, @needs[lot.to].part.panel, lot.at, @shop) {
     return 0

@@ -3,6 +3,7 @@
 import ./fit { Shop }
 import ./job { Job }
 import ./matching { Cost, Route, cheapest_counts }
+import ./overrides { Override }
 import ./part { Batch, Part }
 import ./plan { Lot, Plan }
 import ./search { Fit, best_fit }
@@ -36,8 +37,14 @@ fn pair(edit plan: Plan, fits: [List<Fit>], from: Size, to: Size, count: Size) -
 // Follows each override as far as the rules and the counts allow, and returns how many pieces of
 // each old part are left to plan for.
 fn follow_overrides(edit plan: Plan, job: Job, fits: [List<Fit>]) -> List<Size> {
+  proved require plan.scrapped == job.stock.map(batch => batch.count)
+  claim plan.stock == old plan.stock and plan.needs == old plan.needs and plan.shop == old plan.shop
+  claim are_free(result, plan, job.overrides.all)
+
   var free = job.stock.map(batch => batch.count)
-  for override in job.overrides.all {
+  for i, override in job.overrides.all {
+    invariant are_free(free, plan, job.overrides.all[..i])
+
     from = position_of(override.piece, plan.stock) else continue
     count = min(override.count, free[from])
     free[from] -= match override.part {
@@ -47,6 +54,23 @@ fn follow_overrides(edit plan: Plan, job: Job, fits: [List<Fit>]) -> List<Size> 
   }
 
   free
+}
+
+// Every piece is free, unless it has really been paired or the supervisor has said to scrap it.
+spec fn are_free(free: [Size], plan: Plan, followed: [Override]) -> Bool {
+  free.size == plan.stock.size and every from in 0..free.size {
+    free[from] == max(0, plan.scrapped[from] - condemned(from, plan.stock, followed))
+  }
+}
+
+spec fn condemned(from: Int, stock: [Batch], overrides: [Override]) -> Int {
+  overrides.sum(override => {
+    if override.part is none and position_of(override.piece, stock) == from {
+      override.count
+    } else {
+      0
+    }
+  })
 }
 
 pub fn position_of(code: Str, batches: [Batch]) -> Size? {

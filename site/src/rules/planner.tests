@@ -58,3 +58,15 @@ test "an override can't put a piece in a larger part, or use pieces that don't e
   job.overrides.set("shelf", "shelf", 50)
   expect outline(job) == outline(example())
 }
+
+test "pieces that an impossible override names are still free for another part" {
+  var job = example()
+  job.overrides.set("shelf", "top", 3)
+  expect outline(job) == ["long>shelf 1", "long>top 4", "shelf>shelf 3"]
+}
+
+test "pieces beyond what an override's part needs are still free for another part" {
+  var job = example()
+  job.overrides.set("long", "top", 5)
+  expect outline(job) == ["long>shelf 1", "long>top 4", "shelf>shelf 3"]
+}
