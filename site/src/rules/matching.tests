@@ -37,10 +37,14 @@ test "no other sharing costs less" {
       if rng.below(3) > 0 { routes.push(Route { from: pair / 3, to: pair % 3, cost }) }
     }
 
-    var total = Cost {}
+    var total = Cost {}, sent = [0; 3], received = [0; 3]
     for i, count in cheapest_counts(supply, demand, routes) {
       total = total.plus(routes[i].cost, times: count)
+      sent[routes[i].from] += count
+      received[routes[i].to] += count
     }
+
+    for i in 0..3 { expect sent[i] <= supply[i] and received[i] <= demand[i] }
 
     expect total == least_cost(supply, demand, routes)
   }

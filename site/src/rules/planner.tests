@@ -1,3 +1,4 @@
+import random
 import ./panel { Length, Panel }
 
 fn board(code: Str, length: Length) -> Part {
@@ -69,4 +70,124 @@ test "pieces beyond what an override's part needs are still free for another par
   var job = example()
   job.overrides.set("long", "top", 5)
   expect outline(job) == ["long>shelf 1", "long>top 4", "shelf>shelf 3"]
+}
+
+// Three parts in each design, with codes in another order, and overrides that are often impossible.
+fn random_job(edit rng: random.Rng) -> Job {
+  var job = Job { wardrobes: 1 + rng.below(2) }
+  for code in ["a", "b", "c"] {
+    job.stock.push(Batch { part: random_board(edit rng, code), count: rng.below(4) })
+  }
+
+  for code in ["d", "a", "b"] { job.new_parts.push(random_board(edit rng, code)) }
+
+  codes: List<Text> = ["a", "b", "c", "d"]
+  for _ in 0..rng.below(6) {
+    job.overrides.set(codes[rng.below(4)], codes.get(rng.below(5)), rng.below(5))
+  }
+
+  job
+}
+
+fn random_board(edit rng: random.Rng, code: Str) -> Part {
+  lengths: List<Length> = [500, 600, 1100]
+  var part = Part { ..board(code, lengths[rng.below(3)]), quantity: rng.below(3) }
+  if rng.below(2) == 0 { part.panel.finished.push(:l1) }
+  part
+}
+
+// A plain model of a plan for a random job. Pairing number `3 * from + to` has `counts` pieces.
+data Sharing { counts: List<Int>, is_fixed: List<Bool>, spare: List<Int>, unmet: List<Int> }
+
+fn Sharing.give(edit self, pairing: Int, count: Int) {
+  @counts[pairing] += count
+  @spare[pairing / 3] -= count
+  @unmet[pairing % 3] -= count
+}
+
+fn Sharing.can_give(self, pairing: Int, job: Job) -> Bool {
+  (from, to) = (pairing / 3, pairing % 3)
+  @spare[from] > 0
+    and @unmet[to] > 0
+    and job.stock[from].part.panel.length >= job.new_parts[to].panel.length
+}
+
+// Follows the overrides a piece at a time, newest first.
+fn overridden(job: Job) -> Sharing {
+  var sharing = Sharing {
+    counts: List.filled(9, 0),
+    is_fixed: List.filled(9, false),
+    spare: job.stock.map(batch => Int(batch.count)),
+    unmet: job.new_parts.map(part => Int(part.quantity) * job.wardrobes),
+  }
+
+  for override in job.overrides.all {
+    from = job.stock.find_where(batch => batch.part.code == override.piece) else continue
+    if override.part is none {
+      sharing.spare[from] = max(0, sharing.spare[from] - override.count)
+    }
+
+    to = job.new_parts.find_where(part => override.part == part.code) else continue
+    sharing.is_fixed[3 * from + to] = true
+    for _ in 0..override.count {
+      if sharing.can_give(3 * from + to, job) { sharing.give(3 * from + to, 1) }
+    }
+  }
+
+  sharing
+}
+
+// Lower is better: the most new board saved, then the least work, then the smallest offcuts.
+fn score(counts: [Int], job: Job, fits: [List<Fit>]) -> (Int, Int, Int) {
+  var saved = 0, work = 0, used = 0
+  for pairing, count in counts {
+    :possible(_, effort) = fits[pairing / 3][pairing % 3] else continue
+    (piece, part) = (job.stock[pairing / 3].part, job.new_parts[pairing % 3])
+    saved += count * part.panel.length.units
+    work += count * (effort + if piece.code == part.code { 0 } else { 1 })
+    used += count * piece.panel.length.units
+  }
+
+  (-saved, work, used - saved)
+}
+
+// Tries every count for each pairing from this one on that no override has fixed.
+fn best_score(take sharing: Sharing, pairing: Int, job: Job, fits: [List<Fit>]) -> (Int, Int, Int) {
+  if pairing == 9 { return score(sharing.counts, job, fits) }
+  var best = best_score(sharing, pairing + 1, job, fits)
+  while not sharing.is_fixed[pairing] and sharing.can_give(pairing, job) {
+    sharing.give(pairing, 1)
+    other = best_score(sharing, pairing + 1, job, fits)
+    if other < best { best = other }
+  }
+
+  best
+}
+
+test "any overrides are followed as far as they can be, and no plan round them is better" {
+  set_time_limit(120s)
+  var rng = random.new(4)
+  for _ in 0..1000 {
+    job = random_job(edit rng)
+    fits = all_fits(job.old_parts(), job.new_parts, job.shop)
+    plan = propose(job, fits)
+    var counts = List.filled(9, 0)
+    for lot in plan.lots {
+      // The page tells stacks apart by their pairing, so a pairing can have only one lot.
+      expect counts[3 * lot.from + lot.to] == 0
+      counts[3 * lot.from + lot.to] = lot.count
+    }
+
+    fixed = overridden(job)
+    for pairing in 0..9 {
+      if fixed.is_fixed[pairing] { expect counts[pairing] == fixed.counts[pairing] }
+    }
+
+    for from, batch in job.stock {
+      paired = fixed.counts[3 * from..3 * from + 3].sum()
+      expect plan.scrapped[from] >= batch.count - paired - fixed.spare[from]
+    }
+
+    expect score(counts, job, fits) == best_score(fixed, 0, job, fits)
+  }
 }
