@@ -2,7 +2,7 @@
 // had quietly lost a hole would be salvaged for the wrong thing.
 import csv
 import ../rules/panel { Edge, Grain }
-import ../rules/part { Part }
+import ../rules/part { Part, codes_differ }
 import ./draft { Entry, HoleDraft, PartDraft, Problem }
 
 pub data BadList { problems: List<Text> }
@@ -13,6 +13,8 @@ pub const columns: List<Text> = [
 ]
 
 pub fn read_parts(text: Str) -> List<Part> {
+  claim if succeeds { codes_differ(result) }
+
   read_rows(text) catch csv.ParseError(error) {
     fail BadList { problems: ["Line {error.line}: {error.kind.message()}."] }
   }

@@ -1,7 +1,7 @@
 // Everything that the supervisor has entered. The plan is worked out from this.
 import ./fit { Shop }
 import ./overrides { Overrides }
-import ./part { Batch, Count, Part }
+import ./part { Batch, Count, Part, codes_differ }
 
 pub data Job {
   title: Text = "",
@@ -16,6 +16,9 @@ pub data Job {
 pub fn Job.old_parts(self) -> List<Part> { @stock.map(batch => batch.part) }
 
 pub fn Job.needs(self) -> List<Batch> {
+  claim result.map(need => need.part) == @new_parts
+  claim every need in result { need.count == need.part.quantity * @wardrobes }
+
   @new_parts.map(part => Batch { part, count: part.quantity * @wardrobes })
 }
 
@@ -45,6 +48,9 @@ pub fn Job.fill_pieces_cut(edit self, wardrobes: Count) {
 
 // Replaces a design's parts. Counts and overrides stay with the codes that are still there.
 pub fn Job.set_parts(edit self, design: Design, parts: [Part]) {
+  claim @parts(design) == parts
+  claim if design == :previous { @new_parts == old @new_parts } else { @stock == old @stock }
+
   match design {
     :previous => @stock = parts.map(part => Batch { part, count: @pieces_cut(part.code) })
     :revised => @new_parts = parts
@@ -59,6 +65,9 @@ pub fn Job.set_parts(edit self, design: Design, parts: [Part]) {
 // Adds a part, or puts it in place of the one whose code is `replacing`, which hands on its count
 // and its overrides. Returns false, and changes nothing, if another part has its code.
 pub fn Job.put_part(edit self, design: Design, replacing: Text?, part: Part) -> Bool {
+  claim if codes_differ(old @parts(design)) { codes_differ(@parts(design)) }
+  claim if result { @parts(design).has(part) } else { identical(self, old self) }
+
   var parts = @parts(design)
   if replacing != part.code and parts.any(other => other.code == part.code) { return false }
   if parts.find_where(other => replacing == other.code) is some(at) {
@@ -84,5 +93,7 @@ fn Job.rename(edit self, design: Design, from: Str, to: Str) {
 }
 
 pub fn Job.remove_part(edit self, design: Design, code: Str) {
+  claim if codes_differ(old @parts(design)) { codes_differ(@parts(design)) }
+
   @set_parts(design, @parts(design).filter(part => part.code != code))
 }

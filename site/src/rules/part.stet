@@ -7,5 +7,12 @@ pub data Part { key code: Text, name: Text, quantity: Size, panel: Panel }
 
 pub fn Part.title(self) -> Text { "{@code} {@name}".trim() }
 
+// Counts, overrides and tickets all name a part by its code.
+pub spec fn codes_differ(parts: [Part]) -> Bool {
+  every later in 0..parts.size {
+    every earlier in 0..later { parts[earlier].code != parts[later].code }
+  }
+}
+
 // So many of one part, either on the shop floor or wanted there.
 pub data Batch { part: Part, count: Size }
