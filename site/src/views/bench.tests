@@ -1,0 +1,192 @@
+// A joiner who knows only what a ticket's sentences say, and does just that to a piece. It uses
+// none of the page's geometry, so it checks all that lies between the proofs and the paper.
+import random
+import ../rules/fit { Shop }
+import ../rules/outcome { Pairing }
+import ../rules/panel { Bore, Edge, Grain, Hole, Mm, Panel }
+import ../rules/part { Part }
+import ../rules/pose { Pose }
+import ../rules/search { best_fit }
+import ./instructions { steps_for }
+
+fn roll_over(edit panel: Panel) {
+  goes_to = [Edge.l2, :l1, :w1, :w2]
+  panel.finished = panel.finished.map(edge => goes_to[Int(edge)])
+  for edit hole in panel.holes {
+    hole.y = panel.width - hole.y
+    hole.bore = match hole.bore {
+      :through => :through
+      :face_a(depth) => :face_b(depth)
+      :face_b(depth) => :face_a(depth)
+      :edge(edge, depth) => :edge(goes_to[Int(edge)], depth)
+    }
+  }
+}
+
+// Brings the right end nearest.
+fn turn_clockwise(edit panel: Panel) {
+  goes_to = [Edge.w1, :w2, :l2, :l1]
+  panel.finished = panel.finished.map(edge => goes_to[Int(edge)])
+  for edit hole in panel.holes {
+    hole = Hole { ..hole, x: hole.y, y: panel.length - hole.x }
+    if hole.bore is :edge(edge, depth) { hole.bore = :edge(goes_to[Int(edge)], depth) }
+  }
+
+  grain = [Grain.crosswise, :lengthwise, :any][Int(panel.grain)]
+  panel = Panel { ..panel, length: panel.width, width: panel.length, grain }
+}
+
+fn turns_to_bring_near(edge: Edge) -> Int { [0, 2, 3, 1][Int(edge)] }
+
+// Returns false if the blade ran through a hole.
+fn saw(edit panel: Panel, edge: Edge, amount: Mm) -> Bool {
+  for _ in 0..turns_to_bring_near(edge) { turn_clockwise(edit panel) }
+
+  panel.holes.retain(hole => reach(hole).1 > amount)
+  is_clean = panel.holes.all(hole => reach(hole).0 >= amount)
+  for edit hole in panel.holes { hole.y -= amount }
+
+  panel.width -= amount
+  panel.finished.retain(other => other != :l1)
+  for _ in turns_to_bring_near(edge)..4 { turn_clockwise(edit panel) }
+
+  is_clean
+}
+
+// How far from the near edge a hole begins and ends.
+fn reach(hole: Hole) -> (Mm, Mm) {
+  radius = Mm.units(hole.diameter.units / 2)
+  match hole.bore {
+    :edge(:l1, depth) => (hole.y, hole.y + depth)
+    :edge(:l2, depth) => (hole.y - depth, hole.y)
+    else => (hole.y - radius, hole.y + radius)
+  }
+}
+
+fn after(word: Str, words: [Str]) -> [Str] {
+  words[(words.find(word) else panic("a word is missing")) + 1..]
+}
+
+fn size_in(word: Str) -> Mm {
+  Mm.read(word.strip_suffix(".") else word) else panic("not a size")
+}
+
+fn edge_in(word: Str) -> Edge { Edge.from_name(word.lower_ascii()) else panic("not an edge") }
+
+fn lay(edit panel: Panel, face: Str, nearest: Edge) {
+  for _ in 0..turns_to_bring_near(nearest) { turn_clockwise(edit panel) }
+
+  if face == "B" {
+    roll_over(edit panel)
+    for _ in 0..2 { turn_clockwise(edit panel) }
+  }
+}
+
+fn drill(edit panel: Panel, words: [Str]) {
+  bore: Bore = match words[2..] {
+    ["right", "through", ..] => :through
+    ["×", depth, "deep", "in", "face", "A", "on", "top", ..] => :face_a(size_in(depth))
+    ["×", depth, "deep", "in", "face", "B", "underneath", ..] => :face_b(size_in(depth))
+    ["×", depth, "deep", "in", "edge", edge, ..] => :edge(edge_in(edge), size_in(depth))
+    else => panic("not a way to drill")
+  }
+
+  diameter = size_in(words[1].replace("Ø", ""))
+  for place in after("at", words).chunks(2) {
+    panel.holes.push(Hole { x: size_in(place[0]), y: size_in(place[1]), diameter, bore })
+  }
+}
+
+fn follow(edit panel: Panel, step: Str) {
+  plain = step.replace(").", "").replace("(", "").replace(")", "").replace(",", "")
+  words = plain.words().list()
+  match words {
+    ["Lay", ..] => lay(edit panel, after("face", words)[0], edge_in(after("edge", words)[0]))
+    ["Cut", amount, "mm", "off", "the", _, _, edge, "leaving", left] => {
+      // The blade may cross a hole in a corner that a later cut removes. Until then it stays
+      // listed.
+      _ = saw(edit panel, edge_in(edge), size_in(amount))
+      expect size_in(left) == if edge.starts_with("W") { panel.length } else { panel.width }
+    }
+    ["Finish", "the", _, _, edge] => {
+      expect not panel.finished.has(edge_in(edge))
+      panel.finished.push(edge_in(edge))
+    }
+    ["Drill", ..] => drill(edit panel, words)
+    // A finish that the ticket owns up to isn't held against the part.
+    ["Leave", "the", "old", "finish", "on", "the", _, _, edge, ..] => {
+      expect panel.finished.has(edge_in(edge))
+      panel.finished.retain(other => other != edge_in(edge))
+    }
+    else => panic("the joiner can't follow: {step}")
+  }
+}
+
+fn mm(whole: Int) -> Mm { Mm.units(100 * whole) }
+
+fn drill_and_finish_at_random(edit panel: Panel, edit rng: random.Rng) {
+  panel.finished = Edge.all.filter(_ => rng.below(2) == 0)
+  for _ in 0..rng.below(5) {
+    (x, y) = (Mm.units(rng.below(panel.length.units)), Mm.units(rng.below(panel.width.units)))
+    depth = mm(5 + rng.below(10))
+    kinds: List<(Mm, Mm, Bore)> = [
+      (x, y, :through),
+      (x, y, :face_a(depth)),
+      (x, y, :face_b(depth)),
+      (x, 0, :edge(:l1, depth)),
+      (x, panel.width, :edge(:l2, depth)),
+      (0, y, :edge(:w1, depth)),
+      (panel.length, y, :edge(:w2, depth)),
+    ]
+
+    kind = kinds[rng.below(kinds.size)]
+    panel.holes.push(Hole { x: kind.0, y: kind.1, diameter: mm(3 + rng.below(6)), bore: kind.2 })
+  }
+}
+
+// Makes a part from the piece, so that there's known to be a way. It's none if the saw met a hole.
+fn random_part_from(take panel: Panel, edit rng: random.Rng) -> Panel? {
+  lay(edit panel, ["A", "B"][rng.below(2)], Edge.all[rng.below(4)])
+  for edge in Edge.all {
+    if rng.below(2) == 0 and not saw(edit panel, edge, Mm.units(1 + rng.below(10_000))) {
+      return none
+    }
+  }
+
+  drill_and_finish_at_random(edit panel, edit rng)
+  panel
+}
+
+fn tidied(panel: Panel) -> Panel {
+  Panel {
+    ..panel,
+    finished: panel.finished.sorted_by(edge => Int(edge)),
+    holes: panel.holes.sorted_by(hole => (hole.x, hole.y)),
+  }
+}
+
+test "a part that can be made is found, and following its ticket makes exactly that part" {
+  set_time_limit(120s)
+  var rng = random.new(6), poses = Set<Pose>(), made = 0
+  for _ in 0..1000 {
+    var panel = Panel {
+      length: mm(300 + rng.below(500)),
+      width: mm(300 + rng.below(500)),
+      thickness: 18,
+      grain: Grain.all[rng.below(3)],
+    }
+
+    drill_and_finish_at_random(edit panel, edit rng)
+    piece = Part { code: "P", name: "", quantity: 1, panel }
+    part = Part { ..piece, panel: random_part_from(panel, edit rng) else continue }
+    :possible(at, _) = best_fit(piece.panel, part.panel, Shop { clearance: 0 })
+      else panic("the search missed a part that can be made")
+    for step in steps_for(piece, Pairing(piece, part, at)) { follow(edit panel, step) }
+
+    expect tidied(panel) == tidied(part.panel)
+    _ = poses.add(at.pose)
+    made += 1
+  }
+
+  expect made > 500 and poses.size == 8
+}
