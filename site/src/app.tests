@@ -48,7 +48,7 @@ fn long_list(shortened_by: Int) -> Text {
   list
 }
 
-test "a large job is planned, and all of its cut list is printed" {
+test "a large job is planned, and all of its sorting sheet and cut list are printed" {
   set_time_limit(120s)
   tab = open_tab("/")
   tab.click("Parts lists")
@@ -62,6 +62,10 @@ test "a large job is planned, and all of its cut list is printed" {
   tab.press("enter")
   tab.click("Plan")
   expect tab.texts(css("h1")) == ["600 of 600 pieces saved"]
+  tab.click("Tickets")
+  tab.set_printing(true)
+  expect tab.texts(css("td:nth-child(3)")).sum(count => count.to_int() else 0) == 600
+  tab.set_printing(false)
   tab.click("Cut list")
   tab.set_printing(true)
   expect tab.texts(css("td.main-figure")).sum(count => count.to_int() else 0) == 1440 - 600

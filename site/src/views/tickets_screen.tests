@@ -1,4 +1,5 @@
-import test_tabs { css, open_tab }
+import test_tabs { BrowserTab, css, open_tab }
+import ../lists/sample { sample_job }
 
 with test_tabs
 
@@ -50,4 +51,49 @@ test "the printout has the tickets and none of the controls" {
   tab.set_printing(true)
   expect not controls.any(control => tab.is_visible(control))
   expect tab.count(css(".ticket")) == 7
+}
+
+// Adds up the counts on the screen, by the part that's named beside each.
+fn totals(tab: BrowserTab, names: Str, counts: Str) -> Map<Text, Int> {
+  var found = Map<Text, Int>()
+  figures = tab.texts(css(counts))
+  for i, name in tab.texts(css(names)) {
+    found.get_or_insert(name, 0) += figures[i].cut(' ').0.to_int() else panic("not a count")
+  }
+
+  found
+}
+
+fn cells(number: Int) -> Text { "tbody tr:has(td + td) td:nth-child({number})" }
+
+test "after overrides, the printouts account for every old piece and every new part" {
+  tab = open_tab("/")
+  for (stack, count, target) in [
+    ("24 × DR Door → DR Door", "5", "SS Small shelf"),
+    ("9 × HS Hat shelf → HS Hat shelf", "4", "PL Plinth"),
+    ("32 × DS Drawer side → DS Drawer side", "3", "Scrap"),
+  ] {
+    tab.click(stack)
+    tab.type("Pieces to move", count)
+    tab.click("Move to {target}")
+  }
+
+  tab.click("Tickets")
+  sorted = totals(tab, cells(1), cells(3))
+  for batch in sample_job.stock { expect sorted.get(batch.part.title()) == batch.count }
+
+  // The hat shelves push out two filler strips. These are the only pieces that need no ticket.
+  expect tab.texts(css("tbody tr")).filter(row => row.contains("Use as is")) == [
+    "FS Filler strip 864 × 80 × 18 8 Use as is PL Plinth",
+    "DS Drawer side 380 × 140 × 16 29 Use as is DS Drawer side",
+  ]
+  var made = totals(tab, ".route div:last-child h2", ".route .count")
+  made.get_or_insert("PL Plinth", 0) += 8
+  made.get_or_insert("DS Drawer side", 0) += 29
+
+  tab.click("Cut list")
+  to_cut = totals(tab, cells(1), cells(9))
+  for part in sample_job.new_parts {
+    expect (made.get(part.title()) else 0) + (to_cut.get(part.title()) else 0) == 12 * part.quantity
+  }
 }
