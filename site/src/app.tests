@@ -71,6 +71,32 @@ test "a large job is planned, and all of its sorting sheet and cut list are prin
   expect tab.texts(css("td.main-figure")).sum(count => count.to_int() else 0) == 1440 - 600
 }
 
+test "the largest sizes and counts that the page accepts don't overflow" {
+  set_time_limit(120s)
+  var list = "code,name,quantity,material,length,width,thickness,grain,edges,holes\n"
+  for i in 0..12 {
+    list.add("P{i},,99999,Oak,10000,10000,10000,,,10000 10000 10000 W2 10000\n")
+  }
+
+  tab = open_tab("/")
+  tab.click("Parts lists")
+  for design in ["old", "new"] {
+    tab.click("Load the {design} list")
+    tab.paste("Or paste from a spreadsheet", list)
+    tab.click("Load pasted list")
+  }
+
+  tab.type("New wardrobes to build", "99999")
+  tab.click("Cut list")
+  expect tab.texts(css(".stats dd")) == ["11999760001200.00 m²", "119,997,600,012 pieces"]
+  tab.click("Parts lists")
+  tab.type("Whole wardrobes cut", "99999")
+  tab.press("enter")
+  tab.click("Plan")
+  expect tab.texts(css(".summary dd")) == ["119,997,600,012", "0", "0", "0"]
+  expect tab.has_text(css(".summary"), "supply 11999760001200.00 m² of the 11999760001200.00 m²")
+}
+
 test "random use never breaks the page" {
   set_time_limit(120s)
   open_tab("/").run_random_steps(120)

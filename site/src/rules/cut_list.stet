@@ -53,7 +53,7 @@ pub proof fn each_new_part_adds_up(plan: Plan, to: Size) {
 
 // `like` is one of the panels from this board. `area` is in square millimeters, and allows for no
 // waste.
-pub data Board { like: Panel, pieces: Int, area: Int }
+pub data Board { like: Panel, pieces: Int, area: i128 }
 
 pub fn boards_for(lines: [CutLine]) -> List<Board> {
   var boards = List<Board>()
@@ -64,7 +64,7 @@ pub fn boards_for(lines: [CutLine]) -> List<Board> {
     ) else boards.size
     if at == boards.size { boards.push(Board { like: panel, pieces: 0, area: 0 }) }
     boards[at].pieces += line.to_cut
-    boards[at].area += line.to_cut * panel.area()
+    boards[at].area += i128(line.to_cut) * panel.area()
   }
 
   boards

@@ -135,10 +135,11 @@ pub fn count_with(fate: Fate, stacks: [Stack]) -> Int {
 }
 
 // The new board that the salvaged pieces save, in square millimeters.
-pub fn area_saved(plan: Plan) -> Int {
-  plan.lots.sum(lot => lot.count * plan.needs[lot.to].part.panel.area())
+pub fn area_saved(plan: Plan) -> i128 {
+  plan.lots.sum(lot => i128(lot.count) * plan.needs[lot.to].part.panel.area())
 }
 
-pub fn area_of(batches: [Batch]) -> Int {
-  batches.sum(batch => batch.count * batch.part.panel.area())
+// The largest job that the page accepts has more square millimeters than an Int holds.
+pub fn area_of(batches: [Batch]) -> i128 {
+  batches.sum(batch => i128(batch.count) * batch.part.panel.area())
 }

@@ -6,7 +6,7 @@ pub fn size_text(panel: Panel) -> Text {
   "{mm_text(panel.length)} × {mm_text(panel.width)} × {mm_text(panel.thickness)}"
 }
 
-pub fn area_text(square_mm: Int) -> Text { "{(F64(square_mm) / 1_000_000.0).to_fixed(2)} m²" }
+pub fn area_text(square_mm: i128) -> Text { "{(F64(square_mm) / 1_000_000.0).to_fixed(2)} m²" }
 
 pub fn panel_text(panel: Panel) -> Text {
   "{"{size_text(panel)} {panel.material}".trim()}, {panel.grain.name} grain"
