@@ -52,6 +52,11 @@ test "a grain that could mean either direction isn't guessed at" {
     == ["Line 2: The grain has to be lengthwise, crosswise or any, not “{word}”."]
 }
 
+test "edges may have commas between them, and holes semicolons" {
+  expect read_parts(headings + `A,,1,,600,400,18,,"L1,W1, W2",10 10 5;20 20 5;`)
+    == read_parts(headings + "A,,1,,600,400,18,,L1 W1 W2,10 10 5 | 20 20 5")
+}
+
 // Returns a hole, and how README.md says to write it. There are so few places that holes often
 // share one.
 fn random_hole(edit rng: random.Rng, panel: Panel) -> (Hole, Text) {

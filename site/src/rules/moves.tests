@@ -42,3 +42,14 @@ test "each of a long run of moves does what it says, and undoes none of the othe
 
   expect made > 50
 }
+
+test "scrapping one more piece scraps just one, though an older override asked for more" {
+  var job = sample_job
+  job.overrides.set("FS", none, 10)
+  job.overrides.set("FS", "PL", 6)
+  fits = all_fits(job.old_parts(), job.new_parts, job.shop)
+  before = all_stacks(propose(job, fits))
+  Move { piece: "FS", from: "PL", to: none, count: 1 }.apply(edit job, before)
+  after = all_stacks(propose(job, fits))
+  expect pieces_in(before, "FS", none) == 4 and pieces_in(after, "FS", none) == 5
+}

@@ -82,3 +82,26 @@ test "a part that's removed takes its pieces with it, until Undo" {
   tab.click("Undo")
   expect tab.is_visible("117 of 129 pieces saved")
 }
+
+test "the grain, the edges and a blind hole are saved as they were entered, and shown again" {
+  tab = open_tab("/")
+  open_form(tab, "Edit old HS Hat shelf")
+  tab.click("L1, near edge")
+  tab.click("W2, right end")
+  tab.click("Add a hole")
+  entries = [
+    ("In one wardrobe", "3"), ("Grain", "crosswise"), ("Hole 1 x", "100"), ("Hole 1 y", "37"),
+    ("Hole 1 diameter", "5"), ("Hole 1 drilled in", "b"), ("Hole 1 depth", "8"),
+  ]
+  for (field, text) in entries { tab.type(field, text) }
+
+  tab.click("Save")
+  tab.reload()
+  tab.click("Parts lists")
+  tab.click("Download the old list")
+  expect tab.downloads()[0]
+    .text()
+    .contains("\nHS,Hat shelf,3,Oak,962,540,18,crosswise,W2,100 37 5 B 8\r\n")
+  tab.click("Edit old HS Hat shelf")
+  for (field, text) in entries { expect tab.value(field) == text }
+}
