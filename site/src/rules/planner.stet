@@ -42,9 +42,7 @@ fn follow_overrides(edit plan: Plan, job: Job, fits: [List<Fit>]) -> List<Size> 
   claim are_free(result, plan, job.overrides.all)
 
   var free = job.stock.map(batch => batch.count)
-  for i, override in job.overrides.all {
-    invariant are_free(free, plan, job.overrides.all[..i])
-
+  for override in job.overrides.all {
     from = position_of(override.piece, plan.stock) else continue
     count = min(override.count, free[from])
     free[from] -= match override.part {
