@@ -66,6 +66,8 @@ pub fn Job.set_parts(edit self, design: Design, parts: [Part]) {
 // and its overrides. Returns false, and changes nothing, if another part has its code.
 pub fn Job.put_part(edit self, design: Design, replacing: Text?, part: Part) -> Bool {
   claim if codes_differ(old @parts(design)) { codes_differ(@parts(design)) }
+  claim result
+    == (replacing == part.code or every other in old @parts(design) { other.code != part.code })
   claim if result { @parts(design).has(part) } else { identical(self, old self) }
 
   var parts = @parts(design)
@@ -93,6 +95,10 @@ fn Job.rename(edit self, design: Design, from: Str, to: Str) {
 }
 
 pub fn Job.remove_part(edit self, design: Design, code: Str) {
+  claim every part: Part {
+    @parts(design).has(part) == ((old @parts(design)).has(part) and part.code != code)
+  }
+
   claim if codes_differ(old @parts(design)) { codes_differ(@parts(design)) }
 
   @set_parts(design, @parts(design).filter(part => part.code != code))
