@@ -22,24 +22,42 @@ All ten headings are needed, in any order, and a list with any mistake is refuse
 
 ## What's proved
 
-The search and the matching only suggest pairings. `Plan` checks each one as it takes it, and these hold for every plan, whatever is overridden. The claims are in site/src/rules.
+The search and the matching only suggest pairings. `Plan` checks each one on every call, and leaves out any that fails. It's proved that this check keeps the rules, whatever is overridden. The claims are in site/src/rules and site/src/lists.
 
-- A piece is never given to a larger part, to another thickness, or to the wrong grain direction (plan.stet, fit.stet).
-- No unwanted hole remains. If any bit of an old hole is inside the trimmed piece, the new part has that very hole (fit.stet). Turning or flipping a piece loses no hole, and changes no hole's diameter or distance from the edges (pose.stet).
-- Every existing piece is in exactly one stack, which either becomes one new part or is scrapped (plan.stet, outcome.stet).
-- The salvaged pieces and those still to cut add up to exactly what's needed of each part (plan.stet), and the cut list has the same total (cut_list.stet).
-- A pairing's cuts leave exactly the new length and width, and the holes to drill are just those that are missing (work.stet).
-- The check accepts a part that hasn't changed (fit.stet).
+**Each pairing**
 
-The proofs leave out calls that overflow, which takes numbers far larger than the page accepts.
+- A piece is never given to a larger part, to another thickness or material, or to the wrong grain direction. The part lies wholly on the piece, which is flipped only if that's allowed (plan.stet, fit.stet).
+- No unwanted hole remains. If any bit of an old hole is inside the trimmed piece, or nearer to any of its four edges than the gap that's set, the new part has that very hole (fit.stet).
+- Turning or flipping moves a piece as a solid, and never mirrors it. No hole is lost, a blind hole keeps its depth and ends up in the right face or edge, and a finish goes with its edge (pose.stet).
+- The cuts leave exactly the new length and width, at the place that was checked. The holes to drill are just those that are missing, and the edges to finish are just those that need it and are bare or newly cut. A piece is "use as is" only if it already has the part's size, holes and finishes (work.stet, outcome.stet).
+- The check accepts a part that hasn't changed (fit.stet), and a pairing that it accepts is cut short only when the pieces or the need run out (plan.stet).
+
+**The counts**
+
+- Every existing piece is in exactly one stack, which either becomes one new part or is scrapped. A stack that becomes a part is one of the plan's pairings, with the work of that pairing's placement (plan.stet, outcome.stet).
+- For each new part, its stacks and its line in the cut list add up to exactly what's needed (cut_list.stet), which is its quantity times the wardrobes (job.stet). This takes its code to be unique. A list that's read never repeats a code, and adding, editing or removing a part keeps that so (parts_csv.stet, job.stet).
+- Following the overrides sets aside only the pieces that they really pair or say to scrap (planner.stet).
+
+**A part that's entered**
+
+- A part that's accepted has the sizes, material, grain and edges that its fields give, and every hole that they list and no other (draft.stet).
+
+### Where the proofs stop
+
+- They begin with a part's fields. Filling those from a file or the form, and reading a number from its digits, are only tested.
+- They end with the stacks, their work and the cut list's lines. The sentences, tables and drawings that are made from those are only tested.
+- solid.stet says what a hole and a turn are, and the claims take its word. It counts a round hole as the square about it.
+- A job that's read back from the browser has its sizes and ranges checked at run time. It isn't checked again for repeated codes, or for holes that are off their panel.
+- They leave out calls that overflow, which would stop the page and not give a wrong plan. A test runs the largest sizes and counts that the page accepts.
 
 ## What's only tested
 
-- That a pairing is found whenever one is possible, and that the proposal is the best. The search and the matching are each compared with trying everything, on small cases.
-- Which face or edge a blind hole is in once its piece is turned or flipped, and its depth there.
-- Which edges need finishing, and whether a stack is called "use as is" or "rework".
-- That overrides are followed.
-- Reading and writing lists, saving, Undo, and all that the page draws, says and prints.
+- Reading and writing lists, and that a good list is accepted. Every word for a grain is tried, and so are generated lists whose holes often share a place (parts_csv.tests).
+- That a pairing is found whenever one is possible. The search is compared with trying every millimeter of small panels (search.tests).
+- That overrides are followed, and that the proposal is the best one round them. Small jobs with random overrides are compared with trying every plan (planner.tests).
+- That a ticket's steps make the part. A model joiner follows the sentences on random pieces, in all eight poses (views/bench.tests).
+- That counts and overrides stay with their parts as the lists are edited (job.tests), and that a move does what it says (moves.tests).
+- The form, saving, Undo, the areas, and all else that the page draws, says and prints.
 
 ## Where the brief was silent
 
