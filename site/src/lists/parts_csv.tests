@@ -168,6 +168,13 @@ test "holes that a spreadsheet has split into cells with no heading aren't lost"
   expect problems_in("{wider}A,,1,,600,400,18,,,10 10 5,,20 20 5").size == 1
 }
 
+test "a hole that has spilled under another heading isn't lost" {
+  noted = headings.replace("\n", ",Note\n")
+  expect problems_in("{noted}A,,1,,600,400,18,,,10 10 5, 20 20 5") == [
+    "Line 2: “20 20 5” looks like a hole, and a part's holes all go in one cell. If it isn't one, move its column to the left of the holes.",
+  ]
+}
+
 test "an empty column needs no heading, and nor do row numbers at the left" {
   list = ",{headings.replace("\n", ",\n")}7,A,,1,,600,400,18,,,10 10 5, "
   expect read_parts(list) == read_parts("{headings}A,,1,,600,400,18,,,10 10 5")
