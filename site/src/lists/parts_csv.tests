@@ -175,6 +175,53 @@ test "a hole that has spilled under another heading isn't lost" {
   ]
 }
 
+// Returns a list's rows, headings first, with its columns in any order and two more for notes.
+fn random_sheet(edit rng: random.Rng) -> (List<Part>, List<List<Text>>) {
+  var order = List.filled_by(12, i => i), parts = List<Part>()
+  rng.shuffle(edit order[..10 + rng.below(3)])
+  names = "{headings.trim()},Note,Drawing"
+  var rows: List<List<Text>> = [order.map(i => names.split(',').list()[i])]
+  notes: List<Text> = ["", "", "", "rush", "12", "cut 2 of 5", "see\nsheet 2"]
+  for number in 0..3 {
+    (part, cells) = random_row(edit rng, "P{number}")
+    parts.push(part)
+    rows.push(order.map(i => cells.get(i) else notes[rng.below(notes.size)]))
+  }
+
+  (parts, rows)
+}
+
+fn sheet_text(rows: [List<Text>], separator: csv.Separator) -> Text {
+  var writer = csv.Writer.for_programs(separator, line_ending: :lf)
+  for row in rows { writer.write_row(row) }
+
+  writer.take_text()
+}
+
+fn is_refused_or_read_as(list: Str, parts: [Part]) -> Bool {
+  (read_parts(list) catch _ { return true }) == parts
+}
+
+test "wherever split holes land, the list is refused or every hole is read" {
+  set_time_limit(120s)
+  var rng = random.new(7)
+  for _ in 0..500 {
+    (parts, whole) = random_sheet(edit rng)
+    expect read_parts(sheet_text(whole, ',')) == parts
+
+    // The rest of the row is either pushed along or written over.
+    var rows = copy whole
+    at = rows[0].find("holes") else panic("it's a heading")
+    (first, some(rest)) = whole[2][at].cut('|') else continue
+    rows[2][at] = first
+    rows[2].insert(at + 1, rest)
+    if at < 11 and rng.below(2) == 0 { _ = rows[2].remove(at + 2) }
+    for edit row in rows { row.grow_by(13 - row.size, "") }
+
+    expect is_refused_or_read_as(sheet_text(rows, ','), parts)
+  }
+}
+
 test "an empty column needs no heading, and nor do row numbers at the left" {
   list = ",{headings.replace("\n", ",\n")}7,A,,1,,600,400,18,,,10 10 5, "
   expect read_parts(list) == read_parts("{headings}A,,1,,600,400,18,,,10 10 5")
