@@ -18,7 +18,12 @@ The proposal saves the most new board, then takes the least work, and then leave
     code,name,quantity,material,length,width,thickness,grain,edges,holes
     DR,Door,2,Oak,2016,497,18,lengthwise,L1 L2 W1 W2,100 22 35 B 13 | 944 460 5
 
-All ten headings are needed, in any order, and a list with any mistake is refused whole. Other columns are ignored, but text with no heading over it is a mistake, unless it's left of all the headings, since it may be holes that a spreadsheet has split off. Sizes are finished sizes in millimeters, and the quantity is for one wardrobe. The grain is `lengthwise`, `crosswise` or `any`. Seen from face A, edge L1 is near, L2 far, W1 left and W2 right. A hole is its distance from W1, its distance from L1 and its diameter. One that doesn't go through adds the face or edge that it's drilled in, and its depth.
+All ten headings are needed, in any order, and a list with any mistake is refused whole. Sizes are finished sizes in millimeters, and the quantity is for one wardrobe. The grain is `lengthwise`, `crosswise` or `any`. Seen from face A, edge L1 is near, L2 far, W1 left and W2 right. A hole is its distance from W1, its distance from L1 and its diameter. One that doesn't go through adds the face or edge that it's drilled in, and its depth.
+
+Other columns are ignored, but these are mistakes, since they may be holes that a spreadsheet has split off:
+
+- Text with no heading over it, unless it's left of all the headings.
+- Text that reads as a hole, in any column to the right of the holes.
 
 ## What's proved
 

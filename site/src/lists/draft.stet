@@ -157,7 +157,7 @@ fn read_position(text: Str, axis: Str, most: Mm) -> Mm {
 }
 
 // Takes a decimal point or comma. Three decimals are refused, since 1,200 may well mean 1200.
-fn read_mm(text: Str) -> Mm? {
+pub fn read_mm(text: Str) -> Mm? {
   number = text.trim().replace(",", ".")
   if number.cut('.').1 is some(decimals) and decimals.size > 2 { return none }
   Mm.read(number)

@@ -3,7 +3,7 @@
 import csv
 import ../rules/panel { Edge, Grain }
 import ../rules/part { Part, codes_differ }
-import ./draft { Entry, HoleDraft, PartDraft, Problem }
+import ./draft { Entry, HoleDraft, PartDraft, Problem, read_mm }
 
 pub data BadList { problems: List<Text> }
 
@@ -65,26 +65,38 @@ fn cell(reader: csv.Reader, name: Str) -> Text {
   csv.unescape_formula(reader.get(name) else panic("the headings were checked")).trim()
 }
 
-// A spreadsheet that splits a cell of holes spills them to the right, and saves the extra columns
-// with empty headings. Columns before the first heading can't have come from that.
-fn spilled_cell(reader: csv.Reader) -> Text? {
-  first = try reader.names.find_where(name => not name.is_empty())
-  for column in first..reader.names.size {
-    text = reader.row[column].trim()
-    if reader.names[column].is_empty() and not text.is_empty() { return text }
-  }
+// A spreadsheet that splits a cell of holes spills them to the right, into the next columns or into
+// new ones with empty headings. Columns before the first heading can't have come from that.
+fn refuse_spilled_holes(reader: csv.Reader) {
+  for column, name in reader.names {
+    (text, earlier) = (reader.row[column].trim(), reader.names[..column])
+    if name.is_empty() and not text.is_empty() and earlier.any(other => not other.is_empty()) {
+      fail Problem {
+        message: "“{text}” is in a column with no heading. A part's holes all go in one cell.",
+      }
+    }
 
-  none
+    if earlier.has("holes") and split_holes(text).any(piece => looks_like_hole(piece)) {
+      fail Problem {
+        message: "“{text}” looks like a hole, and a part's holes all go in one cell. "
+          + "If it isn't one, move its column to the left of the holes.",
+      }
+    }
+  }
+}
+
+fn looks_like_hole(text: Str) -> Bool {
+  hole = read_hole(text) catch _ { return false }
+  [hole.x, hole.y, hole.diameter].all(size => read_mm(size) is not none)
+}
+
+fn split_holes(text: Str) -> List<Text> {
+  listed = text.replace("|", ";")
+  listed.split(';').list().filter(hole => not hole.is_blank()).map(hole => Text(hole))
 }
 
 fn read_draft(reader: csv.Reader) -> PartDraft {
-  if spilled_cell(reader) is some(text) {
-    fail Problem {
-      message: "“{text}” is in a column with no heading. A part's holes all go in one cell.",
-    }
-  }
-
-  holes = cell(reader, "holes").replace("|", ";")
+  refuse_spilled_holes(reader)
   PartDraft {
     code: cell(reader, "code"),
     name: cell(reader, "name"),
@@ -95,7 +107,7 @@ fn read_draft(reader: csv.Reader) -> PartDraft {
     thickness: cell(reader, "thickness"),
     grain: read_grain(cell(reader, "grain")),
     finished: cell(reader, "edges").replace(",", " ").words().list().map(word => read_edge(word)),
-    holes: holes.split(';').list().filter(hole => not hole.is_blank()).map(hole => read_hole(hole)),
+    holes: split_holes(cell(reader, "holes")).map(hole => read_hole(hole)),
   }
 }
 
