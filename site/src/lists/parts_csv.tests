@@ -222,6 +222,16 @@ test "wherever split holes land, the list is refused or every hole is read" {
   }
 }
 
+test "two ditto marks don't run two parts into one" {
+  rows = """
+    A,Side,1,Oak,600,400,18,l,,
+    B,",1,Oak,300,400,18,l,,10 10 5
+    C,",1,Oak,900,400,18,l,,
+    """
+  expect problems_in((headings + rows).replace(",", "\t"))
+    == ["Line 3: A quotation mark has run several lines into one cell. Take it out."]
+}
+
 test "an empty column needs no heading, and nor do row numbers at the left" {
   list = ",{headings.replace("\n", ",\n")}7,A,,1,,600,400,18,,,10 10 5, "
   expect read_parts(list) == read_parts("{headings}A,,1,,600,400,18,,,10 10 5")
