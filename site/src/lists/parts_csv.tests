@@ -232,6 +232,26 @@ test "two ditto marks don't run two parts into one" {
     == ["Line 3: A quotation mark has run several lines into one cell. Take it out."]
 }
 
+test "wherever stray quotation marks fall, the list is refused or each line is its own part" {
+  set_time_limit(120s)
+  var rng = random.new(8)
+  for _ in 0..500 {
+    (parts, whole) = random_sheet(edit rng)
+    var rows = whole.map(row => row.map(text => text.replace("\n", " ")))
+    (column, first) = (rng.below(12), rng.below(3))
+    rows[first][column] = "\"{rows[first][column]}"
+    rows[first + 1 + rng.below(3 - first)][column].add("\"")
+    separator = [",", ";", "\t"][rng.below(3)]
+    expect is_refused_or_read_as(rows.map(row => row.join(separator)).join("\n"), parts)
+  }
+}
+
+test "a cell may have a line for each hole" {
+  holes = List.filled_by(12, i => "{10 * i} 10 5").join(";\n")
+  list = "{headings.replace(",", ";")}A;;1;;600;400;18;;;\"{holes}\""
+  expect read_parts(list)[0].panel.holes.size == 12
+}
+
 test "an empty column needs no heading, and nor do row numbers at the left" {
   list = ",{headings.replace("\n", ",\n")}7,A,,1,,600,400,18,,,10 10 5, "
   expect read_parts(list) == read_parts("{headings}A,,1,,600,400,18,,,10 10 5")
