@@ -25,6 +25,8 @@ Other columns are ignored, but these are mistakes, since they may be holes that 
 - Text with no heading over it, unless it's left of all the headings.
 - Text that reads as a hole, in any column to the right of the holes.
 
+So is a cell of several lines with a row's worth of separators, unless it's all holes, since that's what two stray quotation marks make of the rows between them.
+
 ## What's proved
 
 The search and the matching only suggest pairings. `Plan` checks each one on every call, and leaves out any that fails. It's proved that this check keeps the rules, whatever is overridden. The claims are in site/src/rules and site/src/lists.

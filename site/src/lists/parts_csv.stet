@@ -12,6 +12,8 @@ pub const columns: List<Text> = [
   "code", "name", "quantity", "material", "length", "width", "thickness", "grain", "edges", "holes",
 ]
 
+const stray_quote = "A quotation mark has run several lines into one cell. Take it out."
+
 pub fn read_parts(text: Str) -> List<Part> {
   claim if succeeds { codes_differ(result) }
 
@@ -31,8 +33,17 @@ fn read_rows(text: Str) -> List<Part> {
   }
 
   var parts = List<Part>(), problems = List<Text>()
+  if reader.names.any(name => has_swallowed_row(name, separator)) {
+    problems.push("Line 1: {stray_quote}")
+  }
+
   while reader.next() {
     if reader.row.all(cell => cell.is_blank()) { continue }
+    if reader.row.any(cell => has_swallowed_row(cell, separator)) {
+      problems.push("Line {reader.line}: {stray_quote}")
+      continue
+    }
+
     part = read_draft(reader).to_part() catch problem {
       problems.push("Line {reader.line}: {problem.message}")
       continue
@@ -51,6 +62,14 @@ fn read_rows(text: Str) -> List<Part> {
 
   if not problems.is_empty() { fail BadList { problems } }
   parts
+}
+
+// Two ditto or inch marks in one column quote all that's between them, which is still valid CSV.
+// That cell then has a line break and a row's worth of separators. So may a long cell of holes.
+fn has_swallowed_row(text: Str, separator: csv.Separator) -> Bool {
+  (text.has('\n') or text.has('\r'))
+    and text.split(separator).list().size >= columns.size
+    and not split_holes(text).all(piece => looks_like_hole(piece))
 }
 
 fn usual_heading(name: Str) -> Text {
