@@ -19,6 +19,12 @@ test "the thickness and the material have to match, but not the material's capit
   expect fits(blank, Panel { ..shelf, material: "OAK" })
 }
 
+test "a material's name matches in any alphabet, however its accents were typed" {
+  (was, now) = each(("Chêne", "CHÊNE"), ("Дуб", "дуб"), ("Ch\u{ea}ne", "Che\u{302}ne"))
+  expect fits(Panel { ..blank, material: was }, Panel { ..shelf, material: now })
+  expect not fits(Panel { ..blank, material: was }, Panel { ..shelf, material: "Бук" })
+}
+
 test "a piece may be turned across its grain only for a part that doesn't mind" {
   square = Panel { ..blank, length: 300, width: 300 }
   sideways = Pose { turn: :quarter }
