@@ -1,4 +1,5 @@
 // What still has to be cut from new board.
+import unicode
 import ./fit { has_material }
 import ./outcome { all_stacks, pieces_made }
 import ./panel { Panel }
@@ -36,7 +37,7 @@ pub fn cut_list(plan: Plan) -> List<CutLine> {
   }
 
   lines.sort_by(
-    line => (0 - line.part.panel.thickness.units, line.part.panel.material.lower_ascii())
+    line => (0 - line.part.panel.thickness.units, unicode.name_key(line.part.panel.material))
   )
   lines
 }

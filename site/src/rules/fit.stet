@@ -1,5 +1,6 @@
 // Decides whether a new part may be taken from a given place in an old piece. Whoever suggests the
 // place, this file has the last word.
+import unicode
 import ./panel { Edge, Hole, Mm, Panel }
 import ./pose { Pose }
 import ./solid { Spot, carried, inset, is_drilled_out, is_over_hole }
@@ -27,8 +28,10 @@ pub fn fits_as_laid(laid: Panel, part: Panel, at: Placement, shop: Shop) -> Bool
     and laid.holes.all(hole => is_harmless(at.measure_from_part(hole), part, shop))
 }
 
+// A search asks this at each place that it tries, so the quick test comes first.
 pub fn has_material(piece: Panel, part: Panel) -> Bool {
-  piece.material.equals_no_case_ascii(part.material)
+  piece.material == part.material
+    or unicode.name_key(piece.material) == unicode.name_key(part.material)
 }
 
 pub fn has_grain(laid: Panel, part: Panel) -> Bool {
@@ -66,7 +69,7 @@ pub proof fn never_larger_or_of_another_thickness(
 
 pub proof fn never_against_the_workshop(piece: Panel, part: Panel, at: Placement, shop: Shop) {
   require is_sound(piece, part, at, shop)
-  claim part.material.lower_ascii() == piece.material.lower_ascii()
+  claim unicode.name_key(part.material) == unicode.name_key(piece.material)
   claim shop.can_flip or not at.pose.is_flipped
 }
 
