@@ -1,8 +1,9 @@
-import test_tabs { open_tab }
+import test_tabs { open_tab, role }
 
 with test_tabs
 
 const flipping = "Pieces may be flipped over"
+const gap = "Least gap from cut to old hole, in mm"
 
 test "a look at the sample doesn't turn flipping back on" {
   tab = open_tab("/")
@@ -12,4 +13,27 @@ test "a look at the sample doesn't turn flipping back on" {
   tab.click("Open the sample")
   tab.click("Start your own job")
   expect not tab.is_checked(flipping)
+}
+
+test "everything in the job menu keeps the settings, and asks only if there's other work to lose" {
+  (has_title, is_sample) = (each(false, true), each(false, true))
+  menu = open_tab("/")
+  menu.click("Job menu")
+  items = menu.texts(role(:menuitem))
+  expect items.size >= 2
+  for item in items {
+    tab = open_tab("/", browser: item)
+    tab.click(if is_sample { "Parts lists" } else { "Start your own job" })
+    if has_title { tab.type("Job", "Birch") }
+    tab.type(gap, "7.25")
+    tab.click(flipping)
+    tab.click("Job menu")
+    tab.click(item)
+    expect tab.is_visible("Replace") == has_title
+    if has_title { tab.click("Replace") }
+    tab.reload()
+    tab.click("Parts lists")
+    expect tab.value("Job") != "Birch"
+    expect tab.value(gap) == "7.25" and not tab.is_checked(flipping)
+  }
 }
