@@ -26,7 +26,7 @@ pub live can_redo = @history.can_redo()
 pub live job = @store.value.job
 pub live is_unreadable = @store.is_unreadable
 pub live is_sample = @old_parts == sample_job.old_parts() and @new_parts == sample_job.new_parts
-pub live has_own_work = @job != sample_job and @job != Job { shop: @job.shop }
+pub live has_own_work = @job != Job { ..sample_job, shop: @job.shop } and @job != Job { shop: @job.shop }
 
 // These are kept apart from the job, so that a new count or override doesn't repeat the search.
 live old_parts = @job.old_parts()
@@ -88,7 +88,7 @@ pub fn fill_pieces_cut(wardrobes: Count) { change(it => it.fill_pieces_cut(wardr
 
 pub fn set_parts(design: Design, parts: [Part]) { change(it => it.set_parts(design, parts)) }
 pub fn start_new_job() { change(it => it = Job { shop: it.shop }) }
-pub fn open_sample() { change(it => it = sample_job) }
+pub fn open_sample() { change(it => it = Job { ..sample_job, shop: it.shop }) }
 pub fn remove_part(design: Design, code: Str) { change(it => it.remove_part(design, code)) }
 
 // Returns false if another part of the design has this one's code.
