@@ -191,3 +191,24 @@ test "any overrides are followed as far as they can be, and no plan round them i
     expect score(counts, job, fits) == best_score(fixed, 0, job, fits)
   }
 }
+
+test "locking one stack doesn't reshuffle others that tie" {
+  var job = Job {
+    stock: [
+      Batch { part: board("b", 1100), count: 4 },
+      Batch { part: board("c", 1100), count: 3 },
+      Batch { part: board("d", 500), count: 4 },
+    ],
+    new_parts: [
+      board("a", 1100),
+      Part { ..board("b", 500), quantity: 6 },
+      board("e", 500),
+      board("f", 600),
+    ],
+  }
+
+  proposed = outline(job)
+  expect proposed.has("b>b 3")
+  job.overrides.set("b", "b", 3)
+  expect outline(job) == proposed
+}
