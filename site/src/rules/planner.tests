@@ -212,3 +212,27 @@ test "locking one stack doesn't reshuffle others that tie" {
   job.overrides.set("b", "b", 3)
   expect outline(job) == proposed
 }
+
+test "a job has one plan, whatever its lists' order, and whichever of its stacks are locked" {
+  set_time_limit(120s)
+  var rng = random.new(9)
+  for _ in 0..300 {
+    var job = random_job(edit rng)
+    for code in ["e", "f"] {
+      job.stock.push(Batch { part: random_board(edit rng, code), count: rng.below(6) })
+      job.new_parts.push(random_board(edit rng, "new {code}"))
+    }
+
+    proposed = outline(job)
+    plan = propose(job, all_fits(job.old_parts(), job.new_parts, job.shop))
+    for lot in plan.lots {
+      var locked = copy job
+      locked.overrides.set(plan.stock[lot.from].part.code, plan.needs[lot.to].part.code, lot.count)
+      expect outline(locked) == proposed
+    }
+
+    rng.shuffle(edit job.stock)
+    rng.shuffle(edit job.new_parts)
+    expect outline(job) == proposed
+  }
+}
