@@ -11,7 +11,7 @@ A wardrobe's design changes halfway through a run. This page compares the old an
 3. **Tickets.** Print a sheet for sorting the old pieces, and a ticket for each stack that needs rework.
 4. **Cut list.** Print or download what must still be cut.
 
-The proposal saves the most new board, then takes the least work, and then leaves the smallest offcuts.
+The proposal saves the most new board, then takes the least work, and then leaves the smallest offcuts. The parts' codes settle any tie, so locking a stack or reordering a list leaves the plan alone.
 
 ## A parts list
 

@@ -2,7 +2,7 @@
 // choice isn't enough, since a piece that suits two parts may be the only one to suit the second.
 
 // Costs are compared field by field, so each later field only settles ties.
-pub data Cost { first: Int = 0, second: Int = 0, third: Int = 0 }
+pub data Cost { first: Int = 0, second: Int = 0, third: Int = 0, fourth: Int = 0 }
 Cost is Ordered
 
 fn Cost.plus(self, other: Cost, times: Int = 1) -> Cost {
@@ -10,6 +10,7 @@ fn Cost.plus(self, other: Cost, times: Int = 1) -> Cost {
     first: @first + times * other.first,
     second: @second + times * other.second,
     third: @third + times * other.third,
+    fourth: @fourth + times * other.fourth,
   }
 }
 

@@ -1,5 +1,6 @@
 // Proposes a plan for a job. The search and the matching only suggest lots, and `Plan.salvage`
 // checks each one, so a mistake in them can waste board but can't break a rule.
+import xxh
 import ./fit { Shop }
 import ./job { Job }
 import ./matching { Cost, Route, cheapest_counts }
@@ -91,11 +92,13 @@ fn open_routes(job: Job, fits: [List<Fit>]) -> List<Route> {
 }
 
 // Save the most new board, then do the least work, and then leave the smallest offcuts. A change of
-// role counts as a little work, since the piece needs a new label.
+// role counts as a little work, since the piece needs a new label. A hash of the two codes
+// settles the ties that are left, or else a lock could swap the plan for another that's as good.
 fn cost_of(piece: Part, part: Part, effort: Int) -> Cost {
   Cost {
     first: -part.panel.area(),
     second: effort + if piece.code == part.code { 0 } else { 1 },
     third: piece.panel.area() - part.panel.area(),
+    fourth: xxh.xxh32(part.code, seed: xxh.xxh32(piece.code)),
   }
 }
