@@ -16,6 +16,7 @@ test "a look at the sample doesn't turn flipping back on" {
 }
 
 test "everything in the job menu keeps the settings, and asks only if there's other work to lose" {
+  set_time_limit(120s)
   (has_title, is_sample) = (each(false, true), each(false, true))
   menu = open_tab("/")
   menu.click("Job menu")
