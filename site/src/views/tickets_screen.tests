@@ -97,3 +97,31 @@ test "after overrides, the printouts account for every old piece and every new p
     expect (made.get(part.title()) else 0) + (to_cut.get(part.title()) else 0) == 12 * part.quantity
   }
 }
+
+// Opens the plan for one wardrobe, whose old pieces have all been cut.
+fn plan_for(old_rows: Str, new_rows: Str) -> BrowserTab {
+  headings = "code,name,quantity,material,length,width,thickness,grain,edges,holes\n"
+  tab = open_tab("/")
+  tab.click("Start your own job")
+  for (design, rows) in [("old", old_rows), ("new", new_rows)] {
+    tab.click("Load the {design} list")
+    tab.paste("Or paste from a spreadsheet", headings + rows)
+    tab.click("Load pasted list")
+  }
+
+  tab.type("Whole wardrobes cut", "1")
+  tab.press("enter")
+  tab.click("Plan")
+  tab
+}
+
+test "the printout says when a piece that's used as it is has to be flipped, or has a spare finish" {
+  tab = plan_for("SL,,1,,900,400,18,l,L1 W2,100 37 5 A 12", "SR,,1,,900,400,18,l,L1,800 37 5 B 12")
+  tab.click("Tickets")
+  tab.set_printing(true)
+  expect tab.texts(css("main ol li")) == [
+    "Lay it as drawn, with its old face B up and its old edge L1 nearest you. They're now face A and edge L1.",
+    "Leave the old finish on the left end (W1), though it isn't needed.",
+    "Relabel it SR.",
+  ]
+}
