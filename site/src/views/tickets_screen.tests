@@ -125,3 +125,29 @@ test "the printout says when a piece that's used as it is has to be flipped, or 
     "Relabel it SR.",
   ]
 }
+
+test "every step that the plan shows is printed, whatever kind of stack it's for" {
+  set_time_limit(120s)
+
+  // Each has a thickness of its own, and needs just the step that it's named for.
+  pairs = [
+    ("nothing,,1,,900,400,11,l,,", "nothing,,1,,900,400,11,l,,"),
+    ("label,,1,,900,400,12,l,,", "other,,1,,900,400,12,l,,"),
+    ("turn,,1,,900,400,13,l,,", "turn,,1,,400,900,13,w,,"),
+    ("flip,,1,,900,400,14,l,,50 200 5 A 9", "flip,,1,,900,400,14,l,,50 200 5 B 9"),
+    ("leave,,1,,900,400,15,l,L1,", "leave,,1,,900,400,15,l,,"),
+    ("cut,,1,,900,400,16,l,,", "cut,,1,,800,400,16,l,,"),
+    ("finish,,1,,900,400,17,l,,", "finish,,1,,900,400,17,l,W1,"),
+    ("drill,,1,,900,400,18,l,,", "drill,,1,,900,400,18,l,,50 50 5"),
+  ]
+  tab = plan_for(pairs.map(pair => pair.0).join("\n"), pairs.map(pair => pair.1).join("\n"))
+  var shown = List<Text>()
+  for number in 1..=pairs.size {
+    tab.click(css(".stacks section:nth-child({number}) .stack-row"))
+    shown.append(tab.texts(css(".steps li")))
+  }
+
+  tab.click("Tickets")
+  tab.set_printing(true)
+  expect shown.size == 10 and tab.texts(css("main ol li")).sorted() == shown.sorted()
+}
