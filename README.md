@@ -8,7 +8,7 @@ A wardrobe's design changes halfway through a run. This page compares the old an
 
 1. **Parts lists.** Load each design from a CSV file, paste it from a spreadsheet, or type it in. Enter how many old pieces exist, and how many new wardrobes to build.
 2. **Plan.** Choose a stack to see the new part drawn over the old piece. Move some or all of it to another part or to the scrap, or lock it, and the rest is planned round your choice. There's Undo and Redo.
-3. **Tickets.** Print a sheet for sorting the old pieces, and a ticket for each stack that needs rework.
+3. **Tickets.** Print a sheet for sorting the old pieces, with any steps for those that are used as they are, and a ticket for each stack that needs rework.
 4. **Cut list.** Print or download what must still be cut.
 
 The proposal saves the most new board, then takes the least work, and then leaves the smallest offcuts. The parts' codes settle any tie, so locking a stack or reordering a list leaves the plan alone.

@@ -37,6 +37,10 @@ footer { display: grid; grid-template-columns: 1fr 1fr; gap: 0.6rem 1.5rem; padd
 footer p { grid-column: 1 / -1; }
 footer span { border-bottom: 1px solid; }
 
+.reuse-note { display: flex; gap: 1rem; align-items: center; margin-block: 1rem; break-inside: avoid; }
+.reuse-note h2 { font-size: 1rem; }
+.reuse-note ol { padding-inline: 0; }
+
 @media print {
   .tickets { display: block; margin: 0; }
   .ticket { --paper: #fff; margin-bottom: 1rem; }

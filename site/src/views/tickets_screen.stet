@@ -4,7 +4,7 @@ import fields
 import icons { Icon }
 import extra/data_table { column }
 import ../drawing/marks { Legend }
-import ../drawing/overlay { Overlay }
+import ../drawing/overlay { Overlay, Thumbnail }
 import ../rules/outcome { Stack }
 import ../rules/part { Part }
 import ../state
@@ -25,6 +25,7 @@ pub view TicketsScreen() {
     </button>
   </header>
   <SortingSheet reworked={@reworked}/>
+  for stack in state.stacks if stack.fate() == :reuse key stack.id() { <ReuseNote stack={stack}/> }
   if @reworked.is_empty() {
     <p class="empty">"No piece needs rework, so there are no tickets."</p>
   }
@@ -63,6 +64,23 @@ view SortingSheet(reworked: [Stack]) {
   live table = data_table.table(@rows, row => row.id, sorting_columns, is_paged: false)
 
   <data_table.Table table={@table} label="Sorting sheet" empty="There are no old pieces to sort."/>
+}
+
+// A piece that needs no rework may still have to be turned over, or given a new label.
+view ReuseNote(stack: Stack) {
+  pairing = stack.pairing else return
+  steps = steps_for(stack.piece, pairing)
+
+  if steps.is_empty() { return }
+  <section class="reuse-note">
+    <Thumbnail piece={stack.piece.panel} pairing={stack.pairing}/>
+    <div>
+      <h2>"Use as is: {stack.count} × {stack_title(stack)}"</h2>
+      <ol>
+        for step in steps { <li>{step}</li> }
+      </ol>
+    </div>
+  </section>
 }
 
 view Ticket(stack: Stack, number: Int, total: Int) {
