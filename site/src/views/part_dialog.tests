@@ -105,3 +105,20 @@ test "the grain, the edges and a blind hole are saved as they were entered, and 
   tab.click("Edit old HS Hat shelf")
   for (field, text) in entries { expect tab.value(field) == text }
 }
+
+test "a form that was left open doesn't erase a hole that another tab has added" {
+  (first, second) = (open_tab("/"), open_tab("/"))
+  for tab in [first, second] { open_form(tab, "Edit old HS Hat shelf") }
+
+  second.click("Add a hole")
+  for (field, text) in [("x", "400"), ("y", "200"), ("diameter", "5")] {
+    second.type("Hole 1 {field}", text)
+  }
+
+  second.click("Save")
+  first.type("Name", "Top shelf")
+  first.click("Save")
+  second.click("Download the old list")
+  expect second.downloads()[0].text().contains(",962,540,18,lengthwise,L1,400 200 5\r\n")
+  expect first.has_text(css("dialog .alert"), "another tab") and first.value("Name") == "Top shelf"
+}
