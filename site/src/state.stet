@@ -26,7 +26,9 @@ pub live can_redo = @history.can_redo()
 pub live job = @store.value.job
 pub live is_unreadable = @store.is_unreadable
 pub live is_sample = @old_parts == sample_job.old_parts() and @new_parts == sample_job.new_parts
-pub live has_own_work = @job != Job { ..sample_job, shop: @job.shop } and @job != Job { shop: @job.shop }
+
+pub live has_own_work = @job != Job { ..sample_job, shop: @job.shop }
+  and @job != Job { shop: @job.shop }
 
 // These are kept apart from the job, so that a new count or override doesn't repeat the search.
 live old_parts = @job.old_parts()
@@ -92,6 +94,6 @@ pub fn open_sample() { change(it => it = Job { ..sample_job, shop: it.shop }) }
 pub fn remove_part(design: Design, code: Str) { change(it => it.remove_part(design, code)) }
 
 // Returns false if another part of the design has this one's code.
-pub fn put_part(design: Design, replacing: Text?, part: Part) -> Bool {
+pub fn put_part(design: Design, replacing: Part?, part: Part) -> Bool {
   change(it => it.put_part(design, replacing, part))
 }

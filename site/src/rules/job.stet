@@ -62,17 +62,21 @@ pub fn Job.set_parts(edit self, design: Design, parts: [Part]) {
   })
 }
 
-// Adds a part, or puts it in place of the one whose code is `replacing`, which hands on its count
-// and its overrides. Returns false, and changes nothing, if another part has its code.
-pub fn Job.put_part(edit self, design: Design, replacing: Text?, part: Part) -> Bool {
+// Adds a part, or puts it in place of `replacing`, which hands on its count and its overrides.
+// Returns false, and changes nothing, if another part has its code.
+pub fn Job.put_part(edit self, design: Design, replacing: Part?, part: Part) -> Bool {
   claim if codes_differ(old @parts(design)) { codes_differ(@parts(design)) }
   claim result
-    == (replacing == part.code or every other in old @parts(design) { other.code != part.code })
+    == (replacing?.code == part.code
+      or every other in old @parts(design) { other.code != part.code })
   claim if result { @parts(design).has(part) } else { identical(self, old self) }
 
+  // Nothing is lost but the very part that the supervisor was looking at.
+  claim every other in old @parts(design) { replacing == other or @parts(design).has(other) }
+
   var parts = @parts(design)
-  if replacing != part.code and parts.any(other => other.code == part.code) { return false }
-  if parts.find_where(other => replacing == other.code) is some(at) {
+  if replacing?.code != part.code and parts.any(other => other.code == part.code) { return false }
+  if parts.find_where(other => replacing?.code == other.code) is some(at) {
     @rename(design, parts[at].code, part.code)
     parts[at] = part
   } else {

@@ -58,7 +58,8 @@ fn edit_both(edit job: Job, edit ledger: Ledger, edit rng: random.Rng) {
     2 | 3 => {
       replacing: Text? = if ledger.has(design, other) { other } else { none }
       is_free = replacing == code or not ledger.has(design, code)
-      expect job.put_part(design, replacing, part_coded(code)) == is_free
+      expect job.put_part(design, replacing.map(was => part_coded(was)), part_coded(code))
+        == is_free
       if is_free { ledger.recode(design, replacing, code) }
     }
     4 => {

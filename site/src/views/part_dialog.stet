@@ -19,7 +19,7 @@ pub view PartDialog(design: Design, original: Part?, on.close) {
       return
     }
 
-    if state.put_part(design, original.map(was => was.code), part) {
+    if state.put_part(design, original, part) {
       on.close()
     } else {
       @problem = "Another part already has the code {part.code}."
