@@ -48,6 +48,7 @@ The search and the matching only suggest pairings. `Plan` checks each one on eve
 **A part that's entered**
 
 - A part that's accepted has the sizes, material, grain and edges that its fields give, and every hole that they list and no other (draft.stet).
+- Saving a part loses none but the one that it's given to replace. It's refused just if that one has changed meanwhile, or the code is taken (job.stet).
 
 ### Where the proofs stop
 

@@ -93,7 +93,7 @@ pub fn start_new_job() { change(it => it = Job { shop: it.shop }) }
 pub fn open_sample() { change(it => it = Job { ..sample_job, shop: it.shop }) }
 pub fn remove_part(design: Design, code: Str) { change(it => it.remove_part(design, code)) }
 
-// Returns false if another part of the design has this one's code.
+// Returns false if another part of the design has this one's code, or `replacing` has changed.
 pub fn put_part(design: Design, replacing: Part?, part: Part) -> Bool {
   change(it => it.put_part(design, replacing, part))
 }

@@ -63,12 +63,14 @@ pub fn Job.set_parts(edit self, design: Design, parts: [Part]) {
 }
 
 // Adds a part, or puts it in place of `replacing`, which hands on its count and its overrides.
-// Returns false, and changes nothing, if another part has its code.
+// Returns false, and changes nothing, if another part has its code, or if `replacing` is no longer
+// listed as it was.
 pub fn Job.put_part(edit self, design: Design, replacing: Part?, part: Part) -> Bool {
+  spec is_current = if replacing is some(shown) { (old @parts(design)).has(shown) } else { true }
+  spec is_code_free = replacing?.code == part.code
+    or every other in old @parts(design) { other.code != part.code }
   claim if codes_differ(old @parts(design)) { codes_differ(@parts(design)) }
-  claim result
-    == (replacing?.code == part.code
-      or every other in old @parts(design) { other.code != part.code })
+  claim result == (is_current and is_code_free)
   claim if result { @parts(design).has(part) } else { identical(self, old self) }
 
   // Nothing is lost but the very part that the supervisor was looking at.
@@ -76,8 +78,9 @@ pub fn Job.put_part(edit self, design: Design, replacing: Part?, part: Part) -> 
 
   var parts = @parts(design)
   if replacing?.code != part.code and parts.any(other => other.code == part.code) { return false }
-  if parts.find_where(other => replacing?.code == other.code) is some(at) {
-    @rename(design, parts[at].code, part.code)
+  if replacing is some(shown) {
+    at = parts.find(shown) else return false
+    @rename(design, shown.code, part.code)
     parts[at] = part
   } else {
     parts.push(part)

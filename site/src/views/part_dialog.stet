@@ -21,6 +21,9 @@ pub view PartDialog(design: Design, original: Part?, on.close) {
 
     if state.put_part(design, original, part) {
       on.close()
+    } else if original is some(shown) and not state.job.parts(design).has(shown) {
+      @problem =
+        "This part has been changed or removed in another tab. Cancel to see how it is now."
     } else {
       @problem = "Another part already has the code {part.code}."
     }
