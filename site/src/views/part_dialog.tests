@@ -122,3 +122,12 @@ test "a form that was left open doesn't erase a hole that another tab has added"
   expect second.downloads()[0].text().contains(",962,540,18,lengthwise,L1,400 200 5\r\n")
   expect first.has_text(css("dialog .alert"), "another tab") and first.value("Name") == "Top shelf"
 }
+
+test "Escape doesn't throw away a part that's half typed" {
+  tab = open_tab("/")
+  open_form(tab, "Add a part to the old list")
+  tab.click("Add a hole")
+  tab.type("Hole 1 x", "400")
+  tab.press("escape")
+  expect tab.count(css(".part-form")) == 1
+}
