@@ -25,6 +25,43 @@ test "two tabs share the job, and neither can undo the other's work" {
   expect first.is_disabled("Undo") and second.is_enabled("Undo")
 }
 
+test "a dialog asks before it loses typing, however it's left, and otherwise doesn't" {
+  set_time_limit(120s)
+  (button, field) = each(
+    ("Add a part to the old list", "Name"),
+    ("Edit new DR Door", "Hole 5 x"),
+    ("Load the old list", "Or paste from a spreadsheet"),
+  )
+  tab = open_tab("/")
+  tab.click("Parts lists")
+  tab.click(button)
+  tab.press("escape")
+  expect tab.count(css("dialog")) == 0
+
+  tab.click(button)
+  tab.type(field, "123")
+  tab.press("escape")
+  tab.click("Keep editing")
+  tab.point_at(css("dialog"), -20.0, 20.0)
+  tab.pointer_down()
+  tab.pointer_up()
+  tab.click("Keep editing")
+  for _ in 0..4 { tab.press("escape") }
+
+  expect tab.value(field) == "123"
+  tab.press("escape")
+  tab.click("Discard")
+  expect tab.count(css("dialog")) == 0 and tab.is_disabled("Undo")
+
+  for has_typing in [false, true] {
+    tab.click(button)
+    if has_typing { tab.type(field, "123") }
+    tab.reload()
+    expect tab.browser_messages().has("Leave site?") == has_typing
+    tab.click("Parts lists")
+  }
+}
+
 test "every screen fits a phone" {
   tab = open_tab("/")
   tab.resize(360, 740)
