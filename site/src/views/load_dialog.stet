@@ -1,13 +1,13 @@
 // Loads one design's parts list, from a file or from cells that were copied from a spreadsheet.
 import browser
 import uploads
-import widgets/dialog
 import widgets/toasts
 import ../lists/parts_csv { columns, read_parts }
 import ../lists/sample { sample_job }
 import ../rules/job { Design }
 import ../state
 import ./download { download_parts }
+import ./entry_dialog { EntryDialog }
 
 const most_problems_shown = 6
 
@@ -44,7 +44,12 @@ pub view LoadDialog(design: Design, on.close) {
     if load(text) { await on.close() }
   }
 
-  <dialog.Dialog class="load" aria-label="Load a parts list" on.close={on.close()}>
+  <EntryDialog
+    class="load"
+    aria-label="Load a parts list"
+    has_typing={not @pasted.is_blank()}
+    on.close={on.close()}
+  >
     <form on.submit={if load(@pasted) { on.close() }}>
       <h2>"Load the {design.word} design's parts"</h2>
       <uploads.DropZone class="drop" on.files={load_file(value)}>
@@ -70,7 +75,7 @@ pub view LoadDialog(design: Design, on.close) {
         <button class="primary" disabled={@pasted.is_blank()}>"Load pasted list"</button>
       </footer>
     </form>
-  </dialog.Dialog>
+  </EntryDialog>
 }
 
 view Problems(problems: [Text]) {

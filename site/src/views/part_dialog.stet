@@ -1,16 +1,16 @@
 // The form for one part, with a drawing that follows what's typed.
 import icons { Icon }
-import widgets/dialog
 import ../drawing/overlay { Overlay }
 import ../lists/draft { Entry, HoleDraft, PartDraft }
 import ../rules/job { Design }
 import ../rules/panel { Edge, Grain, Panel }
 import ../rules/part { Part }
 import ../state
+import ./entry_dialog { EntryDialog }
 
-// With no `original`, it adds a part. A click outside doesn't close it, or typing would be lost.
+// With no `original`, it adds a part.
 pub view PartDialog(design: Design, original: Part?, on.close) {
-  var draft = if original is some(part) { PartDraft.of(part) } else { PartDraft {} }
+  var draft = first_draft(original)
   var problem: Text? = none
 
   fn save() {
@@ -34,7 +34,12 @@ pub view PartDialog(design: Design, original: Part?, on.close) {
     on.close()
   }
 
-  <dialog.AlertDialog class="part-form" aria-label="Part" on.close={on.close()}>
+  <EntryDialog
+    class="part-form"
+    aria-label="Part"
+    has_typing={@draft != first_draft(original)}
+    on.close={on.close()}
+  >
     <form on.submit={save()} on.input={@problem = none}>
       <h2>"A part of the {design.word} design"</h2>
       <Sizes draft={edit @draft}/>
@@ -54,7 +59,11 @@ pub view PartDialog(design: Design, original: Part?, on.close) {
         <button class="primary">"Save"</button>
       </footer>
     </form>
-  </dialog.AlertDialog>
+  </EntryDialog>
+}
+
+fn first_draft(original: Part?) -> PartDraft {
+  if original is some(part) { PartDraft.of(part) } else { PartDraft {} }
 }
 
 // As much of the draft as makes sense so far.
