@@ -93,3 +93,21 @@ test "a saved job that can't be read is reported" {
   tab.reload()
   expect tab.has_text(css(".sample-notice"), "couldn't be read")
 }
+
+test "a saved job that the page couldn't have made is reported, and not planned" {
+  set_time_limit(120s)
+  (was, now) = each(
+    (`"code":"FS"`, `"code":"HS"`),
+    (`"code":"DV"`, `"code":"HS"`),
+    (`"code":"DV"`, `"code":""`),
+    (`"x":415.00`, `"x":4150.00`),
+    (`"quantity":4`, `"quantity":70000000000000000`),
+    (`"all":[`, `"all":[{"piece":"SL","part":"SL","count":1},`),
+  )
+  tab = open_tab("/")
+  tab.click("Lock")
+  saved = tab.stored(:local, "salvage-job") else panic("the lock was saved")
+  tab.store(:local, "salvage-job", saved.replace(was, now), is_heard: false)
+  tab.reload()
+  expect tab.has_text(css("nav"), "couldn't be read")
+}
