@@ -15,7 +15,13 @@ pub view EntryDialog(has_typing: Bool, on.close, children: view(), ...dialog) {
   action dismiss() {
     skip if running
 
-    if not has_typing or await dialog.confirm(question, accept: "Discard", decline: "Keep editing", is_destructive: true) {
+    if not has_typing
+        or await dialog.confirm(
+          question,
+          accept: "Discard",
+          decline: "Keep editing",
+          is_destructive: true,
+        ) {
       await on.close()
     }
   }
