@@ -7,18 +7,33 @@ import ./rules/fit { Clearance }
 import ./rules/job { Design, Job }
 import ./rules/moves { Move }
 import ./rules/outcome { Stack, all_stacks }
-import ./rules/part { Count, Part }
+import ./rules/part { Count, Part, codes_differ }
 import ./rules/planner { all_fits, position_of, propose }
 import ./rules/search { Fit }
 
 data Saved { job: Job }
 Saved is Json
 
+fn read_saved(text: Str) -> Saved? {
+  claim if result is some(saved) {
+    every design: Design {
+      codes_differ(saved.job.parts(design))
+        and every part in saved.job.parts(design) { part.is_well_formed() }
+    }
+  }
+
+  json.try_decode<Saved>(text)
+}
+
 var history = undo.History<Job>.new(max_steps: 100)
 
 // Undo would erase what another tab has done, so a change from there clears the history.
-live store =
-  storage.slot("salvage-job", Saved { job: sample_job }, on.outside_change: @history.clear())
+live store = storage.slot(
+  "salvage-job",
+  Saved { job: sample_job },
+  from_text: read_saved,
+  on.outside_change: @history.clear(),
+)
 
 pub live can_undo = @history.can_undo()
 pub live can_redo = @history.can_redo()

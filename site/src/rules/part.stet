@@ -7,6 +7,13 @@ pub data Part { key code: Text, name: Text, quantity: Size, panel: Panel }
 
 pub fn Part.title(self) -> Text { "{@code} {@name}".trim() }
 
+// What the plan takes for granted about a part, beyond its type.
+pub fn Part.is_well_formed(self) -> Bool {
+  not @code.is_empty()
+    and Count.of(@quantity) is not none
+    and @panel.holes.all(hole => 0 <= hole.x <= @panel.length and 0 <= hole.y <= @panel.width)
+}
+
 // Counts, overrides and tickets all name a part by its code.
 pub spec fn codes_differ(parts: [Part]) -> Bool {
   every later in 0..parts.size {
