@@ -43,6 +43,7 @@ The search and the matching only suggest pairings. `Plan` checks each one on eve
 
 - Every existing piece is in exactly one stack, which either becomes one new part or is scrapped. A stack that becomes a part is one of the plan's pairings, with the work of that pairing's placement (plan.stet, outcome.stet).
 - For each new part, its stacks and its line in the cut list add up to exactly what's needed (cut_list.stet), which is its quantity times the wardrobes (job.stet). This takes its code to be unique. A list that's read never repeats a code, and adding, editing or removing a part keeps that so (parts_csv.stet, job.stet).
+- A saved job is checked each time that it's read, and refused if a code repeats or a hole is off its panel (state.stet). Any part that the page accepts passes that check (draft.stet).
 - Following the overrides sets aside only the pieces that they really pair or say to scrap (planner.stet).
 
 **A part that's entered**
@@ -55,7 +56,6 @@ The search and the matching only suggest pairings. `Plan` checks each one on eve
 - They begin with a part's fields. Filling those from a file or the form, and reading a number from its digits, are only tested.
 - They end with the stacks, their work and the cut list's lines. The sentences, tables and drawings that are made from those are only tested.
 - solid.stet says what a hole and a turn are, and the claims take its word. It counts a round hole as the square about it.
-- A job that's read back from the browser has its sizes and ranges checked at run time. It isn't checked again for repeated codes, or for holes that are off their panel.
 - They leave out calls that overflow, which would stop the page and not give a wrong plan. A test runs the largest sizes and counts that the page accepts.
 
 ## What's only tested

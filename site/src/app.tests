@@ -129,6 +129,7 @@ test "the largest sizes and counts that the page accepts don't overflow" {
   tab.click("Parts lists")
   tab.type("Whole wardrobes cut", "99999")
   tab.press("enter")
+  tab.reload()
   tab.click("Plan")
   expect tab.texts(css(".summary dd")) == ["119,997,600,012", "0", "0", "0"]
   expect tab.has_text(css(".summary"), "supply 11999760001200.00 m² of the 11999760001200.00 m²")

@@ -22,7 +22,8 @@ fn read_saved(text: Str) -> Saved? {
     }
   }
 
-  json.try_decode<Saved>(text)
+  saved = try json.try_decode<Saved>(text)
+  if saved.job.is_well_formed() { saved } else { none }
 }
 
 var history = undo.History<Job>.new(max_steps: 100)

@@ -66,6 +66,9 @@ pub fn HoleDraft.of(hole: Hole) -> HoleDraft {
 pub fn PartDraft.to_part(self) -> Part {
   claim if succeeds { @describes_board(result.panel) }
 
+  // Otherwise the job would be saved, and then refused at the next visit.
+  claim if succeeds { result.is_well_formed() }
+
   // The part has every hole that was written and no other. A hole that got lost here would be left
   // in a piece whatever the rules proved.
   claim if succeeds {

@@ -1,7 +1,7 @@
 // Everything that the supervisor has entered. The plan is worked out from this.
 import ./fit { Shop }
 import ./overrides { Overrides }
-import ./part { Batch, Count, Part, codes_differ }
+import ./part { Batch, Count, Part, are_well_formed, codes_differ }
 
 pub data Job {
   title: Text = "",
@@ -29,6 +29,14 @@ pub table Design | word: Str {
 
 pub fn Job.parts(self, design: Design) -> List<Part> {
   if design == :previous { @old_parts() } else { @new_parts }
+}
+
+// The page's own edits keep this true, but what's in the browser's storage could be anything.
+pub fn Job.is_well_formed(self) -> Bool {
+  pairings = @overrides.all.map(override => (override.piece, override.part))
+  are_well_formed(@old_parts())
+    and are_well_formed(@new_parts)
+    and Set.of(pairings).size == pairings.size
 }
 
 pub fn Job.pieces_cut(self, code: Str) -> Size {

@@ -79,6 +79,7 @@ test "counts and overrides stay with their parts through any edits, and none is 
   var job = Job {}, ledger = Ledger {}, rng = random.new(5)
   for _ in 0..3000 {
     edit_both(edit job, edit ledger, edit rng)
+    expect job.is_well_formed()
     expect job.stock.map(batch => (batch.part.code, Int(batch.count))).sorted()
       == ledger.cut.map((code, count) => (code, count)).sorted()
     expect job.new_parts.map(part => part.code).sorted()

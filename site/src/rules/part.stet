@@ -21,5 +21,17 @@ pub spec fn codes_differ(parts: [Part]) -> Bool {
   }
 }
 
+pub fn are_well_formed(parts: [Part]) -> Bool {
+  claim result == (codes_differ(parts) and every part in parts { part.is_well_formed() })
+
+  for i, part in parts {
+    if not part.is_well_formed() or parts[..i].any(other => other.code == part.code) {
+      return false
+    }
+  }
+
+  true
+}
+
 // So many of one part, either on the shop floor or wanted there.
 pub data Batch { part: Part, count: Size }
