@@ -37,7 +37,7 @@ The search and the matching only suggest pairings. `Plan` checks each one on eve
 - No unwanted hole remains. If any bit of an old hole is inside the trimmed piece, or nearer to any of its four edges than the gap that's set, the new part has that very hole (fit.stet).
 - Turning or flipping moves a piece as a solid, and never mirrors it. No hole is lost, a blind hole keeps its depth and ends up in the right face or edge, and a finish goes with its edge (pose.stet).
 - The cuts leave exactly the new length and width, at the place that was checked. The holes to drill are just those that are missing, and the edges to finish are just those that need it and are bare or newly cut. A piece is "use as is" only if it already has the part's size, holes and finishes (work.stet, outcome.stet).
-- The check accepts a part that hasn't changed (fit.stet), and a pairing that it accepts is cut short only when the pieces or the need run out (plan.stet).
+- The check accepts a part that hasn't changed (fit.stet), and a pairing that it accepts is recorded as it was asked for, and cut short only when the pieces or the need run out (plan.stet).
 
 **The counts**
 
@@ -48,7 +48,7 @@ The search and the matching only suggest pairings. `Plan` checks each one on eve
 
 **A part that's entered**
 
-- A part that's accepted has the sizes, material, grain and edges that its fields give, and every hole that they list and no other (draft.stet).
+- A part that's accepted has the code, quantity, sizes, material, grain and edges that its fields give, and every hole that they list and no other (draft.stet).
 - Saving a part loses none but the one that it's given to replace. It's refused just if that one has changed meanwhile, or the code is taken (job.stet).
 
 ### Where the proofs stop

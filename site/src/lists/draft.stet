@@ -65,6 +65,9 @@ pub fn HoleDraft.of(hole: Hole) -> HoleDraft {
 
 pub fn PartDraft.to_part(self) -> Part {
   claim if succeeds { @describes_board(result.panel) }
+  claim if succeeds {
+    result.code == @code.trim() and @quantity.trim().to_int() == result.quantity
+  }
 
   // Otherwise the job would be saved, and then refused at the next visit.
   claim if succeeds { result.is_well_formed() }

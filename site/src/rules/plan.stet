@@ -56,6 +56,7 @@ pub fn Plan.salvage(edit self, lot: Lot) -> Size {
   require lot.from < @stock.size and lot.to < @needs.size
   claim @stock == old @stock and @needs == old @needs and @shop == old @shop
   claim @scrapped == (old @scrapped).with_item_at(lot.from, old @scrapped[lot.from] - result)
+  claim @lots == if result == 0 { old @lots } else { old @lots + [Lot { ..lot, count: result }] }
 
   // A sound lot isn't turned down, or cut short while there are pieces left and parts needed.
   claim if is_sound(@stock[lot.from].part.panel, @needs[lot.to].part.panel, lot.at, @shop) {
