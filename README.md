@@ -13,6 +13,18 @@ A wardrobe's design changes halfway through a run. This page compares the old an
 
 The proposal saves the most new board, then takes the least work, and then leaves the smallest offcuts. The parts' codes settle any tie, so locking a stack or reordering a list leaves the plan alone.
 
+## Questions for the owner
+
+The brief doesn't settle these, and each can cost board or work. Please answer the first three before a release.
+
+1. **Should a blank grain be refused?** It's read as `any`, which suits lists that leave it out for plain board. But a new oak door whose grain was forgotten may then be cut across the grain.
+2. **Should flipping start out off?** It's on, so until someone turns it off, board with one good face can end up with its bad face showing.
+3. **Should unlikely holes be refused?** A depth of 130 typed for 13 becomes a hole right through, and a ticket says to drill it. A hole may also be wider than its panel, or than the edge that it's in.
+4. **Should a first list start a new job?** One that's loaded over the sample keeps the sample's title and wardrobes, and its made-up counts for codes such as DR. The page only says to check the counts.
+5. **Is edging thin enough to ignore?** A spare finish stays on, even at a joint, and a cut leaves the finished size, with nothing taken off for new edging. The alternatives are a step to strip it, and a setting for its thickness.
+6. **Should a printout be marked with its version?** Any change can renumber the tickets, and nothing tells old paper from new. Mixing them could send a piece to two places.
+7. **Should the whole job be saved to a file?** Counts and overrides are only in the browser. Undo ends at a reload, a number isn't saved until its field is left, and a browser that's killed can lose its last minute.
+
 ## A parts list
 
     code,name,quantity,material,length,width,thickness,grain,edges,holes
@@ -20,12 +32,11 @@ The proposal saves the most new board, then takes the least work, and then leave
 
 All ten headings are needed, in any order, and a list with any mistake is refused whole. Sizes are finished sizes in millimeters, and the quantity is for one wardrobe. The grain is `lengthwise`, `crosswise` or `any`. Seen from face A, edge L1 is near, L2 far, W1 left and W2 right. A hole is its distance from W1, its distance from L1 and its diameter. One that doesn't go through adds the face or edge that it's drilled in, and its depth.
 
-Other columns are ignored, but these are mistakes, since they may be holes that a spreadsheet has split off:
+Other columns are ignored, but these count as mistakes, since they're signs of a damaged list:
 
-- Text with no heading over it, unless it's left of all the headings.
-- Text that reads as a hole, in any column to the right of the holes.
-
-So is a cell of several lines with a row's worth of separators, unless it's all holes, since that's what two stray quotation marks make of the rows between them.
+- Text with no heading over it, unless it's left of all the headings. It may be holes that a spreadsheet has split off.
+- Text that reads as a hole, in any column to the right of the holes. A mere fragment, such as the 5 of a depth of 12,5, can't be told from a note.
+- A cell of several lines with a row's worth of separators, unless it's all holes. That's what two stray quotation marks make of the rows between them.
 
 ## What's proved
 
@@ -65,6 +76,7 @@ The search and the matching only suggest pairings. `Plan` checks each one on eve
 - That overrides are followed, and that the proposal is the best one round them. Small jobs with random overrides are compared with trying every plan (planner.tests).
 - That a ticket's steps make the part. A model joiner follows the sentences on random pieces, in all eight poses (views/bench.tests).
 - That counts and overrides stay with their parts as the lists are edited (job.tests), and that a move does what it says (moves.tests).
+- That locking a stack or reordering a list changes no pairing. Ties are settled by a hash, so an exact tie is very unlikely, but possible (planner.tests).
 - The form, saving, Undo, the areas, and all else that the page draws, says and prints.
 
 ## Where the brief was silent
