@@ -66,7 +66,7 @@ The search and the matching only suggest pairings. `Plan` checks each one on eve
 
 - They begin with a part's fields. Filling those from a file or the form, and reading a number from its digits, are only tested.
 - They end with the stacks, their work and the cut list's lines. The sentences, tables and drawings that are made from those are only tested.
-- solid.stet says what a hole and a turn are, and the claims take its word. It counts a round hole as the square about it.
+- solid.stet says what a hole and a turn are, and the claims take its word. It counts a round hole as the square about it. They also take `Part.is_well_formed`'s word for what a saved part needs, and `unicode.name_key`'s for which materials match.
 - They leave out calls that overflow, which would stop the page and not give a wrong plan. A test runs the largest sizes and counts that the page accepts.
 
 ## What's only tested
