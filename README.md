@@ -13,18 +13,6 @@ A wardrobe's design changes halfway through a run. This page compares the old an
 
 The proposal saves the most new board, then takes the least work, and then leaves the smallest offcuts. The parts' codes settle any tie, so locking a stack or reordering a list leaves the plan alone.
 
-## Questions for the owner
-
-The brief doesn't settle these, and each can cost board or work. Please answer the first three before a release.
-
-1. **Should a blank grain be refused?** It's read as `any`, which suits lists that leave it out for plain board. But a new oak door whose grain was forgotten may then be cut across the grain.
-2. **Should flipping start out off?** It's on, so until someone turns it off, board with one good face can end up with its bad face showing.
-3. **Should unlikely holes be refused?** A depth of 130 typed for 13 becomes a hole right through, and a ticket says to drill it. A hole may also be wider than its panel, or than the edge that it's in.
-4. **Should a first list start a new job?** One that's loaded over the sample keeps the sample's title and wardrobes, and its made-up counts for codes such as DR. The page only says to check the counts.
-5. **Is edging thin enough to ignore?** A spare finish stays on, even at a joint, and a cut leaves the finished size, with nothing taken off for new edging. The alternatives are a step to strip it, and a setting for its thickness.
-6. **Should a printout be marked with its version?** Any change can renumber the tickets, and nothing tells old paper from new. Mixing them could send a piece to two places.
-7. **Should the whole job be saved to a file?** Counts and overrides are only in the browser. Undo ends at a reload, a number isn't saved until its field is left, and a browser that's killed can lose its last minute.
-
 ## A parts list
 
     code,name,quantity,material,length,width,thickness,grain,edges,holes
@@ -35,7 +23,7 @@ All ten headings are needed, in any order, and a list with any mistake is refuse
 Other columns are ignored, but these count as mistakes, since they're signs of a damaged list:
 
 - Text with no heading over it, unless it's left of all the headings. It may be holes that a spreadsheet has split off.
-- Text that reads as a hole, in any column to the right of the holes. A mere fragment, such as the 5 of a depth of 12,5, can't be told from a note.
+- Text that reads as a hole, in any column to the right of the holes. A mere fragment, such as the 5 of a depth of 12,5, can't be told from a note, and passes for one.
 - A cell of several lines with a row's worth of separators, unless it's all holes. That's what two stray quotation marks make of the rows between them.
 
 ## What's proved
@@ -81,14 +69,17 @@ The search and the matching only suggest pairings. `Plan` checks each one on eve
 
 ## Where the brief was silent
 
+The owner has accepted these rules for now.
+
 - One piece makes one part. Its offcut isn't used again, however large.
 - The material has to match too, by name, ignoring capitals. Accents count.
 - A new part with `any` grain may lie either way. An old piece with `any` grain may have been cut either way, so it can't be a part that needs a direction.
 - An old hole is wanted only if its place, diameter, face and depth match exactly. Nothing is plugged or drilled larger. A hole in an edge is taken to be midway through the thickness.
 - A hole that's cut away has to be 3 mm clear of the new part, and pieces may be flipped over. Both are settings, which stay when the job is replaced. Turn flipping off for board with one good face.
-- A finished edge that the new part doesn't need is left on, and the steps say so. Stripping it would leave the piece undersized.
-- No allowance is made for the thickness of edging.
+- A finished edge that the new part doesn't need is left on, even at a joint, and the steps say so. Stripping it would leave the piece undersized.
+- Edging is thin enough to ignore, so a cut leaves the finished size.
 - An override that a later change makes impossible stays listed with the reason, and is followed only as far as the rules allow.
+- A whole job can't be saved to a file, so counts and overrides are only in the browser. Undo ends at a reload, a number isn't saved until its field is left, and a browser that's killed can lose its last minute.
 
 ## Stet's parts
 
