@@ -1,0 +1,47 @@
+import test_tabs { BrowserTab, css, open_tab }
+
+with test_tabs
+
+// As the first release saved it. It has a hole of Ø250 in a panel that's 200 wide, and one of Ø80
+// in an edge of 18.
+const first_release_job: List<Text> = [
+  `{"job":{"title":"Order 7","stock":[{"part":{"code":"A","name":"Top","quantity":1,"panel":{`,
+  `"length":1000.00,"width":400.00,"thickness":18.00,"material":"Oak","grain":"lengthwise",`,
+  `"finished":[],"holes":[{"x":100.00,"y":37.00,"diameter":5.00,"bore":{"face_a":12.00}}]}},`,
+  `"count":3},{"part":{"code":"C","name":"Back","quantity":1,"panel":{"length":300.00,`,
+  `"width":200.00,"thickness":3.00,"material":"HDF","grain":"any","finished":[],"holes":[{`,
+  `"x":150.00,"y":100.00,"diameter":250.00,"bore":"through"}]}},"count":3}],"new_parts":[{`,
+  `"code":"B","name":"Side","quantity":2,"panel":{"length":900.00,"width":400.00,`,
+  `"thickness":18.00,"material":"Oak","grain":"lengthwise","finished":[],"holes":[{"x":0.00,`,
+  `"y":50.00,"diameter":80.00,"bore":{"edge":["w1",30.00]}},{"x":100.00,"y":363.00,`,
+  `"diameter":5.00,"bore":{"face_b":12.00}}]}}],"wardrobes":1,"shop":{"can_flip":true,`,
+  `"clearance":4.50},"overrides":{"all":[{"piece":"A","part":"B","count":2}]}}}`,
+]
+
+fn open_first_release_job() -> BrowserTab {
+  tab = open_tab("/")
+  tab.store(:local, "salvage-job", first_release_job.join(""), is_heard: false)
+  tab.reload()
+  tab
+}
+
+test "a job from the first release opens whole, with its settings and its plan" {
+  tab = open_first_release_job()
+  expect tab.texts(css(".overrides p")) == ["Make 2 × B from A"]
+  tab.click("Tickets")
+  expect tab.texts(css("tbody tr:has(td + td)")) == [
+    "A Top 1000 × 400 × 18 2 Ticket 1 B Side",
+    "A Top 1000 × 400 × 18 1 Scrap",
+    "C Back 300 × 200 × 3 3 Scrap",
+  ]
+  expect tab.texts(css("main ol li")) == [
+    "Lay it as drawn, with its old face B up and its old edge L2 nearest you. They're now face A and edge L1.",
+    "Cut 100 mm off the right end (W2), leaving 900.",
+    "Drill Ø80 × 30 deep in edge W1 at (0, 50).",
+    "Relabel it B Side.",
+  ]
+
+  tab.click("Parts lists")
+  expect tab.value("Job") == "Order 7" and tab.is_checked("Pieces may be flipped over")
+  expect tab.value("Least gap from cut to old hole, in mm").to_float() == 4.5
+}
