@@ -1,4 +1,4 @@
-import test_tabs { css, open_tab }
+import test_tabs { BrowserTab, css, open_tab }
 import ../lists/sample
 
 with test_tabs
@@ -110,4 +110,34 @@ test "a saved job that the page couldn't have made is reported, and not planned"
   tab.store(:local, "salvage-job", saved.replace(was, now), is_heard: false)
   tab.reload()
   expect tab.has_text(css("nav"), "couldn't be read")
+}
+
+fn load(tab: BrowserTab, design: Str, rows: Str) {
+  tab.click("Load the {design} list")
+  tab.paste("Or paste from a spreadsheet", headings + rows)
+  tab.click("Load pasted list")
+}
+
+test "a door whose grain was forgotten is refused, and is planned by the grain that it's given" {
+  set_time_limit(120s)
+  tab = open_tab("/")
+  tab.click("Start your own job")
+  load(tab, "old", "A,Top,1,Oak,900,600,18,lengthwise,,")
+  tab.type("Pieces cut of A Top", "1")
+  load(tab, "new", "B,Door,1,Oak,580,700,18,,,")
+  expect tab.texts(css(".problems p")) == [
+    "Line 2: The part needs a grain: lengthwise or crosswise. Write “any” for board with no grain.",
+  ]
+
+  tab.click("Cancel")
+  for (grain, stack, to_cut) in [
+    ("lengthwise", "1 × A Top → Scrap", "1"),
+    ("any", "1 × A Top → B Door", "0"),
+    ("none", "1 × A Top → B Door", "0"),
+  ] {
+    load(tab, "new", "B,Door,1,Oak,580,700,18,{grain},,")
+    tab.click("Plan")
+    expect tab.is_visible(stack) and tab.texts(css(".summary dd"))[3] == to_cut
+    tab.click("Parts lists")
+  }
 }
