@@ -131,6 +131,32 @@ test "a list is read as it was meant, whatever its columns' order, and survives 
   expect read_parts(write_parts(parts)) == parts
 }
 
+test "nothing is made up for a blank cell: the part has none of it, or its line is refused" (
+  seed: u32,
+) {
+  var rng = random.new(seed)
+  (part, whole) = random_row(edit rng, "P")
+  for column, name in columns {
+    var cells = copy whole, without = copy part
+    cells[column] = ["", " ", `""`, `" "`][rng.below(4)]
+    list = headings + cells.join(",")
+    match name {
+      "name" => without.name = ""
+      "material" => without.panel.material = ""
+      "edges" => without.panel.finished = []
+      "holes" => without.panel.holes = []
+      else => {
+        expect problems_in(list) is [problem]
+          and problem.starts_with("Line 2: ")
+          and problem.contains(name)
+        continue
+      }
+    }
+
+    expect read_parts(list) == [without]
+  }
+}
+
 test "a list that's written reads back the same" {
   var parts = read_parts(each(sample.old_list, sample.new_list))
   parts[0].name = `=Side, "left"`

@@ -30,6 +30,26 @@ test "a part that's added by hand gives the scrapped drawer fronts a use" {
   expect tab.texts(css(".stack-row")).has("8 TF Tray Rework: 1 cut New role")
 }
 
+test "a new part isn't saved while its code, a size or its grain is left untouched" {
+  set_time_limit(120s)
+  entries = [
+    ("Code", "TF", "code"), ("Length in mm", "180", "length"), ("Width in mm", "450", "width"),
+    ("Thickness in mm", "18", "thickness"), ("Grain", "any", "grain"),
+  ]
+  tab = open_tab("/")
+  for (skipped, _, word) in entries {
+    open_form(tab, "Add a part to the new list")
+    for (field, text, _) in entries {
+      if field != skipped { tab.type(field, text) }
+    }
+
+    tab.click("Save")
+    expect tab.is_disabled("Undo")
+    expect tab.has_text(css("dialog .alert"), word)
+    tab.click("Cancel")
+  }
+}
+
 test "a half-filled hole or a code that's taken stops the save, and Cancel forgets both" {
   tab = open_tab("/")
   open_form(tab, "Edit old HS Hat shelf")
