@@ -18,7 +18,7 @@ The proposal saves the most new board, then takes the least work, and then leave
     code,name,quantity,material,length,width,thickness,grain,edges,holes
     DR,Door,2,Oak,2016,497,18,lengthwise,L1 L2 W1 W2,100 22 35 B 13 | 944 460 5
 
-All ten headings are needed, in any order, and a list with any mistake is refused whole. Sizes are finished sizes in millimeters, and the quantity is for one wardrobe. The grain is `lengthwise`, `crosswise` or `any`. Seen from face A, edge L1 is near, L2 far, W1 left and W2 right. A hole is its distance from W1, its distance from L1 and its diameter. One that doesn't go through adds the face or edge that it's drilled in, and its depth.
+All ten headings are needed, in any order, and a list with any mistake is refused whole. Sizes are finished sizes in millimeters, and the quantity is for one wardrobe. The grain is `lengthwise`, `crosswise`, or `any` for board with no grain. A blank grain is a mistake, and the part form likewise saves no part until its grain is chosen. Seen from face A, edge L1 is near, L2 far, W1 left and W2 right. A hole is its distance from W1, its distance from L1 and its diameter. One that doesn't go through adds the face or edge that it's drilled in, and its depth.
 
 Other columns are ignored, but these count as mistakes, since they're signs of a damaged list:
 
@@ -47,7 +47,7 @@ The search and the matching only suggest pairings. `Plan` checks each one on eve
 
 **A part that's entered**
 
-- A part that's accepted has the code, quantity, sizes, material, grain and edges that its fields give, and every hole that they list and no other (draft.stet).
+- A part that's accepted has the code, quantity, sizes, material, grain and edges that its fields give, and every hole that they list and no other. One with no grain is refused (draft.stet).
 - Saving a part loses none but the one that it's given to replace. It's refused just if that one has changed meanwhile, or the code is taken (job.stet).
 
 ### Where the proofs stop

@@ -31,7 +31,7 @@ pub data PartDraft {
   length: Text = "",
   width: Text = "",
   thickness: Text = "",
-  grain: Grain = :lengthwise,
+  grain: Grain? = none,
   finished: List<Edge> = [],
   holes: List<HoleDraft> = [],
 }
@@ -110,7 +110,7 @@ pub fn PartDraft.to_undrilled_panel(self) -> Panel {
     width: read_length(@width, "width"),
     thickness: read_length(@thickness, "thickness"),
     material: @material.trim(),
-    grain: @grain,
+    grain: @grain else fail Problem { message: "Choose a grain, or “any” for board with none." },
     finished: Edge.all.filter(edge => @finished.has(edge)),
   }
 }
@@ -176,7 +176,7 @@ spec fn PartDraft.describes_board(self, panel: Panel) -> Bool {
     and read_mm(@width) == panel.width
     and read_mm(@thickness) == panel.thickness
     and panel.material == @material.trim()
-    and panel.grain == @grain
+    and @grain == panel.grain
     and every edge: Edge { panel.finished.has(edge) == @finished.has(edge) }
 }
 

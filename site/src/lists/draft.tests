@@ -4,6 +4,7 @@ const shelf = PartDraft {
   length: "600",
   width: "400",
   thickness: "18,5",
+  grain: :any,
 }
 
 fn problem_with(draft: PartDraft) -> Text {

@@ -134,7 +134,10 @@ fn read_grain(text: Str) -> Grain {
   match text.lower_ascii() {
     "lengthwise" | "length" | "l" => :lengthwise
     "crosswise" | "width" | "w" => :crosswise
-    "any" | "none" | "" => :any
+    "any" | "none" => :any
+    "" => fail Problem {
+      message: "The part needs a grain: lengthwise or crosswise. Write “any” for board with no grain.",
+    }
     else => fail Problem {
       message: "The grain has to be lengthwise, crosswise or any, not “{text}”.",
     }
@@ -175,7 +178,7 @@ pub fn write_parts(parts: [Part]) -> Text {
       draft.length,
       draft.width,
       draft.thickness,
-      draft.grain.name,
+      part.panel.grain.name,
       edges,
       holes,
     ])

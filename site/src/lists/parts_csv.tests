@@ -34,11 +34,13 @@ test "a list is read with any separator, and its headings in any order and case"
 }
 
 test "every word for a grain is read as its direction, in any capitals" {
-  for (words, grain) in [
+  meanings: List<(List<Text>, Grain)> = [
     (["lengthwise", "length", "l"], Grain.lengthwise),
     (["crosswise", "width", "w"], Grain.crosswise),
-    (["any", "none", ""], Grain.any),
-  ] {
+    (["any", "none"], Grain.any),
+  ]
+
+  for (words, grain) in meanings {
     for word in words {
       rows = "A,,1,,600,400,18,{word},,\nB,,1,,600,400,18, {word.upper_ascii()} ,,"
       expect read_parts(headings + rows).map(part => part.panel.grain) == [grain, grain]
@@ -53,8 +55,8 @@ test "a grain that could mean either direction isn't guessed at" {
 }
 
 test "edges may have commas between them, and holes semicolons" {
-  expect read_parts(headings + `A,,1,,600,400,18,,"L1,W1, W2",10 10 5;20 20 5;`)
-    == read_parts(headings + "A,,1,,600,400,18,,L1 W1 W2,10 10 5 | 20 20 5")
+  expect read_parts(headings + `A,,1,,600,400,18,any,"L1,W1, W2",10 10 5;20 20 5;`)
+    == read_parts(headings + "A,,1,,600,400,18,any,L1 W1 W2,10 10 5 | 20 20 5")
 }
 
 // Returns a hole, and how README.md says to write it. There are so few places that holes often
@@ -166,10 +168,10 @@ test "a list that's written reads back the same" {
 test "every line's mistake is reported" {
   rows = """
     A,,1,,600,400,18,diagonal,,
-    B,,1,,600,400,18,,top,
-    C,,1,,600,400,18,,,37 37
-    D,,1,,600,400,18,,,
-    D,,1,,600,400,18,,,
+    B,,1,,600,400,18,any,top,
+    C,,1,,600,400,18,any,,37 37
+    D,,1,,600,400,18,any,,
+    D,,1,,600,400,18,any,,
     """
   expect problems_in(headings + rows) == [
     "Line 2: The grain has to be lengthwise, crosswise or any, not “diagonal”.",
@@ -189,14 +191,15 @@ test "a list with a missing column, a short line or no parts is refused" {
 
 test "holes that a spreadsheet has split into cells with no heading aren't lost" {
   wider = headings.replace("\n", ",,\n")
-  expect problems_in("{wider}A,,1,,600,400,18,,,10 10 5,,\nB,,1,,600,400,18,,,10 10 5, 20 20 5,")
-    == ["Line 3: “20 20 5” is in a column with no heading. A part's holes all go in one cell."]
-  expect problems_in("{wider}A,,1,,600,400,18,,,10 10 5,,20 20 5").size == 1
+  expect problems_in(
+    "{wider}A,,1,,600,400,18,any,,10 10 5,,\nB,,1,,600,400,18,any,,10 10 5, 20 20 5,"
+  ) == ["Line 3: “20 20 5” is in a column with no heading. A part's holes all go in one cell."]
+  expect problems_in("{wider}A,,1,,600,400,18,any,,10 10 5,,20 20 5").size == 1
 }
 
 test "a hole that has spilled under another heading isn't lost" {
   noted = headings.replace("\n", ",Note\n")
-  expect problems_in("{noted}A,,1,,600,400,18,,,10 10 5, 20 20 5") == [
+  expect problems_in("{noted}A,,1,,600,400,18,any,,10 10 5, 20 20 5") == [
     "Line 2: “20 20 5” looks like a hole, and a part's holes all go in one cell. If it isn't one, move its column to the left of the holes.",
   ]
 }
@@ -274,16 +277,16 @@ test "wherever stray quotation marks fall, the list is refused or each line is i
 
 test "a cell may have a line for each hole" {
   holes = List.filled_by(12, i => "{10 * i} 10 5").join(";\n")
-  list = "{headings.replace(",", ";")}A;;1;;600;400;18;;;\"{holes}\""
+  list = "{headings.replace(",", ";")}A;;1;;600;400;18;any;;\"{holes}\""
   expect read_parts(list)[0].panel.holes.size == 12
 }
 
 test "an empty column needs no heading, and nor do row numbers at the left" {
-  list = ",{headings.replace("\n", ",\n")}7,A,,1,,600,400,18,,,10 10 5, "
-  expect read_parts(list) == read_parts("{headings}A,,1,,600,400,18,,,10 10 5")
+  list = ",{headings.replace("\n", ",\n")}7,A,,1,,600,400,18,any,,10 10 5, "
+  expect read_parts(list) == read_parts("{headings}A,,1,,600,400,18,any,,10 10 5")
 }
 
 test "no text makes the reader panic" (text: Text) {
   _ = problems_in(text)
-  _ = problems_in("{headings}A,,1,,600,400,18,,,{text}")
+  _ = problems_in("{headings}A,,1,,600,400,18,any,,{text}")
 }

@@ -12,8 +12,8 @@ pub type Mm = Decimal(2)
 // No board is ten meters long, so a larger size is a slip of the hand.
 pub type Length = Mm where 0 < it <= 10_000
 
-// The way that the grain runs. It's `any` if the list doesn't say, so a new part may be cut either
-// way, and an old piece may have been.
+// The way that the grain runs. With `any`, a new part may be cut either way, and an old piece may
+// have been.
 pub type Grain = lengthwise | crosswise | any
 
 pub table Edge | label: Str | place: Str {

@@ -95,7 +95,7 @@ view FormatHelp() {
       "{columns.join(", ")}. Sizes are finished sizes in mm, and the quantity is for one wardrobe."
     </dd>
     <dt>"Grain"</dt>
-    <dd>"lengthwise, crosswise or any."</dd>
+    <dd>"lengthwise, crosswise, or any for board with no grain. It can't be left blank."</dd>
     <dt>"Edges"</dt>
     <dd>
       "The finished ones, as in "

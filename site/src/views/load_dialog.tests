@@ -36,7 +36,7 @@ test "a list with a mistake, or a file that isn't text, changes nothing" {
   tab = open_tab("/")
   tab.click("Parts lists")
   tab.click("Load the new list")
-  tab.paste("Or paste from a spreadsheet", "{headings}A,,1,,9,9,9,,,\nB,,1,,9,9,9,,,10 5 2")
+  tab.paste("Or paste from a spreadsheet", "{headings}A,,1,,9,9,9,any,,\nB,,1,,9,9,9,any,,10 5 2")
   tab.click("Load pasted list")
   expect tab.texts(css(".problems p"))
     == ["Line 3: Hole 1: To be on the panel, x has to be from 0 to 9."]

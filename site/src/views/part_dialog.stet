@@ -66,9 +66,10 @@ fn first_draft(original: Part?) -> PartDraft {
   if original is some(part) { PartDraft.of(part) } else { PartDraft {} }
 }
 
-// As much of the draft as makes sense so far.
+// As much of the draft as makes sense so far. Until a grain is chosen, it's drawn with none.
 fn sketch(draft: PartDraft) -> Panel? {
-  var panel = draft.to_undrilled_panel() catch _ { return none }
+  drawn = PartDraft { ..draft, grain: draft.grain else :any }
+  var panel = drawn.to_undrilled_panel() catch _ { return none }
   for typed in draft.holes {
     hole = typed.to_hole(panel) catch _ { continue }
     panel.holes.push(hole)
@@ -89,6 +90,7 @@ view Sizes(edit draft: PartDraft) {
     <label>
       "Grain"
       <select value={edit @draft.grain}>
+        <option value="">"Choose…"</option>
         for grain in Grain.all { <option value={grain.name}>{grain.name}</option> }
       </select>
     </label>

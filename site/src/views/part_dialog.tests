@@ -25,6 +25,7 @@ test "a part that's added by hand gives the scrapped drawer fronts a use" {
   }
 
   expect tab.count(css("dialog .hole")) == 1 and tab.count(css("dialog .edge")) == 1
+  tab.type("Grain", "lengthwise")
   tab.click("Save")
   tab.click("Plan")
   expect tab.texts(css(".stack-row")).has("8 TF Tray Rework: 1 cut New role")
