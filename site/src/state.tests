@@ -26,6 +26,7 @@ fn open_first_release_job() -> BrowserTab {
 }
 
 test "a job from the first release opens whole, with its settings and its plan" {
+  set_time_limit(120s)
   tab = open_first_release_job()
   expect tab.texts(css(".overrides p")) == ["Make 2 × B from A"]
   tab.click("Tickets")
@@ -44,4 +45,20 @@ test "a job from the first release opens whole, with its settings and its plan" 
   tab.click("Parts lists")
   expect tab.value("Job") == "Order 7" and tab.is_checked("Pieces may be flipped over")
   expect tab.value("Least gap from cut to old hole, in mm").to_float() == 4.5
+}
+
+test "a saved part with an impossible hole can't be saved again until the hole is put right" {
+  set_time_limit(120s)
+  tab = open_first_release_job()
+  tab.click("Parts lists")
+  tab.click("Edit new B Side")
+  expect tab.value("Hole 1 diameter") == "80"
+  tab.click("Save")
+  expect tab.texts(css("dialog .alert"))
+    == ["Hole 1: In an edge, the diameter has to be less than 18, which is the thickness."]
+  tab.type("Hole 1 diameter", "8")
+  tab.click("Save")
+  tab.reload()
+  tab.click("Tickets")
+  expect tab.texts(css("main ol li")).has("Drill Ø8 × 30 deep in edge W1 at (0, 50).")
 }

@@ -290,3 +290,32 @@ test "no text makes the reader panic" (text: Text) {
   _ = problems_in(text)
   _ = problems_in("{headings}A,,1,,600,400,18,any,,{text}")
 }
+
+fn side_with(hole: Str) -> Text { "{headings}A,,1,,900,400,18,l,,10 10 5 | {hole}" }
+
+test "a hole in a face goes through from the board's thickness to 2 mm more" {
+  for (depth, bore) in [("17.99", Bore.face_b(17.99)), ("18", Bore.through), ("20", Bore.through)] {
+    expect read_parts(side_with("100 22 35 B {depth}"))[0].panel.holes[1].bore == bore
+  }
+}
+
+test "a hole that's just within the limits is read, even if it breaks out at an edge" {
+  hole =
+    each("450 200 400", "100 9.5 20 A 14", "0 50 17.99 W1 30", "0 50 8 W1 900", "50 0 8 L1 400")
+  expect read_parts(side_with(hole))[0].panel.holes.size == 2
+}
+
+test "an impossible hole is refused, with its number and the limit that it breaks" {
+  too_deep = "In a face, the depth can be at most 20, which is 2 more than the thickness."
+  too_wide = "The diameter can be at most 400, which is the panel's width."
+  (hole, limit) = each(
+    ("100 22 35 B 20.01", too_deep),
+    ("100 22 35 B 130", too_deep),
+    ("450 200 400.01", too_wide),
+    ("450 200 401 A 5", too_wide),
+    ("0 50 18 W1 30", "In an edge, the diameter has to be less than 18, which is the thickness."),
+    ("0 50 8 W1 900.01", "In edge W1, the depth can be at most 900, which is the panel's length."),
+    ("50 0 8 L1 401", "In edge L1, the depth can be at most 400, which is the panel's width."),
+  )
+  expect problems_in(side_with(hole)) == ["Line 2: Hole 2: {limit}"]
+}

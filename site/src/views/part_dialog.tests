@@ -67,6 +67,23 @@ test "a half-filled hole or a code that's taken stops the save, and Cancel forge
   expect tab.value("Code") == "HS"
 }
 
+test "a hinge cup that's typed too deep stops the save" {
+  set_time_limit(120s)
+  tab = open_tab("/")
+  open_form(tab, "Edit new DR Door")
+  for depth in ["130", "20.01"] {
+    tab.type("Hole 2 depth", depth)
+    tab.click("Save")
+    expect tab.texts(css("dialog .alert"))
+      == ["Hole 2: In a face, the depth can be at most 20, which is 2 more than the thickness."]
+  }
+
+  tab.type("Hole 2 depth", "20")
+  tab.click("Save")
+  tab.click("Edit new DR Door")
+  expect tab.value("Hole 2 drilled in") == "through"
+}
+
 test "a part that gets a new code keeps its count and its overrides" {
   tab = open_tab("/")
   tab.click("Lock")
