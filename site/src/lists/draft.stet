@@ -1,6 +1,7 @@
 // A part as a person wrote it, in a file or in the form. Both are checked here, in the same way.
 import ../rules/panel { Bore, Edge, Grain, Hole, Length, Mm, Panel, mm_text }
 import ../rules/part { Count, Part }
+import ../rules/solid { is_buried }
 
 pub data Problem { message: Text }
 
@@ -83,6 +84,16 @@ pub fn PartDraft.to_part(self) -> Part {
   claim if succeeds {
     every hole in result.panel.holes {
       any draft in @holes { draft.describes(hole, result.panel.thickness) }
+    }
+  }
+
+  claim if succeeds {
+    every draft in @holes { draft.is_within_limits(result.panel) }
+  }
+
+  claim if succeeds {
+    every hole in result.panel.holes {
+      if hole.bore is :edge(edge, _) { is_buried(hole, edge, result.panel) }
     }
   }
 
@@ -193,4 +204,16 @@ spec fn HoleDraft.describes(self, hole: Hole, thickness: Mm) -> Bool {
     and read_mm(@x) == hole.x
     and read_mm(@y) == hole.y
     and read_mm(@diameter) == hole.diameter
+}
+
+spec fn HoleDraft.is_within_limits(self, panel: Panel) -> Bool {
+  diameter = read_mm(@diameter) else return false
+  fits_face = diameter <= panel.length and diameter <= panel.width
+  if @entry == :through { return fits_face }
+  depth = read_mm(@depth) else return false
+  match @entry {
+    :l1 | :l2 => diameter < panel.thickness and depth <= panel.width
+    :w1 | :w2 => diameter < panel.thickness and depth <= panel.length
+    else => fits_face and depth <= panel.thickness + 2
+  }
 }

@@ -77,6 +77,37 @@ test "each edge takes a hole at that edge, and at no other" {
   }
 }
 
+test "each kind of hole is accepted at its limits, and refused a hundredth past either" {
+  sizes: List<Mm> = [400, 600]
+  (length, width) = (sizes[each(0, 1)], sizes[each(0, 1)])
+  limits: List<(Entry, Mm, Mm, Mm, Mm)> = [
+    (:through, 0, 0, min(length, width), 0),
+    (:a, 0, 0, min(length, width), 20.5),
+    (:b, length, width, min(length, width), 20.5),
+    (:l1, 0, 0, 18.49, width),
+    (:l2, 0, width, 18.49, width),
+    (:w1, 0, 0, 18.49, length),
+    (:w2, length, 0, 18.49, length),
+  ]
+
+  steps: List<(Mm, Mm, Str)> = [(0, 0, ""), (0.01, 0, "diameter"), (0, 0.01, "depth")]
+  for (entry, x, y, diameter, depth) in limits {
+    for (wider, deeper, word) in steps {
+      if entry == :through and deeper > 0 { continue }
+      hole = HoleDraft {
+        x: "{x}",
+        y: "{y}",
+        diameter: "{diameter + wider}",
+        entry,
+        depth: "{depth + deeper}",
+      }
+
+      problem = problem_with(PartDraft { ..drilled(hole), length: "{length}", width: "{width}" })
+      expect problem.is_empty() == word.is_empty() and problem.contains(word)
+    }
+  }
+}
+
 test "a size is read to the hundredth, with a point or a comma" (whole: u16, hundredths: u8) {
   for mark in [".", ","] {
     expect read_mm(" {whole}{mark}{(hundredths % 100).zero_pad(2)} ")

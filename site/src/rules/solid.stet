@@ -43,6 +43,20 @@ pub spec fn is_drilled_out(spot: Spot, hole: Hole, panel: Panel) -> Bool {
   is_in_layer and is_over_hole(hole, spot.x, spot.y)
 }
 
+// A drill that goes in at this edge breaks through neither face, and stops by the opposite edge.
+pub spec fn is_buried(hole: Hole, edge: Edge, panel: Panel) -> Bool {
+  every spot: Spot {
+    if is_drilled_out(spot, hole, panel) {
+      0 < spot.z < panel.thickness.units
+        and if edge is :l1 | :l2 {
+          0 <= spot.y <= panel.width.units
+        } else {
+          0 <= spot.x <= panel.length.units
+        }
+    }
+  }
+}
+
 // Where a spot of the panel ends up when someone picks the panel up and lays it in this pose.
 pub spec fn carried(spot: Spot, pose: Pose, panel: Panel) -> Spot {
   start = if pose.is_flipped { rolled_over(spot, panel) } else { spot }
