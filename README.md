@@ -20,6 +20,14 @@ The proposal saves the most new board, then takes the least work, and then leave
 
 All ten headings are needed, in any order, and a list with any mistake is refused whole. Sizes are finished sizes in millimeters, and the quantity is for one wardrobe. The grain is `lengthwise`, `crosswise`, or `any` for board with no grain. A blank grain is a mistake, and the part form likewise saves no part until its grain is chosen. Seen from face A, edge L1 is near, L2 far, W1 left and W2 right. A hole is its distance from W1, its distance from L1 and its diameter. One that doesn't go through adds the face or edge that it's drilled in, and its depth.
 
+These holes are refused, in a list and in the part form:
+
+- One in a face that's more than 2 mm deeper than the board is thick. From the thickness up to that, it's a through hole.
+- One that goes through or is in a face, if its diameter is more than the panel's length or width. It may still break out at an edge, as some fittings do.
+- One in an edge, if its diameter isn't less than the thickness, or it's deeper than the panel is from that edge to the opposite one.
+
+**A slip within these limits goes unnoticed,** such as a depth of 18 typed for 13. A job that was saved with such a hole before there were limits still opens and is planned as it was, but that part can't be saved again until the hole is put right.
+
 Other columns are ignored, but these count as mistakes, since they're signs of a damaged list:
 
 - Text with no heading over it, unless it's left of all the headings. It may be holes that a spreadsheet has split off.
@@ -48,6 +56,7 @@ The search and the matching only suggest pairings. `Plan` checks each one on eve
 **A part that's entered**
 
 - A part that's accepted has the code, quantity, sizes, material, grain and edges that its fields give, and every hole that they list and no other. One with no grain is refused (draft.stet).
+- Its holes keep the limits above, so one in an edge breaks through neither face nor the opposite edge (draft.stet).
 - Saving a part loses none but the one that it's given to replace. It's refused just if that one has changed meanwhile, or the code is taken (job.stet).
 
 ### Where the proofs stop
@@ -60,6 +69,7 @@ The search and the matching only suggest pairings. `Plan` checks each one on eve
 ## What's only tested
 
 - Reading and writing lists, and that a good list is accepted. Every word for a grain is tried, and so are generated lists whose holes often share a place (parts_csv.tests).
+- That a hole within the limits is accepted. Each kind is tried at its limits, and a hundredth past them (draft.tests).
 - That a pairing is found whenever one is possible. The search is compared with trying every millimeter of small panels (search.tests).
 - That overrides are followed, and that the proposal is the best one round them. Small jobs with random overrides are compared with trying every plan (planner.tests).
 - That a ticket's steps make the part. A model joiner follows the sentences on random pieces, in all eight poses (views/bench.tests).

@@ -112,7 +112,7 @@ test "the largest sizes and counts that the page accepts don't overflow" {
   set_time_limit(120s)
   var list = "code,name,quantity,material,length,width,thickness,grain,edges,holes\n"
   for i in 0..12 {
-    list.add("P{i},,99999,Oak,10000,10000,10000,any,,10000 10000 10000 W2 10000\n")
+    list.add("P{i},,99999,Oak,10000,10000,10000,any,,10000 10000 9999.99 W2 10000|0 0 10000\n")
   }
 
   tab = open_tab("/")

@@ -5,6 +5,9 @@ import ../rules/solid { is_buried }
 
 pub data Problem { message: Text }
 
+// CAD programs often write a through hole as one that's as deep as the board, or a little deeper.
+const most_overshoot: Mm = 2
+
 // Where the drill goes in. A file has these names.
 pub table Entry | label: Str | edge: Edge? {
   through       | "Through"  | none
@@ -144,21 +147,53 @@ pub fn HoleDraft.to_hole(self, panel: Panel) -> Hole {
     }
   }
 
-  Hole { x, y, diameter: read_length(@diameter, "diameter"), bore: @to_bore(panel) }
+  Hole { x, y, diameter: @to_diameter(panel), bore: @to_bore(panel) }
+}
+
+fn HoleDraft.to_diameter(self, panel: Panel) -> Length {
+  diameter = read_length(@diameter, "diameter")
+  if @entry.edge is none {
+    refuse_beyond(diameter, panel, "The diameter", is_lengthwise: panel.length < panel.width)
+  } else if diameter >= panel.thickness {
+    fail Problem {
+      message: "In an edge, the diameter has to be less than {mm_text(panel.thickness)}, which is the thickness.",
+    }
+  }
+
+  diameter
 }
 
 fn HoleDraft.to_bore(self, panel: Panel) -> Bore {
   if @entry == :through { return :through }
   depth = read_length(@depth, "depth")
-  if @entry.edge is some(edge) { return :edge(edge, depth) }
+  if @entry.edge is some(edge) {
+    refuse_beyond(depth, panel, "In edge {edge.label}, the depth", is_lengthwise: edge is :w1 | :w2)
+    return :edge(edge, depth)
+  }
 
-  // CAD programs often write a through hole as one that's as deep as the board.
+  most = panel.thickness + most_overshoot
+  if depth > most {
+    fail Problem {
+      message: "In a face, the depth can be at most {mm_text(most)}, which is {mm_text(most_overshoot)} more than the thickness.",
+    }
+  }
+
   if depth >= panel.thickness {
     :through
   } else if @entry == :a {
     :face_a(depth)
   } else {
     :face_b(depth)
+  }
+}
+
+// Refuses a size that's more than the panel's length, or else its width.
+fn refuse_beyond(size: Mm, panel: Panel, subject: Str, is_lengthwise: Bool) {
+  (most, name) = if is_lengthwise { (panel.length, "length") } else { (panel.width, "width") }
+  if size > most {
+    fail Problem {
+      message: "{subject} can be at most {mm_text(most)}, which is the panel's {name}.",
+    }
   }
 }
 

@@ -7,7 +7,8 @@ pub data Part { key code: Text, name: Text, quantity: Size, panel: Panel }
 
 pub fn Part.title(self) -> Text { "{@code} {@name}".trim() }
 
-// What the plan takes for granted about a part, beyond its type.
+// What the plan takes for granted about a part, beyond its type. It leaves out the limits on a
+// hole's size, since a job that was saved before there were any has to open.
 pub fn Part.is_well_formed(self) -> Bool {
   not @code.is_empty()
     and Count.of(@quantity) is not none
