@@ -141,3 +141,39 @@ test "a door whose grain was forgotten is refused, and is planned by the grain t
     tab.click("Parts lists")
   }
 }
+
+const old_door = "DR,Door,2,Ash,1800,450,18,lengthwise,,"
+const new_door = "DR,Door,2,Ash,1700,450,18,lengthwise,,"
+
+fn listed(tab: BrowserTab, design: Design) -> List<Text> {
+  tab.texts(css("[data-design={design.name}] .part strong"))
+}
+
+test "a list that's loaded over the sample starts a new job, and one Undo brings the sample back" {
+  set_time_limit(120s)
+  tab = open_tab("/")
+  tab.click("Parts lists")
+  load(tab, "old", old_door)
+  expect tab.value("Pieces cut of DR Door") == "0" and listed(tab, :revised).is_empty()
+  expect tab.value("Job") == "" and tab.value("New wardrobes to build") == "1"
+  tab.click("Undo")
+  expect tab.value("Pieces cut of DR Door") == "28" and listed(tab, :revised).size == 11
+  expect tab.value("Job") == sample_job.title and tab.value("New wardrobes to build") == "12"
+  expect tab.is_disabled("Undo")
+}
+
+test "a title and wardrobes that were typed over the sample's stay, and so does the first list" {
+  set_time_limit(120s)
+  tab = open_tab("/")
+  tab.click("Parts lists")
+  tab.type("Job", "Order 88")
+  tab.type("New wardrobes to build", "30")
+  load(tab, "new", new_door)
+  expect tab.value("Job") == "Order 88" and tab.value("New wardrobes to build") == "30"
+  expect listed(tab, :previous).is_empty()
+  tab.click("Cut list")
+  expect tab.texts(css("h1")) == ["60 pieces still to cut"]
+  tab.click("Parts lists")
+  load(tab, "old", old_door)
+  expect listed(tab, :revised) == ["DR Door"] and tab.value("Pieces cut of DR Door") == "0"
+}
