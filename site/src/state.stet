@@ -41,7 +41,7 @@ pub live can_redo = @history.can_redo()
 
 pub live job = @store.value.job
 pub live is_unreadable = @store.is_unreadable
-pub live is_sample = @old_parts == sample_job.old_parts() and @new_parts == sample_job.new_parts
+pub live is_sample = @job.has_lists_of(sample_job)
 
 pub live has_own_work = @job != Job { ..sample_job, shop: @job.shop }
   and @job != Job { shop: @job.shop }
@@ -104,7 +104,10 @@ pub fn set_clearance(clearance: Clearance) { change(it => it.shop.clearance = cl
 pub fn set_pieces_cut(code: Str, count: Count) { change(it => it.set_pieces_cut(code, count)) }
 pub fn fill_pieces_cut(wardrobes: Count) { change(it => it.fill_pieces_cut(wardrobes)) }
 
-pub fn set_parts(design: Design, parts: [Part]) { change(it => it.set_parts(design, parts)) }
+pub fn load_list(design: Design, parts: [Part]) {
+  change(it => it.load_list(design, parts, sample_job))
+}
+
 pub fn start_new_job() { change(it => it = Job { shop: it.shop }) }
 pub fn open_sample() { change(it => it = Job { ..sample_job, shop: it.shop }) }
 pub fn remove_part(design: Design, code: Str) { change(it => it.remove_part(design, code)) }

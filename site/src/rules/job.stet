@@ -70,6 +70,38 @@ pub fn Job.set_parts(edit self, design: Design, parts: [Part]) {
   })
 }
 
+pub fn Job.has_lists_of(self, other: Job) -> Bool {
+  @old_parts() == other.old_parts() and @new_parts == other.new_parts
+}
+
+// Takes a list that the supervisor has loaded. If this job is the sample, the list starts a new
+// one.
+pub fn Job.load_list(edit self, design: Design, parts: [Part], sample: Job) {
+  spec was = old self
+  spec was_sample = was.has_lists_of(sample)
+  claim @parts(design) == parts and @shop == was.shop
+
+  // Nothing that was made up for the sample is left.
+  claim if was_sample {
+    (every batch in @stock { batch.count == 0 })
+      and @overrides.all.is_empty()
+      and every other: Design { other == design or @parts(other).is_empty() }
+  }
+
+  claim @title == if was_sample and was.title == sample.title { "" } else { was.title[..] }
+  claim @wardrobes
+    == if was_sample and was.wardrobes == sample.wardrobes { 1 } else { was.wardrobes }
+
+  // Her own job keeps its other list, and the count of each code that's still there.
+  claim if not was_sample {
+    (every batch in @stock {
+      design == :revised or batch.count == was.pieces_cut(batch.part.code)
+    }) and if design == :previous { @new_parts == was.new_parts } else { @stock == was.stock }
+  }
+
+  @set_parts(design, parts)
+}
+
 // Adds a part, or puts it in place of `replacing`, which hands on its count and its overrides.
 // Returns false, and changes nothing, if another part has its code, or if `replacing` is no longer
 // listed as it was.

@@ -22,7 +22,7 @@ pub view LoadDialog(design: Design, on.close) {
       return false
     }
 
-    state.set_parts(design, parts)
+    state.load_list(design, parts)
     advice = if design == :previous { " Now check how many of each are cut." } else { "" }
     toasts.show("Loaded {parts.size.with_noun("part", "parts")}.{advice}", kind: :success)
     true
