@@ -13,6 +13,12 @@ A wardrobe's design changes halfway through a run. This page compares the old an
 
 The proposal saves the most new board, then takes the least work, and then leaves the smallest offcuts. The parts' codes settle any tie, so locking a stack or reordering a list leaves the plan alone.
 
+## The sample
+
+The page says that it's showing the sample for as long as both lists are the sample's. Loading either list then starts a new job, as the load dialog warns, and one Undo brings the sample back. The sample's other list, counts and overrides go. So do its title and its number of wardrobes, except for either that you've changed. The settings stay, and a list that's refused changes nothing.
+
+In any other job, a list replaces just that design, and counts and overrides stay with the codes that remain.
+
 ## A parts list
 
     code,name,quantity,material,length,width,thickness,grain,edges,holes
@@ -51,6 +57,7 @@ The search and the matching only suggest pairings. `Plan` checks each one on eve
 - Every existing piece is in exactly one stack, which either becomes one new part or is scrapped. A stack that becomes a part is one of the plan's pairings, with the work of that pairing's placement (plan.stet, outcome.stet).
 - For each new part, its stacks and its line in the cut list add up to exactly what's needed (cut_list.stet), which is its quantity times the wardrobes (job.stet). This takes its code to be unique. A list that's read never repeats a code, and adding, editing or removing a part keeps that so (parts_csv.stet, job.stet).
 - A saved job is checked each time that it's read, and refused if a code repeats or a hole is off its panel (state.stet). Any part that the page accepts passes that check (draft.stet).
+- A list that's loaded over the sample leaves none of its counts, overrides or other list, and keeps the title and the wardrobes only if they were changed. In any other job, it keeps those two, the other list and the remaining codes' counts. The settings always stay (job.stet).
 - Following the overrides sets aside only the pieces that they really pair or say to scrap (planner.stet).
 
 **A part that's entered**

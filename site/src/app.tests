@@ -95,6 +95,7 @@ test "a large job is planned, and all of its sorting sheet and cut list are prin
     tab.click("Load pasted list")
   }
 
+  tab.type("New wardrobes to build", "12")
   tab.type("Whole wardrobes cut", "5")
   tab.press("enter")
   tab.click("Plan")

@@ -99,6 +99,13 @@ pub fn Job.load_list(edit self, design: Design, parts: [Part], sample: Job) {
     }) and if design == :previous { @new_parts == was.new_parts } else { @stock == was.stock }
   }
 
+  if @has_lists_of(sample) {
+    var fresh = Job { shop: @shop }
+    if @title != sample.title { fresh.title = @title }
+    if @wardrobes != sample.wardrobes { fresh.wardrobes = @wardrobes }
+    self = fresh
+  }
+
   @set_parts(design, parts)
 }
 

@@ -52,6 +52,12 @@ pub view LoadDialog(design: Design, on.close) {
   >
     <form on.submit={if load(@pasted) { on.close() }}>
       <h2>"Load the {design.word} design's parts"</h2>
+      if state.is_sample {
+        <p class="alert warning">
+          "Loading a list starts a new job. The sample will go, with its lists, counts and overrides. "
+          "Undo brings it back."
+        </p>
+      }
       <uploads.DropZone class="drop" on.files={load_file(value)}>
         <uploads.FileButton accept=".csv,.tsv,.txt" multiple={false} on.files={load_file(value)}>
           "Choose a CSV file"

@@ -44,15 +44,21 @@ test "a list with a mistake, or a file that isn't text, changes nothing" {
   tab.drop_files(css(".drop"), ["list.xlsx"])
   expect tab.has_text(css(".problems"), "CSV UTF-8")
   tab.click("Cancel")
-  expect tab.is_disabled("Undo")
+  expect tab.is_disabled("Undo") and tab.is_visible("Start your own job")
 }
 
 test "a list that's loaded again keeps the counts and overrides of the codes that remain" {
+  set_time_limit(120s)
   tab = open_tab("/")
   tab.click("Lock")
   tab.click("9 × HS Hat shelf → HS Hat shelf")
   tab.click("Lock")
   tab.click("Parts lists")
+
+  // With a part changed, it's no longer the sample.
+  tab.click("Edit new BK Back")
+  tab.type("Name", "Back panel")
+  tab.click("Save")
   tab.click("Load the old list")
   tab.paste("Or paste from a spreadsheet", sample.old_list.replace("SL,", "XX,"))
   tab.click("Load pasted list")
@@ -176,4 +182,28 @@ test "a title and wardrobes that were typed over the sample's stay, and so does 
   tab.click("Parts lists")
   load(tab, "old", old_door)
   expect listed(tab, :revised) == ["DR Door"] and tab.value("Pieces cut of DR Door") == "0"
+}
+
+test "the load dialog warns just while the sample shows, whose overrides go and settings stay" {
+  set_time_limit(120s)
+  (gap, flipping) = ("Least gap from cut to old hole, in mm", "Pieces may be flipped over")
+  tab = open_tab("/")
+  tab.click("24 × DR Door → DR Door")
+  tab.click("Lock")
+  tab.click("Parts lists")
+  tab.type(gap, "7.25")
+  tab.click(flipping)
+  can_flip = tab.is_checked(flipping)
+  for (design, row, is_sample) in [("new", new_door, true), ("old", old_door, false)] {
+    expect tab.is_visible("Start your own job") == is_sample
+    tab.click("Load the {design} list")
+    expect tab.has_text(css("dialog"), "The sample will go") == is_sample
+    tab.click("Cancel")
+    load(tab, design, row)
+  }
+
+  expect tab.value(gap) == "7.25" and tab.is_checked(flipping) == can_flip
+  tab.type("Pieces cut of DR Door", "1")
+  tab.click("Plan")
+  expect tab.is_visible("Lock") and not tab.is_visible("Release all")
 }
