@@ -38,3 +38,20 @@ test "everything in the job menu keeps the settings, and asks only if there's ot
     expect tab.value(gap) == "7.25" and not tab.is_checked(flipping)
   }
 }
+
+test "flipping starts out off, for the sample too, and stays on once it's turned on" {
+  set_time_limit(120s)
+  tab = open_tab("/")
+  expect tab.is_visible("117 of 129 pieces saved")
+    and tab.is_visible("2 × SL Left side → DV Divider")
+  tab.click("Parts lists")
+  expect not tab.is_checked(flipping)
+  tab.click(flipping)
+  tab.reload()
+  expect tab.is_visible("2 × SL Left side → SR Right side")
+  tab.click("Parts lists")
+  expect tab.is_checked(flipping)
+  tab.click("Job menu")
+  tab.click("New job")
+  expect tab.value("Job") == "" and tab.is_checked(flipping)
+}
