@@ -1,4 +1,4 @@
-import test_tabs { open_tab, role }
+import test_tabs { css, open_tab, role }
 
 with test_tabs
 
@@ -54,4 +54,36 @@ test "flipping starts out off, for the sample too, and stays on once it's turned
   tab.click("Job menu")
   tab.click("New job")
   expect tab.value("Job") == "" and tab.is_checked(flipping)
+}
+
+test "however a job is begun, no piece is flipped until someone allows it" {
+  set_time_limit(120s)
+  headings = "code,name,quantity,material,length,width,thickness,grain,edges,holes\n"
+  (saved, start) = (each("", "damaged"), each("", "New job", "Open the sample"))
+  tab = open_tab("/")
+  if not saved.is_empty() {
+    tab.store(:local, "salvage-job", saved, is_heard: false)
+    tab.reload()
+  }
+
+  if not start.is_empty() {
+    tab.click("Job menu")
+    tab.click(start)
+  }
+
+  // Only a flip makes this part of this piece.
+  tab.click("Parts lists")
+  for (design, face) in [("old", "A"), ("new", "B")] {
+    tab.click("Load the {design} list")
+    tab.paste("Or paste from a spreadsheet", "{headings}P,,1,,900,400,18,l,,50 200 5 {face} 9")
+    tab.click("Load pasted list")
+  }
+
+  tab.type("Pieces cut of P", "1")
+  for verdict in ["0 of 1 piece saved", "1 of 1 piece saved"] {
+    tab.click("Plan")
+    expect tab.texts(css("h1")) == [verdict]
+    tab.click("Parts lists")
+    tab.click(flipping)
+  }
 }
