@@ -92,7 +92,7 @@ The owner has accepted these rules for now.
 - The material has to match too, by name, ignoring capitals. Accents count.
 - A new part with `any` grain may lie either way. An old piece with `any` grain may have been cut either way, so it can't be a part that needs a direction.
 - An old hole is wanted only if its place, diameter, face and depth match exactly. Nothing is plugged or drilled larger. A hole in an edge is taken to be midway through the thickness.
-- A hole that's cut away has to be 3 mm clear of the new part, and pieces may be flipped over. Both are settings, which stay when the job is replaced. Turn flipping off for board with one good face.
+- A hole that's cut away has to be 3 mm clear of the new part, and no piece is flipped over, since board may have just one good face. Both are settings, which apply to the sample too. Once set, they stay when the job is replaced.
 - A finished edge that the new part doesn't need is left on, even at a joint, and the steps say so. Stripping it would leave the piece undersized.
 - Edging is thin enough to ignore, so a cut leaves the finished size.
 - An override that a later change makes impossible stays listed with the reason, and is followed only as far as the rules allow.

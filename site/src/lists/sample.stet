@@ -1,5 +1,6 @@
 // A job to look round before loading one's own. The wardrobe has lost 100 mm in height and width,
 // and gained a divider, a thicker back, and drawer fronts whose grain runs the other way.
+import ../rules/fit { Shop }
 import ../rules/job { Job }
 import ../rules/part { Batch, Part }
 import ./parts_csv { read_parts }
@@ -17,6 +18,8 @@ pub const sample_job = Job {
   }),
   new_parts: parts_in(new_list),
   wardrobes: 12,
+  // A browser with no saved job begins with these settings, and each job hands them to the next.
+  shop: Shop { can_flip: false },
 }
 
 fn parts_in(list: Str) -> List<Part> {

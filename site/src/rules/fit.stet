@@ -8,7 +8,7 @@ import ./solid { Spot, carried, inset, is_drilled_out, is_over_hole }
 pub type Clearance = Mm where 0 <= it <= 100, "Enter 0 to 100 mm."
 
 // What this workshop allows. `clearance` is the least board between the new part and a hole that's
-// cut away.
+// cut away. The defaults are part of the saved format, and the page begins with the sample's.
 pub data Shop { can_flip: Bool = true, clearance: Clearance = 3 }
 
 // The old piece is laid in `pose`, and the new part's near left corner is at (x, y) on it.

@@ -8,7 +8,8 @@ const gap = "Least gap from cut to old hole, in mm"
 test "a look at the sample doesn't turn flipping back on" {
   tab = open_tab("/")
   tab.click("Start your own job")
-  tab.click(flipping)
+  for _ in 0..2 { tab.click(flipping) }
+
   tab.click("Job menu")
   tab.click("Open the sample")
   tab.click("Start your own job")
@@ -35,7 +36,7 @@ test "everything in the job menu keeps the settings, and asks only if there's ot
     tab.reload()
     tab.click("Parts lists")
     expect tab.value("Job") != "Birch"
-    expect tab.value(gap) == "7.25" and not tab.is_checked(flipping)
+    expect tab.value(gap) == "7.25" and tab.is_checked(flipping)
   }
 }
 

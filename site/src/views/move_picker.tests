@@ -49,6 +49,9 @@ test "more pieces than the stack has can't be moved, and nor can none" {
 test "a double click makes one move" {
   tab = open_tab("/")
   tab.resize(1400, 1200)
+  tab.click("Parts lists")
+  tab.click("Pieces may be flipped over")
+  tab.click("Plan")
   _ = tab.bounding_box("Move to DV Divider")
   tab.double_click("Move to DV Divider")
   expect tab.texts(css(".overrides p")) == ["Make 12 × DV from SL", "Make no SL from SL"]

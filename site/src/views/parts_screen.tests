@@ -50,9 +50,9 @@ test "the workshop's settings decide what can be salvaged" {
   tab = parts_tab()
   tab.click("Pieces may be flipped over")
   tab.click("Plan")
-  expect not tab.is_visible("2 × SL Left side → SR Right side")
-  tab.click("Undo")
   expect tab.is_visible("2 × SL Left side → SR Right side")
+  tab.click("Undo")
+  expect not tab.is_visible("2 × SL Left side → SR Right side")
 
   // The old hinge holes end 10.5 mm from the new door.
   for (gap, is_saved) in [("10.5", true), ("10.6", false)] {

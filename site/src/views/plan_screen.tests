@@ -5,7 +5,7 @@ with test_tabs
 test "every old piece of the sample is in one stack" {
   expect open_tab("/").texts(css(".stack-row")) == [
     "12 SL Left side Rework: 1 cut, 1 edge, 2 holes",
-    "2 SR Right side Rework: flip, 1 cut, 2 edges, 2 holes New role",
+    "2 DV Divider Rework: 3 cuts, 1 edge, 4 holes New role",
     "8 SR Right side Rework: 1 cut, 1 edge, 2 holes",
     "16 TB Top and bottom Rework: 1 cut, 2 holes",
     "24 DR Door Rework: 3 cuts, 3 edges, 3 holes",
@@ -79,7 +79,12 @@ test "scrap says what stands in the way of each new part" {
 
 test "a flipped piece is drawn as it will lie, under its old and new sizes" {
   tab = open_tab("/")
+  tab.click("Parts lists")
+  tab.click("Pieces may be flipped over")
+  tab.click("Plan")
   tab.click("2 × SL Left side → SR Right side")
+  expect tab.texts(css(".stack-row"))[1]
+    == "2 SR Right side Rework: flip, 1 cut, 2 edges, 2 holes New role"
   expect tab.texts(css(".stacks h2"))[0] == "SL Left side 14 pieces · 2100 × 580 × 18"
   expect tab.texts(css("#detail header p"))
     == ["2100 × 580 × 18 Oak, lengthwise grain → 2000 × 580 × 18 Oak, lengthwise grain"]

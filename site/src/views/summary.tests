@@ -7,7 +7,7 @@ test "the sample's totals" with test_tabs {
   tab = open_tab("/")
   expect tab.texts(css("h1")) == ["117 of 129 pieces saved"]
   expect tab.texts(css(".summary dd")) == ["42", "75", "12", "99"]
-  expect tab.is_visible("They supply 62.92 m² of the 102.35 m² needed for 12 wardrobes.")
+  expect tab.is_visible("They supply 61.72 m² of the 102.35 m² needed for 12 wardrobes.")
 }
 
 test "the bar is shared out as the pieces are" with test_tabs {

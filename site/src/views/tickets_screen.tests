@@ -8,7 +8,7 @@ test "the sorting sheet sends every piece to a ticket, to assembly or to the scr
   tab.click("Tickets")
   expect tab.texts(css("tbody tr:has(td + td)")) == [
     "SL Left side 2100 × 580 × 18 12 Ticket 1 SL Left side",
-    "SL Left side 2100 × 580 × 18 2 Ticket 2 SR Right side",
+    "SL Left side 2100 × 580 × 18 2 Ticket 2 DV Divider",
     "SR Right side 2100 × 580 × 18 8 Ticket 3 SR Right side",
     "TB Top and bottom 964 × 580 × 18 16 Ticket 4 TB Top and bottom",
     "DR Door 2016 × 497 × 18 24 Ticket 5 DR Door",
@@ -98,11 +98,12 @@ test "after overrides, the printouts account for every old piece and every new p
   }
 }
 
-// Opens the plan for one wardrobe, whose old pieces have all been cut.
+// Opens the plan for one wardrobe, whose old pieces have all been cut, and may be flipped.
 fn plan_for(old_rows: Str, new_rows: Str) -> BrowserTab {
   headings = "code,name,quantity,material,length,width,thickness,grain,edges,holes\n"
   tab = open_tab("/")
   tab.click("Start your own job")
+  tab.click("Pieces may be flipped over")
   for (design, rows) in [("old", old_rows), ("new", new_rows)] {
     tab.click("Load the {design} list")
     tab.paste("Or paste from a spreadsheet", headings + rows)
