@@ -1,4 +1,4 @@
-import test_tabs { css, open_tab }
+import test_tabs { BrowserTab, css, open_tab }
 
 with test_tabs
 
@@ -139,4 +139,21 @@ test "the largest sizes and counts that the page accepts don't overflow" {
 test "random use never breaks the page" {
   set_time_limit(120s)
   open_tab("/").run_random_steps(120)
+}
+
+test "the first ticket of an old printout can be told from that of a new one" {
+  set_time_limit(120s)
+  tab = open_tab("/")
+  tab.click("Tickets")
+  before = tab.texts(css(".ticket:first-child"))
+  tab.click("Plan")
+  scrap_a_hat_shelf(tab)
+  tab.click("Tickets")
+  expect tab.texts(css(".ticket:first-child")) != before
+}
+
+fn scrap_a_hat_shelf(tab: BrowserTab) {
+  tab.click("9 × HS Hat shelf → HS Hat shelf")
+  tab.type("Pieces to move", "1")
+  tab.click("Move to Scrap")
 }
