@@ -157,3 +157,37 @@ fn scrap_a_hat_shelf(tab: BrowserTab) {
   tab.type("Pieces to move", "1")
   tab.click("Move to Scrap")
 }
+
+// Reads what matches on each screen that shows the plan.
+fn read_screens(tab: BrowserTab, selector: Str, is_printed: Bool) -> List<Text> {
+  var found = List<Text>()
+  for screen in ["Tickets", "Cut list", "Plan"] {
+    tab.click(screen)
+    tab.set_printing(is_printed)
+    found.append(tab.texts(css(selector)))
+    tab.set_printing(false)
+  }
+
+  found
+}
+
+test "no paper of one plan reads like a paper of another, however small the change" {
+  set_time_limit(120s)
+  papers = ".screen-header, .ticket, .summary"
+  tab = open_tab("/")
+  var seen = Set.of(read_screens(tab, papers, is_printed: true))
+  for (opener, field, text) in [
+    ("", "Pieces cut of BK Back", "5"),
+    ("", "New wardrobes to build", "13"),
+    ("Edit new DR Door", "Hole 1 x", "101"),
+    ("Edit new SS Small shelf", "Length in mm", "420"),
+  ] {
+    tab.click("Parts lists")
+    if not opener.is_empty() { tab.click(opener) }
+    tab.type(field, text)
+    tab.press("enter")
+    printed = read_screens(tab, papers, is_printed: true)
+    expect printed.size == 10
+    for paper in printed { expect seen.add(paper) }
+  }
+}
