@@ -13,6 +13,12 @@ A wardrobe's design changes halfway through a run. This page compares the old an
 
 The proposal saves the most new board, then takes the least work, and then leaves the smallest offcuts. The parts' codes settle any tie, so locking a stack or reordering a list leaves the plan alone.
 
+## The plan mark
+
+Eight digits, such as 8124-0549, are on the Plan screen, the sorting sheet, every ticket and the cut list, and in the margin of each page that they're printed on. Papers with the same mark belong to the same plan, but for a chance of about one in a hundred million. The cut list's CSV file has no mark.
+
+The mark changes when a stack, a step, a ticket's number, the cut list or any part in either list changes. Otherwise it stays, as after a reload, a new title, a lock or a setting that moves nothing, or a change that's undone. Reordering a list changes it only if that renumbers the tickets.
+
 ## The sample
 
 The page says that it's showing the sample for as long as both lists are the sample's. Loading either list then starts a new job, as the load dialog warns, and one Undo brings the sample back. The sample's other list, counts and overrides go. So do its title and its number of wardrobes, except for either that you've changed. The settings stay, and a list that's refused changes nothing.
@@ -82,6 +88,8 @@ The search and the matching only suggest pairings. `Plan` checks each one on eve
 - That a ticket's steps make the part. A model joiner follows the sentences on random pieces, in all eight poses (views/bench.tests).
 - That counts and overrides stay with their parts as the lists are edited (job.tests), and that a move does what it says (moves.tests).
 - That locking a stack or reordering a list changes no pairing. Ties are settled by a hash, so an exact tie is very unlikely, but possible (planner.tests).
+- That the mark changes just when the plan does. Randomly changed jobs are compared with a plain model (views/plan_mark.tests), and every paper is read back (app.tests). That the margin's mark repeats on each page was only checked by eye, in a PDF from Chromium.
+- That a job from the first release opens with its settings and its plan (state.tests), and that flipping starts out off (views/job_menu.tests).
 - The form, saving, Undo, the areas, and all else that the page draws, says and prints.
 
 ## Where the brief was silent

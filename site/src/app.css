@@ -30,5 +30,5 @@ main { padding: 1.25rem var(--gutter) 3rem; }
 
 @media print {
   .top-bar, nav { display: none; }
-  main { padding: 0; }
+  main { padding: 0 12pt 0 0; }
 }

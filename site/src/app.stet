@@ -11,6 +11,7 @@ import ./state
 import ./views/cut_screen { CutScreen }
 import ./views/job_menu { JobMenu, SampleNotice }
 import ./views/parts_screen { PartsScreen }
+import ./views/plan_mark { MarginMark }
 import ./views/plan_screen { PlanScreen }
 import ./views/tickets_screen { TicketsScreen }
 
@@ -79,6 +80,8 @@ view Page() {
         }
       </tabs.Panel>
     </main>
+    // The mark needs the plan, which is too slow to work out at each edit of a long list.
+    if screens.current != :parts { <MarginMark/> }
     <dialog.ConfirmDialog/>
     <toasts.ToastList/>
     <tooltips.Tooltips/>

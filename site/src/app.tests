@@ -191,3 +191,47 @@ test "no paper of one plan reads like a paper of another, however small the chan
     for paper in printed { expect seen.add(paper) }
   }
 }
+
+// The Plan screen, the sorting sheet, the sample's 7 tickets and the cut list all have to show it.
+fn the_mark(tab: BrowserTab, is_printed: Bool = false) -> Text {
+  marks = read_screens(tab, ".plan-mark", is_printed)
+  expect marks.size == 10 and Set.of(marks).size == 1
+  marks[0]
+}
+
+test "every paper has the plan's mark, on the screen and in print, and so has each page's margin" {
+  set_time_limit(120s)
+  tab = open_tab("/")
+  mark = the_mark(tab)
+  expect mark.starts_with("Plan mark ") and the_mark(tab, is_printed: true) == mark
+  expect read_screens(tab, ".margin-mark", is_printed: true) == [mark, mark, mark]
+  expect not tab.is_visible(css(".margin-mark"))
+
+  // A mark beside the parts lists would have each edit wait for the search.
+  tab.click("Parts lists")
+  tab.set_printing(true)
+  expect tab.count(css(".plan-mark, .margin-mark")) == 0
+  tab.set_printing(false)
+
+  // With no old pieces there's still a cut list, whose mark may have to be checked.
+  tab.type("Whole wardrobes cut", "0")
+  tab.press("enter")
+  marks = read_screens(tab, ".plan-mark", is_printed: false)
+  expect marks.size == 3 and Set.of(marks).size == 1 and marks[0] != mark
+}
+
+test "the mark outlasts a reload and a lock, changes with a move, and is back after Undo" {
+  set_time_limit(120s)
+  tab = open_tab("/")
+  first = the_mark(tab)
+  tab.reload()
+  expect the_mark(tab) == first
+  tab.click("Lock")
+  expect tab.texts(css(".overrides p")) == ["Make 12 × SL from SL"] and the_mark(tab) == first
+  tab.reload()
+  expect the_mark(tab) == first
+  scrap_a_hat_shelf(tab)
+  expect the_mark(tab) != first
+  tab.click("Undo")
+  expect the_mark(tab) == first
+}

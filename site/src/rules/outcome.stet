@@ -130,6 +130,9 @@ pub fn all_stacks(plan: Plan) -> List<Stack> {
   stacks
 }
 
+// The stacks that get a ticket, in the order of the tickets' numbers.
+pub fn ticketed(stacks: [Stack]) -> List<Stack> { stacks.filter(stack => stack.fate() == :rework) }
+
 pub fn count_with(fate: Fate, stacks: [Stack]) -> Int {
   stacks.sum(stack => if stack.fate() == fate { stack.count } else { 0 })
 }

@@ -7,6 +7,7 @@ import ../rules/panel { mm_text }
 import ../rules/part { Part }
 import ../state
 import ./download { download_parts }
+import ./plan_mark { PlanMark }
 import ./words { area_text, board_text, edges_text }
 
 data CutRow {
@@ -69,6 +70,7 @@ pub view CutScreen() {
       </p>
       <p class="print-only">{state.job.title}</p>
     </hgroup>
+    <PlanMark/>
     <button disabled={@lines.is_empty()} on.click={download()}>
       <Icon name={icons.download}/>"Download CSV"
     </button>

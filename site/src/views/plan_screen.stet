@@ -7,6 +7,7 @@ import ../screens
 import ../state
 import ./instructions { brief_work }
 import ./override_list { OverrideList }
+import ./plan_mark { PlanMark }
 import ./stack_detail { StackDetail }
 import ./summary { Summary }
 import ./words { size_text, stack_title }
@@ -17,6 +18,7 @@ pub view PlanScreen() {
       <h1>"There's nothing to plan yet"</h1>
       <p>{advice}</p>
       <button class="primary" on.click={screens.show(:parts)}>"Go to the parts lists"</button>
+      <PlanMark/>
     </div>
   } else {
     <Proposal/>

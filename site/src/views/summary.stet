@@ -1,5 +1,6 @@
 import ../rules/outcome { Fate, area_of, area_saved, count_with }
 import ../state
+import ./plan_mark { PlanMark }
 import ./words { area_text }
 
 pub view Summary() {
@@ -18,6 +19,7 @@ pub view Summary() {
         "They supply {area_text(area_saved(state.plan))} of the {area_text(area_of(state.plan.needs))} "
         "needed for {state.job.wardrobes.with_noun("wardrobe", "wardrobes")}."
       </p>
+      <PlanMark/>
     </div>
     <dl>
       for fate in Fate.all {

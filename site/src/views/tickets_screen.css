@@ -17,7 +17,8 @@
 
 .ticket header {
   display: flex;
-  gap: 1rem;
+  flex-wrap: wrap;
+  gap: 0 1rem;
   justify-content: space-between;
   padding: 0.4rem 1rem;
   border-bottom: 1px dashed #8f897d;

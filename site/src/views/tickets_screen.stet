@@ -5,14 +5,15 @@ import icons { Icon }
 import extra/data_table { column }
 import ../drawing/marks { Legend }
 import ../drawing/overlay { Overlay, Thumbnail }
-import ../rules/outcome { Stack }
+import ../rules/outcome { Stack, ticketed }
 import ../rules/part { Part }
 import ../state
 import ./instructions { steps_for }
+import ./plan_mark { PlanMark }
 import ./words { panel_text, size_text, stack_title }
 
 pub view TicketsScreen() {
-  live reworked = state.stacks.filter(stack => stack.fate() == :rework)
+  live reworked = ticketed(state.stacks)
 
   <header class="screen-header">
     <hgroup>
@@ -20,6 +21,7 @@ pub view TicketsScreen() {
       <p>"Sort the old pieces by this sheet, and put each ticket on its stack."</p>
       <p class="print-only">{state.job.title}</p>
     </hgroup>
+    <PlanMark/>
     <button class="primary" disabled={state.stacks.is_empty()} on.click={Window.print()}>
       <Icon name={icons.printer}/>"Print"
     </button>
@@ -87,7 +89,11 @@ view Ticket(stack: Stack, number: Int, total: Int) {
   pairing = stack.pairing else return
 
   <article class="ticket light">
-    <header><strong>"Ticket {number} of {total}"</strong><span>{state.job.title}</span></header>
+    <header>
+      <strong>"Ticket {number} of {total}"</strong>
+      <span>{state.job.title}</span>
+      <PlanMark/>
+    </header>
     <div class="route">
       <p class="count">"{stack.count} ×"</p>
       <End label="Take old" part={stack.piece}/>
