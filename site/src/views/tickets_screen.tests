@@ -1,4 +1,4 @@
-import test_tabs { BrowserTab, css, open_tab }
+import test_tabs { BrowserTab, css, open_tab, role }
 import ../lists/sample { sample_job }
 
 with test_tabs
@@ -46,7 +46,7 @@ test "a ticket follows an override, and has all that the bench needs" {
 test "the printout has the tickets and none of the controls" {
   tab = open_tab("/")
   tab.click("Tickets")
-  controls = ["Print", "Undo", "Plan"]
+  controls: List<Text> = ["Print", "Undo", role(:tab, "Plan")]
   expect controls.all(control => tab.is_visible(control))
   tab.set_printing(true)
   expect not controls.any(control => tab.is_visible(control))
