@@ -23,14 +23,14 @@ The mark changes when a stack, a step, a ticket's number, the cut list or any pa
 
 The page says that it's showing the sample for as long as both lists are the sample's. Loading either list then starts a new job, as the load dialog warns, and one Undo brings the sample back. The sample's other list, counts and overrides go. So do its title and its number of wardrobes, except for either that you've changed. The settings stay, and a list that's refused changes nothing.
 
-In any other job, a list replaces just that design, and counts and overrides stay with the codes that remain.
+In any other job, a list replaces just that design, and counts and overrides stay with the codes that remain. That includes the sample once one of its parts has been edited, added or removed, so begin a real job by loading a list or with "New job".
 
 ## A parts list
 
     code,name,quantity,material,length,width,thickness,grain,edges,holes
     DR,Door,2,Oak,2016,497,18,lengthwise,L1 L2 W1 W2,100 22 35 B 13 | 944 460 5
 
-All ten headings are needed, in any order, and a list with any mistake is refused whole. Sizes are finished sizes in millimeters, and the quantity is for one wardrobe. The grain is `lengthwise`, `crosswise`, or `any` for board with no grain. A blank grain is a mistake, and the part form likewise saves no part until its grain is chosen. Seen from face A, edge L1 is near, L2 far, W1 left and W2 right. A hole is its distance from W1, its distance from L1 and its diameter. One that doesn't go through adds the face or edge that it's drilled in, and its depth.
+All ten headings are needed, in any order, and a list with any mistake is refused whole. Sizes are finished sizes in millimeters, and the quantity is for one wardrobe. The grain is `lengthwise`, `crosswise`, or `any` for board with no grain. A blank grain is a mistake, and the part form likewise saves no part until its grain is chosen. In a job from the first release, a grain that was left blank was saved as `any`, and still is. Seen from face A, edge L1 is near, L2 far, W1 left and W2 right. A hole is its distance from W1, its distance from L1 and its diameter. One that doesn't go through adds the face or edge that it's drilled in, and its depth.
 
 These holes are refused, in a list and in the part form:
 
@@ -76,7 +76,7 @@ The search and the matching only suggest pairings. `Plan` checks each one on eve
 
 - They begin with a part's fields. Filling those from a file or the form, and reading a number from its digits, are only tested.
 - They end with the stacks, their work and the cut list's lines. The sentences, tables and drawings that are made from those are only tested.
-- solid.stet says what a hole and a turn are, and the claims take its word. It counts a round hole as the square about it. They also take `Part.is_well_formed`'s word for what a saved part needs, and `unicode.name_key`'s for which materials match.
+- solid.stet says what a hole and a turn are, and the claims take its word. It counts a round hole as the square about it. They also take `Part.is_well_formed`'s word for what a saved part needs, `Job.has_lists_of`'s for what counts as the sample, `Job.pieces_cut`'s for a code's count, and `unicode.name_key`'s for which materials match.
 - They leave out calls that overflow, which would stop the page and not give a wrong plan. A test runs the largest sizes and counts that the page accepts.
 
 ## What's only tested

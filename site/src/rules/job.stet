@@ -74,8 +74,7 @@ pub fn Job.has_lists_of(self, other: Job) -> Bool {
   @old_parts() == other.old_parts() and @new_parts == other.new_parts
 }
 
-// Takes a list that the supervisor has loaded. If this job is the sample, the list starts a new
-// one.
+// Takes a list that the supervisor has loaded. Over the sample, it starts a new job.
 pub fn Job.load_list(edit self, design: Design, parts: [Part], sample: Job) {
   spec was = old self
   spec was_sample = was.has_lists_of(sample)
