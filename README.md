@@ -13,6 +13,22 @@ A wardrobe's design changes halfway through a run. This page compares the old an
 
 The proposal saves the most new board, then takes the least work, and then leaves the smallest offcuts. The parts' codes settle any tie, so locking a stack or reordering a list leaves the plan alone.
 
+## Several parts from one piece
+
+"A piece may make several parts" and the saw kerf, from 0 to 10 mm, are settings. They start out on and 4, and a job that was saved before they existed opens with it off. Off, one piece makes one part, and every plan, step and mark is as it was.
+
+- Each cut runs straight across the piece, or across a bit that an earlier cut left. A cut between two parts takes the kerf, and a trim may be thinner than the blade. A piece makes 12 parts at most.
+- Each part keeps the rules for material, thickness, grain, flipping and old holes. It has an old finish only where it lies along that edge, uncut.
+- Overrides aside, the proposal never saves less than with the setting off. It makes no part to spare, and throws away no piece or offcut that could make a part on the cut list, unless an override or the limit forbids that.
+- A stack is the pieces of one old part that are cut alike, and has one ticket. One that makes a single part has the same steps as with the setting off.
+
+## Overrides
+
+- **Lock** keeps just the parts that a stack makes, as far as the rules allow.
+- **A piece that's moved** to a part makes that part, and the rest of it is planned like any offcut. One that's moved to the scrap makes nothing. The pieces that stay behind make what they did.
+- **Strike off** keeps every piece of that old part from making that part, until it's released.
+- An override that a later change makes impossible stays listed with the reason, and is followed only as far as the rules allow.
+
 ## The plan mark
 
 Eight digits, such as 8124-0549, are on the Plan screen, the sorting sheet, every ticket and the cut list, and in the margin of each page that they're printed on. Papers with the same mark belong to the same plan, but for a chance of about one in a hundred million. The cut list's CSV file has no mark.
@@ -96,14 +112,12 @@ The search and the matching only suggest pairings. `Plan` checks each one on eve
 
 The owner has accepted these rules for now.
 
-- One piece makes one part. Its offcut isn't used again, however large.
 - The material has to match too, by name, ignoring capitals. Accents count.
 - A new part with `any` grain may lie either way. An old piece with `any` grain may have been cut either way, so it can't be a part that needs a direction.
 - An old hole is wanted only if its place, diameter, face and depth match exactly. Nothing is plugged or drilled larger. A hole in an edge is taken to be midway through the thickness.
 - A hole that's cut away has to be 3 mm clear of the new part, and no piece is flipped over, since board may have just one good face. Both are settings, which apply to the sample too. Once set, they stay when the job is replaced.
 - A finished edge that the new part doesn't need is left on, even at a joint, and the steps say so. Stripping it would leave the piece undersized.
 - Edging is thin enough to ignore, so a cut leaves the finished size.
-- An override that a later change makes impossible stays listed with the reason, and is followed only as far as the rules allow.
 - A whole job can't be saved to a file, so counts and overrides are only in the browser. Undo ends at a reload, a number isn't saved until its field is left, and a browser that's killed can lose its last minute.
 
 ## Stet's parts
