@@ -227,7 +227,8 @@ test "the mark outlasts a reload and a lock, changes with a move, and is back af
   tab.reload()
   expect the_mark(tab) == first
   tab.click("Lock")
-  expect tab.texts(css(".overrides p")) == ["Make 12 × SL from SL"] and the_mark(tab) == first
+  expect tab.texts(css(".overrides p")) == ["Make 12 × SL Left side from SL Left side"]
+    and the_mark(tab) == first
   tab.reload()
   expect the_mark(tab) == first
   scrap_a_hat_shelf(tab)

@@ -28,7 +28,7 @@ fn open_first_release_job() -> BrowserTab {
 test "a job from the first release opens whole, with its settings and its plan" {
   set_time_limit(120s)
   tab = open_first_release_job()
-  expect tab.texts(css(".overrides p")) == ["Make 2 × B from A"]
+  expect tab.texts(css(".overrides p")) == ["Make 2 × B Side from A Top"]
   tab.click("Tickets")
   expect tab.texts(css("tbody tr:has(td + td)")) == [
     "A Top 1000 × 400 × 18 2 Ticket 1 B Side",

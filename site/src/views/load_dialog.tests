@@ -67,7 +67,7 @@ test "a list that's loaded again keeps the counts and overrides of the codes tha
   tab.click("Download the old list")
   expect tab.downloads()[0].text().contains("\nXX,Left side,1,Oak,2100,")
   tab.click("Plan")
-  expect tab.texts(css(".overrides p")) == ["Make 9 × HS from HS"]
+  expect tab.texts(css(".overrides p")) == ["Make 9 × HS Hat shelf from HS Hat shelf"]
 }
 
 test "a job with work in it is replaced only after a yes, and each screen copes with an empty one" {

@@ -22,3 +22,8 @@ input { width: 5.5rem; }
 small { color: var(--muted-foreground); font-size: 0.75rem; }
 .limit { color: var(--foreground); font-weight: 600; }
 .bin { display: grid; flex: none; place-items: center; width: 5.6rem; height: 2.6rem; color: var(--destructive); }
+
+/* The detail scrolls by itself here, and a long list of moves would take Scrap out of sight. */
+@media screen and (width >= 60rem) {
+  .scrap { position: sticky; top: 0; z-index: 1; background: var(--card); }
+}

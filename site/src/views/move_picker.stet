@@ -23,11 +23,11 @@ pub view MovePicker(stack: Stack, on.move: Move) {
       <p class="danger" role="alert">"Enter a number from 1 to {stack.count}."</p>
     }
     <div class="choices">
-      for pairing in @choices key pairing.part.code {
-        <Choice stack={stack} pairing={pairing} count={@count} on.move={on.move(value)}/>
-      }
       if stack.pairing is not none {
         <Choice stack={stack} pairing={none} count={@count} on.move={on.move(value)}/>
+      }
+      for pairing in @choices key pairing.part.code {
+        <Choice stack={stack} pairing={pairing} count={@count} on.move={on.move(value)}/>
       }
     </div>
   </section>
@@ -57,6 +57,7 @@ view Choice(stack: Stack, pairing: Pairing?, count: Size, on.move: Move) {
 
   <button
     class="plain choice"
+    class.scrap={pairing is none}
     aria-label="Move to {@title}"
     disabled={@room == 0}
     on.click={on.move(@move)}

@@ -6,11 +6,12 @@ test "some of a stack is moved, and the totals, the list and the detail follow" 
   tab = open_tab("/")
   tab.click("9 × HS Hat shelf → HS Hat shelf")
   expect tab.texts(css(".choice strong"))
-    == ["SS Small shelf", "PL Plinth", "DF Drawer front", "Scrap"]
+    == ["Scrap", "SS Small shelf", "PL Plinth", "DF Drawer front"]
   tab.type("Pieces to move", "3")
   tab.click("Move to SS Small shelf")
   expect tab.texts(css("#detail h2")) == ["3 × HS Hat shelf → SS Small shelf"]
-  expect tab.texts(css(".overrides p")) == ["Make 3 × SS from HS", "Make 6 × HS from HS"]
+  expect tab.texts(css(".overrides p"))
+    == ["Make 3 × SS Small shelf from HS Hat shelf", "Make 6 × HS Hat shelf from HS Hat shelf"]
 
   tab.type("Pieces to move", "1")
   tab.click("Move to Scrap")
@@ -27,7 +28,7 @@ test "a move pushes out the planner's pieces, but not a locked stack" {
   tab.click("Lock")
   tab.click("9 × HS Hat shelf → HS Hat shelf")
   expect tab.texts(css(".limit")) == ["Room for only 2"]
-  tab.click("Release: Make 10 × PL from FS")
+  tab.click("Release: Make 10 × PL Plinth from FS Filler strip")
   tab.click("Move to PL Plinth")
   expect tab.is_visible("3 × FS Filler strip → PL Plinth")
   tab.click("7 × FS Filler strip → Scrap")
@@ -54,14 +55,15 @@ test "a double click makes one move" {
   tab.click("Plan")
   _ = tab.bounding_box("Move to DV Divider")
   tab.double_click("Move to DV Divider")
-  expect tab.texts(css(".overrides p")) == ["Make 12 × DV from SL", "Make no SL from SL"]
+  expect tab.texts(css(".overrides p"))
+    == ["Make 12 × DV Divider from SL Left side", "Make no SL Left side from SL Left side"]
 }
 
 test "scrap that an override keeps from a needed part says so" {
   tab = open_tab("/")
   tab.click("32 × DS Drawer side → DS Drawer side")
   tab.click("Move to Scrap")
-  tab.click("Release: Scrap 32 × DS")
+  tab.click("Release: Scrap 32 × DS Drawer side")
   expect tab.is_visible("Your overrides keep it from a part that's still needed.")
 }
 
@@ -83,8 +85,22 @@ test "pieces that are scrapped one at a time add up, and can be taken back out" 
     tab.click("Move to Scrap")
   }
 
-  expect tab.texts(css(".overrides p")) == ["Scrap 3 × FS", "Make 7 × PL from FS"]
+  expect tab.texts(css(".overrides p"))
+    == ["Scrap 3 × FS Filler strip", "Make 7 × PL Plinth from FS Filler strip"]
   tab.type("Pieces to move", "2")
   tab.click("Move to PL Plinth")
-  expect tab.texts(css(".overrides p")) == ["Make 9 × PL from FS", "Scrap 1 × FS"]
+  expect tab.texts(css(".overrides p"))
+    == ["Make 9 × PL Plinth from FS Filler strip", "Scrap 1 × FS Filler strip"]
+}
+
+test "on a wide screen, Scrap is in sight at first, and when the moves are scrolled through" {
+  tab = open_tab("/")
+  tab.resize(1400, 900)
+  first = tab.bounding_box("Move to Scrap")
+  expect first.y + first.height <= 900.0
+
+  tab.resize(1400, 330)
+  tab.scroll_by(css("#detail"), 0.0, 5000.0)
+  (scrap, detail) = (tab.bounding_box("Move to Scrap"), tab.bounding_box(css("#detail")))
+  expect detail.y <= scrap.y < detail.y + 5.0
 }

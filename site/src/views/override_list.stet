@@ -1,5 +1,6 @@
 // Everything that the supervisor has decided for herself, with a way to hand each back.
 import icons { Icon }
+import ../rules/job { Design }
 import ../rules/moves { pieces_in }
 import ../rules/overrides { Override }
 import ../state
@@ -8,7 +9,7 @@ pub view OverrideList() {
   if state.job.overrides.all.is_empty() { return }
   <section class="overrides" aria-label="Your overrides">
     <h2><Icon name={icons.lock}/>"Your overrides"</h2>
-    for override in state.job.overrides.all key describe(override) {
+    for override in state.job.overrides.all key (override.piece, override.part) {
       trouble = trouble_with(override)
       <p class.unmet={trouble is not none}>
         {describe(override)}
@@ -27,11 +28,16 @@ pub view OverrideList() {
 }
 
 fn describe(override: Override) -> Text {
-  match override.part {
-    none => "Scrap {override.count} × {override.piece}"
-    some(part) if override.count == 0 => "Make no {part} from {override.piece}"
-    some(part) => "Make {override.count} × {part} from {override.piece}"
+  piece = title_of(:previous, override.piece)
+  match override.part.map(code => title_of(:revised, code)) {
+    none => "Scrap {override.count} × {piece}"
+    some(part) if override.count == 0 => "Make no {part} from {piece}"
+    some(part) => "Make {override.count} × {part} from {piece}"
   }
+}
+
+fn title_of(design: Design, code: Str) -> Text {
+  state.job.parts(design).first_where(part => part.code == code)?.title() else code
 }
 
 // A later change to a part or a count can leave an override that the plan can't follow.

@@ -95,7 +95,7 @@ test "a part that gets a new code keeps its count and its overrides" {
 
   expect tab.value("Pieces cut of S1 Left side") == "14"
   tab.click("Plan")
-  expect tab.texts(css(".overrides p")) == ["Make 12 × S2 from S1"]
+  expect tab.texts(css(".overrides p")) == ["Make 12 × S2 Left side from S1 Left side"]
 }
 
 test "a locked pairing is dropped from the plan once one of its holes isn't wanted" {
@@ -107,7 +107,7 @@ test "a locked pairing is dropped from the plan once one of its holes isn't want
   tab.click("Save")
   tab.click("Plan")
   expect tab.texts(css(".unmet"))
-    == ["Make 12 × SL from SL (not followed: an unwanted hole would remain)"]
+    == ["Make 12 × SL Left side from SL Left side (not followed: an unwanted hole would remain)"]
   expect not tab.is_visible("12 × SL Left side → SL Left side")
 }
 

@@ -69,5 +69,6 @@ test "an override says when a smaller run leaves no room for it" {
   tab.click("Parts lists")
   tab.type("New wardrobes to build", "5")
   tab.click("Plan")
-  expect tab.texts(css(".unmet")) == ["Make 12 × SL from SL (the counts allow only 5)"]
+  expect tab.texts(css(".unmet"))
+    == ["Make 12 × SL Left side from SL Left side (the counts allow only 5)"]
 }
