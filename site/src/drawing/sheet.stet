@@ -34,9 +34,7 @@ pub fn Sheet.area(self, bounds: Bounds) -> Area {
   }
 }
 
-pub fn Sheet.outline(self, panel: Panel) -> Area {
-  @area(Bounds { left: 0, right: panel.length, near: 0, far: panel.width })
-}
+pub fn Sheet.outline(self, panel: Panel) -> Area { @area(panel.outline()) }
 
 fn float(size: Mm) -> F64 { F64(size.units) / 100.0 }
 

@@ -44,6 +44,47 @@ pub data Panel {
 
 pub data Bounds { left: Mm, right: Mm, near: Mm, far: Mm }
 
+pub table Edge.opposite(self) -> Edge {
+  :l1 => :l2
+  :l2 => :l1
+  :w1 => :w2
+  :w2 => :w1
+}
+
+pub fn Bounds.length(self) -> Mm { @right - @left }
+pub fn Bounds.width(self) -> Mm { @far - @near }
+
+// How far it is from this edge to the opposite one.
+pub fn Bounds.depth_from(self, edge: Edge) -> Mm {
+  if edge is :l1 | :l2 { @width() } else { @length() }
+}
+
+// All that's within `depth` of one edge.
+pub fn Bounds.strip(self, edge: Edge, depth: Mm) -> Bounds {
+  match edge {
+    :l1 => Bounds { ..self, far: @near + depth }
+    :l2 => Bounds { ..self, near: @far - depth }
+    :w1 => Bounds { ..self, right: @left + depth }
+    :w2 => Bounds { ..self, left: @right - depth }
+  }
+}
+
+// How far this sticks out past one edge of `inner`.
+pub fn Bounds.margin(self, edge: Edge, inner: Bounds) -> Mm {
+  match edge {
+    :l1 => inner.near - @near
+    :l2 => @far - inner.far
+    :w1 => inner.left - @left
+    :w2 => @right - inner.right
+  }
+}
+
+pub fn Bounds.holds(self, inner: Bounds) -> Bool {
+  @left <= inner.left and inner.right <= @right and @near <= inner.near and inner.far <= @far
+}
+
+pub fn Panel.outline(self) -> Bounds { Bounds { left: 0, right: @length, near: 0, far: @width } }
+
 // In square millimeters, rounded up so that every panel has some.
 pub fn Panel.area(self) -> Int { (@length.units * @width.units).ceil_div(10_000) }
 

@@ -37,12 +37,12 @@ fn Pose.move_grain(self, grain: Grain) -> Grain {
 
 // Where one of the panel's edges ends up.
 pub fn Pose.move_edge(self, edge: Edge) -> Edge {
-  rolled = if @is_flipped and edge is :l1 | :l2 { opposite(edge) } else { edge }
+  rolled = if @is_flipped and edge is :l1 | :l2 { edge.opposite() } else { edge }
   match @turn {
     :straight => rolled
     :quarter => next_edge(rolled)
-    :half => opposite(rolled)
-    :three_quarters => next_edge(opposite(rolled))
+    :half => rolled.opposite()
+    :three_quarters => next_edge(rolled.opposite())
   }
 }
 
@@ -52,8 +52,6 @@ table next_edge(edge: Edge) -> Edge {
   :l2 => :w1
   :w1 => :l1
 }
-
-fn opposite(edge: Edge) -> Edge { next_edge(next_edge(edge)) }
 
 // Where one of the panel's holes ends up.
 pub fn Pose.move_hole(self, hole: Hole, panel: Panel) -> Hole {

@@ -1,0 +1,111 @@
+// Gets rectangles out of a piece with a panel saw, whose every cut runs right across a bit. All of
+// them are measured on the old piece as it's listed, with face A up and edge L1 nearest.
+import ./panel { Bounds, Edge, Mm }
+
+// The edge `fence` of `bit` goes against the fence, which is set to `size`. The blade is beyond it.
+pub data SawCut { bit: Bounds, fence: Edge, size: Mm }
+
+// The side of the cut that's against the fence.
+pub fn SawCut.kept(self) -> Bounds { @bit.strip(@fence, @size) }
+
+// The other side. It's none after a trim that's no wider than the blade.
+pub fn SawCut.rest(self, kerf: Mm) -> Bounds? {
+  left_over = @bit.depth_from(@fence) - @size - kerf
+  if left_over > 0 { @bit.strip(@fence.opposite(), left_over) } else { none }
+}
+
+// Makes the cuts, and returns the bits that are then on the bench. It's none if a cut names a bit
+// that isn't there, or misses it.
+pub fn bits_after(whole: Bounds, cuts: [SawCut], kerf: Mm) -> List<Bounds>? {
+  var bits: List<Bounds> = [whole]
+  for cut in cuts {
+    at = try bits.find(cut.bit)
+    if not (0 < cut.size < cut.bit.depth_from(cut.fence)) { return none }
+    bits[at] = cut.kept()
+    if cut.rest(kerf) is some(rest) { bits.push(rest) }
+  }
+
+  bits
+}
+
+// `parts` are in the order that they come off the saw.
+pub data Sawing { cuts: List<SawCut> = [], parts: List<Bounds> = [] }
+
+// Suggests the cuts that free these parts. It's none if there's no way.
+pub fn sawing_for(whole: Bounds, parts: [Bounds], kerf: Mm) -> Sawing? {
+  var sawing = Sawing {}
+  if sawing.free(whole, parts, kerf) { sawing } else { none }
+}
+
+// A bit is trimmed before it's divided, so that one cut serves all of its parts.
+fn Sawing.free(edit self, whole: Bounds, parts: [Bounds], kerf: Mm) -> Bool {
+  needed = around(parts)
+  var bit = whole
+  for edge in Edge.all {
+    waste = bit.margin(edge, needed)
+    if waste > 0 {
+      cut = SawCut { bit, fence: edge.opposite(), size: bit.depth_from(edge) - waste }
+      @cuts.push(cut)
+      bit = cut.kept()
+    }
+  }
+
+  if parts.size == 1 {
+    @parts.push(bit)
+    return true
+  }
+
+  cut = dividing_cuts(bit, parts, kerf).min_by(it => board_left_by(it, parts, kerf))
+    else return false
+  @cuts.push(cut)
+  (kept, others) = divided(cut, parts)
+  @free(cut.kept(), kept, kerf) and @free(cut.rest(kerf) else return false, others, kerf)
+}
+
+// The cuts that run beside one part, touch none, and have parts on both sides.
+fn dividing_cuts(bit: Bounds, parts: [Bounds], kerf: Mm) -> List<SawCut> {
+  var cuts = List<SawCut>()
+  for part in parts {
+    if parts.any(other => other.far > part.far)
+        and parts.all(other => other.far <= part.far or other.near >= part.far + kerf) {
+      cuts.push(SawCut { bit, fence: :l1, size: part.far - bit.near })
+    }
+
+    if parts.any(other => other.right > part.right)
+        and parts.all(other => other.right <= part.right or other.left >= part.right + kerf) {
+      cuts.push(SawCut { bit, fence: :w1, size: part.right - bit.left })
+    }
+  }
+
+  cuts
+}
+
+fn divided(cut: SawCut, parts: [Bounds]) -> (List<Bounds>, List<Bounds>) {
+  kept = cut.kept()
+  (parts.filter(part => kept.holds(part)), parts.filter(part => not kept.holds(part)))
+}
+
+// The less that's left once both sides are trimmed, the fewer trims are still to come. Of cuts that
+// tie, one along the length goes first, and then the one nearest the fence.
+fn board_left_by(cut: SawCut, parts: [Bounds], kerf: Mm) -> (Int, Bool, Mm) {
+  (kept, others) = divided(cut, parts)
+  area = [around(kept), around(others)].sum(side => {
+    (side.length() + kerf).units * (side.width() + kerf).units
+  })
+
+  (area, cut.fence != :l1, cut.size)
+}
+
+fn around(parts: [Bounds]) -> Bounds {
+  var all = parts[0]
+  for part in parts {
+    all = Bounds {
+      left: min(all.left, part.left),
+      right: max(all.right, part.right),
+      near: min(all.near, part.near),
+      far: max(all.far, part.far),
+    }
+  }
+
+  all
+}
