@@ -6,10 +6,16 @@ import ./pose { Pose }
 import ./solid { Spot, carried, inset, is_drilled_out, is_over_hole }
 
 pub type Clearance = Mm where 0 <= it <= 100, "Enter 0 to 100 mm."
+pub type Kerf = Mm where 0 <= it <= 10, "Enter 0 to 10 mm."
 
 // What this workshop allows. `clearance` is the least board between the new part and a hole that's
 // cut away. The defaults are part of the saved format, and the page begins with the sample's.
-pub data Shop { can_flip: Bool = true, clearance: Clearance = 3 }
+pub data Shop {
+  can_flip: Bool = true,
+  clearance: Clearance = 3,
+  can_make_several: Bool = false,
+  kerf: Kerf = 4,
+}
 
 // The old piece is laid in `pose`, and the new part's near left corner is at (x, y) on it.
 pub data Placement { pose: Pose, x: Mm, y: Mm }

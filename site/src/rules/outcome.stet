@@ -3,6 +3,7 @@
 import ./fit { Placement, is_sound }
 import ./part { Batch, Part }
 import ./plan { Lot, Plan }
+import ./sawing { SawCut }
 import ./work { Work, work_for }
 
 pub table Fate | label: Str {
@@ -17,41 +18,69 @@ pub fn Pairing.new(piece: Part, part: Part, at: Placement) -> Pairing {
   Pairing { part, at, work: work_for(piece.panel, part.panel, at) }
 }
 
-// A stack with no pairing is scrap.
-pub data Stack { piece: Part, count: Size, pairing: Pairing? }
+// Each piece makes all of `pairings`, so a stack with none is scrap. If it has several, `cuts` free
+// them, in place of the cuts in each one's work.
+pub data Stack { piece: Part, count: Size, pairings: List<Pairing> = [], cuts: List<SawCut> = [] }
 
 pub fn Stack.fate(self) -> Fate {
-  claim (result == :scrap) == (@pairing is none)
-  claim if @pairing is some(paired) { (result == :rework) == paired.work.is_needed() }
+  claim (result == :scrap) == @pairings.is_empty()
+  claim (result == :reuse) == (@pairings.size == 1 and not @pairings[0].work.is_needed())
 
-  pairing = @pairing else return :scrap
-  if pairing.work.is_needed() { :rework } else { :reuse }
+  if @pairings.is_empty() { return :scrap }
+  if @pairings.size > 1 or @pairings[0].work.is_needed() { :rework } else { :reuse }
 }
 
-pub fn Stack.new_code(self) -> Text? { @pairing.map(pairing => pairing.part.code) }
+// The codes of the parts that one piece makes, in order, and each as often as it's made.
+pub fn Stack.codes(self) -> List<Text> { @pairings.map(pairing => pairing.part.code).sorted() }
 
-pub fn Stack.has_new_role(self) -> Bool { @new_code() is some(code) and code != @piece.code }
+pub fn Stack.new_code(self) -> Text? { @codes().first() }
 
-// Tells a stack from the others in its plan, and stays the same when the plan changes.
-pub fn Stack.id(self) -> Text { "{@piece.code.size}:{@piece.code}>{@new_code() else ""}" }
+pub fn Stack.has_new_role(self) -> Bool {
+  not @pairings.is_empty() and not @codes().has(@piece.code)
+}
 
-// The stack is one of the plan's lots, and its work is that of the lot's placement.
+// Tells a stack from the others in its plan, and stays the same when the plan changes. It's part of
+// the plan's mark.
+pub fn Stack.id(self) -> Text {
+  piece = "{@piece.code.size}:{@piece.code}"
+  if @pairings.size <= 1 { return "{piece}>{@codes().join("")}" }
+  "+{piece}{@codes().map(code => ">{code.size}:{code}").join("")}"
+}
+
+// The stack is one of the plan's lots, with its cuts, and with the work of each of its placements.
 spec fn Stack.is_lot(self, lot: Lot, plan: Plan) -> Bool {
-  pairing = @pairing else return false
   @piece == plan.stock[lot.from].part
     and @count == lot.count
-    and pairing.part == plan.needs[lot.to].part
-    and pairing.at == lot.at
-    and pairing.work == work_for(@piece.panel, pairing.part.panel, pairing.at)
+    and @cuts == lot.layout.cuts
+    and @pairings.size == lot.layout.parts.size
+    and every i in 0..@pairings.size {
+      @pairings[i].part == plan.needs[lot.layout.parts[i].to].part
+        and @pairings[i].at == lot.layout.parts[i].at
+        and @pairings[i].work == work_for(@piece.panel, @pairings[i].part.panel, @pairings[i].at)
+    }
 }
 
 // How many of a new part these stacks make.
 pub spec fn pieces_made(stacks: [Stack], part: Part) -> Int {
-  stacks.sum(stack => if stack.pairing is some(pairing) and pairing.part == part {
-    stack.count
-  } else {
-    0
-  })
+  stacks.sum(stack => stack.made(part))
+}
+
+spec fn Stack.made(self, part: Part) -> Int {
+  @pairings.sum(pairing => if pairing.part == part { @count } else { 0 })
+}
+
+pub spec fn made_by(lot: Lot, part: Part, plan: Plan) -> Int {
+  lot.layout.parts.sum(placed => if plan.needs[placed.to].part == part { lot.count } else { 0 })
+}
+
+fn stack_of(lot: Lot, plan: Plan) -> Stack {
+  piece = plan.stock[lot.from].part
+  Stack {
+    piece,
+    count: lot.count,
+    pairings: lot.layout.parts.map(placed => Pairing(piece, plan.needs[placed.to].part, placed.at)),
+    cuts: lot.layout.cuts,
+  }
 }
 
 // The stacks that one old part's pieces are sorted into.
@@ -60,18 +89,18 @@ pub fn stacks_of(plan: Plan, from: Size) -> List<Stack> {
   claim result.sum(stack => stack.count) == plan.stock[from].count
   claim every stack in result { stack.piece == plan.stock[from].part }
   claim every stack in result {
-    if stack.pairing is some(pairing) {
+    every pairing in stack.pairings {
       is_sound(stack.piece.panel, pairing.part.panel, pairing.at, plan.shop)
     }
   }
 
   claim every stack in result {
-    stack.pairing is none or any lot in plan.lots { stack.is_lot(lot, plan) }
+    stack.pairings.is_empty() or any lot in plan.lots { stack.is_lot(lot, plan) }
   }
 
   claim every part: Part {
     pieces_made(result, part) == plan.lots.sum(lot => {
-      if lot.from == from and plan.needs[lot.to].part == part { lot.count } else { 0 }
+      if lot.from == from { made_by(lot, part, plan) } else { 0 }
     })
   }
 
@@ -81,21 +110,13 @@ pub fn stacks_of(plan: Plan, from: Size) -> List<Stack> {
     invariant stacks.sum(stack => stack.count)
       == plan.lots[..i].sum(done => if done.from == from { done.count } else { 0 })
 
-    if lot.from == from {
-      stacks.push(Stack {
-        piece,
-        count: lot.count,
-        pairing: Pairing(piece, plan.needs[lot.to].part, lot.at),
-      })
-    }
+    if lot.from == from { stacks.push(stack_of(lot, plan)) }
   }
 
   // The lots are in the order that they were decided, which would renumber the tickets at each
   // lock.
-  stacks.sort_by(stack => (stack.has_new_role(), stack.new_code() else ""))
-  if plan.scrapped[from] > 0 {
-    stacks.push(Stack { piece, count: plan.scrapped[from], pairing: none })
-  }
+  stacks.sort_by(stack => (stack.has_new_role(), 0 - stack.pairings.size, stack.codes()))
+  if plan.scrapped[from] > 0 { stacks.push(Stack { piece, count: plan.scrapped[from] }) }
 
   stacks
 }
@@ -108,19 +129,18 @@ pub fn all_stacks(plan: Plan) -> List<Stack> {
   }
 
   claim every stack in result {
-    stack.pairing is none or any lot in plan.lots { stack.is_lot(lot, plan) }
+    stack.pairings.is_empty() or any lot in plan.lots { stack.is_lot(lot, plan) }
   }
 
   claim every part: Part {
-    pieces_made(result, part)
-      == plan.lots.sum(lot => if plan.needs[lot.to].part == part { lot.count } else { 0 })
+    pieces_made(result, part) == plan.lots.sum(lot => made_by(lot, part, plan))
   }
 
   var stacks = List<Stack>()
   for from in 0..plan.stock.size {
     invariant every part: Part {
       pieces_made(stacks, part) == plan.lots.sum(lot => {
-        if lot.from < from and plan.needs[lot.to].part == part { lot.count } else { 0 }
+        if lot.from < from { made_by(lot, part, plan) } else { 0 }
       })
     }
 
@@ -139,7 +159,9 @@ pub fn count_with(fate: Fate, stacks: [Stack]) -> Int {
 
 // The new board that the salvaged pieces save, in square millimeters.
 pub fn area_saved(plan: Plan) -> i128 {
-  plan.lots.sum(lot => i128(lot.count) * plan.needs[lot.to].part.panel.area())
+  plan.lots.sum(lot => {
+    i128(lot.count) * lot.layout.parts.sum(placed => plan.needs[placed.to].part.panel.area())
+  })
 }
 
 // The largest job that the page accepts has more square millimeters than an Int holds.

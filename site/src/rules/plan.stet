@@ -1,10 +1,16 @@
 // What becomes of every old piece, and where every new part comes from. Other files can't write a
 // Plan's fields, so the claims below hold for any plan that the page shows or prints.
-import ./fit { Placement, Shop, is_sound }
+import ./fit { Shop }
+import ./layout { Layout }
 import ./part { Batch }
 
-// `count` pieces of `stock[from]` become the part of `needs[to]`.
-pub data Lot { from: Size, to: Size, count: Size, at: Placement }
+// `count` pieces of `stock[from]` are each cut to this layout.
+pub data Lot { from: Size, count: Size, layout: Layout }
+
+// How many of the part of `needs[to]` the whole lot makes.
+pub spec fn Lot.made(self, to: Int) -> Int {
+  @layout.parts.sum(placed => if placed.to == to { @count } else { 0 })
+}
 
 pub type Plan {
   pub readonly stock: List<Batch>,
@@ -15,11 +21,9 @@ pub type Plan {
   pub readonly to_cut: List<Size>,
 }
   claim @scrapped.size == @stock.size and @to_cut.size == @needs.size
-  // Every pairing keeps the rules on size, thickness, grain and holes.
+  // Every part keeps the rules on size, thickness, grain and holes, and can be sawn out.
   claim every lot in @lots {
-    lot.from < @stock.size
-      and lot.to < @needs.size
-      and is_sound(@stock[lot.from].part.panel, @needs[lot.to].part.panel, lot.at, @shop)
+    lot.from < @stock.size and lot.layout.is_sound(@stock[lot.from].part.panel, @needs, @shop)
   }
   // Every piece is in one lot or in the scrap, and none is counted twice.
   claim every from in 0..@stock.size {
@@ -28,7 +32,7 @@ pub type Plan {
   }
   // Every part that's needed is either salvaged or cut, and none is made to spare.
   claim every to in 0..@needs.size {
-    @lots.sum(lot => if lot.to == to { lot.count } else { 0 }) + @to_cut[to] == @needs[to].count
+    @lots.sum(lot => lot.made(to)) + @to_cut[to] == @needs[to].count
   }
 
 // No other new part has the code of `needs[to]`.
@@ -53,26 +57,32 @@ pub fn Plan.new(stock: [Batch], needs: [Batch], shop: Shop) -> Plan {
 // Takes as many of the lot's pieces out of the scrap as there are, and as are still needed. Returns
 // how many that was, which is 0 for a lot that breaks a rule.
 pub fn Plan.salvage(edit self, lot: Lot) -> Size {
-  require lot.from < @stock.size and lot.to < @needs.size
+  require lot.from < @stock.size
   claim @stock == old @stock and @needs == old @needs and @shop == old @shop
   claim @scrapped == (old @scrapped).with_item_at(lot.from, old @scrapped[lot.from] - result)
   claim @lots == if result == 0 { old @lots } else { old @lots + [Lot { ..lot, count: result }] }
 
   // A sound lot isn't turned down, or cut short while there are pieces left and parts needed.
-  claim if is_sound(@stock[lot.from].part.panel, @needs[lot.to].part.panel, lot.at, @shop) {
+  claim if lot.layout.is_sound(@stock[lot.from].part.panel, @needs, @shop) {
     result == lot.count
-      or (result < lot.count and (@scrapped[lot.from] == 0 or @to_cut[lot.to] == 0))
+      or (result < lot.count
+        and (@scrapped[lot.from] == 0 or any placed in lot.layout.parts {
+          @to_cut[placed.to] < lot.layout.copies_of(placed.to)
+        }))
   }
 
-  if not is_sound(@stock[lot.from].part.panel, @needs[lot.to].part.panel, lot.at, @shop) {
-    return 0
+  if not lot.layout.is_sound(@stock[lot.from].part.panel, @needs, @shop) { return 0 }
+
+  var count = min(lot.count, @scrapped[lot.from])
+  for placed in lot.layout.parts {
+    count = min(count, @to_cut[placed.to] / lot.layout.copies_of(placed.to))
   }
 
-  count = min(lot.count, min(@scrapped[lot.from], @to_cut[lot.to]))
   if count == 0 { return 0 }
 
   @lots.push(Lot { ..lot, count })
   @scrapped[lot.from] -= count
-  @to_cut[lot.to] -= count
+  for placed in lot.layout.parts { @to_cut[placed.to] -= count }
+
   count
 }

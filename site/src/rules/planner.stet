@@ -3,6 +3,7 @@
 import xxh
 import ./fit { Shop }
 import ./job { Job }
+import ./layout { Layout, Placed }
 import ./matching { Cost, Route, cheapest_counts }
 import ./overrides { Override }
 import ./part { Batch, Part }
@@ -32,7 +33,7 @@ pub fn propose(job: Job, fits: [List<Fit>]) -> Plan {
 
 fn pair(edit plan: Plan, fits: [List<Fit>], from: Size, to: Size, count: Size) -> Size {
   :possible(at, _) = fits[from][to] else return 0
-  plan.salvage(Lot { from, to, count, at })
+  plan.salvage(Lot { from, count, layout: Layout { parts: [Placed { to, at }] } })
 }
 
 // Follows each override as far as the rules and the counts allow, and returns how many pieces of

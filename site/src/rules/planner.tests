@@ -19,7 +19,9 @@ fn example() -> Job {
 fn outline(job: Job) -> List<Text> {
   plan = propose(job, all_fits(job.old_parts(), job.new_parts, job.shop))
   plan.lots
-    .map(lot => "{plan.stock[lot.from].part.code}>{plan.needs[lot.to].part.code} {lot.count}")
+    .map(
+      lot => "{plan.stock[lot.from].part.code}>{plan.needs[lot.layout.parts[0].to].part.code} {lot.count}"
+    )
     .sorted()
 }
 
@@ -174,8 +176,8 @@ test "any overrides are followed as far as they can be, and no plan round them i
     var counts = List.filled(9, 0)
     for lot in plan.lots {
       // The page tells stacks apart by their pairing, so a pairing can have only one lot.
-      expect counts[3 * lot.from + lot.to] == 0
-      counts[3 * lot.from + lot.to] = lot.count
+      expect counts[3 * lot.from + lot.layout.parts[0].to] == 0
+      counts[3 * lot.from + lot.layout.parts[0].to] = lot.count
     }
 
     fixed = overridden(job)
@@ -227,7 +229,11 @@ test "a job has one plan, whatever its lists' order, and whichever of its stacks
     plan = propose(job, all_fits(job.old_parts(), job.new_parts, job.shop))
     for lot in plan.lots {
       var locked = copy job
-      locked.overrides.set(plan.stock[lot.from].part.code, plan.needs[lot.to].part.code, lot.count)
+      locked.overrides.set(
+        plan.stock[lot.from].part.code,
+        plan.needs[lot.layout.parts[0].to].part.code,
+        lot.count,
+      )
       expect outline(locked) == proposed
     }
 

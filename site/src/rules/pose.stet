@@ -1,5 +1,5 @@
 // The eight ways to lay a panel on the bench, and what each does to its grain, edges and holes.
-import ./panel { Bore, Edge, Grain, Hole, Mm, Panel }
+import ./panel { Bore, Bounds, Edge, Grain, Hole, Mm, Panel }
 import ./solid { Spot, carried, inset, is_drilled_out }
 
 // Turns are counterclockwise.
@@ -65,6 +65,33 @@ pub fn Pose.move_hole(self, hole: Hole, panel: Panel) -> Hole {
   }
 
   Hole { x, y, diameter: hole.diameter, bore: @move_bore(hole.bore) }
+}
+
+// Where a rectangle ends up, if it's on a panel of this length and width.
+pub fn Pose.move_bounds(self, bounds: Bounds, length: Mm, width: Mm) -> Bounds {
+  Bounds { left, right, .. } = bounds
+  near: Mm = if @is_flipped { width - bounds.far } else { bounds.near }
+  far: Mm = if @is_flipped { width - bounds.near } else { bounds.far }
+  match @turn {
+    :straight => Bounds { left, right, near, far }
+    :quarter => Bounds { left: width - far, right: width - near, near: left, far: right }
+    :half => Bounds {
+      left: length - right,
+      right: length - left,
+      near: width - far,
+      far: width - near,
+    }
+    :three_quarters => Bounds { left: near, right: far, near: length - right, far: length - left }
+  }
+}
+
+// The pose that puts a panel back as it was.
+pub fn Pose.undone(self) -> Pose {
+  match @turn {
+    :quarter if not @is_flipped => Pose { turn: :three_quarters }
+    :three_quarters if not @is_flipped => Pose { turn: :quarter }
+    else => self
+  }
 }
 
 fn Pose.move_bore(self, bore: Bore) -> Bore {

@@ -11,7 +11,7 @@ pub view MovePicker(stack: Stack, on.move: Move) {
   live count: Size = if @wanted is some(number) and 1 <= number <= stack.count { number } else { 0 }
   live choices = other_pairings(stack)
 
-  if @choices.is_empty() and stack.pairing is none { return }
+  if @choices.is_empty() and stack.fate() == :scrap { return }
   <section class="picker">
     <header>
       <h3>"Use it for something else"</h3>
@@ -23,7 +23,7 @@ pub view MovePicker(stack: Stack, on.move: Move) {
       <p class="danger" role="alert">"Enter a number from 1 to {stack.count}."</p>
     }
     <div class="choices">
-      if stack.pairing is not none {
+      if stack.fate() != :scrap {
         <Choice stack={stack} pairing={none} count={@count} on.move={on.move(value)}/>
       }
       for pairing in @choices key pairing.part.code {

@@ -43,7 +43,7 @@ fn facts_of(plan: Plan) -> List<Fact> {
 
   stacks = all_stacks(plan)
   for stack in stacks {
-    steps = stack.pairing.map(pairing => steps_for(stack.piece, pairing)) else []
+    steps = stack.pairings.first().map(pairing => steps_for(stack.piece, pairing)) else []
     facts.push(:stack(stack.id(), stack.count, steps))
   }
 

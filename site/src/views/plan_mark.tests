@@ -115,7 +115,7 @@ fn papers_of(job: Job, plan: Plan) -> Papers {
 
   for stack in all_stacks(plan) {
     var steps = List<Text>()
-    if stack.pairing is some(pairing) {
+    if stack.pairings.first() is some(pairing) {
       steps = steps_for(stack.piece, pairing)
       if pairing.work.is_needed() { papers.tickets.push((stack.piece.code, stack.new_code())) }
     }

@@ -92,14 +92,14 @@ view StackRow(stack: Stack, is_shown: Bool, on.choose) {
     aria-pressed={is_shown}
     on.click={on.choose()}
   >
-    <Thumbnail piece={stack.piece.panel} pairing={stack.pairing}/>
+    <Thumbnail piece={stack.piece.panel} pairing={stack.pairings.first()}/>
     <span class="about">
       <strong>
         "{stack.count} "
         <Icon name={icons.arrow_right}/>
-        " {stack.pairing?.part.title() else "Scrap"}"
+        " {stack.pairings.first()?.part.title() else "Scrap"}"
       </strong>
-      if stack.pairing is some(pairing) {
+      if stack.pairings.first() is some(pairing) {
         <small>{brief_work(pairing)}</small>
       }
     </span>

@@ -18,17 +18,17 @@ pub view StackDetail(stack: Stack, on.move: Move) {
         <h2>"{stack.count} × {stack_title(stack)}"</h2>
         <p class="muted">
           {panel_text(stack.piece.panel)}
-          if stack.pairing is some(pairing) { " → {panel_text(pairing.part.panel)}" }
+          if stack.pairings.first() is some(pairing) { " → {panel_text(pairing.part.panel)}" }
         </p>
       </div>
-      if stack.pairing is not none { <LockButton stack={stack}/> }
+      if stack.fate() != :scrap { <LockButton stack={stack}/> }
       <span class="fate">{stack.fate().label}</span>
     </header>
     <figure class="light">
       <Zoomable label="Drawing">
         <Overlay
           piece={stack.piece.panel}
-          pairing={stack.pairing}
+          pairing={stack.pairings.first()}
           label="Drawing of {stack_title(stack)}"
         />
       </Zoomable>
@@ -64,7 +64,7 @@ view LockButton(stack: Stack) {
 
 view Steps(stack: Stack) {
   <section class="steps">
-    if stack.pairing is some(pairing) {
+    if stack.pairings.first() is some(pairing) {
       steps = steps_for(stack.piece, pairing)
       <h3>"What to do"</h3>
       if steps.is_empty() { <p>"Nothing. It's right as it is."</p> }

@@ -57,7 +57,7 @@ fn sorting_row(stack: Stack, reworked: [Stack]) -> SortingRow {
     size: size_text(stack.piece.panel),
     count: stack.count,
     goes_to: if ticket is some(i) { "Ticket {i + 1}" } else { stack.fate().label },
-    becomes: stack.pairing?.part.title() else "",
+    becomes: stack.pairings.first()?.part.title() else "",
   }
 }
 
@@ -70,12 +70,12 @@ view SortingSheet(reworked: [Stack]) {
 
 // A piece that needs no rework may still have to be turned over, or given a new label.
 view ReuseNote(stack: Stack) {
-  pairing = stack.pairing else return
+  pairing = stack.pairings.first() else return
   steps = steps_for(stack.piece, pairing)
 
   if steps.is_empty() { return }
   <section class="reuse-note">
-    <Thumbnail piece={stack.piece.panel} pairing={stack.pairing}/>
+    <Thumbnail piece={stack.piece.panel} pairing={stack.pairings.first()}/>
     <div>
       <h2>"Use as is: {stack.count} × {stack_title(stack)}"</h2>
       <ol>
@@ -86,7 +86,7 @@ view ReuseNote(stack: Stack) {
 }
 
 view Ticket(stack: Stack, number: Int, total: Int) {
-  pairing = stack.pairing else return
+  pairing = stack.pairings.first() else return
 
   <article class="ticket light">
     <header>
@@ -101,7 +101,7 @@ view Ticket(stack: Stack, number: Int, total: Int) {
     </div>
     <Overlay
       piece={stack.piece.panel}
-      pairing={stack.pairing}
+      pairing={stack.pairings.first()}
       label="Drawing of {stack_title(stack)}"
     />
     <Legend/>

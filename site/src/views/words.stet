@@ -13,7 +13,7 @@ pub fn panel_text(panel: Panel) -> Text {
 }
 
 pub fn stack_title(stack: Stack) -> Text {
-  "{stack.piece.title()} → {stack.pairing?.part.title() else "Scrap"}"
+  "{stack.piece.title()} → {stack.pairings.first()?.part.title() else "Scrap"}"
 }
 
 pub fn board_text(panel: Panel) -> Text { "{mm_text(panel.thickness)} mm {panel.material}".trim() }
