@@ -1,6 +1,12 @@
-// Draws a new part over the old piece that it's taken from, to scale.
+// Draws new parts over the old piece that they're taken from, to scale.
+import ../rules/fit { Placement }
+import ../rules/layout { footprint }
 import ../rules/outcome { Pairing }
 import ../rules/panel { Edge, Panel, mm_text }
+import ../rules/part { Part }
+import ../rules/pose { Pose }
+import ../rules/sawing { SawCut }
+import ../rules/work { Work, work_for }
 import ./marks { Board, FinishedEdge, HoleMark, OldOutline, SawLine }
 import ./sheet { Area, Sheet }
 
@@ -8,9 +14,9 @@ import ./sheet { Area, Sheet }
 const side_margin = 80.0
 const top_margin = 52.0
 
-// With no pairing, the panel is drawn by itself.
-pub view Overlay(piece: Panel, pairing: Pairing?, label: Str) {
-  laid = as_laid(piece, pairing)
+// With no pairings, the panel is drawn by itself. `cuts` are those that free several parts.
+pub view Overlay(piece: Panel, pairings: [Pairing] = [], cuts: [SawCut] = [], label: Str) {
+  laid = as_laid(piece, pairings)
   frame = frame_for(laid)
   sheet = Sheet(laid, frame)
 
@@ -20,22 +26,48 @@ pub view Overlay(piece: Panel, pairing: Pairing?, label: Str) {
     aria-label={label}
     viewBox="0 0 {frame.right() + side_margin} {frame.bottom() + top_margin}"
   >
-    <Panels laid={laid} pairing={pairing} sheet={sheet} least_hole={7.0}/>
-    <Labels laid={laid} pairing={pairing} sheet={sheet}/>
+    <Panels laid={laid} pairings={as_drawn(piece, pairings)} sheet={sheet} least_hole={7.0}/>
+    if pairings.size > 1 {
+      for i, cut in cuts key i {
+        <SawLine line={sheet.area(cut.kept()).side(cut.fence.opposite())}/>
+      }
+      for i, pairing in pairings key i {
+        <Number number={i + 1} area={sheet.area(footprint(piece, pairing.part.panel, pairing.at))}/>
+      }
+      <Labels laid={laid} pairing={none} sheet={sheet}/>
+    } else {
+      <Labels laid={laid} pairing={copy pairings.first()} sheet={sheet}/>
+    }
   </svg>
 }
 
-pub view Thumbnail(piece: Panel, pairing: Pairing? = none) {
-  laid = as_laid(piece, pairing)
+pub view Thumbnail(piece: Panel, pairings: [Pairing] = []) {
+  laid = as_laid(piece, pairings)
   sheet = Sheet(laid, Area { x: 5.0, y: 5.0, width: 110.0, height: 46.0 })
 
   <svg class="thumbnail" viewBox="0 0 120 56" aria-hidden="true">
-    <Panels laid={laid} pairing={pairing} sheet={sheet} least_hole={2.0}/>
+    <Panels laid={laid} pairings={as_drawn(piece, pairings)} sheet={sheet} least_hole={2.0}/>
   </svg>
 }
 
-fn as_laid(piece: Panel, pairing: Pairing?) -> Panel {
-  if pairing is some(paired) { paired.at.pose.lay(piece) } else { piece }
+// A piece that makes one part is drawn in that part's pose.
+fn as_laid(piece: Panel, pairings: [Pairing]) -> Panel {
+  if pairings is [only] { only.at.pose.lay(piece) } else { piece }
+}
+
+// A piece that makes several lies as it's listed, so each part is turned back to match it.
+fn as_drawn(piece: Panel, pairings: [Pairing]) -> List<Pairing> {
+  if pairings.size <= 1 { return pairings }
+  pairings.map(pairing => {
+    place = footprint(piece, pairing.part.panel, pairing.at)
+    part = Part { ..pairing.part, panel: pairing.at.pose.undone().lay(pairing.part.panel) }
+    at = Placement { pose: Pose {}, x: place.left, y: place.near }
+    Pairing { part, at, work: Work { ..work_for(piece, part.panel, at), cuts: [] } }
+  })
+}
+
+view Number(number: Int, area: Area) {
+  <text class="part-number" x={area.center_x()} y={area.center_y() + 6.0}>"{number}"</text>
 }
 
 // A narrow panel gets a lower frame, so that its drawing isn't mostly blank.
@@ -44,22 +76,24 @@ fn frame_for(panel: Panel) -> Area {
   Area { ..largest, height: max(60.0, Sheet(panel, largest).span(panel.width)) }
 }
 
-view Panels(laid: Panel, pairing: Pairing?, sheet: Sheet, least_hole: F64) {
+view Panels(laid: Panel, pairings: [Pairing], sheet: Sheet, least_hole: F64) {
   outline = sheet.outline(laid)
 
-  if pairing is some(paired) {
+  if not pairings.is_empty() {
     <OldOutline area={outline}/>
     for edge in laid.finished {
       <FinishedEdge line={outline.side(edge)} mark={:removed}/>
     }
-    <NewPart
-      pairing={paired}
-      outline={outline}
-      sheet={sheet.from_corner(paired.at.x, paired.at.y)}
-      least_hole={least_hole}
-    />
+    for i, pairing in pairings key i {
+      <NewPart
+        pairing={pairing}
+        outline={outline}
+        sheet={sheet.from_corner(pairing.at.x, pairing.at.y)}
+        least_hole={least_hole}
+      />
+    }
     for i, hole in laid.holes key i {
-      if not paired.part.panel.holes.has(paired.at.measure_from_part(hole)) {
+      if not pairings.any(it => it.part.panel.holes.has(it.at.measure_from_part(hole))) {
         <HoleMark hole={hole} sheet={sheet} mark={:removed} least={least_hole}/>
       }
     }

@@ -1,6 +1,8 @@
 // A plan as the page shows and prints it: stacks of like pieces that share a fate, and their
 // totals.
 import ./fit { Placement, is_sound }
+import ./layout { footprint }
+import ./panel { Bounds }
 import ./part { Batch, Part }
 import ./plan { Lot, Plan }
 import ./sawing { SawCut }
@@ -32,6 +34,20 @@ pub fn Stack.fate(self) -> Fate {
 
 // The codes of the parts that one piece makes, in order, and each as often as it's made.
 pub fn Stack.codes(self) -> List<Text> { @pairings.map(pairing => pairing.part.code).sorted() }
+
+// Each part once, in the order that they're numbered.
+pub fn Stack.parts(self) -> List<Part> {
+  var parts = List<Part>()
+  for pairing in @pairings {
+    if not parts.any(part => part.code == pairing.part.code) { parts.push(pairing.part) }
+  }
+
+  parts
+}
+
+pub fn Stack.places(self) -> List<Bounds> {
+  @pairings.map(pairing => footprint(@piece.panel, pairing.part.panel, pairing.at))
+}
 
 pub fn Stack.new_code(self) -> Text? { @codes().first() }
 
@@ -156,6 +172,8 @@ pub fn ticketed(stacks: [Stack]) -> List<Stack> { stacks.filter(stack => stack.f
 pub fn count_with(fate: Fate, stacks: [Stack]) -> Int {
   stacks.sum(stack => if stack.fate() == fate { stack.count } else { 0 })
 }
+
+pub fn parts_made(stacks: [Stack]) -> Int { stacks.sum(stack => stack.count * stack.pairings.size) }
 
 // The new board that the salvaged pieces save, in square millimeters.
 pub fn area_saved(plan: Plan) -> i128 {

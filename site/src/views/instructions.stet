@@ -1,16 +1,70 @@
-// Puts a pairing's work into sentences for whoever has the piece on the bench.
-import ../rules/outcome { Pairing }
-import ../rules/panel { Bore, Edge, Hole, Panel, mm_text }
+// Puts a stack's work into sentences for whoever has the piece on the bench.
+import ../rules/fit { Kerf }
+import ../rules/outcome { Pairing, Stack }
+import ../rules/panel { Bore, Bounds, Edge, Hole, Panel, mm_text }
 import ../rules/part { Part }
 import ../rules/pose { Pose }
+import ../rules/sawing { SawCut }
 import ../rules/work { Cut }
+import ./words { numbers_text }
 
+pub fn stack_steps(stack: Stack, kerf: Kerf) -> List<Text> {
+  if stack.pairings.size <= 1 {
+    return stack.pairings.flat_map(pairing => steps_for(stack.piece, pairing))
+  }
+
+  places = stack.places()
+  var steps: List<Text> = ["{laying_step(Pose {})} Put each bit back that way after each cut."]
+  for i, cut in stack.cuts {
+    bit: Text = if i == 0 { "the piece ({bit_size(cut.bit)})" } else { bit_name(cut.bit, places) }
+    steps.push(sawing_step(bit, cut, places, kerf))
+  }
+
+  // Parts that take just the same steps share them.
+  var numbers = Map<List<Text>, List<Int>>()
+  for i, pairing in stack.pairings { numbers.get_or_insert(part_steps(pairing), []).push(i + 1) }
+
+  for shared, parts in numbers {
+    for step in shared {
+      steps.push(
+        "{if parts.size == 1 { "Part" } else { "Each of parts" }} {numbers_text(parts)}: {step}"
+      )
+    }
+  }
+
+  steps
+}
+
+// The steps for a piece that makes just this part.
 pub fn steps_for(piece: Part, pairing: Pairing) -> List<Text> {
   (pose, work) = (pairing.at.pose, pairing.work)
   var steps = List<Text>()
   if work.is_needed() or pose != Pose {} { steps.push(laying_step(pose)) }
   steps.append(cutting_steps(pose.lay(piece.panel), work.cuts))
-  for edge in work.to_finish { steps.push("Finish the {edge.place} ({edge.label}).") }
+  steps.append(bench_steps(pairing))
+  if piece.code != pairing.part.code { steps.push("Relabel it {pairing.part.title()}.") }
+  steps
+}
+
+// The steps for one of several parts, once it has been sawn out.
+fn part_steps(pairing: Pairing) -> List<Text> {
+  pose = pairing.at.pose
+  var steps = List<Text>()
+  if pose != Pose {} {
+    steps.push(
+      "Turn it so that its old face {top_face(pose)} is up, and the edge that faced "
+        + "{nearest_edge(pose).label} is nearest you. They're now face A and edge L1."
+    )
+  }
+
+  steps.append(bench_steps(pairing))
+  steps.push("Label it {pairing.part.title()}.")
+  steps
+}
+
+fn bench_steps(pairing: Pairing) -> List<Text> {
+  work = pairing.work
+  var steps = work.to_finish.map(edge => "Finish the {edge.place} ({edge.label}).")
   steps.append(drilling_steps(work.to_drill))
   for edge in work.still_finished {
     if not pairing.part.panel.finished.has(edge) {
@@ -18,17 +72,43 @@ pub fn steps_for(piece: Part, pairing: Pairing) -> List<Text> {
     }
   }
 
-  if piece.code != pairing.part.code { steps.push("Relabel it {pairing.part.title()}.") }
   steps
 }
 
+// The size is what the fence is set to.
+fn sawing_step(bit: Str, cut: SawCut, places: [Bounds], kerf: Kerf) -> Text {
+  rest = cut.rest(kerf).map(other => " and {bit_name(other, places)}") else ""
+  "Cut {bit} at {mm_text(cut.size)} mm from its {cut.fence.place} ({cut.fence.label}), "
+    + "leaving {bit_name(cut.kept(), places)}{rest}."
+}
+
+// A bit is known by the parts that are in it, as they're numbered in the drawing.
+fn bit_name(bit: Bounds, places: [Bounds]) -> Text {
+  var numbers = List<Int>()
+  for i, place in places {
+    if place == bit { return "part {i + 1} ({bit_size(bit)})" }
+    if bit.holds(place) { numbers.push(i + 1) }
+  }
+
+  if numbers.is_empty() { return "an offcut ({bit_size(bit)})" }
+  noun = if numbers.size == 1 { "part" } else { "parts" }
+  "the bit with {noun} {numbers_text(numbers)} ({bit_size(bit)})"
+}
+
+fn bit_size(bit: Bounds) -> Text { "{mm_text(bit.length())} × {mm_text(bit.width())}" }
+
 fn laying_step(pose: Pose) -> Text {
-  nearest =
-    Edge.all.first_where(edge => pose.move_edge(edge) == :l1) else panic("one edge is nearest")
-  face = if pose.is_flipped { "B" } else { "A" }
   if pose == Pose {} { return "Lay it with face A up and edge L1 nearest you." }
-  "Lay it as drawn, with its old face {face} up and its old edge {nearest.label} nearest you. "
-    + "They're now face A and edge L1."
+  "Lay it as drawn, with its old face {top_face(pose)} up and its old edge "
+    + "{nearest_edge(pose).label} nearest you. They're now face A and edge L1."
+}
+
+fn top_face(pose: Pose) -> Str {
+  if pose.is_flipped { "B" } else { "A" }
+}
+
+fn nearest_edge(pose: Pose) -> Edge {
+  Edge.all.first_where(edge => pose.move_edge(edge) == :l1) else panic("one edge is nearest")
 }
 
 // Each says what's left, since that's what the fence is set to.
@@ -66,13 +146,15 @@ fn bore_text(bore: Bore) -> Text {
 }
 
 // The same work in a few words, such as "Rework: 1 cut, 2 holes".
-pub fn brief_work(pairing: Pairing) -> Text {
-  work = pairing.work
-  if not work.is_needed() { return "Use as is" }
+pub fn brief_work(stack: Stack) -> Text {
+  if stack.fate() != :rework { return stack.fate().label }
+  works = stack.pairings.map(pairing => pairing.work)
+  cuts = if works.size == 1 { works[0].cuts.size } else { stack.cuts.size }
+  (edges, holes) = (works.sum(work => work.to_finish.size), works.sum(work => work.to_drill.size))
   var jobs = List<Text>()
-  if pairing.at.pose.is_flipped { jobs.push("flip") }
-  if not work.cuts.is_empty() { jobs.push(work.cuts.size.with_noun("cut", "cuts")) }
-  if not work.to_finish.is_empty() { jobs.push(work.to_finish.size.with_noun("edge", "edges")) }
-  if not work.to_drill.is_empty() { jobs.push(work.to_drill.size.with_noun("hole", "holes")) }
+  if stack.pairings.any(pairing => pairing.at.pose.is_flipped) { jobs.push("flip") }
+  if cuts > 0 { jobs.push(cuts.with_noun("cut", "cuts")) }
+  if edges > 0 { jobs.push(edges.with_noun("edge", "edges")) }
+  if holes > 0 { jobs.push(holes.with_noun("hole", "holes")) }
   "Rework: {jobs.join(", ")}"
 }

@@ -5,6 +5,7 @@ import ../rules/moves { Move }
 import ../rules/outcome { Pairing, Stack }
 import ../state
 import ./instructions { brief_work }
+import ./words { yield_text }
 
 pub view MovePicker(stack: Stack, on.move: Move) {
   var wanted: Int? = stack.count
@@ -53,7 +54,13 @@ view Choice(stack: Stack, pairing: Pairing?, count: Size, on.move: Move) {
   }
 
   live room = @move.room(state.job, state.stacks)
-  live title = pairing?.part.title() else "Scrap"
+  live alone = Stack {
+    piece: stack.piece,
+    count,
+    pairings: if pairing is some(it) { [it] } else { [] },
+  }
+
+  live title = yield_text(@alone)
 
   <button
     class="plain choice"
@@ -65,11 +72,11 @@ view Choice(stack: Stack, pairing: Pairing?, count: Size, on.move: Move) {
     if pairing is none {
       <span class="bin"><Icon name={icons.trash_2}/></span>
     } else {
-      <Thumbnail piece={stack.piece.panel} pairing={pairing}/>
+      <Thumbnail piece={stack.piece.panel} pairings={@alone.pairings}/>
     }
     <span class="about">
       <strong>{@title}</strong>
-      if pairing is some(paired) { <small>{brief_work(paired)}</small> }
+      if pairing is not none { <small>{brief_work(@alone)}</small> }
       if @room < count {
         <small class="limit">
           if @room == 0 { "No more are needed" } else { "Room for only {@room}" }

@@ -45,7 +45,7 @@ pub view PartDialog(design: Design, original: Part?, on.close) {
       <Sizes draft={edit @draft}/>
       <Edges finished={edit @draft.finished}/>
       if sketch(@draft) is some(panel) {
-        <Overlay piece={panel} pairing={none} label="The part, seen from face A"/>
+        <Overlay piece={panel} label="The part, seen from face A"/>
       }
       <Holes holes={edit @draft.holes}/>
       <footer>

@@ -9,7 +9,7 @@ import ../rules/panel { Hole, Panel }
 import ../rules/part { Part }
 import ../rules/plan { Plan }
 import ../state
-import ./instructions { steps_for }
+import ./instructions { stack_steps }
 
 live mark = mark_of(state.plan)
 
@@ -43,8 +43,7 @@ fn facts_of(plan: Plan) -> List<Fact> {
 
   stacks = all_stacks(plan)
   for stack in stacks {
-    steps = stack.pairings.first().map(pairing => steps_for(stack.piece, pairing)) else []
-    facts.push(:stack(stack.id(), stack.count, steps))
+    facts.push(:stack(stack.id(), stack.count, stack_steps(stack, plan.shop.kerf)))
   }
 
   for i, stack in ticketed(stacks) { facts.push(:ticket(i + 1, stack.id())) }

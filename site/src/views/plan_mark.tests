@@ -116,7 +116,7 @@ fn papers_of(job: Job, plan: Plan) -> Papers {
   for stack in all_stacks(plan) {
     var steps = List<Text>()
     if stack.pairings.first() is some(pairing) {
-      steps = steps_for(stack.piece, pairing)
+      steps = stack_steps(stack, plan.shop.kerf)
       if pairing.work.is_needed() { papers.tickets.push((stack.piece.code, stack.new_code())) }
     }
 

@@ -10,7 +10,7 @@ import ./override_list { OverrideList }
 import ./plan_mark { PlanMark }
 import ./stack_detail { StackDetail }
 import ./summary { Summary }
-import ./words { size_text, stack_title }
+import ./words { size_text, stack_title, yield_text }
 
 pub view PlanScreen() {
   if missing_entry() is some(advice) {
@@ -92,16 +92,14 @@ view StackRow(stack: Stack, is_shown: Bool, on.choose) {
     aria-pressed={is_shown}
     on.click={on.choose()}
   >
-    <Thumbnail piece={stack.piece.panel} pairing={stack.pairings.first()}/>
+    <Thumbnail piece={stack.piece.panel} pairings={stack.pairings}/>
     <span class="about">
       <strong>
         "{stack.count} "
         <Icon name={icons.arrow_right}/>
-        " {stack.pairings.first()?.part.title() else "Scrap"}"
+        " {yield_text(stack)}"
       </strong>
-      if stack.pairings.first() is some(pairing) {
-        <small>{brief_work(pairing)}</small>
-      }
+      if stack.fate() != :scrap { <small>{brief_work(stack)}</small> }
     </span>
     if state.is_locked(stack) { <Icon name={icons.lock}/> }
     if stack.has_new_role() { <span class="badge">"New role"</span> }

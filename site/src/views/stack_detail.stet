@@ -7,9 +7,9 @@ import ../rules/moves { Move }
 import ../rules/outcome { Stack }
 import ../rules/search { Obstacle }
 import ../state
-import ./instructions { steps_for }
+import ./instructions { stack_steps }
 import ./move_picker { MovePicker }
-import ./words { panel_text, stack_title }
+import ./words { numbers_of, panel_text, size_text, stack_title }
 
 pub view StackDetail(stack: Stack, on.move: Move) {
   <article data-fate={stack.fate()}>
@@ -18,7 +18,7 @@ pub view StackDetail(stack: Stack, on.move: Move) {
         <h2>"{stack.count} × {stack_title(stack)}"</h2>
         <p class="muted">
           {panel_text(stack.piece.panel)}
-          if stack.pairings.first() is some(pairing) { " → {panel_text(pairing.part.panel)}" }
+          if stack.pairings is [pairing] { " → {panel_text(pairing.part.panel)}" }
         </p>
       </div>
       if stack.fate() != :scrap { <LockButton stack={stack}/> }
@@ -28,7 +28,8 @@ pub view StackDetail(stack: Stack, on.move: Move) {
       <Zoomable label="Drawing">
         <Overlay
           piece={stack.piece.panel}
-          pairing={stack.pairings.first()}
+          pairings={stack.pairings}
+          cuts={stack.cuts}
           label="Drawing of {stack_title(stack)}"
         />
       </Zoomable>
@@ -36,6 +37,7 @@ pub view StackDetail(stack: Stack, on.move: Move) {
     </figure>
     <div class="notes">
       <div class="reading">
+        if stack.pairings.size > 1 { <Parts stack={stack}/> }
         <Steps stack={stack}/>
         <Obstacles piece={stack.piece.code}/>
       </div>
@@ -62,14 +64,30 @@ view LockButton(stack: Stack) {
   </button>
 }
 
+view Parts(stack: Stack) {
+  <section class="parts">
+    <h3>"What each piece makes"</h3>
+    <ul>
+      for part in stack.parts() {
+        <li>
+          <span>
+            "{numbers_of(part, stack)}: " <strong>{part.title()}</strong>
+            <span class="muted">" {size_text(part.panel)}"</span>
+          </span>
+        </li>
+      }
+    </ul>
+  </section>
+}
+
 view Steps(stack: Stack) {
   <section class="steps">
-    if stack.pairings.first() is some(pairing) {
-      steps = steps_for(stack.piece, pairing)
+    if stack.fate() != :scrap {
+      steps = stack_steps(stack, state.job.shop.kerf)
       <h3>"What to do"</h3>
       if steps.is_empty() { <p>"Nothing. It's right as it is."</p> }
       <ol>
-        for step in steps { <li>{step}</li> }
+        for i, step in steps key i { <li>{step}</li> }
       </ol>
     } else {
       <h3>"Why it's scrap"</h3>

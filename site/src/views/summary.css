@@ -6,6 +6,8 @@
 }
 
 .verdict { flex: 1 1 20rem; display: grid; gap: 0.5rem; }
+.headline { display: flex; flex-wrap: wrap; gap: 0 1.25rem; align-items: baseline; }
+.headline p { font-size: 1.2rem; font-weight: 600; }
 .bar { display: flex; gap: 3px; height: 0.65rem; }
 .bar span { min-width: 4px; border-radius: 3px; background: var(--fate); }
 

@@ -1,4 +1,4 @@
-import ../rules/outcome { Fate, area_of, area_saved, count_with }
+import ../rules/outcome { Fate, area_of, area_saved, count_with, parts_made }
 import ../state
 import ./plan_mark { PlanMark }
 import ./words { area_text }
@@ -9,7 +9,10 @@ pub view Summary() {
 
   <section class="summary" aria-label="Summary">
     <div class="verdict">
-      <h1>"{@salvaged.with_commas()} of {@pieces.with_noun("piece", "pieces")} saved"</h1>
+      <div class="headline">
+        <h1>"{@salvaged.with_commas()} of {@pieces.with_noun("piece", "pieces")} saved"</h1>
+        <p>"{parts_made(state.stacks).with_noun("part", "parts")} made"</p>
+      </div>
       <div class="bar" aria-hidden="true">
         for fate in Fate.all if count_with(fate, state.stacks) > 0 {
           <span data-fate={fate} style.flex-grow="{count_with(fate, state.stacks)}"></span>

@@ -6,6 +6,7 @@ import test_tabs { css, open_tab }
 test "the sample's totals" with test_tabs {
   tab = open_tab("/")
   expect tab.texts(css("h1")) == ["117 of 129 pieces saved"]
+  expect tab.is_visible("117 parts made")
   expect tab.texts(css(".summary dd")) == ["42", "75", "12", "99"]
   expect tab.is_visible("They supply 61.72 m² of the 102.35 m² needed for 12 wardrobes.")
 }

@@ -6,11 +6,12 @@ import extra/data_table { column }
 import ../drawing/marks { Legend }
 import ../drawing/overlay { Overlay, Thumbnail }
 import ../rules/outcome { Stack, ticketed }
+import ../rules/panel { mm_text }
 import ../rules/part { Part }
 import ../state
-import ./instructions { steps_for }
+import ./instructions { stack_steps }
 import ./plan_mark { PlanMark }
-import ./words { panel_text, size_text, stack_title }
+import ./words { numbers_of, panel_text, size_text, stack_title, yield_text }
 
 pub view TicketsScreen() {
   live reworked = ticketed(state.stacks)
@@ -46,7 +47,7 @@ const sorting_columns = [
   column("size", "Size in mm", sortable: false),
   column("count", "Pieces"),
   column("goes_to", "Goes to"),
-  column("becomes", "Becomes"),
+  column("becomes", "Becomes", cell_class: "wrap"),
 ]
 
 fn sorting_row(stack: Stack, reworked: [Stack]) -> SortingRow {
@@ -57,7 +58,11 @@ fn sorting_row(stack: Stack, reworked: [Stack]) -> SortingRow {
     size: size_text(stack.piece.panel),
     count: stack.count,
     goes_to: if ticket is some(i) { "Ticket {i + 1}" } else { stack.fate().label },
-    becomes: stack.pairings.first()?.part.title() else "",
+    becomes: match stack.pairings.size {
+      0 => ""
+      1 => yield_text(stack)
+      else => "{yield_text(stack)} from each"
+    },
   }
 }
 
@@ -70,12 +75,11 @@ view SortingSheet(reworked: [Stack]) {
 
 // A piece that needs no rework may still have to be turned over, or given a new label.
 view ReuseNote(stack: Stack) {
-  pairing = stack.pairings.first() else return
-  steps = steps_for(stack.piece, pairing)
+  steps = stack_steps(stack, state.job.shop.kerf)
 
   if steps.is_empty() { return }
   <section class="reuse-note">
-    <Thumbnail piece={stack.piece.panel} pairing={stack.pairings.first()}/>
+    <Thumbnail piece={stack.piece.panel} pairings={stack.pairings}/>
     <div>
       <h2>"Use as is: {stack.count} × {stack_title(stack)}"</h2>
       <ol>
@@ -86,7 +90,7 @@ view ReuseNote(stack: Stack) {
 }
 
 view Ticket(stack: Stack, number: Int, total: Int) {
-  pairing = stack.pairings.first() else return
+  is_several = stack.pairings.size > 1
 
   <article class="ticket light">
     <header>
@@ -97,19 +101,30 @@ view Ticket(stack: Stack, number: Int, total: Int) {
     <div class="route">
       <p class="count">"{stack.count} ×"</p>
       <End label="Take old" part={stack.piece}/>
-      <End label="Make new" part={pairing.part}/>
+      for part in stack.parts() {
+        <End
+          label={if is_several { "{numbers_of(part, stack)} of each" } else { "Make new" }}
+          part={part}
+        />
+      }
     </div>
     <Overlay
       piece={stack.piece.panel}
-      pairing={stack.pairings.first()}
+      pairings={stack.pairings}
+      cuts={stack.cuts}
       label="Drawing of {stack_title(stack)}"
     />
     <Legend/>
     <ol>
-      for step in steps_for(stack.piece, pairing) { <li>{step}</li> }
+      for i, step in stack_steps(stack, state.job.shop.kerf) key i { <li>{step}</li> }
     </ol>
     <footer>
-      <p>"Sizes are finished sizes, in mm. A hole's place is (from W1, from L1), after cutting."</p>
+      <p>
+        "Sizes are finished sizes, in mm. A hole's place is (from W1, from L1), after cutting."
+        if is_several {
+          " It's measured on its own part. The cuts allow for a kerf of {mm_text(state.job.shop.kerf)} mm."
+        }
+      </p>
       <span>"Done by"</span>
       <span>"Checked by"</span>
     </footer>
