@@ -83,6 +83,15 @@ pub fn Bounds.holds(self, inner: Bounds) -> Bool {
   @left <= inner.left and inner.right <= @right and @near <= inner.near and inner.far <= @far
 }
 
+// They may touch.
+pub fn Bounds.is_clear_of(self, other: Bounds) -> Bool {
+  @right <= other.left or other.right <= @left or @far <= other.near or other.far <= @near
+}
+
+pub fn Bounds.grown(self, by: Mm) -> Bounds {
+  Bounds { left: @left - by, right: @right + by, near: @near - by, far: @far + by }
+}
+
 pub fn Panel.outline(self) -> Bounds { Bounds { left: 0, right: @length, near: 0, far: @width } }
 
 // In square millimeters, rounded up so that every panel has some.

@@ -37,6 +37,15 @@ pub fn sawing_for(whole: Bounds, parts: [Bounds], kerf: Mm) -> Sawing? {
   if sawing.free(whole, parts, kerf) { sawing } else { none }
 }
 
+// Whether there's a way, which is quicker to tell. Any cut that divides the parts is as good as
+// any.
+pub fn can_be_sawn(parts: [Bounds], kerf: Mm) -> Bool {
+  if parts.size <= 1 { return true }
+  cut = dividing_cuts(around(parts), parts, kerf).first() else return false
+  (kept, others) = divided(cut, parts)
+  can_be_sawn(kept, kerf) and can_be_sawn(others, kerf)
+}
+
 // A bit is trimmed before it's divided, so that one cut serves all of its parts.
 fn Sawing.free(edit self, whole: Bounds, parts: [Bounds], kerf: Mm) -> Bool {
   needed = around(parts)

@@ -7,6 +7,7 @@ fn box(left: Int, near: Int, length: Int, width: Int) -> Bounds {
 }
 
 fn cuts_to_free(whole: Bounds, parts: [Bounds], kerf: Mm) -> Int? {
+  expect can_be_sawn(parts, kerf) == (sawing_for(whole, parts, kerf) is not none)
   sawing = try sawing_for(whole, parts, kerf)
   bits = bits_after(whole, sawing.cuts, kerf) else panic("a cut can't be made")
   expect sawing.parts.size == parts.size

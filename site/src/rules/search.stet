@@ -42,7 +42,7 @@ pub fn best_fit(piece: Panel, part: Panel, shop: Shop) -> Fit {
 }
 
 // If an old hole stays, it's one of the new part's, and that fixes where the part is.
-fn corners_that_keep_a_hole(laid: Panel, part: Panel) -> List<(Mm, Mm)> {
+pub fn corners_that_keep_a_hole(laid: Panel, part: Panel) -> List<(Mm, Mm)> {
   laid.holes.flat_map(hole => {
     alike =
       part.holes.filter(wanted => wanted.diameter == hole.diameter and wanted.bore == hole.bore)

@@ -80,11 +80,14 @@ pub fn Work.is_needed(self) -> Bool {
   @effort() > 0
 }
 
+pub const cut_effort = 10
+pub const edge_effort = 12
+
 // A rough score, which only serves to choose between ways of salvaging. Setting up the drill counts
 // for much more than one more hole does.
 pub fn Work.effort(self) -> Int {
   drilling = if @to_drill.is_empty() { 0 } else { 10 + @to_drill.size }
-  10 * @cuts.size + 12 * @to_finish.size + drilling
+  cut_effort * @cuts.size + edge_effort * @to_finish.size + drilling
 }
 
 pub proof fn every_cut_takes_something_off(piece: Panel, part: Panel, at: Placement, shop: Shop) {
