@@ -3,12 +3,12 @@ import json { Json }
 import storage
 import extra/undo
 import ./lists/sample { sample_job }
-import ./rules/fit { Clearance }
+import ./rules/fit { Clearance, Kerf }
 import ./rules/job { Design, Job }
 import ./rules/moves { Move }
 import ./rules/outcome { Stack, all_stacks }
 import ./rules/part { Count, Part, codes_differ }
-import ./rules/planner { all_fits, position_of, propose }
+import ./rules/planner { Survey, position_of, propose }
 import ./rules/search { Fit }
 
 data Saved { job: Job }
@@ -50,15 +50,15 @@ pub live has_own_work = @job != Job { ..sample_job, shop: @job.shop }
 live old_parts = @job.old_parts()
 live new_parts = @job.new_parts
 live shop = @job.shop
-live fits = all_fits(@old_parts, @new_parts, @shop)
+live survey = Survey(@old_parts, @new_parts, @shop)
 
-pub live plan = propose(@job, @fits)
+pub live plan = propose(@job, @survey)
 pub live stacks = all_stacks(@plan)
 
 // Each new part, with how it fits the old part that has this code.
 pub fn fits_of(piece: Str) -> List<(Part, Fit)> {
   from = position_of(piece, @job.stock) else return []
-  List.filled_by(@new_parts.size, to => (@new_parts[to], @fits[from][to]))
+  List.filled_by(@new_parts.size, to => (@new_parts[to], @survey.fits[from][to]))
 }
 
 // Every change to the job goes through here, and is one step to undo.
@@ -101,6 +101,8 @@ pub fn set_title(title: Str) { change(it => it.title = title.trim()) }
 pub fn set_wardrobes(count: Count) { change(it => it.wardrobes = count) }
 pub fn set_can_flip(can_flip: Bool) { change(it => it.shop.can_flip = can_flip) }
 pub fn set_clearance(clearance: Clearance) { change(it => it.shop.clearance = clearance) }
+pub fn set_can_make_several(can: Bool) { change(it => it.shop.can_make_several = can) }
+pub fn set_kerf(kerf: Kerf) { change(it => it.shop.kerf = kerf) }
 pub fn set_pieces_cut(code: Str, count: Count) { change(it => it.set_pieces_cut(code, count)) }
 pub fn fill_pieces_cut(wardrobes: Count) { change(it => it.fill_pieces_cut(wardrobes)) }
 

@@ -18,8 +18,8 @@ data Stance { pose: Pose, effort: Int, finishes: List<Edge> }
 // places where it keeps an old hole.
 pub data Shape { to: Size, length: Mm, width: Mm, stances: List<Stance>, anchors: List<Spot> }
 
-// The shapes are in the order of their parts' codes. `alone` has the best place for each new part by
-// itself, and `clear` the largest rectangles that keep the gap from every old hole.
+// The shapes are in the order of their parts' codes. `alone` has the best place for each new part
+// by itself, and `clear` the largest rectangles that keep the gap from every old hole.
 pub data Blank {
   panel: Panel,
   kerf: Mm,
@@ -46,7 +46,9 @@ pub fn Blank.new(piece: Part, parts: [Part], fits: [Fit], shop: Shop) -> Blank {
   }
 
   var clear: List<Bounds> = [piece.panel.outline()]
-  for hole in piece.panel.holes { clear = blank.without(clear, hole.bounds().grown(shop.clearance)) }
+  for hole in piece.panel.holes {
+    clear = blank.without(clear, hole.bounds().grown(shop.clearance))
+  }
 
   blank.clear = clear
   blank
@@ -65,7 +67,13 @@ fn Blank.add_shape(edit self, piece: Part, part: Part, to: Size, poses: [Pose], 
   if not has_grain(first, part.panel) { return }
 
   var stances = List<Stance>(), anchors = List<Spot>()
-  bare = Work { cuts: [], to_finish: part.panel.finished, to_drill: part.panel.holes, still_finished: [] }
+  bare = Work {
+    cuts: [],
+    to_finish: part.panel.finished,
+    to_drill: part.panel.holes,
+    still_finished: [],
+  }
+
   for pose in poses {
     finishes = @panel.finished.filter(edge => part.panel.finished.has(pose.move_edge(edge)))
     stances.push(Stance { pose, effort: bare.effort() + labeling(piece, part), finishes })
@@ -89,7 +97,11 @@ fn spot_at(at: Placement, piece: Part, part: Part, to: Size, shape: Size) -> Spo
 }
 
 // A change of role counts as a little work, since the part needs a new label.
-pub fn labeling(piece: Part, part: Part) -> Int { if piece.code == part.code { 0 } else { 1 } }
+pub fn labeling(piece: Part, part: Part) -> Int {
+  if piece.code == part.code { 0 } else { 1 }
+}
+
+pub fn Blank.by_itself(self, to: Size) -> Spot { @alone[to] else panic("the part fits") }
 
 pub fn Shape.fits_in(self, space: Bounds) -> Bool {
   @length <= space.length() and @width <= space.width()
@@ -132,7 +144,7 @@ pub fn Blank.without(self, spaces: [Bounds], taken: Bounds) -> List<Bounds> {
 
   for strip in strips {
     if not left.any(other => other.holds(strip))
-      and not strips.any(other => other != strip and other.holds(strip)) {
+        and not strips.any(other => other != strip and other.holds(strip)) {
       left.push(strip)
     }
   }

@@ -1,18 +1,18 @@
 import random
 import ../lists/sample { sample_job }
 import ./outcome { all_stacks }
-import ./planner { all_fits, propose }
+import ./planner { Survey, propose }
 
 test "each of a long run of moves does what it says, and undoes none of the others" {
   set_time_limit(120s)
   var job = sample_job, rng = random.new(3), made = 0
-  fits = all_fits(job.old_parts(), job.new_parts, job.shop)
+  survey = Survey(job.old_parts(), job.new_parts, job.shop)
   for _ in 0..150 {
-    before = all_stacks(propose(job, fits))
+    before = all_stacks(propose(job, survey))
     stack = before[rng.below(before.size)]
     from = job.stock.find_where(batch => batch.part == stack.piece) else panic("it's in stock")
     target = rng.below(job.new_parts.size)
-    to: Text? = if fits[from][target] is :possible(_, _) {
+    to: Text? = if survey.fits[from][target] is :possible(_, _) {
       job.new_parts[target].code
     } else {
       none
@@ -24,7 +24,7 @@ test "each of a long run of moves does what it says, and undoes none of the othe
 
     move.apply(edit job, before)
     made += 1
-    after = all_stacks(propose(job, fits))
+    after = all_stacks(propose(job, survey))
     for (part, change) in [(move.from, 0 - count), (to, count)] {
       if part is none { continue }
       expect pieces_in(after, move.piece, part) == pieces_in(before, move.piece, part) + change
@@ -47,9 +47,9 @@ test "scrapping one more piece scraps just one, though an older override asked f
   var job = sample_job
   job.overrides.set("FS", none, 10)
   job.overrides.set("FS", "PL", 6)
-  fits = all_fits(job.old_parts(), job.new_parts, job.shop)
-  before = all_stacks(propose(job, fits))
+  survey = Survey(job.old_parts(), job.new_parts, job.shop)
+  before = all_stacks(propose(job, survey))
   Move { piece: "FS", from: "PL", to: none, count: 1 }.apply(edit job, before)
-  after = all_stacks(propose(job, fits))
+  after = all_stacks(propose(job, survey))
   expect pieces_in(before, "FS", none) == 4 and pieces_in(after, "FS", none) == 5
 }

@@ -1,34 +1,102 @@
 // Proposes a plan for a job. The search and the matching only suggest lots, and `Plan.salvage`
 // checks each one, so a mistake in them can waste board but can't break a rule.
 import xxh
+import ./blank { Blank, in_code_order, labeling }
 import ./fit { Shop }
 import ./job { Job }
 import ./layout { Layout, Placed }
 import ./matching { Cost, Route, cheapest_counts }
 import ./overrides { Override }
+import ./packing { layout_of }
 import ./part { Batch, Part }
 import ./plan { Lot, Plan }
 import ./search { Fit, best_fit }
+import ./sharing { Proposal, Supply }
 
-// There's a row for each old part, and in it a Fit for each new one.
-pub fn all_fits(old_parts: [Part], new_parts: [Part], shop: Shop) -> List<List<Fit>> {
-  old_parts.map(piece => new_parts.map(part => best_fit(piece.panel, part.panel, shop)))
+// What's known of each old part before any count is, which is slow to find. There's a row of `fits`
+// for each, with a Fit for each new part, and a blank for each if a piece may make several parts.
+pub data Survey { fits: List<List<Fit>>, blanks: List<Blank> }
+
+pub fn Survey.new(old_parts: [Part], new_parts: [Part], shop: Shop) -> Survey {
+  fits = old_parts.map(piece => new_parts.map(part => best_fit(piece.panel, part.panel, shop)))
+  var blanks = List<Blank>()
+  if shop.can_make_several {
+    for from, piece in old_parts { blanks.push(Blank(piece, new_parts, fits[from], shop)) }
+  }
+
+  Survey { fits, blanks }
 }
 
-// `fits` is the job's `all_fits`, which is slow to find and doesn't depend on any count.
-pub fn propose(job: Job, fits: [List<Fit>]) -> Plan {
+pub fn propose(job: Job, survey: Survey) -> Plan {
   claim result.stock == job.stock and result.needs == job.needs() and result.shop == job.shop
 
+  var decided = Plan(job.stock, job.needs(), job.shop)
+  free = follow_overrides(edit decided, job, survey.fits)
   var plan = Plan(job.stock, job.needs(), job.shop)
-  free = follow_overrides(edit plan, job, fits)
-  routes = open_routes(job, fits)
-  for i, count in cheapest_counts(free, plan.to_cut, routes) {
-    if count > 0 {
-      _ = pair(edit plan, fits, routes[i].from, routes[i].to, count)
+  for lot in merged(decided.lots + lots_for(free, decided, job, survey)) { _ = plan.salvage(lot) }
+
+  plan
+}
+
+// Pieces that are cut alike are one stack.
+fn merged(lots: [Lot]) -> List<Lot> {
+  var all = List<Lot>()
+  for lot in lots {
+    if all.find_where(other => other.from == lot.from and other.layout == lot.layout) is some(i) {
+      all[i].count += lot.count
+    } else {
+      all.push(lot)
     }
   }
 
-  plan
+  all
+}
+
+// The lots to make of the pieces that the overrides have left free.
+fn lots_for(free: [Size], decided: Plan, job: Job, survey: Survey) -> List<Lot> {
+  routes = open_routes(job, survey.fits)
+  var matched = List<Lot>()
+  for i, count in cheapest_counts(free, decided.to_cut, routes) {
+    Route { from, to, .. } = routes[i]
+    if count > 0 and survey.fits[from][to] is :possible(at, _) {
+      matched.push(Lot { from, count, layout: Layout { parts: [Placed { to, at }] } })
+    }
+  }
+
+  if not job.shop.can_make_several { return matched }
+
+  order = in_code_order(job.old_parts())
+  supplies = order.map(from => Supply { from, count: free[from], barred: barred(from, job) })
+
+  // The mix usually does better, but only the matching is sure to save as much as one part each.
+  var one_each = Proposal(survey.blanks, job.new_parts, supplies, decided.to_cut)
+  var mixed = copy one_each
+  matched.sort_by(lot => job.new_parts[lot.layout.parts[0].to].code[..])
+  for supply, from in order {
+    for lot in matched {
+      if lot.from == from {
+        _ = one_each.cut(supply, [survey.blanks[from].by_itself(lot.layout.parts[0].to)], lot.count)
+      }
+    }
+  }
+
+  one_each.use_up(Map())
+  mixed.cut_by_best_mix()
+  mixed.use_up(Map())
+  (if mixed.score() < one_each.score() { mixed } else { one_each }).drafts.map(draft => {
+    from = supplies[draft.supply].from
+    Lot { from, count: draft.count, layout: layout_of(draft.spots, survey.blanks[from]) }
+  })
+}
+
+// The new parts that the overrides keep the planner from making of an old one.
+fn barred(from: Size, job: Job) -> List<Size> {
+  var parts = List<Size>()
+  for to, part in job.new_parts {
+    if job.overrides.count(job.stock[from].part.code, part.code) is not none { parts.push(to) }
+  }
+
+  parts
 }
 
 fn pair(edit plan: Plan, fits: [List<Fit>], from: Size, to: Size, count: Size) -> Size {
@@ -92,13 +160,13 @@ fn open_routes(job: Job, fits: [List<Fit>]) -> List<Route> {
   routes
 }
 
-// Save the most new board, then do the least work, and then leave the smallest offcuts. A change of
-// role counts as a little work, since the piece needs a new label. A hash of the two codes
-// settles the ties that are left, or else a lock could swap the plan for another that's as good.
+// Save the most new board, then do the least work, and then leave the smallest offcuts. A hash of
+// the two codes settles the ties that are left, or else a lock could swap the plan for another
+// that's as good.
 fn cost_of(piece: Part, part: Part, effort: Int) -> Cost {
   Cost {
     first: -part.panel.area(),
-    second: effort + if piece.code == part.code { 0 } else { 1 },
+    second: effort + labeling(piece, part),
     third: piece.panel.area() - part.panel.area(),
     fourth: xxh.xxh32(part.code, seed: xxh.xxh32(piece.code)),
   }

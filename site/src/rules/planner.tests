@@ -17,7 +17,7 @@ fn example() -> Job {
 }
 
 fn outline(job: Job) -> List<Text> {
-  plan = propose(job, all_fits(job.old_parts(), job.new_parts, job.shop))
+  plan = propose(job, Survey(job.old_parts(), job.new_parts, job.shop))
   plan.lots
     .map(
       lot => "{plan.stock[lot.from].part.code}>{plan.needs[lot.layout.parts[0].to].part.code} {lot.count}"
@@ -171,8 +171,8 @@ test "any overrides are followed as far as they can be, and no plan round them i
   var rng = random.new(4)
   for _ in 0..1000 {
     job = random_job(edit rng)
-    fits = all_fits(job.old_parts(), job.new_parts, job.shop)
-    plan = propose(job, fits)
+    survey = Survey(job.old_parts(), job.new_parts, job.shop)
+    plan = propose(job, survey)
     var counts = List.filled(9, 0)
     for lot in plan.lots {
       // The page tells stacks apart by their pairing, so a pairing can have only one lot.
@@ -190,7 +190,7 @@ test "any overrides are followed as far as they can be, and no plan round them i
       expect plan.scrapped[from] >= batch.count - paired - fixed.spare[from]
     }
 
-    expect score(counts, job, fits) == best_score(fixed, 0, job, fits)
+    expect score(counts, job, survey.fits) == best_score(fixed, 0, job, survey.fits)
   }
 }
 
@@ -226,7 +226,7 @@ test "a job has one plan, whatever its lists' order, and whichever of its stacks
     }
 
     proposed = outline(job)
-    plan = propose(job, all_fits(job.old_parts(), job.new_parts, job.shop))
+    plan = propose(job, Survey(job.old_parts(), job.new_parts, job.shop))
     for lot in plan.lots {
       var locked = copy job
       locked.overrides.set(

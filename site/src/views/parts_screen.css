@@ -6,7 +6,7 @@
 }
 
 .settings label { margin: 0; }
-.settings label:last-child { padding-bottom: 0.45rem; }
+.settings label:has([role="switch"]) { padding-bottom: 0.45rem; }
 
 .designs {
   display: grid;

@@ -42,6 +42,19 @@ view RunSettings() {
       />
     </label>
     <label>
+      "Saw kerf, in mm"
+      <input inputmode="decimal" value={state.job.shop.kerf} on.change={state.set_kerf(value)}/>
+    </label>
+    <label>
+      <input
+        type="checkbox"
+        role="switch"
+        checked={state.job.shop.can_make_several}
+        on.change={state.set_can_make_several(checked)}
+      />
+      "A piece may make several parts"
+    </label>
+    <label>
       <input
         type="checkbox"
         role="switch"

@@ -2,7 +2,7 @@ import random
 import ../lists/parts_csv { read_parts }
 import ../rules/job { Job }
 import ../rules/part { Batch }
-import ../rules/planner { all_fits, propose }
+import ../rules/planner { Survey, propose }
 
 const headings = "code,name,quantity,material,length,width,thickness,grain,edges,holes\n"
 
@@ -30,7 +30,7 @@ fn example() -> Job {
 }
 
 fn plan_of(job: Job) -> Plan {
-  propose(job, all_fits(job.old_parts(), job.new_parts, job.shop))
+  propose(job, Survey(job.old_parts(), job.new_parts, job.shop))
 }
 
 fn keeps_mark(change: fn(edit Job)) -> Bool {

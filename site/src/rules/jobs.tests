@@ -1,0 +1,79 @@
+// Jobs for the tests of several parts from one piece.
+import random
+import ../lists/parts_csv { read_parts }
+import ./fit { Shop }
+import ./job { Job }
+import ./outcome { Stack, all_stacks }
+import ./panel { Bore, Edge, Grain, Hole, Mm, Panel }
+import ./part { Batch, Part }
+import ./plan { Plan }
+import ./planner { Survey, propose }
+
+pub const headings = "code,name,quantity,material,length,width,thickness,grain,edges,holes\n"
+
+// The settings are those of the ticket's cases.
+pub fn job_of(old_rows: Str, new_rows: Str, cut: Size = 1) -> Job {
+  Job {
+    stock: read_parts(headings + old_rows).map(part => Batch { part, count: cut }),
+    new_parts: read_parts(headings + new_rows),
+    shop: Shop { can_flip: false, can_make_several: true },
+  }
+}
+
+pub fn plan_of(job: Job) -> Plan {
+  propose(job, Survey(job.old_parts(), job.new_parts, job.shop))
+}
+
+pub fn stacks_in(job: Job) -> List<Stack> { all_stacks(plan_of(job)) }
+
+// Each stack, as in "3 S>A+B", and then each line of the cut list, as in "cut 2 C".
+pub fn outline_of(job: Job) -> List<Text> {
+  plan = plan_of(job)
+  var lines = all_stacks(plan).map(it => "{it.count} {it.piece.code}>{it.codes().join("+")}")
+  for to, count in plan.to_cut {
+    if count > 0 { lines.push("cut {count} {plan.needs[to].part.code}") }
+  }
+
+  lines
+}
+
+pub fn mm(whole: Int) -> Mm { Mm.units(100 * whole) }
+
+// Sizes and holes are on a coarse grid, so that they often match.
+fn random_part(edit rng: random.Rng, code: Str, least: Int, spread: Int) -> Part {
+  (length, width) = (least + rng.below(2 * spread), least + rng.below(spread))
+  var panel = Panel {
+    length: mm(100 * length + rng.below(2) * 12),
+    width: mm(100 * width),
+    thickness: 18,
+    grain: [Grain.lengthwise, :lengthwise, :crosswise, :any][rng.below(4)],
+    finished: Edge.all.filter(_ => rng.below(3) == 0),
+  }
+
+  for _ in 0..rng.below(3) {
+    (x, y) = (mm(50 + 100 * rng.below(length)), mm(50 + 100 * rng.below(width)))
+    kinds: List<(Mm, Bore)> = [(x, :through), (x, :face_a(9)), (x, :face_b(9)), (0, :edge(:w1, 30))]
+    kind = kinds[rng.below(4)]
+    if not panel.holes.any(hole => hole.y == y) {
+      panel.holes.push(Hole { x: kind.0, y, diameter: 8, bore: kind.1 })
+    }
+  }
+
+  Part { code, name: "", quantity: rng.below(6), panel }
+}
+
+pub fn crowded_job(edit rng: random.Rng) -> Job {
+  kerfs: List<Mm> = [0, 4, 4, 10]
+  var job = Job {
+    wardrobes: 1 + rng.below(3),
+    shop: Shop { can_flip: rng.below(2) == 0, can_make_several: true, kerf: kerfs[rng.below(4)] },
+  }
+
+  for code in ["c", "a", "x"] {
+    job.stock.push(Batch { part: random_part(edit rng, code, 4, 5), count: rng.below(5) })
+  }
+
+  for code in ["d", "a", "b", "c"] { job.new_parts.push(random_part(edit rng, code, 1, 4)) }
+
+  job
+}
