@@ -3,7 +3,7 @@
 import ./blank { Blank, Shape, Spot }
 import ./layout { Layout, Placed, most_parts, placement_of }
 import ./panel { Bounds, Mm }
-import ./sawing { Sawing, can_be_sawn, sawing_for }
+import ./sawing { Sawing, last_can_be_sawn, sawing_for }
 import ./work { cut_effort }
 
 // The parts that have been put on a piece, in that order, and the clear board that's left.
@@ -42,8 +42,9 @@ fn Packing.can_take(self, place: Bounds, blank: Blank) -> Bool {
   with_kerf = place.grown(blank.kerf)
   if not @spots.all(spot => spot.place.is_clear_of(with_kerf)) { return false }
 
-  // It takes four rectangles to leave no way through for a saw.
-  @spots.size < 3 or can_be_sawn(@spots.map(spot => spot.place) + [place], blank.kerf)
+  var places = @spots.map(spot => spot.place)
+  places.push(place)
+  last_can_be_sawn(places, blank.kerf)
 }
 
 // Lower is better.

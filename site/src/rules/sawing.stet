@@ -37,13 +37,37 @@ pub fn sawing_for(whole: Bounds, parts: [Bounds], kerf: Mm) -> Sawing? {
   if sawing.free(whole, parts, kerf) { sawing } else { none }
 }
 
-// Whether there's a way, which is quicker to tell. Any cut that divides the parts is as good as
-// any.
-pub fn can_be_sawn(parts: [Bounds], kerf: Mm) -> Bool {
-  if parts.size <= 1 { return true }
-  cut = dividing_cuts(around(parts), parts, kerf).first() else return false
-  (kept, others) = divided(cut, parts)
-  can_be_sawn(kept, kerf) and can_be_sawn(others, kerf)
+// Whether there's a way for the last of these parts too, given that there's one for the others, and
+// that it's a kerf from each. A packer asks this at every step, so it doesn't work out the cuts.
+pub fn last_can_be_sawn(take parts: List<Bounds>, kerf: Mm) -> Bool {
+  last = copy parts[parts.size - 1]
+
+  // It takes four parts to leave no way through. Only the side that has the last one is in doubt.
+  while parts.size > 3 {
+    if parts.first_where(part => divides_above(part, parts, kerf)) is some(beside) {
+      line = beside.far
+      parts.retain(part => (part.far <= line) == (last.far <= line))
+    } else {
+      line =
+        (parts.first_where(part => divides_right_of(part, parts, kerf)) else return false).right
+      parts.retain(part => (part.right <= line) == (last.right <= line))
+    }
+  }
+
+  true
+}
+
+// Whether a cut along this part's far edge touches no part, and has some beyond it.
+fn divides_above(part: Bounds, parts: [Bounds], kerf: Mm) -> Bool {
+  beyond = part.far + kerf
+  parts.all(other => other.far <= part.far or other.near >= beyond)
+    and parts.any(other => other.far > part.far)
+}
+
+fn divides_right_of(part: Bounds, parts: [Bounds], kerf: Mm) -> Bool {
+  beyond = part.right + kerf
+  parts.all(other => other.right <= part.right or other.left >= beyond)
+    and parts.any(other => other.right > part.right)
 }
 
 // A bit is trimmed before it's divided, so that one cut serves all of its parts.
@@ -71,17 +95,14 @@ fn Sawing.free(edit self, whole: Bounds, parts: [Bounds], kerf: Mm) -> Bool {
   @free(cut.kept(), kept, kerf) and @free(cut.rest(kerf) else return false, others, kerf)
 }
 
-// The cuts that run beside one part, touch none, and have parts on both sides.
 fn dividing_cuts(bit: Bounds, parts: [Bounds], kerf: Mm) -> List<SawCut> {
   var cuts = List<SawCut>()
   for part in parts {
-    if parts.any(other => other.far > part.far)
-        and parts.all(other => other.far <= part.far or other.near >= part.far + kerf) {
+    if divides_above(part, parts, kerf) {
       cuts.push(SawCut { bit, fence: :l1, size: part.far - bit.near })
     }
 
-    if parts.any(other => other.right > part.right)
-        and parts.all(other => other.right <= part.right or other.left >= part.right + kerf) {
+    if divides_right_of(part, parts, kerf) {
       cuts.push(SawCut { bit, fence: :w1, size: part.right - bit.left })
     }
   }

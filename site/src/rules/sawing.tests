@@ -7,7 +7,6 @@ fn box(left: Int, near: Int, length: Int, width: Int) -> Bounds {
 }
 
 fn cuts_to_free(whole: Bounds, parts: [Bounds], kerf: Mm) -> Int? {
-  expect can_be_sawn(parts, kerf) == (sawing_for(whole, parts, kerf) is not none)
   sawing = try sawing_for(whole, parts, kerf)
   bits = bits_after(whole, sawing.cuts, kerf) else panic("a cut can't be made")
   expect sawing.parts.size == parts.size
@@ -57,4 +56,20 @@ test "any of the bits that random cuts leave can be sawn out again" {
     parts = bits.filter(_ => rng.below(3) > 0)
     if not parts.is_empty() { expect cuts_to_free(whole, parts, kerf) is not none }
   }
+}
+
+test "the quick test for one more part agrees with looking for the cuts" {
+  var rng = random.new(3), refused = 0
+  for _ in 0..200 {
+    var parts = List<Bounds>()
+    for _ in 0..60 {
+      part = box(rng.below(12), rng.below(12), 1 + rng.below(6), 1 + rng.below(6))
+      if not parts.all(other => other.is_clear_of(part.grown(1))) { continue }
+      has_way = cuts_to_free(box(0, 0, 20, 20), parts + [part], 1) is not none
+      expect last_can_be_sawn(parts + [part], 1) == has_way
+      if has_way { parts.push(part) } else { refused += 1 }
+    }
+  }
+
+  expect refused > 50
 }

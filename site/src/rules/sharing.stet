@@ -109,8 +109,8 @@ fn Proposal.least(self, supply: Size) -> List<Spot> {
 }
 
 // How many times new patterns are looked for: at first, and when only odd pieces are left.
-const first_rounds = 6
-const later_rounds = 2
+const first_rounds = 4
+const later_rounds = 1
 
 // Finds the best mix of patterns as if pieces could be cut in fractions, cuts the whole pieces of
 // that mix, and does the same with what's left.

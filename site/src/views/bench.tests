@@ -2,12 +2,13 @@
 // none of the page's geometry, so it checks all that lies between the proofs and the paper.
 import random
 import ../rules/fit { Shop }
+import ../rules/jobs { crowded_job, stacks_in }
 import ../rules/outcome { Pairing }
 import ../rules/panel { Bore, Edge, Grain, Hole, Mm, Panel }
 import ../rules/part { Part }
 import ../rules/pose { Pose }
 import ../rules/search { best_fit }
-import ./instructions { steps_for }
+import ./instructions { stack_steps, steps_for }
 
 fn roll_over(edit panel: Panel) {
   goes_to = [Edge.l2, :l1, :w1, :w2]
@@ -189,4 +190,99 @@ test "a part that can be made is found, and following its ticket makes exactly t
   }
 
   expect made > 500 and poses.size == 8
+}
+
+// Cuts a bit in two, with the fence at `size` from one of its edges. The far side is none if the
+// blade takes all of it.
+fn divide(bit: Panel, fence: Edge, size: Mm, kerf: Mm) -> (Panel, Panel?) {
+  depth = if fence is :l1 | :l2 { bit.width } else { bit.length }
+  expect 0 < size < depth
+  var kept = copy bit, rest = copy bit
+  _ = saw(edit kept, [Edge.l2, :l1, :w2, :w1][Int(fence)], depth - size)
+  if size + kerf >= depth { return (kept, none) }
+  _ = saw(edit rest, fence, size + kerf)
+  (kept, rest)
+}
+
+fn has_size(panel: Panel, name: Str) -> Bool {
+  sizes = (name.cut('(').1 else panic("a bit has a size")).replace(")", "").split_text(" × ").list()
+  [panel.length, panel.width] == sizes.map(size => size_in(size))
+}
+
+// The bits are kept by the names that the steps give them.
+fn follow_cut(edit bench: Map<Text, Panel>, step: Str, kerf: Mm) {
+  (name, some(how)) = step["Cut ".size..step.size - 1].cut_text(" at ") else panic("no place")
+  (place, some(left)) = how.cut_text(", leaving ") else panic("nothing is left")
+  bit = bench.swap_remove(if name.starts_with("the piece") { "the piece" } else { name })
+    else panic("there's no such bit")
+  words = place.replace("(", "").replace(")", "").words().map(word => Text(word))
+  (kept, rest) = divide(bit, edge_in(words[6]), size_in(words[0]), kerf)
+  (first, second) = left.cut_text(" and ")
+  expect has_size(bit, name) and has_size(kept, first) and not bench.has(first)
+  bench[first] = kept
+  expect (rest is none) == (second is none)
+  if rest is some(other) and second is some(its_name) {
+    expect has_size(other, its_name)
+    bench[its_name] = other
+  }
+}
+
+// Reads numbers such as "1–4, 6".
+fn numbers_in(text: Str) -> List<Int> {
+  text.split_text(", ").list().flat_map(run => {
+    (from, to) = run.cut_text("–")
+    (first, last) = (from.to_int() else 0, (to else from).to_int() else 0)
+    List.filled_by(last - first + 1, i => first + i)
+  })
+}
+
+// Returns each part that comes off the bench, with its label.
+fn follow_ticket(piece: Panel, steps: [Text], kerf: Mm) -> List<(Text, Panel)> {
+  var bench = Map<Text, Panel>(), made = List<(Text, Panel)>()
+  expect steps[0].starts_with("Lay it with face A up and edge L1 nearest you.")
+  bench["the piece"] = piece
+  for step in steps[1..] {
+    if step.starts_with("Cut ") {
+      follow_cut(edit bench, step, kerf)
+      continue
+    }
+
+    (which, some(task)) = step.cut_text(": ") else panic("it names no part")
+    for number in numbers_in(which.replace("Each of parts ", "").replace("Part ", "")) {
+      name = bench.keys().first_where(it => it.starts_with("part {number} ("))
+        else panic("it hasn't been sawn out")
+      if task.strip_prefix("Label it ") is some(label) {
+        made.push((label, bench.swap_remove(name) else panic("it's there")))
+      } else if edit bench.get(name) is some(panel) {
+        follow(edit panel, task.replace("Turn it", "Lay it").replace("edge that faced", "edge"))
+      }
+    }
+  }
+
+  expect bench.all((name, _) => name.starts_with("an offcut"))
+  made
+}
+
+test "following the ticket of a stack with several parts makes exactly those parts" {
+  set_time_limit(120s)
+  var rng = random.new(14), poses = Set<Pose>(), tickets = 0
+  for _ in 0..120 {
+    job = crowded_job(edit rng)
+    for stack in stacks_in(job) {
+      if stack.pairings.size < 2 { continue }
+      made = follow_ticket(stack.piece.panel, stack_steps(stack, job.shop.kerf), job.shop.kerf)
+      expect made.map(it => it.0).sorted() == stack.codes().map(code => "{code}.")
+      for (label, panel) in made {
+        part = job.new_parts.first_where(it => "{it.code}." == label) else panic("it's listed")
+        grain = if part.panel.grain == :any { Grain.any } else { panel.grain }
+        expect tidied(Panel { ..panel, grain }) == tidied(part.panel)
+      }
+
+      for pairing in stack.pairings { _ = poses.add(pairing.at.pose) }
+
+      tickets += 1
+    }
+  }
+
+  expect tickets > 150 and poses.size == 8
 }

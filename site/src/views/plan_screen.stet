@@ -98,6 +98,7 @@ view StackRow(stack: Stack, is_shown: Bool, on.choose) {
         "{stack.count} "
         <Icon name={icons.arrow_right}/>
         " {yield_text(stack)}"
+        if stack.pairings.size > 1 { <small>" from each"</small> }
       </strong>
       if stack.fate() != :scrap { <small>{brief_work(stack)}</small> }
     </span>

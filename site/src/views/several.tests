@@ -1,0 +1,145 @@
+// The page, when a piece may make several parts.
+import random
+import test_tabs { BrowserTab, css, open_tab }
+import ../rules/jobs { headings }
+
+with test_tabs
+
+const several = "A piece may make several parts"
+const kerf = "Saw kerf, in mm"
+
+fn load(tab: BrowserTab, old_rows: Str, new_rows: Str) {
+  tab.click("Start your own job")
+  tab.click(several)
+  for (design, rows) in [("old", old_rows), ("new", new_rows)] {
+    tab.click("Load the {design} list")
+    tab.paste("Or paste from a spreadsheet", headings + rows)
+    tab.click("Load pasted list")
+  }
+}
+
+fn plan_for(old_rows: Str, new_rows: Str, cut: Int = 1) -> BrowserTab {
+  tab = open_tab("/")
+  load(tab, old_rows, new_rows)
+  tab.type("Whole wardrobes cut", "{cut}")
+  tab.press("enter")
+  tab.click("Plan")
+  tab
+}
+
+fn headline(tab: BrowserTab) -> List<Text> { tab.texts(css(".headline > *")) }
+
+fn set_kerf(tab: BrowserTab, typed: Str) {
+  tab.click("Parts lists")
+  tab.type(kerf, typed)
+  tab.click("Plan")
+}
+
+fn toggle_several(tab: BrowserTab) {
+  tab.click("Parts lists")
+  tab.click(several)
+  tab.click("Plan")
+}
+
+test "five sides make twenty shelves on one ticket, and five with the setting off" {
+  set_time_limit(120s)
+  tab = plan_for("S,Side,1,Oak,2100,580,18,l,L1,", "H,Shelf,20,Oak,500,560,18,l,L1,", cut: 5)
+  expect headline(tab) == ["5 of 5 pieces saved", "20 parts made"]
+  expect tab.texts(css(".summary dd")) == ["0", "5", "0", "0"]
+  expect tab.texts(css(".stack-row")) == ["5 4 × H Shelf from each Rework: 5 cuts New role"]
+
+  tab.click("Tickets")
+  expect tab.texts(css("tbody tr:has(td + td)"))
+    == ["S Side 2100 × 580 × 18 5 Ticket 1 4 × H Shelf from each"]
+  expect tab.texts(css(".ticket :is(strong, .count, h2, small, .part-number, ol li)")) == [
+    "Ticket 1 of 1",
+    "5 ×",
+    "Take old",
+    "S Side",
+    "2100 × 580 × 18 Oak, lengthwise grain",
+    "Parts 1–4 of each",
+    "H Shelf",
+    "500 × 560 × 18 Oak, lengthwise grain",
+    "1",
+    "2",
+    "3",
+    "4",
+    "Lay it with face A up and edge L1 nearest you. Put each bit back that way after each cut.",
+    "Cut the piece (2100 × 580) at 560 mm from its near edge (L1), leaving the bit with parts 1–4 (2100 × 560) and an offcut (2100 × 16).",
+    "Cut the bit with parts 1–4 (2100 × 560) at 2012 mm from its left end (W1), leaving the bit with parts 1–4 (2012 × 560) and an offcut (84 × 560).",
+    "Cut the bit with parts 1–4 (2012 × 560) at 500 mm from its left end (W1), leaving part 1 (500 × 560) and the bit with parts 2–4 (1508 × 560).",
+    "Cut the bit with parts 2–4 (1508 × 560) at 500 mm from its left end (W1), leaving part 2 (500 × 560) and the bit with parts 3–4 (1004 × 560).",
+    "Cut the bit with parts 3–4 (1004 × 560) at 500 mm from its left end (W1), leaving part 3 (500 × 560) and part 4 (500 × 560).",
+    "Each of parts 1–4: Label it H Shelf.",
+  ]
+
+  toggle_several(tab)
+  expect headline(tab) == ["5 of 5 pieces saved", "5 parts made"]
+  tab.click("Cut list")
+  expect tab.texts(css("h1")) == ["15 pieces still to cut"]
+}
+
+test "the kerf decides whether two shelves fit, and has to be from 0 to 10" {
+  set_time_limit(120s)
+  tab = plan_for("T,Top,1,Oak,1004,400,18,l,W1 W2,", "H,Shelf,2,Oak,500,400,18,l,W1 W2,")
+  for (typed, made) in [
+    ("10.01", "2 parts made"), ("-1", "2 parts made"), ("4.01", "1 part made"),
+  ] {
+    set_kerf(tab, typed)
+    expect headline(tab)[1] == made
+  }
+}
+
+// The middle of a rectangle, in millimeters from the near left corner of a piece 1004 long.
+fn middle_of(tab: BrowserTab, selector: Str) -> List<F64> {
+  names = ["x", "y", "width", "height"]
+  piece = names.map(name => tab.attribute(css(".overlay .old-piece"), name)?.to_float() else 0.0)
+  it = names.map(name => tab.attribute(css(".overlay {selector}"), name)?.to_float() else 0.0)
+  [it[0] + it[2] / 2.0 - piece[0], piece[1] + piece[3] - it[1] - it[3] / 2.0].map(
+    size => (size * 1004.0 / piece[2]).round()
+  )
+}
+
+test "a part that's turned is drawn where it lies on the piece, with its holes" {
+  set_time_limit(120s)
+
+  // The second shelf is turned round, to use the finish on the right end.
+  tab = plan_for("T,,1,Oak,1004,400,18,l,W1 W2,100 150 8", "H,,2,Oak,500,400,18,l,W1,100 150 8")
+  expect middle_of(tab, ".hole[data-mark=kept]") == [100.0, 150.0]
+  expect middle_of(tab, ".hole[data-mark=added]") == [904.0, 250.0]
+  expect middle_of(tab, ".hole ~ .board") == [754.0, 200.0]
+  expect tab.count(css(".overlay .saw")) == 1 and tab.texts(css(".part-number")) == ["1", "2"]
+  expect tab.texts(css(".steps li")).has("Part 2: Drill Ø8 right through at (100, 150).")
+}
+
+// Parts of one board, so that any might be cut from any other. Every fifth has rows of holes.
+fn forty_parts(prefix: Str, longest: Int, edit rng: random.Rng) -> Text {
+  var rows = ""
+  for i in 0..40 {
+    (length, width) = (200 + rng.below(longest), 80 + rng.below(longest / 4))
+    pairs = if i % 5 == 0 { (length - 100) / 96 } else { i % 2 }
+    holes = List.filled_by(pairs, n => "{50 + 32 * n} 37 5 A 12|{50 + 32 * n} {width - 20} 5 A 12")
+    grain = if i % 3 == 0 { "any" } else { "lengthwise" }
+    rows.add(
+      "{prefix}{i},,{1 + rng.below(4)},Oak,{length},{width},18,{grain},L1,{holes.join("|")}\n"
+    )
+  }
+
+  rows
+}
+
+test "a job of 40 parts in each list and 500 wardrobes follows a change of count" {
+  set_time_limit(120s)
+  var rng = random.new(1)
+  tab = open_tab("/")
+  load(tab, forty_parts("O", 2200, edit rng), forty_parts("N", 1000, edit rng))
+  tab.type("New wardrobes to build", "500")
+  tab.type("Whole wardrobes cut", "150")
+  tab.press("enter")
+  tab.click("Plan")
+  expect tab.texts(css("h1"))[0].ends_with(" pieces saved")
+  tab.click("Parts lists")
+  tab.type("Pieces cut of O1", "77")
+  tab.click("Plan")
+  expect tab.texts(css(".stacks h2"))[1].starts_with("O1 77 pieces")
+}
