@@ -7,6 +7,8 @@ import ./rules/fit { Clearance, Kerf }
 import ./rules/job { Design, Job }
 import ./rules/moves { Move }
 import ./rules/outcome { Stack, all_stacks }
+import ./rules/locked { locked_spots }
+import ./rules/overrides { Override }
 import ./rules/part { Count, Part, codes_differ }
 import ./rules/planner { Survey, position_of, propose }
 import ./rules/search { Fit }
@@ -61,6 +63,14 @@ pub fn fits_of(piece: Str) -> List<(Part, Fit)> {
   List.filled_by(@new_parts.size, to => (@new_parts[to], @survey.fits[from][to]))
 }
 
+// Whether a way is found to get all of a lock's parts out of one piece, whatever the counts.
+pub fn has_room_for(lock: Override) -> Bool {
+  from = position_of(lock.piece, @job.stock) else return true
+  limits: List<Size> = @new_parts.map(_ => lock.shares.size)
+  locked_spots(lock, limits, @old_parts[from], @new_parts, @survey.blanks[from], @shop).size
+    == lock.shares.size
+}
+
 // Every change to the job goes through here, and is one step to undo.
 fn change<R: Owned>(make_change: pure fn(edit Job) -> R) -> R {
   before = copy @job
@@ -86,14 +96,17 @@ pub fn make_move(move: Move) {
 
 // Keeps a stack as it is, whatever else changes.
 pub fn lock(stack: Stack) {
-  change(it => it.overrides.set(stack.piece.code, stack.new_code(), stack.count))
+  known = copy @survey
+  change(it => moves.lock(edit it, stack, known))
 }
 
-pub fn is_locked(stack: Stack) -> Bool {
-  @job.overrides.count(stack.piece.code, stack.new_code()) is not none
+pub fn is_locked(stack: Stack) -> Bool { moves.is_locked(stack, @job) }
+
+pub fn unlock(stack: Stack) {
+  change(it => it.overrides.unlock(stack.piece.code, stack.codes()))
 }
 
-pub fn release(piece: Str, part: Text?) { change(it => it.overrides.release(piece, part)) }
+pub fn release(override: Override) { change(it => it.overrides.release(override)) }
 
 pub fn release_all() { change(it => it.overrides.all.clear()) }
 

@@ -90,7 +90,7 @@ fn Blank.add_shape(edit self, piece: Part, part: Part, to: Size, poses: [Pose], 
   @shapes.push(Shape { to, length: size.length(), width: size.width(), stances, anchors })
 }
 
-fn spot_at(at: Placement, piece: Part, part: Part, to: Size, shape: Size) -> Spot {
+pub fn spot_at(at: Placement, piece: Part, part: Part, to: Size, shape: Size) -> Spot {
   work = Work { ..work_for(piece.panel, part.panel, at), cuts: [] }
   place = footprint(piece.panel, part.panel, at)
   Spot { to, shape, place, pose: at.pose, effort: work.effort() + labeling(piece, part) }
@@ -99,6 +99,10 @@ fn spot_at(at: Placement, piece: Part, part: Part, to: Size, shape: Size) -> Spo
 // A change of role counts as a little work, since the part needs a new label.
 pub fn labeling(piece: Part, part: Part) -> Int {
   if piece.code == part.code { 0 } else { 1 }
+}
+
+pub fn Blank.shape_of(self, to: Size, pose: Pose) -> Size? {
+  @shapes.find_where(shape => shape.to == to and shape.stances.any(stance => stance.pose == pose))
 }
 
 pub fn Blank.by_itself(self, to: Size) -> Spot { @alone[to] else panic("the part fits") }

@@ -33,10 +33,8 @@ pub fn Job.parts(self, design: Design) -> List<Part> {
 
 // The page's own edits keep this true, but what's in the browser's storage could be anything.
 pub fn Job.is_well_formed(self) -> Bool {
-  pairings = @overrides.all.map(override => (override.piece, override.part))
-  are_well_formed(@old_parts())
-    and are_well_formed(@new_parts)
-    and Set.of(pairings).size == pairings.size
+  ids = @overrides.all.map(override => override.id())
+  are_well_formed(@old_parts()) and are_well_formed(@new_parts) and Set.of(ids).size == ids.size
 }
 
 pub fn Job.pieces_cut(self, code: Str) -> Size {
@@ -64,10 +62,11 @@ pub fn Job.set_parts(edit self, design: Design, parts: [Part]) {
     :revised => @new_parts = parts
   }
 
-  @overrides.all.retain(override => {
-    code = (if design == :previous { some(override.piece) } else { override.part }) else return true
-    parts.any(part => part.code == code)
-  })
+  codes = parts.map(part => part.code)
+  match design {
+    :previous => @overrides.all.retain(override => codes.has(override.piece))
+    :revised => @overrides.keep_parts(codes)
+  }
 }
 
 pub fn Job.has_lists_of(self, other: Job) -> Bool {
@@ -143,8 +142,9 @@ fn Job.rename(edit self, design: Design, from: Str, to: Str) {
 
   for edit override in @overrides.all {
     if design == :previous and override.piece == from { override.piece = to }
-    if design == :revised and override.part == from { override.part = to }
   }
+
+  if design == :revised { @overrides.rename_part(from, to) }
 }
 
 pub fn Job.remove_part(edit self, design: Design, code: Str) {

@@ -20,9 +20,7 @@ pub fn job_of(old_rows: Str, new_rows: Str, cut: Size = 1) -> Job {
   }
 }
 
-pub fn plan_of(job: Job) -> Plan {
-  propose(job, Survey(job.old_parts(), job.new_parts, job.shop))
-}
+pub fn plan_of(job: Job) -> Plan { propose(job, survey_of(job)) }
 
 pub fn stacks_in(job: Job) -> List<Stack> { all_stacks(plan_of(job)) }
 
@@ -77,3 +75,11 @@ pub fn crowded_job(edit rng: random.Rng) -> Job {
 
   job
 }
+
+// Three sides, which each make an A and a B.
+pub const sides = "S,Side,1,Oak,2100,580,18,l,,"
+
+pub const three_parts =
+  "A,Divider,3,Oak,1400,580,18,l,,\nB,Base,3,Oak,690,580,18,l,,\nC,Top,2,Oak,1000,580,18,l,,"
+
+pub fn survey_of(job: Job) -> Survey { Survey(job.old_parts(), job.new_parts, job.shop) }

@@ -1,7 +1,7 @@
 import random
 import ../lists/sample { sample_job }
 import ./outcome { all_stacks }
-import ./planner { Survey, propose }
+import ./planner { propose }
 
 test "each of a long run of moves does what it says, and undoes none of the others" {
   set_time_limit(120s)
@@ -27,11 +27,12 @@ test "each of a long run of moves does what it says, and undoes none of the othe
     after = all_stacks(propose(job, survey))
     for (part, change) in [(move.from, 0 - count), (to, count)] {
       if part is none { continue }
-      expect pieces_in(after, move.piece, part) == pieces_in(before, move.piece, part) + change
+      expect pieces_in(after, move.piece, codes_of(part))
+        == pieces_in(before, move.piece, codes_of(part)) + change
     }
 
     for override in job.overrides.all {
-      planned = pieces_in(after, override.piece, override.part)
+      planned = pieces_in(after, override.piece, override.codes())
       expect if override.part is none {
         planned >= override.count
       } else {
@@ -51,5 +52,5 @@ test "scrapping one more piece scraps just one, though an older override asked f
   before = all_stacks(propose(job, survey))
   Move { piece: "FS", from: "PL", to: none, count: 1 }.apply(edit job, before)
   after = all_stacks(propose(job, survey))
-  expect pieces_in(before, "FS", none) == 4 and pieces_in(after, "FS", none) == 5
+  expect pieces_in(before, "FS", []) == 4 and pieces_in(after, "FS", []) == 5
 }

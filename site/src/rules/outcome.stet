@@ -2,6 +2,7 @@
 // totals.
 import ./fit { Placement, is_sound }
 import ./layout { footprint }
+import ./overrides { Override, Share }
 import ./panel { Bounds }
 import ./part { Batch, Part }
 import ./plan { Lot, Plan }
@@ -50,6 +51,24 @@ pub fn Stack.places(self) -> List<Bounds> {
 }
 
 pub fn Stack.new_code(self) -> Text? { @codes().first() }
+
+// A lock that holds `count` of its pieces to their parts.
+pub fn Stack.as_lock(self, count: Size) -> Override {
+  shares =
+    @pairings.filter(_ => @pairings.size > 1).map(it => Share { part: it.part.code, at: it.at })
+  Override {
+    piece: @piece.code,
+    part: @codes().first(),
+    count,
+    kind: :locked,
+    shares,
+    cuts: @cuts.size,
+  }
+}
+
+pub fn Stack.is_cut_as(self, lock: Override) -> Bool {
+  @piece.code == lock.piece and @codes() == lock.codes() and @as_lock(0).shares == lock.shares
+}
 
 pub fn Stack.has_new_role(self) -> Bool {
   not @pairings.is_empty() and not @codes().has(@piece.code)

@@ -1,22 +1,119 @@
-// The pairings that the supervisor has decided for herself. They name parts by code, so that they
-// outlast a list that's loaded again.
+// What the supervisor has decided for herself. Overrides name parts by code, so that they outlast a
+// list that's loaded again.
+import ./fit { Placement }
 
-// Exactly `count` pieces of the old part `piece` become the new part `part`, so a count of 0 rules
+// What an override says of its `count` pieces. While a piece may make only one part, they all mean
+// what `exact` does.
+pub type Kind =
+  // They make just its parts, and the planner makes those of no other piece of that old part.
+  | exact
+  // They make just its parts.
+  | locked
+
+// One of several parts that a piece makes, and where it was when the override was made.
+pub data Share { part: Text, at: Placement }
+
+// `count` pieces of the old part `piece` make the new part `part`, so an exact count of 0 rules
 // that pairing out. If `part` is none, at least that many are scrapped.
-pub data Override { piece: Text, part: Text?, count: Size }
-
-// The newest is first, and wins if there aren't pieces enough for all. A pairing is listed once.
-pub data Overrides { all: List<Override> = [] }
-
-pub fn Overrides.count(self, piece: Str, part: Text?) -> Size? {
-  @all.first_where(other => other.piece == piece and other.part == part)?.count
+pub data Override {
+  piece: Text,
+  part: Text?,
+  count: Size,
+  kind: Kind = :exact,
+  // If each piece makes several parts, these are all of them, and how many cuts they took.
+  shares: List<Share> = [],
+  cuts: Size = 0,
+  // Planning round a lock could lead to another plan than the one that was locked. So a new lock
+  // doesn't bind the planner for as long as the plan keeps to it anyway.
+  is_binding: Bool = true,
 }
 
-pub fn Overrides.release(edit self, piece: Str, part: Text?) {
-  @all.retain(other => other.piece != piece or other.part != part)
+// The codes of the parts that each piece makes, as `Stack.codes` gives them.
+pub fn Override.codes(self) -> List<Text> {
+  part = @part else return []
+  if @shares.is_empty() { [part] } else { @shares.map(share => share.part).sorted() }
+}
+
+// No two of a job's overrides have the same id.
+pub fn Override.id(self) -> (Text, List<Text>, Kind, Bool) {
+  (@piece, @codes(), @kind, @is_binding)
+}
+
+fn Override.is_for(self, piece: Str, codes: [Text]) -> Bool {
+  @piece == piece and @codes() == codes
+}
+
+// The newest is first, and wins if there aren't pieces enough for all.
+pub data Overrides { all: List<Override> = [] }
+
+pub fn codes_of(part: Text?) -> List<Text> {
+  if part is some(code) { [code] } else { [] }
+}
+
+// How many pieces are to make just this part, or to be scrapped if it's none.
+pub fn Overrides.count(self, piece: Str, part: Text?) -> Size? {
+  @all.first_where(other => other.is_for(piece, codes_of(part)))?.count
+}
+
+// How many pieces are held to just these parts.
+pub fn Overrides.held(self, piece: Str, codes: [Text]) -> Size {
+  @all.sum(other => if other.is_for(piece, codes) { other.count } else { 0 })
+}
+
+// Whether the planner has to leave this pairing alone.
+pub fn Overrides.closes(self, piece: Str, part: Text, can_make_several: Bool) -> Bool {
+  if not can_make_several { return @count(piece, part) is not none }
+  @all.any(other => other.piece == piece and other.kind == :exact and other.codes().has(part))
+}
+
+pub fn Overrides.release(edit self, override: Override) {
+  @all.retain(other => other.id() != override.id())
+}
+
+pub fn Overrides.unlock(edit self, piece: Str, codes: [Text]) {
+  @all.retain(other => not other.is_for(piece, codes))
 }
 
 pub fn Overrides.set(edit self, piece: Str, part: Text?, count: Size) {
-  @release(piece, part)
-  if count > 0 or part is not none { @all.insert(0, Override { piece, part, count }) }
+  @bind()
+  @unlock(piece, codes_of(part))
+  if count > 0 or part is not none { @add(Override { piece, part, count }) }
+}
+
+// Puts it first, with the pieces of any that says the same.
+pub fn Overrides.add(edit self, take override: Override) {
+  if @all.find_where(other => other.id() == override.id()) is some(i) {
+    override.count += @all.remove(i).count
+  }
+
+  @all.insert(0, override)
+}
+
+pub fn Overrides.binding(self) -> Overrides { Overrides { all: @all.filter(it => it.is_binding) } }
+
+// Has every lock bind the planner from now on.
+pub fn Overrides.bind(edit self) {
+  for override in reverse replace(edit @all, []) { @add(Override { ..override, is_binding: true }) }
+}
+
+pub fn Overrides.rename_part(edit self, from: Str, to: Str) {
+  for edit override in @all {
+    if override.part == from { override.part = to }
+    for edit share in override.shares {
+      if share.part == from { share.part = to }
+    }
+  }
+}
+
+// Forgets the new parts that aren't among these, and any override that's left with none.
+pub fn Overrides.keep_parts(edit self, codes: [Text]) {
+  claim if (old @all).is_empty() { @all.is_empty() }
+
+  for override in reverse replace(edit @all, []) {
+    kept = override.codes().filter(code => codes.has(code))
+    shares = override.shares.filter(share => kept.size > 1 and codes.has(share.part))
+    if override.part is none or not kept.is_empty() {
+      @add(Override { ..override, part: kept.first(), shares })
+    }
+  }
 }

@@ -5,13 +5,15 @@ import ./blank { Blank, in_code_order, labeling }
 import ./fit { Shop }
 import ./job { Job }
 import ./layout { Layout, Placed }
+import ./locked { locked_spots }
 import ./matching { Cost, Route, cheapest_counts }
-import ./overrides { Override }
+import ./outcome { all_stacks }
+import ./overrides { Override, Overrides }
 import ./packing { layout_of }
 import ./part { Batch, Part }
 import ./plan { Lot, Plan }
 import ./search { Fit, best_fit }
-import ./sharing { Proposal, Supply }
+import ./sharing { Proposal, Settled, Supply, parts_in }
 
 // What's known of each old part before any count is, which is slow to find. There's a row of `fits`
 // for each, with a Fit for each new part, and a blank for each if a piece may make several parts.
@@ -30,10 +32,48 @@ pub fn Survey.new(old_parts: [Part], new_parts: [Part], shop: Shop) -> Survey {
 pub fn propose(job: Job, survey: Survey) -> Plan {
   claim result.stock == job.stock and result.needs == job.needs() and result.shop == job.shop
 
-  var decided = Plan(job.stock, job.needs(), job.shop)
-  free = follow_overrides(edit decided, job, survey.fits)
+  if plan_that_keeps_new_locks(job, survey) is some(plan) { return plan }
+  var overrides = copy job.overrides
+  overrides.bind()
+  plan_round(overrides, job, survey)
+}
+
+// The plan without the locks that don't bind yet, if there are some and it keeps to them anyway.
+pub fn plan_that_keeps_new_locks(job: Job, survey: Survey) -> Plan? {
+  claim if result is some(plan) {
+    plan.stock == job.stock and plan.needs == job.needs() and plan.shop == job.shop
+  }
+
+  new_locks = job.overrides.all.filter(override => not override.is_binding)
+  if new_locks.is_empty() or not job.shop.can_make_several { return none }
+  plan = plan_round(job.overrides.binding(), job, survey)
+  stacks = all_stacks(plan)
+  is_kept = new_locks.all(lock => {
+    held = job.overrides.held(lock.piece, lock.codes())
+    stacks.any(stack => stack.count >= held and stack.is_cut_as(lock))
+  })
+
+  if is_kept { plan } else { none }
+}
+
+// What the overrides leave for the planner to go on from. `lots` are final, and `settled` has how
+// each that was locked is cut.
+data Followed { lots: List<Lot> = [], settled: Settled = Map() }
+
+fn plan_round(overrides: Overrides, job: Job, survey: Survey) -> Plan {
+  claim result.stock == job.stock and result.needs == job.needs() and result.shop == job.shop
+
+  var decided = Plan(job.stock, job.needs(), job.shop), followed = Followed {}
+  free = follow_overrides(edit decided, edit followed, overrides, job, survey)
+  matched = matched_lots(free, decided.to_cut, overrides, job, survey.fits)
+  proposed = if job.shop.can_make_several {
+    shared_lots(matched, free, decided.to_cut, followed, overrides, job, survey.blanks)
+  } else {
+    matched
+  }
+
   var plan = Plan(job.stock, job.needs(), job.shop)
-  for lot in merged(decided.lots + lots_for(free, decided, job, survey)) { _ = plan.salvage(lot) }
+  for lot in merged(followed.lots + proposed) { _ = plan.salvage(lot) }
 
   plan
 }
@@ -52,76 +92,143 @@ fn merged(lots: [Lot]) -> List<Lot> {
   all
 }
 
-// The lots to make of the pieces that the overrides have left free.
-fn lots_for(free: [Size], decided: Plan, job: Job, survey: Survey) -> List<Lot> {
-  routes = open_routes(job, survey.fits)
-  var matched = List<Lot>()
-  for i, count in cheapest_counts(free, decided.to_cut, routes) {
-    Route { from, to, .. } = routes[i]
-    if count > 0 and survey.fits[from][to] is :possible(at, _) {
-      matched.push(Lot { from, count, layout: Layout { parts: [Placed { to, at }] } })
+fn lot_of_one(from: Size, to: Size, count: Size, fits: [List<Fit>]) -> Lot? {
+  :possible(at, _) = fits[from][to] else return none
+  Lot { from, count, layout: Layout { parts: [Placed { to, at }] } }
+}
+
+// The best use of the free pieces if each makes one part.
+fn matched_lots(
+  free: [Size],
+  unmet: [Size],
+  overrides: Overrides,
+  job: Job,
+  fits: [List<Fit>],
+) -> List<Lot> {
+  routes = open_routes(overrides, job, fits)
+  var lots = List<Lot>()
+  for i, count in cheapest_counts(free, unmet, routes) {
+    if count > 0 and lot_of_one(routes[i].from, routes[i].to, count, fits) is some(lot) {
+      lots.push(lot)
     }
   }
 
-  if not job.shop.can_make_several { return matched }
+  lots
+}
 
+// A good use of the free pieces if each may make several. The best mix usually does better than
+// `matched` does with its offcuts used up, but only that is sure to save as much as `matched`.
+fn shared_lots(
+  matched: [Lot],
+  free: [Size],
+  unmet: [Size],
+  followed: Followed,
+  overrides: Overrides,
+  job: Job,
+  blanks: [Blank],
+) -> List<Lot> {
   order = in_code_order(job.old_parts())
-  supplies = order.map(from => Supply { from, count: free[from], barred: barred(from, job) })
+  supplies = order.map(from => {
+    barred = in_code_order(job.new_parts).filter(to => {
+      overrides.closes(job.stock[from].part.code, job.new_parts[to].code, can_make_several: true)
+    })
 
-  // The mix usually does better, but only the matching is sure to save as much as one part each.
-  var one_each = Proposal(survey.blanks, job.new_parts, supplies, decided.to_cut)
+    Supply { from, count: free[from], barred }
+  })
+
+  var one_each = Proposal(blanks, job.new_parts, supplies, unmet)
   var mixed = copy one_each
-  matched.sort_by(lot => job.new_parts[lot.layout.parts[0].to].code[..])
+  by_part = matched.sorted_by(lot => job.new_parts[lot.layout.parts[0].to].code[..])
   for supply, from in order {
-    for lot in matched {
+    for lot in by_part {
       if lot.from == from {
-        _ = one_each.cut(supply, [survey.blanks[from].by_itself(lot.layout.parts[0].to)], lot.count)
+        _ = one_each.cut(supply, [blanks[from].by_itself(lot.layout.parts[0].to)], lot.count)
       }
     }
   }
 
-  one_each.use_up(Map())
+  one_each.use_up(copy followed.settled)
   mixed.cut_by_best_mix()
-  mixed.use_up(Map())
+  mixed.use_up(copy followed.settled)
   (if mixed.score() < one_each.score() { mixed } else { one_each }).drafts.map(draft => {
     from = supplies[draft.supply].from
-    Lot { from, count: draft.count, layout: layout_of(draft.spots, survey.blanks[from]) }
+    Lot { from, count: draft.count, layout: layout_of(draft.spots, blanks[from]) }
   })
-}
-
-// The new parts that the overrides keep the planner from making of an old one.
-fn barred(from: Size, job: Job) -> List<Size> {
-  var parts = List<Size>()
-  for to, part in job.new_parts {
-    if job.overrides.count(job.stock[from].part.code, part.code) is not none { parts.push(to) }
-  }
-
-  parts
-}
-
-fn pair(edit plan: Plan, fits: [List<Fit>], from: Size, to: Size, count: Size) -> Size {
-  :possible(at, _) = fits[from][to] else return 0
-  plan.salvage(Lot { from, count, layout: Layout { parts: [Placed { to, at }] } })
 }
 
 // Follows each override as far as the rules and the counts allow, and returns how many pieces of
 // each old part are left to plan for.
-fn follow_overrides(edit plan: Plan, job: Job, fits: [List<Fit>]) -> List<Size> {
+fn follow_overrides(
+  edit plan: Plan,
+  edit followed: Followed,
+  overrides: Overrides,
+  job: Job,
+  survey: Survey,
+) -> List<Size> {
   proved require plan.scrapped == job.stock.map(batch => batch.count)
   claim plan.stock == old plan.stock and plan.needs == old plan.needs and plan.shop == old plan.shop
-  claim are_free(result, plan, job.overrides.all)
+  claim are_free(result, plan, overrides.all)
 
   var free = job.stock.map(batch => batch.count)
-  for override in job.overrides.all {
+  for override in overrides.all {
     from = position_of(override.piece, plan.stock) else continue
     count = min(override.count, free[from])
-    free[from] -= match override.part {
-      some(code) => pair(edit plan, fits, from, position_of(code, plan.needs) else continue, count)
-      none => count
+    free[from] -= if override.part is none {
+      count
+    } else {
+      follow(edit plan, edit followed, override, from, count, job, survey)
     }
   }
 
   free
+}
+
+// Has up to `count` pieces make the override's parts, or as much of them as is still possible and
+// needed. Returns how many pieces that was.
+fn follow(
+  edit plan: Plan,
+  edit followed: Followed,
+  override: Override,
+  from: Size,
+  count: Size,
+  job: Job,
+  survey: Survey,
+) -> Size {
+  require from < plan.stock.size
+  claim plan.stock == old plan.stock and plan.needs == old plan.needs and plan.shop == old plan.shop
+  claim result <= count
+  claim plan.scrapped == (old plan.scrapped).with_item_at(from, old plan.scrapped[from] - result)
+
+  var done: Size = 0
+  while done < count {
+    layout = layout_for(override, from, plan.to_cut, edit followed.settled, job, survey) else break
+    made = plan.salvage(Lot { from, count: count - done, layout })
+    if made == 0 { break }
+    followed.lots.push(Lot { from, count: made, layout })
+    done += made
+  }
+
+  done
+}
+
+fn layout_for(
+  override: Override,
+  from: Size,
+  unmet: [Size],
+  edit settled: Settled,
+  job: Job,
+  survey: Survey,
+) -> Layout? {
+  if override.codes() is [code] {
+    to = try job.new_parts.find_where(part => part.code == code)
+    return lot_of_one(from, to, 1, survey.fits)?.layout
+  }
+
+  if not job.shop.can_make_several { return none }
+  blank = survey.blanks[from]
+  spots = locked_spots(override, unmet, job.stock[from].part, job.new_parts, blank, job.shop)
+  if spots.is_empty() { return none }
+  layout_of(settled.get_or_insert((from, parts_in(spots)), spots), blank)
 }
 
 // Every piece is free, unless it has really been paired or the supervisor has said to scrap it.
@@ -146,12 +253,12 @@ pub fn position_of(code: Str, batches: [Batch]) -> Size? {
 }
 
 // The pairings that are possible, and that the supervisor has left to the planner.
-fn open_routes(job: Job, fits: [List<Fit>]) -> List<Route> {
+fn open_routes(overrides: Overrides, job: Job, fits: [List<Fit>]) -> List<Route> {
   var routes = List<Route>()
   for from, batch in job.stock {
     for to, part in job.new_parts {
       :possible(_, effort) = fits[from][to] else continue
-      if job.overrides.count(batch.part.code, part.code) is none {
+      if not overrides.closes(batch.part.code, part.code, job.shop.can_make_several) {
         routes.push(Route { from, to, cost: cost_of(batch.part, part, effort) })
       }
     }

@@ -188,9 +188,12 @@ fn Proposal.recipe(self, pattern: Pattern, rows: [Size]) -> Recipe {
   Recipe { worth: pattern.worth, uses: [pattern.supply] + parts }
 }
 
+// How an old part is cut to make these new ones, which are in the order of their numbers.
+pub type Settled = Map<(Size, List<Size>), List<Spot>>
+
 // Puts every piece and offcut to use that can make a part that's still needed. Pieces of one old
 // part that make the same parts end up cut alike, and like those of `settled` if any are the same.
-pub fn Proposal.use_up(edit self, take settled: Map<(Size, List<Size>), List<Spot>>) {
+pub fn Proposal.use_up(edit self, take settled: Settled) {
   for supply in 0..@supplies.size { _ = @cut(supply, @least(supply), @spare[supply]) }
 
   areas = @areas()

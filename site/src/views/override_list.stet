@@ -3,13 +3,15 @@ import icons { Icon }
 import ../rules/job { Design }
 import ../rules/moves { pieces_in }
 import ../rules/overrides { Override }
+import ../rules/panel { mm_text }
 import ../state
+import ./words { tally_text }
 
 pub view OverrideList() {
   if state.job.overrides.all.is_empty() { return }
   <section class="overrides" aria-label="Your overrides">
     <h2><Icon name={icons.lock}/>"Your overrides"</h2>
-    for override in state.job.overrides.all key (override.piece, override.part) {
+    for override in state.job.overrides.all key override.id() {
       trouble = trouble_with(override)
       <p class.unmet={trouble is not none}>
         {describe(override)}
@@ -17,7 +19,7 @@ pub view OverrideList() {
         <button
           class="ghost icon small"
           aria-label="Release: {describe(override)}"
-          on.click={state.release(override.piece, override.part)}
+          on.click={state.release(override)}
         >
           <Icon name={icons.x}/>
         </button>
@@ -29,25 +31,35 @@ pub view OverrideList() {
 
 fn describe(override: Override) -> Text {
   piece = title_of(:previous, override.piece)
-  match override.part.map(code => title_of(:revised, code)) {
-    none => "Scrap {override.count} × {piece}"
-    some(part) if override.count == 0 => "Make no {part} from {piece}"
-    some(part) => "Make {override.count} × {part} from {piece}"
-  }
+  parts = tally_text(override.codes().map(code => title_of(:revised, code)))
+  if override.part is none { return "Scrap {override.count} × {piece}" }
+  if override.count == 0 { return "Make no {parts} from {piece}" }
+  if override.shares.is_empty() { return "Make {override.count} × {parts} from {piece}" }
+  "Make {parts} from {if override.count == 1 { "" } else { "each of " }}{override.count} × {piece}"
 }
 
 fn title_of(design: Design, code: Str) -> Text {
   state.job.parts(design).first_where(part => part.code == code)?.title() else code
 }
 
-// A later change to a part or a count can leave an override that the plan can't follow.
+// A later change to a part, a setting or a count can leave an override that the plan can't follow.
 fn trouble_with(override: Override) -> Text? {
-  planned = pieces_in(state.stacks, override.piece, override.part)
+  codes = override.codes()
+  planned = pieces_in(state.stacks, override.piece, codes)
   if planned >= override.count { return none }
+  is_several = codes.size > 1
+  if is_several and not state.job.shop.can_make_several {
+    return "not followed: a piece may make only one part"
+  }
+
   for (part, fit) in state.fits_of(override.piece) {
-    if override.part == part.code and fit is :impossible(obstacle) {
-      return "not followed: {obstacle.reason.lower_ascii()}"
+    if codes.has(part.code) and fit is :impossible(obstacle) {
+      return "not followed{if is_several { " for {part.title()}" } else { "" }}: {obstacle.reason.lower_ascii()}"
     }
+  }
+
+  if is_several and not state.has_room_for(override) {
+    return "not followed in full: no way was found to fit them on one piece, with a kerf of {mm_text(state.job.shop.kerf)} mm"
   }
 
   "the counts allow only {planned}"

@@ -52,9 +52,7 @@ view LockButton(stack: Stack) {
   <button
     class="ghost small"
     data-tip="A locked stack stays as it is when the rest is planned again"
-    on.click={
-      if @is_locked { state.release(stack.piece.code, stack.new_code()) } else { state.lock(stack) }
-    }
+    on.click={if @is_locked { state.unlock(stack) } else { state.lock(stack) }}
   >
     if @is_locked {
       <Icon name={icons.lock_open}/>"Unlock"

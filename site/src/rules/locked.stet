@@ -1,0 +1,54 @@
+// Works out how to cut a piece that's held to several parts, when the job may have changed since.
+import ./blank { Blank, Spot, spot_at }
+import ./fit { Shop, is_sound }
+import ./overrides { Override }
+import ./packing { Wants, effort_of, good_packings, rearranged, topped_up }
+import ./part { Part }
+import ./sawing { sawing_for }
+
+// As much of the override's parts as one piece can make, with no more of any than `limits` says.
+// They stay where they were, if that's still sound and takes the same number of cuts.
+pub fn locked_spots(
+  override: Override,
+  limits: [Size],
+  piece: Part,
+  parts: [Part],
+  blank: Blank,
+  shop: Shop,
+) -> List<Spot> {
+  codes = override.codes()
+  wants = Wants {
+    limits: List.filled_by(
+      parts.size,
+      to => min(limits[to], codes.count(it => it == parts[to].code)),
+    ),
+    worths: parts.map(part => F64(part.panel.area())),
+  }
+
+  var shapes = List<Size>(), saved = List<Spot>()
+  for share in override.shares {
+    to = parts.find_where(part => part.code == share.part) else continue
+    shape = blank.shape_of(to, share.at.pose) else continue
+    if shapes.count(other => blank.shapes[other].to == to) == wants.limits[to] { continue }
+    shapes.push(shape)
+    if is_sound(piece.panel, parts[to].panel, share.at, shop) {
+      saved.push(spot_at(share.at, piece, parts[to], to, shape))
+    }
+  }
+
+  var ways = List<List<Spot>>()
+  if saved.size > 1
+      and sawing_for(piece.panel.outline(), saved.map(it => it.place), shop.kerf) is some(sawing) {
+    if saved.size == codes.size and sawing.cuts.size == override.cuts { return saved }
+    ways.push(saved)
+  }
+
+  ways.append(rearranged(shapes, blank))
+  ways.append(good_packings(none, wants, blank))
+  best = ways
+      .map(way => topped_up(way, wants, blank))
+      .filter(way => not way.is_empty())
+      .min_by(way => (-way.sum(spot => parts[spot.to].panel.area()), effort_of(way, blank)))
+    else return []
+  if best is [only] { [blank.by_itself(only.to)] } else { best }
+}

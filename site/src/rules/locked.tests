@@ -1,0 +1,94 @@
+import random
+import ./fit { Placement }
+import ./job { Job }
+import ./jobs { crowded_job, job_of, outline_of, sides, stacks_in, survey_of, three_parts }
+import ./moves { is_locked, lock }
+import ./outcome { Stack }
+import ./sawing { SawCut }
+
+fn locked_sides() -> Job {
+  var job = job_of(sides, three_parts, cut: 3)
+  lock(edit job, stacks_in(job)[0], survey_of(job))
+  job
+}
+
+test "a lock keeps its parts through a wider kerf, and as many as fit once they don't all" {
+  var job = locked_sides()
+  expect outline_of(job) == ["3 S>A+B", "cut 2 C"]
+  job.shop.kerf = 10
+  expect outline_of(job) == ["3 S>A+B", "cut 2 C"]
+  job.new_parts[1].panel.length = 690.01
+  expect outline_of(job) == ["3 S>A", "cut 3 B", "cut 2 C"]
+}
+
+test "a lock keeps just its parts, though more would fit or others would save more" {
+  var job = locked_sides()
+  job.new_parts[0].panel.length = 100
+  job.new_parts[2].quantity = 9
+  expect outline_of(job) == ["3 S>A+B", "cut 9 C"]
+  expect stacks_in(job)[0].cuts.size == 2
+}
+
+test "a lock makes no part to spare, and frees the pieces that it has nothing left for" {
+  var job = locked_sides()
+  job.new_parts[0].quantity = 1
+  job.new_parts[1].quantity = 2
+  expect outline_of(job) == ["1 S>A+B", "1 S>C+C", "1 S>B"]
+}
+
+test "with the setting off, a lock on several parts is passed over" {
+  var job = locked_sides()
+  job.shop.can_make_several = false
+  job.new_parts[0].quantity = 1
+  expect outline_of(job) == ["1 S>A", "2 S>C", "cut 3 B"]
+}
+
+test "a lock stays with its parts when one gets a new code, or is removed" {
+  var job = locked_sides()
+  divider = copy job.new_parts[0]
+  expect job.put_part(:revised, divider, Part { ..divider, code: "Z" })
+  expect job.overrides.all.map(it => it.codes()) == [["B", "Z"]]
+  job.remove_part(:revised, "B")
+  expect outline_of(job) == ["3 S>Z", "cut 2 C"] and job.is_well_formed()
+}
+
+test "a stack that has outgrown its lock can be locked again" {
+  var job = locked_sides()
+  job.wardrobes = 2
+  job.stock[0].count = 5
+  stack = stacks_in(job)[0]
+  expect stack.count == 5 and not is_locked(stack, job)
+  lock(edit job, stack, survey_of(job))
+  job.new_parts[0].panel.length = 100
+  expect outline_of(job)[0] == "5 S>A+B" and job.is_well_formed()
+}
+
+fn cutting_of(stack: Stack) -> (Text, List<Placement>, List<SawCut>) {
+  (stack.id(), stack.pairings.map(pairing => pairing.at), stack.cuts)
+}
+
+test "no lock changes the plan, and a locked stack is cut the same when more is needed" {
+  set_time_limit(120s)
+  var rng = random.new(15), locks = 0
+  for _ in 0..60 {
+    var job = crowded_job(edit rng)
+    for _ in 0..2 {
+      stacks = stacks_in(job)
+      chosen = stacks.filter(stack => stack.fate() != :scrap and rng.below(2) == 0)
+      for stack in chosen {
+        lock(edit job, stack, survey_of(job))
+        expect stacks_in(job) == stacks and is_locked(stack, job) and job.is_well_formed()
+        locks += 1
+      }
+
+      job.new_parts[rng.below(4)].quantity += 1 + rng.below(5)
+      job.stock[rng.below(3)].count += rng.below(2)
+      after = stacks_in(job)
+      for stack in chosen {
+        expect after.any(it => it.count >= stack.count and cutting_of(it) == cutting_of(stack))
+      }
+    }
+  }
+
+  expect locks > 100
+}
