@@ -96,15 +96,13 @@ pub fn make_move(move: Move) {
 
 // Keeps a stack as it is, whatever else changes.
 pub fn lock(stack: Stack) {
-  known = copy @survey
-  change(it => moves.lock(edit it, stack, known))
+  (shown, known) = (copy @stacks, copy @survey)
+  change(it => moves.lock(edit it, stack, shown, known))
 }
 
 pub fn is_locked(stack: Stack) -> Bool { moves.is_locked(stack, @job) }
 
-pub fn unlock(stack: Stack) {
-  change(it => it.overrides.unlock(stack.piece.code, stack.codes()))
-}
+pub fn unlock(stack: Stack) { change(it => moves.unlock(edit it, stack)) }
 
 pub fn release(override: Override) { change(it => it.overrides.release(override)) }
 

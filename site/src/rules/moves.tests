@@ -1,5 +1,6 @@
 import random
 import ../lists/sample { sample_job }
+import ./jobs { crowded_job, job_of, outline_of, sides, stacks_in, survey_of, three_parts }
 import ./outcome { all_stacks }
 import ./planner { propose }
 
@@ -18,14 +19,14 @@ test "each of a long run of moves does what it says, and undoes none of the othe
       none
     }
 
-    move = Move { piece: stack.piece.code, from: stack.new_code(), to, count: 1 + rng.below(20) }
+    move = Move { piece: stack.piece.code, from: stack.codes(), to, count: 1 + rng.below(20) }
     count = move.room(job, before)
-    if count == 0 or move.from == to { continue }
+    if count == 0 or move.from == codes_of(to) { continue }
 
     move.apply(edit job, before)
     made += 1
     after = all_stacks(propose(job, survey))
-    for (part, change) in [(move.from, 0 - count), (to, count)] {
+    for (part, change) in [(move.from.first(), 0 - count), (to, count)] {
       if part is none { continue }
       expect pieces_in(after, move.piece, codes_of(part))
         == pieces_in(before, move.piece, codes_of(part)) + change
@@ -50,7 +51,103 @@ test "scrapping one more piece scraps just one, though an older override asked f
   job.overrides.set("FS", "PL", 6)
   survey = Survey(job.old_parts(), job.new_parts, job.shop)
   before = all_stacks(propose(job, survey))
-  Move { piece: "FS", from: "PL", to: none, count: 1 }.apply(edit job, before)
+  Move { piece: "FS", from: ["PL"], to: none, count: 1 }.apply(edit job, before)
   after = all_stacks(propose(job, survey))
   expect pieces_in(before, "FS", []) == 4 and pieces_in(after, "FS", []) == 5
+}
+
+fn after_move(edit job: Job, from: List<Text>, to: Text?, count: Size = 1) -> List<Text> {
+  Move { piece: "S", from, to, count }.apply(edit job, stacks_in(job))
+  outline_of(job)
+}
+
+test "a side that's scrapped makes nothing, and one that's moved to a top makes two" {
+  var job = job_of(sides, three_parts, cut: 3)
+  var other = copy job
+  expect after_move(edit job, ["A", "B"], none)
+    == ["2 S>A+B", "1 S>", "cut 1 A", "cut 1 B", "cut 2 C"]
+  expect after_move(edit other, ["A", "B"], "C") == ["2 S>A+B", "1 S>C+C", "cut 1 A", "cut 1 B"]
+
+  // Only one top of the two was her choice, so there's room for another side.
+  expect after_move(edit other, ["A", "B"], "C") == ["1 S>A+B", "2 S>B+C", "cut 2 A"]
+}
+
+test "a moved piece's offcut can make what the stack that it left did" {
+  var job =
+    job_of(sides, "A,,1,Oak,1400,580,18,l,,\nB,,1,Oak,690,580,18,l,,\nC,,1,Oak,1300,580,18,l,,")
+  expect after_move(edit job, ["A", "B"], "C") == ["1 S>B+C", "cut 1 A"]
+}
+
+test "twins in the scrap don't take a moved piece's place, and another stack makes what it did" {
+  var job = job_of(sides, "H,,10,Oak,500,560,18,l,,", cut: 5)
+  expect outline_of(job) == ["2 S>H+H+H+H", "1 S>H+H", "2 S>"]
+  expect after_move(edit job, ["H", "H", "H", "H"], none)
+    == ["1 S>H+H+H+H", "1 S>H+H", "3 S>", "cut 4 H"]
+  expect after_move(edit job, [], "H") == ["2 S>H+H+H+H", "1 S>H+H", "2 S>"]
+}
+
+test "a moved stack can be locked, which then holds its pieces in place of the move" {
+  var job = job_of(sides, three_parts, cut: 3)
+  _ = after_move(edit job, ["A", "B"], "C")
+  stacks = stacks_in(job)
+  expect not is_locked(stacks[1], job)
+  lock(edit job, stacks[1], stacks, survey_of(job))
+  job.new_parts[2].panel.length = 500
+  job.new_parts[2].quantity = 9
+  job.stock[0].count = 4
+  expect outline_of(job) == ["1 S>C+C+C+C", "2 S>A+B", "1 S>C+C", "cut 1 A", "cut 1 B", "cut 3 C"]
+}
+
+fn is_followed(override: Override, stacks: [Stack]) -> Bool {
+  if override.kind == :moved {
+    pieces_making(stacks, override.piece, override.codes()[0]) >= override.count
+  } else {
+    pieces_in(stacks, override.piece, override.codes()) >= override.count
+  }
+}
+
+test "with several parts to a piece, each move and lock does what it says, and undoes no other" {
+  set_time_limit(120s)
+  var rng = random.new(16), made = 0
+  for _ in 0..60 {
+    var job = crowded_job(edit rng)
+    survey = survey_of(job)
+    for _ in 0..8 {
+      before = all_stacks(propose(job, survey))
+      stack = before.get(rng.below(max(1, before.size))) else break
+      if stack.fate() != :scrap and rng.below(3) == 0 {
+        lock(edit job, stack, before, survey)
+        expect all_stacks(propose(job, survey)) == before
+        continue
+      }
+
+      from = job.stock.find_where(batch => batch.part == stack.piece) else panic("it's in stock")
+      target = rng.below(4)
+      to: Text? = if survey.fits[from][target] is :possible(_, _) and rng.below(4) > 0 {
+        job.new_parts[target].code
+      } else {
+        none
+      }
+
+      move = Move { piece: stack.piece.code, from: stack.codes(), to, count: 1 + rng.below(2) }
+      count = move.room(job, before)
+      if count == 0 or move.from == codes_of(to) { continue }
+
+      move.apply(edit job, before)
+      made += 1
+      after = all_stacks(propose(job, survey))
+      if stack.fate() != :scrap {
+        expect pieces_in(after, move.piece, move.from) >= stack.count - count
+      }
+
+      if to is some(code) {
+        expect pieces_making(after, move.piece, code)
+          >= pieces_making(before, move.piece, code) + count
+      }
+
+      expect job.is_well_formed() and job.overrides.all.all(it => is_followed(it, after))
+    }
+  }
+
+  expect made > 100
 }

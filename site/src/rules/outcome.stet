@@ -50,7 +50,7 @@ pub fn Stack.places(self) -> List<Bounds> {
   @pairings.map(pairing => footprint(@piece.panel, pairing.part.panel, pairing.at))
 }
 
-pub fn Stack.new_code(self) -> Text? { @codes().first() }
+pub fn Stack.makes(self, code: Str) -> Bool { @pairings.any(pairing => pairing.part.code == code) }
 
 // A lock that holds `count` of its pieces to their parts.
 pub fn Stack.as_lock(self, count: Size) -> Override {
@@ -70,9 +70,7 @@ pub fn Stack.is_cut_as(self, lock: Override) -> Bool {
   @piece.code == lock.piece and @codes() == lock.codes() and @as_lock(0).shares == lock.shares
 }
 
-pub fn Stack.has_new_role(self) -> Bool {
-  not @pairings.is_empty() and not @codes().has(@piece.code)
-}
+pub fn Stack.has_new_role(self) -> Bool { not @pairings.is_empty() and not @makes(@piece.code) }
 
 // Tells a stack from the others in its plan, and stays the same when the plan changes. It's part of
 // the plan's mark.

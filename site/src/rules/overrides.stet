@@ -9,6 +9,8 @@ pub type Kind =
   | exact
   // They make just its parts.
   | locked
+  // They make its part, and the rest of each is planned like any offcut.
+  | moved
 
 // One of several parts that a piece makes, and where it was when the override was made.
 pub data Share { part: Text, at: Placement }
@@ -26,6 +28,8 @@ pub data Override {
   // Planning round a lock could lead to another plan than the one that was locked. So a new lock
   // doesn't bind the planner for as long as the plan keeps to it anyway.
   is_binding: Bool = true,
+  // How many of its pieces a new lock takes over from moves, once it binds.
+  from_moves: Size = 0,
 }
 
 // The codes of the parts that each piece makes, as `Stack.codes` gives them.
@@ -57,7 +61,16 @@ pub fn Overrides.count(self, piece: Str, part: Text?) -> Size? {
 
 // How many pieces are held to just these parts.
 pub fn Overrides.held(self, piece: Str, codes: [Text]) -> Size {
-  @all.sum(other => if other.is_for(piece, codes) { other.count } else { 0 })
+  @all.sum(other => if other.holds(piece, codes) { other.count } else { 0 })
+}
+
+fn Override.holds(self, piece: Str, codes: [Text]) -> Bool {
+  @is_for(piece, codes) and @kind != :moved and @count > 0
+}
+
+// How many pieces have been moved to this part.
+pub fn Overrides.moved(self, piece: Str, part: Text) -> Size {
+  @all.first_where(other => other.kind == :moved and other.is_for(piece, [part]))?.count else 0
 }
 
 // Whether the planner has to leave this pairing alone.
@@ -71,19 +84,26 @@ pub fn Overrides.release(edit self, override: Override) {
 }
 
 pub fn Overrides.unlock(edit self, piece: Str, codes: [Text]) {
-  @all.retain(other => not other.is_for(piece, codes))
+  @all.retain(other => not other.holds(piece, codes))
 }
 
-pub fn Overrides.set(edit self, piece: Str, part: Text?, count: Size) {
+pub fn Overrides.forget(edit self, piece: Str, part: Text?) {
+  @all.retain(other => not other.is_for(piece, codes_of(part)))
+}
+
+// Puts one override in place of all that there are for this pairing.
+pub fn Overrides.set(edit self, piece: Str, part: Text?, count: Size, kind: Kind = :exact) {
   @bind()
-  @unlock(piece, codes_of(part))
-  if count > 0 or part is not none { @add(Override { piece, part, count }) }
+  @forget(piece, part)
+  if count > 0 or part is not none { @add(Override { piece, part, count, kind }) }
 }
 
 // Puts it first, with the pieces of any that says the same.
 pub fn Overrides.add(edit self, take override: Override) {
   if @all.find_where(other => other.id() == override.id()) is some(i) {
-    override.count += @all.remove(i).count
+    older = @all.remove(i)
+    override.count += older.count
+    override.from_moves += older.from_moves
   }
 
   @all.insert(0, override)
@@ -93,7 +113,22 @@ pub fn Overrides.binding(self) -> Overrides { Overrides { all: @all.filter(it =>
 
 // Has every lock bind the planner from now on.
 pub fn Overrides.bind(edit self) {
-  for override in reverse replace(edit @all, []) { @add(Override { ..override, is_binding: true }) }
+  for override in reverse replace(edit @all, []) {
+    var owed = override.from_moves
+    for edit older in @all {
+      if older.kind == :moved
+          and older.piece == override.piece
+          and override.codes().has(older.part else continue) {
+        taken = min(owed, older.count)
+        older.count -= taken
+        owed -= taken
+      }
+    }
+
+    @add(Override { ..override, is_binding: true, from_moves: 0 })
+  }
+
+  @all.retain(override => override.kind != :moved or override.count > 0)
 }
 
 pub fn Overrides.rename_part(edit self, from: Str, to: Str) {

@@ -57,8 +57,8 @@ pub fn plan_that_keeps_new_locks(job: Job, survey: Survey) -> Plan? {
 }
 
 // What the overrides leave for the planner to go on from. `lots` are final, and `settled` has how
-// each that was locked is cut.
-data Followed { lots: List<Lot> = [], settled: Settled = Map() }
+// each is cut. The pieces that were `moved` have offcuts still to plan.
+data Followed { lots: List<Lot> = [], settled: Settled = Map(), moved: List<Supply> = [] }
 
 fn plan_round(overrides: Overrides, job: Job, survey: Survey) -> Plan {
   claim result.stock == job.stock and result.needs == job.needs() and result.shop == job.shop
@@ -128,7 +128,7 @@ fn shared_lots(
   blanks: [Blank],
 ) -> List<Lot> {
   order = in_code_order(job.old_parts())
-  supplies = order.map(from => {
+  var supplies = order.map(from => {
     barred = in_code_order(job.new_parts).filter(to => {
       overrides.closes(job.stock[from].part.code, job.new_parts[to].code, can_make_several: true)
     })
@@ -136,6 +136,7 @@ fn shared_lots(
     Supply { from, count: free[from], barred }
   })
 
+  supplies.extend(followed.moved)
   var one_each = Proposal(blanks, job.new_parts, supplies, unmet)
   var mixed = copy one_each
   by_part = matched.sorted_by(lot => job.new_parts[lot.layout.parts[0].to].code[..])
@@ -204,11 +205,19 @@ fn follow(
     layout = layout_for(override, from, plan.to_cut, edit followed.settled, job, survey) else break
     made = plan.salvage(Lot { from, count: count - done, layout })
     if made == 0 { break }
-    followed.lots.push(Lot { from, count: made, layout })
+    followed.record(Lot { from, count: made, layout }, override, job.shop)
     done += made
   }
 
   done
+}
+
+fn Followed.record(edit self, lot: Lot, override: Override, shop: Shop) {
+  if override.kind == :moved and shop.can_make_several {
+    @moved.push(Supply { from: lot.from, count: lot.count, first: lot.layout.parts[0].to })
+  } else {
+    @lots.push(lot)
+  }
 }
 
 fn layout_for(

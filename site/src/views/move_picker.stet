@@ -20,6 +20,9 @@ pub view MovePicker(stack: Stack, on.move: Move) {
         "Pieces to move" <input type="number" min="1" max={stack.count} value={edit @wanted}/>
       </label>
     </header>
+    if state.job.shop.can_make_several and not @choices.is_empty() {
+      <small>"The rest of each piece that you move is planned like any offcut."</small>
+    }
     if @count == 0 {
       <p class="danger" role="alert">"Enter a number from 1 to {stack.count}."</p>
     }
@@ -37,7 +40,7 @@ pub view MovePicker(stack: Stack, on.move: Move) {
 fn other_pairings(stack: Stack) -> List<Pairing> {
   var pairings = List<Pairing>()
   for (part, fit) in state.fits_of(stack.piece.code) {
-    if fit is :possible(at, _) and stack.new_code() != part.code {
+    if fit is :possible(at, _) and not stack.makes(part.code) {
       pairings.push(Pairing(stack.piece, part, at))
     }
   }
@@ -48,7 +51,7 @@ fn other_pairings(stack: Stack) -> List<Pairing> {
 view Choice(stack: Stack, pairing: Pairing?, count: Size, on.move: Move) {
   live move = Move {
     piece: stack.piece.code,
-    from: stack.new_code(),
+    from: stack.codes(),
     to: pairing.map(paired => paired.part.code),
     count,
   }

@@ -1,7 +1,7 @@
 // Everything that the supervisor has decided for herself, with a way to hand each back.
 import icons { Icon }
 import ../rules/job { Design }
-import ../rules/moves { pieces_in }
+import ../rules/moves { pieces_in, pieces_making }
 import ../rules/overrides { Override }
 import ../rules/panel { mm_text }
 import ../state
@@ -33,7 +33,15 @@ fn describe(override: Override) -> Text {
   piece = title_of(:previous, override.piece)
   parts = tally_text(override.codes().map(code => title_of(:revised, code)))
   if override.part is none { return "Scrap {override.count} × {piece}" }
-  if override.count == 0 { return "Make no {parts} from {piece}" }
+  if override.count == 0 {
+    is_made = override.codes().any(code => pieces_making(state.stacks, override.piece, code) > 0)
+    return "Make no {if is_made { "more " } else { "" }}{parts} from {piece}"
+  }
+
+  if override.kind == :moved and state.job.shop.can_make_several {
+    return "Make {override.count} × {parts} from {piece}, and use the offcuts"
+  }
+
   if override.shares.is_empty() { return "Make {override.count} × {parts} from {piece}" }
   "Make {parts} from {if override.count == 1 { "" } else { "each of " }}{override.count} × {piece}"
 }
@@ -45,7 +53,12 @@ fn title_of(design: Design, code: Str) -> Text {
 // A later change to a part, a setting or a count can leave an override that the plan can't follow.
 fn trouble_with(override: Override) -> Text? {
   codes = override.codes()
-  planned = pieces_in(state.stacks, override.piece, codes)
+  planned = if override.kind == :moved and codes is [code] {
+    pieces_making(state.stacks, override.piece, code)
+  } else {
+    pieces_in(state.stacks, override.piece, codes)
+  }
+
   if planned >= override.count { return none }
   is_several = codes.size > 1
   if is_several and not state.job.shop.can_make_several {

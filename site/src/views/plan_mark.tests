@@ -117,10 +117,12 @@ fn papers_of(job: Job, plan: Plan) -> Papers {
     var steps = List<Text>()
     if stack.pairings.first() is some(pairing) {
       steps = stack_steps(stack, plan.shop.kerf)
-      if pairing.work.is_needed() { papers.tickets.push((stack.piece.code, stack.new_code())) }
+      if pairing.work.is_needed() {
+        papers.tickets.push((stack.piece.code, stack.codes().first()))
+      }
     }
 
-    _ = papers.stacks.add((stack.piece.code, stack.new_code(), stack.count, steps))
+    _ = papers.stacks.add((stack.piece.code, stack.codes().first(), stack.count, steps))
   }
 
   for to, need in plan.needs {

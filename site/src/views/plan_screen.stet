@@ -3,6 +3,7 @@ import icons { Icon }
 import ../drawing/overlay { Thumbnail }
 import ../rules/moves { Move }
 import ../rules/outcome { Stack }
+import ../rules/overrides { codes_of }
 import ../screens
 import ../state
 import ./instructions { brief_work }
@@ -33,18 +34,18 @@ fn missing_entry() -> Text? {
 }
 
 view Proposal() {
-  var chosen: (Text, Text?)? = none
+  var chosen: (Text, List<Text>)? = none
   live shown = stack_to_show(state.stacks, @chosen)
 
   // Brings the stack's drawing into view. On a narrow screen, it's below the list.
-  fn choose(piece: Text, part: Text?) {
-    @chosen = (piece, part)
+  fn choose(piece: Text, codes: List<Text>) {
+    @chosen = (piece, codes)
     Window.scroll("detail", 0, 0)
     if Window.matches_media("(width < 60rem)") { Window.scroll_to("detail") }
   }
 
   fn make_move(move: Move) {
-    choose(move.piece, move.to)
+    choose(move.piece, codes_of(move.to))
     state.make_move(move)
   }
 
@@ -64,7 +65,7 @@ view Proposal() {
             <StackRow
               stack={stack}
               is_shown={@shown?.id() == stack.id()}
-              on.choose={choose(stack.piece.code, stack.new_code())}
+              on.choose={choose(stack.piece.code, stack.codes())}
             />
           }
         </section>
@@ -78,10 +79,13 @@ view Proposal() {
   </div>
 }
 
-// If the chosen stack has left the plan, another of the same old part takes its place.
-fn stack_to_show(stacks: [Stack], chosen: (Text, Text?)?) -> Stack? {
-  (piece, part) = chosen else return stacks.first()
-  stacks.min_by(stack => (stack.piece.code != piece, stack.new_code() != part))
+// If the chosen stack has left the plan, another of the same old part takes its place, and one that
+// makes some of the same parts if there is one.
+fn stack_to_show(stacks: [Stack], chosen: (Text, List<Text>)?) -> Stack? {
+  (piece, codes) = chosen else return stacks.first()
+  stacks.min_by(stack => {
+    (stack.piece.code != piece, stack.codes() != codes, not codes.any(code => stack.makes(code)))
+  })
 }
 
 view StackRow(stack: Stack, is_shown: Bool, on.choose) {
