@@ -104,6 +104,7 @@ pub fn is_locked(stack: Stack) -> Bool { moves.is_locked(stack, @job) }
 
 pub fn unlock(stack: Stack) { change(it => moves.unlock(edit it, stack)) }
 
+pub fn strike(piece: Str, part: Text) { change(it => it.overrides.strike(piece, part)) }
 pub fn release(override: Override) { change(it => it.overrides.release(override)) }
 
 pub fn release_all() { change(it => it.overrides.all.clear()) }

@@ -89,7 +89,7 @@ pub fn pieces_making(stacks: [Stack], piece: Str, part: Str) -> Size {
 pub fn Move.room(self, job: Job, stacks: [Stack]) -> Size {
   available = min(@count, pieces_in(stacks, @piece, @from))
   code = @to else return available
-  if @from.has(code) { return 0 }
+  if @from.has(code) or job.overrides.is_struck(@piece, code) { return 0 }
   needed = job.needs().first_where(batch => batch.part.code == code)?.count else 0
   var overrides = copy job.overrides
   hold_makers(edit overrides, @piece, [code], stacks)

@@ -151,3 +151,20 @@ test "with several parts to a piece, each move and lock does what it says, and u
 
   expect made > 100
 }
+
+test "a part that's struck off isn't made by the planner, a lock, a move or a moved piece's offcut" {
+  var job = job_of(sides, three_parts, cut: 3)
+  _ = after_move(edit job, ["A", "B"], "C")
+  job.new_parts[2].quantity = 1
+  expect outline_of(job) == ["2 S>A+B", "1 S>B+C", "cut 1 A"]
+  job.overrides.strike("S", "B")
+  expect after_move(edit job, ["A"], "B") == ["2 S>A", "1 S>C", "cut 1 A", "cut 3 B"]
+  job.overrides.release(copy job.overrides.all[0])
+  expect outline_of(job) == ["2 S>A+B", "1 S>B+C", "cut 1 A"]
+
+  job.overrides.strike("S", "C")
+  for can_make_several in [true, false] {
+    job.shop.can_make_several = can_make_several
+    expect not stacks_in(job).any(stack => stack.makes("C"))
+  }
+}

@@ -2,8 +2,8 @@
 // list that's loaded again.
 import ./fit { Placement }
 
-// What an override says of its `count` pieces. While a piece may make only one part, they all mean
-// what `exact` does.
+// What an override says of its `count` pieces. While a piece may make only one part, `locked` and
+// `moved` mean what `exact` does.
 pub type Kind =
   // They make just its parts, and the planner makes those of no other piece of that old part.
   | exact
@@ -11,6 +11,8 @@ pub type Kind =
   | locked
   // They make its part, and the rest of each is planned like any offcut.
   | moved
+  // It has no pieces, and none of that old part makes its part, whatever other overrides say.
+  | struck
 
 // One of several parts that a piece makes, and where it was when the override was made.
 pub data Share { part: Text, at: Placement }
@@ -44,7 +46,7 @@ pub fn Override.id(self) -> (Text, List<Text>, Kind, Bool) {
 }
 
 fn Override.is_for(self, piece: Str, codes: [Text]) -> Bool {
-  @piece == piece and @codes() == codes
+  @piece == piece and @kind != :struck and @codes() == codes
 }
 
 // The newest is first, and wins if there aren't pieces enough for all.
@@ -73,8 +75,18 @@ pub fn Overrides.moved(self, piece: Str, part: Text) -> Size {
   @all.first_where(other => other.kind == :moved and other.is_for(piece, [part]))?.count else 0
 }
 
+pub fn Overrides.is_struck(self, piece: Str, part: Text) -> Bool {
+  @all.any(other => other.kind == :struck and other.piece == piece and other.part == part)
+}
+
+pub fn Overrides.strike(edit self, piece: Str, part: Text) {
+  @bind()
+  @add(Override { piece, part, count: 0, kind: :struck })
+}
+
 // Whether the planner has to leave this pairing alone.
 pub fn Overrides.closes(self, piece: Str, part: Text, can_make_several: Bool) -> Bool {
+  if @is_struck(piece, part) { return true }
   if not can_make_several { return @count(piece, part) is not none }
   @all.any(other => other.piece == piece and other.kind == :exact and other.codes().has(part))
 }

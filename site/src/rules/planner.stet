@@ -136,7 +136,10 @@ fn shared_lots(
     Supply { from, count: free[from], barred }
   })
 
-  supplies.extend(followed.moved)
+  for moved in followed.moved {
+    supplies.push(Supply { ..moved, barred: struck_off(moved.from, job) })
+  }
+
   var one_each = Proposal(blanks, job.new_parts, supplies, unmet)
   var mixed = copy one_each
   by_part = matched.sorted_by(lot => job.new_parts[lot.layout.parts[0].to].code[..])
@@ -228,16 +231,24 @@ fn layout_for(
   job: Job,
   survey: Survey,
 ) -> Layout? {
+  var limits: List<Size> = unmet
+  for to in struck_off(from, job) { limits[to] = 0 }
+
   if override.codes() is [code] {
     to = try job.new_parts.find_where(part => part.code == code)
-    return lot_of_one(from, to, 1, survey.fits)?.layout
+    return if limits[to] == 0 { none } else { lot_of_one(from, to, 1, survey.fits)?.layout }
   }
 
   if not job.shop.can_make_several { return none }
   blank = survey.blanks[from]
-  spots = locked_spots(override, unmet, job.stock[from].part, job.new_parts, blank, job.shop)
+  spots = locked_spots(override, limits, job.stock[from].part, job.new_parts, blank, job.shop)
   if spots.is_empty() { return none }
   layout_of(settled.get_or_insert((from, parts_in(spots)), spots), blank)
+}
+
+fn struck_off(from: Size, job: Job) -> List<Size> {
+  in_code_order(job.new_parts)
+    .filter(to => job.overrides.is_struck(job.stock[from].part.code, job.new_parts[to].code))
 }
 
 // Every piece is free, unless it has really been paired or the supervisor has said to scrap it.

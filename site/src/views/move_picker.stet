@@ -82,7 +82,13 @@ view Choice(stack: Stack, pairing: Pairing?, count: Size, on.move: Move) {
       if pairing is not none { <small>{brief_work(@alone)}</small> }
       if @room < count {
         <small class="limit">
-          if @room == 0 { "No more are needed" } else { "Room for only {@room}" }
+          if @move.to is some(code) and state.job.overrides.is_struck(stack.piece.code, code) {
+            "You struck it off"
+          } else if @room == 0 {
+            "No more are needed"
+          } else {
+            "Room for only {@room}"
+          }
         </small>
       }
     </span>

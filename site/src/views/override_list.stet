@@ -33,6 +33,7 @@ fn describe(override: Override) -> Text {
   piece = title_of(:previous, override.piece)
   parts = tally_text(override.codes().map(code => title_of(:revised, code)))
   if override.part is none { return "Scrap {override.count} × {piece}" }
+  if override.kind == :struck { return "Strike {parts} off every {piece}" }
   if override.count == 0 {
     is_made = override.codes().any(code => pieces_making(state.stacks, override.piece, code) > 0)
     return "Make no {if is_made { "more " } else { "" }}{parts} from {piece}"
@@ -66,9 +67,13 @@ fn trouble_with(override: Override) -> Text? {
   }
 
   for (part, fit) in state.fits_of(override.piece) {
-    if codes.has(part.code) and fit is :impossible(obstacle) {
-      return "not followed{if is_several { " for {part.title()}" } else { "" }}: {obstacle.reason.lower_ascii()}"
+    if not codes.has(part.code) { continue }
+    verdict: Text = if is_several { "not followed for {part.title()}" } else { "not followed" }
+    if state.job.overrides.is_struck(override.piece, part.code) {
+      return "{verdict}: you struck it off"
     }
+
+    if fit is :impossible(obstacle) { return "{verdict}: {obstacle.reason.lower_ascii()}" }
   }
 
   if is_several and not state.has_room_for(override) {

@@ -1,7 +1,7 @@
 // The page, when a piece may make several parts.
 import random
 import test_tabs { BrowserTab, css, open_tab }
-import ../rules/jobs { headings }
+import ../rules/jobs { headings, sides, three_parts }
 
 with test_tabs
 
@@ -142,4 +142,66 @@ test "a job of 40 parts in each list and 500 wardrobes follows a change of count
   tab.type("Pieces cut of O1", "77")
   tab.click("Plan")
   expect tab.texts(css(".stacks h2"))[1].starts_with("O1 77 pieces")
+}
+
+fn still_to_cut(tab: BrowserTab) -> List<Text> {
+  tab.click("Cut list")
+  counts = tab.texts(css("td.main-figure"))
+  names = tab.texts(css("tbody tr:has(td + td) td:first-child"))
+  tab.click("Plan")
+  List.filled_by(names.size, i => "{counts[i]} {names[i]}")
+}
+
+fn overrides(tab: BrowserTab) -> List<Text> { tab.texts(css(".overrides p")) }
+
+test "a side is scrapped or moved, or a part is struck off, and each is undone" {
+  set_time_limit(120s)
+  tab = plan_for(sides, three_parts, cut: 3)
+  expect tab.is_visible("3 × S Side → A Divider + B Base") and still_to_cut(tab) == ["2 C Top"]
+  staying = "Make A Divider + B Base from each of 2 × S Side"
+
+  tab.type("Pieces to move", "1")
+  tab.click("Move to Scrap")
+  expect overrides(tab) == ["Scrap 1 × S Side", staying]
+  expect still_to_cut(tab) == ["1 A Divider", "1 B Base", "2 C Top"]
+  tab.click("Undo")
+
+  tab.type("Pieces to move", "1")
+  tab.click("Move to C Top")
+  expect tab.texts(css("#detail h2")) == ["1 × S Side → 2 × C Top"]
+  expect overrides(tab) == ["Make 1 × C Top from S Side, and use the offcuts", staying]
+  expect still_to_cut(tab) == ["1 A Divider", "1 B Base"]
+  tab.click("Undo")
+
+  tab.click("Strike off B Base")
+  tab.reload()
+  expect overrides(tab) == ["Strike B Base off every S Side"] and tab.is_disabled("Move to B Base")
+  expect still_to_cut(tab) == ["1 A Divider", "3 B Base"]
+  tab.click("Release: Strike B Base off every S Side")
+  expect still_to_cut(tab) == ["2 C Top"]
+}
+
+test "a lock keeps the mark, and is listed with the reason once it's impossible" {
+  set_time_limit(120s)
+  tab = plan_for(sides, three_parts, cut: 3)
+  (mark, lock) = (tab.texts(css(".plan-mark")), "Make A Divider + B Base from each of 3 × S Side")
+  tab.click("Lock")
+  tab.reload()
+  expect tab.texts(css(".plan-mark")) == mark and tab.is_visible("Unlock")
+  toggle_several(tab)
+  expect overrides(tab) == ["{lock} (not followed: a piece may make only one part)"]
+  tab.click("Undo")
+
+  set_kerf(tab, "10")
+  expect overrides(tab) == [lock] and still_to_cut(tab) == ["2 C Top"]
+  expect tab.texts(css(".plan-mark")) != mark
+  tab.click("Parts lists")
+  tab.click("Edit new B Base")
+  tab.type("Length in mm", "690.01")
+  tab.click("Save")
+  tab.click("Plan")
+  expect overrides(tab) == [
+    "{lock} (not followed in full: no way was found to fit them on one piece, with a kerf of 10 mm)",
+  ]
+  expect headline(tab)[1] == "3 parts made" and still_to_cut(tab) == ["3 B Base", "2 C Top"]
 }

@@ -25,6 +25,8 @@ figure { margin: 0; border-block: 1px solid var(--border); background: var(--pap
 ol { margin: 0; padding-inline-start: 1.3rem; }
 ul { margin: 0; padding: 0; font-size: 0.85rem; list-style: none; }
 li { margin: 0 0 0.25rem; }
+.parts li { display: flex; gap: 0.5rem; align-items: center; justify-content: space-between; margin: 0; }
+.parts button { flex: none; }
 
 /* This leaves room for the zoom buttons, which would cover a corner of so small a drawing. */
 @media (width < 40rem) {

@@ -37,7 +37,7 @@ pub view StackDetail(stack: Stack, on.move: Move) {
     </figure>
     <div class="notes">
       <div class="reading">
-        if stack.pairings.size > 1 { <Parts stack={stack}/> }
+        if stack.fate() != :scrap { <Parts stack={stack}/> }
         <Steps stack={stack}/>
         <Obstacles piece={stack.piece.code}/>
       </div>
@@ -69,9 +69,18 @@ view Parts(stack: Stack) {
       for part in stack.parts() {
         <li>
           <span>
-            "{numbers_of(part, stack)}: " <strong>{part.title()}</strong>
+            if stack.pairings.size > 1 { "{numbers_of(part, stack)}: " }
+            <strong>{part.title()}</strong>
             <span class="muted">" {size_text(part.panel)}"</span>
           </span>
+          <button
+            class="ghost small"
+            aria-label="Strike off {part.title()}"
+            data-tip="No piece of this old part will make it, until you release that"
+            on.click={state.strike(stack.piece.code, part.code)}
+          >
+            "Strike off"
+          </button>
         </li>
       }
     </ul>
