@@ -108,14 +108,16 @@ fn Proposal.least(self, supply: Size) -> List<Spot> {
   if @supplies[supply].first is some(to) { [@blank(supply).by_itself(to)] } else { [] }
 }
 
-// How many times new patterns are looked for: at first, and when only odd pieces are left.
-const first_rounds = 4
-const later_rounds = 1
+// How many times to look for new patterns, if each look is at this many supplies. A long list gets
+// fewer, so as not to keep anyone waiting, and so do the odd pieces that the first mix leaves.
+fn rounds_for(supplies: Int, is_first: Bool) -> Int {
+  if is_first { (160 / supplies).clamp(4, 16) } else { (24 / supplies).clamp(1, 6) }
+}
 
 // Finds the best mix of patterns as if pieces could be cut in fractions, cuts the whole pieces of
 // that mix, and does the same with what's left.
 pub fn Proposal.cut_by_best_mix(edit self) {
-  var patterns = List<Pattern>(), rounds = first_rounds
+  var patterns = List<Pattern>(), is_first = true
   for supply, given in @supplies {
     for to in in_code_order(@parts) {
       if given.first is none
@@ -127,8 +129,10 @@ pub fn Proposal.cut_by_best_mix(edit self) {
   }
 
   loop {
+    supplies = @spare.count(spare => spare > 0)
+    if supplies == 0 { return }
     patterns.retain(pattern => @room(pattern.supply, pattern.spots) > 0)
-    var amounts = @best_mix(edit patterns, rounds)
+    var amounts = @best_mix(edit patterns, rounds_for(supplies, is_first))
     amounts.sort_with((a, b) => a.1 > b.1)
     has_whole = (amounts.first() else return).1 > 0.999
     for place, (i, amount) in amounts {
@@ -138,7 +142,7 @@ pub fn Proposal.cut_by_best_mix(edit self) {
       _ = @cut(patterns[i].supply, patterns[i].spots, count)
     }
 
-    rounds = later_rounds
+    is_first = false
   }
 }
 
@@ -159,15 +163,22 @@ fn Proposal.best_mix(self, edit patterns: List<Pattern>, rounds: Int) -> List<(S
   for _ in 0..rounds {
     known = patterns.size
     worths = List.filled_by(areas.size, to => areas[to] - mix.prices[rows[to]])
+    var ideas = List<(Size, List<Spot>)>()
+    for (i, _) in mix.contents() { ideas.append(@lighter(patterns[i])) }
+
     for supply, spare in @spare {
       if spare == 0 { continue }
       for spots in good_packings(@supplies[supply].first, @wants(supply, worths), @blank(supply)) {
-        if spots.size == 1 or not @may_pay(supply, spots, mix, rows) { continue }
-        pattern = @pattern(supply, spots)
-        if mix.would_gain(@recipe(pattern, rows)) {
-          mix.add(@recipe(pattern, rows))
-          patterns.push(pattern)
-        }
+        ideas.push((supply, spots))
+      }
+    }
+
+    for (supply, spots) in ideas {
+      if spots.size == 1 or not @may_pay(supply, spots, mix, rows) { continue }
+      pattern = @pattern(supply, spots)
+      if mix.would_gain(@recipe(pattern, rows)) {
+        mix.add(@recipe(pattern, rows))
+        patterns.push(pattern)
       }
     }
 
@@ -176,6 +187,19 @@ fn Proposal.best_mix(self, edit patterns: List<Pattern>, rounds: Int) -> List<(S
   }
 
   mix.contents()
+}
+
+// The pattern with one part fewer, for each of its new parts, in case that's less work elsewhere.
+fn Proposal.lighter(self, pattern: Pattern) -> List<(Size, List<Spot>)> {
+  var found = List<(Size, List<Spot>)>()
+  if pattern.spots.size <= 2 { return found }
+  for to in Set.of(@extras(pattern.supply, pattern.spots)) {
+    var spots = copy pattern.spots
+    _ = spots.remove(spots.find_last_where(spot => spot.to == to) else panic("it's an extra"))
+    found.push((pattern.supply, spots))
+  }
+
+  found
 }
 
 // Whether a packing would pay if it took no work, which is quick to tell.

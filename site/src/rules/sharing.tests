@@ -1,4 +1,5 @@
 import random
+import ../lists/sample { sample_job }
 import ./job { Job }
 import ./jobs { crowded_job, job_of, outline_of, plan_of, stacks_in }
 import ./outcome { Stack, all_stacks, area_saved }
@@ -90,4 +91,11 @@ test "several parts never save less than one, and the lists' order changes nothi
   }
 
   expect better > 75
+}
+
+test "a part that takes one cut from a piece of its own isn't sawn out of an offcut" {
+  var job = sample_job
+  job.shop.can_make_several = true
+  job.new_parts.append(job_of(side, "TF,Tray,1,Oak,180,450,18,l,W1,90 415 5").new_parts)
+  expect stacks_in(job).all(stack => stack.piece.code == "DF" or not stack.makes("TF"))
 }
