@@ -1,4 +1,5 @@
 import test_tabs { BrowserTab, css, open_tab }
+import ./views/opening { open_with_one_part_each }
 
 with test_tabs
 
@@ -174,7 +175,7 @@ fn read_screens(tab: BrowserTab, selector: Str, is_printed: Bool) -> List<Text> 
 test "no paper of one plan reads like a paper of another, however small the change" {
   set_time_limit(120s)
   papers = ".screen-header, .ticket, .summary"
-  tab = open_tab("/")
+  tab = open_with_one_part_each()
   var seen = Set.of(read_screens(tab, papers, is_printed: true))
   for (opener, field, text) in [
     ("", "Pieces cut of BK Back", "5"),

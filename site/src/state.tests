@@ -29,6 +29,7 @@ test "a job from the first release opens whole, with its settings and its plan" 
   set_time_limit(120s)
   tab = open_first_release_job()
   expect tab.texts(css(".overrides p")) == ["Make 2 × B Side from A Top"]
+  expect tab.texts(css(".plan-mark")) == ["Plan mark 7487-0732"]
   tab.click("Tickets")
   expect tab.texts(css("tbody tr:has(td + td)")) == [
     "A Top 1000 × 400 × 18 2 Ticket 1 B Side",
@@ -45,6 +46,7 @@ test "a job from the first release opens whole, with its settings and its plan" 
   tab.click("Parts lists")
   expect tab.value("Job") == "Order 7" and tab.is_checked("Pieces may be flipped over")
   expect tab.value("Least gap from cut to old hole, in mm").to_float() == 4.5
+  expect not tab.is_checked("A piece may make several parts")
 }
 
 test "a saved part with an impossible hole can't be saved again until the hole is put right" {

@@ -19,7 +19,7 @@ pub const sample_job = Job {
   new_parts: parts_in(new_list),
   wardrobes: 12,
   // A browser with no saved job begins with these settings, and each job hands them to the next.
-  shop: Shop { can_flip: false },
+  shop: Shop { can_flip: false, can_make_several: true },
 }
 
 fn parts_in(list: Str) -> List<Part> {

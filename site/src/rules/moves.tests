@@ -1,12 +1,15 @@
 import random
 import ../lists/sample { sample_job }
+import ./fit { Shop }
 import ./jobs { crowded_job, job_of, outline_of, sides, stacks_in, survey_of, three_parts }
 import ./outcome { all_stacks }
 import ./planner { propose }
 
+const one_part_each = Job { ..sample_job, shop: Shop { can_flip: false } }
+
 test "each of a long run of moves does what it says, and undoes none of the others" {
   set_time_limit(120s)
-  var job = sample_job, rng = random.new(3), made = 0
+  var job = one_part_each, rng = random.new(3), made = 0
   survey = Survey(job.old_parts(), job.new_parts, job.shop)
   for _ in 0..150 {
     before = all_stacks(propose(job, survey))
@@ -46,7 +49,7 @@ test "each of a long run of moves does what it says, and undoes none of the othe
 }
 
 test "scrapping one more piece scraps just one, though an older override asked for more" {
-  var job = sample_job
+  var job = one_part_each
   job.overrides.set("FS", none, 10)
   job.overrides.set("FS", "PL", 6)
   survey = Survey(job.old_parts(), job.new_parts, job.shop)
@@ -133,6 +136,9 @@ test "with several parts to a piece, each move and lock does what it says, and u
       count = move.room(job, before)
       if count == 0 or move.from == codes_of(to) { continue }
 
+      // The offcut of a piece that was moved earlier is the planner's, and may be pushed out.
+      steady =
+        before.filter(it => it.codes().all(code => job.overrides.moved(move.piece, code) == 0))
       move.apply(edit job, before)
       made += 1
       after = all_stacks(propose(job, survey))
@@ -142,7 +148,7 @@ test "with several parts to a piece, each move and lock does what it says, and u
 
       if to is some(code) {
         expect pieces_making(after, move.piece, code)
-          >= pieces_making(before, move.piece, code) + count
+          >= pieces_making(steady, move.piece, code) + count
       }
 
       expect job.is_well_formed() and job.overrides.all.all(it => is_followed(it, after))

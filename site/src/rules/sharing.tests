@@ -95,7 +95,6 @@ test "several parts never save less than one, and the lists' order changes nothi
 
 test "a part that takes one cut from a piece of its own isn't sawn out of an offcut" {
   var job = sample_job
-  job.shop.can_make_several = true
   job.new_parts.append(job_of(side, "TF,Tray,1,Oak,180,450,18,l,W1,90 415 5").new_parts)
   expect stacks_in(job).all(stack => stack.piece.code == "DF" or not stack.makes("TF"))
 }

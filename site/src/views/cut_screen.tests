@@ -1,9 +1,10 @@
 import test_tabs { css, open_tab }
+import ./opening { open_with_one_part_each }
 
 with test_tabs
 
 test "the cut list is what's needed less what's salvaged, board by board" {
-  tab = open_tab("/")
+  tab = open_with_one_part_each()
   tab.click("Cut list")
   expect tab.texts(css("h1")) == ["99 pieces still to cut"]
   expect tab.texts(css("tbody tr:has(td + td)")) == [
@@ -27,7 +28,7 @@ test "the cut list is what's needed less what's salvaged, board by board" {
 }
 
 test "the download has the numbers to cut, including any that replace scrapped pieces" {
-  tab = open_tab("/")
+  tab = open_with_one_part_each()
   tab.click("10 × FS Filler strip → PL Plinth")
   tab.type("Pieces to move", "3")
   tab.click("Move to Scrap")

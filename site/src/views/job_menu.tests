@@ -1,4 +1,5 @@
 import test_tabs { css, open_tab, role }
+import ./opening { open_with_one_part_each }
 
 with test_tabs
 
@@ -42,7 +43,7 @@ test "everything in the job menu keeps the settings, and asks only if there's ot
 
 test "flipping starts out off, for the sample too, and stays on once it's turned on" {
   set_time_limit(120s)
-  tab = open_tab("/")
+  tab = open_with_one_part_each()
   expect tab.is_visible("117 of 129 pieces saved")
     and tab.is_visible("2 × SL Left side → DV Divider")
   tab.click("Parts lists")

@@ -1,5 +1,6 @@
 import test_tabs { BrowserTab, css, open_tab }
 import ../lists/sample
+import ./opening { open_with_one_part_each }
 
 with test_tabs
 
@@ -110,7 +111,7 @@ test "a saved job that the page couldn't have made is reported, and not planned"
     (`"quantity":4`, `"quantity":70000000000000000`),
     (`"all":[`, `"all":[{"piece":"SL","part":"SL","count":1},`),
   )
-  tab = open_tab("/")
+  tab = open_with_one_part_each()
   tab.click("Lock")
   saved = tab.stored(:local, "salvage-job") else panic("the lock was saved")
   tab.store(:local, "salvage-job", saved.replace(was, now), is_heard: false)

@@ -1,9 +1,10 @@
 import test_tabs { css, open_tab }
+import ./opening { open_with_one_part_each }
 
 with test_tabs
 
 test "some of a stack is moved, and the totals, the list and the detail follow" {
-  tab = open_tab("/")
+  tab = open_with_one_part_each()
   tab.click("9 × HS Hat shelf → HS Hat shelf")
   expect tab.texts(css(".choice strong"))
     == ["Scrap", "SS Small shelf", "PL Plinth", "DF Drawer front"]
@@ -48,7 +49,7 @@ test "more pieces than the stack has can't be moved, and nor can none" {
 }
 
 test "a double click makes one move" {
-  tab = open_tab("/")
+  tab = open_with_one_part_each()
   tab.resize(1400, 1200)
   tab.click("Parts lists")
   tab.click("Pieces may be flipped over")
@@ -68,7 +69,7 @@ test "scrap that an override keeps from a needed part says so" {
 }
 
 test "locking a stack leaves the plan and its order alone" {
-  tab = open_tab("/")
+  tab = open_with_one_part_each()
   rows = tab.texts(css(".stack-row"))
   tab.click("4 × DR Door → DV Divider")
   tab.click("Lock")
@@ -78,7 +79,7 @@ test "locking a stack leaves the plan and its order alone" {
 }
 
 test "pieces that are scrapped one at a time add up, and can be taken back out" {
-  tab = open_tab("/")
+  tab = open_with_one_part_each()
   for _ in 0..3 {
     tab.click(css(`[aria-label$="→ PL Plinth"]`))
     tab.type("Pieces to move", "1")

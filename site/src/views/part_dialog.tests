@@ -1,4 +1,5 @@
 import test_tabs { BrowserTab, css, open_tab }
+import ./opening { open_with_one_part_each }
 
 with test_tabs
 
@@ -8,7 +9,7 @@ fn open_form(tab: BrowserTab, button: Str) {
 }
 
 test "a part that's added by hand gives the scrapped drawer fronts a use" {
-  tab = open_tab("/")
+  tab = open_with_one_part_each()
   open_form(tab, "Add a part to the new list")
   for (field, text) in [
     ("Code", "TF"), ("Name", "Tray"), ("Material", "oak"), ("Length in mm", "180"),

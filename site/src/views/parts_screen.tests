@@ -1,4 +1,5 @@
 import test_tabs { BrowserTab, css, open_tab }
+import ./opening { open_with_one_part_each }
 
 with test_tabs
 
@@ -22,7 +23,8 @@ test "the new design says how each part has changed" {
 }
 
 test "a count that's typed and left reaches the plan" {
-  tab = parts_tab()
+  tab = open_with_one_part_each()
+  tab.click("Parts lists")
   tab.type("Pieces cut of DS Drawer side", "50")
   expect totals(tab) == ["58", "75", "14", "83"]
 }

@@ -1,9 +1,10 @@
 import test_tabs { BrowserTab, css, open_tab }
+import ./opening { open_with_one_part_each }
 
 with test_tabs
 
 test "every old piece of the sample is in one stack" {
-  expect open_tab("/").texts(css(".stack-row")) == [
+  expect open_with_one_part_each().texts(css(".stack-row")) == [
     "12 SL Left side Rework: 1 cut, 1 edge, 2 holes",
     "2 DV Divider Rework: 3 cuts, 1 edge, 4 holes New role",
     "8 SR Right side Rework: 1 cut, 1 edge, 2 holes",

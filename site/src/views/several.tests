@@ -2,15 +2,14 @@
 import random
 import test_tabs { BrowserTab, css, open_tab }
 import ../rules/jobs { headings, sides, three_parts }
+import ./opening { several }
 
 with test_tabs
 
-const several = "A piece may make several parts"
 const kerf = "Saw kerf, in mm"
 
 fn load(tab: BrowserTab, old_rows: Str, new_rows: Str) {
   tab.click("Start your own job")
-  tab.click(several)
   for (design, rows) in [("old", old_rows), ("new", new_rows)] {
     tab.click("Load the {design} list")
     tab.paste("Or paste from a spreadsheet", headings + rows)
@@ -57,7 +56,7 @@ test "five sides make twenty shelves on one ticket, and five with the setting of
     "Take old",
     "S Side",
     "2100 × 580 × 18 Oak, lengthwise grain",
-    "Parts 1–4 of each",
+    "Make new, as parts 1–4",
     "H Shelf",
     "500 × 560 × 18 Oak, lengthwise grain",
     "1",
@@ -204,4 +203,26 @@ test "a lock keeps the mark, and is listed with the reason once it's impossible"
     "{lock} (not followed in full: no way was found to fit them on one piece, with a kerf of 10 mm)",
   ]
   expect headline(tab)[1] == "3 parts made" and still_to_cut(tab) == ["3 B Base", "2 C Top"]
+}
+
+test "the sample starts out making several parts, and is as it was with the setting off" {
+  set_time_limit(120s)
+  tab = open_tab("/")
+
+  // That's 61.72 m², less 2 dividers, with 2 tops, 8 small shelves and 2 plinths more.
+  expect tab.is_visible("They supply 63.08 m² of the 102.35 m² needed for 12 wardrobes.")
+  expect headline(tab) == ["117 of 129 pieces saved", "127 parts made"]
+  expect still_to_cut(tab).has("16 SS Small shelf")
+  tab.click("Parts lists")
+  expect tab.is_checked(several) and tab.value(kerf).to_float() == 4.0
+
+  tab.click(several)
+  tab.type(kerf, "2.5")
+  tab.press("enter")
+  tab.reload()
+  expect tab.is_visible("They supply 61.72 m² of the 102.35 m² needed for 12 wardrobes.")
+  expect tab.is_visible("117 of 129 pieces saved") and tab.is_visible("8124-0549")
+  tab.click("Job menu")
+  tab.click("New job")
+  expect not tab.is_checked(several) and tab.value(kerf).to_float() == 2.5
 }

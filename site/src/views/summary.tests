@@ -1,10 +1,11 @@
 import test_tabs { css, open_tab }
+import ./opening { open_with_one_part_each }
 
 // Worked out by hand from the sample's lists. As they are: 10 filler strips and 32 drawer sides.
 // Reworked: 12 + 8 sides, 16 tops, 28 doors, 9 hat shelves, and the 2 left sides that are spare.
 // Scrapped: 8 drawer fronts and 4 backs. Twelve wardrobes have 216 parts.
 test "the sample's totals" with test_tabs {
-  tab = open_tab("/")
+  tab = open_with_one_part_each()
   expect tab.texts(css("h1")) == ["117 of 129 pieces saved"]
   expect tab.is_visible("117 parts made")
   expect tab.texts(css(".summary dd")) == ["42", "75", "12", "99"]

@@ -103,7 +103,13 @@ view Ticket(stack: Stack, number: Int, total: Int) {
       <End label="Take old" part={stack.piece}/>
       for part in stack.parts() {
         <End
-          label={if is_several { "{numbers_of(part, stack)} of each" } else { "Make new" }}
+          label={
+            if is_several {
+              "Make new, as {numbers_of(part, stack).lower_ascii()}"
+            } else {
+              "Make new"
+            }
+          }
           part={part}
         />
       }

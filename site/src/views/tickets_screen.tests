@@ -1,10 +1,11 @@
 import test_tabs { BrowserTab, css, open_tab, role }
 import ../lists/sample { sample_job }
+import ./opening { open_with_one_part_each }
 
 with test_tabs
 
 test "the sorting sheet sends every piece to a ticket, to assembly or to the scrap" {
-  tab = open_tab("/")
+  tab = open_with_one_part_each()
   tab.click("Tickets")
   expect tab.texts(css("tbody tr:has(td + td)")) == [
     "SL Left side 2100 × 580 × 18 12 Ticket 1 SL Left side",
@@ -67,7 +68,7 @@ fn totals(tab: BrowserTab, names: Str, counts: Str) -> Map<Text, Int> {
 fn cells(number: Int) -> Text { "tbody tr:has(td + td) td:nth-child({number})" }
 
 test "after overrides, the printouts account for every old piece and every new part" {
-  tab = open_tab("/")
+  tab = open_with_one_part_each()
   for (stack, count, target) in [
     ("24 × DR Door → DR Door", "5", "SS Small shelf"),
     ("9 × HS Hat shelf → HS Hat shelf", "4", "PL Plinth"),
