@@ -1,10 +1,11 @@
 // Decides whether several new parts may be taken from one old piece. Whoever suggests the places
 // and the cuts, this file has the last word.
-import ./fit { Placement, Shop, is_sound }
-import ./panel { Bounds, Panel }
+import ./fit { Placement, Shop, is_sound, on_part }
+import ./panel { Bounds, Edge, Panel }
 import ./part { Batch }
 import ./pose { Pose }
 import ./sawing { SawCut, bits_after }
+import ./solid { Spot, inset }
 
 pub const most_parts = 12
 
@@ -50,4 +51,63 @@ fn Layout.gives_each_part(self, piece: Panel, needs: [Batch], shop: Shop) -> Boo
   }
 
   true
+}
+
+// The claims below say what must never come out of the workshop.
+
+pub proof fn each_part_keeps_the_rules(layout: Layout, piece: Panel, needs: [Batch], shop: Shop) {
+  require layout.is_sound(piece, needs, shop)
+  claim 1 <= layout.parts.size <= 12 and (shop.can_make_several or layout.parts.size == 1)
+  claim every placed in layout.parts {
+    is_sound(piece, needs[placed.to].part.panel, placed.at, shop)
+  }
+}
+
+// Whether a spot of the old piece is inside a part, and not just on its edge.
+spec fn is_inside(spot: Spot, piece: Panel, part: Panel, at: Placement) -> Bool {
+  every edge: Edge { inset(on_part(spot, piece, at), edge, part) > 0 }
+}
+
+// A footprint is just the board that's checked for holes, however the part is turned or flipped.
+pub proof fn a_footprint_is_its_part(piece: Panel, part: Panel, at: Placement, spot: Spot) {
+  spec place = footprint(piece, part, at)
+  claim is_inside(spot, piece, part, at)
+    == (place.left.units < spot.x < place.right.units
+      and place.near.units < spot.y < place.far.units)
+}
+
+// Any spot of one part is more than a kerf from any spot of another, along the piece or across it.
+pub proof fn parts_are_a_kerf_apart(
+  layout: Layout,
+  piece: Panel,
+  needs: [Batch],
+  shop: Shop,
+  i: Size,
+  j: Size,
+  a: Spot,
+  b: Spot,
+) {
+  require layout.is_sound(piece, needs, shop) and i < j < layout.parts.size
+  require is_inside(a, piece, needs[layout.parts[i].to].part.panel, layout.parts[i].at)
+  require is_inside(b, piece, needs[layout.parts[j].to].part.panel, layout.parts[j].at)
+  claim max((a.x - b.x).abs(), (a.y - b.y).abs()) > shop.kerf.units
+
+  a_footprint_is_its_part(piece, needs[layout.parts[i].to].part.panel, layout.parts[i].at, a)
+  a_footprint_is_its_part(piece, needs[layout.parts[j].to].part.panel, layout.parts[j].at, b)
+}
+
+// The cuts can be made in their order, none touches a part, and each part ends up as a bit by
+// itself.
+pub proof fn sawing_gives_each_part_whole(
+  layout: Layout,
+  piece: Panel,
+  needs: [Batch],
+  shop: Shop,
+  i: Size,
+) {
+  require layout.is_sound(piece, needs, shop) and layout.parts.size > 1 and i < layout.parts.size
+
+  spec place = footprint(piece, needs[layout.parts[i].to].part.panel, layout.parts[i].at)
+  claim bits_after(piece.outline(), layout.cuts, shop.kerf) is some(bits) and bits.has(place)
+  claim every cut in layout.cuts { not cut.touches(place, shop.kerf) }
 }

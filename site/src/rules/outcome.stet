@@ -103,10 +103,16 @@ spec fn Stack.made(self, part: Part) -> Int {
 }
 
 pub spec fn made_by(lot: Lot, part: Part, plan: Plan) -> Int {
-  lot.layout.parts.sum(placed => if plan.needs[placed.to].part == part { lot.count } else { 0 })
+  lot.layout.parts.sum(placed => {
+    if placed.to < plan.needs.size and plan.needs[placed.to].part == part { lot.count } else { 0 }
+  })
 }
 
 fn stack_of(lot: Lot, plan: Plan) -> Stack {
+  require lot.from < plan.stock.size and lot.layout.parts.all(placed => placed.to < plan.needs.size)
+  claim result.is_lot(lot, plan)
+  claim every part: Part { result.made(part) == made_by(lot, part, plan) }
+
   piece = plan.stock[lot.from].part
   Stack {
     piece,

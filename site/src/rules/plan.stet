@@ -73,16 +73,37 @@ pub fn Plan.salvage(edit self, lot: Lot) -> Size {
 
   if not lot.layout.is_sound(@stock[lot.from].part.panel, @needs, @shop) { return 0 }
 
-  var count = min(lot.count, @scrapped[lot.from])
-  for placed in lot.layout.parts {
-    count = min(count, @to_cut[placed.to] / lot.layout.copies_of(placed.to))
-  }
-
+  count = min(min(lot.count, @scrapped[lot.from]), times_needed(lot.layout, @to_cut))
   if count == 0 { return 0 }
+
+  prove every to in 0..@needs.size {
+    Lot { ..lot, count }.made(to) == count * lot.layout.copies_of(to)
+  }
 
   @lots.push(Lot { ..lot, count })
   @scrapped[lot.from] -= count
-  for placed in lot.layout.parts { @to_cut[placed.to] -= count }
-
+  @to_cut = less_made(@to_cut, Lot { ..lot, count })
   count
+}
+
+// How many pieces can be cut to this layout before one would make a part to spare.
+fn times_needed(layout: Layout, to_cut: [Size]) -> Size {
+  require not layout.parts.is_empty() and layout.parts.all(placed => placed.to < to_cut.size)
+  claim every placed in layout.parts { result * layout.copies_of(placed.to) <= to_cut[placed.to] }
+  claim any placed in layout.parts {
+    (result + 1) * layout.copies_of(placed.to) > to_cut[placed.to]
+  }
+
+  scarcest = layout.parts.min_by(placed => to_cut[placed.to] / layout.copies_of(placed.to))
+    else panic("a layout has a part")
+  to_cut[scarcest.to] / layout.copies_of(scarcest.to)
+}
+
+fn less_made(to_cut: [Size], lot: Lot) -> List<Size> {
+  claim result.size == to_cut.size
+  claim every to in 0..to_cut.size {
+    result[to] == to_cut[to] - lot.count * lot.layout.copies_of(to)
+  }
+
+  List.filled_by(to_cut.size, to => to_cut[to] - lot.count * lot.layout.copies_of(to))
 }

@@ -14,11 +14,51 @@ pub fn SawCut.rest(self, kerf: Mm) -> Bounds? {
   if left_over > 0 { @bit.strip(@fence.opposite(), left_over) } else { none }
 }
 
+// Whether the blade takes any of this rectangle, or divides it, on its way across its bit.
+pub spec fn SawCut.touches(self, place: Bounds, kerf: Mm) -> Bool {
+  (begins, ends) = match @fence {
+    :l1 => (place.near.units - @bit.near.units, place.far.units - @bit.near.units)
+    :l2 => (@bit.far.units - place.far.units, @bit.far.units - place.near.units)
+    :w1 => (place.left.units - @bit.left.units, place.right.units - @bit.left.units)
+    :w2 => (@bit.right.units - place.right.units, @bit.right.units - place.left.units)
+  }
+
+  not @bit.is_clear_of(place) and ends > @size.units and begins < @size.units + kerf.units
+}
+
+pub spec fn are_apart(a: Bounds, b: Bounds, kerf: Mm) -> Bool {
+  a.right.units + kerf.units <= b.left.units
+    or b.right.units + kerf.units <= a.left.units
+    or a.far.units + kerf.units <= b.near.units
+    or b.far.units + kerf.units <= a.near.units
+}
+
+pub spec fn are_apart_on(whole: Bounds, bits: [Bounds], kerf: Mm) -> Bool {
+  every i in 0..bits.size {
+    whole.holds(bits[i]) and every j in 0..bits.size { i == j or are_apart(bits[i], bits[j], kerf) }
+  }
+}
+
 // Makes the cuts, and returns the bits that are then on the bench. It's none if a cut names a bit
 // that isn't there, or misses it.
 pub fn bits_after(whole: Bounds, cuts: [SawCut], kerf: Mm) -> List<Bounds>? {
+  require kerf >= 0
+  claim if result is some(bits) { are_apart_on(whole, bits, kerf) }
+
+  // The blade never runs through anything that's left at the end.
+  claim if result is some(bits) {
+    every cut in cuts {
+      every bit in bits { not cut.touches(bit, kerf) }
+    }
+  }
+
   var bits: List<Bounds> = [whole]
-  for cut in cuts {
+  for done, cut in cuts {
+    invariant are_apart_on(whole, bits, kerf)
+    invariant every earlier in cuts[..done] {
+      every bit in bits { not earlier.touches(bit, kerf) }
+    }
+
     at = try bits.find(cut.bit)
     if not (0 < cut.size < cut.bit.depth_from(cut.fence)) { return none }
     bits[at] = cut.kept()
