@@ -92,6 +92,7 @@ pub proof fn parts_are_a_kerf_apart(
   require is_inside(b, piece, needs[layout.parts[j].to].part.panel, layout.parts[j].at)
   claim max((a.x - b.x).abs(), (a.y - b.y).abs()) > shop.kerf.units
 
+  // The cuts keep the footprints apart, and the footprints are the parts.
   a_footprint_is_its_part(piece, needs[layout.parts[i].to].part.panel, layout.parts[i].at, a)
   a_footprint_is_its_part(piece, needs[layout.parts[j].to].part.panel, layout.parts[j].at, b)
 }

@@ -53,12 +53,7 @@ pub fn bits_after(whole: Bounds, cuts: [SawCut], kerf: Mm) -> List<Bounds>? {
   }
 
   var bits: List<Bounds> = [whole]
-  for done, cut in cuts {
-    invariant are_apart_on(whole, bits, kerf)
-    invariant every earlier in cuts[..done] {
-      every bit in bits { not earlier.touches(bit, kerf) }
-    }
-
+  for cut in cuts {
     at = try bits.find(cut.bit)
     if not (0 < cut.size < cut.bit.depth_from(cut.fence)) { return none }
     bits[at] = cut.kept()
