@@ -10,7 +10,7 @@ import ./rules/outcome { Stack, all_stacks }
 import ./rules/locked { locked_spots }
 import ./rules/overrides { Override }
 import ./rules/part { Count, Part, codes_differ }
-import ./rules/planner { Survey, position_of, propose }
+import ./rules/planner { Survey, final_plan, first_plan, position_of }
 import ./rules/search { Fit }
 
 data Saved { job: Job }
@@ -54,7 +54,11 @@ live new_parts = @job.new_parts
 live shop = @job.shop
 live survey = Survey(@old_parts, @new_parts, @shop)
 
-pub live plan = propose(@job, @survey)
+// These are kept apart too, so that a lock doesn't have the job planned again.
+live unlocked_job = @job.without_new_locks()
+live first = first_plan(@unlocked_job, @survey)
+
+pub live plan = final_plan(@first, @job, @survey)
 pub live stacks = all_stacks(@plan)
 
 // Each new part, with how it fits the old part that has this code.
@@ -96,8 +100,8 @@ pub fn make_move(move: Move) {
 
 // Keeps a stack as it is, whatever else changes.
 pub fn lock(stack: Stack) {
-  (shown, known) = (copy @stacks, copy @survey)
-  change(it => moves.lock(edit it, stack, shown, known))
+  (shown, unlocked) = (copy @stacks, copy @first)
+  change(it => moves.lock(edit it, stack, shown, unlocked))
 }
 
 pub fn is_locked(stack: Stack) -> Bool { moves.is_locked(stack, @job) }

@@ -22,6 +22,13 @@ pub fn Job.needs(self) -> List<Batch> {
   @new_parts.map(part => Batch { part, count: part.quantity * @wardrobes })
 }
 
+pub fn Job.without_new_locks(self) -> Job {
+  Job {
+    ..self,
+    overrides: Overrides { all: @overrides.all.filter(override => override.is_binding) },
+  }
+}
+
 pub table Design | word: Str {
   previous       | "old"
   revised        | "new"

@@ -3,11 +3,12 @@ import random
 import ../lists/parts_csv { read_parts }
 import ./fit { Shop }
 import ./job { Job }
+import ./moves { lock }
 import ./outcome { Stack, all_stacks }
 import ./panel { Bore, Edge, Grain, Hole, Mm, Panel }
 import ./part { Batch, Part }
 import ./plan { Plan }
-import ./planner { Survey, propose }
+import ./planner { Survey, first_plan, propose }
 
 pub const headings = "code,name,quantity,material,length,width,thickness,grain,edges,holes\n"
 
@@ -83,3 +84,8 @@ pub const three_parts =
   "A,Divider,3,Oak,1400,580,18,l,,\nB,Base,3,Oak,690,580,18,l,,\nC,Top,2,Oak,1000,580,18,l,,"
 
 pub fn survey_of(job: Job) -> Survey { Survey(job.old_parts(), job.new_parts, job.shop) }
+
+// Locks a stack as the page does.
+pub fn lock_stack(edit job: Job, stack: Stack) {
+  lock(edit job, stack, stacks_in(job), first_plan(job.without_new_locks(), survey_of(job)))
+}

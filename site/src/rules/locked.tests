@@ -1,14 +1,14 @@
 import random
 import ./fit { Placement }
 import ./job { Job }
-import ./jobs { crowded_job, job_of, outline_of, sides, stacks_in, survey_of, three_parts }
-import ./moves { is_locked, lock }
+import ./jobs { crowded_job, job_of, lock_stack, outline_of, sides, stacks_in, three_parts }
+import ./moves { is_locked }
 import ./outcome { Stack }
 import ./sawing { SawCut }
 
 fn locked_sides() -> Job {
   var job = job_of(sides, three_parts, cut: 3)
-  lock(edit job, stacks_in(job)[0], stacks_in(job), survey_of(job))
+  lock_stack(edit job, stacks_in(job)[0])
   job
 }
 
@@ -58,7 +58,7 @@ test "a stack that has outgrown its lock can be locked again" {
   job.stock[0].count = 5
   stack = stacks_in(job)[0]
   expect stack.count == 5 and not is_locked(stack, job)
-  lock(edit job, stack, [stack], survey_of(job))
+  lock_stack(edit job, stack)
   job.new_parts[0].panel.length = 100
   expect outline_of(job)[0] == "5 S>A+B" and job.is_well_formed()
 }
@@ -76,7 +76,7 @@ test "no lock changes the plan, and a locked stack is cut the same when more is 
       stacks = stacks_in(job)
       chosen = stacks.filter(stack => stack.fate() != :scrap and rng.below(2) == 0)
       for stack in chosen {
-        lock(edit job, stack, stacks, survey_of(job))
+        lock_stack(edit job, stack)
         expect stacks_in(job) == stacks and is_locked(stack, job) and job.is_well_formed()
         locks += 1
       }

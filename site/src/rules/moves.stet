@@ -3,7 +3,8 @@
 import ./job { Job }
 import ./outcome { Stack }
 import ./overrides { Override, Overrides, codes_of }
-import ./planner { Survey, plan_that_keeps_new_locks }
+import ./plan { Plan }
+import ./planner { keeps_new_locks }
 
 // While a piece may make only one part, a move holds its pieces just as a lock does.
 pub fn is_locked(stack: Stack, job: Job) -> Bool {
@@ -14,14 +15,14 @@ pub fn is_locked(stack: Stack, job: Job) -> Bool {
   job.overrides.count(stack.piece.code, stack.codes().first()) is not none
 }
 
-// Keeps a stack as it is, and leaves the plan alone.
-pub fn lock(edit job: Job, stack: Stack, stacks: [Stack], survey: Survey) {
+// Keeps a stack as it is, and leaves the plan alone. `first` is the job's `first_plan`.
+pub fn lock(edit job: Job, stack: Stack, stacks: [Stack], first: Plan) {
   if not job.shop.can_make_several {
     return job.overrides.set(stack.piece.code, stack.codes().first(), stack.count)
   }
 
   // The plan that's showing has to be the one that the binding overrides give.
-  if plan_that_keeps_new_locks(job, survey) is none { job.overrides.bind() }
+  if not keeps_new_locks(first, job) { job.overrides.bind() }
   add_lock(edit job.overrides, stack, stacks)
 }
 

@@ -1,9 +1,11 @@
 import random
 import ../lists/sample { sample_job }
 import ./fit { Shop }
-import ./jobs { crowded_job, job_of, outline_of, sides, stacks_in, survey_of, three_parts }
+import ./jobs {
+  crowded_job, job_of, lock_stack, outline_of, sides, stacks_in, survey_of, three_parts,
+}
 import ./outcome { all_stacks }
-import ./planner { propose }
+import ./planner { Survey, propose }
 
 const one_part_each = Job { ..sample_job, shop: Shop { can_flip: false } }
 
@@ -94,7 +96,7 @@ test "a moved stack can be locked, which then holds its pieces in place of the m
   _ = after_move(edit job, ["A", "B"], "C")
   stacks = stacks_in(job)
   expect not is_locked(stacks[1], job)
-  lock(edit job, stacks[1], stacks, survey_of(job))
+  lock_stack(edit job, stacks[1])
   job.new_parts[2].panel.length = 500
   job.new_parts[2].quantity = 9
   job.stock[0].count = 4
@@ -119,7 +121,7 @@ test "with several parts to a piece, each move and lock does what it says, and u
       before = all_stacks(propose(job, survey))
       stack = before.get(rng.below(max(1, before.size))) else break
       if stack.fate() != :scrap and rng.below(3) == 0 {
-        lock(edit job, stack, before, survey)
+        lock_stack(edit job, stack)
         expect all_stacks(propose(job, survey)) == before
         continue
       }

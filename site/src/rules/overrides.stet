@@ -121,8 +121,6 @@ pub fn Overrides.add(edit self, take override: Override) {
   @all.insert(0, override)
 }
 
-pub fn Overrides.binding(self) -> Overrides { Overrides { all: @all.filter(it => it.is_binding) } }
-
 // Has every lock bind the planner from now on.
 pub fn Overrides.bind(edit self) {
   for override in reverse replace(edit @all, []) {

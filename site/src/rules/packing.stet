@@ -108,8 +108,8 @@ fn stops(least: Mm, most: Mm, past_cuts: [Mm]) -> Set<Mm> {
 }
 
 // `limits` has the most of each new part that the piece may have in all, and `worths` what one of
-// each is worth.
-pub data Wants { limits: List<Size>, worths: List<F64> }
+// each is worth. A search that `is_hurried` tries fewer ways.
+pub data Wants { limits: List<Size>, worths: List<F64>, is_hurried: Bool = false }
 
 // What a point of effort costs, in square millimeters of board. It's small enough only to settle
 // ties.
@@ -198,7 +198,8 @@ fn promise(shape: Size, wants: Wants, blank: Blank) -> F64 {
   wants.worths[to] * F64(min(min(along * across, most_parts), wants.limits[to]))
 }
 
-// Tries each number of the leader, and fills the rest with the most valuable shapes that fit.
+// Tries each number of the leader, or in a hurry just one and the most, and fills the rest with the
+// most valuable shapes that fit.
 fn led_by(
   leader: Size,
   take packing: Packing,
@@ -207,9 +208,14 @@ fn led_by(
   wants: Wants,
   blank: Blank,
 ) -> List<Spot>? {
-  var best: List<Spot>? = none, most = 0.0
+  var beginnings = List<Packing>()
   while packing.wants(leader, wants, blank) and packing.add(leader, style, blank) {
-    var filled = copy packing
+    if wants.is_hurried { beginnings.truncate(1) }
+    beginnings.push(packing)
+  }
+
+  var best: List<Spot>? = none, most = 0.0
+  for edit filled in beginnings {
     for shape in shapes {
       if shape == leader { continue }
       while filled.wants(shape, wants, blank) and filled.add(shape, Style {}, blank) {}

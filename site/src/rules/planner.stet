@@ -32,28 +32,28 @@ pub fn Survey.new(old_parts: [Part], new_parts: [Part], shop: Shop) -> Survey {
 pub fn propose(job: Job, survey: Survey) -> Plan {
   claim result.stock == job.stock and result.needs == job.needs() and result.shop == job.shop
 
-  if plan_that_keeps_new_locks(job, survey) is some(plan) { return plan }
+  final_plan(first_plan(job.without_new_locks(), survey), job, survey)
+}
+
+// The plan for a job `without_new_locks`. A new lock leaves it alone, so the page keeps it.
+pub fn first_plan(job: Job, survey: Survey) -> Plan { plan_round(job.overrides, job, survey) }
+
+pub fn final_plan(first: Plan, job: Job, survey: Survey) -> Plan {
+  if keeps_new_locks(first, job) { return first }
   var overrides = copy job.overrides
   overrides.bind()
   plan_round(overrides, job, survey)
 }
 
-// The plan without the locks that don't bind yet, if there are some and it keeps to them anyway.
-pub fn plan_that_keeps_new_locks(job: Job, survey: Survey) -> Plan? {
-  claim if result is some(plan) {
-    plan.stock == job.stock and plan.needs == job.needs() and plan.shop == job.shop
-  }
-
+// Whether the first plan keeps to the locks that it was made without.
+pub fn keeps_new_locks(first: Plan, job: Job) -> Bool {
   new_locks = job.overrides.all.filter(override => not override.is_binding)
-  if new_locks.is_empty() or not job.shop.can_make_several { return none }
-  plan = plan_round(job.overrides.binding(), job, survey)
-  stacks = all_stacks(plan)
-  is_kept = new_locks.all(lock => {
+  if new_locks.is_empty() { return true }
+  stacks = all_stacks(first)
+  job.shop.can_make_several and new_locks.all(lock => {
     held = job.overrides.held(lock.piece, lock.codes())
     stacks.any(stack => stack.count >= held and stack.is_cut_as(lock))
   })
-
-  if is_kept { plan } else { none }
 }
 
 // What the overrides leave for the planner to go on from. `lots` are final, and `settled` has how

@@ -66,7 +66,7 @@ fn Proposal.wants(self, supply: Size, worths: [F64], has: [Size] = []) -> Wants 
   for to in has { limits[to] += 1 }
 
   if @supplies[supply].first is some(to) { limits[to] += 1 }
-  Wants { limits, worths }
+  Wants { limits, worths, is_hurried: @supplies.size > 12 }
 }
 
 fn Proposal.areas(self) -> List<F64> { @parts.map(part => F64(part.panel.area())) }

@@ -5,9 +5,10 @@
 // `uses` has the number of each limited thing, as often as the recipe uses it.
 pub data Recipe { worth: F64, uses: List<Size> }
 
-// Smaller gains and steps than these are put down to rounding.
+// Smaller gains, steps and entries than these are put down to rounding.
 const least_gain = 0.001
 const least_step = 0.000_000_1
+const least_entry = 0.000_000_000_001
 
 // Each row of `inverse` belongs to the recipe that's in that place of `chosen`, or to something
 // that's left over if that's none.
@@ -87,14 +88,17 @@ fn Mix.bring_in(edit self, recipe: Size?, uses: [Size], gain: F64) {
 
   place = leaving else return
   pivot = @inverse[place].map(entry => entry / rates[place])
+
+  // Most of the entries are zero.
+  columns = List.filled_by(pivot.size, i => i).filter(i => pivot[i].abs() > least_entry)
   for row, rate in rates {
-    if rate == 0.0 { continue }
+    if rate.abs() <= least_entry { continue }
     @amounts[row] = max(0.0, @amounts[row] - rate * amount)
     edit entries = @inverse[row]
-    for i, entry in pivot { entries[i] -= rate * entry }
+    for i in columns { entries[i] -= rate * pivot[i] }
   }
 
-  for i, entry in pivot { @prices[i] += gain * entry }
+  for i in columns { @prices[i] += gain * pivot[i] }
 
   @chosen[place] = recipe
   @amounts[place] = amount
