@@ -9,6 +9,8 @@ import ./panel { Bore, Edge, Grain, Hole, Mm, Panel }
 import ./part { Batch, Part }
 import ./plan { Plan }
 import ./planner { Survey, first_plan, propose }
+import ./sawing { bits_after, sawing_for }
+import ./search { best_fit }
 
 pub const headings = "code,name,quantity,material,length,width,thickness,grain,edges,holes\n"
 
@@ -88,4 +90,22 @@ pub fn survey_of(job: Job) -> Survey { Survey(job.old_parts(), job.new_parts, jo
 // Locks a stack as the page does.
 pub fn lock_stack(edit job: Job, stack: Stack) {
   lock(edit job, stack, stacks_in(job), first_plan(job.without_new_locks(), survey_of(job)))
+}
+
+// Whether the old search finds this part in any bit of the stack's piece that's thrown away.
+pub fn throws_away(stack: Stack, part: Part, shop: Shop) -> Bool {
+  if stack.pairings.size == 12 { return false }
+  (whole, places) = (stack.piece.panel.outline(), stack.places())
+  cuts = if places.size == 1 {
+    sawing_for(whole, places, shop.kerf)?.cuts else []
+  } else {
+    stack.cuts
+  }
+
+  bits = bits_after(whole, cuts, shop.kerf) else panic("the cuts can be made")
+  bits.filter(bit => not places.has(bit)).any(bit => {
+    holes = stack.piece.panel.holes.map(it => Hole { ..it, x: it.x - bit.left, y: it.y - bit.near })
+    offcut = Panel { ..stack.piece.panel, length: bit.length(), width: bit.width(), holes }
+    best_fit(offcut, part.panel, shop) is :possible(_, _)
+  })
 }

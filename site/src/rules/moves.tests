@@ -1,8 +1,10 @@
 import random
 import ../lists/sample { sample_job }
+import ./cut_list { cut_list }
 import ./fit { Shop }
 import ./jobs {
   crowded_job, job_of, lock_stack, outline_of, sides, stacks_in, survey_of, three_parts,
+  throws_away,
 }
 import ./outcome { all_stacks }
 import ./planner { Survey, propose }
@@ -111,6 +113,18 @@ fn is_followed(override: Override, stacks: [Stack]) -> Bool {
   }
 }
 
+// A stack that's locked or scrapped may waste anything, and others what they're kept from making.
+fn wastes_only_by_override(job: Job, survey: Survey) -> Bool {
+  plan = propose(job, survey)
+  all_stacks(plan).all(stack => {
+    piece = stack.piece.code
+    job.overrides.held(piece, stack.codes()) >= stack.count or cut_list(plan).all(line => {
+      job.overrides.closes(piece, line.part.code, can_make_several: true)
+        or not throws_away(stack, line.part, job.shop)
+    })
+  })
+}
+
 test "with several parts to a piece, each move and lock does what it says, and undoes no other" {
   set_time_limit(120s)
   var rng = random.new(16), made = 0
@@ -154,6 +168,7 @@ test "with several parts to a piece, each move and lock does what it says, and u
       }
 
       expect job.is_well_formed() and job.overrides.all.all(it => is_followed(it, after))
+      expect wastes_only_by_override(job, survey)
     }
   }
 

@@ -1,7 +1,7 @@
 import random
 import ../lists/sample { sample_job }
 import ./job { Job }
-import ./jobs { crowded_job, job_of, outline_of, plan_of, stacks_in }
+import ./jobs { crowded_job, job_of, outline_of, plan_of, stacks_in, throws_away }
 import ./outcome { Stack, all_stacks, area_saved }
 import ./panel { Hole }
 import ./part { Batch }
@@ -97,4 +97,77 @@ test "a part that takes one cut from a piece of its own isn't sawn out of an off
   var job = sample_job
   job.new_parts.append(job_of(side, "TF,Tray,1,Oak,180,450,18,l,W1,90 415 5").new_parts)
   expect stacks_in(job).all(stack => stack.piece.code == "DF" or not stack.makes("TF"))
+}
+
+test "no piece or offcut is thrown away that could make a part on the cut list" {
+  set_time_limit(120s)
+  var rng = random.new(13), asked = 0
+  for _ in 0..200 {
+    job = crowded_job(edit rng)
+    plan = plan_of(job)
+    for stack in all_stacks(plan) {
+      for to, part in job.new_parts {
+        if plan.to_cut[to] == 0 { continue }
+        expect not throws_away(stack, part, job.shop)
+        asked += 1
+      }
+    }
+  }
+
+  expect asked > 500
+}
+
+// The most length that can be cut from these pieces, with `room` left in the first, by trying every
+// way. Each length includes a kerf of 4.
+fn most_length(pieces: [Int], room: Int, lengths: [Int], edit needed: List<Int>, from: Int) -> Int {
+  var most = if pieces.size > 1 {
+    most_length(pieces[1..], pieces[1], lengths, edit needed, 0)
+  } else {
+    0
+  }
+
+  for i in from..lengths.size {
+    if needed[i] == 0 or lengths[i] > room { continue }
+    needed[i] -= 1
+    most =
+      max(most, lengths[i] - 4 + most_length(pieces, room - lengths[i], lengths, edit needed, i))
+    needed[i] += 1
+  }
+
+  most
+}
+
+test "small jobs of one width nearly always save as much as trying every plan does" {
+  set_time_limit(120s)
+  var rng = random.new(5), short_jobs = 0, lost = 0, possible = 0
+  for _ in 0..300 {
+    var pieces = List<Int>()
+    var lengths = List<Int>()
+    var needed = List<Int>()
+    var old_rows = ""
+    var new_rows = ""
+    for i in 0..1 + rng.below(2) {
+      (length, count) = (1000 + rng.below(1200), 1 + rng.below(2))
+      old_rows.add("O{i},,{count},Oak,{length},500,18,l,,\n")
+      pieces.grow_by(count, length + 4)
+    }
+
+    for i in 0..2 + rng.below(3) {
+      (length, count) = (300 + rng.below(1100), 1 + rng.below(3))
+      new_rows.add("N{i},,{count},Oak,{length},500,18,l,,\n")
+      lengths.push(length + 4)
+      needed.push(count)
+    }
+
+    var job = job_of(old_rows, new_rows)
+    job.fill_pieces_cut(1)
+    most = most_length(pieces, pieces[0], lengths, edit needed, 0)
+    saved = Int(area_saved(plan_of(job))) / 500
+    expect saved <= most
+    if saved < most { short_jobs += 1 }
+    lost += most - saved
+    possible += most
+  }
+
+  expect short_jobs <= 6 and 1000 * lost < possible
 }

@@ -1,6 +1,7 @@
 import random
 import ../lists/parts_csv { read_parts }
 import ../rules/job { Job }
+import ../rules/jobs { job_of, sides, three_parts }
 import ../rules/part { Batch }
 import ../rules/planner { Survey, propose }
 
@@ -150,4 +151,21 @@ test "two jobs have the same mark just if their parts, stacks, tickets and cut l
   }
 
   expect 200 < seen.size < 500
+}
+
+test "the mark covers every part of a piece, and the kerf if a cut takes it" {
+  var job = job_of(sides, three_parts, cut: 3), marks = Set<Text>()
+  expect marks.add(mark_of(plan_of(job)))
+  job.shop.kerf = 3
+  expect marks.add(mark_of(plan_of(job)))
+  job.overrides.strike("S", "B")
+  expect marks.add(mark_of(plan_of(job)))
+  job.overrides.strike("S", "C")
+  expect marks.add(mark_of(plan_of(job)))
+
+  // Each side now makes just a divider, as it would with the setting off.
+  job.shop.kerf = 4
+  expect not marks.add(mark_of(plan_of(job)))
+  job.shop.can_make_several = false
+  expect not marks.add(mark_of(plan_of(job)))
 }
