@@ -4,7 +4,7 @@ text { font-size: 14px; font-weight: 600; text-anchor: middle; }
 .size { fill: #2a251c; }
 .edge-name { fill: #736c5f; font-size: 11px; font-weight: 500; }
 .trim { fill: #b63726; font-size: 13px; }
-.part-number { fill: #2a251c; stroke: var(--paper); stroke-width: 4px; paint-order: stroke; font-size: 17px; }
+.part-number { fill: #2a251c; stroke: var(--paper); stroke-width: 0.22em; paint-order: stroke; }
 
 .thumbnail {
   --edge-width: 2;

@@ -66,8 +66,18 @@ fn as_drawn(piece: Panel, pairings: [Pairing]) -> List<Pairing> {
   })
 }
 
+// The number shrinks to fit a small part, so as not to cover its neighbors'.
 view Number(number: Int, area: Area) {
-  <text class="part-number" x={area.center_x()} y={area.center_y() + 6.0}>"{number}"</text>
+  size = (0.9 * min(area.width, area.height)).clamp(7.0, 17.0)
+
+  <text
+    class="part-number"
+    x={area.center_x()}
+    y={area.center_y() + 0.35 * size}
+    style.font-size="{size}px"
+  >
+    "{number}"
+  </text>
 }
 
 // A narrow panel gets a lower frame, so that its drawing isn't mostly blank.

@@ -20,6 +20,7 @@ input { width: 5.5rem; }
 .choice:disabled { opacity: 0.55; }
 .about { display: grid; flex: 1; line-height: 1.25; overflow-wrap: anywhere; }
 small { color: var(--muted-foreground); font-size: 0.75rem; }
+.hint { grid-column: 1 / -1; }
 .limit { color: var(--foreground); font-weight: 600; }
 .bin { display: grid; flex: none; place-items: center; width: 5.6rem; height: 2.6rem; color: var(--destructive); }
 

@@ -20,15 +20,17 @@ pub view MovePicker(stack: Stack, on.move: Move) {
         "Pieces to move" <input type="number" min="1" max={stack.count} value={edit @wanted}/>
       </label>
     </header>
-    if state.job.shop.can_make_several and not @choices.is_empty() {
-      <small>"The rest of each piece that you move is planned like any offcut."</small>
-    }
     if @count == 0 {
       <p class="danger" role="alert">"Enter a number from 1 to {stack.count}."</p>
     }
     <div class="choices">
       if stack.fate() != :scrap {
         <Choice stack={stack} pairing={none} count={@count} on.move={on.move(value)}/>
+      }
+      if state.job.shop.can_make_several and not @choices.is_empty() {
+        <small class="hint">
+          "If you move a piece to a part, the rest of it is planned like any offcut."
+        </small>
       }
       for pairing in @choices key pairing.part.code {
         <Choice stack={stack} pairing={pairing} count={@count} on.move={on.move(value)}/>
