@@ -1,17 +1,17 @@
 # Parts Salvage
 
-A wardrobe's design changes halfway through a run. This page compares the old and new parts lists with the pieces already cut, and proposes which to use as they are, trim, give another role or scrap. It has no server, and keeps the job in the browser. It's written in Stet, whose pages are experimental, and has been tried only in Chromium.
+A wardrobe's design changes halfway through a run. This page compares the old and new parts lists with the pieces already cut, and proposes which to use as they are, trim, cut into several parts, give another role or scrap. It has no server, and keeps the job in the browser. It's written in Stet, whose pages are experimental, and has been tried only in Chromium.
 
     stet run --watch    # serves the page, which opens on a sample job
     stet prove --thorough && stet test --thorough --scripts
     stet release        # writes the site to site/dist
 
 1. **Parts lists.** Load each design from a CSV file, paste it from a spreadsheet, or type it in. Enter how many old pieces exist, and how many new wardrobes to build.
-2. **Plan.** Choose a stack to see the new part drawn over the old piece. Move some or all of it to another part or to the scrap, or lock it, and the rest is planned round your choice. There's Undo and Redo.
+2. **Plan.** Choose a stack to see its new parts drawn over the old piece. Move some or all of it to another part or to the scrap, lock it, or strike a part off it, and the rest is planned round your choice. There's Undo and Redo.
 3. **Tickets.** Print a sheet for sorting the old pieces, with any steps for those that are used as they are, and a ticket for each stack that needs rework.
 4. **Cut list.** Print or download what must still be cut.
 
-The proposal saves the most new board, then takes the least work, and then leaves the smallest offcuts. The parts' codes settle any tie, so locking a stack or reordering a list leaves the plan alone.
+The proposal aims to save the most new board, then to take the least work, and then to leave the smallest offcuts. Locking a stack or reordering a list leaves the plan alone.
 
 ## Several parts from one piece
 
@@ -20,14 +20,27 @@ The proposal saves the most new board, then takes the least work, and then leave
 - Each cut runs straight across the piece, or across a bit that an earlier cut left. A cut between two parts takes the kerf, and a trim may be thinner than the blade. A piece makes 12 parts at most.
 - Each part keeps the rules for material, thickness, grain, flipping and old holes. It has an old finish only where it lies along that edge, uncut.
 - Overrides aside, the proposal never saves less than with the setting off. It makes no part to spare, and throws away no piece or offcut that could make a part on the cut list, unless an override or the limit forbids that.
-- A stack is the pieces of one old part that are cut alike, and has one ticket. One that makes a single part has the same steps as with the setting off.
+- A stack is the pieces of one old part that are cut alike, and has one ticket. One that makes a single part has the same steps as with the setting off. One that makes several is drawn as it's listed, with its parts numbered. Its steps name each bit by its parts and its size, give what the fence is set to, and then turn, finish, drill and label each part.
+
+### Where the proposal falls short
+
+With the setting off, it's the best there is. With it on, it's a search that can miss:
+
+- It tries a few ways to fill each piece, mostly from a corner and with the largest parts first, so it can miss a tight or intricate fit. No part fits in what's thrown away, but another arrangement might have had room for one more.
+- It shares the pieces out as if they could be cut in fractions, and then rounds, which matters most in a small job. Of 300 small jobs of one width, 6 saved less than the best plan did, and together they lost under 0.1%. That wasn't measured for parts of mixed widths.
+- With more than about a dozen old parts, it tries fewer ways. On long lists of one board, a search that tried more saved up to 1.5% more.
+- It counts work roughly, and can leave a cut or an edge that could be saved. It doesn't count stacks, so odd pieces can get tickets of their own, and one changed count can rearrange any stack that isn't locked.
+
+With 40 parts of one board in each list and 500 wardrobes, planning again after a change of count took 0.3 to 0.7 s in Chromium, and drawing it about half a second. Planning can take twice as long if there are new locks. With 250 parts in each list, it took about 4.5 s, against under 1 s with the setting off.
 
 ## Overrides
 
-- **Lock** keeps just the parts that a stack makes, as far as the rules allow.
-- **A piece that's moved** to a part makes that part, and the rest of it is planned like any offcut. One that's moved to the scrap makes nothing. The pieces that stay behind make what they did.
-- **Strike off** keeps every piece of that old part from making that part, until it's released.
-- An override that a later change makes impossible stays listed with the reason, and is followed only as far as the rules allow.
+- **Lock** keeps just the parts that a stack makes, cut as they are. Other pieces of that old part are still planned freely, and may join the stack, which can then be locked again.
+- **A piece that's moved** to a part makes that part, and the rest of it is planned like any offcut. One that's moved to the scrap makes nothing. A stack can't be moved to a part that it makes already.
+- **The pieces that stay behind** make what they did, and no twin takes the moved piece's place. So a move also locks that old part's other stacks that make a part from either end of the move. Until that's released, its other pieces make none of the parts of the stack that was left, unless they were moved.
+- **Strike off** keeps every piece of that old part from making that part, until it's released. It outranks a lock or a move.
+- An override that a later change makes impossible stays listed with the reason, and is followed only as far as the rules allow. Locked pieces then make as much of their parts as still fits and is needed, and nothing else, and are free if that's none. With the setting off, an override for several parts is passed over.
+- When the setting is turned on, a lock that was made with it off keeps just its one part, and no other piece of that old part makes it. So does any pairing that was saved before the setting existed.
 
 ## The plan mark
 
@@ -64,23 +77,29 @@ Other columns are ignored, but these count as mistakes, since they're signs of a
 
 ## What's proved
 
-The search and the matching only suggest pairings. `Plan` checks each one on every call, and leaves out any that fails. It's proved that this check keeps the rules, whatever is overridden. The claims are in site/src/rules and site/src/lists.
+The searches only suggest pairings, layouts and cuts. `Plan` checks each one on every call, and leaves out any that fails. It's proved that this check keeps the rules, whatever is overridden. The claims are in site/src/rules and site/src/lists.
 
-**Each pairing**
+**Each part, whether a piece makes one or several**
 
-- A piece is never given to a larger part, to another thickness or material, or to the wrong grain direction. The part lies wholly on the piece, which is flipped only if that's allowed (plan.stet, fit.stet).
+- A piece is never given to a larger part, to another thickness or material, or to the wrong grain direction. The part lies wholly on the piece, which is flipped only if that's allowed (plan.stet, layout.stet, fit.stet).
 - No unwanted hole remains. If any bit of an old hole is inside the trimmed piece, or nearer to any of its four edges than the gap that's set, the new part has that very hole (fit.stet).
 - Turning or flipping moves a piece as a solid, and never mirrors it. No hole is lost, a blind hole keeps its depth and ends up in the right face or edge, and a finish goes with its edge (pose.stet).
-- The cuts leave exactly the new length and width, at the place that was checked. The holes to drill are just those that are missing, and the edges to finish are just those that need it and are bare or newly cut. A piece is "use as is" only if it already has the part's size, holes and finishes (work.stet, outcome.stet).
-- The check accepts a part that hasn't changed (fit.stet), and a pairing that it accepts is recorded as it was asked for, and cut short only when the pieces or the need run out (plan.stet).
+- The cuts for a single part leave exactly the new length and width, at the place that was checked. The holes to drill are just those that are missing, and the edges to finish are just those that need it and are bare or newly cut. A piece is "use as is" only if it already has the part's size, holes and finishes (work.stet, outcome.stet).
+- The check accepts a part that hasn't changed (fit.stet), and a pairing that it accepts is recorded as it was asked for, and cut short only when the pieces run out, or one more would make a part to spare (plan.stet).
+
+**Several parts from one piece**
+
+- A piece makes 12 parts at most, and just one with the setting off (layout.stet).
+- Its parts are at least a kerf apart, however each is turned or flipped (layout.stet).
+- Its cuts can be made in their order, each right across a bit that's there by then. The blade touches no part, and each part ends up as a bit by itself, of just the board that was checked for holes (sawing.stet, layout.stet).
 
 **The counts**
 
-- Every existing piece is in exactly one stack, which either becomes one new part or is scrapped. A stack that becomes a part is one of the plan's pairings, with the work of that pairing's placement (plan.stet, outcome.stet).
+- Every existing piece is in exactly one stack, which either makes new parts or is scrapped. A stack that makes parts has a layout and cuts that the plan has checked, and the work of each part's placement (plan.stet, outcome.stet).
 - For each new part, its stacks and its line in the cut list add up to exactly what's needed (cut_list.stet), which is its quantity times the wardrobes (job.stet). This takes its code to be unique. A list that's read never repeats a code, and adding, editing or removing a part keeps that so (parts_csv.stet, job.stet).
 - A saved job is checked each time that it's read, and refused if a code repeats or a hole is off its panel (state.stet). Any part that the page accepts passes that check (draft.stet).
 - A list that's loaded over the sample leaves none of its counts, overrides or other list, and keeps the title and the wardrobes only if they were changed. In any other job, it keeps those two, the other list and the remaining codes' counts. The settings always stay (job.stet).
-- Following the overrides sets aside only the pieces that they really pair or say to scrap (planner.stet).
+- Following the overrides sets aside only the pieces that they really make a part of or say to scrap (planner.stet).
 
 **A part that's entered**
 
@@ -91,8 +110,8 @@ The search and the matching only suggest pairings. `Plan` checks each one on eve
 ### Where the proofs stop
 
 - They begin with a part's fields. Filling those from a file or the form, and reading a number from its digits, are only tested.
-- They end with the stacks, their work and the cut list's lines. The sentences, tables and drawings that are made from those are only tested.
-- solid.stet says what a hole and a turn are, and the claims take its word. It counts a round hole as the square about it. They also take `Part.is_well_formed`'s word for what a saved part needs, `Job.has_lists_of`'s for what counts as the sample, `Job.pieces_cut`'s for a code's count, and `unicode.name_key`'s for which materials match.
+- They end with the stacks, their cuts, their work and the cut list's lines. The sentences, tables and drawings that are made from those are only tested.
+- solid.stet says what a hole and a turn are, and the claims take its word. It counts a round hole as the square about it. They also take `Part.is_well_formed`'s word for what a saved part needs, `Job.has_lists_of`'s for what counts as the sample, `Job.pieces_cut`'s for a code's count, `SawCut.kept`'s and `SawCut.rest`'s for what a cut leaves, and `unicode.name_key`'s for which materials match.
 - They leave out calls that overflow, which would stop the page and not give a wrong plan. A test runs the largest sizes and counts that the page accepts.
 
 ## What's only tested
@@ -100,12 +119,14 @@ The search and the matching only suggest pairings. `Plan` checks each one on eve
 - Reading and writing lists, and that a good list is accepted. Every word for a grain is tried, and so are generated lists whose holes often share a place (parts_csv.tests).
 - That a hole within the limits is accepted. Each kind is tried at its limits, and a hundredth past them (draft.tests).
 - That a pairing is found whenever one is possible. The search is compared with trying every millimeter of small panels (search.tests).
-- That overrides are followed, and that the proposal is the best one round them. Small jobs with random overrides are compared with trying every plan (planner.tests).
-- That a ticket's steps make the part. A model joiner follows the sentences on random pieces, in all eight poses (views/bench.tests).
+- That with the setting off, overrides are followed, and the proposal is the best one round them. Small jobs with random overrides are compared with trying every plan (planner.tests).
+- That with it on, the proposal never saves less, and throws away nothing that could make a part on the cut list. Each offcut of random jobs is searched by itself (sharing.tests), and small pieces at every millimeter (packing.tests).
+- That with it on, locks, moves and strikes are followed. Locks and moves are made at random, and strikes are tried by example (locked.tests, moves.tests).
+- That a ticket's steps make its parts. A model joiner follows the sentences on random pieces, with one part and with several, in all eight poses (views/bench.tests).
 - That counts and overrides stay with their parts as the lists are edited (job.tests), and that a move does what it says (moves.tests).
-- That locking a stack or reordering a list changes no pairing. Ties are settled by a hash, so an exact tie is very unlikely, but possible (planner.tests).
-- That the mark changes just when the plan does. Randomly changed jobs are compared with a plain model (views/plan_mark.tests), and every paper is read back (app.tests). That the margin's mark repeats on each page was only checked by eye, in a PDF from Chromium.
-- That a job from the first release opens with its settings and its plan (state.tests), and that flipping starts out off (views/job_menu.tests).
+- That locking a stack or reordering a list changes no stack. Ties between single parts are settled by a hash, so an exact tie is very unlikely, but possible (planner.tests, sharing.tests, locked.tests).
+- That the mark changes just when the plan does. Randomly changed jobs are compared with a plain model, and several parts to a piece are tried by example (views/plan_mark.tests), and every paper is read back (app.tests). That the margin's mark repeats on each page was only checked by eye, in a PDF from Chromium.
+- That a job from the first release opens with its settings, its plan and its mark (state.tests), and that flipping starts out off (views/job_menu.tests).
 - The form, saving, Undo, the areas, and all else that the page draws, says and prints.
 
 ## Where the brief was silent
