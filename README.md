@@ -85,7 +85,7 @@ The searches only suggest pairings, layouts and cuts. `Plan` checks each one on 
 - No unwanted hole remains. If any bit of an old hole is inside the trimmed piece, or nearer to any of its four edges than the gap that's set, the new part has that very hole (fit.stet).
 - Turning or flipping moves a piece as a solid, and never mirrors it. No hole is lost, a blind hole keeps its depth and ends up in the right face or edge, and a finish goes with its edge (pose.stet).
 - The cuts for a single part leave exactly the new length and width, at the place that was checked. The holes to drill are just those that are missing, and the edges to finish are just those that need it and are bare or newly cut. A piece is "use as is" only if it already has the part's size, holes and finishes (work.stet, outcome.stet).
-- The check accepts a part that hasn't changed (fit.stet), and a pairing that it accepts is recorded as it was asked for, and cut short only when the pieces run out, or one more would make a part to spare (plan.stet).
+- The check accepts a part that hasn't changed (fit.stet, layout.stet), and a pairing that it accepts is recorded as it was asked for, and cut short only when the pieces run out, or one more would make a part to spare (plan.stet).
 
 **Several parts from one piece**
 
@@ -120,7 +120,8 @@ The searches only suggest pairings, layouts and cuts. `Plan` checks each one on 
 - That a hole within the limits is accepted. Each kind is tried at its limits, and a hundredth past them (draft.tests).
 - That a pairing is found whenever one is possible. The search is compared with trying every millimeter of small panels (search.tests).
 - That with the setting off, overrides are followed, and the proposal is the best one round them. Small jobs with random overrides are compared with trying every plan (planner.tests).
-- That with it on, the proposal never saves less, and throws away nothing that could make a part on the cut list. Each offcut of random jobs is searched by itself (sharing.tests), and small pieces at every millimeter (packing.tests).
+- That the check accepts good layouts of several parts, and the cuts that are found for them (layout.tests, packing.tests).
+- That with the setting on, the proposal never saves less, and throws away nothing that could make a part on the cut list. Each offcut of random jobs is searched by itself (sharing.tests), and small pieces at every millimeter (packing.tests).
 - That with it on, locks, moves and strikes are followed. Locks and moves are made at random, and strikes are tried by example (locked.tests, moves.tests).
 - That a ticket's steps make its parts. A model joiner follows the sentences on random pieces, with one part and with several, in all eight poses (views/bench.tests).
 - That counts and overrides stay with their parts as the lists are edited (job.tests), and that a move does what it says (moves.tests).

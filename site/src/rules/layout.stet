@@ -112,3 +112,9 @@ pub proof fn sawing_gives_each_part_whole(
   claim bits_after(piece.outline(), layout.cuts, shop.kerf) is some(bits) and bits.has(place)
   claim every cut in layout.cuts { not cut.touches(place, shop.kerf) }
 }
+
+// The rules aren't kept by refusing everything: a part that may be taken from a piece is a layout.
+pub proof fn a_sound_part_is_a_layout(placed: Placed, piece: Panel, needs: [Batch], shop: Shop) {
+  require placed.to < needs.size and is_sound(piece, needs[placed.to].part.panel, placed.at, shop)
+  claim Layout { parts: [placed] }.is_sound(piece, needs, shop)
+}
