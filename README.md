@@ -13,6 +13,18 @@ A wardrobe's design changes halfway through a run. This page compares the old an
 
 The proposal aims to save the most new board, then to take the least work, and then to leave the smallest offcuts. Locking a stack or reordering a list leaves the plan alone.
 
+## Old holes
+
+An old hole is kept, drilled out or cut away. Nothing is plugged.
+
+- It's **kept** if the new part has a hole with the same place, diameter, face or edge, and depth.
+- It's **drilled out** if the new part has a hole with the very same center, measured on the new part, that's wider or deeper, and neither narrower nor shallower. That's in the same face or edge, except that a blind hole in a face may be drilled right through. There's no setting for this, and it holds in saved jobs too.
+- One in an edge that's trimmed counts as a hole in the new edge, with the depth that the trim leaves, however little. If the trim leaves none, it's cut away, and has to be clear of the part like any other.
+
+Drilling out is rework, and counts as the same work as drilling afresh, so where the two tie, either may be proposed. Its step comes before the fresh holes, and gives the place, the old size and the new size. Holes with the same two sizes, in the same face or edge, share a step. The drawing has a ring round such a hole.
+
+Holes can share a center, as in a counterbore. An old hole that the new part has exactly is always kept. One that could become either of two new holes becomes the narrower, and the other is drilled afresh. Two old holes that become one share a step, which gives both old sizes. One that lies wholly inside a hole that's kept needs no work.
+
 ## Several parts from one piece
 
 "A piece may make several parts" and the saw kerf, from 0 to 10 mm, are settings. They start out on and 4, and a job that was saved before they existed opens with it off. Off, one piece makes one part, and every plan, step and mark is as it was.
@@ -136,7 +148,7 @@ The owner has accepted these rules for now.
 
 - The material has to match too, by name, ignoring capitals. Accents count.
 - A new part with `any` grain may lie either way. An old piece with `any` grain may have been cut either way, so it can't be a part that needs a direction.
-- An old hole is wanted only if its place, diameter, face and depth match exactly. Nothing is plugged or drilled larger. A hole in an edge is taken to be midway through the thickness.
+- An old hole is wanted only if it can be kept or drilled out, as "Old holes" says. A hole in an edge is taken to be midway through the thickness.
 - A hole that's cut away has to be 3 mm clear of the new part, and no piece is flipped over, since board may have just one good face. Both are settings, which apply to the sample too. Once set, they stay when the job is replaced.
 - A finished edge that the new part doesn't need is left on, even at a joint, and the steps say so. Stripping it would leave the piece undersized.
 - Edging is thin enough to ignore, so a cut leaves the finished size.
