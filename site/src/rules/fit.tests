@@ -1,3 +1,5 @@
+import ./panel { Bore }
+
 const blank = Panel { length: 800, width: 400, thickness: 18, material: "Oak", grain: :lengthwise }
 const shelf = Panel { ..blank, length: 600 }
 
@@ -69,15 +71,47 @@ test "a hole in an edge is gone only once its whole depth is" {
   expect not fits(piece, shelf, x: 32) and fits(piece, shelf, x: 33)
 }
 
-test "a hole stays only if its place, size, face and depth are all wanted" {
+test "a hole stays only if one that's at least as large is wanted in its place and face" {
   hole = Hole { x: 300, y: 50, diameter: 5, bore: :face_a(12) }
   piece = drilled(blank, hole)
   expect fits(piece, drilled(shelf, hole))
   expect fits(piece, drilled(shelf, Hole { ..hole, x: 250 }), x: 50)
   expect not fits(piece, drilled(shelf, Hole { ..hole, y: 50.5 }))
-  expect not fits(piece, drilled(shelf, Hole { ..hole, diameter: 8 }))
+  expect fits(piece, drilled(shelf, Hole { ..hole, diameter: 8 }))
+  expect not fits(piece, drilled(shelf, Hole { ..hole, diameter: 4.99 }))
   expect not fits(piece, drilled(shelf, Hole { ..hole, bore: :face_b(12) }))
   expect not fits(piece, drilled(shelf, Hole { ..hole, bore: :face_a(10) }))
+}
+
+test "a hole may be made wider or deeper, but never narrower or shallower" {
+  pin = Hole { x: 300, y: 50, diameter: 5 }
+  bores: List<Bore> = [:face_a(12), :face_a(12.01), :face_b(12), :face_b(12.01), :through]
+  can_become = [
+    [true, true, false, false, true],
+    [false, true, false, false, true],
+    [false, false, true, true, true],
+    [false, false, false, true, true],
+    [false, false, false, false, true],
+  ]
+  for i, was in bores {
+    for j, bore in bores {
+      piece = drilled(blank, Hole { ..pin, bore: was })
+      expect fits(piece, drilled(shelf, Hole { ..pin, bore })) == can_become[i][j]
+      expect fits(piece, drilled(shelf, Hole { ..pin, diameter: 8, bore })) == can_become[i][j]
+      expect not fits(piece, drilled(shelf, Hole { ..pin, diameter: 4.99, bore }))
+      expect not fits(piece, drilled(shelf, Hole { ..pin, x: 300.01, diameter: 35, bore }))
+    }
+  }
+}
+
+test "a hole in an edge never becomes one in a face or in another edge" {
+  dowel = Hole { x: 0, y: 0, diameter: 8, bore: :edge(:w1, 30) }
+  expect fits(drilled(blank, dowel), drilled(shelf, Hole { ..dowel, bore: :edge(:w1, 31) }))
+  for bore in [Bore.through, :face_a(17), :edge(:l1, 31)] {
+    other = Hole { ..dowel, bore }
+    expect not fits(drilled(blank, dowel), drilled(shelf, other))
+    expect not fits(drilled(blank, other), drilled(shelf, Hole { ..dowel, bore: :edge(:w1, 40) }))
+  }
 }
 
 test "a piece is flipped only where the workshop allows it" {

@@ -114,6 +114,21 @@ pub fn Hole.bounds(self) -> Bounds {
   }
 }
 
+// Whether this hole is `wanted` already, or can be drilled out to it.
+pub fn Hole.can_become(self, wanted: Hole) -> Bool {
+  @x == wanted.x and @y == wanted.y and @is_no_larger_than(wanted)
+}
+
+// The same, wherever the two holes are.
+pub fn Hole.is_no_larger_than(self, wanted: Hole) -> Bool {
+  @diameter <= wanted.diameter and match @bore {
+    :through => wanted.bore is :through
+    :face_a(depth) => wanted.bore is :through or (wanted.bore is :face_a(most) and depth <= most)
+    :face_b(depth) => wanted.bore is :through or (wanted.bore is :face_b(most) and depth <= most)
+    :edge(edge, depth) => wanted.bore is :edge(other, most) and other == edge and depth <= most
+  }
+}
+
 // Writes a size without needless zeros, as in 600 or 18.5.
 pub fn mm_text(size: Mm) -> Text {
   text = "{size}"

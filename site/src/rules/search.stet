@@ -41,11 +41,10 @@ pub fn best_fit(piece: Panel, part: Panel, shop: Shop) -> Fit {
   :possible(at, effort)
 }
 
-// If an old hole stays, it's one of the new part's, and that fixes where the part is.
+// If an old hole stays, it becomes one of the new part's, and that fixes where the part is.
 pub fn corners_that_keep_a_hole(laid: Panel, part: Panel) -> List<(Mm, Mm)> {
   laid.holes.flat_map(hole => {
-    alike =
-      part.holes.filter(wanted => wanted.diameter == hole.diameter and wanted.bore == hole.bore)
+    alike = part.holes.filter(wanted => hole.is_no_larger_than(wanted))
     alike.map(wanted => (hole.x - wanted.x, hole.y - wanted.y))
   })
 }

@@ -5,11 +5,16 @@ import ./panel { Edge, Hole, Mm, Panel }
 // `amount` includes what the blade takes.
 pub data Cut { edge: Edge, amount: Mm }
 
+// An old hole that has to be made wider or deeper.
+pub data DrillOut { from: Hole, to: Hole }
+
 // Edges and holes are named and measured as the new part's are.
 pub data Work {
   cuts: List<Cut>,
   to_finish: List<Edge>,
+  // Each hole that's missing or too small, whether it's drilled afresh or drilled out.
   to_drill: List<Hole>,
+  drill_outs: List<DrillOut> = [],
   // The old finish that's left after the cuts, whether or not the new part needs it.
   still_finished: List<Edge>,
 }
@@ -54,14 +59,27 @@ pub fn work_for(piece: Panel, part: Panel, at: Placement) -> Work {
   laid = at.pose.lay(piece)
   holes = laid.holes.map(hole => at.measure_from_part(hole))
   still_finished = laid.finished.filter(edge => overhang(laid, part, at, edge) == 0)
+  to_drill = part.holes.filter(hole => not holes.has(hole))
   Work {
     cuts: Edge.all
       .map(edge => Cut { edge, amount: overhang(laid, part, at, edge) })
       .filter(cut => cut.amount != 0),
     to_finish: part.finished.filter(edge => not still_finished.has(edge)),
-    to_drill: part.holes.filter(hole => not holes.has(hole)),
+    to_drill,
+    drill_outs: holes.filter_map(hole => drill_out_of(hole, part, to_drill)),
     still_finished,
   }
+}
+
+// New holes may share a center, as in a counterbore, but an old hole becomes just one of them.
+fn drill_out_of(hole: Hole, part: Panel, to_drill: [Hole]) -> DrillOut? {
+  to = try to_drill.filter(wanted => hole.can_become(wanted)).min_by(wanted => wanted.diameter)
+  if part.holes.has(hole) { none } else { DrillOut { from: hole, to } }
+}
+
+// The old holes that are drilled out to this one. There are none if it's kept, or drilled afresh.
+pub fn Work.drilled_out_to(self, hole: Hole) -> List<Hole> {
+  @drill_outs.filter(it => it.to == hole).map(it => it.from)
 }
 
 // How far the laid piece sticks out past one of the part's edges.

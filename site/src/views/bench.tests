@@ -83,8 +83,9 @@ fn lay(edit panel: Panel, face: Str, nearest: Edge) {
   }
 }
 
-fn drill(edit panel: Panel, words: [Str]) {
-  bore: Bore = match words[2..] {
+// Reads a diameter and a bore, and puts such a hole at a place.
+fn hole_in(words: [Str], place: [Str]) -> Hole {
+  bore: Bore = match words[1..] {
     ["right", "through", ..] => :through
     ["×", depth, "deep", "in", "face", "A", "on", "top", ..] => :face_a(size_in(depth))
     ["×", depth, "deep", "in", "face", "B", "underneath", ..] => :face_b(size_in(depth))
@@ -92,9 +93,33 @@ fn drill(edit panel: Panel, words: [Str]) {
     else => panic("not a way to drill")
   }
 
-  diameter = size_in(words[1].replace("Ø", ""))
+  diameter = size_in(words[0].replace("Ø", ""))
+  Hole { x: size_in(place[0]), y: size_in(place[1]), diameter, bore }
+}
+
+fn drill(edit panel: Panel, words: [Str]) {
+  for place in after("at", words).chunks(2) { panel.holes.push(hole_in(words[1..], place)) }
+}
+
+fn depth_of(hole: Hole, panel: Panel) -> Mm {
+  match hole.bore {
+    :through => panel.thickness
+    :face_a(depth) | :face_b(depth) | :edge(_, depth) => depth
+  }
+}
+
+// The old hole has to be there, just as the step says, and a drill can only make it larger.
+fn drill_out(edit panel: Panel, words: [Str]) {
+  (old_size, new_size) = (after("from", words), after("to", words))
   for place in after("at", words).chunks(2) {
-    panel.holes.push(Hole { x: size_in(place[0]), y: size_in(place[1]), diameter, bore })
+    was = hole_in(old_size, place)
+    now = hole_in(
+      if new_size[1] == "right" { new_size } else { new_size[..4] + old_size[4..] },
+      place,
+    )
+    expect now != was and now.diameter >= was.diameter
+    expect depth_of(now, panel) >= depth_of(was, panel)
+    panel.holes[panel.holes.find(was) else panic("there's no such hole")] = now
   }
 }
 
@@ -113,6 +138,7 @@ fn follow(edit panel: Panel, step: Str) {
       expect not panel.finished.has(edge_in(edge))
       panel.finished.push(edge_in(edge))
     }
+    ["Drill", "out", ..] => drill_out(edit panel, words)
     ["Drill", ..] => drill(edit panel, words)
     // A finish that the ticket owns up to isn't held against the part.
     ["Leave", "the", "old", "finish", "on", "the", _, _, edge, ..] => {
@@ -145,6 +171,17 @@ fn drill_and_finish_at_random(edit panel: Panel, edit rng: random.Rng) {
   }
 }
 
+fn enlarge_at_random(edit hole: Hole, edit rng: random.Rng) {
+  (more, is_through) = (mm(rng.below(3)), rng.below(4) == 0)
+  hole.diameter += mm(rng.below(2))
+  hole.bore = match hole.bore {
+    :face_a(depth) if not is_through => :face_a(depth + more)
+    :face_b(depth) if not is_through => :face_b(depth + more)
+    :edge(edge, depth) => :edge(edge, depth + more)
+    else => :through
+  }
+}
+
 // Makes a part from the piece, so that there's known to be a way. It's none if the saw met a hole.
 fn random_part_from(take panel: Panel, edit rng: random.Rng) -> Panel? {
   lay(edit panel, ["A", "B"][rng.below(2)], Edge.all[rng.below(4)])
@@ -152,6 +189,10 @@ fn random_part_from(take panel: Panel, edit rng: random.Rng) -> Panel? {
     if rng.below(2) == 0 and not saw(edit panel, edge, Mm.units(1 + rng.below(10_000))) {
       return none
     }
+  }
+
+  for edit hole in panel.holes {
+    if rng.below(2) == 0 { enlarge_at_random(edit hole, edit rng) }
   }
 
   drill_and_finish_at_random(edit panel, edit rng)
@@ -168,7 +209,7 @@ fn tidied(panel: Panel) -> Panel {
 
 test "a part that can be made is found, and following its ticket makes exactly that part" {
   set_time_limit(120s)
-  var rng = random.new(6), poses = Set<Pose>(), made = 0
+  var rng = random.new(6), poses = Set<Pose>(), made = 0, drilled_out = 0
   for _ in 0..1000 {
     var panel = Panel {
       length: mm(300 + rng.below(500)),
@@ -182,14 +223,17 @@ test "a part that can be made is found, and following its ticket makes exactly t
     part = Part { ..piece, panel: random_part_from(panel, edit rng) else continue }
     :possible(at, _) = best_fit(piece.panel, part.panel, Shop { clearance: 0 })
       else panic("the search missed a part that can be made")
-    for step in steps_for(piece, Pairing(piece, part, at)) { follow(edit panel, step) }
+    for step in steps_for(piece, Pairing(piece, part, at)) {
+      follow(edit panel, step)
+      if step.starts_with("Drill out") { drilled_out += 1 }
+    }
 
     expect tidied(panel) == tidied(part.panel)
     _ = poses.add(at.pose)
     made += 1
   }
 
-  expect made > 500 and poses.size == 8
+  expect made > 500 and poses.size == 8 and drilled_out > 300
 }
 
 // Cuts a bit in two, with the fence at `size` from one of its edges. The far side is none if the

@@ -1,11 +1,11 @@
 // Puts a stack's work into sentences for whoever has the piece on the bench.
 import ../rules/fit { Kerf }
 import ../rules/outcome { Pairing, Stack }
-import ../rules/panel { Bore, Bounds, Edge, Hole, Panel, mm_text }
+import ../rules/panel { Bounds, Edge, Hole, Panel, mm_text }
 import ../rules/part { Part }
 import ../rules/pose { Pose }
 import ../rules/sawing { SawCut }
-import ../rules/work { Cut }
+import ../rules/work { Cut, Work }
 import ./words { numbers_text }
 
 pub fn stack_steps(stack: Stack, kerf: Kerf) -> List<Text> {
@@ -65,7 +65,7 @@ fn part_steps(pairing: Pairing) -> List<Text> {
 fn bench_steps(pairing: Pairing) -> List<Text> {
   work = pairing.work
   var steps = work.to_finish.map(edge => "Finish the {edge.place} ({edge.label}).")
-  steps.append(drilling_steps(work.to_drill))
+  steps.append(drilling_steps(work))
   for edge in work.still_finished {
     if not pairing.part.panel.finished.has(edge) {
       steps.push("Leave the old finish on the {edge.place} ({edge.label}), though it isn't needed.")
@@ -125,23 +125,39 @@ fn cutting_steps(laid: Panel, cuts: [Cut]) -> List<Text> {
   steps
 }
 
-// There's one step for each setting of the drill.
-fn drilling_steps(holes: [Hole]) -> List<Text> {
-  var places = Map<Text, List<Text>>()
-  for hole in holes {
-    setting = "Ø{mm_text(hole.diameter)} {bore_text(hole.bore)}"
-    places.get_or_insert(setting, []).push("({mm_text(hole.x)}, {mm_text(hole.y)})")
+// There's one step for each setting of the drill, and each old size. Old holes are drilled out
+// first, while they're still as the step describes them.
+fn drilling_steps(work: Work) -> List<Text> {
+  var drilled_out = Map<Text, List<Text>>(), afresh = Map<Text, List<Text>>()
+  for hole in work.to_drill {
+    place = "({mm_text(hole.x)}, {mm_text(hole.y)})"
+    old_sizes = work.drilled_out_to(hole).map(setting_text).sorted()
+    if old_sizes.is_empty() {
+      afresh.get_or_insert(setting_text(hole), []).push(place)
+    } else {
+      change = "from {old_sizes.join(" and ")} to {hole_size(hole)}"
+      drilled_out.get_or_insert(change, []).push(place)
+    }
   }
 
-  places.map((setting, spots) => "Drill {setting} at {spots.join(", ")}.")
+  drilled_out.map((change, places) => "Drill out {change} at {places.join(", ")}.")
+    + afresh.map((setting, places) => "Drill {setting} at {places.join(", ")}.")
 }
 
-fn bore_text(bore: Bore) -> Text {
-  match bore {
-    :through => "right through"
-    :face_a(depth) => "× {mm_text(depth)} deep in face A (on top)"
-    :face_b(depth) => "× {mm_text(depth)} deep in face B (underneath)"
-    :edge(edge, depth) => "× {mm_text(depth)} deep in edge {edge.label}"
+fn hole_size(hole: Hole) -> Text {
+  match hole.bore {
+    :through => "Ø{mm_text(hole.diameter)} right through"
+    :face_a(depth) | :face_b(depth) | :edge(_, depth) =>
+      "Ø{mm_text(hole.diameter)} × {mm_text(depth)} deep"
+  }
+}
+
+fn setting_text(hole: Hole) -> Text {
+  match hole.bore {
+    :through => hole_size(hole)
+    :face_a(_) => "{hole_size(hole)} in face A (on top)"
+    :face_b(_) => "{hole_size(hole)} in face B (underneath)"
+    :edge(edge, _) => "{hole_size(hole)} in edge {edge.label}"
   }
 }
 
