@@ -1,6 +1,7 @@
 /* A drawing is on light paper in dark mode too, so these colors don't change. */
 [data-mark="kept"] { --mark: #4a3418; }
 [data-mark="added"] { --mark: #1763c6; }
+[data-mark="enlarged"] { --mark: #0b6b45; }
 [data-mark="removed"] { --mark: #c8402e; }
 
 .board { fill: var(--wood); stroke: #a37c45; }
@@ -15,6 +16,9 @@
 
 .hole { fill: var(--mark); stroke: var(--mark); stroke-width: var(--hole-width, 1.6); }
 .hole.underneath { fill: #fff; }
+
+/* The ring tells a hole that's drilled out from the others without color. */
+.ring { fill: none; stroke: var(--mark); stroke-width: var(--hole-width, 1.6); }
 
 .legend {
   display: flex;

@@ -2,7 +2,7 @@
 import ../rules/panel { Grain, Hole }
 import ./sheet { Area, Line, Sheet }
 
-pub type Mark = kept | added | removed
+pub type Mark = kept | added | enlarged | removed
 
 pub view Board(area: Area, grain: Grain) {
   <rect class="board" x={area.x} y={area.y} width={area.width} height={area.height}/>
@@ -54,6 +54,18 @@ pub view HoleMark(hole: Hole, sheet: Sheet, mark: Mark, least: F64 = 7.0) {
   area = sheet.area(hole.bounds())
   (width, height) = (max(area.width, least), max(area.height, least))
 
+  if mark == :enlarged {
+    gap = least / 2.0
+    <rect
+      class="ring"
+      data-mark={mark}
+      x={area.center_x() - width / 2.0 - gap}
+      y={area.center_y() - height / 2.0 - gap}
+      width={width + 2.0 * gap}
+      height={height + 2.0 * gap}
+      rx={if hole.bore is :edge(_, _) { gap } else { width / 2.0 + gap }}
+    />
+  }
   <rect
     class="hole"
     class.underneath={hole.bore is :face_b(_)}
@@ -78,6 +90,7 @@ pub view Legend() {
     <Key label="Edge to finish"><FinishedEdge line={line} mark={:added}/></Key>
     <Key label="Hole kept"><Dot mark={:kept}/></Key>
     <Key label="To drill"><Dot mark={:added}/></Key>
+    <Key label="To drill out"><Dot mark={:enlarged}/></Key>
     <Key label="Cut away"><Dot mark={:removed}/></Key>
     <Key label="Underneath"><Dot mark={:kept} is_underneath={true}/></Key>
   </ul>
@@ -88,5 +101,8 @@ view Key(label: Str, children: view()) {
 }
 
 view Dot(mark: Mark, is_underneath: Bool = false) {
-  <circle class="hole" class.underneath={is_underneath} data-mark={mark} cx="16" cy="7" r="4"/>
+  radius = if mark == :enlarged { 2.5 } else { 4.0 }
+
+  if mark == :enlarged { <circle class="ring" data-mark={mark} cx="15" cy="7" r="6"/> }
+  <circle class="hole" class.underneath={is_underneath} data-mark={mark} cx="15" cy="7" r={radius}/>
 }

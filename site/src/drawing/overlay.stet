@@ -1,13 +1,13 @@
 // Draws new parts over the old piece that they're taken from, to scale.
-import ../rules/fit { Placement }
+import ../rules/fit { Placement, is_wanted }
 import ../rules/layout { footprint }
 import ../rules/outcome { Pairing }
-import ../rules/panel { Edge, Panel, mm_text }
+import ../rules/panel { Edge, Hole, Panel, mm_text }
 import ../rules/part { Part }
 import ../rules/pose { Pose }
 import ../rules/sawing { SawCut }
 import ../rules/work { Work, work_for }
-import ./marks { Board, FinishedEdge, HoleMark, OldOutline, SawLine }
+import ./marks { Board, FinishedEdge, HoleMark, Mark, OldOutline, SawLine }
 import ./sheet { Area, Sheet }
 
 // The room that a full drawing leaves round the panel, for its labels.
@@ -103,7 +103,7 @@ view Panels(laid: Panel, pairings: [Pairing], sheet: Sheet, least_hole: F64) {
       />
     }
     for i, hole in laid.holes key i {
-      if not pairings.any(it => it.part.panel.holes.has(it.at.measure_from_part(hole))) {
+      if not pairings.any(it => is_wanted(it.at.measure_from_part(hole), it.part.panel)) {
         <HoleMark hole={hole} sheet={sheet} mark={:removed} least={least_hole}/>
       }
     }
@@ -125,13 +125,13 @@ view NewPart(pairing: Pairing, outline: Area, sheet: Sheet, least_hole: F64) {
   for edge in work.still_finished { <FinishedEdge line={area.side(edge)} mark={:kept}/> }
   for edge in work.to_finish { <FinishedEdge line={area.side(edge)} mark={:added}/> }
   for i, hole in panel.holes key i {
-    <HoleMark
-      hole={hole}
-      sheet={sheet}
-      mark={if work.to_drill.has(hole) { :added } else { :kept }}
-      least={least_hole}
-    />
+    <HoleMark hole={hole} sheet={sheet} mark={mark_of(hole, work)} least={least_hole}/>
   }
+}
+
+fn mark_of(hole: Hole, work: Work) -> Mark {
+  if not work.to_drill.has(hole) { return :kept }
+  if work.drilled_out_to(hole).is_empty() { :added } else { :enlarged }
 }
 
 // Beside each edge is its name and finished length, and under that what's cut off there.

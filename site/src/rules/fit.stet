@@ -49,15 +49,19 @@ pub fn Placement.measure_from_part(self, hole: Hole) -> Hole {
   Hole { ..hole, x: hole.x - @x, y: hole.y - @y }
 }
 
-// An old hole has to go with the offcut, unless the new part has that very hole, or one that it can
-// be drilled out to.
+// An old hole has to go with the offcut, unless it's wanted.
 fn is_harmless(hole: Hole, part: Panel, shop: Shop) -> Bool {
   bounds = hole.bounds()
   bounds.right + shop.clearance <= 0
     or bounds.left - shop.clearance >= part.length
     or bounds.far + shop.clearance <= 0
     or bounds.near - shop.clearance >= part.width
-    or part.holes.any(wanted => hole.can_become(wanted))
+    or is_wanted(hole, part)
+}
+
+// Whether the new part has this very hole, or one that it can be drilled out to.
+pub fn is_wanted(hole: Hole, part: Panel) -> Bool {
+  part.holes.any(wanted => hole.can_become(wanted))
 }
 
 // The claims below say what must never come out of the workshop, without using the tests above.

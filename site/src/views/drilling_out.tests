@@ -1,8 +1,10 @@
-// Old holes that are drilled out, from the two lists to the steps.
+// Old holes that are drilled out, from the two lists to the tickets.
+import test_tabs { BrowserTab, css, open_tab }
 import ../rules/job { Job }
 import ../rules/jobs { job_of, outline_of, stacks_in }
 import ../rules/moves { Move }
 import ./instructions { brief_work, stack_steps }
+import ./opening { plan_for }
 
 const lay = "Lay it with face A up and edge L1 nearest you."
 
@@ -99,4 +101,73 @@ test "a piece that's right already is chosen first, but one to drill out can be 
   expect outline_of(job) == ["1 A>", "1 B>N"] and stacks_in(job)[1].fate() == :rework
   expect steps_in(job)[1]
     == "Drill out from Ø5 × 12 deep in face A (on top) to Ø8 × 12 deep at (100, 50)."
+}
+
+test "ten doors get one ticket, which drills both cups 1 deeper" with test_tabs {
+  set_time_limit(120s)
+  door = "D,Door,1,Oak,700,400,18,lengthwise,,100 22 35 B 12 | 600 22 35 B 12"
+  tab = plan_for(door, door.replace("B 12", "B 13"), cut: 10)
+  tab.click("Parts lists")
+  tab.type("New wardrobes to build", "10")
+  tab.press("enter")
+  tab.reload()
+  expect tab.texts(css(".summary dd")) == ["0", "10", "0", "0"]
+  expect tab.texts(css(".stack-row")) == ["10 D Door Rework: 2 holes"]
+
+  tab.click("Tickets")
+  expect tab.texts(css(".ticket :is(strong, .count, ol li)")) == [
+    "Ticket 1 of 1",
+    "10 ×",
+    lay,
+    "Drill out from Ø35 × 12 deep in face B (underneath) to Ø35 × 13 deep at (100, 22), (600, 22).",
+  ]
+  expect marks_in(tab) == [0, 2, 0, 0] and tab.count(css(".overlay .underneath")) == 2
+}
+
+// How many holes are drawn as kept, drilled out, drilled afresh and cut away.
+fn marks_in(tab: BrowserTab) -> List<Int> {
+  ["kept", "enlarged", "added", "removed"].map(mark => {
+    tab.count(css(".overlay .hole[data-mark={mark}]"))
+  })
+}
+
+test "the drawing and its key tell the four kinds of hole apart" with test_tabs {
+  set_time_limit(120s)
+  tab = plan_for(
+    "S,Side,1,Oak,800,400,18,l,,100 50 5 | 200 50 5 | 300 50 5 | 750 50 9",
+    side("100 50 8 | 200 50 5 | 300 50 5 | 400 50 4 | 500 50 4 | 600 50 4"),
+  )
+  expect marks_in(tab) == [2, 1, 3, 1] and tab.count(css(".overlay .ring")) == 1
+  expect tab.texts(css(".legend li:has(.hole)"))
+    == ["Hole kept", "To drill", "To drill out", "Cut away", "Underneath"]
+  expect tab.texts(css(".legend li:has(.ring)")) == ["To drill out"]
+}
+
+test "a hole to drill out is drawn once on a piece that makes several parts" with test_tabs {
+  set_time_limit(120s)
+
+  // The shelf that has it is turned round.
+  tab = plan_for("T,,1,Oak,1004,400,18,l,,904 250 5", "H,,2,Oak,500,400,18,l,,100 150 8")
+  expect marks_in(tab) == [0, 1, 1, 0]
+  expect tab.texts(css(".steps li"))
+    .has("Part 2: Drill out from Ø5 right through to Ø8 right through at (100, 150).")
+}
+
+test "a move that needs a hole drilled out is offered, and gets a ticket" with test_tabs {
+  set_time_limit(120s)
+  old_rows = "{side("100 50 8 A 12", code: "A")}\n{side("100 50 5 A 12", code: "B")}"
+  tab = plan_for(old_rows, side("100 50 8 A 12", code: "N"))
+  tab.click("1 × B Side → Scrap")
+  expect tab.texts(css(".choice")) == ["N Side Rework: 1 hole"]
+  tab.click("Move to N Side")
+  tab.click("Tickets")
+  expect tab.texts(css("tbody tr:has(td + td)"))
+    == ["A Side 700 × 400 × 18 1 Scrap", "B Side 700 × 400 × 18 1 Ticket 1 N Side"]
+  expect tab.texts(css(".ticket ol li")).count(step => step.starts_with("Drill out")) == 1
+}
+
+test "the sample supplies as much as it did, and has the same mark" with test_tabs {
+  tab = open_tab("/")
+  expect tab.is_visible("They supply 63.08 m² of the 102.35 m² needed for 12 wardrobes.")
+  expect tab.texts(css(".plan-mark")) == ["Plan mark 9336-4529"]
 }

@@ -1,5 +1,6 @@
 // Ways to open the page that several files' tests share.
 import test_tabs { BrowserTab, open_tab }
+import ../rules/jobs { headings }
 
 pub const several = "A piece may make several parts"
 
@@ -10,5 +11,23 @@ pub fn open_with_one_part_each() -> BrowserTab {
   tab.click("Parts lists")
   tab.click(several)
   tab.reload()
+  tab
+}
+
+pub fn load(tab: BrowserTab, old_rows: Str, new_rows: Str) {
+  tab.click("Start your own job")
+  for (design, rows) in [("old", old_rows), ("new", new_rows)] {
+    tab.click("Load the {design} list")
+    tab.paste("Or paste from a spreadsheet", headings + rows)
+    tab.click("Load pasted list")
+  }
+}
+
+pub fn plan_for(old_rows: Str, new_rows: Str, cut: Int = 1) -> BrowserTab {
+  tab = open_tab("/")
+  load(tab, old_rows, new_rows)
+  tab.type("Whole wardrobes cut", "{cut}")
+  tab.press("enter")
+  tab.click("Plan")
   tab
 }

@@ -1,30 +1,12 @@
 // The page, when a piece may make several parts.
 import random
 import test_tabs { BrowserTab, css, open_tab }
-import ../rules/jobs { headings, sides, three_parts }
-import ./opening { several }
+import ../rules/jobs { sides, three_parts }
+import ./opening { load, plan_for, several }
 
 with test_tabs
 
 const kerf = "Saw kerf, in mm"
-
-fn load(tab: BrowserTab, old_rows: Str, new_rows: Str) {
-  tab.click("Start your own job")
-  for (design, rows) in [("old", old_rows), ("new", new_rows)] {
-    tab.click("Load the {design} list")
-    tab.paste("Or paste from a spreadsheet", headings + rows)
-    tab.click("Load pasted list")
-  }
-}
-
-fn plan_for(old_rows: Str, new_rows: Str, cut: Int = 1) -> BrowserTab {
-  tab = open_tab("/")
-  load(tab, old_rows, new_rows)
-  tab.type("Whole wardrobes cut", "{cut}")
-  tab.press("enter")
-  tab.click("Plan")
-  tab
-}
 
 fn headline(tab: BrowserTab) -> List<Text> { tab.texts(css(".headline > *")) }
 
