@@ -103,7 +103,7 @@ view Panels(laid: Panel, pairings: [Pairing], sheet: Sheet, least_hole: F64) {
       />
     }
     for i, hole in laid.holes key i {
-      if not pairings.any(it => is_wanted(it.at.measure_from_part(hole), it.part.panel)) {
+      if not pairings.any(it => is_wanted(hole, laid, it.part.panel, it.at)) {
         <HoleMark hole={hole} sheet={sheet} mark={:removed} least={least_hole}/>
       }
     }

@@ -78,7 +78,7 @@ fn Blank.add_shape(edit self, piece: Part, part: Part, to: Size, poses: [Pose], 
     finishes = @panel.finished.filter(edge => part.panel.finished.has(pose.move_edge(edge)))
     stances.push(Stance { pose, effort: bare.effort() + labeling(piece, part), finishes })
     laid = pose.lay(@panel)
-    for (x, y) in Set.of(corners_that_keep_a_hole(laid, part.panel)) {
+    for (x, y) in Set.of(corners_that_keep_a_hole(laid, part.panel, shop)) {
       at = Placement { pose, x, y }
       if fits_as_laid(laid, part.panel, at, shop) {
         anchors.push(spot_at(at, piece, part, to, @shapes.size))

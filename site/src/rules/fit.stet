@@ -31,7 +31,7 @@ pub fn fits_as_laid(laid: Panel, part: Panel, at: Placement, shop: Shop) -> Bool
     and has_grain(laid, part)
     and 0 <= at.x <= laid.length - part.length
     and 0 <= at.y <= laid.width - part.width
-    and laid.holes.all(hole => is_harmless(at.measure_from_part(hole), part, shop))
+    and laid.holes.all(hole => is_harmless(hole, laid, part, at, shop))
 }
 
 // A search asks this at each place that it tries, so the quick test comes first.
@@ -49,19 +49,46 @@ pub fn Placement.measure_from_part(self, hole: Hole) -> Hole {
   Hole { ..hole, x: hole.x - @x, y: hole.y - @y }
 }
 
+// How far the laid piece sticks out past one of the part's edges.
+pub fn overhang(laid: Panel, part: Panel, at: Placement, edge: Edge) -> Mm {
+  match edge {
+    :l1 => at.y
+    :l2 => laid.width - part.width - at.y
+    :w1 => at.x
+    :w2 => laid.length - part.length - at.x
+  }
+}
+
+// A hole of the laid piece, as the new part has it after the cuts. One in an edge that's trimmed is
+// then in the new edge, if the trim leaves any of it.
+pub fn after_trim(hole: Hole, laid: Panel, part: Panel, at: Placement) -> Hole {
+  moved = at.measure_from_part(hole)
+  :edge(edge, depth) = hole.bore else return moved
+  trim = min(overhang(laid, part, at, edge), moved.bounds().margin(edge, part.outline()))
+  if not (0 < trim < depth) { return moved }
+  shorter = Hole { ..moved, bore: :edge(edge, depth - trim) }
+  match edge {
+    :l1 => Hole { ..shorter, y: moved.y + trim }
+    :l2 => Hole { ..shorter, y: moved.y - trim }
+    :w1 => Hole { ..shorter, x: moved.x + trim }
+    :w2 => Hole { ..shorter, x: moved.x - trim }
+  }
+}
+
 // An old hole has to go with the offcut, unless it's wanted.
-fn is_harmless(hole: Hole, part: Panel, shop: Shop) -> Bool {
-  bounds = hole.bounds()
+fn is_harmless(hole: Hole, laid: Panel, part: Panel, at: Placement, shop: Shop) -> Bool {
+  bounds = at.measure_from_part(hole).bounds()
   bounds.right + shop.clearance <= 0
     or bounds.left - shop.clearance >= part.length
     or bounds.far + shop.clearance <= 0
     or bounds.near - shop.clearance >= part.width
-    or is_wanted(hole, part)
+    or is_wanted(hole, laid, part, at)
 }
 
-// Whether the new part has this very hole, or one that it can be drilled out to.
-pub fn is_wanted(hole: Hole, part: Panel) -> Bool {
-  part.holes.any(wanted => hole.can_become(wanted))
+// Whether the new part has this very hole of the laid piece, or one that it can be drilled out to.
+pub fn is_wanted(hole: Hole, laid: Panel, part: Panel, at: Placement) -> Bool {
+  left = after_trim(hole, laid, part, at)
+  part.holes.any(wanted => left.can_become(wanted))
 }
 
 // The claims below say what must never come out of the workshop, without using the tests above.

@@ -1,4 +1,4 @@
-import ./panel { Bore }
+import ./panel { Bore, Length }
 
 const blank = Panel { length: 800, width: 400, thickness: 18, material: "Oak", grain: :lengthwise }
 const shelf = Panel { ..blank, length: 600 }
@@ -69,6 +69,35 @@ test "the gap is just the clearance beyond each of the part's four edges" {
 test "a hole in an edge is gone only once its whole depth is" {
   piece = drilled(blank, Hole { x: 0, y: 50, diameter: 8, bore: :edge(:w1, 30) })
   expect not fits(piece, shelf, x: 32) and fits(piece, shelf, x: 33)
+}
+
+test "a hole in a trimmed edge has the depth that's left, and needs the gap once none is" {
+  (edge, at_old, at_new) = each(
+    (Edge.w1, (0, 150), (0, 140)),
+    (Edge.w2, (800, 150), (780, 140)),
+    (Edge.l1, (150, 0), (140, 0)),
+    (Edge.l2, (150, 400), (140, 380)),
+  )
+  part = Panel { ..blank, length: 780, width: 380 }
+  at = Placement { pose: Pose {}, x: 10, y: 10 }
+  cases: List<(Length, Length, Bool)> = [
+    (30, 20, true),
+    (30, 30, true),
+    (30, 19.99, false),
+    (10.01, 30, true),
+    (10, 30, false),
+    (7.01, 30, false),
+    (7, 30, true),
+  ]
+  for (was, now, is_allowed) in cases {
+    piece = drilled(blank, dowel_at(at_old, :edge(edge, was)))
+    expect is_sound(piece, drilled(part, dowel_at(at_new, :edge(edge, now))), at, Shop {})
+      == is_allowed
+  }
+}
+
+fn dowel_at(place: (Int, Int), bore: Bore) -> Hole {
+  Hole { x: Mm.units(100 * place.0), y: Mm.units(100 * place.1), diameter: 8, bore }
 }
 
 test "a hole stays only if one that's at least as large is wanted in its place and face" {

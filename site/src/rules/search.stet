@@ -1,6 +1,6 @@
 // Looks for the way to get a new part out of an old piece that takes the least work.
 import ./fit { Placement, Shop, fits_as_laid, has_grain, has_material, is_sound }
-import ./panel { Mm, Panel }
+import ./panel { Bounds, Edge, Hole, Mm, Panel }
 import ./pose { all_poses }
 import ./work { work_for }
 
@@ -30,7 +30,7 @@ pub fn best_fit(piece: Panel, part: Panel, shop: Shop) -> Fit {
   var found = List<(Placement, Int)>()
   for (pose, laid) in poses {
     for (x, y) in Set.of(
-      corners_between_holes(laid, part, shop) + corners_that_keep_a_hole(laid, part)
+      corners_between_holes(laid, part, shop) + corners_that_keep_a_hole(laid, part, shop)
     ) {
       at = Placement { pose, x, y }
       if fits_as_laid(laid, part, at, shop) { found.push((at, work_for(piece, part, at).effort())) }
@@ -41,13 +41,82 @@ pub fn best_fit(piece: Panel, part: Panel, shop: Shop) -> Fit {
   :possible(at, effort)
 }
 
-// If an old hole stays, it becomes one of the new part's, and that fixes where the part is.
-pub fn corners_that_keep_a_hole(laid: Panel, part: Panel) -> List<(Mm, Mm)> {
-  laid.holes.flat_map(hole => {
-    alike = part.holes.filter(wanted => hole.is_no_larger_than(wanted))
-    alike.map(wanted => (hole.x - wanted.x, hole.y - wanted.y))
-  })
+// The places for the part's corner at which one old hole becomes one new hole. A hole in a face
+// allows just (x, y). One in an edge allows a line, from the least trim at (x, y) to the most.
+pub data Berth { x: Mm, y: Mm, range: Bounds }
+
+pub fn berths_in(laid: Panel, part: Panel) -> List<Berth> {
+  laid.holes.flat_map(hole => part.holes.filter_map(wanted => berth_for(hole, wanted)))
 }
+
+fn berth_for(hole: Hole, wanted: Hole) -> Berth? {
+  if hole.bore is :edge(edge, depth) {
+    :edge(other, most) = wanted.bore else return none
+    if other != edge or hole.diameter > wanted.diameter { return none }
+    (least_trim, most_trim) = (max(depth - most, 0), depth - 0.01)
+    untrimmed = corner_between(hole, wanted)
+    range = untrimmed.strip(edge, most_trim).strip(edge.opposite(), most_trim - least_trim)
+    first = range.strip(edge, 0)
+    return Berth { x: first.left, y: first.near, range }
+  }
+
+  if not hole.is_no_larger_than(wanted) { return none }
+  range = corner_between(hole, wanted)
+  Berth { x: range.left, y: range.near, range }
+}
+
+fn corner_between(hole: Hole, wanted: Hole) -> Bounds {
+  (x, y) = (hole.x - wanted.x, hole.y - wanted.y)
+  Bounds { left: x, right: x, near: y, far: y }
+}
+
+pub fn Berth.is_line(self) -> Bool { @range.length() > 0 or @range.width() > 0 }
+
+// If an old hole stays, the part is in a berth. On a line it can slide toward less trim with no
+// more work, until something stops it, so only those stops need to be tried.
+pub fn corners_that_keep_a_hole(laid: Panel, part: Panel, shop: Shop) -> List<(Mm, Mm)> {
+  berths = berths_in(laid, part)
+  var corners = berths.map(berth => (berth.x, berth.y))
+  lines = berths.filter(berth => berth.is_line())
+  if lines.is_empty() { return corners }
+
+  (xs, ys) = stops_on(lines, laid, part, shop)
+  for range in Set.of(lines.map(line => line.range)) {
+    for x in xs.filter(it => range.left <= it <= range.right) {
+      for y in ys.filter(it => range.near <= it <= range.far) { corners.push((x, y)) }
+    }
+  }
+
+  corners
+}
+
+// The part stops at an edge, in another berth, or at the gap from a hole. If it stays on holes in
+// two opposite edges, any place between their ends may do, so it also stops midway.
+fn stops_on(lines: [Berth], laid: Panel, part: Panel, shop: Shop) -> (List<Mm>, List<Mm>) {
+  var xs = lines.map(line => line.x) + [0, laid.length - part.length]
+  var ys = lines.map(line => line.y) + [0, laid.width - part.width]
+  for hole in laid.holes {
+    gap = hole.bounds().grown(shop.clearance)
+    xs.extend([gap.right, gap.left - part.length])
+    ys.extend([gap.far, gap.near - part.width])
+  }
+
+  for left in tunnels_in(:w1, laid) {
+    for right in tunnels_in(:w2, laid) { xs.push(midway(left.right, right.left - part.length)) }
+  }
+
+  for near in tunnels_in(:l1, laid) {
+    for far in tunnels_in(:l2, laid) { ys.push(midway(near.far, far.near - part.width)) }
+  }
+
+  (Set.of(xs).keys(), Set.of(ys).keys())
+}
+
+fn tunnels_in(edge: Edge, panel: Panel) -> List<Bounds> {
+  panel.holes.filter(it => it.bore is :edge(side, _) and side == edge).map(it => it.bounds())
+}
+
+fn midway(a: Mm, b: Mm) -> Mm { Mm.units((a.units + b.units) / 2) }
 
 // If no hole stays, the part can slide left, and then nearer, until it meets a hole or an edge.
 // That adds no work unless it leaves the opposite edge, so only those stops need to be tried.

@@ -50,12 +50,18 @@ fn small_panel(edit rng: random.Rng, least: Int, most_holes: Int) -> Panel {
 
 fn mm(whole: Int) -> Mm { Mm.units(100 * whole) }
 
-fn least_effort_anywhere(piece: Panel, part: Panel, shop: Shop) -> Int? {
+fn least_effort_anywhere(
+  piece: Panel,
+  part: Panel,
+  shop: Shop,
+  step: Mm = 1,
+  count: Int = 10,
+) -> Int? {
   var efforts = List<Int>()
   for pose in all_poses {
-    for x in 0..10 {
-      for y in 0..10 {
-        at = Placement { pose, x: mm(x), y: mm(y) }
+    for x in 0..count {
+      for y in 0..count {
+        at = Placement { pose, x: step * x, y: step * y }
         if is_sound(piece, part, at, shop) { efforts.push(work_for(piece, part, at).effort()) }
       }
     }
@@ -84,4 +90,54 @@ test "the search does as well as trying every pose at every millimeter" {
   }
 
   expect possible > 100 and blocked_by_holes > 100
+}
+
+fn hole_in_edge(panel: Panel, edge: Edge, along: Int, depth: Int) -> Hole {
+  (x, y) = match edge {
+    :l1 => (mm(along), mm(0))
+    :l2 => (mm(along), panel.width)
+    :w1 => (mm(0), mm(along))
+    :w2 => (panel.length, mm(along))
+  }
+
+  Hole { x, y, diameter: 2, bore: :edge(edge, mm(depth)) }
+}
+
+// A piece with holes in its edges, and a part whose holes mostly line up with those.
+fn doweled_pair(edit rng: random.Rng) -> (Panel, Panel) {
+  var piece = small_panel(edit rng, 8, 1)
+  (x, y) = (rng.below(3), rng.below(3))
+  (length, width) = (piece.length - mm(x + rng.below(3)), piece.width - mm(y + rng.below(3)))
+  var part = Panel { ..piece, length, width, holes: [] }
+  for edge in Edge.all {
+    if rng.below(2) == 0 { continue }
+    along = 1 + rng.below(3)
+    offset = if edge is :l1 | :l2 { x } else { y }
+    piece.holes.push(hole_in_edge(piece, edge, along + offset, 1 + rng.below(3)))
+    if rng.below(5) > 0 {
+      part.holes.push(hole_in_edge(part, edge, along, 1 + rng.below(3)))
+    }
+  }
+
+  (piece, part)
+}
+
+// It takes half millimeters, since a trim has to leave some of a hole, however little.
+test "the search does as well as trying every place, when holes in edges may be trimmed" {
+  set_time_limit(120s)
+  var rng = random.new(2), drilled_out = 0
+  for _ in 0..1000 {
+    (piece, part) = doweled_pair(edit rng)
+    shop = Shop { can_flip: rng.below(2) == 0, clearance: mm(rng.below(2)) }
+    least = least_effort_anywhere(piece, part, shop, step: 0.5, count: 19)
+    match best_fit(piece, part, shop) {
+      :possible(at, effort) => {
+        expect is_sound(piece, part, at, shop) and least == effort
+        if not work_for(piece, part, at).drill_outs.is_empty() { drilled_out += 1 }
+      }
+      :impossible(_) => expect least is none
+    }
+  }
+
+  expect drilled_out > 100
 }

@@ -1,5 +1,5 @@
 // What has to be done to an old piece to make a new part of it.
-import ./fit { Placement, Shop, is_sound }
+import ./fit { Placement, Shop, after_trim, is_sound, overhang }
 import ./panel { Edge, Hole, Mm, Panel }
 
 // `amount` includes what the blade takes.
@@ -20,7 +20,8 @@ pub data Work {
 }
 
 pub fn work_for(piece: Panel, part: Panel, at: Placement) -> Work {
-  spec old_holes = at.pose.lay(piece).holes.map(hole => at.measure_from_part(hole))
+  spec old_holes =
+    at.pose.lay(piece).holes.map(hole => after_trim(hole, at.pose.lay(piece), part, at))
 
   // The cuts leave exactly the part's length and width.
   claim at.pose.lay(piece).length.units
@@ -57,7 +58,7 @@ pub fn work_for(piece: Panel, part: Panel, at: Placement) -> Work {
   }
 
   laid = at.pose.lay(piece)
-  holes = laid.holes.map(hole => at.measure_from_part(hole))
+  holes = laid.holes.map(hole => after_trim(hole, laid, part, at))
   still_finished = laid.finished.filter(edge => overhang(laid, part, at, edge) == 0)
   to_drill = part.holes.filter(hole => not holes.has(hole))
   Work {
@@ -80,16 +81,6 @@ fn drill_out_of(hole: Hole, part: Panel, to_drill: [Hole]) -> DrillOut? {
 // The old holes that are drilled out to this one. There are none if it's kept, or drilled afresh.
 pub fn Work.drilled_out_to(self, hole: Hole) -> List<Hole> {
   @drill_outs.filter(it => it.to == hole).map(it => it.from)
-}
-
-// How far the laid piece sticks out past one of the part's edges.
-fn overhang(laid: Panel, part: Panel, at: Placement, edge: Edge) -> Mm {
-  match edge {
-    :l1 => at.y
-    :l2 => laid.width - part.width - at.y
-    :w1 => at.x
-    :w2 => laid.length - part.length - at.x
-  }
 }
 
 pub fn Work.is_needed(self) -> Bool {

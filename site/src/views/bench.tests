@@ -39,11 +39,17 @@ fn turn_clockwise(edit panel: Panel) {
 
 fn turns_to_bring_near(edge: Edge) -> Int { [0, 2, 3, 1][Int(edge)] }
 
-// Returns false if the blade ran through a hole.
+// Returns false if the blade ran through a hole, other than one that's drilled in that edge.
 fn saw(edit panel: Panel, edge: Edge, amount: Mm) -> Bool {
   for _ in 0..turns_to_bring_near(edge) { turn_clockwise(edit panel) }
 
   panel.holes.retain(hole => reach(hole).1 > amount)
+  for edit hole in panel.holes {
+    if hole.bore is :edge(:l1, depth) {
+      hole = Hole { ..hole, y: amount, bore: :edge(:l1, depth - amount) }
+    }
+  }
+
   is_clean = panel.holes.all(hole => reach(hole).0 >= amount)
   for edit hole in panel.holes { hole.y -= amount }
 
@@ -186,9 +192,9 @@ fn enlarge_at_random(edit hole: Hole, edit rng: random.Rng) {
 fn random_part_from(take panel: Panel, edit rng: random.Rng) -> Panel? {
   lay(edit panel, ["A", "B"][rng.below(2)], Edge.all[rng.below(4)])
   for edge in Edge.all {
-    if rng.below(2) == 0 and not saw(edit panel, edge, Mm.units(1 + rng.below(10_000))) {
-      return none
-    }
+    // A thin trim often leaves some of a hole in that edge.
+    amount = Mm.units(1 + rng.below([10_000, 1000][rng.below(2)]))
+    if rng.below(2) == 0 and not saw(edit panel, edge, amount) { return none }
   }
 
   for edit hole in panel.holes {

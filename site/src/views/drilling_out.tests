@@ -70,6 +70,42 @@ test "a hole that's kept isn't drilled out, and nor is one that lies inside it" 
   expect stacks_in(job).map(stack => stack.fate()) == [:reuse]
 }
 
+fn top(length: Int, right_depth: Int = 30) -> Text {
+  "T,Top,1,Oak,{length},580,18,lengthwise,,0 50 8 W1 30 | {length} 50 8 W2 {right_depth}"
+}
+
+test "the hole in a trimmed end is drilled out, unless the trim leaves it just deep enough" {
+  cut = "Cut 10 mm off the right end (W2), leaving 954."
+  expect steps_in(job_of(top(964), top(954)))
+    == [lay, cut, "Drill out from Ø8 × 20 deep in edge W2 to Ø8 × 30 deep at (954, 50)."]
+  expect steps_in(job_of(top(964), top(954, right_depth: 20))) == [lay, cut]
+}
+
+test "a trim that would leave a hole too near the cut is shared between the two ends" {
+  expect steps_in(job_of(top(964), top(933)))[1..] == [
+    "Cut 15.5 mm off the left end (W1), leaving 948.5.",
+    "Cut 15.5 mm off the right end (W2), leaving 933.",
+    "Drill out from Ø8 × 14.5 deep in edge W1 to Ø8 × 30 deep at (0, 50).",
+    "Drill out from Ø8 × 14.5 deep in edge W2 to Ø8 × 30 deep at (933, 50).",
+  ]
+  expect steps_in(job_of(top(964), top(931)))[1..] == [
+    "Cut 33 mm off the right end (W2), leaving 931.",
+    "Drill Ø8 × 30 deep in edge W2 at (931, 50).",
+  ]
+}
+
+test "a part slides along a hole in an edge until it clears another hole" {
+  job = job_of(
+    "T,,1,Oak,500,200,18,l,,0 50 8 W1 30 | 5 150 8 | 450 100 8",
+    "T,,1,Oak,420,200,18,l,,0 50 8 W1 30",
+  )
+  expect steps_in(job)[1..] == [
+    "Cut 12 mm off the left end (W1), leaving 488.",
+    "Cut 68 mm off the right end (W2), leaving 420.",
+    "Drill out from Ø8 × 18 deep in edge W1 to Ø8 × 30 deep at (0, 50).",
+  ]
+}
+
 test "one of two shelves has the old hole drilled out, and so does a shelf by itself" {
   var job = job_of(
     "T,Top,1,Oak,1004,400,18,lengthwise,,100 150 5",
@@ -170,4 +206,10 @@ test "the sample supplies as much as it did, and has the same mark" with test_ta
   tab = open_tab("/")
   expect tab.is_visible("They supply 63.08 m² of the 102.35 m² needed for 12 wardrobes.")
   expect tab.texts(css(".plan-mark")) == ["Plan mark 9336-4529"]
+}
+
+test "a hole in a trimmed end is drawn as drilled out or kept, and not as cut away" with test_tabs {
+  set_time_limit(120s)
+  (depth, marks) = each((30, [1, 1, 0, 0]), (20, [2, 0, 0, 0]))
+  expect marks_in(plan_for(top(964), top(954, right_depth: depth))) == marks
 }
