@@ -1,11 +1,11 @@
 // What there is to know about cutting up an old part, whatever the counts. All places are measured
 // on the piece as it's listed.
-import ./fit { Placement, Shop, fits_as_laid, has_grain }
-import ./layout { footprint }
-import ./panel { Bounds, Edge, Mm, Panel }
+import ./fit { Placement, Shop, fits_as_laid, has_grain, is_sound }
+import ./layout { footprint, placement_of }
+import ./panel { Bounds, Edge, Mm, Panel, point }
 import ./part { Part }
 import ./pose { Pose, all_poses }
-import ./search { Fit, corners_that_keep_a_hole }
+import ./search { Fit, berths_in, corners_in, lines_of }
 import ./work { Work, edge_effort, work_for }
 
 // New part number `to`, lying at `place` as one of its blank's shapes. `effort` leaves out the saw.
@@ -14,15 +14,26 @@ pub data Spot { to: Size, shape: Size, place: Bounds, pose: Pose, effort: Int }
 // A pose, its effort if nothing old is kept, and the edges of the piece whose finish it could keep.
 data Stance { pose: Pose, effort: Int, finishes: List<Edge> }
 
+// The board along which a part can slide in one pose, while an old hole in an edge stays one of its
+// own. Other holes may be in the way.
+pub data Track { space: Bounds, pose: Pose, part: Panel }
+
 // A new part lying one way round. It can go on any clear board, and at its `anchors`, which are the
-// places where it keeps an old hole.
-pub data Shape { to: Size, length: Mm, width: Mm, stances: List<Stance>, anchors: List<Spot> }
+// places where it keeps an old hole or has it drilled out. From some, it can slide along `tracks`.
+pub data Shape {
+  to: Size,
+  length: Mm,
+  width: Mm,
+  stances: List<Stance>,
+  anchors: List<Spot>,
+  tracks: List<Track>,
+}
 
 // The shapes are in the order of their parts' codes. `alone` has the best place for each new part
 // by itself, and `clear` the largest rectangles that keep the gap from every old hole.
 pub data Blank {
   panel: Panel,
-  kerf: Mm,
+  shop: Shop,
   shapes: List<Shape> = [],
   alone: List<Spot?> = [],
   clear: List<Bounds> = [],
@@ -30,7 +41,7 @@ pub data Blank {
 
 // `fits` has the piece's Fit for each of the parts.
 pub fn Blank.new(piece: Part, parts: [Part], fits: [Fit], shop: Shop) -> Blank {
-  var blank = Blank { panel: piece.panel, kerf: shop.kerf, alone: List.filled(parts.size, none) }
+  var blank = Blank { panel: piece.panel, shop, alone: List.filled(parts.size, none) }
   for to in in_code_order(parts) {
     :possible(best, _) = fits[to] else continue
     for is_sideways in [false, true] {
@@ -38,7 +49,7 @@ pub fn Blank.new(piece: Part, parts: [Part], fits: [Fit], shop: Shop) -> Blank {
         pose.is_sideways() == is_sideways and (shop.can_flip or not pose.is_flipped)
       })
 
-      blank.add_shape(piece, parts[to], to, poses, shop)
+      blank.add_shape(piece, parts[to], to, poses)
       if best.pose.is_sideways() == is_sideways {
         blank.alone[to] = spot_at(best, piece, parts[to], to, blank.shapes.size - 1)
       }
@@ -61,12 +72,12 @@ pub fn in_code_order(parts: [Part]) -> List<Size> {
   order
 }
 
-fn Blank.add_shape(edit self, piece: Part, part: Part, to: Size, poses: [Pose], shop: Shop) {
+fn Blank.add_shape(edit self, piece: Part, part: Part, to: Size, poses: [Pose]) {
   first = poses[0].lay(@panel)
   if part.panel.length > first.length or part.panel.width > first.width { return }
   if not has_grain(first, part.panel) { return }
 
-  var stances = List<Stance>(), anchors = List<Spot>()
+  var stances = List<Stance>(), anchors = List<Spot>(), tracks = List<Track>()
   bare = Work {
     cuts: [],
     to_finish: part.panel.finished,
@@ -78,16 +89,38 @@ fn Blank.add_shape(edit self, piece: Part, part: Part, to: Size, poses: [Pose], 
     finishes = @panel.finished.filter(edge => part.panel.finished.has(pose.move_edge(edge)))
     stances.push(Stance { pose, effort: bare.effort() + labeling(piece, part), finishes })
     laid = pose.lay(@panel)
-    for (x, y) in Set.of(corners_that_keep_a_hole(laid, part.panel, shop)) {
-      at = Placement { pose, x, y }
-      if fits_as_laid(laid, part.panel, at, shop) {
-        anchors.push(spot_at(at, piece, part, to, @shapes.size))
+    berths = berths_in(laid, part.panel)
+    sound = Set.of(corners_in(berths, laid, part.panel, @shop))
+      .keys()
+      .map(((x, y)) => Placement { pose, x, y })
+      .filter(at => fits_as_laid(laid, part.panel, at, @shop))
+    anchors.append(sound.map(at => spot_at(at, piece, part, to, @shapes.size)))
+    for range in lines_of(berths) {
+      if sound.any(at => range.holds(point(at.x, at.y))) {
+        tracks.push(@track(range, pose, part.panel))
       }
     }
   }
 
   size = footprint(@panel, part.panel, Placement { pose: poses[0], x: 0, y: 0 })
-  @shapes.push(Shape { to, length: size.length(), width: size.width(), stances, anchors })
+  @shapes.push(Shape { to, length: size.length(), width: size.width(), stances, anchors, tracks })
+}
+
+// `range` has the places for the part's corner, on the piece as it's laid in that pose.
+fn Blank.track(self, range: Bounds, pose: Pose, part: Panel) -> Track {
+  swept = Bounds { ..range, right: range.right + part.length, far: range.far + part.width }
+  laid = pose.lay(@panel)
+  Track { space: pose.undone().move_bounds(swept, laid.length, laid.width), pose, part }
+}
+
+// Puts a shape's near left corner at a place on a track, unless a hole or an edge is in the way.
+// The effort is as if it kept nothing old.
+pub fn Blank.spot_on(self, track: Track, shape: Size, left: Mm, near: Mm) -> Spot? {
+  Shape { to, length, width, stances, .. } = @shapes[shape]
+  place = Bounds { left, right: left + length, near, far: near + width }
+  if not is_sound(@panel, track.part, placement_of(place, @panel, track.pose), @shop) { return none }
+  stance = stances.first_where(it => it.pose == track.pose) else panic("it's one of the shape's")
+  Spot { to, shape, place, pose: track.pose, effort: stance.effort }
 }
 
 pub fn spot_at(at: Placement, piece: Part, part: Part, to: Size, shape: Size) -> Spot {

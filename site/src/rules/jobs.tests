@@ -5,7 +5,7 @@ import ./fit { Shop }
 import ./job { Job }
 import ./moves { lock }
 import ./outcome { Stack, all_stacks }
-import ./panel { Bore, Edge, Grain, Hole, Mm, Panel }
+import ./panel { Bore, Bounds, Edge, Grain, Hole, Mm, Panel }
 import ./part { Batch, Part }
 import ./plan { Plan }
 import ./planner { Survey, first_plan, propose }
@@ -104,8 +104,17 @@ pub fn throws_away(stack: Stack, part: Part, shop: Shop) -> Bool {
 
   bits = bits_after(whole, cuts, shop.kerf) else panic("the cuts can be made")
   bits.filter(bit => not places.has(bit)).any(bit => {
-    holes = stack.piece.panel.holes.map(it => Hole { ..it, x: it.x - bit.left, y: it.y - bit.near })
+    holes = stack.piece.panel.holes.map(it => on_offcut(it, bit))
     offcut = Panel { ..stack.piece.panel, length: bit.length(), width: bit.width(), holes }
     best_fit(offcut, part.panel, shop) is :possible(_, _)
   })
+}
+
+// These jobs have holes in no edge but W1.
+fn on_offcut(hole: Hole, bit: Bounds) -> Hole {
+  if hole.bore is :edge(:w1, depth) and bit.left < depth {
+    return Hole { ..hole, y: hole.y - bit.near, bore: :edge(:w1, depth - bit.left) }
+  }
+
+  Hole { ..hole, x: hole.x - bit.left, y: hole.y - bit.near }
 }

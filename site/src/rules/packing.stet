@@ -1,6 +1,6 @@
 // Looks for ways to get several new parts out of one old piece. It only suggests, since
 // `Layout.is_sound` checks each one.
-import ./blank { Blank, Shape, Spot }
+import ./blank { Blank, Shape, Spot, Track }
 import ./layout { Layout, Placed, most_parts, placement_of }
 import ./panel { Bounds, Mm }
 import ./sawing { Sawing, last_can_be_sawn, sawing_for }
@@ -32,19 +32,19 @@ pub fn Packing.new(blank: Blank, spots: [Spot] = []) -> Packing {
 }
 
 fn Packing.put(edit self, spot: Spot, blank: Blank) {
-  @spaces = blank.without(@spaces, spot.place.grown(blank.kerf))
+  @spaces = blank.without(@spaces, spot.place.grown(blank.shop.kerf))
   @spots.push(spot)
 }
 
 pub fn copies_in(spots: [Spot], to: Size) -> Size { spots.count(spot => spot.to == to) }
 
 fn Packing.can_take(self, place: Bounds, blank: Blank) -> Bool {
-  with_kerf = place.grown(blank.kerf)
+  with_kerf = place.grown(blank.shop.kerf)
   if not @spots.all(spot => spot.place.is_clear_of(with_kerf)) { return false }
 
   var places = @spots.map(spot => spot.place)
   places.push(place)
-  last_can_be_sawn(places, blank.kerf)
+  last_can_be_sawn(places, blank.shop.kerf)
 }
 
 // Lower is better.
@@ -87,8 +87,12 @@ fn Packing.squeeze_in(edit self, shape: Size, blank: Blank) -> Bool {
   if @spots.size == most_parts { return false }
   size = blank.shapes[shape]
   for space in @spaces.filter(it => size.fits_in(it)) {
-    xs = stops(space.left, space.right - size.length, @spots.map(it => it.place.right + blank.kerf))
-    ys = stops(space.near, space.far - size.width, @spots.map(it => it.place.far + blank.kerf))
+    xs = stops(
+      space.left,
+      space.right - size.length,
+      @spots.map(it => it.place.right + blank.shop.kerf),
+    )
+    ys = stops(space.near, space.far - size.width, @spots.map(it => it.place.far + blank.shop.kerf))
     for x in xs {
       for y in ys {
         spot = blank.spot(shape, x, y)
@@ -100,7 +104,25 @@ fn Packing.squeeze_in(edit self, shape: Size, blank: Blank) -> Bool {
     }
   }
 
-  false
+  size.tracks.any(track => @slide_in(shape, track, blank))
+}
+
+// If a saw can get a part out of a track at all, it can slide toward an anchor until it's there, or
+// meets a cut on either side of another part. The anchors have been tried already.
+fn Packing.slide_in(edit self, shape: Size, track: Track, blank: Blank) -> Bool {
+  (size, space) = (blank.shapes[shape], track.space)
+  taken = @spots.map(spot => spot.place.grown(blank.shop.kerf))
+  xs = taken.flat_map(it => [it.right, it.left - size.length])
+  ys = taken.flat_map(it => [it.far, it.near - size.width])
+  corners = if space.width() == size.width {
+    xs.filter(x => space.left <= x <= space.right - size.length).map(x => (x, space.near))
+  } else {
+    ys.filter(y => space.near <= y <= space.far - size.width).map(y => (space.left, y))
+  }
+
+  places = corners.filter_map(((x, y)) => blank.spot_on(track, shape, x, y))
+  @put(places.first_where(spot => @can_take(spot.place, blank)) else return false, blank)
+  true
 }
 
 fn stops(least: Mm, most: Mm, past_cuts: [Mm]) -> Set<Mm> {
@@ -193,8 +215,8 @@ fn starts(first: Size?, blank: Blank) -> List<Packing> {
 // What a piece with no holes would be worth if it made just this shape.
 fn promise(shape: Size, wants: Wants, blank: Blank) -> F64 {
   Shape { to, length, width, .. } = blank.shapes[shape]
-  along = (blank.panel.length + blank.kerf).units / (length + blank.kerf).units
-  across = (blank.panel.width + blank.kerf).units / (width + blank.kerf).units
+  along = (blank.panel.length + blank.shop.kerf).units / (length + blank.shop.kerf).units
+  across = (blank.panel.width + blank.shop.kerf).units / (width + blank.shop.kerf).units
   wants.worths[to] * F64(min(min(along * across, most_parts), wants.limits[to]))
 }
 
@@ -245,7 +267,7 @@ pub fn rearranged(shapes: [Size], blank: Blank) -> List<List<Spot>> {
 }
 
 fn sawing_of(spots: [Spot], blank: Blank) -> Sawing {
-  sawing_for(blank.panel.outline(), spots.map(spot => spot.place), blank.kerf)
+  sawing_for(blank.panel.outline(), spots.map(spot => spot.place), blank.shop.kerf)
     else panic("a packing can be sawn")
 }
 

@@ -76,8 +76,20 @@ fn has_room_for(part: Panel, spots: [Spot], piece: Panel, shop: Shop) -> Bool {
   false
 }
 
+// Its holes are deep beside the parts' sizes, so that one part often lies beside another's.
+fn add_dowels(edit panel: Panel, deepest: Int, edit rng: random.Rng) {
+  for edge in Edge.all {
+    if rng.below(2) == 0 { continue }
+    along = mm(1 + rng.below(panel.edge_length(edge).units / 100 - 1))
+    places = [(along, mm(0)), (along, panel.width), (mm(0), along), (panel.length, along)]
+    (x, y) = places[Int(edge)]
+    panel.holes.push(Hole { x, y, diameter: 2, bore: :edge(edge, mm(1 + rng.below(deepest))) })
+  }
+}
+
 test "once a piece is topped up, no wanted part can be sawn from any millimeter of it" {
   set_time_limit(120s)
+  has_dowels = each(false, true)
   var rng = random.new(8), crowded = 0
   for _ in 0..150 {
     shop = Shop {
@@ -87,8 +99,13 @@ test "once a piece is topped up, no wanted part can be sawn from any millimeter 
       kerf: mm(rng.below(2)),
     }
 
-    piece = small_panel(edit rng, 10, 2)
-    parts = ["a", "b", "c"].map(code => part_of(small_panel(edit rng, 2, 1), code))
+    var piece = small_panel(edit rng, 10, 2)
+    var parts: List<Part> = ["a", "b", "c"].map(code => part_of(small_panel(edit rng, 2, 1), code))
+    if has_dowels {
+      add_dowels(edit piece, 6, edit rng)
+      for edit part in parts { add_dowels(edit part.panel, 2, edit rng) }
+    }
+
     blank = blank_of(piece, parts, shop)
     if blank.shapes.is_empty() { continue }
 
@@ -110,4 +127,22 @@ test "once a piece is topped up, no wanted part can be sawn from any millimeter 
   }
 
   expect crowded > 50
+}
+
+test "a part slides along a hole in an edge, to make room for a strip beside it" {
+  pose = all_poses[each(0..8)]
+  dowel = Hole { x: 0, y: 100, diameter: 8, bore: :edge(:w1, 40) }
+  top = Panel { length: 500, width: 200, thickness: 18, holes: [dowel] }
+  shelf = part_of(Panel { ..top, length: 459 }, "H")
+  strip = part_of(Panel { ..top, length: 20, width: 80, holes: [] }, "K")
+  (piece, parts) = (pose.lay(top), [shelf, strip])
+  blank = blank_of(piece, parts, sharing)
+
+  // The strip is in the corner that the shelf would have if it weren't trimmed.
+  place = pose.move_bounds(strip.panel.outline(), top.length, top.width)
+  shape = blank.shapes.find_where(it => it.to == 1 and it.length == place.length())
+    else panic("the strip fits")
+  wants = Wants { limits: [1, 1], worths: [2.0, 1.0] }
+  spots = topped_up([blank.spot(shape, place.left, place.near)], wants, blank)
+  expect spots.map(spot => spot.to) == [1, 0] and is_accepted(spots, blank, parts, sharing)
 }

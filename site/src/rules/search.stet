@@ -1,6 +1,6 @@
 // Looks for the way to get a new part out of an old piece that takes the least work.
 import ./fit { Placement, Shop, fits_as_laid, has_grain, has_material, is_sound }
-import ./panel { Bounds, Edge, Hole, Mm, Panel }
+import ./panel { Bounds, Edge, Hole, Mm, Panel, point }
 import ./pose { all_poses }
 import ./work { work_for }
 
@@ -29,9 +29,8 @@ pub fn best_fit(piece: Panel, part: Panel, shop: Shop) -> Fit {
 
   var found = List<(Placement, Int)>()
   for (pose, laid) in poses {
-    for (x, y) in Set.of(
-      corners_between_holes(laid, part, shop) + corners_that_keep_a_hole(laid, part, shop)
-    ) {
+    on_holes = corners_in(berths_in(laid, part), laid, part, shop)
+    for (x, y) in Set.of(corners_between_holes(laid, part, shop) + on_holes) {
       at = Placement { pose, x, y }
       if fits_as_laid(laid, part, at, shop) { found.push((at, work_for(piece, part, at).effort())) }
     }
@@ -50,40 +49,35 @@ pub fn berths_in(laid: Panel, part: Panel) -> List<Berth> {
 }
 
 fn berth_for(hole: Hole, wanted: Hole) -> Berth? {
-  if hole.bore is :edge(edge, depth) {
-    :edge(other, most) = wanted.bore else return none
-    if other != edge or hole.diameter > wanted.diameter { return none }
-    (least_trim, most_trim) = (max(depth - most, 0), depth - 0.01)
-    untrimmed = corner_between(hole, wanted)
-    range = untrimmed.strip(edge, most_trim).strip(edge.opposite(), most_trim - least_trim)
-    first = range.strip(edge, 0)
-    return Berth { x: first.left, y: first.near, range }
+  (x, y) = (hole.x - wanted.x, hole.y - wanted.y)
+  :edge(edge, depth) = hole.bore else {
+    return if hole.is_no_larger_than(wanted) { Berth { x, y, range: point(x, y) } } else { none }
   }
 
-  if not hole.is_no_larger_than(wanted) { return none }
-  range = corner_between(hole, wanted)
-  Berth { x: range.left, y: range.near, range }
+  :edge(other, wanted_depth) = wanted.bore else return none
+  if other != edge or hole.diameter > wanted.diameter { return none }
+  (least_trim, most_trim) = (max(depth - wanted_depth, 0), depth - 0.01)
+  range = point(x, y).strip(edge, most_trim).strip(edge.opposite(), most_trim - least_trim)
+  start = range.strip(edge, 0)
+  Berth { x: start.left, y: start.near, range }
 }
 
-fn corner_between(hole: Hole, wanted: Hole) -> Bounds {
-  (x, y) = (hole.x - wanted.x, hole.y - wanted.y)
-  Bounds { left: x, right: x, near: y, far: y }
+// The ranges that are more than a point, once each.
+pub fn lines_of(berths: [Berth]) -> List<Bounds> {
+  Set.of(berths.map(it => it.range).filter(range => range.length() + range.width() > 0)).keys()
 }
-
-pub fn Berth.is_line(self) -> Bool { @range.length() > 0 or @range.width() > 0 }
 
 // If an old hole stays, the part is in a berth. On a line it can slide toward less trim with no
 // more work, until something stops it, so only those stops need to be tried.
-pub fn corners_that_keep_a_hole(laid: Panel, part: Panel, shop: Shop) -> List<(Mm, Mm)> {
-  berths = berths_in(laid, part)
+pub fn corners_in(berths: [Berth], laid: Panel, part: Panel, shop: Shop) -> List<(Mm, Mm)> {
   var corners = berths.map(berth => (berth.x, berth.y))
-  lines = berths.filter(berth => berth.is_line())
+  lines = lines_of(berths)
   if lines.is_empty() { return corners }
 
-  (xs, ys) = stops_on(lines, laid, part, shop)
-  for range in Set.of(lines.map(line => line.range)) {
-    for x in xs.filter(it => range.left <= it <= range.right) {
-      for y in ys.filter(it => range.near <= it <= range.far) { corners.push((x, y)) }
+  (xs, ys) = stops_on_lines(berths, laid, part, shop)
+  for line in lines {
+    for x in xs.filter(it => line.left <= it <= line.right) {
+      for y in ys.filter(it => line.near <= it <= line.far) { corners.push((x, y)) }
     }
   }
 
@@ -92,9 +86,9 @@ pub fn corners_that_keep_a_hole(laid: Panel, part: Panel, shop: Shop) -> List<(M
 
 // The part stops at an edge, in another berth, or at the gap from a hole. If it stays on holes in
 // two opposite edges, any place between their ends may do, so it also stops midway.
-fn stops_on(lines: [Berth], laid: Panel, part: Panel, shop: Shop) -> (List<Mm>, List<Mm>) {
-  var xs = lines.map(line => line.x) + [0, laid.length - part.length]
-  var ys = lines.map(line => line.y) + [0, laid.width - part.width]
+fn stops_on_lines(berths: [Berth], laid: Panel, part: Panel, shop: Shop) -> (List<Mm>, List<Mm>) {
+  var xs = berths.map(berth => berth.x) + [0, laid.length - part.length]
+  var ys = berths.map(berth => berth.y) + [0, laid.width - part.width]
   for hole in laid.holes {
     gap = hole.bounds().grown(shop.clearance)
     xs.extend([gap.right, gap.left - part.length])
