@@ -2,10 +2,10 @@
 // on the piece as it's listed.
 import ./fit { Placement, Shop, fits_as_laid, has_grain, is_sound }
 import ./layout { footprint, placement_of }
-import ./panel { Bounds, Edge, Mm, Panel, point }
+import ./panel { Bounds, Edge, Mm, Panel }
 import ./part { Part }
 import ./pose { Pose, all_poses }
-import ./search { Fit, berths_in, corners_in, lines_of }
+import ./search { Fit, corners_that_keep_a_hole, slides_for }
 import ./work { Work, edge_effort, work_for }
 
 // New part number `to`, lying at `place` as one of its blank's shapes. `effort` leaves out the saw.
@@ -89,15 +89,17 @@ fn Blank.add_shape(edit self, piece: Part, part: Part, to: Size, poses: [Pose]) 
     finishes = @panel.finished.filter(edge => part.panel.finished.has(pose.move_edge(edge)))
     stances.push(Stance { pose, effort: bare.effort() + labeling(piece, part), finishes })
     laid = pose.lay(@panel)
-    berths = berths_in(laid, part.panel)
-    sound = Set.of(corners_in(berths, laid, part.panel, @shop))
-      .keys()
-      .map(((x, y)) => Placement { pose, x, y })
-      .filter(at => fits_as_laid(laid, part.panel, at, @shop))
-    anchors.append(sound.map(at => spot_at(at, piece, part, to, @shapes.size)))
-    for range in lines_of(berths) {
-      if sound.any(at => range.holds(point(at.x, at.y))) {
-        tracks.push(@track(range, pose, part.panel))
+    for (x, y) in Set.of(corners_that_keep_a_hole(laid, part.panel, @shop)) {
+      at = Placement { pose, x, y }
+      if fits_as_laid(laid, part.panel, at, @shop) {
+        anchors.push(spot_at(at, piece, part, to, @shapes.size))
+      }
+    }
+
+    for slide in slides_for(laid, part.panel) {
+      space = swept(slide.line, pose, laid, part.panel)
+      if anchors.any(anchor => anchor.pose == pose and space.holds(anchor.place)) {
+        tracks.push(Track { space, pose, part: part.panel })
       }
     }
   }
@@ -106,11 +108,10 @@ fn Blank.add_shape(edit self, piece: Part, part: Part, to: Size, poses: [Pose]) 
   @shapes.push(Shape { to, length: size.length(), width: size.width(), stances, anchors, tracks })
 }
 
-// `range` has the places for the part's corner, on the piece as it's laid in that pose.
-fn Blank.track(self, range: Bounds, pose: Pose, part: Panel) -> Track {
-  swept = Bounds { ..range, right: range.right + part.length, far: range.far + part.width }
-  laid = pose.lay(@panel)
-  Track { space: pose.undone().move_bounds(swept, laid.length, laid.width), pose, part }
+// All that a part covers as its corner goes along a line on the laid piece.
+fn swept(line: Bounds, pose: Pose, laid: Panel, part: Panel) -> Bounds {
+  as_laid = Bounds { ..line, right: line.right + part.length, far: line.far + part.width }
+  pose.undone().move_bounds(as_laid, laid.length, laid.width)
 }
 
 // Puts a shape's near left corner at a place on a track, unless a hole or an edge is in the way.

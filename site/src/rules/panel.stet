@@ -51,8 +51,6 @@ pub table Edge.opposite(self) -> Edge {
   :w2 => :w1
 }
 
-pub fn point(x: Mm, y: Mm) -> Bounds { Bounds { left: x, right: x, near: y, far: y } }
-
 pub fn Bounds.length(self) -> Mm { @right - @left }
 pub fn Bounds.width(self) -> Mm { @far - @near }
 

@@ -1,6 +1,6 @@
 // Looks for the way to get a new part out of an old piece that takes the least work.
 import ./fit { Placement, Shop, fits_as_laid, has_grain, has_material, is_sound }
-import ./panel { Bounds, Edge, Hole, Mm, Panel, point }
+import ./panel { Bounds, Edge, Mm, Panel }
 import ./pose { all_poses }
 import ./work { work_for }
 
@@ -29,8 +29,9 @@ pub fn best_fit(piece: Panel, part: Panel, shop: Shop) -> Fit {
 
   var found = List<(Placement, Int)>()
   for (pose, laid) in poses {
-    on_holes = corners_in(berths_in(laid, part), laid, part, shop)
-    for (x, y) in Set.of(corners_between_holes(laid, part, shop) + on_holes) {
+    for (x, y) in Set.of(
+      corners_between_holes(laid, part, shop) + corners_that_keep_a_hole(laid, part, shop)
+    ) {
       at = Placement { pose, x, y }
       if fits_as_laid(laid, part, at, shop) { found.push((at, work_for(piece, part, at).effort())) }
     }
@@ -40,55 +41,56 @@ pub fn best_fit(piece: Panel, part: Panel, shop: Shop) -> Fit {
   :possible(at, effort)
 }
 
-// The places for the part's corner at which one old hole becomes one new hole. A hole in a face
-// allows just (x, y). One in an edge allows a line, from the least trim at (x, y) to the most.
-pub data Berth { x: Mm, y: Mm, range: Bounds }
+// If an old hole stays, it becomes one of the new part's. That fixes where the part is, unless the
+// hole is in an edge that's trimmed.
+pub fn corners_that_keep_a_hole(laid: Panel, part: Panel, shop: Shop) -> List<(Mm, Mm)> {
+  var corners = laid.holes.flat_map(hole => {
+    alike = part.holes.filter(wanted => hole.is_no_larger_than(wanted))
+    alike.map(wanted => (hole.x - wanted.x, hole.y - wanted.y))
+  })
 
-pub fn berths_in(laid: Panel, part: Panel) -> List<Berth> {
-  laid.holes.flat_map(hole => part.holes.filter_map(wanted => berth_for(hole, wanted)))
-}
+  slides = slides_for(laid, part)
+  if slides.is_empty() { return corners }
 
-fn berth_for(hole: Hole, wanted: Hole) -> Berth? {
-  (x, y) = (hole.x - wanted.x, hole.y - wanted.y)
-  :edge(edge, depth) = hole.bore else {
-    return if hole.is_no_larger_than(wanted) { Berth { x, y, range: point(x, y) } } else { none }
-  }
-
-  :edge(other, wanted_depth) = wanted.bore else return none
-  if other != edge or hole.diameter > wanted.diameter { return none }
-  (least_trim, most_trim) = (max(depth - wanted_depth, 0), depth - 0.01)
-  range = point(x, y).strip(edge, most_trim).strip(edge.opposite(), most_trim - least_trim)
-  start = range.strip(edge, 0)
-  Berth { x: start.left, y: start.near, range }
-}
-
-// The ranges that are more than a point, once each.
-pub fn lines_of(berths: [Berth]) -> List<Bounds> {
-  Set.of(berths.map(it => it.range).filter(range => range.length() + range.width() > 0)).keys()
-}
-
-// If an old hole stays, the part is in a berth. On a line it can slide toward less trim with no
-// more work, until something stops it, so only those stops need to be tried.
-pub fn corners_in(berths: [Berth], laid: Panel, part: Panel, shop: Shop) -> List<(Mm, Mm)> {
-  var corners = berths.map(berth => (berth.x, berth.y))
-  lines = lines_of(berths)
-  if lines.is_empty() { return corners }
-
-  (xs, ys) = stops_on_lines(berths, laid, part, shop)
-  for line in lines {
-    for x in xs.filter(it => line.left <= it <= line.right) {
-      for y in ys.filter(it => line.near <= it <= line.far) { corners.push((x, y)) }
+  // The part can slide toward less trim with no more work, so only its stops need to be tried.
+  (xs, ys) = stops_on(slides, laid, part, shop)
+  for slide in slides {
+    for x in xs.filter(it => slide.line.left <= it <= slide.line.right) {
+      for y in ys.filter(it => slide.line.near <= it <= slide.line.far) { corners.push((x, y)) }
     }
   }
 
   corners
 }
 
-// The part stops at an edge, in another berth, or at the gap from a hole. If it stays on holes in
-// two opposite edges, any place between their ends may do, so it also stops midway.
-fn stops_on_lines(berths: [Berth], laid: Panel, part: Panel, shop: Shop) -> (List<Mm>, List<Mm>) {
-  var xs = berths.map(berth => berth.x) + [0, laid.length - part.length]
-  var ys = berths.map(berth => berth.y) + [0, laid.width - part.width]
+// The places for the part's corner at which an old hole in `edge` becomes one of the new part's.
+// They run from the least trim that the new hole is deep enough for, to the most that leaves any.
+pub data Slide { edge: Edge, line: Bounds }
+
+pub fn slides_for(laid: Panel, part: Panel) -> List<Slide> {
+  var slides = List<Slide>()
+  for hole in laid.holes {
+    :edge(edge, depth) = hole.bore else continue
+    for wanted in part.holes {
+      :edge(other, wanted_depth) = wanted.bore else continue
+      if other != edge or hole.diameter > wanted.diameter { continue }
+      (least, most) = (max(depth - wanted_depth, 0), depth - 0.01)
+      (x, y) = (hole.x - wanted.x, hole.y - wanted.y)
+      untrimmed = Bounds { left: x, right: x, near: y, far: y }
+      line = untrimmed.strip(edge, most).strip(edge.opposite(), most - least)
+      if not slides.has(Slide { edge, line }) { slides.push(Slide { edge, line }) }
+    }
+  }
+
+  slides
+}
+
+// The part stops at an edge, where a slide begins, or at the gap from a hole. If it stays on holes
+// in two opposite edges, any place between their ends may do, so it also stops midway.
+fn stops_on(slides: [Slide], laid: Panel, part: Panel, shop: Shop) -> (List<Mm>, List<Mm>) {
+  starts = slides.map(slide => slide.line.strip(slide.edge, 0))
+  var xs = starts.map(start => start.left) + [0, laid.length - part.length]
+  var ys = starts.map(start => start.near) + [0, laid.width - part.width]
   for hole in laid.holes {
     gap = hole.bounds().grown(shop.clearance)
     xs.extend([gap.right, gap.left - part.length])

@@ -74,8 +74,9 @@ pub fn work_for(piece: Panel, part: Panel, at: Placement) -> Work {
 
 // New holes may share a center, as in a counterbore, but an old hole becomes just one of them.
 fn drill_out_of(hole: Hole, part: Panel, to_drill: [Hole]) -> DrillOut? {
+  if not to_drill.any(wanted => hole.can_become(wanted)) or part.holes.has(hole) { return none }
   to = try to_drill.filter(wanted => hole.can_become(wanted)).min_by(wanted => wanted.diameter)
-  if part.holes.has(hole) { none } else { DrillOut { from: hole, to } }
+  DrillOut { from: hole, to }
 }
 
 // The old holes that are drilled out to this one. There are none if it's kept, or drilled afresh.
