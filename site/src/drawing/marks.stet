@@ -103,6 +103,8 @@ view Key(label: Str, children: view()) {
 view Dot(mark: Mark, is_underneath: Bool = false) {
   radius = if mark == :enlarged { 2.5 } else { 4.0 }
 
-  if mark == :enlarged { <circle class="ring" data-mark={mark} cx="15" cy="7" r="6"/> }
+  if mark == :enlarged {
+    <circle class="ring" data-mark={mark} cx="15" cy="7" r="6"/>
+  }
   <circle class="hole" class.underneath={is_underneath} data-mark={mark} cx="15" cy="7" r={radius}/>
 }

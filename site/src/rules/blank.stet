@@ -119,7 +119,10 @@ fn swept(line: Bounds, pose: Pose, laid: Panel, part: Panel) -> Bounds {
 pub fn Blank.spot_on(self, track: Track, shape: Size, left: Mm, near: Mm) -> Spot? {
   Shape { to, length, width, stances, .. } = @shapes[shape]
   place = Bounds { left, right: left + length, near, far: near + width }
-  if not is_sound(@panel, track.part, placement_of(place, @panel, track.pose), @shop) { return none }
+  if not is_sound(@panel, track.part, placement_of(place, @panel, track.pose), @shop) {
+    return none
+  }
+
   stance = stances.first_where(it => it.pose == track.pose) else panic("it's one of the shape's")
   Spot { to, shape, place, pose: track.pose, effort: stance.effort }
 }

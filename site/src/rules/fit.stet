@@ -3,7 +3,7 @@
 import unicode
 import ./panel { Edge, Hole, Mm, Panel }
 import ./pose { Pose }
-import ./solid { Spot, carried, inset, is_drilled_out, is_over_hole }
+import ./solid { Spot, carried, inset, is_centered_on, is_drilled_out, is_over_hole }
 
 pub type Clearance = Mm where 0 <= it <= 100, "Enter 0 to 100 mm."
 pub type Kerf = Mm where 0 <= it <= 10, "Enter 0 to 10 mm."
@@ -140,7 +140,7 @@ pub proof fn never_against_the_grain(
   claim if grain_runs_beside(at.pose.move_edge(edge), part) { grain_runs_beside(edge, piece) }
 }
 
-// If any spot inside the trimmed piece has been drilled out, the new part asks for that hole.
+// If any spot inside the trimmed piece has been drilled, the new part asks for a hole there.
 pub proof fn no_unwanted_hole_remains(
   piece: Panel,
   part: Panel,
@@ -154,12 +154,15 @@ pub proof fn no_unwanted_hole_remains(
   require 0 < x < part.length.units and 0 < y < part.width.units
 
   spec hole = at.measure_from_part(at.pose.lay(piece).holes[index])
-  claim if is_over_hole(hole, x, y) { part.holes.has(hole) }
+  claim if is_over_hole(hole, x, y) {
+    any wanted in part.holes { is_over_hole(wanted, x, y) }
+  }
 }
 
 // The same from the piece as it's listed, without trusting `lay` or `measure_from_part`, and with
 // the gap round the part. If a hole comes nearer to the part than the clearance, on any side, the
-// part has a hole that takes away exactly the same board.
+// part has a hole on the same center that takes away all the same board, but for what's trimmed
+// off.
 pub proof fn every_hole_is_wanted_or_clear(
   piece: Panel,
   part: Panel,
@@ -174,11 +177,17 @@ pub proof fn every_hole_is_wanted_or_clear(
     inset(on_part(near, piece, at), edge, part) > -shop.clearance.units
   }
 
+  spec hole = piece.holes[index]
+  spec center = on_part(Spot { x: hole.x.units, y: hole.y.units, z: 0 }, piece, at)
   claim any wanted in part.holes {
-    every spot: Spot {
-      is_drilled_out(on_part(spot, piece, at), wanted, part)
-        == is_drilled_out(spot, piece.holes[index], piece)
-    }
+    (wanted.bore is :edge(_, _)) == (hole.bore is :edge(_, _))
+      and is_centered_on(center, wanted)
+      and every spot: Spot {
+        if is_drilled_out(spot, hole, piece) {
+          is_drilled_out(on_part(spot, piece, at), wanted, part)
+            or (wanted.bore is :edge(edge, _) and inset(on_part(spot, piece, at), edge, part) < 0)
+        }
+      }
   }
 }
 

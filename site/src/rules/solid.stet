@@ -43,6 +43,12 @@ pub spec fn is_drilled_out(spot: Spot, hole: Hole, panel: Panel) -> Bool {
   is_in_layer and is_over_hole(hole, spot.x, spot.y)
 }
 
+// Seen from above, the center of a hole in an edge is a line.
+pub spec fn is_centered_on(spot: Spot, hole: Hole) -> Bool {
+  (spot.x == hole.x.units or hole.bore is :edge(:w1 | :w2, _))
+    and (spot.y == hole.y.units or hole.bore is :edge(:l1 | :l2, _))
+}
+
 // A drill that goes in at this edge breaks through neither face, and stops by the opposite edge.
 pub spec fn is_buried(hole: Hole, edge: Edge, panel: Panel) -> Bool {
   every spot: Spot {

@@ -1,6 +1,7 @@
 // What has to be done to an old piece to make a new part of it.
-import ./fit { Placement, Shop, after_trim, is_sound, overhang }
+import ./fit { Placement, Shop, after_trim, is_sound, on_part, overhang }
 import ./panel { Edge, Hole, Mm, Panel }
+import ./solid { Spot, inset, is_drilled_out }
 
 // `amount` includes what the blade takes.
 pub data Cut { edge: Edge, amount: Mm }
@@ -40,6 +41,18 @@ pub fn work_for(piece: Panel, part: Panel, at: Placement) -> Work {
   claim every hole in part.holes { old_holes.has(hole) != result.to_drill.has(hole) }
   claim every hole in result.to_drill { part.holes.has(hole) }
 
+  // What's drilled out is an old hole that isn't right yet, and it becomes a hole that's missing.
+  claim every it in result.drill_outs {
+    old_holes.has(it.from)
+      and not part.holes.has(it.from)
+      and result.to_drill.has(it.to)
+      and it.from.can_become(it.to)
+  }
+
+  // Every old hole that has to be is drilled out just once, and the piece is then rework.
+  claim lists_each_once(result.drill_outs, old_holes, part, result.to_drill)
+  claim result.drill_outs.is_empty() or result.is_needed()
+
   // An edge that needs a finish gets one, unless it has one and the saw doesn't touch it.
   claim every edge in part.finished {
     result.to_finish.has(edge)
@@ -67,16 +80,39 @@ pub fn work_for(piece: Panel, part: Panel, at: Placement) -> Work {
       .filter(cut => cut.amount != 0),
     to_finish: part.finished.filter(edge => not still_finished.has(edge)),
     to_drill,
-    drill_outs: holes.filter_map(hole => drill_out_of(hole, part, to_drill)),
+    drill_outs: drill_outs_of(holes, part, to_drill),
     still_finished,
   }
 }
 
 // New holes may share a center, as in a counterbore, but an old hole becomes just one of them.
-fn drill_out_of(hole: Hole, part: Panel, to_drill: [Hole]) -> DrillOut? {
-  if not to_drill.any(wanted => hole.can_become(wanted)) or part.holes.has(hole) { return none }
-  to = try to_drill.filter(wanted => hole.can_become(wanted)).min_by(wanted => wanted.diameter)
-  DrillOut { from: hole, to }
+fn drill_outs_of(holes: [Hole], part: Panel, to_drill: [Hole]) -> List<DrillOut> {
+  claim lists_each_once(result, holes, part, to_drill)
+
+  var found = List<DrillOut>()
+  for i, hole in holes {
+    invariant lists_each_once(found, holes[..i], part, to_drill)
+
+    if not to_drill.any(wanted => hole.can_become(wanted)) or part.holes.has(hole) { continue }
+    to = to_drill.filter(wanted => hole.can_become(wanted)).min_by(wanted => wanted.diameter)
+      else panic("there's one that it can become")
+    found.push(DrillOut { from: hole, to })
+  }
+
+  found
+}
+
+spec fn lists_each_once(
+  drill_outs: [DrillOut],
+  holes: [Hole],
+  part: Panel,
+  to_drill: [Hole],
+) -> Bool {
+  every hole: Hole {
+    if not part.holes.has(hole) and any wanted in to_drill { hole.can_become(wanted) } {
+      drill_outs.count(it => it.from == hole) == holes.count(it => it == hole)
+    }
+  }
 }
 
 // The old holes that are drilled out to this one. There are none if it's kept, or drilled afresh.
@@ -113,4 +149,27 @@ pub proof fn only_a_ready_piece_is_used_as_is(piece: Panel, part: Panel, at: Pla
   claim laid.length == part.length and laid.width == part.width
   claim every hole in part.holes { laid.holes.has(hole) }
   claim every edge in part.finished { laid.finished.has(edge) }
+}
+
+// Once the work is done, the board that's gone from inside the part is just what its list says. So
+// no old hole is left too wide, too deep or too small, whether or not the piece gets a ticket.
+pub proof fn the_work_leaves_just_the_listed_holes(
+  piece: Panel,
+  part: Panel,
+  at: Placement,
+  shop: Shop,
+  spot: Spot,
+) {
+  require is_sound(piece, part, at, shop)
+  require every edge: Edge { inset(on_part(spot, piece, at), edge, part) > 0 }
+
+  spec there = on_part(spot, piece, at)
+  spec was_gone = any hole in piece.holes { is_drilled_out(spot, hole, piece) }
+  spec is_drilled = any hole in work_for(piece, part, at).to_drill {
+    is_drilled_out(there, hole, part)
+  }
+
+  spec is_listed = any hole in part.holes { is_drilled_out(there, hole, part) }
+  claim if was_gone or is_drilled { is_listed }
+  claim if is_listed { was_gone or is_drilled }
 }
