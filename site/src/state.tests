@@ -64,3 +64,14 @@ test "a saved part with an impossible hole can't be saved again until the hole i
   tab.click("Tickets")
   expect tab.texts(css("main ol li")).has("Drill Ø8 × 30 deep in edge W1 at (0, 50).")
 }
+
+test "a job from the first release has a hole drilled out" {
+  set_time_limit(120s)
+  tab = open_tab("/")
+  saved = first_release_job.join("").replace(`{"face_b":12.00}`, `{"face_b":13.00}`)
+  tab.store(:local, "salvage-job", saved, is_heard: false)
+  tab.reload()
+  tab.click("Tickets")
+  expect tab.texts(css("main ol li"))
+    .has("Drill out from Ø5 × 12 deep in face B (underneath) to Ø5 × 13 deep at (100, 363).")
+}

@@ -79,6 +79,22 @@ pub fn crowded_job(edit rng: random.Rng) -> Job {
   job
 }
 
+// A crowded job whose new holes are wider than the old, and whose old ones go deep into an edge.
+pub fn drilling_job(edit rng: random.Rng) -> Job {
+  var job = crowded_job(edit rng)
+  for edit part in job.new_parts {
+    for edit hole in part.panel.holes { hole.diameter = 10 }
+  }
+
+  for edit batch in job.stock {
+    for edit hole in batch.part.panel.holes {
+      if hole.bore is :edge(edge, _) { hole.bore = :edge(edge, mm(20 + rng.below(200))) }
+    }
+  }
+
+  job
+}
+
 // Three sides, which each make an A and a B.
 pub const sides = "S,Side,1,Oak,2100,580,18,l,,"
 

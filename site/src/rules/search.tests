@@ -141,3 +141,13 @@ test "the search does as well as trying every place, when holes in edges may be 
 
   expect drilled_out > 100
 }
+
+test "a part slides along a hole in any edge, just far enough to clear another hole" {
+  pose = all_poses[each(0..8)]
+  dowel = Hole { x: 0, y: 50, diameter: 8, bore: :edge(:w1, 30) }
+  piece = pose.lay(Panel { ..blank, holes: [dowel, Hole { x: 5, y: 150, diameter: 8 }] })
+  part = pose.lay(Panel { ..blank, length: 769, holes: [dowel] })
+  expect best_fit(piece, part, Shop { can_flip: false }) is :possible(at, _)
+    and work_for(piece, part, at).drill_outs.map(it => it.from.bore)
+      == [:edge(pose.move_edge(:w1), 18)]
+}

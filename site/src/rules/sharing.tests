@@ -1,7 +1,7 @@
 import random
 import ../lists/sample { sample_job }
 import ./job { Job }
-import ./jobs { crowded_job, job_of, outline_of, plan_of, stacks_in, throws_away }
+import ./jobs { crowded_job, drilling_job, job_of, outline_of, plan_of, stacks_in, throws_away }
 import ./outcome { Stack, all_stacks, area_saved }
 import ./panel { Hole }
 import ./part { Batch }
@@ -101,9 +101,10 @@ test "a part that takes one cut from a piece of its own isn't sawn out of an off
 
 test "no piece or offcut is thrown away that could make a part on the cut list" {
   set_time_limit(120s)
+  is_drilling = each(false, true)
   var rng = random.new(13), asked = 0
   for _ in 0..200 {
-    job = crowded_job(edit rng)
+    job = if is_drilling { drilling_job(edit rng) } else { crowded_job(edit rng) }
     plan = plan_of(job)
     for stack in all_stacks(plan) {
       for to, part in job.new_parts {

@@ -2,7 +2,7 @@
 // none of the page's geometry, so it checks all that lies between the proofs and the paper.
 import random
 import ../rules/fit { Shop }
-import ../rules/jobs { crowded_job, stacks_in }
+import ../rules/jobs { crowded_job, drilling_job, stacks_in }
 import ../rules/outcome { Pairing }
 import ../rules/panel { Bore, Edge, Grain, Hole, Mm, Panel }
 import ../rules/part { Part }
@@ -315,9 +315,10 @@ fn follow_ticket(piece: Panel, steps: [Text], kerf: Mm) -> List<(Text, Panel)> {
 
 test "following the ticket of a stack with several parts makes exactly those parts" {
   set_time_limit(120s)
-  var rng = random.new(14), poses = Set<Pose>(), tickets = 0
-  for _ in 0..120 {
-    job = crowded_job(edit rng)
+  is_drilling = each(false, true)
+  var rng = random.new(14), poses = Set<Pose>(), tickets = 0, drilled_out = 0
+  for _ in 0..if is_drilling { 400 } else { 120 } {
+    job = if is_drilling { drilling_job(edit rng) } else { crowded_job(edit rng) }
     for stack in stacks_in(job) {
       if stack.pairings.size < 2 { continue }
       made = follow_ticket(stack.piece.panel, stack_steps(stack, job.shop.kerf), job.shop.kerf)
@@ -331,8 +332,9 @@ test "following the ticket of a stack with several parts makes exactly those par
       for pairing in stack.pairings { _ = poses.add(pairing.at.pose) }
 
       tickets += 1
+      drilled_out += stack.pairings.sum(pairing => pairing.work.drill_outs.size)
     }
   }
 
-  expect tickets > 150 and poses.size == 8
+  expect tickets > 150 and poses.size == 8 and (drilled_out > 20 or not is_drilling)
 }

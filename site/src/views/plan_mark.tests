@@ -1,7 +1,7 @@
 import random
 import ../lists/parts_csv { read_parts }
 import ../rules/job { Job }
-import ../rules/jobs { job_of, sides, three_parts }
+import ../rules/jobs { crowded_job, job_of, sides, three_parts }
 import ../rules/part { Batch }
 import ../rules/planner { Survey, propose }
 
@@ -168,4 +168,28 @@ test "the mark covers every part of a piece, and the kerf if a cut takes it" {
   expect not marks.add(mark_of(plan_of(job)))
   job.shop.can_make_several = false
   expect not marks.add(mark_of(plan_of(job)))
+}
+
+// Its blind holes are wider than its through ones, so neither kind can become the other.
+fn job_with_nothing_to_drill_out(edit rng: random.Rng) -> Job {
+  var job = crowded_job(edit rng)
+  job.shop.can_make_several = rng.below(3) > 0
+  for edit batch in job.stock { widen_blind_holes(edit batch.part.panel) }
+
+  for edit part in job.new_parts { widen_blind_holes(edit part.panel) }
+
+  job
+}
+
+fn widen_blind_holes(edit panel: Panel) {
+  for edit hole in panel.holes {
+    if hole.bore is :face_a(_) | :face_b(_) { hole.diameter = 10 }
+  }
+}
+
+test "jobs with nothing to drill out have the marks that they had before that was possible" {
+  set_time_limit(120s)
+  var rng = random.new(17)
+  marks = List.filled_by(300, _ => mark_of(plan_of(job_with_nothing_to_drill_out(edit rng))))
+  expect xxh.xxh32(marks.join(" ")) == 2_664_062_893
 }
