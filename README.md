@@ -1,6 +1,6 @@
 # Parts Salvage
 
-A wardrobe's design changes halfway through a run. This page compares the old and new parts lists with the pieces already cut, and proposes which to use as they are, trim, cut into several parts, give another role or scrap. It has no server, and keeps the job in the browser. It's written in Stet, whose pages are experimental, and has been tried only in Chromium.
+A wardrobe's design changes halfway through a run. This page compares the old and new parts lists with the pieces already cut, and proposes which to use as they are, trim, drill, cut into several parts, give another role or scrap. It has no server, and keeps the job in the browser. It's written in Stet, whose pages are experimental, and has been tried only in Chromium.
 
     stet run --watch    # serves the page, which opens on a sample job
     stet prove --thorough && stet test --thorough --scripts
@@ -23,11 +23,13 @@ An old hole is kept, drilled out or cut away. Nothing is plugged.
 
 Drilling out is rework, and counts as the same work as drilling afresh, so where the two tie, either may be proposed. Its step comes before the fresh holes, and gives the place, the old size and the new size. Holes with the same two sizes, in the same face or edge, share a step. The drawing has a ring round such a hole.
 
+A job in which no old hole could be drilled out or trimmed, for any new part, keeps its plan, its steps and its mark. Where one could, the search has more to choose from, so the plan and the mark can change even if nothing ends up drilled out. A locked stack then keeps its parts, but one that makes a single part is cut in the way that's now least work.
+
 Holes can share a center, as in a counterbore. An old hole that the new part has exactly is always kept. One that could become either of two new holes becomes the narrower, and the other is drilled afresh. Two old holes that become one share a step, which gives both old sizes. One that lies wholly inside a hole that's kept needs no work.
 
 ## Several parts from one piece
 
-"A piece may make several parts" and the saw kerf, from 0 to 10 mm, are settings. They start out on and 4, and a job that was saved before they existed opens with it off. Off, one piece makes one part, and every plan, step and mark is as it was.
+"A piece may make several parts" and the saw kerf, from 0 to 10 mm, are settings. They start out on and 4, and a job that was saved before they existed opens with it off. Off, one piece makes one part, and the kerf changes no plan, step or mark.
 
 - Each cut runs straight across the piece, or across a bit that an earlier cut left. A cut between two parts takes the kerf, and a trim may be thinner than the blade. A piece makes 12 parts at most.
 - Each part keeps the rules for material, thickness, grain, flipping and old holes. It has an old finish only where it lies along that edge, uncut.
@@ -94,9 +96,10 @@ The searches only suggest pairings, layouts and cuts. `Plan` checks each one on 
 **Each part, whether a piece makes one or several**
 
 - A piece is never given to a larger part, to another thickness or material, or to the wrong grain direction. The part lies wholly on the piece, which is flipped only if that's allowed (plan.stet, layout.stet, fit.stet).
-- No unwanted hole remains. If any bit of an old hole is inside the trimmed piece, or nearer to any of its four edges than the gap that's set, the new part has that very hole (fit.stet).
+- No unwanted hole remains. If any bit of an old hole is inside the trimmed piece, or nearer to any of its four edges than the gap that's set, the new part has a hole on the same center that takes in all of it, but for what's trimmed off its edge (fit.stet). Once the listed holes are drilled, the board that's gone from inside the part is just what its list says (work.stet).
+- An old hole that isn't right yet, and can become one that's missing, is listed exactly once in the part's work to be drilled out, and the piece is then rework. No other hole is listed so (work.stet, outcome.stet). That the ticket prints it once is only tested.
 - Turning or flipping moves a piece as a solid, and never mirrors it. No hole is lost, a blind hole keeps its depth and ends up in the right face or edge, and a finish goes with its edge (pose.stet).
-- The cuts for a single part leave exactly the new length and width, at the place that was checked. The holes to drill are just those that are missing, and the edges to finish are just those that need it and are bare or newly cut. A piece is "use as is" only if it already has the part's size, holes and finishes (work.stet, outcome.stet).
+- The cuts for a single part leave exactly the new length and width, at the place that was checked. The holes to drill are just those that are missing or too small, and the edges to finish are just those that need it and are bare or newly cut. A piece is "use as is" only if it already has the part's size, holes and finishes (work.stet, outcome.stet).
 - The check accepts a part that hasn't changed (fit.stet, layout.stet), and a pairing that it accepts is recorded as it was asked for, and cut short only when the pieces run out, or one more would make a part to spare (plan.stet).
 
 **Several parts from one piece**
@@ -123,14 +126,15 @@ The searches only suggest pairings, layouts and cuts. `Plan` checks each one on 
 
 - They begin with a part's fields. Filling those from a file or the form, and reading a number from its digits, are only tested.
 - They end with the stacks, their cuts, their work and the cut list's lines. The sentences, tables and drawings that are made from those are only tested.
-- solid.stet says what a hole and a turn are, and the claims take its word. It counts a round hole as the square about it. They also take `Part.is_well_formed`'s word for what a saved part needs, `Job.has_lists_of`'s for what counts as the sample, `Job.pieces_cut`'s for a code's count, `SawCut.kept`'s and `SawCut.rest`'s for what a cut leaves, and `unicode.name_key`'s for which materials match.
+- solid.stet says what a hole and a turn are, and the claims take its word. It counts a round hole as the square about it. They also take `Part.is_well_formed`'s word for what a saved part needs, `Job.has_lists_of`'s for what counts as the sample, `Hole.can_become`'s and `after_trim`'s for which holes are listed to be drilled out, `Job.pieces_cut`'s for a code's count, `SawCut.kept`'s and `SawCut.rest`'s for what a cut leaves, and `unicode.name_key`'s for which materials match.
 - They leave out calls that overflow, which would stop the page and not give a wrong plan. A test runs the largest sizes and counts that the page accepts.
 
 ## What's only tested
 
 - Reading and writing lists, and that a good list is accepted. Every word for a grain is tried, and so are generated lists whose holes often share a place (parts_csv.tests).
 - That a hole within the limits is accepted. Each kind is tried at its limits, and a hundredth past them (draft.tests).
-- That a pairing is found whenever one is possible. The search is compared with trying every millimeter of small panels (search.tests).
+- That a pairing is found whenever one is possible. The search is compared with trying every millimeter of small panels, and every half where a hole in an edge may be trimmed (search.tests).
+- That a hole which may be drilled out is accepted (fit.tests), and how it's worded and drawn (views/drilling_out.tests). That other jobs keep their marks is tried on the sample, and on 300 random jobs whose marks were recorded before (views/plan_mark.tests).
 - That with the setting off, overrides are followed, and the proposal is the best one round them. Small jobs with random overrides are compared with trying every plan (planner.tests).
 - That the check accepts good layouts of several parts, and the cuts that are found for them (layout.tests, packing.tests).
 - That with the setting on, the proposal never saves less, and throws away nothing that could make a part on the cut list. Each offcut of random jobs is searched by itself (sharing.tests), and small pieces at every millimeter (packing.tests).
