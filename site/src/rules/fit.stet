@@ -64,6 +64,8 @@ pub fn overhang(laid: Panel, part: Panel, at: Placement, edge: Edge) -> Mm {
 pub fn after_trim(hole: Hole, laid: Panel, part: Panel, at: Placement) -> Hole {
   moved = at.measure_from_part(hole)
   :edge(edge, depth) = hole.bore else return moved
+
+  // These two are equal for any hole that a list can have, since its mouth is on the old edge.
   trim = min(overhang(laid, part, at, edge), moved.bounds().margin(edge, part.outline()))
   if not (0 < trim < depth) { return moved }
   shorter = Hole { ..moved, bore: :edge(edge, depth - trim) }

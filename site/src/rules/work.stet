@@ -49,7 +49,7 @@ pub fn work_for(piece: Panel, part: Panel, at: Placement) -> Work {
       and it.from.can_become(it.to)
   }
 
-  // Every old hole that has to be is drilled out just once, and the piece is then rework.
+  // Each such old hole is drilled out just once, and the piece is then rework.
   claim lists_each_once(result.drill_outs, old_holes, part, result.to_drill)
   claim result.drill_outs.is_empty() or result.is_needed()
 
