@@ -91,43 +91,52 @@ Other columns are ignored, but these count as mistakes, since they're signs of a
 
 ## What's proved
 
-The searches only suggest pairings, layouts and cuts. `Plan` checks each one on every call, and leaves out any that fails. It's proved that this check keeps the rules, whatever is overridden. The claims are in site/src/rules and site/src/lists.
+A search suggests what each piece should make, and how to cut it. Every suggestion is checked each time that a plan is made, and left out if it fails. It's proved that whatever passes keeps the rules below, even under an override. It isn't proved that the plan is a good one, or that it follows the overrides. The files that are named have the claims, and most are in site/src/rules and site/src/lists.
 
 **Each part, whether a piece makes one or several**
 
 - A piece is never given to a larger part, to another thickness or material, or to the wrong grain direction. The part lies wholly on the piece, which is flipped only if that's allowed (plan.stet, layout.stet, fit.stet).
-- No unwanted hole remains. If any bit of an old hole is inside the trimmed piece, or nearer to any of its four edges than the gap that's set, the new part has a hole on the same center that takes in all of it, but for what's trimmed off its edge (fit.stet). Once the listed holes are drilled, the board that's gone from inside the part is just what its list says (work.stet).
-- An old hole that isn't right yet, and can become one that's missing, is listed exactly once in the part's work to be drilled out, and the piece is then rework. No other hole is listed so (work.stet, outcome.stet). That the ticket prints it once is only tested.
+- No unwanted hole remains. Each old hole is clear of the part by the gap that's set, or else what the trim leaves of it lies wholly within a new hole on the same center (fit.stet). Once the drilling is done, the part has the holes in its list and no others (work.stet).
+- Each old hole that has to be drilled out is in the part's work exactly once, and makes the piece rework. No other hole is drilled out (work.stet, outcome.stet). That the piece then gets a ticket, which lists the hole once, is only tested.
 - Turning or flipping moves a piece as a solid, and never mirrors it. No hole is lost, a blind hole keeps its depth and ends up in the right face or edge, and a finish goes with its edge (pose.stet).
 - The cuts for a single part leave exactly the new length and width, at the place that was checked. The holes to drill are just those that are missing or too small, and the edges to finish are just those that need it and are bare or newly cut. A piece is "use as is" only if it already has the part's size, holes and finishes (work.stet, outcome.stet).
-- The check accepts a part that hasn't changed (fit.stet, layout.stet), and a pairing that it accepts is recorded as it was asked for, and cut short only when the pieces run out, or one more would make a part to spare (plan.stet).
+- The check doesn't just refuse everything. It accepts a part that hasn't changed (fit.stet, layout.stet). A suggestion that passes gets all the pieces that it asks for, unless they run out, or one more would make a part to spare (plan.stet).
 
 **Several parts from one piece**
 
 - A piece makes 12 parts at most, and just one with the setting off (layout.stet).
 - Its parts are at least a kerf apart, however each is turned or flipped (layout.stet).
-- Its cuts can be made in their order, each right across a bit that's there by then. The blade touches no part, and each part ends up as a bit by itself, of just the board that was checked for holes (sawing.stet, layout.stet).
+- Its cuts can be made in the order given, each straight across the piece or a bit that an earlier cut left. The blade touches no part, and each part comes out whole, from the very place that was checked for holes (sawing.stet, layout.stet).
 
 **The counts**
 
-- Every existing piece is in exactly one stack, which either makes new parts or is scrapped. A stack that makes parts has a layout and cuts that the plan has checked, and the work of each part's placement (plan.stet, outcome.stet).
-- For each new part, its stacks and its line in the cut list add up to exactly what's needed (cut_list.stet), which is its quantity times the wardrobes (job.stet). This takes its code to be unique. A list that's read never repeats a code, and adding, editing or removing a part keeps that so (parts_csv.stet, job.stet).
-- A saved job is checked each time that it's read, and refused if a code repeats or a hole is off its panel (state.stet). Any part that the page accepts passes that check (draft.stet).
-- A list that's loaded over the sample leaves none of its counts, overrides or other list, and keeps the title and the wardrobes only if they were changed. In any other job, it keeps those two, the other list and the remaining codes' counts. The settings always stay (job.stet).
-- Following the overrides sets aside only the pieces that they really make a part of or say to scrap (planner.stet).
+- Every existing piece is in exactly one stack, which either makes new parts or is scrapped. A stack's parts, cuts and work are those of a suggestion that passed the check (plan.stet, outcome.stet).
+- For each new part, its stacks and its line in the cut list add up to exactly what's needed (cut_list.stet), which is its quantity times the wardrobes (job.stet). This needs each code to be unique. A list that's loaded never repeats one, and nor does adding, editing or removing a part (parts_csv.stet, job.stet).
+- An override holds back only the pieces that it makes parts from or scraps, and leaves the rest free (planner.stet). That a move takes the pieces that were chosen is only tested, and REVIEWS.md has two cases where it doesn't.
+
+**Loading and saving**
+
+- A saved job is checked each time that it's read, and refused if a code repeats or a hole's center is off its panel (state.stet). Any part that the page accepts passes that check (draft.stet). That a whole job opens again, with its counts and overrides, is only tested.
+- A list that's loaded over the sample leaves none of its counts, overrides or other list, and keeps the title and the wardrobes only if they were changed. In any other job, the title, the wardrobes and the other list stay, and so does the count of each code that remains. The settings always stay (job.stet).
 
 **A part that's entered**
 
 - A part that's accepted has the code, quantity, sizes, material, grain and edges that its fields give, and every hole that they list and no other. One with no grain is refused (draft.stet).
 - Its holes keep the limits above, so one in an edge breaks through neither face nor the opposite edge (draft.stet).
-- Saving a part loses none but the one that it's given to replace. It's refused just if that one has changed meanwhile, or the code is taken (job.stet).
+- Saving a part loses no other part. A valid one is refused only if its code is taken, or the part that it replaces has changed meanwhile (job.stet).
 
 ### Where the proofs stop
 
 - They begin with a part's fields. Filling those from a file or the form, and reading a number from its digits, are only tested.
 - They end with the stacks, their cuts, their work and the cut list's lines. The sentences, tables and drawings that are made from those are only tested.
-- solid.stet says what a hole and a turn are, and the claims take its word. It counts a round hole as the square about it. They also take `Part.is_well_formed`'s word for what a saved part needs, `Job.has_lists_of`'s for what counts as the sample, `Hole.can_become`'s and `after_trim`'s for which holes are listed to be drilled out, `Job.pieces_cut`'s for a code's count, `SawCut.kept`'s and `SawCut.rest`'s for what a cut leaves, and `unicode.name_key`'s for which materials match.
-- They leave out calls that overflow, which would stop the page and not give a wrong plan. A test runs the largest sizes and counts that the page accepts.
+- They're about one plan at a time. The page reuses parts of the last plan when the job changes, and that it always shows the plan for the job as it now stands is only tested (state.stet).
+- They rely on these definitions, so a slip in one could get past them:
+  - what a hole and a turn are, where a round hole counts as the square about it (solid.stet)
+  - which old holes have to be drilled out (`Hole.can_become`, `after_trim`)
+  - what a saw cut leaves (`SawCut.kept`, `SawCut.rest`)
+  - which materials match (`unicode.name_key`)
+  - what a saved part needs, what counts as the sample, and what a code's count is (`Part.is_well_formed`, `Job.has_lists_of`, `Job.pieces_cut`)
+- They leave out numbers that are too large to calculate with, which would stop the page and not give a wrong plan. A test runs the largest sizes and counts that the page accepts.
 
 ## What's only tested
 
