@@ -45,3 +45,38 @@ README.md allows each of these, but they could hurt.
 - **The build from before drilling out:** 553 random jobs with no hole that could be drilled out all kept their marks.
 - **Lists and saving:** about 30 odd or damaged lists, odd numbers in the fields, double clicks, two tabs, Undo after "New job", full storage, and a saved job that's cut short.
 - **Size and paper:** 250 parts a list, 432 holes in a panel, and the largest sizes and counts each took 2 s or less. PDFs of 250 parts had every part, and the mark on every page.
+
+## 2027-01-08, a second review, of 7e9d05f
+
+The code is as the review above found it, so its bugs are still open. I drove the built page in Chromium, and looked where that review hadn't. I saw two more bugs, both small, and neither breaks a rule on size, thickness, grain or holes. Rows and settings are as above.
+
+### Bugs, worst first
+
+**4. Locking and unlocking a stack loses the move that made it, if another part was overridden in between.**
+
+- Input: 1 each is cut of `S,Side,1,Oak,700,400,18,lengthwise,,` and `K,Back,1,HDF,900,900,3,any,,`. The new list is `A,,1,Oak,690,400,18,lengthwise,,`, `B,,1,Oak,600,400,18,lengthwise,,`, `C,,1,Oak,500,400,18,lengthwise,,` and the same K. Move "1 × S Side → A" to C, and lock that stack. Move the back to Scrap. Then unlock "1 × S Side → C".
+- Right: the side still makes C. README.md says that a piece that's moved to a part makes that part, and she never released the move. It does still make C if the back is left alone, and the back is of another board, so it should have no bearing.
+- Seen: scrapping the back takes "Make 1 × C from S Side, and use the offcuts" off the overrides, without a word. After Unlock, the side makes B, and the mark goes from 5068-6116 to 4110-9543. The other half of the move, "Make no A from S Side", stays.
+
+**5. A hole that's kept can hide one that's still to drill in the other face.** It's akin to bug 3, but the holes are of one size, and nothing is drilled out.
+
+- Input: 1 is cut of `S,Side,1,Oak,700,400,18,lengthwise,,100 37 5 A 8 | 600 37 5 A 8`. The new list is `D,Divider,1,Oak,700,400,18,lengthwise,,100 37 5 B 8 | 100 37 5 A 8 | 600 37 5 B 8 | 600 37 5 A 8`, which has shelf pins in both faces.
+- Right: the ticket's drawing shows that there are two holes to drill underneath, as its key and its steps say.
+- Seen: it has just two "Hole kept" dots, so the piece looks finished. The steps are right.
+
+### For the owner to decide
+
+- **A move to a part can put the plan back as it was, with the stack that she moved still in it.** The review above saw the like only for moves to the scrap. Take 2 of `P,,1,Oak,1300,500,18,lengthwise,,`, for `A,,2,Oak,600,500,18,lengthwise,,` and `B,,4,Oak,400,500,18,lengthwise,,`. Move "1 × P → 2 × A" to B, which gives "A + B". Then move "1 × P → 3 × B" to A. The "3 × B" stays, "A + B" turns into "2 × A", and the mark is the first plan's again, 9827-1979. Four overrides are listed, and none has a warning. README.md lets a moved piece take another's place, but it also says that a move locks a stack such as "A + B".
+- **Holes in a second column go unnoticed if it's left of `holes`.** With a first column `holes face B` that has `200 50 35 B 13`, the old list loads without that hinge cup, and the piece is used as is for a part that has none. The same column is refused on the right, and the message then suggests moving it to the left if it isn't a hole.
+- **A list that's cut short within its last cell loads.** If an old row that ends `100 50 5 A 12 | 300 50 35 B 13` stops after the `12`, a piece that should be scrap is used as is. The parts table gives no count of holes to check against.
+- **A kept hole in an edge can be edged over.** Take `T,Top,1,Oak,964,580,18,lengthwise,W2,964 50 8 W2 30`, for `T,Top,1,Oak,954,580,18,lengthwise,W2,954 50 8 W2 20`. The ticket says to cut W2 and finish it, and nothing about the hole, which edging tape would cover.
+- **A long ticket's later pages don't say which ticket they belong to.** They have just the plan's mark, which every ticket shares. A side cut into 12 drawer fronts of four sizes took 58 steps and three pages of A4, and the second page began with a saw cut.
+
+### What I tried
+
+- **Drawings:** in 1,600 random jobs, I read back the 3,461 drawings, turned and flipped ones too. Each part, hole and edge to finish was where the lists and the steps put it, with the right mark.
+- **What the search might miss:** in those jobs, a model of my own tried every 5 mm of 9,842 pairs of an old and a new part. It agreed on which pairs fit, and on the least work for each stack of one part. It found no room in the scrap or an offcut for a part on the cut list. In some 2,700 jobs of plain panels, no piece that was right as it was went to scrap while that part was cut from another size.
+- **Overrides over time:** some 8,000 random steps in 1,306 jobs. Locked stacks kept their very steps as counts grew and other stacks were moved. Undo after a move gave back the same plan and overrides, as did a reload, and nothing panicked.
+- **Files:** about 20 chosen as files, with other encodings and line endings, repeated headings and rows, and ends cut off. A list with formulas, quotation marks and line breaks in its codes and names was downloaded, and loaded back the same.
+- **Mouse and keys:** double clicks on moves, strikes and releases at up to three widths, taps, the wheel over a count, and Ctrl+Z behind the part form. None changed what it shouldn't.
+- **Paper and size:** PDFs in dark mode, and with codes of 48 characters, had nothing cut off. With 39 parts a list, and up to 232 shelf-pin holes in each of 13 sides, planning took 1.5 s.
