@@ -1,6 +1,6 @@
 import test_tabs { BrowserTab, css, open_tab }
 import ../lists/sample
-import ./opening { open_with_one_part_each }
+import ./opening { open_with_one_part_each, plan_for }
 
 with test_tabs
 
@@ -207,4 +207,28 @@ test "the load dialog warns just while the sample shows, whose overrides go and 
   tab.type("Pieces cut of DR Door", "1")
   tab.click("Plan")
   expect tab.is_visible("Lock") and not tab.is_visible("Release all")
+}
+
+test "a hole in a column of its own is refused, where a note loads" {
+  set_time_limit(120s)
+  (side, cup) = ("S,Side,1,Oak,700,400,18,lengthwise,,100 50 5 A 12", "200 50 35 B 13")
+  tab = plan_for("{side} | {cup}", side)
+  expect tab.is_visible("1 × S Side → Scrap")
+
+  saved = tab.stored(:local, "salvage-job")
+  tab.click("Parts lists")
+  tab.click("Load the old list")
+  for heading in ["holes face B", ""] {
+    tab.type("Or paste from a spreadsheet", "{heading},{headings}{cup},{side}")
+    tab.click("Load pasted list")
+    expect tab.texts(css(".problems p")) == [
+      "Line 2: “{cup}” looks like a hole, in a column that isn't read. Put a part's holes in one cell, or remove the column if they aren't holes.",
+    ]
+    expect tab.stored(:local, "salvage-job") == saved
+  }
+
+  tab.type("Or paste from a spreadsheet", "holes face B,{headings}700 x 400 x 18,{side}")
+  tab.click("Load pasted list")
+  tab.click("Plan")
+  expect tab.texts(css(".stack-row")) == ["1 S Side Use as is"]
 }
