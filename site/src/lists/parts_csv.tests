@@ -251,6 +251,35 @@ test "wherever split holes land, the list is refused or every hole is read" {
   }
 }
 
+test "wherever another column is, its notes load, and a hole in it is refused by line and text" {
+  set_time_limit(120s)
+  var rng = random.new(26)
+  separators: List<csv.Separator> = [',', ';', '\t']
+  notes: List<Text> = ["700 x 400 x 18", "700x400x18", "cut 2 of 5", "12,5", "1, 2 or 3\n4 5", "7"]
+  for _ in 0..500 {
+    (parts, whole) = random_sheet(edit rng)
+    var rows = whole.map(row => row.map(text => text.replace("\n", " ")))
+    (column, line, separator) = (rng.below(13), 2 + rng.below(3), separators[rng.below(3)])
+    heading = ["Face B", ""][rng.below(2)]
+    for i, edit row in rows {
+      row.insert(column, if i == 0 { heading } else { "" })
+    }
+
+    if column == 0 or not heading.is_empty() {
+      rows[line - 1][column] = notes[rng.below(notes.size)]
+      expect read_parts(sheet_text(rows, separator)) == parts
+    }
+
+    var entries = List.filled_by(1 + rng.below(3), _ => random_hole(edit rng, parts[0].panel).1)
+    if rng.below(3) == 0 { entries.insert(rng.below(entries.size + 1), "hinges") }
+    text = entries.join([" | ", ";", "\n", ", "][rng.below(4)])
+    rows[line - 1][column] = text
+    expect problems_in(sheet_text(rows, separator)) is [problem]
+      and problem.starts_with("Line {line}: “{text}” ")
+      and problem.contains("in one cell, or remove the column")
+  }
+}
+
 test "two ditto marks don't run two parts into one" {
   rows = """
     A,Side,1,Oak,600,400,18,l,,
