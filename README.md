@@ -85,8 +85,9 @@ These holes are refused, in a list and in the part form:
 
 Other columns are ignored, but these count as mistakes, since they're signs of a damaged list:
 
+- Text that reads as a hole, in any ignored column, with a heading or without. One hole is enough, if it's the whole cell or is set apart by `|`, `;`, a comma or a line break. A hole within a sentence passes for a note, and so does a mere fragment, such as the 5 of a depth of 12,5.
+- Text that reads as a hole, under one of the ten headings to the right of the holes.
 - Text with no heading over it, unless it's left of all the headings. It may be holes that a spreadsheet has split off.
-- Text that reads as a hole, in any column to the right of the holes. A mere fragment, such as the 5 of a depth of 12,5, can't be told from a note, and passes for one.
 - A cell of several lines with a row's worth of separators, unless it's all holes. That's what two stray quotation marks make of the rows between them.
 
 ## What's proved
@@ -140,7 +141,7 @@ A search suggests what each piece should make, and how to cut it. Every suggesti
 
 ## What's only tested
 
-- Reading and writing lists, and that a good list is accepted. Every word for a grain is tried, and so are generated lists whose holes often share a place (parts_csv.tests).
+- Reading and writing lists, and that a good list is accepted. Every word for a grain is tried, and so are generated lists whose holes often share a place, and holes and notes in a further column at any place (parts_csv.tests).
 - That a hole within the limits is accepted. Each kind is tried at its limits, and a hundredth past them (draft.tests).
 - That a pairing is found whenever one is possible. The search is compared with trying every millimeter of small panels, and every half where a hole in an edge may be trimmed (search.tests).
 - That a hole which may be drilled out is accepted (fit.tests), and how it's worded and drawn (views/drilling_out.tests). That other jobs keep their marks is tried on the sample, and on 300 random jobs whose marks were recorded before (views/plan_mark.tests).

@@ -84,11 +84,19 @@ fn cell(reader: csv.Reader, name: Str) -> Text {
   csv.unescape_formula(reader.get(name) else panic("the headings were checked")).trim()
 }
 
-// A spreadsheet that splits a cell of holes spills them to the right, into the next columns or into
-// new ones with empty headings. Columns before the first heading can't have come from that.
-fn refuse_spilled_holes(reader: csv.Reader) {
+// Holes may have been given a column of their own, anywhere. And a spreadsheet that splits a cell
+// of holes spills them to the right, into the next columns or into new ones with empty headings.
+// Columns before the first heading can't have come from that.
+fn refuse_stray_holes(reader: csv.Reader) {
   for column, name in reader.names {
     (text, earlier) = (reader.row[column].trim(), reader.names[..column])
+    if not columns.has(name) and has_a_hole(text) {
+      fail Problem {
+        message: "“{text}” looks like a hole, in a column that isn't read. "
+          + "Put a part's holes in one cell, or remove the column if they aren't holes.",
+      }
+    }
+
     if name.is_empty() and not text.is_empty() and earlier.any(other => not other.is_empty()) {
       fail Problem {
         message: "“{text}” is in a column with no heading. A part's holes all go in one cell.",
@@ -104,6 +112,14 @@ fn refuse_spilled_holes(reader: csv.Reader) {
   }
 }
 
+// Nothing has checked how these holes are set apart, so it may be by lines or commas too.
+fn has_a_hole(text: Str) -> Bool {
+  lines = text.replace("\n", ";").replace("\r", ";")
+  [text, lines, lines.replace(", ", ";"), lines.replace(",", ";")].any(
+    listed => split_holes(listed).any(piece => looks_like_hole(piece))
+  )
+}
+
 fn looks_like_hole(text: Str) -> Bool {
   hole = read_hole(text) catch _ { return false }
   [hole.x, hole.y, hole.diameter].all(size => read_mm(size) is not none)
@@ -115,7 +131,7 @@ fn split_holes(text: Str) -> List<Text> {
 }
 
 fn read_draft(reader: csv.Reader) -> PartDraft {
-  refuse_spilled_holes(reader)
+  refuse_stray_holes(reader)
   PartDraft {
     code: cell(reader, "code"),
     name: cell(reader, "name"),

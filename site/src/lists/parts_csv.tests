@@ -189,17 +189,26 @@ test "a list with a missing column, a short line or no parts is refused" {
   expect problems_in("").size == 1
 }
 
+const unread_hole = "looks like a hole, in a column that isn't read. "
+  + "Put a part's holes in one cell, or remove the column if they aren't holes."
+
 test "holes that a spreadsheet has split into cells with no heading aren't lost" {
   wider = headings.replace("\n", ",,\n")
   expect problems_in(
     "{wider}A,,1,,600,400,18,any,,10 10 5,,\nB,,1,,600,400,18,any,,10 10 5, 20 20 5,"
-  ) == ["Line 3: “20 20 5” is in a column with no heading. A part's holes all go in one cell."]
+  ) == ["Line 3: “20 20 5” {unread_hole}"]
+  expect problems_in("{wider}A,,1,,600,400,18,any,,10 10 5 A 12,5,")
+    == ["Line 2: “5” is in a column with no heading. A part's holes all go in one cell."]
   expect problems_in("{wider}A,,1,,600,400,18,any,,10 10 5,,20 20 5").size == 1
 }
 
 test "a hole that has spilled under another heading isn't lost" {
   noted = headings.replace("\n", ",Note\n")
-  expect problems_in("{noted}A,,1,,600,400,18,any,,10 10 5, 20 20 5") == [
+  expect problems_in("{noted}A,,1,,600,400,18,any,,10 10 5, 20 20 5")
+    == ["Line 2: “20 20 5” {unread_hole}"]
+
+  name_last = noted.replace("name,", "").replace("Note", "name")
+  expect problems_in("{name_last}A,1,,600,400,18,any,,10 10 5, 20 20 5") == [
     "Line 2: “20 20 5” looks like a hole, and a part's holes all go in one cell. If it isn't one, move its column to the left of the holes.",
   ]
 }
