@@ -3,7 +3,7 @@ import random
 import ../lists/parts_csv { read_parts }
 import ./fit { Shop }
 import ./job { Job }
-import ./moves { lock }
+import ./moves { Move, lock }
 import ./outcome { Stack, all_stacks }
 import ./panel { Bore, Bounds, Edge, Grain, Hole, Mm, Panel }
 import ./part { Batch, Part }
@@ -95,6 +95,18 @@ pub fn drilling_job(edit rng: random.Rng) -> Job {
   job
 }
 
+// Plain boards of one width, so that a piece can be moved to almost any part, and has an offcut.
+pub fn plain_job(edit rng: random.Rng) -> Job {
+  var old_rows = "", new_rows = ""
+  for code in ["P", "Q"] { old_rows.add("{code},,1,Oak,{1000 + 100 * rng.below(12)},500,18,l,,\n") }
+
+  for code in ["A", "B", "C", "D"] {
+    new_rows.add("{code},,{1 + rng.below(4)},Oak,{300 + 100 * rng.below(8)},500,18,l,,\n")
+  }
+
+  job_of(old_rows, new_rows, cut: 2 + rng.below(3))
+}
+
 // Three sides, which each make an A and a B.
 pub const sides = "S,Side,1,Oak,2100,580,18,l,,"
 
@@ -106,6 +118,14 @@ pub fn survey_of(job: Job) -> Survey { Survey(job.old_parts(), job.new_parts, jo
 // Locks a stack as the page does.
 pub fn lock_stack(edit job: Job, stack: Stack) {
   lock(edit job, stack, stacks_in(job), first_plan(job.without_new_locks(), survey_of(job)))
+}
+
+// Makes a move as the page does, and returns how many pieces there was room for.
+pub fn make_move(edit job: Job, move: Move) -> Size {
+  stacks = stacks_in(job)
+  count = move.room(job, stacks)
+  move.apply(edit job, stacks)
+  count
 }
 
 // Whether the old search finds this part in any bit of the stack's piece that's thrown away.

@@ -3,11 +3,12 @@ import ../lists/sample { sample_job }
 import ./cut_list { cut_list }
 import ./fit { Shop }
 import ./jobs {
-  crowded_job, job_of, lock_stack, outline_of, sides, stacks_in, survey_of, three_parts,
-  throws_away,
+  crowded_job, job_of, lock_stack, make_move, outline_of, plain_job, sides, stacks_in, survey_of,
+  three_parts, throws_away,
 }
 import ./outcome { all_stacks }
 import ./planner { Survey, propose }
+import ./search { best_fit }
 
 const one_part_each = Job { ..sample_job, shop: Shop { can_flip: false } }
 
@@ -190,4 +191,64 @@ test "a part that's struck off isn't made by the planner, a lock, a move or a mo
     job.shop.can_make_several = can_make_several
     expect not stacks_in(job).any(stack => stack.makes("C"))
   }
+}
+
+// Sends one or two of a stack's pieces to a part that they could make, or else to the scrap.
+fn random_move(stack: Stack, job: Job, edit rng: random.Rng) -> Move {
+  choices = job.new_parts.filter(part => {
+    not stack.makes(part.code)
+      and best_fit(stack.piece.panel, part.panel, job.shop) is :possible(_, _)
+  })
+
+  to = choices.get(rng.below(choices.size + 1))?.code
+  Move { piece: stack.piece.code, from: stack.codes(), to, count: 1 + rng.below(2) }
+}
+
+fn random_stack(job: Job, piece: Str, edit rng: random.Rng) -> Stack {
+  stacks = stacks_in(job).filter(stack => stack.piece.code == piece)
+  stacks[rng.below(stacks.size)]
+}
+
+fn override_at_random(edit job: Job, piece: Str, edit rng: random.Rng) {
+  stack = random_stack(job, piece, edit rng)
+  match rng.below(6) {
+    0 if stack.codes() is [code, ..] => job.overrides.strike(piece, code)
+    1 | 2 if stack.fate() != :scrap and not is_locked(stack, job) => lock_stack(edit job, stack)
+    else => _ = make_move(edit job, random_move(stack, job, edit rng))
+  }
+}
+
+fn moves_of(job: Job, piece: Str) -> List<Override> {
+  job.overrides.all.filter(override => override.piece == piece and override.kind == :moved)
+}
+
+test "a lock and its release leave every move listed and followed, whatever is done to others" {
+  set_time_limit(120s)
+  var rng = random.new(5), tried = 0
+  for _ in 0..150 {
+    var job = plain_job(edit rng)
+    for _ in 0..=rng.below(3) {
+      _ = make_move(edit job, random_move(random_stack(job, "P", edit rng), job, edit rng))
+    }
+
+    (made, stack) = (moves_of(job, "P"), random_stack(job, "P", edit rng))
+    if made.is_empty() or stack.fate() == :scrap { continue }
+    lock_stack(edit job, stack)
+    for _ in 0..=rng.below(3) {
+      override_at_random(edit job, "Q", edit rng)
+      expect moves_of(job, "P") == made
+    }
+
+    if rng.below(2) == 0 {
+      unlock(edit job, stack)
+    } else {
+      for lock in job.overrides.all.filter(it => it.kind == :locked) { job.overrides.release(lock) }
+    }
+
+    after = stacks_in(job)
+    expect moves_of(job, "P") == made and made.all(move => is_followed(move, after))
+    tried += 1
+  }
+
+  expect tried > 60
 }
