@@ -50,6 +50,7 @@ With 40 parts of one board in each list and 500 wardrobes, planning again after 
 ## Overrides
 
 - **Lock** keeps just the parts that a stack makes, cut as they are. Other pieces of that old part are still planned freely, and may join the stack, which can then be locked again.
+- **Unlock** releases just the lock. A move stays listed while its piece is locked, and is in force again afterwards. With the setting off, a move holds its pieces just as a lock does, so a moved stack shows as locked, and Unlock releases the move if there's no lock on top of it.
 - **A piece that's moved** to a part makes that part, and the rest of it is planned like any offcut. One that's moved to the scrap makes nothing. A stack can't be moved to a part that it makes already.
 - **The pieces that stay behind** make what they did, and no twin takes the moved piece's place. So a move also locks that old part's other stacks that make a part from either end of the move. Until that's released, its other pieces make none of the parts of the stack that was left, unless they were moved.
 - **Strike off** keeps every piece of that old part from making that part, until it's released. It outranks a lock or a move.

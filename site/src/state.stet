@@ -58,7 +58,8 @@ live survey = Survey(@old_parts, @new_parts, @shop)
 live unlocked_job = @job.without_new_locks()
 live first = first_plan(@unlocked_job, @survey)
 
-pub live plan = final_plan(@first, @job, @survey)
+pub live planned = final_plan(@first, @job, @survey)
+pub live plan = @planned.plan
 pub live stacks = all_stacks(@plan)
 
 // Each new part, with how it fits the old part that has this code.
@@ -94,14 +95,14 @@ pub fn redo_change() {
 }
 
 pub fn make_move(move: Move) {
-  shown = copy @stacks
+  shown = copy @planned
   change(it => move.apply(edit it, shown))
 }
 
 // Keeps a stack as it is, whatever else changes.
 pub fn lock(stack: Stack) {
-  (shown, unlocked) = (copy @stacks, copy @first)
-  change(it => moves.lock(edit it, stack, shown, unlocked))
+  shown = copy @planned
+  change(it => moves.lock(edit it, stack, shown))
 }
 
 pub fn is_locked(stack: Stack) -> Bool { moves.is_locked(stack, @job) }

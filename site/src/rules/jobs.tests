@@ -8,7 +8,7 @@ import ./outcome { Stack, all_stacks }
 import ./panel { Bore, Bounds, Edge, Grain, Hole, Mm, Panel }
 import ./part { Batch, Part }
 import ./plan { Plan }
-import ./planner { Survey, first_plan, propose }
+import ./planner { Planned, Survey, final_plan, first_plan, propose }
 import ./sawing { bits_after, sawing_for }
 import ./search { best_fit }
 
@@ -115,16 +115,20 @@ pub const three_parts =
 
 pub fn survey_of(job: Job) -> Survey { Survey(job.old_parts(), job.new_parts, job.shop) }
 
-// Locks a stack as the page does.
-pub fn lock_stack(edit job: Job, stack: Stack) {
-  lock(edit job, stack, stacks_in(job), first_plan(job.without_new_locks(), survey_of(job)))
+pub fn planned_for(job: Job) -> Planned { planned_with(survey_of(job), job) }
+
+pub fn planned_with(survey: Survey, job: Job) -> Planned {
+  final_plan(first_plan(job.without_new_locks(), survey), job, survey)
 }
+
+// Locks a stack as the page does.
+pub fn lock_stack(edit job: Job, stack: Stack) { lock(edit job, stack, planned_for(job)) }
 
 // Makes a move as the page does, and returns how many pieces there was room for.
 pub fn make_move(edit job: Job, move: Move) -> Size {
-  stacks = stacks_in(job)
-  count = move.room(job, stacks)
-  move.apply(edit job, stacks)
+  planned = planned_for(job)
+  count = move.room(job, planned.groups)
+  move.apply(edit job, planned)
   count
 }
 

@@ -1,74 +1,68 @@
 // Turns "keep this stack" and "send these pieces there" into overrides. Wherever there are
-// `stacks`, they're those of the job's plan.
+// `stacks` or something `planned`, they're of the job's plan.
+import ./groups { Group, count_in }
 import ./job { Job }
-import ./outcome { Stack }
-import ./overrides { Override, Overrides, codes_of }
-import ./plan { Plan }
-import ./planner { keeps_new_locks }
+import ./outcome { Stack, all_stacks }
+import ./overrides { Moved, Override, Overrides, codes_of }
+import ./planner { Planned }
 
 // While a piece may make only one part, a move holds its pieces just as a lock does.
 pub fn is_locked(stack: Stack, job: Job) -> Bool {
   if job.shop.can_make_several and stack.fate() != :scrap {
-    return unheld(stack, job.overrides) == 0
+    return job.overrides.held(stack.piece.code, stack.codes()) >= stack.count
   }
 
   job.overrides.count(stack.piece.code, stack.codes().first()) is not none
 }
 
-// Keeps a stack as it is, and leaves the plan alone. `first` is the job's `first_plan`.
-pub fn lock(edit job: Job, stack: Stack, stacks: [Stack], first: Plan) {
+// Keeps a stack as it is, and leaves the plan alone.
+pub fn lock(edit job: Job, stack: Stack, planned: Planned) {
   if not job.shop.can_make_several {
     return job.overrides.set(stack.piece.code, stack.codes().first(), stack.count)
   }
 
   // The plan that's showing has to be the one that the binding overrides give.
-  if not keeps_new_locks(first, job) { job.overrides.bind() }
-  add_lock(edit job.overrides, stack, stacks)
-}
-
-pub fn unlock(edit job: Job, stack: Stack) {
-  if job.shop.can_make_several {
-    job.overrides.unlock(stack.piece.code, stack.codes())
-  } else {
-    job.overrides.forget(stack.piece.code, stack.codes().first())
-  }
-}
-
-fn add_lock(edit overrides: Overrides, stack: Stack, stacks: [Stack]) {
-  (count, from_moves) = (unheld(stack, overrides), pieces_from_moves(stack, stacks, overrides))
-  if count > 0 {
-    overrides.add(Override { ..stack.as_lock(count), is_binding: false, from_moves })
-  }
-}
-
-fn unheld(stack: Stack, overrides: Overrides) -> Size {
-  max(0, stack.count - overrides.held(stack.piece.code, stack.codes()))
-}
-
-// How many of a stack's pieces must be ones that were moved, since no other stack accounts for
-// them.
-fn pieces_from_moves(stack: Stack, stacks: [Stack], given: Overrides) -> Size {
-  var overrides = copy given
-  overrides.bind()
-  others = stacks.filter(it => it.piece.code == stack.piece.code and it.id() != stack.id())
-  unaccounted = stack.parts().sum(part => {
-    elsewhere = others.sum(it => if it.makes(part.code) { unheld(it, overrides) } else { 0 })
-    max(0, overrides.moved(stack.piece.code, part.code) - elsewhere)
-  })
-
-  min(unheld(stack, overrides), unaccounted)
-}
-
-// Locks an old part's stacks that make any of these parts, except those that a move holds already.
-fn hold_makers(edit overrides: Overrides, piece: Str, codes: [Text], stacks: [Stack]) {
-  for stack in stacks {
-    if stack.piece.code != piece or not codes.any(code => stack.makes(code)) { continue }
-    if pieces_from_moves(stack, stacks, overrides) < unheld(stack, overrides) {
-      add_lock(edit overrides, stack, stacks)
+  job.overrides = planned.overrides
+  restate_locks(edit job.overrides, planned, older => not older.is_binding)
+  stacks = [stack]
+  for group in planned.groups {
+    if group.is_in(stack.piece.code, stack.codes()) and group.lock is none {
+      job.overrides.add(Override { ..lock_for(group, stacks), is_binding: false })
     }
   }
+}
 
-  overrides.bind()
+// With one part to a piece, a move is let go like any lock, unless there's a lock on top of it.
+pub fn unlock(edit job: Job, stack: Stack) {
+  (piece, codes) = (stack.piece.code, stack.codes())
+  if job.shop.can_make_several or job.overrides.is_locked_move(piece, codes) {
+    job.overrides.unlock(piece, codes)
+  } else {
+    job.overrides.forget(piece, codes.first())
+  }
+}
+
+fn lock_for(group: Group, stacks: [Stack]) -> Override {
+  stack = stacks.first_where(it => group.is_in(it.piece.code, it.codes()))
+    else panic("a group is part of a stack")
+  moves = codes_of(group.moved_to).map(part => Moved { part, count: group.count })
+  Override { ..stack.as_lock(group.count), moves }
+}
+
+// Has each lock that's chosen say just what its pieces are making now.
+fn restate_locks(edit overrides: Overrides, planned: Planned, is_chosen: fn(Override) -> Bool) {
+  stacks = all_stacks(planned.plan)
+  for override in reverse replace(edit overrides.all, []) {
+    if not override.is_lock() or not is_chosen(override) {
+      overrides.add(override)
+      continue
+    }
+
+    Override { kind, is_binding, .. } = override
+    for group in planned.groups.filter(it => it.lock == override.id()) {
+      overrides.add(Override { ..lock_for(group, stacks), kind, is_binding })
+    }
+  }
 }
 
 // `from` has the codes of the stack that the pieces leave. `to` is a new part's, or none for the
@@ -87,44 +81,47 @@ pub fn pieces_making(stacks: [Stack], piece: Str, part: Str) -> Size {
 
 // How many of the move's pieces can go. They may push out parts that the planner chose, but not
 // those that the supervisor did.
-pub fn Move.room(self, job: Job, stacks: [Stack]) -> Size {
-  available = min(@count, pieces_in(stacks, @piece, @from))
+pub fn Move.room(self, job: Job, groups: [Group]) -> Size {
+  available = min(@count, count_in(groups, @piece, @from))
   code = @to else return available
   if @from.has(code) or job.overrides.is_struck(@piece, code) { return 0 }
   needed = job.needs().first_where(batch => batch.part.code == code)?.count else 0
-  var overrides = copy job.overrides
-  hold_makers(edit overrides, @piece, [code], stacks)
-  staying = stacks.filter(stack => stack.makes(code)).sum(stack => {
-    open = unheld(stack, overrides)
-    (stack.count - open) * stack.codes().count(other => other == code)
-      + min(open, overrides.moved(stack.piece.code, code))
-  })
-
-  min(available, needed - staying)
+  min(available, needed - groups.sum(group => group.count * @copies_kept(group, code)))
 }
+
+// How many of the part that's moved to each piece of a group has to go on making.
+fn Move.copies_kept(self, group: Group, to: Str) -> Size {
+  if group.lock is not none or @locks(group) { return group.copies_of(to) }
+  if group.moved_to == to { 1 } else { 0 }
+}
+
+fn Move.locks(self, group: Group) -> Bool {
+  group.piece == @piece
+    and group.lock is none
+    and group.moved_to is none
+    and group.codes.any(code => @has_at_an_end(code))
+}
+
+fn Move.has_at_an_end(self, code: Text) -> Bool { @from.has(code) or @to == code }
 
 // Both ends of the move are fixed, or else the planner would refill the stack that the pieces left
 // from their twins in the scrap.
-pub fn Move.apply(self, edit job: Job, stacks: [Stack]) {
-  count = @room(job, stacks)
+pub fn Move.apply(self, edit job: Job, planned: Planned) {
+  count = @room(job, planned.groups)
   if count == 0 or @from == codes_of(@to) { return }
-  source = stacks.first_where(stack => stack.piece.code == @piece and stack.codes() == @from)
-    else panic("there's room only if there's such a stack")
-  left = source.count - count
-  there = pieces_in(stacks, @piece, codes_of(@to))
+  left = count_in(planned.groups, @piece, @from) - count
+  there = count_in(planned.groups, @piece, codes_of(@to))
 
   // Scrap that's merely left over isn't fixed, so it can still be used if the job changes.
   condemned = job.overrides.count(@piece, none) else 0
   if job.shop.can_make_several {
-    if not @from.is_empty() { add_lock(edit job.overrides, source, stacks) }
-    hold_makers(edit job.overrides, @piece, @from + codes_of(@to), stacks)
+    job.overrides = planned.overrides
+    @hold_the_rest(edit job.overrides, left, planned)
   }
 
   if @from.is_empty() {
     job.overrides.set(@piece, none, min(condemned, left))
-  } else if job.shop.can_make_several {
-    leave_behind(edit job.overrides, source, left)
-  } else {
+  } else if not job.shop.can_make_several {
     job.overrides.set(@piece, @from.first(), left)
   }
 
@@ -137,14 +134,38 @@ pub fn Move.apply(self, edit job: Job, stacks: [Stack]) {
   }
 }
 
-// Holds `left` of a stack's pieces to their parts, and keeps the planner from making up the rest.
-fn leave_behind(edit overrides: Overrides, stack: Stack, left: Size) {
-  overrides.unlock(stack.piece.code, stack.codes())
-  if left > 0 {
-    return overrides.add(Override { ..stack.as_lock(left), kind: :exact })
+// Holds the old part's other pieces to what they make, if that's a part from either end of the
+// move.
+fn Move.hold_the_rest(self, edit overrides: Overrides, left: Size, planned: Planned) {
+  stacks = all_stacks(planned.plan)
+  restate_locks(edit overrides, planned, lock => not lock.is_binding)
+  for group in planned.groups.filter(it => @locks(it)) { overrides.add(lock_for(group, stacks)) }
+
+  overrides.bind()
+  if not @from.is_empty() { @leave_behind(edit overrides, left, planned.groups, stacks) }
+}
+
+// Holds `left` of the stack's pieces to their parts, and keeps the planner from making up the rest.
+// Pieces that were moved earlier are the last to go, and their moves go with them.
+fn Move.leave_behind(
+  self,
+  edit overrides: Overrides,
+  left: Size,
+  groups: [Group],
+  stacks: [Stack],
+) {
+  overrides.unlock(@piece, @from)
+  var to_hold = left
+  for group in groups.filter(it => it.is_in(@piece, @from)).sorted_by(it => it.moved_to is none) {
+    count = min(to_hold, group.count)
+    to_hold -= count
+    if count > 0 {
+      overrides.add(Override { ..lock_for(Group { ..group, count }, stacks), kind: :exact })
+    }
+
+    if group.moved_to is some(part) { overrides.take_from_move(@piece, part, group.count - count) }
   }
 
-  for part in stack.parts() {
-    overrides.add(Override { piece: stack.piece.code, part: part.code, count: 0 })
-  }
+  if left > 0 { return }
+  for part in Set.of(@from) { overrides.add(Override { piece: @piece, part, count: 0 }) }
 }

@@ -3,10 +3,12 @@ import ../lists/sample { sample_job }
 import ./cut_list { cut_list }
 import ./fit { Shop }
 import ./jobs {
-  crowded_job, job_of, lock_stack, make_move, outline_of, plain_job, sides, stacks_in, survey_of,
-  three_parts, throws_away,
+  crowded_job, job_of, lock_stack, make_move, outline_of, plain_job, planned_for, planned_with,
+  sides, stacks_in, survey_of, three_parts, throws_away,
 }
 import ./outcome { all_stacks }
+import ./overrides { Kind }
+import ./part { Part }
 import ./planner { Survey, propose }
 import ./search { best_fit }
 
@@ -17,7 +19,8 @@ test "each of a long run of moves does what it says, and undoes none of the othe
   var job = one_part_each, rng = random.new(3), made = 0
   survey = Survey(job.old_parts(), job.new_parts, job.shop)
   for _ in 0..150 {
-    before = all_stacks(propose(job, survey))
+    shown = planned_with(survey, job)
+    before = all_stacks(shown.plan)
     stack = before[rng.below(before.size)]
     from = job.stock.find_where(batch => batch.part == stack.piece) else panic("it's in stock")
     target = rng.below(job.new_parts.size)
@@ -28,10 +31,10 @@ test "each of a long run of moves does what it says, and undoes none of the othe
     }
 
     move = Move { piece: stack.piece.code, from: stack.codes(), to, count: 1 + rng.below(20) }
-    count = move.room(job, before)
+    count = move.room(job, shown.groups)
     if count == 0 or move.from == codes_of(to) { continue }
 
-    move.apply(edit job, before)
+    move.apply(edit job, shown)
     made += 1
     after = all_stacks(propose(job, survey))
     for (part, change) in [(move.from.first(), 0 - count), (to, count)] {
@@ -59,13 +62,13 @@ test "scrapping one more piece scraps just one, though an older override asked f
   job.overrides.set("FS", "PL", 6)
   survey = Survey(job.old_parts(), job.new_parts, job.shop)
   before = all_stacks(propose(job, survey))
-  Move { piece: "FS", from: ["PL"], to: none, count: 1 }.apply(edit job, before)
+  _ = make_move(edit job, Move { piece: "FS", from: ["PL"], to: none, count: 1 })
   after = all_stacks(propose(job, survey))
   expect pieces_in(before, "FS", []) == 4 and pieces_in(after, "FS", []) == 5
 }
 
 fn after_move(edit job: Job, from: List<Text>, to: Text?, count: Size = 1) -> List<Text> {
-  Move { piece: "S", from, to, count }.apply(edit job, stacks_in(job))
+  _ = make_move(edit job, Move { piece: "S", from, to, count })
   outline_of(job)
 }
 
@@ -106,6 +109,53 @@ test "a moved stack can be locked, which then holds its pieces in place of the m
   expect outline_of(job) == ["1 S>C+C+C+C", "2 S>A+B", "1 S>C+C", "cut 1 A", "cut 1 B", "cut 3 C"]
 }
 
+fn listed(job: Job) -> List<(Kind, Text, Size)> {
+  job.overrides.all.map(it => (it.kind, it.codes().join("+"), it.count))
+}
+
+// Two sides that each make an A and a B, and a third that's moved to a top and then locked.
+fn with_a_locked_move() -> Job {
+  var job = job_of(sides, three_parts, cut: 3)
+  _ = after_move(edit job, ["A", "B"], "C")
+  lock_stack(edit job, stacks_in(job)[1])
+  job.overrides.bind()
+  job
+}
+
+test "a move stays with its lock when its part gets a new code, and is followed with the setting off" {
+  var job = with_a_locked_move()
+  top = copy job.new_parts[2]
+  expect job.put_part(:revised, top, Part { ..top, code: "Z", quantity: 4 })
+  job.stock[0].count = 4
+  expect planned_for(job).groups.filter(it => it.moved_to == "Z").map(it => it.lock is none)
+    == [false]
+
+  job.shop.can_make_several = false
+  job.stock[0].count = 1
+  expect outline_of(job)[0] == "1 S>Z"
+}
+
+test "a move that's released while its stack is locked takes no piece from a later move" {
+  var job = with_a_locked_move()
+  job.overrides.release(copy job.overrides.all[1])
+  expect listed(job) == [(:locked, "C+C", 1), (:exact, "A+B", 2)]
+  job.new_parts[2].quantity = 3
+  expect after_move(edit job, ["A", "B"], "C")
+    == ["1 S>A+B", "1 S>B+C", "1 S>C+C", "cut 2 A", "cut 1 B"]
+}
+
+test "with the setting off, Unlock lets go of a lock first, and only then of the move under it" {
+  var job =
+    job_of(sides, "A,,1,Oak,2000,580,18,l,,\nB,,1,Oak,1900,580,18,l,,\nC,,1,Oak,1800,580,18,l,,")
+  _ = after_move(edit job, ["A"], "C")
+  lock_stack(edit job, stacks_in(job)[0])
+  job.shop.can_make_several = false
+  for made in ["1 S>C", "1 S>B"] {
+    unlock(edit job, stacks_in(job)[0])
+    expect outline_of(job)[0] == made
+  }
+}
+
 fn is_followed(override: Override, stacks: [Stack]) -> Bool {
   if override.kind == :moved {
     pieces_making(stacks, override.piece, override.codes()[0]) >= override.count
@@ -133,7 +183,8 @@ test "with several parts to a piece, each move and lock does what it says, and u
     var job = crowded_job(edit rng)
     survey = survey_of(job)
     for _ in 0..8 {
-      before = all_stacks(propose(job, survey))
+      shown = planned_with(survey, job)
+      before = all_stacks(shown.plan)
       stack = before.get(rng.below(max(1, before.size))) else break
       if stack.fate() != :scrap and rng.below(3) == 0 {
         lock_stack(edit job, stack)
@@ -150,13 +201,13 @@ test "with several parts to a piece, each move and lock does what it says, and u
       }
 
       move = Move { piece: stack.piece.code, from: stack.codes(), to, count: 1 + rng.below(2) }
-      count = move.room(job, before)
+      count = move.room(job, shown.groups)
       if count == 0 or move.from == codes_of(to) { continue }
 
       // The offcut of a piece that was moved earlier is the planner's, and may be pushed out.
-      steady =
-        before.filter(it => it.codes().all(code => job.overrides.moved(move.piece, code) == 0))
-      move.apply(edit job, before)
+      earlier = moves_of(job, move.piece)
+      steady = before.filter(it => not earlier.any(other => it.makes(other.codes()[0])))
+      move.apply(edit job, shown)
       made += 1
       after = all_stacks(propose(job, survey))
       if stack.fate() != :scrap {

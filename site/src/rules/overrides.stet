@@ -17,6 +17,9 @@ pub type Kind =
 // One of several parts that a piece makes, and where it was when the override was made.
 pub data Share { part: Text, at: Placement }
 
+// `count` of a lock's pieces were moved to `part`.
+pub data Moved { part: Text, count: Size }
+
 // `count` pieces of the old part `piece` make the new part `part`, so an exact count of 0 rules
 // that pairing out. If `part` is none, at least that many are scrapped.
 pub data Override {
@@ -30,7 +33,10 @@ pub data Override {
   // Planning round a lock could lead to another plan than the one that was locked. So a new lock
   // doesn't bind the planner for as long as the plan keeps to it anyway.
   is_binding: Bool = true,
-  // How many of its pieces a new lock takes over from moves, once it binds.
+  // A lock holds these pieces in place of their moves, which have them back once it's released.
+  moves: List<Moved> = [],
+  // Earlier releases saved just how many those were. Such a lock is planned as it was then, so it
+  // has the last word even where it can't be followed.
   from_moves: Size = 0,
 }
 
@@ -41,9 +47,12 @@ pub fn Override.codes(self) -> List<Text> {
 }
 
 // No two of a job's overrides have the same id.
-pub fn Override.id(self) -> (Text, List<Text>, Kind, Bool) {
-  (@piece, @codes(), @kind, @is_binding)
-}
+pub type OverrideId = (Text, List<Text>, Kind, Bool)
+
+pub fn Override.id(self) -> OverrideId { (@piece, @codes(), @kind, @is_binding) }
+
+// Whether it holds its pieces, if it has any, to just its parts.
+pub fn Override.is_lock(self) -> Bool { @kind is :exact | :locked and @part is not none }
 
 fn Override.is_for(self, piece: Str, codes: [Text]) -> Bool {
   @piece == piece and @kind != :struck and @codes() == codes
@@ -70,9 +79,32 @@ fn Override.holds(self, piece: Str, codes: [Text]) -> Bool {
   @is_for(piece, codes) and @kind != :moved and @count > 0
 }
 
-// How many pieces have been moved to this part.
-pub fn Overrides.moved(self, piece: Str, part: Text) -> Size {
-  @all.first_where(other => other.kind == :moved and other.is_for(piece, [part]))?.count else 0
+// Whether a lock on these parts holds a piece that was moved.
+pub fn Overrides.is_locked_move(self, piece: Str, codes: [Text]) -> Bool {
+  @all.any(lock => lock.holds(piece, codes) and not lock.moves.is_empty())
+}
+
+// How many of a move's pieces are held by locks.
+pub fn Overrides.locked_of(self, move: Override) -> Size {
+  @all.filter(lock => lock.piece == move.piece).sum(lock => {
+    lock.moves.sum(moved => if move.part == moved.part { moved.count } else { 0 })
+  })
+}
+
+// What the planner has to follow, if all of these bind. Each move has just its unlocked pieces.
+pub fn Overrides.in_force(self, can_make_several: Bool) -> Overrides {
+  holding = Overrides {
+    all: @all.filter(lock => {
+      not lock.moves.is_empty() and (can_make_several or lock.shares.is_empty() or lock.from_moves > 0)
+    }),
+  }
+
+  var all = copy @all
+  for edit move in all {
+    if move.kind == :moved { move.count = max(0, move.count - holding.locked_of(move)) }
+  }
+
+  Overrides { all: all.filter(override => override.kind != :moved or override.count > 0) }
 }
 
 pub fn Overrides.is_struck(self, piece: Str, part: Text) -> Bool {
@@ -93,6 +125,7 @@ pub fn Overrides.closes(self, piece: Str, part: Text, can_make_several: Bool) ->
 
 pub fn Overrides.release(edit self, override: Override) {
   @all.retain(other => other.id() != override.id())
+  if override.kind == :moved { @forget_locked_moves(override.piece, override.part) }
 }
 
 pub fn Overrides.unlock(edit self, piece: Str, codes: [Text]) {
@@ -101,6 +134,21 @@ pub fn Overrides.unlock(edit self, piece: Str, codes: [Text]) {
 
 pub fn Overrides.forget(edit self, piece: Str, part: Text?) {
   @all.retain(other => not other.is_for(piece, codes_of(part)))
+  @forget_locked_moves(piece, part)
+}
+
+fn Overrides.forget_locked_moves(edit self, piece: Str, part: Text?) {
+  for edit lock in @all {
+    if lock.piece == piece { lock.moves.retain(moved => part != moved.part) }
+  }
+}
+
+pub fn Overrides.take_from_move(edit self, piece: Str, part: Text, count: Size) {
+  for edit move in @all {
+    if move.kind == :moved and move.is_for(piece, [part]) { move.count -= count }
+  }
+
+  @all.retain(override => override.kind != :moved or override.count > 0)
 }
 
 // Puts one override in place of all that there are for this pairing.
@@ -115,6 +163,7 @@ pub fn Overrides.add(edit self, take override: Override) {
   if @all.find_where(other => other.id() == override.id()) is some(i) {
     older = @all.remove(i)
     override.count += older.count
+    override.moves += older.moves
     override.from_moves += older.from_moves
   }
 
@@ -124,21 +173,25 @@ pub fn Overrides.add(edit self, take override: Override) {
 // Has every lock bind the planner from now on.
 pub fn Overrides.bind(edit self) {
   for override in reverse replace(edit @all, []) {
-    var owed = override.from_moves
-    for edit older in @all {
-      if older.kind == :moved
-          and older.piece == override.piece
-          and override.codes().has(older.part else continue) {
-        taken = min(owed, older.count)
-        older.count -= taken
-        owed -= taken
-      }
-    }
+    moves = if override.is_binding { override.moves } else { override.moves + @guess_moves(override) }
+    @add(Override { ..override, is_binding: true, moves })
+  }
+}
 
-    @add(Override { ..override, is_binding: true, from_moves: 0 })
+// Puts a lock's `from_moves` down to the newest moves to any of its parts.
+fn Overrides.guess_moves(self, lock: Override) -> List<Moved> {
+  var owed = lock.from_moves, moves = List<Moved>()
+  for move in @all {
+    part = move.part else continue
+    if move.kind != :moved or move.piece != lock.piece or not lock.codes().has(part) { continue }
+    count = min(owed, move.count - @locked_of(move))
+    if count > 0 {
+      moves.push(Moved { part, count })
+      owed -= count
+    }
   }
 
-  @all.retain(override => override.kind != :moved or override.count > 0)
+  moves
 }
 
 pub fn Overrides.rename_part(edit self, from: Str, to: Str) {
@@ -146,6 +199,10 @@ pub fn Overrides.rename_part(edit self, from: Str, to: Str) {
     if override.part == from { override.part = to }
     for edit share in override.shares {
       if share.part == from { share.part = to }
+    }
+
+    for edit moved in override.moves {
+      if moved.part == from { moved.part = to }
     }
   }
 }
@@ -157,8 +214,9 @@ pub fn Overrides.keep_parts(edit self, codes: [Text]) {
   for override in reverse replace(edit @all, []) {
     kept = override.codes().filter(code => codes.has(code))
     shares = override.shares.filter(share => kept.size > 1 and codes.has(share.part))
+    moves = override.moves.filter(moved => codes.has(moved.part))
     if override.part is none or not kept.is_empty() {
-      @add(Override { ..override, part: kept.first(), shares })
+      @add(Override { ..override, part: kept.first(), shares, moves })
     }
   }
 }

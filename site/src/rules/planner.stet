@@ -3,6 +3,7 @@
 import xxh
 import ./blank { Blank, in_code_order, labeling }
 import ./fit { Shop }
+import ./groups { Group, all_groups, change_some }
 import ./job { Job }
 import ./layout { Layout, Placed }
 import ./locked { locked_spots }
@@ -32,21 +33,38 @@ pub fn Survey.new(old_parts: [Part], new_parts: [Part], shop: Shop) -> Survey {
 pub fn propose(job: Job, survey: Survey) -> Plan {
   claim result.stock == job.stock and result.needs == job.needs() and result.shop == job.shop
 
-  final_plan(first_plan(job.without_new_locks(), survey), job, survey)
+  final_plan(first_plan(job.without_new_locks(), survey), job, survey).plan
 }
 
-// The plan for a job `without_new_locks`. A new lock leaves it alone, so the page keeps it.
-pub fn first_plan(job: Job, survey: Survey) -> Plan { plan_round(job.overrides, job, survey) }
+// A plan, with the overrides as it took them, and what each piece owes to those.
+pub data Planned { plan: Plan, overrides: Overrides, groups: List<Group> }
 
-pub fn final_plan(first: Plan, job: Job, survey: Survey) -> Plan {
-  if keeps_new_locks(first, job) { return first }
+// The plan for a job `without_new_locks`. A new lock leaves it alone, so the page keeps it.
+pub fn first_plan(job: Job, survey: Survey) -> Planned { plan_round(job.overrides, job, survey) }
+
+pub fn final_plan(first: Planned, job: Job, survey: Survey) -> Planned {
+  if keeps_new_locks(first.plan, job) { return first.with_new_locks(job.overrides) }
   var overrides = copy job.overrides
   overrides.bind()
   plan_round(overrides, job, survey)
 }
 
+fn Planned.with_new_locks(self, overrides: Overrides) -> Planned {
+  var groups = copy @groups
+  for lock in overrides.all.filter(override => not override.is_binding) {
+    change_some(
+      edit groups,
+      lock.count,
+      group => group.lock is none and group.is_in(lock.piece, lock.codes()),
+      group => group.lock = lock.id(),
+    )
+  }
+
+  Planned { plan: @plan, overrides, groups }
+}
+
 // Whether the first plan keeps to the locks that it was made without.
-pub fn keeps_new_locks(first: Plan, job: Job) -> Bool {
+fn keeps_new_locks(first: Plan, job: Job) -> Bool {
   new_locks = job.overrides.all.filter(override => not override.is_binding)
   if new_locks.is_empty() { return true }
   stacks = all_stacks(first)
@@ -58,16 +76,24 @@ pub fn keeps_new_locks(first: Plan, job: Job) -> Bool {
 
 // What the overrides leave for the planner to go on from. `lots` are final, and `settled` has how
 // each is cut. The pieces that were `moved` have offcuts still to plan.
-data Followed { lots: List<Lot> = [], settled: Settled = Map(), moved: List<Supply> = [] }
+data Followed {
+  lots: List<Lot> = [],
+  settled: Settled = Map(),
+  moved: List<Supply> = [],
+  groups: List<Group> = [],
+}
 
-fn plan_round(overrides: Overrides, job: Job, survey: Survey) -> Plan {
-  claim result.stock == job.stock and result.needs == job.needs() and result.shop == job.shop
+fn plan_round(given: Overrides, job: Job, survey: Survey) -> Planned {
+  claim result.plan.stock == job.stock
+    and result.plan.needs == job.needs()
+    and result.plan.shop == job.shop
 
+  overrides = given.in_force(job.shop.can_make_several)
   var decided = Plan(job.stock, job.needs(), job.shop), followed = Followed {}
   free = follow_overrides(edit decided, edit followed, overrides, job, survey)
   matched = matched_lots(free, decided.to_cut, overrides, job, survey.fits)
   proposed = if job.shop.can_make_several {
-    shared_lots(matched, free, decided.to_cut, followed, overrides, job, survey.blanks)
+    shared_lots(matched, free, decided.to_cut, edit followed, overrides, job, survey.blanks)
   } else {
     matched
   }
@@ -75,7 +101,7 @@ fn plan_round(overrides: Overrides, job: Job, survey: Survey) -> Plan {
   var plan = Plan(job.stock, job.needs(), job.shop)
   for lot in merged(followed.lots + proposed) { _ = plan.salvage(lot) }
 
-  plan
+  Planned { plan, overrides: given, groups: all_groups(followed.groups, given, plan, job) }
 }
 
 // Pieces that are cut alike are one stack.
@@ -122,7 +148,7 @@ fn shared_lots(
   matched: [Lot],
   free: [Size],
   unmet: [Size],
-  followed: Followed,
+  edit followed: Followed,
   overrides: Overrides,
   job: Job,
   blanks: [Blank],
@@ -154,10 +180,18 @@ fn shared_lots(
   one_each.use_up(copy followed.settled)
   mixed.cut_by_best_mix()
   mixed.use_up(copy followed.settled)
-  (if mixed.score() < one_each.score() { mixed } else { one_each }).drafts.map(draft => {
-    from = supplies[draft.supply].from
-    Lot { from, count: draft.count, layout: layout_of(draft.spots, blanks[from]) }
-  })
+  var lots = List<Lot>()
+  for draft in (if mixed.score() < one_each.score() { mixed } else { one_each }).drafts {
+    Supply { from, first, .. } = supplies[draft.supply]
+    lot = Lot { from, count: draft.count, layout: layout_of(draft.spots, blanks[from]) }
+    if first is some(to) {
+      followed.groups.push(Group { ..Group.of(lot, job), moved_to: job.new_parts[to].code })
+    }
+
+    lots.push(lot)
+  }
+
+  lots
 }
 
 // Follows each override as far as the rules and the counts allow, and returns how many pieces of
@@ -208,19 +242,22 @@ fn follow(
     layout = layout_for(override, from, plan.to_cut, edit followed.settled, job, survey) else break
     made = plan.salvage(Lot { from, count: count - done, layout })
     if made == 0 { break }
-    followed.record(Lot { from, count: made, layout }, override, job.shop)
+    followed.record(Lot { from, count: made, layout }, override, job)
     done += made
   }
 
   done
 }
 
-fn Followed.record(edit self, lot: Lot, override: Override, shop: Shop) {
-  if override.kind == :moved and shop.can_make_several {
-    @moved.push(Supply { from: lot.from, count: lot.count, first: lot.layout.parts[0].to })
-  } else {
-    @lots.push(lot)
+fn Followed.record(edit self, lot: Lot, override: Override, job: Job) {
+  if override.kind == :moved and job.shop.can_make_several {
+    return @moved.push(Supply { from: lot.from, count: lot.count, first: lot.layout.parts[0].to })
   }
+
+  var group = Group.of(lot, job)
+  if override.kind == :moved { group.moved_to = override.part } else { group.lock = override.id() }
+  @groups.push(group)
+  @lots.push(lot)
 }
 
 fn layout_for(

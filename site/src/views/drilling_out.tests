@@ -1,7 +1,7 @@
 // Old holes that are drilled out, from the two lists to the tickets.
 import test_tabs { BrowserTab, css, open_tab }
 import ../rules/job { Job }
-import ../rules/jobs { job_of, outline_of, stacks_in }
+import ../rules/jobs { job_of, make_move, outline_of, stacks_in }
 import ../rules/moves { Move }
 import ./instructions { brief_work, stack_steps }
 import ./opening { plan_for }
@@ -133,7 +133,7 @@ test "a piece that's right already is chosen first, but one to drill out can be 
   shown = stacks_in(job)
   expect outline_of(job) == ["1 A>N", "1 B>"] and shown[0].fate() == :reuse
 
-  Move { piece: "B", from: [], to: "N", count: 1 }.apply(edit job, shown)
+  expect make_move(edit job, Move { piece: "B", from: [], to: "N", count: 1 }) == 1
   expect outline_of(job) == ["1 A>", "1 B>N"] and stacks_in(job)[1].fate() == :rework
   expect steps_in(job)[1]
     == "Drill out from Ø5 × 12 deep in face A (on top) to Ø8 × 12 deep at (100, 50)."

@@ -58,7 +58,7 @@ view Choice(stack: Stack, pairing: Pairing?, count: Size, on.move: Move) {
     count,
   }
 
-  live room = @move.room(state.job, state.stacks)
+  live room = @move.room(state.job, state.planned.groups)
   live alone = Stack {
     piece: stack.piece,
     count,
