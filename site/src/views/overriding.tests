@@ -41,3 +41,49 @@ test "a move outlasts its stack's lock, though another old part was overridden m
     "Make no A from S Side",
   ]
 }
+
+const sides = "S,Side,1,Oak,2100,580,18,lengthwise,,"
+const shelves = "H,Shelf,2,Oak,500,560,18,lengthwise,,"
+
+fn set_wardrobes(tab: BrowserTab, count: Int) {
+  tab.click("Parts lists")
+  tab.type("New wardrobes to build", "{count}")
+  tab.click("Plan")
+}
+
+// How many pieces are used as they are, reworked and scrapped, and how many parts are still to cut.
+fn totals(tab: BrowserTab) -> List<Text> { tab.texts(css(".summary dd")) }
+
+test "a locked stack is scrapped at once, though fewer of its parts are needed by then" {
+  set_time_limit(120s)
+  tab = plan_for(sides, shelves, cut: 3)
+  set_wardrobes(tab, 2)
+  tab.click("1 × S Side → 4 × H Shelf")
+  tab.click("Lock")
+  set_wardrobes(tab, 1)
+  move(tab, "1 × S Side → 2 × H Shelf", "Scrap")
+  expect totals(tab) == ["0", "0", "3", "2"]
+  expect overrides(tab) == ["Scrap 1 × S Side", "Make no H Shelf from S Side"]
+
+  tab.click("Tickets")
+  expect tab.is_visible("No piece needs rework, so there are no tickets.")
+  tab.click("Plan")
+  tab.click("Undo")
+  expect tab.is_visible("1 × S Side → 2 × H Shelf") and mark(tab) == "1138-5701"
+}
+
+test "a locked stack is scrapped at once, though its part has grown" {
+  set_time_limit(120s)
+  tab = plan_for(sides, shelves, cut: 10)
+  set_wardrobes(tab, 6)
+  tab.click("3 × S Side → 4 × H Shelf")
+  tab.click("Lock")
+  tab.reload()
+  tab.click("Parts lists")
+  tab.click("Edit new H Shelf")
+  tab.type("Length in mm", "600")
+  tab.click("Save")
+  tab.click("Plan")
+  move(tab, "4 × S Side → 3 × H Shelf", "Scrap")
+  expect totals(tab) == ["0", "0", "10", "12"]
+}
