@@ -3,7 +3,7 @@ import ../lists/sample { sample_job }
 import ./cut_list { cut_list }
 import ./fit { Shop }
 import ./jobs {
-  crowded_job, job_of, lock_stack, make_move, outline_of, plain_job, planned_for, planned_with,
+  crowded_job, job_of, lock_stack, make_move, mm, outline_of, plain_job, planned_for, planned_with,
   sides, stacks_in, survey_of, three_parts, throws_away,
 }
 import ./outcome { all_stacks }
@@ -302,4 +302,77 @@ test "a lock and its release leave every move listed and followed, whatever is d
   }
 
   expect tried > 60
+}
+
+// Something that may leave a lock or a move unable to make all that it did.
+fn change_at_random(edit job: Job, edit rng: random.Rng) {
+  to = rng.below(4)
+  match rng.below(6) {
+    0 | 1 => job.new_parts[to].quantity = rng.below(5)
+    2 => job.new_parts[to].panel.length += mm(100 + 100 * rng.below(3))
+    3 => job.overrides.strike("P", copy job.new_parts[to].code)
+    4 => job.stock[rng.below(2)].count = 1 + rng.below(5)
+    else => job.shop.can_make_several = rng.below(3) > 0
+  }
+}
+
+// What each piece makes that has any of the parts that the move leaves. The part that it goes to is
+// left out, since the planner's copies of that may be pushed out.
+fn makers(move: Move, stacks: [Stack]) -> List<List<Text>> {
+  stacks
+    .filter(stack => stack.piece.code == move.piece and move.from.any(code => stack.makes(code)))
+    .flat_map(stack => List.filled(stack.count, stack.codes().filter(code => move.to != code)))
+}
+
+// Makes a move, and checks it by the stacks alone. Returns how many pieces went.
+fn make_checked_move(edit job: Job, move: Move) -> Size {
+  before = stacks_in(job)
+  count = make_move(edit job, move)
+  if count == 0 or move.from == codes_of(move.to) { return 0 }
+  after = stacks_in(job)
+  expect job.is_well_formed()
+  if move.to is some(code) { expect pieces_making(after, move.piece, code) >= count }
+  if move.from.is_empty() { return count }
+
+  expect pieces_in(after, move.piece, move.from) == pieces_in(before, move.piece, move.from) - count
+
+  // The other pieces make the stack's parts just as they did, so any more are the moved ones'.
+  var stayed = makers(move, before), more = makers(move, after)
+  for _ in 0..count {
+    _ = stayed.remove(stayed.find(move.from) else panic("it was there"))
+  }
+
+  for codes in stayed {
+    expect more.has(codes)
+    _ = more.remove(more.find(codes) else panic("it's there"))
+  }
+
+  expect more.size <= if move.to is none { 0 } else { count }
+  count
+}
+
+test "a move takes its pieces at once, whatever has happened to the locks since they were made" {
+  set_time_limit(120s)
+  var rng = random.new(2), made = 0
+  for _ in 0..400 {
+    var job = plain_job(edit rng)
+    for _ in 0..=rng.below(3) {
+      stack = random_stack(job, "P", edit rng)
+      if stack.fate() == :scrap or is_locked(stack, job) { continue }
+      if rng.below(4) == 0 {
+        _ = make_move(edit job, Move { piece: "P", from: stack.codes(), to: none, count: 1 })
+      } else {
+        shown = outline_of(job)
+        lock_stack(edit job, stack)
+        expect outline_of(job) == shown
+      }
+
+      for _ in 0..=rng.below(2) { change_at_random(edit job, edit rng) }
+    }
+
+    move = random_move(random_stack(job, "P", edit rng), job, edit rng)
+    if make_checked_move(edit job, move) > 0 { made += 1 }
+  }
+
+  expect made > 200
 }
