@@ -55,6 +55,7 @@ With 40 parts of one board in each list and 500 wardrobes, planning again after 
 - **The pieces that stay behind** make what they did, and no twin takes the moved piece's place. So a move also locks that old part's other stacks that make a part from either end of the move. Until that's released, its other pieces make none of the parts of the stack that was left, unless they were moved.
 - **Strike off** keeps every piece of that old part from making that part, until it's released. It outranks a lock or a move.
 - An override that a later change makes impossible stays listed with the reason, and is followed only as far as the rules allow. Locked pieces then make as much of their parts as still fits and is needed, and nothing else, and are free if that's none. With the setting off, an override for several parts is passed over.
+- Such a lock is cut down to just what its pieces are making, for good, when one of its stacks is locked again, or when a move of that old part has one of its parts at either end. So a move works at once, whatever has happened to the stack's lock.
 - When the setting is turned on, a lock that was made with it off keeps just its one part, and no other piece of that old part makes it. So does any pairing that was saved before the setting existed.
 
 ## The plan mark

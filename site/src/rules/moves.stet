@@ -23,12 +23,14 @@ pub fn lock(edit job: Job, stack: Stack, planned: Planned) {
 
   // The plan that's showing has to be the one that the binding overrides give.
   job.overrides = planned.overrides
-  restate_locks(edit job.overrides, planned, older => not older.is_binding)
-  stacks = [stack]
-  for group in planned.groups {
-    if group.is_in(stack.piece.code, stack.codes()) and group.lock is none {
-      job.overrides.add(Override { ..lock_for(group, stacks), is_binding: false })
-    }
+  stacks = all_stacks(planned.plan)
+  groups = planned.groups.filter(group => group.is_in(stack.piece.code, stack.codes()))
+  restate_locks(edit job.overrides, planned.groups, stacks, older => {
+    not older.is_binding or groups.any(group => group.lock == older.id())
+  })
+
+  for group in groups.filter(it => it.lock is none) {
+    job.overrides.add(Override { ..lock_for(group, stacks), is_binding: false })
   }
 }
 
@@ -49,18 +51,31 @@ fn lock_for(group: Group, stacks: [Stack]) -> Override {
   Override { ..stack.as_lock(group.count), moves }
 }
 
-// Has each lock that's chosen say just what its pieces are making now.
-fn restate_locks(edit overrides: Overrides, planned: Planned, is_chosen: fn(Override) -> Bool) {
-  stacks = all_stacks(planned.plan)
+// Has each lock that's chosen say just what its pieces are making now. One that says more would
+// take other pieces to make it, as soon as those parts were needed.
+fn restate_locks(
+  edit overrides: Overrides,
+  groups: [Group],
+  stacks: [Stack],
+  is_chosen: fn(Override) -> Bool,
+) {
   for override in reverse replace(edit overrides.all, []) {
     if not override.is_lock() or not is_chosen(override) {
       overrides.add(override)
       continue
     }
 
-    Override { kind, is_binding, .. } = override
-    for group in planned.groups.filter(it => it.lock == override.id()) {
+    Override { piece, kind, is_binding, .. } = override
+    held = groups.filter(group => group.lock == override.id())
+    for group in held {
       overrides.add(Override { ..lock_for(group, stacks), kind, is_binding })
+    }
+
+    if kind == :exact {
+      overrides.close(
+        piece,
+        override.codes().filter(code => not held.any(it => it.codes.has(code))),
+      )
     }
   }
 }
@@ -138,7 +153,10 @@ pub fn Move.apply(self, edit job: Job, planned: Planned) {
 // move.
 fn Move.hold_the_rest(self, edit overrides: Overrides, left: Size, planned: Planned) {
   stacks = all_stacks(planned.plan)
-  restate_locks(edit overrides, planned, lock => not lock.is_binding)
+  restate_locks(edit overrides, planned.groups, stacks, lock => {
+    not lock.is_binding or (lock.piece == @piece and lock.codes().any(code => @has_at_an_end(code)))
+  })
+
   for group in planned.groups.filter(it => @locks(it)) { overrides.add(lock_for(group, stacks)) }
 
   overrides.bind()
@@ -166,6 +184,5 @@ fn Move.leave_behind(
     if group.moved_to is some(part) { overrides.take_from_move(@piece, part, group.count - count) }
   }
 
-  if left > 0 { return }
-  for part in Set.of(@from) { overrides.add(Override { piece: @piece, part, count: 0 }) }
+  if left == 0 { overrides.close(@piece, @from) }
 }

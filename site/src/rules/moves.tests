@@ -156,6 +156,15 @@ test "with the setting off, Unlock lets go of a lock first, and only then of the
   }
 }
 
+test "a stack that has had a part struck off is moved, and what it was kept from stays closed" {
+  var job = job_of(sides, three_parts, cut: 3)
+  _ = after_move(edit job, ["A", "B"], none)
+  job.overrides.strike("S", "B")
+  expect after_move(edit job, ["A"], "C") == ["1 S>C+C", "1 S>A", "1 S>", "cut 2 A", "cut 3 B"]
+  expect listed(job)
+    == [(:moved, "C", 1), (:exact, "A", 1), (:struck, "B", 0), (:exact, "", 1), (:exact, "B", 0)]
+}
+
 fn is_followed(override: Override, stacks: [Stack]) -> Bool {
   if override.kind == :moved {
     pieces_making(stacks, override.piece, override.codes()[0]) >= override.count
@@ -364,7 +373,7 @@ test "a move takes its pieces at once, whatever has happened to the locks since 
       } else {
         shown = outline_of(job)
         lock_stack(edit job, stack)
-        expect outline_of(job) == shown
+        expect outline_of(job) == shown and is_locked(stack, job)
       }
 
       for _ in 0..=rng.below(2) { change_at_random(edit job, edit rng) }

@@ -123,6 +123,11 @@ pub fn Overrides.closes(self, piece: Str, part: Text, can_make_several: Bool) ->
   @all.any(other => other.piece == piece and other.kind == :exact and other.codes().has(part))
 }
 
+// Keeps the planner from making these parts of this old part.
+pub fn Overrides.close(edit self, piece: Str, parts: [Text]) {
+  for part in parts { @add(Override { piece, part, count: 0 }) }
+}
+
 pub fn Overrides.release(edit self, override: Override) {
   @all.retain(other => other.id() != override.id())
   if override.kind == :moved { @forget_locked_moves(override.piece, override.part) }
