@@ -1,5 +1,5 @@
-// Ways to open the page that several files' tests share.
-import test_tabs { BrowserTab, open_tab }
+// Ways to open and read the page that several files' tests share.
+import test_tabs { BrowserTab, css, open_tab }
 import ../rules/jobs { headings }
 
 pub const several = "A piece may make several parts"
@@ -31,3 +31,13 @@ pub fn plan_for(old_rows: Str, new_rows: Str, cut: Int = 1) -> BrowserTab {
   tab.click("Plan")
   tab
 }
+
+pub fn still_to_cut(tab: BrowserTab) -> List<Text> {
+  tab.click("Cut list")
+  counts = tab.texts(css("td.main-figure"))
+  names = tab.texts(css("tbody tr:has(td + td) td:first-child"))
+  tab.click("Plan")
+  List.filled_by(names.size, i => "{counts[i]} {names[i]}")
+}
+
+pub fn overrides(tab: BrowserTab) -> List<Text> { tab.texts(css(".overrides p")) }

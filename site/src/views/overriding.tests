@@ -1,6 +1,6 @@
 // Moves and locks that follow one another, on the page.
 import test_tabs { BrowserTab, css, open_tab }
-import ./opening { plan_for }
+import ./opening { overrides, plan_for, still_to_cut }
 
 with test_tabs
 
@@ -13,8 +13,6 @@ fn move(tab: BrowserTab, stack: Str, to: Str) {
   tab.click(stack)
   tab.click("Move to {to}")
 }
-
-fn overrides(tab: BrowserTab) -> List<Text> { tab.texts(css(".overrides p")) }
 
 fn mark(tab: BrowserTab) -> Text { tab.texts(css(".plan-mark b"))[0] }
 
@@ -86,4 +84,35 @@ test "a locked stack is scrapped at once, though its part has grown" {
   tab.click("Plan")
   move(tab, "4 × S Side → 3 × H Shelf", "Scrap")
   expect totals(tab) == ["0", "0", "10", "12"]
+}
+
+fn stacks(tab: BrowserTab) -> List<Text> { tab.texts(css(".stack-row strong")) }
+
+test "the stack that's scrapped goes, and a piece that was moved earlier stays as it is" {
+  set_time_limit(120s)
+  tab = plan_for(
+    boards(500, [("P", 1, 2000)]),
+    boards(500, [("A", 1, 600), ("B", 1, 900), ("C", 3, 900)]),
+    cut: 2,
+  )
+  move(tab, "1 × P → B + C", "A")
+  move(tab, "1 × P → 2 × C", "Scrap")
+  move(tab, "1 × P → Scrap", "C")
+  expect stacks(tab) == ["1 A + C from each", "1 B + C from each"]
+
+  move(tab, "1 × P → B + C", "Scrap")
+  expect stacks(tab) == ["1 A + C from each", "1 Scrap"] and tab.count(css(".unmet")) == 0
+  expect overrides(tab).has("Make 1 × A from P, and use the offcuts")
+  expect still_to_cut(tab) == ["1 B", "2 C"]
+}
+
+test "a piece that was moved earlier doesn't take the place of one that's moved to a part" {
+  set_time_limit(120s)
+  tab = plan_for(boards(500, [("P", 1, 1300)]), boards(500, [("A", 2, 600), ("B", 4, 400)]), cut: 2)
+  move(tab, "1 × P → 2 × A", "B")
+  expect stacks(tab) == ["1 3 × B from each", "1 A + B from each"]
+
+  move(tab, "1 × P → 3 × B", "A")
+  expect stacks(tab) == ["2 A + B from each"] and tab.count(css(".unmet")) == 0
+  expect still_to_cut(tab) == ["2 B"]
 }

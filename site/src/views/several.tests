@@ -2,7 +2,7 @@
 import random
 import test_tabs { BrowserTab, css, open_tab }
 import ../rules/jobs { sides, three_parts }
-import ./opening { load, plan_for, several }
+import ./opening { load, overrides, plan_for, several, still_to_cut }
 
 with test_tabs
 
@@ -124,16 +124,6 @@ test "a job of 40 parts in each list and 500 wardrobes follows a change of count
   tab.click("Plan")
   expect tab.texts(css(".stacks h2"))[1].starts_with("O1 77 pieces")
 }
-
-fn still_to_cut(tab: BrowserTab) -> List<Text> {
-  tab.click("Cut list")
-  counts = tab.texts(css("td.main-figure"))
-  names = tab.texts(css("tbody tr:has(td + td) td:first-child"))
-  tab.click("Plan")
-  List.filled_by(names.size, i => "{counts[i]} {names[i]}")
-}
-
-fn overrides(tab: BrowserTab) -> List<Text> { tab.texts(css(".overrides p")) }
 
 test "a side is scrapped or moved, or a part is struck off, and each is undone" {
   set_time_limit(120s)
