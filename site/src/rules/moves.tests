@@ -385,3 +385,59 @@ test "a move takes its pieces at once, whatever has happened to the locks since 
 
   expect made > 200
 }
+
+fn pieces_moved(job: Job, piece: Str, part: Text?) -> Size {
+  moves_of(job, piece).first_where(move => move.part == part)?.count else 0
+}
+
+// If the job is `steady`, only overrides have changed it, so all of them can be followed.
+fn move_and_check_earlier_ones(edit job: Job, move: Move, is_steady: Bool) -> Size {
+  (was, before) = (copy job, stacks_in(job))
+  count = make_checked_move(edit job, move)
+  after = stacks_in(job)
+
+  // An earlier move can lose a piece only if the stack has too few that can't have been moved.
+  never_moved = pieces_in(before, move.piece, move.from)
+    - moves_of(was, move.piece).filter(it => move.from.has(it.codes()[0])).sum(it => it.count)
+  for earlier in was.overrides.all.filter(it => it.kind == :moved and is_followed(it, before)) {
+    part = earlier.codes()[0]
+    is_taken_from = earlier.piece == move.piece and move.from.has(part)
+    staying = earlier.count - if is_taken_from { count - never_moved.clamp(0, count) } else { 0 }
+    expect pieces_making(after, earlier.piece, part) >= staying
+    if is_steady { expect pieces_moved(job, earlier.piece, part) >= staying }
+  }
+
+  if is_steady {
+    expect job.overrides.all.all(override => is_followed(override, after))
+  }
+
+  count
+}
+
+test "in any run of moves, each takes just its own pieces, and leaves the earlier ones in force" {
+  set_time_limit(120s)
+  is_steady = each(true, false)
+  var rng = random.new(3), made = 0
+  for _ in 0..100 {
+    var job = plain_job(edit rng)
+    for _ in 0..12 {
+      stack = random_stack(job, ["P", "P", "Q"][rng.below(3)], edit rng)
+      match rng.below(8) {
+        0 if is_locked(stack, job) => unlock(edit job, stack)
+        0 | 1 if stack.fate() != :scrap and not is_locked(stack, job) => {
+          shown = outline_of(job)
+          lock_stack(edit job, stack)
+          expect outline_of(job) == shown and is_locked(stack, job)
+        }
+        2 | 3 if not is_steady => change_at_random(edit job, edit rng)
+        else => made += move_and_check_earlier_ones(
+          edit job,
+          random_move(stack, job, edit rng),
+          is_steady,
+        )
+      }
+    }
+  }
+
+  expect made > 400
+}
