@@ -52,10 +52,12 @@ With 40 parts of one board in each list and 500 wardrobes, planning again after 
 - **Lock** keeps just the parts that a stack makes, cut as they are. Other pieces of that old part are still planned freely, and may join the stack, which can then be locked again.
 - **Unlock** releases just the lock. A move stays listed while its piece is locked, and is in force again afterwards. With the setting off, a move holds its pieces just as a lock does, so a moved stack shows as locked, and Unlock releases the move if there's no lock on top of it.
 - **A piece that's moved** to a part makes that part, and the rest of it is planned like any offcut. One that's moved to the scrap makes nothing. A stack can't be moved to a part that it makes already.
-- **The pieces that stay behind** make what they did, and no twin takes the moved piece's place. So a move also locks that old part's other stacks that make a part from either end of the move. Until that's released, its other pieces make none of the parts of the stack that was left, unless they were moved.
+- **The stack that's moved from** ends up smaller by just the pieces that were moved, unless it's the scrap. Pieces that were moved there earlier are the last to go, and only those that do go leave their earlier move.
+- **The pieces that stay behind** make what they did, and no other piece of that old part takes the moved piece's place, not even one that was moved earlier. So a move also locks that old part's other stacks that make a part from either end of the move. Until that's released, its other pieces make no more of the parts of the stack that was left. The offcuts of the pieces that are being moved may, and so may those of later moves. So may an earlier move's, once a piece is moved from the scrap to that part.
+- A move to a part can push out what the planner chose, but not a locked part or one that a piece was moved to. It can take that part from an earlier move's offcut, unless that would leave the earlier piece in the stack that's moved from.
 - **Strike off** keeps every piece of that old part from making that part, until it's released. It outranks a lock or a move.
-- An override that a later change makes impossible stays listed with the reason, and is followed only as far as the rules allow. Locked pieces then make as much of their parts as still fits and is needed, and nothing else, and are free if that's none. With the setting off, an override for several parts is passed over.
-- Such a lock is cut down to just what its pieces are making, for good, when one of its stacks is locked again, or when a move of that old part has one of its parts at either end. So a move works at once, whatever has happened to the stack's lock.
+- An override that a later change makes impossible stays listed with the reason, and is followed only as far as the rules allow. Locked pieces then make as much of their parts as still fits and is needed, and nothing else, and are free if that's none. If their parts no longer fit together, they keep one that they were moved to. With the setting off, an override for several parts is passed over.
+- Such a lock is cut down to just what its pieces are making, for good, when one of its stacks is locked again, or when a move of that old part has one of its parts at either end. So a move works at once, whatever has happened to the stack's lock. An earlier move to a part at either end likewise loses any pieces that the counts don't allow.
 - When the setting is turned on, a lock that was made with it off keeps just its one part, and no other piece of that old part makes it. So does any pairing that was saved before the setting existed.
 
 ## The plan mark

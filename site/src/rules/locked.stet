@@ -2,12 +2,13 @@
 import ./blank { Blank, Spot, spot_at }
 import ./fit { Shop, is_sound }
 import ./overrides { Override }
-import ./packing { Wants, effort_of, good_packings, rearranged, topped_up }
+import ./packing { Wants, copies_in, effort_of, good_packings, rearranged, topped_up }
 import ./part { Part }
 import ./sawing { sawing_for }
 
 // As much of the override's parts as one piece can make, with no more of any than `limits` says.
-// They stay where they were, if that's still sound and takes the same number of cuts.
+// They stay where they were, if that's still sound and takes the same number of cuts. If they
+// don't all fit, a part that its pieces were moved to is the last to go.
 pub fn locked_spots(
   override: Override,
   limits: [Size],
@@ -45,10 +46,22 @@ pub fn locked_spots(
 
   ways.append(rearranged(shapes, blank))
   ways.append(good_packings(none, wants, blank))
+  var firsts = List<Size>()
+  for moved in override.moves.filter(_ => override.from_moves == 0) {
+    to = parts.find_where(part => part.code == moved.part) else continue
+    if wants.limits[to] > 0 and blank.alone[to] is some(spot) {
+      firsts.push(to)
+      ways.push([spot])
+    }
+  }
+
   best = ways
       .map(way => topped_up(way, wants, blank))
       .filter(way => not way.is_empty())
-      .min_by(way => (-way.sum(spot => parts[spot.to].panel.area()), effort_of(way, blank)))
+      .min_by(way => {
+        lost = firsts.count(to => copies_in(way, to) == 0)
+        (lost, -way.sum(spot => parts[spot.to].panel.area()), effort_of(way, blank))
+      })
     else return []
   if best is [only] { [blank.by_itself(only.to)] } else { best }
 }

@@ -44,11 +44,14 @@ pub fn unlock(edit job: Job, stack: Stack) {
   }
 }
 
-fn lock_for(group: Group, stacks: [Stack]) -> Override {
-  stack = stacks.first_where(it => group.is_in(it.piece.code, it.codes()))
+fn stack_with(group: Group, stacks: [Stack]) -> Stack {
+  stacks.first_where(stack => group.is_in(stack.piece.code, stack.codes()))
     else panic("a group is part of a stack")
+}
+
+fn lock_for(group: Group, stacks: [Stack]) -> Override {
   moves = codes_of(group.moved_to).map(part => Moved { part, count: group.count })
-  Override { ..stack.as_lock(group.count), moves }
+  Override { ..stack_with(group, stacks).as_lock(group.count), moves }
 }
 
 // Has each lock that's chosen say just what its pieces are making now. One that says more would
@@ -100,21 +103,30 @@ pub fn Move.room(self, job: Job, groups: [Group]) -> Size {
   available = min(@count, count_in(groups, @piece, @from))
   code = @to else return available
   if @from.has(code) or job.overrides.is_struck(@piece, code) { return 0 }
-  needed = job.needs().first_where(batch => batch.part.code == code)?.count else 0
-  min(available, needed - groups.sum(group => group.count * @copies_kept(group, code)))
+  min(available, @unclaimed(job, groups) + groups.sum(group => group.count * @can_push_out(group)))
 }
 
-// How many of the part that's moved to each piece of a group has to go on making.
-fn Move.copies_kept(self, group: Group, to: Str) -> Size {
-  if group.lock is not none or @locks(group) { return group.copies_of(to) }
-  if group.moved_to == to { 1 } else { 0 }
+// How many more are needed of the part that's moved to, once the move has made its locks.
+fn Move.unclaimed(self, job: Job, groups: [Group]) -> Size {
+  code = @to else return 0
+  needed = job.needs().first_where(batch => batch.part.code == code)?.count else 0
+  needed - groups.sum(group => {
+    if group.lock is not none or @locks(group) { return group.count * group.copies_of(code) }
+    if group.moved_to == code { group.count } else { 0 }
+  })
+}
+
+// How many of that part each piece of a group can give up instead. The offcut of a piece that was
+// moved earlier is the planner's, but losing it mustn't put that piece in the stack that's left.
+fn Move.can_push_out(self, group: Group) -> Size {
+  code = @to else return 0
+  if not @locks(group) or group.moved_to is none { return 0 }
+  if group.moved_to == code { return group.copies_of(code) - 1 }
+  if group.codes.filter(other => other != code) == @from { 0 } else { group.copies_of(code) }
 }
 
 fn Move.locks(self, group: Group) -> Bool {
-  group.piece == @piece
-    and group.lock is none
-    and group.moved_to is none
-    and group.codes.any(code => @has_at_an_end(code))
+  group.piece == @piece and group.lock is none and group.codes.any(code => @has_at_an_end(code))
 }
 
 fn Move.has_at_an_end(self, code: Text) -> Bool { @from.has(code) or @to == code }
@@ -131,7 +143,7 @@ pub fn Move.apply(self, edit job: Job, planned: Planned) {
   condemned = job.overrides.count(@piece, none) else 0
   if job.shop.can_make_several {
     job.overrides = planned.overrides
-    @hold_the_rest(edit job.overrides, left, planned)
+    Move { ..self, count }.hold_the_rest(edit job, planned)
   }
 
   if @from.is_empty() {
@@ -149,40 +161,55 @@ pub fn Move.apply(self, edit job: Job, planned: Planned) {
   }
 }
 
-// Holds the old part's other pieces to what they make, if that's a part from either end of the
-// move.
-fn Move.hold_the_rest(self, edit overrides: Overrides, left: Size, planned: Planned) {
+// Keeps the old part's other pieces to what they make of the parts at either end of the move, which
+// has room for its `count`.
+fn Move.hold_the_rest(self, edit job: Job, planned: Planned) {
   stacks = all_stacks(planned.plan)
-  restate_locks(edit overrides, planned.groups, stacks, lock => {
+  restate_locks(edit job.overrides, planned.groups, stacks, lock => {
     not lock.is_binding or (lock.piece == @piece and lock.codes().any(code => @has_at_an_end(code)))
   })
 
-  for group in planned.groups.filter(it => @locks(it)) { overrides.add(lock_for(group, stacks)) }
+  var lacking = @count - @unclaimed(job, planned.groups)
+  for group in planned.groups.filter(it => @locks(it)) {
+    each_gives = @can_push_out(group)
+    count = if each_gives > 0 { lacking.ceil_div(each_gives).clamp(0, group.count) } else { 0 }
+    lacking -= count * each_gives
+    if count > 0 {
+      job.overrides.add(@pushed_out(Group { ..group, count }, stacks))
+    }
 
-  overrides.bind()
-  if not @from.is_empty() { @leave_behind(edit overrides, left, planned.groups, stacks) }
+    if count < group.count {
+      job.overrides.add(lock_for(Group { ..group, count: group.count - count }, stacks))
+    }
+  }
+
+  job.overrides.bind()
+  if not @from.is_empty() { @leave_behind(edit job.overrides, planned.groups, stacks) }
+  job.overrides.hold_back_moves(@piece, @from, @to)
 }
 
-// Holds `left` of the stack's pieces to their parts, and keeps the planner from making up the rest.
-// Pieces that were moved earlier are the last to go, and their moves go with them.
-fn Move.leave_behind(
-  self,
-  edit overrides: Overrides,
-  left: Size,
-  groups: [Group],
-  stacks: [Stack],
-) {
+// A lock for a group that gives up what it can of the part that's moved to.
+fn Move.pushed_out(self, group: Group, stacks: [Stack]) -> Override {
+  var stack = stack_with(group, stacks)
+  for _ in 0..@can_push_out(group) {
+    at = stack.pairings.find_last_where(it => @to == it.part.code) else panic("it makes that part")
+    _ = stack.pairings.remove(at)
+  }
+
+  lock_for(Group { ..group, codes: stack.codes() }, stacks + [stack])
+}
+
+// Holds the pieces that stay in the stack to their parts, and keeps the planner from making up the
+// rest. Pieces that were moved earlier are the last to go.
+fn Move.leave_behind(self, edit overrides: Overrides, groups: [Group], stacks: [Stack]) {
   overrides.unlock(@piece, @from)
-  var to_hold = left
+  var left = count_in(groups, @piece, @from) - @count
+  if left == 0 { return overrides.close(@piece, @from) }
   for group in groups.filter(it => it.is_in(@piece, @from)).sorted_by(it => it.moved_to is none) {
-    count = min(to_hold, group.count)
-    to_hold -= count
+    count = min(left, group.count)
+    left -= count
     if count > 0 {
       overrides.add(Override { ..lock_for(Group { ..group, count }, stacks), kind: :exact })
     }
-
-    if group.moved_to is some(part) { overrides.take_from_move(@piece, part, group.count - count) }
   }
-
-  if left == 0 { overrides.close(@piece, @from) }
 }

@@ -79,8 +79,44 @@ test "a side that's scrapped makes nothing, and one that's moved to a top makes 
     == ["2 S>A+B", "1 S>", "cut 1 A", "cut 1 B", "cut 2 C"]
   expect after_move(edit other, ["A", "B"], "C") == ["2 S>A+B", "1 S>C+C", "cut 1 A", "cut 1 B"]
 
-  // Only one top of the two was her choice, so there's room for another side.
-  expect after_move(edit other, ["A", "B"], "C") == ["1 S>A+B", "2 S>B+C", "cut 2 A"]
+  // Only one top of the two was her choice, so there's room for another side. Only that side may
+  // make the base that its stack has lost.
+  expect after_move(edit other, ["A", "B"], "C")
+    == ["1 S>A+B", "1 S>B+C", "1 S>C", "cut 2 A", "cut 1 B"]
+}
+
+fn boards(rows: Str, cut: Size) -> Job {
+  job_of("S,,1,Oak,2000,500,18,l,,", rows.replace("|", ",500,18,l,,\n"), cut: cut)
+}
+
+test "an earlier move's offcut is planned for any part but those of a stack that's since been left" {
+  var job = boards("A,,1,Oak,1300|B,,1,Oak,600|C,,1,Oak,1990|D,,0,Oak,550|E,,1,Oak,1200|", cut: 2)
+  expect after_move(edit job, ["C"], "E") == ["1 S>A+B", "1 S>E", "cut 1 C"]
+  expect after_move(edit job, ["A", "B"], none)
+    == ["1 S>E", "1 S>", "cut 1 A", "cut 1 B", "cut 1 C"]
+
+  base = copy job.new_parts[1]
+  expect job.put_part(:revised, base, Part { ..base, code: "Z" })
+  job.new_parts[3].quantity = 1
+  expect outline_of(job)[0] == "1 S>D+E"
+  job.overrides.release(Override { piece: "S", part: "Z", count: 0 })
+  expect outline_of(job)[0] == "1 S>E+Z"
+}
+
+test "a moved piece's offcut isn't pushed out if that would put it in the stack that's left" {
+  var job = boards("A,,2,Oak,1200|B,,0,Oak,700|C,,1,Oak,1990|", cut: 2)
+  _ = after_move(edit job, ["C"], "A")
+  job.new_parts[1].quantity = 1
+  expect outline_of(job) == ["1 S>A+B", "1 S>A", "cut 1 C"]
+  expect make_move(edit job, Move { piece: "S", from: ["A"], to: "B", count: 1 }) == 0
+}
+
+test "a moved piece that a later move has locked keeps its own part, once the other won't fit too" {
+  var job = boards("A,,2,Oak,1300|B,,2,Oak,600|C,,1,Oak,1990|", cut: 2)
+  expect after_move(edit job, ["C"], "B") == ["2 S>A+B", "cut 1 C"]
+  expect after_move(edit job, ["A", "B"], none)[..2] == ["1 S>A+B", "1 S>"]
+  job.new_parts[0].panel.length = 1500
+  expect outline_of(job)[..2] == ["1 S>B", "1 S>"]
 }
 
 test "a moved piece's offcut can make what the stack that it left did" {

@@ -38,6 +38,9 @@ pub data Override {
   // Earlier releases saved just how many those were. Such a lock is planned as it was then, so it
   // has the last word even where it can't be followed.
   from_moves: Size = 0,
+  // The parts of the stacks that later moves have left. A move's offcuts make none of these, for as
+  // long as its old part is closed to them.
+  barred: List<Text> = [],
 }
 
 // The codes of the parts that each piece makes, as `Stack.codes` gives them.
@@ -148,9 +151,19 @@ fn Overrides.forget_locked_moves(edit self, piece: Str, part: Text?) {
   }
 }
 
-pub fn Overrides.take_from_move(edit self, piece: Str, part: Text, count: Size) {
+// Keeps an old part's moves from taking the place of a new one, whose ends have been locked. Their
+// offcuts can't make what it leaves, and a move to either end has just the pieces that are locked.
+pub fn Overrides.hold_back_moves(edit self, piece: Str, from: [Text], to: Text?) {
+  locks = copy self
   for edit move in @all {
-    if move.kind == :moved and move.is_for(piece, [part]) { move.count -= count }
+    if move.kind != :moved or move.piece != piece { continue }
+    if move.part == to or from.any(code => move.part == code) { move.count = locks.locked_of(move) }
+    for code in from {
+      if not move.barred.has(code) { move.barred.push(code) }
+    }
+
+    // A piece that comes back from the scrap for a part leaves no place there to take.
+    if from.is_empty() { move.barred.retain(code => to != code) }
   }
 
   @all.retain(override => override.kind != :moved or override.count > 0)
@@ -209,6 +222,10 @@ pub fn Overrides.rename_part(edit self, from: Str, to: Str) {
     for edit moved in override.moves {
       if moved.part == from { moved.part = to }
     }
+
+    for edit code in override.barred {
+      if code == from { code = to }
+    }
   }
 }
 
@@ -220,8 +237,9 @@ pub fn Overrides.keep_parts(edit self, codes: [Text]) {
     kept = override.codes().filter(code => codes.has(code))
     shares = override.shares.filter(share => kept.size > 1 and codes.has(share.part))
     moves = override.moves.filter(moved => codes.has(moved.part))
+    barred = override.barred.filter(code => codes.has(code))
     if override.part is none or not kept.is_empty() {
-      @add(Override { ..override, part: kept.first(), shares, moves })
+      @add(Override { ..override, part: kept.first(), shares, moves, barred })
     }
   }
 }

@@ -162,10 +162,7 @@ fn shared_lots(
     Supply { from, count: free[from], barred }
   })
 
-  for moved in followed.moved {
-    supplies.push(Supply { ..moved, barred: struck_off(moved.from, job) })
-  }
-
+  supplies.extend(followed.moved)
   var one_each = Proposal(blanks, job.new_parts, supplies, unmet)
   var mixed = copy one_each
   by_part = matched.sorted_by(lot => job.new_parts[lot.layout.parts[0].to].code[..])
@@ -251,7 +248,8 @@ fn follow(
 
 fn Followed.record(edit self, lot: Lot, override: Override, job: Job) {
   if override.kind == :moved and job.shop.can_make_several {
-    return @moved.push(Supply { from: lot.from, count: lot.count, first: lot.layout.parts[0].to })
+    barred = struck_off(lot.from, job) + barred_to(override, job)
+    return @moved.push(Supply { from: lot.from, count: lot.count, first: lot.layout.parts[0].to, barred })
   }
 
   var group = Group.of(lot, job)
@@ -286,6 +284,12 @@ fn layout_for(
 fn struck_off(from: Size, job: Job) -> List<Size> {
   in_code_order(job.new_parts)
     .filter(to => job.overrides.is_struck(job.stock[from].part.code, job.new_parts[to].code))
+}
+
+fn barred_to(move: Override, job: Job) -> List<Size> {
+  move.barred
+    .filter(code => job.overrides.closes(move.piece, code, can_make_several: true))
+    .filter_map(code => job.new_parts.find_where(part => part.code == code))
 }
 
 // Every piece is free, unless it has really been paired or the supervisor has said to scrap it.
