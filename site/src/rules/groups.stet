@@ -1,7 +1,7 @@
 // Why each piece is in its stack. A stack's parts don't tell: one piece may have been moved to one
 // of them, while its twin is locked to more parts than it can now make.
 import ./job { Job }
-import ./overrides { OverrideId, Overrides }
+import ./overrides { Override, OverrideId, Overrides }
 import ./plan { Lot, Plan }
 
 // `count` pieces of the stack of `piece` that makes `codes`, which all follow the same overrides.
@@ -36,7 +36,7 @@ pub fn all_groups(held: [Group], overrides: Overrides, plan: Plan, job: Job) -> 
   }
 
   for known in held {
-    change_some(
+    _ = change_some(
       edit groups,
       known.count,
       group => group.is_in(known.piece, known.codes)
@@ -46,27 +46,36 @@ pub fn all_groups(held: [Group], overrides: Overrides, plan: Plan, job: Job) -> 
     )
   }
 
-  for lock in overrides.all {
-    for moved in lock.moves {
-      change_some(
-        edit groups,
-        moved.count,
-        group => group.lock == lock.id() and group.moved_to is none and group.codes.has(moved.part),
-        group => group.moved_to = moved.part,
-      )
-    }
-  }
+  for lock in overrides.all { mark_moves(edit groups, lock) }
 
   groups
 }
 
+// A lock's moves go to pieces that make those parts. If it has lost a part, they go to any others.
+fn mark_moves(edit groups: List<Group>, lock: Override) {
+  var moves = copy lock.moves
+  for must_make in [true, false] {
+    for edit moved in moves {
+      moved.count -= change_some(
+        edit groups,
+        moved.count,
+        it => it.lock == lock.id()
+          and it.moved_to is none
+          and (it.codes.has(moved.part) or not must_make),
+        it => it.moved_to = moved.part,
+      )
+    }
+  }
+}
+
 // Makes a change to `count` pieces of the first groups that are chosen, or as many as they have.
+// Returns how many that was.
 pub fn change_some(
   edit groups: List<Group>,
   count: Size,
   is_chosen: fn(Group) -> Bool,
   change: fn(edit Group),
-) {
+) -> Size {
   var left = count
   for group in replace(edit groups, []) {
     taken = if is_chosen(group) { min(left, group.count) } else { 0 }
@@ -79,4 +88,6 @@ pub fn change_some(
 
     if taken < group.count { groups.push(Group { ..group, count: group.count - taken }) }
   }
+
+  count - left
 }

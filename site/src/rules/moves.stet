@@ -200,16 +200,18 @@ fn Move.pushed_out(self, group: Group, stacks: [Stack]) -> Override {
 }
 
 // Holds the pieces that stay in the stack to their parts, and keeps the planner from making up the
-// rest. Pieces that were moved earlier are the last to go.
+// rest. Pieces that were moved earlier are the last to go, and leave that move if they do.
 fn Move.leave_behind(self, edit overrides: Overrides, groups: [Group], stacks: [Stack]) {
   overrides.unlock(@piece, @from)
   var left = count_in(groups, @piece, @from) - @count
-  if left == 0 { return overrides.close(@piece, @from) }
+  if left == 0 { overrides.close(@piece, @from) }
   for group in groups.filter(it => it.is_in(@piece, @from)).sorted_by(it => it.moved_to is none) {
     count = min(left, group.count)
     left -= count
     if count > 0 {
       overrides.add(Override { ..lock_for(Group { ..group, count }, stacks), kind: :exact })
     }
+
+    if group.moved_to is some(part) { overrides.take_from_move(@piece, part, group.count - count) }
   }
 }

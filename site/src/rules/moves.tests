@@ -119,6 +119,22 @@ test "a moved piece that a later move has locked keeps its own part, once the ot
   expect outline_of(job)[..2] == ["1 S>B", "1 S>"]
 }
 
+test "a locked piece that can't make what it was moved to keeps that move, until it's moved again" {
+  var job = boards("A,,2,Oak,1300|B,,2,Oak,600|C,,1,Oak,1990|", cut: 2)
+  _ = after_move(edit job, ["C"], "B")
+  lock_stack(edit job, stacks_in(job)[0])
+  job.new_parts[1].quantity = 0
+  job.stock[0].count = 3
+  lock_stack(edit job, stacks_in(job)[0])
+  job.new_parts[1].quantity = 1
+  job.new_parts[0].quantity = 3
+  job.overrides.strike("S", "C")
+  expect planned_for(job).groups.filter(it => it.moved_to == "B").map(it => it.codes) == [["A"]]
+
+  _ = after_move(edit job, ["A"], none, count: 2)
+  expect moves_of(job, "S").is_empty()
+}
+
 test "a moved piece's offcut can make what the stack that it left did" {
   var job =
     job_of(sides, "A,,1,Oak,1400,580,18,l,,\nB,,1,Oak,690,580,18,l,,\nC,,1,Oak,1300,580,18,l,,")

@@ -102,12 +102,13 @@ pub fn Overrides.in_force(self, can_make_several: Bool) -> Overrides {
     }),
   }
 
-  var all = copy @all
-  for edit move in all {
+  var followed = copy self
+  for edit move in followed.all {
     if move.kind == :moved { move.count = max(0, move.count - holding.locked_of(move)) }
   }
 
-  Overrides { all: all.filter(override => override.kind != :moved or override.count > 0) }
+  followed.drop_empty_moves()
+  followed
 }
 
 pub fn Overrides.is_struck(self, piece: Str, part: Text) -> Bool {
@@ -151,6 +152,18 @@ fn Overrides.forget_locked_moves(edit self, piece: Str, part: Text?) {
   }
 }
 
+pub fn Overrides.take_from_move(edit self, piece: Str, part: Text, count: Size) {
+  for edit move in @all {
+    if move.kind == :moved and move.is_for(piece, [part]) { move.count -= count }
+  }
+
+  @drop_empty_moves()
+}
+
+fn Overrides.drop_empty_moves(edit self) {
+  @all.retain(override => override.kind != :moved or override.count > 0)
+}
+
 // Keeps an old part's moves from taking the place of a new one, whose ends have been locked. Their
 // offcuts can't make what it leaves, and a move to either end has just the pieces that are locked.
 pub fn Overrides.hold_back_moves(edit self, piece: Str, from: [Text], to: Text?) {
@@ -166,7 +179,7 @@ pub fn Overrides.hold_back_moves(edit self, piece: Str, from: [Text], to: Text?)
     if from.is_empty() { move.barred.retain(code => to != code) }
   }
 
-  @all.retain(override => override.kind != :moved or override.count > 0)
+  @drop_empty_moves()
 }
 
 // Puts one override in place of all that there are for this pairing.

@@ -52,7 +52,7 @@ pub fn final_plan(first: Planned, job: Job, survey: Survey) -> Planned {
 fn Planned.with_new_locks(self, overrides: Overrides) -> Planned {
   var groups = copy @groups
   for lock in overrides.all.filter(override => not override.is_binding) {
-    change_some(
+    _ = change_some(
       edit groups,
       lock.count,
       group => group.lock is none and group.is_in(lock.piece, lock.codes()),
