@@ -75,3 +75,56 @@ test "a job from the first release has a hole drilled out" {
   expect tab.texts(css("main ol li"))
     .has("Drill out from Ø5 × 12 deep in face B (underneath) to Ø5 × 13 deep at (100, 363).")
 }
+
+fn saved_part(code: Str, quantity: Int, length: Int) -> Text {
+  `{"code":"CODE","name":"","quantity":QUANTITY,"panel":{"length":LENGTH.00,"width":500.00,"thickness":18.00,"material":"Oak","grain":"lengthwise","finished":[],"holes":[]}}`
+    .replace("CODE", code)
+    .replace("QUANTITY", "{quantity}")
+    .replace("LENGTH", "{length}")
+}
+
+const saved_lock = `{"piece":"S","part":"A","count":1,"kind":"locked","cuts":2,"shares":[`
+  + `{"part":"A","at":{"pose":{"turn":"straight","is_flipped":false},"x":0.00,"y":0.00}},`
+  + `{"part":"B","at":{"pose":{"turn":"straight","is_flipped":false},"x":1304.00,"y":0.00}}],`
+
+// One of two pieces was moved from C to B, and then locked as A + B, before a lock named its moves.
+fn open_job_with_a_locked_move(a_length: Int, can_make_several: Bool) -> BrowserTab {
+  parts = [saved_part("A", 2, a_length), saved_part("B", 2, 600), saved_part("C", 1, 1990)]
+  pieces: List<Text> = [
+    `{"job":{"stock":[{"count":2,"part":`,
+    saved_part("S", 1, 2000),
+    `}],"new_parts":[`,
+    parts.join(","),
+    `],"shop":{"can_flip":false,"can_make_several":`,
+    "{can_make_several}",
+    `},"overrides":{"all":[`,
+    saved_lock,
+    `"is_binding":false,"from_moves":1},`,
+    `{"piece":"S","part":"B","count":1,"kind":"moved"},{"piece":"S","part":"C","count":0},`,
+    saved_lock,
+    `"is_binding":true,"from_moves":0}]}}}`,
+  ]
+
+  tab = open_tab("/")
+  tab.store(:local, "salvage-job", pieces.join(""), is_heard: false)
+  tab.reload()
+  tab
+}
+
+test "a job that was saved with a locked move has the mark that it had, even if the lock can't hold" {
+  set_time_limit(120s)
+  (a_length, can_make_several, mark) =
+    each((1300, true, "6236-8420"), (1500, true, "4520-9909"), (1500, false, "4520-9909"))
+  tab = open_job_with_a_locked_move(a_length, can_make_several)
+  expect tab.texts(css(".plan-mark b")) == [mark]
+}
+
+test "a move that was saved under a lock outlasts it" {
+  set_time_limit(120s)
+  tab = open_job_with_a_locked_move(1300, true)
+  tab.click("Strike off A")
+  tab.click("Release: Strike A off every S")
+  tab.click("Unlock")
+  expect tab.texts(css(".overrides p"))
+    == ["Make 1 × B from S, and use the offcuts", "Make no C from S"]
+}
