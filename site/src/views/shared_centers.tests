@@ -1,5 +1,8 @@
 // Holes that share a center, as they can be seen in a drawing.
+import random
 import test_tabs { BrowserTab, css }
+import ../rules/jobs { job_of, stacks_in }
+import ../rules/outcome { Stack }
 import ./opening { plan_for }
 
 with test_tabs
@@ -42,10 +45,11 @@ fn can_be_seen(shapes: [Shape], i: Size) -> Bool {
   [(1.0, 0.0), (-1.0, 0.0), (0.0, 1.0), (0.0, -1.0)].any(((right, down)) => {
     tops = [-1.6, 0.0, 1.3].map(out => {
       (x, y) = (it.x + right * (it.across + out), it.y + down * (it.up + out))
-      shapes.find_last_where(shape => shape.paints(x, y)) else panic("it's on the piece")
+      shapes.find_last_where(shape => shape.paints(x, y))
     })
 
-    (tops[0] == i or it.is_a("ring")) and tops[1] == i and shapes[tops[2]].mark.is_empty()
+    beyond = tops[2].map(at => shapes[at].mark) else ""
+    (tops[0] == i or it.is_a("ring")) and tops[1] == i and beyond.is_empty()
   })
 }
 
@@ -89,4 +93,57 @@ test "a counterbore to drill doesn't hide the hole that's drilled out in it" {
     tab.click(screen)
     expect work_seen(tab) == ["added", "enlarged", "ring"]
   }
+}
+
+// Returns the old holes and the new ones, for up to four of each at every center.
+fn crowded_holes(edit rng: random.Rng) -> (Text, Text) {
+  var places = List.filled_by(8, i => ("{140 + 140 * (i % 4)} {130 + 140 * (i / 4)}", ["A", "B"]))
+  places.extend([("0 200", ["W1", "W1"]), ("350 0", ["L1", "L1"]), ("700 200", ["W2", "A"])])
+  var were = List<Text>(), wanted = List<Text>()
+  for (place, entries) in places {
+    for _ in 0..2 + rng.below(3) {
+      entry = entries[rng.below(2)]
+      (diameters, depths) = if entry.size == 1 {
+        ([5, 8, 35], [8, 12, 18])
+      } else {
+        ([5, 8, 10], [10, 30, 31])
+      }
+
+      (diameter, depth) = (diameters[rng.below(3)], depths[rng.below(3)])
+      wanted.push("{place} {diameter} {entry} {depth}")
+      if rng.below(2) == 0 {
+        were.push("{place} {diameter} {entry} {depth - rng.below(2)}")
+      }
+    }
+  }
+
+  rng.shuffle(edit wanted)
+  (were.join(" | "), wanted.join(" | "))
+}
+
+// What the work of a stack says has to be seen, if no part is flipped.
+fn work_to_see(stack: Stack) -> List<Text> {
+  var marks = List<Text>()
+  for pairing in stack.pairings {
+    for hole in pairing.work.to_drill {
+      is_old = pairing.work.drill_outs.any(it => it.to == hole)
+      below = if hole.bore is :face_b(_) { " underneath" } else { "" }
+      marks.push("{if is_old { "enlarged" } else { "added" }}{below}")
+      if is_old { marks.push("ring") }
+    }
+  }
+
+  marks.sorted()
+}
+
+test "whatever holes share a center, all the work on them can be seen, with one part or several" {
+  set_time_limit(120s)
+  (seed, parts) = each((1, 1), (2, 1), (3, 2), (4, 2))
+  var rng = random.new(seed)
+  (were, wanted) = crowded_holes(edit rng)
+  old_row = "S,,1,Oak,700,{400 * parts + 4 * (parts - 1)},18,l,,{were}"
+  new_row = "D,,{parts},Oak,700,400,18,l,,{wanted}"
+  stack = stacks_in(job_of(old_row, new_row))[0]
+  expect stack.pairings.size == parts
+    and work_seen(plan_for(old_row, new_row)) == work_to_see(stack)
 }
