@@ -25,7 +25,7 @@ Drilling out is rework, and counts as the same work as drilling afresh, so where
 
 A job in which no old hole could be drilled out or trimmed, for any new part, keeps its plan, its steps and its mark. Where one could, the search has more to choose from, so the plan and the mark can change even if nothing ends up drilled out. A locked stack then keeps its parts, but one that makes a single part is cut in the way that's now least work.
 
-Holes can share a center, as in a counterbore. An old hole that the new part has exactly is always kept. One that could become either of two new holes becomes the narrower, and the other is drilled afresh. Two old holes that become one share a step, which gives both old sizes. One that lies wholly inside a hole that's kept needs no work.
+Holes can share a center, as in a counterbore. An old hole that the new part has exactly is always kept. One that could become either of two new holes becomes the narrower, and the other is drilled afresh. Two old holes that become one share a step, which gives both old sizes. One that lies wholly inside a hole that's kept needs no work. If there's work at such a center, the drawing puts the holes' marks one inside another, with the smallest hole's innermost, and draws the outer ones as much larger as they need to be seen. Each is marked as the key says, whatever order they're listed in.
 
 ## Several parts from one piece
 

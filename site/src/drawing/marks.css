@@ -20,6 +20,9 @@
 /* The ring tells a hole that's drilled out from the others without color. */
 .ring { fill: none; stroke: var(--mark); stroke-width: var(--hole-width, 1.6); }
 
+/* Bare board sets a hole's mark off from the one that it lies on. */
+.clearing { fill: var(--wood); }
+
 .legend {
   display: flex;
   flex-wrap: wrap;

@@ -7,7 +7,7 @@ import ../rules/part { Part }
 import ../rules/pose { Pose }
 import ../rules/sawing { SawCut }
 import ../rules/work { Work, work_for }
-import ./marks { Board, FinishedEdge, HoleMark, Mark, OldOutline, SawLine }
+import ./marks { Board, FinishedEdge, HoleMark, HoleMarks, Mark, OldOutline, SawLine, Sign }
 import ./sheet { Area, Sheet }
 
 // The room that a full drawing leaves round the panel, for its labels.
@@ -104,14 +104,14 @@ view Panels(laid: Panel, pairings: [Pairing], sheet: Sheet, least_hole: F64) {
     }
     for i, hole in laid.holes key i {
       if not pairings.any(it => is_wanted(hole, laid, it.part.panel, it.at)) {
-        <HoleMark hole={hole} sheet={sheet} mark={:removed} least={least_hole}/>
+        <HoleMark sign={Sign(hole, :removed, sheet, least_hole)} least={least_hole}/>
       }
     }
   } else {
     <Board area={outline} grain={laid.grain}/>
     for edge in laid.finished { <FinishedEdge line={outline.side(edge)} mark={:kept}/> }
     for i, hole in laid.holes key i {
-      <HoleMark hole={hole} sheet={sheet} mark={:kept} least={least_hole}/>
+      <HoleMark sign={Sign(hole, :kept, sheet, least_hole)} least={least_hole}/>
     }
   }
 }
@@ -124,9 +124,10 @@ view NewPart(pairing: Pairing, outline: Area, sheet: Sheet, least_hole: F64) {
   for cut in work.cuts key cut.edge { <SawLine line={area.side_across(cut.edge, outline)}/> }
   for edge in work.still_finished { <FinishedEdge line={area.side(edge)} mark={:kept}/> }
   for edge in work.to_finish { <FinishedEdge line={area.side(edge)} mark={:added}/> }
-  for i, hole in panel.holes key i {
-    <HoleMark hole={hole} sheet={sheet} mark={mark_of(hole, work)} least={least_hole}/>
-  }
+  <HoleMarks
+    signs={panel.holes.map(hole => Sign(hole, mark_of(hole, work), sheet, least_hole))}
+    least={least_hole}
+  />
 }
 
 fn mark_of(hole: Hole, work: Work) -> Mark {

@@ -43,6 +43,21 @@ pub fn Area.bottom(self) -> F64 { @y + @height }
 pub fn Area.center_x(self) -> F64 { @x + @width / 2.0 }
 pub fn Area.center_y(self) -> F64 { @y + @height / 2.0 }
 
+pub fn Area.grown(self, by: F64) -> Area {
+  Area { x: @x - by, y: @y - by, width: @width + 2.0 * by, height: @height + 2.0 * by }
+}
+
+// The smallest area that holds both.
+pub fn Area.joined_with(self, other: Area) -> Area {
+  (x, y) = (min(@x, other.x), min(@y, other.y))
+  Area { x, y, width: max(@right(), other.right()) - x, height: max(@bottom(), other.bottom()) - y }
+}
+
+// How far this sticks out past the other, on the side where that's most.
+pub fn Area.reach_beyond(self, other: Area) -> F64 {
+  max(max(other.x - @x, @right() - other.right()), max(other.y - @y, @bottom() - other.bottom()))
+}
+
 pub fn Area.side(self, edge: Edge) -> Line {
   match edge {
     :l1 => Line { x1: @x, y1: @bottom(), x2: @right(), y2: @bottom() }
