@@ -34,7 +34,7 @@ Holes can share a center, as in a counterbore. An old hole that the new part has
 - Each cut runs straight across the piece, or across a bit that an earlier cut left. A cut between two parts takes the kerf, and a trim may be thinner than the blade. A piece makes 12 parts at most.
 - Each part keeps the rules for material, thickness, grain, flipping and old holes. It has an old finish only where it lies along that edge, uncut.
 - Overrides aside, the proposal never saves less than with the setting off. It makes no part to spare, and throws away no piece or offcut that could make a part on the cut list, unless an override or the limit forbids that.
-- A stack is the pieces of one old part that are cut alike, and has one ticket. One that makes a single part has the same steps as with the setting off. One that makes several is drawn as it's listed, with its parts numbered. Its steps name each bit by its parts and its size, give what the fence is set to, and then turn, finish, drill and label each part.
+- A stack is the pieces of one old part that are cut alike, and has one ticket. One that makes a single part has the same steps as with the setting off. One that makes several is drawn as it's listed, with its parts numbered. A number moves aside for a hole to drill, if there's room. Its steps name each bit by its parts and its size, give what the fence is set to, and then turn, finish, drill and label each part.
 
 ### Where the proposal falls short
 

@@ -14,11 +14,14 @@ import ./sheet { Area, Sheet }
 const side_margin = 80.0
 const top_margin = 52.0
 
+const least_full_hole = 7.0
+
 // With no pairings, the panel is drawn by itself. `cuts` are those that free several parts.
 pub view Overlay(piece: Panel, pairings: [Pairing] = [], cuts: [SawCut] = [], label: Str) {
   laid = as_laid(piece, pairings)
   frame = frame_for(laid)
   sheet = Sheet(laid, frame)
+  drawn = as_drawn(piece, pairings)
 
   <svg
     class="overlay"
@@ -26,13 +29,13 @@ pub view Overlay(piece: Panel, pairings: [Pairing] = [], cuts: [SawCut] = [], la
     aria-label={label}
     viewBox="0 0 {frame.right() + side_margin} {frame.bottom() + top_margin}"
   >
-    <Panels laid={laid} pairings={as_drawn(piece, pairings)} sheet={sheet} least_hole={7.0}/>
+    <Panels laid={laid} pairings={drawn} sheet={sheet} least_hole={least_full_hole}/>
     if pairings.size > 1 {
       for i, cut in cuts key i {
         <SawLine line={sheet.area(cut.kept()).side(cut.fence.opposite())}/>
       }
-      for i, pairing in pairings key i {
-        <Number number={i + 1} area={sheet.area(footprint(piece, pairing.part.panel, pairing.at))}/>
+      for i, pairing in drawn key i {
+        <Number number={i + 1} pairing={pairing} sheet={sheet.from_corner(pairing.at.x, pairing.at.y)}/>
       }
       <Labels laid={laid} pairing={none} sheet={sheet}/>
     } else {
@@ -67,17 +70,28 @@ fn as_drawn(piece: Panel, pairings: [Pairing]) -> List<Pairing> {
 }
 
 // The number shrinks to fit a small part, so as not to cover its neighbors'.
-view Number(number: Int, area: Area) {
+view Number(number: Int, pairing: Pairing, sheet: Sheet) {
+  area = sheet.outline(pairing.part.panel)
   size = (0.9 * min(area.width, area.height)).clamp(7.0, 17.0)
+  (x, y) = number_place(area, pairing.work.to_drill.map(hole => sheet.area(hole.bounds()).grown(size)))
 
   <text
     class="part-number"
-    x={area.center_x()}
-    y={area.center_y() + 0.35 * size}
+    x={x}
+    y={y + 0.35 * size}
     style.font-size="{size}px"
   >
     "{number}"
   </text>
+}
+
+// The middle of the part, unless the number would cover work there and less of it further along.
+fn number_place(part: Area, work: [Area]) -> (F64, F64) {
+  (along, across) = if part.width >= part.height { (part.width, 0.0) } else { (0.0, part.height) }
+  [0.0, -0.15, 0.15, -0.3, 0.3]
+      .map(shift => (part.center_x() + shift * along, part.center_y() + shift * across))
+      .min_by(((x, y)) => work.count(it => it.x < x < it.right() and it.y < y < it.bottom()))
+    else panic("there are places to try")
 }
 
 // A narrow panel gets a lower frame, so that its drawing isn't mostly blank.

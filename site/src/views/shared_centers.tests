@@ -147,3 +147,22 @@ test "whatever holes share a center, all the work on them can be seen, with one 
   expect stack.pairings.size == parts
     and work_seen(plan_for(old_row, new_row)) == work_to_see(stack)
 }
+
+test "a part's number steps aside for work in the middle of the part" {
+  set_time_limit(120s)
+  tab = plan_for(
+    "T,,1,Oak,1004,400,18,l,,",
+    "G,,1,Oak,500,400,18,l,,250 200 5 | 250 200 35 A 12\nH,,1,Oak,500,400,18,l,,",
+  )
+  numbers = [1, 2].map(i => {
+    tab.attribute(css(".part-number:nth-of-type({i})"), "x")?.to_float() else panic("it has an x")
+  })
+
+  shapes = shapes_in(tab)
+  for hole in shapes.filter(shape => shape.is_a("hole")) {
+    expect numbers.all(x => (x - hole.x).abs() > hole.across + 8.0)
+  }
+
+  middles = shapes.filter(shape => shape.is_a("board")).map(board => board.x)
+  expect numbers.count(x => middles.any(middle => (x - middle).abs() < 0.1)) == 1
+}
