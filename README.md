@@ -15,6 +15,8 @@ The proposal aims to save the most new board, then to take the least work, and t
 
 ## Old holes
 
+The owner has accepted these rules.
+
 An old hole is kept, drilled out or cut away. Nothing is plugged.
 
 - It's **kept** if the new part has a hole with the same place, diameter, face or edge, and depth.
@@ -94,6 +96,15 @@ Other columns are ignored, but these count as mistakes, since they're signs of a
 - Text with no heading over it, unless it's left of all the headings. It may be holes that a spreadsheet has split off.
 - A cell of several lines with a row's worth of separators, unless it's all holes. That's what two stray quotation marks make of the rows between them.
 
+## Limits
+
+Besides those of the proposal and of a list, which are above, the owner has accepted these.
+
+- When a piece is scrapped, a twin in the scrap may be given a different part.
+- A list that's cut short within its last cell may load.
+- No step reopens a kept hole in an edge that's then finished.
+- A long ticket's later pages have the mark, but not the ticket's number.
+
 ## What's proved
 
 A search suggests what each piece should make, and how to cut it. Every suggestion is checked each time that a plan is made, and left out if it fails. It's proved that whatever passes keeps the rules below, even under an override. It isn't proved that the plan is a good one, or that it follows the overrides. The files that are named have the claims, and most are in site/src/rules and site/src/lists.
@@ -117,7 +128,7 @@ A search suggests what each piece should make, and how to cut it. Every suggesti
 
 - Every existing piece is in exactly one stack, which either makes new parts or is scrapped. A stack's parts, cuts and work are those of a suggestion that passed the check (plan.stet, outcome.stet).
 - For each new part, its stacks and its line in the cut list add up to exactly what's needed (cut_list.stet), which is its quantity times the wardrobes (job.stet). This needs each code to be unique. A list that's loaded never repeats one, and nor does adding, editing or removing a part (parts_csv.stet, job.stet).
-- An override holds back only the pieces that it makes parts from or scraps, and leaves the rest free (planner.stet). That a move takes the pieces that were chosen is only tested, and REVIEWS.md has two cases where it doesn't.
+- An override holds back only the pieces that it makes parts from or scraps, and leaves the rest free (planner.stet). A locked piece that was moved is held back once, for its lock, which is only tested. So is that a move takes just the pieces that were chosen.
 
 **Loading and saving**
 
@@ -153,11 +164,13 @@ A search suggests what each piece should make, and how to cut it. Every suggesti
 - That the check accepts good layouts of several parts, and the cuts that are found for them (layout.tests, packing.tests).
 - That with the setting on, the proposal never saves less, and throws away nothing that could make a part on the cut list. Each offcut of random jobs is searched by itself (sharing.tests), and small pieces at every millimeter (packing.tests).
 - That with it on, locks, moves and strikes are followed. Locks and moves are made at random, and strikes are tried by example (locked.tests, moves.tests).
+- That a move takes just its own pieces, that no other piece takes their place, and that earlier moves outlast it and any lock. Runs of moves, locks and unlocks are drawn at random, with changes to the job in between, and are judged by the stacks (moves.tests).
+- That all the work on holes with one center can be seen. Random holes are drawn, and a model of the painting says which marks show (views/shared_centers.tests).
 - That a ticket's steps make its parts. A model joiner follows the sentences on random pieces, with one part and with several, in all eight poses (views/bench.tests).
 - That counts and overrides stay with their parts as the lists are edited (job.tests), and that a move does what it says (moves.tests).
 - That locking a stack or reordering a list changes no stack. Ties between single parts are settled by a hash, so an exact tie is very unlikely, but possible (planner.tests, sharing.tests, locked.tests).
 - That the mark changes just when the plan does. Randomly changed jobs are compared with a plain model, and several parts to a piece are tried by example (views/plan_mark.tests), and every paper is read back (app.tests). That the margin's mark repeats on each page was only checked by eye, in a PDF from Chromium.
-- That a job from the first release opens with its settings, its plan and its mark (state.tests), and that flipping starts out off (views/job_menu.tests).
+- That a job from the first release opens with its settings, its plan and its mark, as does a later one with a locked move (state.tests), and that flipping starts out off (views/job_menu.tests).
 - The form, saving, Undo, the areas, and all else that the page draws, says and prints.
 
 ## Where the brief was silent

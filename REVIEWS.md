@@ -1,5 +1,7 @@
 # Reviews
 
+Bugs 1 to 5 below have since been fixed. So have two points for the owner: a moved piece that takes another's place, and holes in a second column. She has left the other points as they are.
+
 ## 2027-01-08, of 8dfe20f
 
 I drove the built page in Chromium. These three bugs were seen, and none broke a rule on size, thickness, grain or holes.
