@@ -71,7 +71,9 @@ fn Sign.clearing(self, least: F64) -> Area {
 // each one under it is grown until it sticks out. Each pile is listed from the top.
 fn piles_of(signs: [Sign], least: F64) -> List<List<Sign>> {
   var by_center = Map<(Mm, Mm), List<Sign>>()
-  for sign in signs { by_center.get_or_insert((sign.hole.x, sign.hole.y), []).push(sign) }
+  for sign in signs {
+    by_center.get_or_insert((sign.hole.x, sign.hole.y), []).push(sign)
+  }
 
   var piles = List<List<Sign>>()
   for _, edit pile in by_center {

@@ -35,7 +35,11 @@ pub view Overlay(piece: Panel, pairings: [Pairing] = [], cuts: [SawCut] = [], la
         <SawLine line={sheet.area(cut.kept()).side(cut.fence.opposite())}/>
       }
       for i, pairing in drawn key i {
-        <Number number={i + 1} pairing={pairing} sheet={sheet.from_corner(pairing.at.x, pairing.at.y)}/>
+        <Number
+          number={i + 1}
+          pairing={pairing}
+          sheet={sheet.from_corner(pairing.at.x, pairing.at.y)}
+        />
       }
       <Labels laid={laid} pairing={none} sheet={sheet}/>
     } else {
@@ -73,16 +77,10 @@ fn as_drawn(piece: Panel, pairings: [Pairing]) -> List<Pairing> {
 view Number(number: Int, pairing: Pairing, sheet: Sheet) {
   area = sheet.outline(pairing.part.panel)
   size = (0.9 * min(area.width, area.height)).clamp(7.0, 17.0)
-  (x, y) = number_place(area, pairing.work.to_drill.map(hole => sheet.area(hole.bounds()).grown(size)))
+  (x, y) =
+    number_place(area, pairing.work.to_drill.map(hole => sheet.area(hole.bounds()).grown(size)))
 
-  <text
-    class="part-number"
-    x={x}
-    y={y + 0.35 * size}
-    style.font-size="{size}px"
-  >
-    "{number}"
-  </text>
+  <text class="part-number" x={x} y={y + 0.35 * size} style.font-size="{size}px">"{number}"</text>
 }
 
 // The middle of the part, unless the number would cover work there and less of it further along.

@@ -98,7 +98,9 @@ pub fn drilling_job(edit rng: random.Rng) -> Job {
 // Plain boards of one width, so that a piece can be moved to almost any part, and has an offcut.
 pub fn plain_job(edit rng: random.Rng) -> Job {
   var old_rows = "", new_rows = ""
-  for code in ["P", "Q"] { old_rows.add("{code},,1,Oak,{1000 + 100 * rng.below(12)},500,18,l,,\n") }
+  for code in ["P", "Q"] {
+    old_rows.add("{code},,1,Oak,{1000 + 100 * rng.below(12)},500,18,l,,\n")
+  }
 
   for code in ["A", "B", "C", "D"] {
     new_rows.add("{code},,{1 + rng.below(4)},Oak,{300 + 100 * rng.below(8)},500,18,l,,\n")

@@ -46,6 +46,8 @@ pub fn locked_spots(
 
   ways.append(rearranged(shapes, blank))
   ways.append(good_packings(none, wants, blank))
+
+  // A lock that an earlier release saved goes by area alone, as it did then.
   var firsts = List<Size>()
   for moved in override.moves.filter(_ => override.from_moves == 0) {
     to = parts.find_where(part => part.code == moved.part) else continue

@@ -98,7 +98,8 @@ pub fn Overrides.locked_of(self, move: Override) -> Size {
 pub fn Overrides.in_force(self, can_make_several: Bool) -> Overrides {
   holding = Overrides {
     all: @all.filter(lock => {
-      not lock.moves.is_empty() and (can_make_several or lock.shares.is_empty() or lock.from_moves > 0)
+      not lock.moves.is_empty()
+        and (can_make_several or lock.shares.is_empty() or lock.from_moves > 0)
     }),
   }
 
@@ -204,7 +205,12 @@ pub fn Overrides.add(edit self, take override: Override) {
 // Has every lock bind the planner from now on.
 pub fn Overrides.bind(edit self) {
   for override in reverse replace(edit @all, []) {
-    moves = if override.is_binding { override.moves } else { override.moves + @guess_moves(override) }
+    moves = if override.is_binding {
+      override.moves
+    } else {
+      override.moves + @guess_moves(override)
+    }
+
     @add(Override { ..override, is_binding: true, moves })
   }
 }

@@ -249,7 +249,12 @@ fn follow(
 fn Followed.record(edit self, lot: Lot, override: Override, job: Job) {
   if override.kind == :moved and job.shop.can_make_several {
     barred = struck_off(lot.from, job) + barred_to(override, job)
-    return @moved.push(Supply { from: lot.from, count: lot.count, first: lot.layout.parts[0].to, barred })
+    return @moved.push(Supply {
+      from: lot.from,
+      count: lot.count,
+      first: lot.layout.parts[0].to,
+      barred,
+    })
   }
 
   var group = Group.of(lot, job)
