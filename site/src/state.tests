@@ -1,4 +1,5 @@
 import test_tabs { BrowserTab, css, open_tab }
+import ./views/opening { mark, overrides, stacks, still_to_cut }
 
 with test_tabs
 
@@ -113,10 +114,10 @@ fn open_job_with_a_locked_move(a_length: Int, can_make_several: Bool) -> Browser
 
 test "a job that was saved with a locked move has the mark that it had, even if the lock can't hold" {
   set_time_limit(120s)
-  (a_length, can_make_several, mark) =
+  (a_length, can_make_several, was) =
     each((1300, true, "6236-8420"), (1500, true, "4520-9909"), (1500, false, "4520-9909"))
   tab = open_job_with_a_locked_move(a_length, can_make_several)
-  expect tab.texts(css(".plan-mark b")) == [mark]
+  expect tab.texts(css(".plan-mark b")) == [was]
 }
 
 test "a move that was saved under a lock outlasts it" {
@@ -127,4 +128,29 @@ test "a move that was saved under a lock outlasts it" {
   tab.click("Unlock")
   expect tab.texts(css(".overrides p"))
     == ["Make 1 × B from S, and use the offcuts", "Make no C from S"]
+}
+
+// Of 3 pieces, the one that made C was moved to A, and then one that made A + B to the scrap.
+const move_under_a_lock: Str = embed "saved_jobs/move_under_a_lock.json"
+
+test "a job that was saved with a move under a lock has its plan, and Unlock leaves the move" {
+  set_time_limit(120s)
+  tab = open_tab("/")
+  tab.store(:local, "salvage-job", move_under_a_lock, is_heard: false)
+  tab.reload()
+  shown: List<Text> = ["1 A + B from each", "1 A", "1 Scrap"]
+  listed: List<Text> = [
+    "Scrap 1 × P",
+    "Make A + B from 1 × P",
+    "Make 1 × A from P",
+    "Make 1 × A from P, and use the offcuts",
+    "Make no C from P",
+  ]
+  expect stacks(tab) == shown and mark(tab) == "6831-0865" and overrides(tab) == listed
+
+  tab.click("1 × P → A")
+  tab.click("Unlock")
+  expect overrides(tab) == listed.filter(it => it != "Make 1 × A from P")
+  expect stacks(tab) == shown and mark(tab) == "6831-0865"
+  expect still_to_cut(tab) == ["1 A", "1 B", "1 C"]
 }

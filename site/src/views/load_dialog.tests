@@ -232,3 +232,36 @@ test "a hole in a column of its own is refused, where a note loads" {
   tab.click("Plan")
   expect tab.texts(css(".stack-row")) == ["1 S Side Use as is"]
 }
+
+test "only the first six mistakes are shown, and two files at once are refused" {
+  tab = open_tab("/")
+  tab.click("Parts lists")
+  load(tab, "old", "ABCDEFGH".bytes.map(code => "{Char(code)},,1,Oak,600,400,18,,,\n").join(""))
+  no_grain = "The part needs a grain: lengthwise or crosswise. Write “any” for board with no grain."
+  expect tab.texts(css(".problems strong")) == ["Nothing was loaded."]
+  expect tab.texts(css(".problems p"))
+    == List.filled_by(6, i => "Line {i + 2}: {no_grain}") + ["And 2 more."]
+
+  for name in ["one.csv", "two.csv"] { tab.add_file(name, "text/csv", (headings + old_door).bytes) }
+
+  tab.drop_files(css(".drop"), ["one.csv", "two.csv"])
+  expect tab.texts(css(".problems > *")) == ["Nothing was loaded.", "Choose one file at a time."]
+  tab.click("Cancel")
+  expect tab.is_disabled("Undo")
+}
+
+test "with just an old list, the plan asks for the new one, and there's an example of that" {
+  tab = open_tab("/")
+  tab.click("Start your own job")
+  load(tab, "old", old_door)
+  tab.click("Plan")
+  expect tab.is_visible("Load the new design's parts list.")
+
+  tab.click("Go to the parts lists")
+  tab.click("Load the new list")
+  tab.click("Download an example")
+  expect tab.downloads().map(file => file.name) == ["example-parts.csv"]
+  example = tab.downloads()[0].text()
+  expect example.lines()[0].ends_with(headings.trim())
+  expect read_parts(example).size == 11 and read_parts(example) == read_parts(sample.new_list)
+}

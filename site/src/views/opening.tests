@@ -41,3 +41,7 @@ pub fn still_to_cut(tab: BrowserTab) -> List<Text> {
 }
 
 pub fn overrides(tab: BrowserTab) -> List<Text> { tab.texts(css(".overrides p")) }
+
+pub fn mark(tab: BrowserTab) -> Text { tab.texts(css(".plan-mark b"))[0] }
+
+pub fn stacks(tab: BrowserTab) -> List<Text> { tab.texts(css(".stack-row strong")) }

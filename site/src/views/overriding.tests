@@ -1,6 +1,6 @@
 // Moves and locks that follow one another, on the page.
 import test_tabs { BrowserTab, css, open_tab }
-import ./opening { overrides, plan_for, still_to_cut }
+import ./opening { mark, overrides, plan_for, stacks, still_to_cut }
 
 with test_tabs
 
@@ -13,8 +13,6 @@ fn move(tab: BrowserTab, stack: Str, to: Str) {
   tab.click(stack)
   tab.click("Move to {to}")
 }
-
-fn mark(tab: BrowserTab) -> Text { tab.texts(css(".plan-mark b"))[0] }
 
 test "a move outlasts its stack's lock, though another old part was overridden meanwhile" {
   set_time_limit(120s)
@@ -86,8 +84,6 @@ test "a locked stack is scrapped at once, though its part has grown" {
   expect totals(tab) == ["0", "0", "10", "12"]
 }
 
-fn stacks(tab: BrowserTab) -> List<Text> { tab.texts(css(".stack-row strong")) }
-
 test "the stack that's scrapped goes, and a piece that was moved earlier stays as it is" {
   set_time_limit(120s)
   tab = plan_for(
@@ -115,4 +111,13 @@ test "a piece that was moved earlier doesn't take the place of one that's moved 
   move(tab, "1 × P → 3 × B", "A")
   expect stacks(tab) == ["2 A + B from each"] and tab.count(css(".unmet")) == 0
   expect still_to_cut(tab) == ["2 B"]
+}
+
+test "a part that the moved piece still makes is listed as one to make no more of" {
+  set_time_limit(120s)
+  tab = plan_for(boards(500, [("P", 1, 1300)]), boards(500, [("A", 2, 600), ("B", 4, 400)]), cut: 2)
+  move(tab, "1 × P → 2 × A", "B")
+  expect stacks(tab) == ["1 3 × B from each", "1 A + B from each"] and mark(tab) == "5317-3119"
+  expect overrides(tab)
+    == ["Make 1 × B from P, and use the offcuts", "Make no more A from P", "Make 3 × B from 1 × P"]
 }

@@ -1,5 +1,5 @@
 import test_tabs { BrowserTab, css, open_tab }
-import ./opening { open_with_one_part_each }
+import ./opening { open_with_one_part_each, plan_for }
 
 with test_tabs
 
@@ -20,6 +20,19 @@ test "the new design says how each part has changed" {
     "size, holes", "size, holes", "size, holes", "size, holes", "new part", "size", "new part",
     "new part", "size, grain, holes", "nothing", "size, thickness",
   ]
+}
+
+test "a material's capitals and the holes' order are no change, and leave nothing to do" {
+  set_time_limit(120s)
+  tab = plan_for(
+    "A,,1,Oak,600,400,18,lengthwise,L1,\nB,,1,Oak,600,400,18,lengthwise,,10 10 5 | 20 20 5",
+    "A,,2,Ash,600,400,18,lengthwise,L2,\nB,,1,OAK,600,400,18,lengthwise,,20 20 5 | 10 10 5",
+  )
+  tab.click("1 × B → B")
+  expect tab.texts(css("#detail .fate")) == ["Use as is"]
+  expect tab.texts(css(".steps :is(p, li)")) == ["Nothing. It's right as it is."]
+  tab.click("Parts lists")
+  expect tab.texts(css(".changes")) == ["material, edges, quantity", "nothing"]
 }
 
 test "a count that's typed and left reaches the plan" {

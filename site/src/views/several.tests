@@ -2,7 +2,7 @@
 import random
 import test_tabs { BrowserTab, css, open_tab }
 import ../rules/jobs { sides, three_parts }
-import ./opening { load, overrides, plan_for, several, still_to_cut }
+import ./opening { load, mark, overrides, plan_for, several, stacks, still_to_cut }
 
 with test_tabs
 
@@ -155,17 +155,17 @@ test "a side is scrapped or moved, or a part is struck off, and each is undone" 
 test "a lock keeps the mark, and is listed with the reason once it's impossible" {
   set_time_limit(120s)
   tab = plan_for(sides, three_parts, cut: 3)
-  (mark, lock) = (tab.texts(css(".plan-mark")), "Make A Divider + B Base from each of 3 × S Side")
+  (shown, lock) = (tab.texts(css(".plan-mark")), "Make A Divider + B Base from each of 3 × S Side")
   tab.click("Lock")
   tab.reload()
-  expect tab.texts(css(".plan-mark")) == mark and tab.is_visible("Unlock")
+  expect tab.texts(css(".plan-mark")) == shown and tab.is_visible("Unlock")
   toggle_several(tab)
   expect overrides(tab) == ["{lock} (not followed: a piece may make only one part)"]
   tab.click("Undo")
 
   set_kerf(tab, "10")
   expect overrides(tab) == [lock] and still_to_cut(tab) == ["2 C Top"]
-  expect tab.texts(css(".plan-mark")) != mark
+  expect tab.texts(css(".plan-mark")) != shown
   tab.click("Parts lists")
   tab.click("Edit new B Base")
   tab.type("Length in mm", "690.01")
@@ -175,6 +175,44 @@ test "a lock keeps the mark, and is listed with the reason once it's impossible"
     "{lock} (not followed in full: no way was found to fit them on one piece, with a kerf of 10 mm)",
   ]
   expect headline(tab)[1] == "3 parts made" and still_to_cut(tab) == ["3 B Base", "2 C Top"]
+}
+
+test "a strike outranks a lock, and the page says so" {
+  set_time_limit(120s)
+  tab = plan_for(sides, three_parts, cut: 3)
+  (strike, lock) =
+    ("Strike B Base off every S Side", "Make A Divider + B Base from each of 3 × S Side")
+  tab.click("Lock")
+  tab.click("Strike off B Base")
+  expect stacks(tab) == ["3 A Divider"] and mark(tab) == "0625-6286"
+  expect overrides(tab) == [strike, "{lock} (not followed for B Base: you struck it off)"]
+  expect tab.texts(css(`[aria-label="Move to B Base"] .limit`)) == ["You struck it off"]
+  expect still_to_cut(tab) == ["3 B Base", "2 C Top"]
+
+  tab.click("Release: {strike}")
+  expect stacks(tab) == ["3 A Divider + B Base from each"] and mark(tab) == "8601-6144"
+  expect overrides(tab) == [lock]
+}
+
+test "a lock that's made with the setting off keeps its one part, and keeps other pieces from it" {
+  set_time_limit(120s)
+  tab = plan_for(sides, "H,Shelf,20,Oak,500,560,18,lengthwise,,", cut: 3)
+  toggle_several(tab)
+  tab.click("Lock")
+  expect mark(tab) == "7782-4394"
+  toggle_several(tab)
+  expect stacks(tab) == ["3 H Shelf"] and mark(tab) == "7782-4394"
+
+  tab.click("Parts lists")
+  tab.type("Pieces cut of S Side", "5")
+  tab.click("Plan")
+  tab.click("2 × S Side → Scrap")
+  expect tab.is_visible("Your overrides keep it from a part that's still needed.")
+  expect still_to_cut(tab) == ["17 H Shelf"]
+
+  tab.click("3 × S Side → H Shelf")
+  tab.click("Unlock")
+  expect stacks(tab) == ["5 4 × H Shelf from each"] and mark(tab) == "9323-3921"
 }
 
 test "the sample starts out making several parts, and is as it was with the setting off" {
