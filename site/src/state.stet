@@ -8,7 +8,7 @@ import ./rules/job { Design, Job }
 import ./rules/moves { Move }
 import ./rules/outcome { Stack, all_stacks }
 import ./rules/locked { locked_spots }
-import ./rules/overrides { Override }
+import ./rules/overrides { Lock, Override }
 import ./rules/part { Count, Part, codes_differ }
 import ./rules/planner { Survey, final_plan, first_plan, position_of }
 import ./rules/search { Fit }
@@ -69,11 +69,11 @@ pub fn fits_of(piece: Str) -> List<(Part, Fit)> {
 }
 
 // Whether a way is found to get all of a lock's parts out of one piece, whatever the counts.
-pub fn has_room_for(lock: Override) -> Bool {
+pub fn has_room_for(lock: Lock) -> Bool {
   from = position_of(lock.piece, @job.stock) else return true
-  limits: List<Size> = @new_parts.map(_ => lock.shares.size)
+  limits: List<Size> = @new_parts.map(_ => lock.codes().size)
   locked_spots(lock, limits, @old_parts[from], @new_parts, @survey.blanks[from], @shop).size
-    == lock.shares.size
+    == lock.codes().size
 }
 
 // Every change to the job goes through here, and is one step to undo.

@@ -154,3 +154,7 @@ test "a job that was saved with a move under a lock has its plan, and Unlock lea
   expect stacks(tab) == shown and mark(tab) == "6831-0865"
   expect still_to_cut(tab) == ["1 A", "1 B", "1 C"]
 }
+
+test "a job is saved in the very text that the last release wrote, so that release can read it" {
+  expect read_saved(move_under_a_lock).map(saved => json.encode(saved)) == move_under_a_lock
+}

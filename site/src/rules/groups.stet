@@ -1,7 +1,7 @@
 // Why each piece is in its stack. A stack's parts don't tell: one piece may have been moved to one
 // of them, while its twin is locked to more parts than it can now make.
 import ./job { Job }
-import ./overrides { Override, OverrideId, Overrides }
+import ./overrides { Lock, OverrideId, Overrides }
 import ./plan { Lot, Plan }
 
 // `count` pieces of the stack of `piece` that makes `codes`, which all follow the same overrides.
@@ -46,13 +46,15 @@ pub fn all_groups(held: [Group], overrides: Overrides, plan: Plan, job: Job) -> 
     )
   }
 
-  for lock in overrides.all { mark_moves(edit groups, lock) }
+  for override in overrides.all {
+    if override is :lock(lock) { mark_moves(edit groups, lock) }
+  }
 
   groups
 }
 
 // A lock's moves go to pieces that make those parts. If it has lost a part, they go to any others.
-fn mark_moves(edit groups: List<Group>, lock: Override) {
+fn mark_moves(edit groups: List<Group>, lock: Lock) {
   var moves = copy lock.moves
   for must_make in [true, false] {
     for edit moved in moves {

@@ -5,7 +5,12 @@ import ./moves { Move }
 fn reasons_in(job: Job) -> List<Text> {
   planned_for(job).groups
     .map(group => {
-      lock = group.lock.map(id => ", locked to {id.1.join("+")}") else ""
+      lock: Text = if group.lock is some(:lock(_, codes, _)) {
+        ", locked to {codes.join("+")}"
+      } else {
+        ""
+      }
+
       move = group.moved_to.map(code => ", moved to {code}") else ""
       "{group.count} {group.codes.join("+")}{lock}{move}"
     })

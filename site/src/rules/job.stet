@@ -25,7 +25,9 @@ pub fn Job.needs(self) -> List<Batch> {
 pub fn Job.without_new_locks(self) -> Job {
   Job {
     ..self,
-    overrides: Overrides { all: @overrides.all.filter(override => override.is_binding) },
+    overrides: Overrides {
+      all: @overrides.all.filter(it => not (it is :lock(lock) and lock.grip == :nonbinding)),
+    },
   }
 }
 
@@ -71,7 +73,7 @@ pub fn Job.set_parts(edit self, design: Design, parts: [Part]) {
 
   codes = parts.map(part => part.code)
   match design {
-    :previous => @overrides.all.retain(override => codes.has(override.piece))
+    :previous => @overrides.all.retain(override => codes.has(override.piece()))
     :revised => @overrides.keep_parts(codes)
   }
 }
@@ -147,11 +149,10 @@ fn Job.rename(edit self, design: Design, from: Str, to: Str) {
     if design == :previous and batch.part.code == from { batch.part.code = to }
   }
 
-  for edit override in @overrides.all {
-    if design == :previous and override.piece == from { override.piece = to }
+  match design {
+    :previous => @overrides.rename_piece(from, to)
+    :revised => @overrides.rename_part(from, to)
   }
-
-  if design == :revised { @overrides.rename_part(from, to) }
 }
 
 pub fn Job.remove_part(edit self, design: Design, code: Str) {

@@ -1,4 +1,5 @@
 import random
+import ./jobs { set_stack }
 import ./panel { Panel }
 
 const codes: List<Text> = ["a", "b", "c"]
@@ -68,7 +69,7 @@ fn edit_both(edit job: Job, edit ledger: Ledger, edit rng: random.Rng) {
     }
     else => if ledger.cut.has(code) {
       part: Text? = if ledger.wanted.has(other) { other } else { none }
-      job.overrides.set(code, part, count)
+      set_stack(edit job, code, part, count)
       ledger.fixed[(code, part else "")] = count
       if part is none and count == 0 { _ = ledger.fixed.swap_remove((code, "")) }
     }
@@ -84,7 +85,9 @@ test "counts and overrides stay with their parts through any edits, and none is 
       == ledger.cut.map((code, count) => (code, count)).sorted()
     expect job.new_parts.map(part => part.code).sorted()
       == codes.filter(code => ledger.wanted.has(code))
-    expect job.overrides.all.map(it => ((it.piece, it.part else Text()), Int(it.count))).sorted()
+    expect job.overrides.all
+        .map(it => ((it.piece(), it.codes().join("")), Int(it.piece_count())))
+        .sorted()
       == ledger.fixed.map((pairing, count) => (pairing, count)).sorted()
   }
 }

@@ -160,3 +160,9 @@ fn on_offcut(hole: Hole, bit: Bounds) -> Hole {
 
   Hole { ..hole, x: hole.x - bit.left, y: hole.y - bit.near }
 }
+
+// Has so many pieces make just this part, or be scrapped if it's none.
+pub fn set_stack(edit job: Job, piece: Str, part: Text?, count: Size) {
+  code = part else return job.overrides.set_scrap(piece, count)
+  job.overrides.set_pairing(piece, code, count)
+}

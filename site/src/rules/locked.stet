@@ -1,23 +1,24 @@
 // Works out how to cut a piece that's held to several parts, when the job may have changed since.
 import ./blank { Blank, Spot, spot_at }
 import ./fit { Shop, is_sound }
-import ./overrides { Override }
+import ./overrides { Lock }
 import ./packing { Wants, copies_in, effort_of, good_packings, rearranged, topped_up }
 import ./part { Part }
 import ./sawing { sawing_for }
 
-// As much of the override's parts as one piece can make, with no more of any than `limits` says.
+// As much of the lock's parts as one piece can make, with no more of any than `limits` says.
 // They stay where they were, if that's still sound and takes the same number of cuts. If they
 // don't all fit, a part that its pieces were moved to is the last to go.
 pub fn locked_spots(
-  override: Override,
+  lock: Lock,
   limits: [Size],
   piece: Part,
   parts: [Part],
   blank: Blank,
   shop: Shop,
 ) -> List<Spot> {
-  codes = override.codes()
+  :several(shares, cuts) = lock.makes else panic("a single part goes where the search puts it")
+  codes = lock.codes()
   wants = Wants {
     limits: List.filled_by(
       parts.size,
@@ -27,7 +28,7 @@ pub fn locked_spots(
   }
 
   var shapes = List<Size>(), saved = List<Spot>()
-  for share in override.shares {
+  for share in shares {
     to = parts.find_where(part => part.code == share.part) else continue
     shape = blank.shape_of(to, share.at.pose) else continue
     if shapes.count(other => blank.shapes[other].to == to) == wants.limits[to] { continue }
@@ -40,7 +41,7 @@ pub fn locked_spots(
   var ways = List<List<Spot>>()
   if saved.size > 1
       and sawing_for(piece.panel.outline(), saved.map(it => it.place), shop.kerf) is some(sawing) {
-    if saved.size == codes.size and sawing.cuts.size == override.cuts { return saved }
+    if saved.size == codes.size and sawing.cuts.size == cuts { return saved }
     ways.push(saved)
   }
 
@@ -49,7 +50,7 @@ pub fn locked_spots(
 
   // A lock that an earlier release saved goes by area alone, as it did then.
   var firsts = List<Size>()
-  for moved in override.moves.filter(_ => override.from_moves == 0) {
+  for moved in lock.moves.filter(_ => lock.unnamed_moves == 0) {
     to = parts.find_where(part => part.code == moved.part) else continue
     if wants.limits[to] > 0 and blank.alone[to] is some(spot) {
       firsts.push(to)

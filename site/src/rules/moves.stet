@@ -3,22 +3,23 @@
 import ./groups { Group, count_in }
 import ./job { Job }
 import ./outcome { Stack, all_stacks }
-import ./overrides { Moved, Override, Overrides, codes_of }
+import ./overrides { HeldMove, Lock, Moved, Overrides }
 import ./planner { Planned }
 
 // While a piece may make only one part, a move holds its pieces just as a lock does.
 pub fn is_locked(stack: Stack, job: Job) -> Bool {
-  if job.shop.can_make_several and stack.fate() != :scrap {
-    return job.overrides.held(stack.piece.code, stack.codes()) >= stack.count
-  }
-
-  job.overrides.count(stack.piece.code, stack.codes().first()) is not none
+  (piece, codes) = (stack.piece.code, stack.codes())
+  if codes.is_empty() { return job.overrides.pieces_to_scrap(piece) > 0 }
+  if not job.shop.can_make_several { return job.overrides.fixes_pairing(piece, codes[0]) }
+  job.overrides.pieces_locked(piece, codes) >= stack.count
 }
 
 // Keeps a stack as it is, and leaves the plan alone.
 pub fn lock(edit job: Job, stack: Stack, planned: Planned) {
+  require stack.fate() != :scrap
+
   if not job.shop.can_make_several {
-    return job.overrides.set(stack.piece.code, stack.codes().first(), stack.count)
+    return job.overrides.set_pairing(stack.piece.code, stack.codes()[0], stack.count)
   }
 
   // The plan that's showing has to be the one that the binding overrides give.
@@ -26,21 +27,23 @@ pub fn lock(edit job: Job, stack: Stack, planned: Planned) {
   stacks = all_stacks(planned.plan)
   groups = planned.groups.filter(group => group.is_in(stack.piece.code, stack.codes()))
   restate_locks(edit job.overrides, planned.groups, stacks, older => {
-    not older.is_binding or groups.any(group => group.lock == older.id())
+    older.grip == :nonbinding or groups.any(group => group.lock == older.id())
   })
 
   for group in groups.filter(it => it.lock is none) {
-    job.overrides.add(Override { ..lock_for(group, stacks), is_binding: false })
+    job.overrides.add(:lock(Lock { ..lock_for(group, stacks), grip: :nonbinding }))
   }
 }
 
 // With one part to a piece, a move is let go like any lock, unless there's a lock on top of it.
 pub fn unlock(edit job: Job, stack: Stack) {
   (piece, codes) = (stack.piece.code, stack.codes())
-  if job.shop.can_make_several or job.overrides.is_locked_move(piece, codes) {
-    job.overrides.unlock(piece, codes)
+  if codes.is_empty() {
+    job.overrides.release_scrap(piece)
+  } else if job.shop.can_make_several or job.overrides.has_locked_move(piece, codes) {
+    job.overrides.release_locks(piece, codes)
   } else {
-    job.overrides.forget(piece, codes.first())
+    job.overrides.release_pairing(piece, codes[0])
   }
 }
 
@@ -49,9 +52,10 @@ fn stack_with(group: Group, stacks: [Stack]) -> Stack {
     else panic("a group is part of a stack")
 }
 
-fn lock_for(group: Group, stacks: [Stack]) -> Override {
-  moves = codes_of(group.moved_to).map(part => Moved { part, count: group.count })
-  Override { ..stack_with(group, stacks).as_lock(group.count), moves }
+fn lock_for(group: Group, stacks: [Stack]) -> Lock {
+  var held = stack_with(group, stacks).as_lock(group.count)
+  if group.moved_to is some(part) { held.moves.push(HeldMove { part, count: group.count }) }
+  held
 }
 
 // Has each lock that's chosen say just what its pieces are making now. One that says more would
@@ -60,25 +64,22 @@ fn restate_locks(
   edit overrides: Overrides,
   groups: [Group],
   stacks: [Stack],
-  is_chosen: fn(Override) -> Bool,
+  is_chosen: fn(Lock) -> Bool,
 ) {
   for override in reverse replace(edit overrides.all, []) {
-    if not override.is_lock() or not is_chosen(override) {
-      overrides.add(override)
-      continue
-    }
+    match override {
+      :lock(older) if is_chosen(older) => {
+        held = groups.filter(group => group.lock == older.id())
+        for group in held {
+          overrides.add(:lock(Lock { ..lock_for(group, stacks), grip: older.grip }))
+        }
 
-    Override { piece, kind, is_binding, .. } = override
-    held = groups.filter(group => group.lock == override.id())
-    for group in held {
-      overrides.add(Override { ..lock_for(group, stacks), kind, is_binding })
-    }
-
-    if kind == :exact {
-      overrides.close(
-        piece,
-        override.codes().filter(code => not held.any(it => it.codes.has(code))),
-      )
+        if older.grip == :exclusive {
+          lost = older.codes().filter(code => not held.any(it => it.codes.has(code)))
+          overrides.close(older.piece, lost)
+        }
+      }
+      else => overrides.add(override)
     }
   }
 }
@@ -86,6 +87,11 @@ fn restate_locks(
 // `from` has the codes of the stack that the pieces leave. `to` is a new part's, or none for the
 // scrap.
 pub data Move { piece: Text, from: List<Text>, to: Text?, count: Size }
+
+// The codes of the stack that makes just this part, or of the scrap if it's none.
+pub fn codes_of(part: Text?) -> List<Text> {
+  if part is some(code) { [code] } else { [] }
+}
 
 // How many pieces make just these parts.
 pub fn pieces_in(stacks: [Stack], piece: Str, codes: [Text]) -> Size {
@@ -140,24 +146,24 @@ pub fn Move.apply(self, edit job: Job, planned: Planned) {
   there = count_in(planned.groups, @piece, codes_of(@to))
 
   // Scrap that's merely left over isn't fixed, so it can still be used if the job changes.
-  condemned = job.overrides.count(@piece, none) else 0
+  condemned = job.overrides.pieces_to_scrap(@piece)
   if job.shop.can_make_several {
     job.overrides = planned.overrides
     Move { ..self, count }.hold_the_rest(edit job, planned)
   }
 
   if @from.is_empty() {
-    job.overrides.set(@piece, none, min(condemned, left))
+    job.overrides.set_scrap(@piece, min(condemned, left))
   } else if not job.shop.can_make_several {
-    job.overrides.set(@piece, @from.first(), left)
+    job.overrides.set_pairing(@piece, @from[0], left)
   }
 
-  if @to is none {
-    job.overrides.set(@piece, none, count + min(condemned, there))
-  } else if job.shop.can_make_several {
-    job.overrides.add(Override { piece: @piece, part: @to, count, kind: :moved })
+  part = @to else return job.overrides.set_scrap(@piece, count + min(condemned, there))
+  if job.shop.can_make_several {
+    job.overrides.add(:move(Moved { piece: @piece, part, count }))
   } else {
-    job.overrides.set(@piece, @to, count + there, kind: :moved)
+    job.overrides.release_pairing(@piece, part)
+    job.overrides.add(:move(Moved { piece: @piece, part, count: count + there }))
   }
 }
 
@@ -166,7 +172,8 @@ pub fn Move.apply(self, edit job: Job, planned: Planned) {
 fn Move.hold_the_rest(self, edit job: Job, planned: Planned) {
   stacks = all_stacks(planned.plan)
   restate_locks(edit job.overrides, planned.groups, stacks, lock => {
-    not lock.is_binding or (lock.piece == @piece and lock.codes().any(code => @has_at_an_end(code)))
+    lock.grip == :nonbinding
+      or (lock.piece == @piece and lock.codes().any(code => @has_at_an_end(code)))
   })
 
   var lacking = @count - @unclaimed(job, planned.groups)
@@ -175,21 +182,21 @@ fn Move.hold_the_rest(self, edit job: Job, planned: Planned) {
     count = if each_gives > 0 { lacking.ceil_div(each_gives).clamp(0, group.count) } else { 0 }
     lacking -= count * each_gives
     if count > 0 {
-      job.overrides.add(@pushed_out(Group { ..group, count }, stacks))
+      job.overrides.add(:lock(@pushed_out(Group { ..group, count }, stacks)))
     }
 
     if count < group.count {
-      job.overrides.add(lock_for(Group { ..group, count: group.count - count }, stacks))
+      job.overrides.add(:lock(lock_for(Group { ..group, count: group.count - count }, stacks)))
     }
   }
 
-  job.overrides.bind()
+  job.overrides.bind_locks()
   if not @from.is_empty() { @leave_behind(edit job.overrides, planned.groups, stacks) }
   job.overrides.hold_back_moves(@piece, @from, @to)
 }
 
 // A lock for a group that gives up what it can of the part that's moved to.
-fn Move.pushed_out(self, group: Group, stacks: [Stack]) -> Override {
+fn Move.pushed_out(self, group: Group, stacks: [Stack]) -> Lock {
   var stack = stack_with(group, stacks)
   for _ in 0..@can_push_out(group) {
     at = stack.pairings.find_last_where(it => @to == it.part.code) else panic("it makes that part")
@@ -202,14 +209,14 @@ fn Move.pushed_out(self, group: Group, stacks: [Stack]) -> Override {
 // Holds the pieces that stay in the stack to their parts, and keeps the planner from making up the
 // rest. Pieces that were moved earlier are the last to go, and leave that move if they do.
 fn Move.leave_behind(self, edit overrides: Overrides, groups: [Group], stacks: [Stack]) {
-  overrides.unlock(@piece, @from)
+  overrides.release_locks(@piece, @from)
   var left = count_in(groups, @piece, @from) - @count
   if left == 0 { overrides.close(@piece, @from) }
   for group in groups.filter(it => it.is_in(@piece, @from)).sorted_by(it => it.moved_to is none) {
     count = min(left, group.count)
     left -= count
     if count > 0 {
-      overrides.add(Override { ..lock_for(Group { ..group, count }, stacks), kind: :exact })
+      overrides.add(:lock(Lock { ..lock_for(Group { ..group, count }, stacks), grip: :exclusive }))
     }
 
     if group.moved_to is some(part) { overrides.take_from_move(@piece, part, group.count - count) }

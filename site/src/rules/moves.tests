@@ -7,7 +7,7 @@ import ./jobs {
   sides, stacks_in, survey_of, three_parts, throws_away,
 }
 import ./outcome { all_stacks }
-import ./overrides { Kind }
+import ./overrides { Override }
 import ./part { Part }
 import ./planner { Survey, propose }
 import ./search { best_fit }
@@ -44,11 +44,11 @@ test "each of a long run of moves does what it says, and undoes none of the othe
     }
 
     for override in job.overrides.all {
-      planned = pieces_in(after, override.piece, override.codes())
-      expect if override.part is none {
-        planned >= override.count
+      planned = pieces_in(after, override.piece(), override.codes())
+      expect if override is :scrap(_, _) {
+        planned >= override.piece_count()
       } else {
-        planned == override.count
+        planned == override.piece_count()
       }
     }
   }
@@ -58,8 +58,8 @@ test "each of a long run of moves does what it says, and undoes none of the othe
 
 test "scrapping one more piece scraps just one, though an older override asked for more" {
   var job = one_part_each
-  job.overrides.set("FS", none, 10)
-  job.overrides.set("FS", "PL", 6)
+  job.overrides.set_scrap("FS", 10)
+  job.overrides.set_pairing("FS", "PL", 6)
   survey = Survey(job.old_parts(), job.new_parts, job.shop)
   before = all_stacks(propose(job, survey))
   _ = make_move(edit job, Move { piece: "FS", from: ["PL"], to: none, count: 1 })
@@ -99,7 +99,7 @@ test "an earlier move's offcut is planned for any part but those of a stack that
   expect job.put_part(:revised, base, Part { ..base, code: "Z" })
   job.new_parts[3].quantity = 1
   expect outline_of(job)[0] == "1 S>D+E"
-  job.overrides.release(Override { piece: "S", part: "Z", count: 0 })
+  job.overrides.release(:closed("S", "Z"))
   expect outline_of(job)[0] == "1 S>E+Z"
 }
 
@@ -161,8 +161,15 @@ test "a moved stack can be locked, which then holds its pieces in place of the m
   expect outline_of(job) == ["1 S>C+C+C+C", "2 S>A+B", "1 S>C+C", "cut 1 A", "cut 1 B", "cut 3 C"]
 }
 
-fn listed(job: Job) -> List<(Kind, Text, Size)> {
-  job.overrides.all.map(it => (it.kind, it.codes().join("+"), it.count))
+// Each override, as in "exclusive lock 2 A+B".
+fn listed(job: Job) -> List<Text> {
+  job.overrides.all.map(override => match override {
+    :scrap(_, count) => "scrap {count}"
+    :lock(it) => "{it.grip.name} lock {it.count} {it.codes().join("+")}"
+    :move(it) => "move {it.count} {it.part}"
+    :closed(_, part) => "closed {part}"
+    :strike(_, part) => "strike {part}"
+  })
 }
 
 // Two sides that each make an A and a B, and a third that's moved to a top and then locked.
@@ -170,7 +177,7 @@ fn with_a_locked_move() -> Job {
   var job = job_of(sides, three_parts, cut: 3)
   _ = after_move(edit job, ["A", "B"], "C")
   lock_stack(edit job, stacks_in(job)[1])
-  job.overrides.bind()
+  job.overrides.bind_locks()
   job
 }
 
@@ -190,7 +197,7 @@ test "a move stays with its lock when its part gets a new code, and is followed 
 test "a move that's released while its stack is locked takes no piece from a later move" {
   var job = with_a_locked_move()
   job.overrides.release(copy job.overrides.all[1])
-  expect listed(job) == [(:locked, "C+C", 1), (:exact, "A+B", 2)]
+  expect listed(job) == ["binding lock 1 C+C", "exclusive lock 2 A+B"]
   job.new_parts[2].quantity = 3
   expect after_move(edit job, ["A", "B"], "C")
     == ["1 S>A+B", "1 S>B+C", "1 S>C+C", "cut 2 A", "cut 1 B"]
@@ -213,15 +220,14 @@ test "a stack that has had a part struck off is moved, and what it was kept from
   _ = after_move(edit job, ["A", "B"], none)
   job.overrides.strike("S", "B")
   expect after_move(edit job, ["A"], "C") == ["1 S>C+C", "1 S>A", "1 S>", "cut 2 A", "cut 3 B"]
-  expect listed(job)
-    == [(:moved, "C", 1), (:exact, "A", 1), (:struck, "B", 0), (:exact, "", 1), (:exact, "B", 0)]
+  expect listed(job) == ["move 1 C", "exclusive lock 1 A", "strike B", "scrap 1", "closed B"]
 }
 
 fn is_followed(override: Override, stacks: [Stack]) -> Bool {
-  if override.kind == :moved {
-    pieces_making(stacks, override.piece, override.codes()[0]) >= override.count
+  if override is :move(moved) {
+    pieces_making(stacks, moved.piece, moved.part) >= moved.count
   } else {
-    pieces_in(stacks, override.piece, override.codes()) >= override.count
+    pieces_in(stacks, override.piece(), override.codes()) >= override.piece_count()
   }
 }
 
@@ -230,8 +236,14 @@ fn wastes_only_by_override(job: Job, survey: Survey) -> Bool {
   plan = propose(job, survey)
   all_stacks(plan).all(stack => {
     piece = stack.piece.code
-    job.overrides.held(piece, stack.codes()) >= stack.count or cut_list(plan).all(line => {
-      job.overrides.closes(piece, line.part.code, can_make_several: true)
+    held = if stack.fate() == :scrap {
+      job.overrides.pieces_to_scrap(piece)
+    } else {
+      job.overrides.pieces_locked(piece, stack.codes())
+    }
+
+    held >= stack.count or cut_list(plan).all(line => {
+      job.overrides.rules_out(piece, line.part.code, can_make_several: true)
         or not throws_away(stack, line.part, job.shop)
     })
   })
@@ -267,7 +279,7 @@ test "with several parts to a piece, each move and lock does what it says, and u
 
       // The offcut of a piece that was moved earlier is the planner's, and may be pushed out.
       earlier = moves_of(job, move.piece)
-      steady = before.filter(it => not earlier.any(other => it.makes(other.codes()[0])))
+      steady = before.filter(it => not earlier.any(other => it.makes(other.part)))
       move.apply(edit job, shown)
       made += 1
       after = all_stacks(propose(job, survey))
@@ -330,8 +342,12 @@ fn override_at_random(edit job: Job, piece: Str, edit rng: random.Rng) {
   }
 }
 
-fn moves_of(job: Job, piece: Str) -> List<Override> {
-  job.overrides.all.filter(override => override.piece == piece and override.kind == :moved)
+fn moves_of(job: Job, piece: Str) -> List<Moved> {
+  job.overrides.all.filter_map(it => if it is :move(moved) and moved.piece == piece {
+    moved
+  } else {
+    none
+  })
 }
 
 test "a lock and its release leave every move listed and followed, whatever is done to others" {
@@ -354,11 +370,13 @@ test "a lock and its release leave every move listed and followed, whatever is d
     if rng.below(2) == 0 {
       unlock(edit job, stack)
     } else {
-      for lock in job.overrides.all.filter(it => it.kind == :locked) { job.overrides.release(lock) }
+      for override in copy job.overrides.all {
+        if override is :lock(it) and it.grip != :exclusive { job.overrides.release(override) }
+      }
     }
 
     after = stacks_in(job)
-    expect moves_of(job, "P") == made and made.all(move => is_followed(move, after))
+    expect moves_of(job, "P") == made and made.all(move => is_followed(:move(move), after))
     tried += 1
   }
 
@@ -438,7 +456,7 @@ test "a move takes its pieces at once, whatever has happened to the locks since 
   expect made > 200
 }
 
-fn pieces_moved(job: Job, piece: Str, part: Text?) -> Size {
+fn pieces_moved(job: Job, piece: Str, part: Text) -> Size {
   moves_of(job, piece).first_where(move => move.part == part)?.count else 0
 }
 
@@ -450,9 +468,10 @@ fn move_and_check_earlier_ones(edit job: Job, move: Move, is_steady: Bool) -> Si
 
   // An earlier move can lose a piece only if the stack has too few that can't have been moved.
   never_moved = pieces_in(before, move.piece, move.from)
-    - moves_of(was, move.piece).filter(it => move.from.has(it.codes()[0])).sum(it => it.count)
-  for earlier in was.overrides.all.filter(it => it.kind == :moved and is_followed(it, before)) {
-    part = earlier.codes()[0]
+    - moves_of(was, move.piece).filter(it => move.from.has(it.part)).sum(it => it.count)
+  for override in was.overrides.all.filter(it => is_followed(it, before)) {
+    :move(earlier) = override else continue
+    part = earlier.part
     is_taken_from = earlier.piece == move.piece and move.from.has(part)
     staying = earlier.count - if is_taken_from { count - never_moved.clamp(0, count) } else { 0 }
     expect pieces_making(after, earlier.piece, part) >= staying

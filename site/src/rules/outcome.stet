@@ -2,7 +2,7 @@
 // totals.
 import ./fit { Placement, is_sound }
 import ./layout { footprint }
-import ./overrides { Override, Share }
+import ./overrides { Lock, Makes, Share }
 import ./panel { Bounds }
 import ./part { Batch, Part }
 import ./plan { Lot, Plan }
@@ -53,21 +53,21 @@ pub fn Stack.places(self) -> List<Bounds> {
 pub fn Stack.makes(self, code: Str) -> Bool { @pairings.any(pairing => pairing.part.code == code) }
 
 // A lock that holds `count` of its pieces to their parts.
-pub fn Stack.as_lock(self, count: Size) -> Override {
-  shares =
-    @pairings.filter(_ => @pairings.size > 1).map(it => Share { part: it.part.code, at: it.at })
-  Override {
-    piece: @piece.code,
-    part: @codes().first(),
-    count,
-    kind: :locked,
-    shares,
-    cuts: @cuts.size,
+pub fn Stack.as_lock(self, count: Size) -> Lock {
+  require not @pairings.is_empty()
+
+  Lock { piece: @piece.code, makes: Makes.of(@shares(), @cuts.size), count }
+}
+
+pub fn Stack.is_cut_as(self, lock: Lock) -> Bool {
+  @piece.code == lock.piece and match lock.makes {
+    :one(_) => @codes() == lock.codes()
+    :several(shares, _) => @shares() == shares
   }
 }
 
-pub fn Stack.is_cut_as(self, lock: Override) -> Bool {
-  @piece.code == lock.piece and @codes() == lock.codes() and @as_lock(0).shares == lock.shares
+fn Stack.shares(self) -> List<Share> {
+  @pairings.map(it => Share { part: it.part.code, at: it.at })
 }
 
 pub fn Stack.has_new_role(self) -> Bool { not @pairings.is_empty() and not @makes(@piece.code) }

@@ -1,229 +1,328 @@
 // What the supervisor has decided for herself. Overrides name parts by code, so that they outlast a
-// list that's loaded again.
+// list that's loaded again. `piece` is always an old part's code, and `part` a new part's.
 import ./fit { Placement }
+import ./saved_override { SavedOverride }
 
-// What an override says of its `count` pieces. While a piece may make only one part, `locked` and
-// `moved` mean what `exact` does.
-pub type Kind =
-  // They make just its parts, and the planner makes those of no other piece of that old part.
-  | exact
-  // They make just its parts.
-  | locked
-  // They make its part, and the rest of each is planned like any offcut.
-  | moved
-  // It has no pieces, and none of that old part makes its part, whatever other overrides say.
-  | struck
+pub type Override =
+  // At least this many pieces are scrapped.
+  | scrap(piece: Text, count: Size)
+  | lock(Lock)
+  | move(Moved)
+  // The planner doesn't choose this pairing, though a lock or a move may make it.
+  | closed(piece: Text, part: Text)
+  // Nothing makes this pairing, whatever other overrides say.
+  | strike(piece: Text, part: Text)
 
-// One of several parts that a piece makes, and where it was when the override was made.
-pub data Share { part: Text, at: Placement }
+pub Override is StandIn {
+  fn stand_in(self) -> SavedOverride { SavedOverride.of(self) }
+  fn from_stand_in(take saved: SavedOverride) -> Override? { saved.meaning() }
+}
 
-// `count` of a lock's pieces were moved to `part`.
-pub data Moved { part: Text, count: Size }
-
-// `count` pieces of the old part `piece` make the new part `part`, so an exact count of 0 rules
-// that pairing out. If `part` is none, at least that many are scrapped.
-pub data Override {
+// `count` pieces each make just these parts.
+pub data Lock {
   piece: Text,
-  part: Text?,
+  makes: Makes,
   count: Size,
-  kind: Kind = :exact,
-  // If each piece makes several parts, these are all of them, and how many cuts they took.
-  shares: List<Share> = [],
-  cuts: Size = 0,
-  // Planning round a lock could lead to another plan than the one that was locked. So a new lock
-  // doesn't bind the planner for as long as the plan keeps to it anyway.
-  is_binding: Bool = true,
-  // A lock holds these pieces in place of their moves, which have them back once it's released.
-  moves: List<Moved> = [],
+  grip: Grip = :binding,
+  // The lock holds these pieces in place of their moves, which have them back once it's released.
+  moves: List<HeldMove> = [],
   // Earlier releases saved just how many those were. Such a lock is planned as it was then, so it
   // has the last word even where it can't be followed.
-  from_moves: Size = 0,
-  // The parts of the stacks that later moves have left. A move's offcuts make none of these, for as
-  // long as its old part is closed to them.
+  unnamed_moves: Size = 0,
+}
+
+// Several parts are kept with their places, and with how many cuts they took.
+pub type Makes = one(part: Text) | several(shares: List<Share>, cuts: Size)
+
+// One of several parts that a piece makes, and where it was when it was locked.
+pub data Share { part: Text, at: Placement }
+
+// How far a lock ties the planner's hands.
+pub type Grip =
+  // Planning round a lock could lead to another plan than the one that was locked. So the planner
+  // leaves this one out, for as long as the plan keeps to it anyway.
+  | nonbinding
+  | binding
+  // It binds, and its parts are also closed to the other pieces of that old part.
+  | exclusive
+
+// `count` of a lock's pieces were moved to `part`.
+pub data HeldMove { part: Text, count: Size }
+
+// `count` pieces make `part`, and the rest of each is planned like any offcut. While a piece may
+// make only one part, they're held just as by an exclusive lock.
+pub data Moved {
+  piece: Text,
+  part: Text,
+  count: Size,
+  // The parts of the stacks that later moves have left. The offcuts make none of these, for as long
+  // as the planner is kept from them.
   barred: List<Text> = [],
 }
 
+pub fn Makes.of(take shares: List<Share>, cuts: Size) -> Makes {
+  require not shares.is_empty()
+
+  if shares is [only] { :one(only.part) } else { :several(shares, cuts) }
+}
+
 // The codes of the parts that each piece makes, as `Stack.codes` gives them.
+pub fn Lock.codes(self) -> List<Text> {
+  match @makes {
+    :one(part) => [part]
+    :several(shares, _) => shares.map(share => share.part).sorted()
+  }
+}
+
+fn Lock.is_on(self, piece: Str, codes: [Text]) -> Bool { @piece == piece and @codes() == codes }
+
+pub fn Override.piece(self) -> edit Text {
+  match edit self {
+    :scrap(piece, _) | :closed(piece, _) | :strike(piece, _) => piece
+    :lock(lock) => lock.piece
+    :move(moved) => moved.piece
+  }
+}
+
+// The codes of the new parts that it names.
 pub fn Override.codes(self) -> List<Text> {
-  part = @part else return []
-  if @shares.is_empty() { [part] } else { @shares.map(share => share.part).sorted() }
+  match self {
+    :scrap(_, _) => []
+    :lock(lock) => lock.codes()
+    :move(moved) => [moved.part]
+    :closed(_, part) | :strike(_, part) => [part]
+  }
+}
+
+// How many pieces it asks for.
+pub fn Override.piece_count(self) -> Size {
+  match self {
+    :scrap(_, count) => count
+    :lock(lock) => lock.count
+    :move(moved) => moved.count
+    :closed(_, _) | :strike(_, _) => 0
+  }
 }
 
 // No two of a job's overrides have the same id.
-pub type OverrideId = (Text, List<Text>, Kind, Bool)
+pub type OverrideId =
+  | scrap(piece: Text)
+  | lock(piece: Text, codes: List<Text>, grip: Grip)
+  | move(piece: Text, part: Text)
+  | strike(piece: Text, part: Text)
 
-pub fn Override.id(self) -> OverrideId { (@piece, @codes(), @kind, @is_binding) }
+pub fn Lock.id(self) -> OverrideId { :lock(@piece, @codes(), @grip) }
 
-// Whether it holds its pieces, if it has any, to just its parts.
-pub fn Override.is_lock(self) -> Bool { @kind is :exact | :locked and @part is not none }
+pub fn Override.id(self) -> OverrideId {
+  match self {
+    :scrap(piece, _) => :scrap(piece)
+    :lock(lock) => lock.id()
+    :move(moved) => :move(moved.piece, moved.part)
+    // An exclusive lock on just this part closes the pairing too, so a job never lists both.
+    :closed(piece, part) => :lock(piece, [part], :exclusive)
+    :strike(piece, part) => :strike(piece, part)
+  }
+}
 
-fn Override.is_for(self, piece: Str, codes: [Text]) -> Bool {
-  @piece == piece and @kind != :struck and @codes() == codes
+// Takes over the pieces of an older override that has the same id.
+fn Override.absorb(edit self, take older: Override) {
+  match edit self {
+    :scrap(_, count) => count += older.piece_count()
+    :move(moved) => moved.count += older.piece_count()
+    :lock(lock) => if older is :lock(other) {
+      lock.count += other.count
+      lock.moves += other.moves
+      lock.unnamed_moves += other.unnamed_moves
+    }
+    :closed(_, _) => self = older
+    :strike(_, _) => {}
+  }
+}
+
+// Whether it says how many pieces make just this one part, even if that's none.
+fn Override.fixes_pairing(self, piece: Str, part: Text) -> Bool {
+  @piece() == piece and match self {
+    :lock(lock) => lock.makes is :one(only) and only == part
+    :move(moved) => moved.part == part
+    :closed(_, closed) => closed == part
+    :scrap(_, _) | :strike(_, _) => false
+  }
 }
 
 // The newest is first, and wins if there aren't pieces enough for all.
 pub data Overrides { all: List<Override> = [] }
 
-pub fn codes_of(part: Text?) -> List<Text> {
-  if part is some(code) { [code] } else { [] }
+pub fn Overrides.pieces_to_scrap(self, piece: Str) -> Size {
+  @all.sum(it => if it is :scrap(other, count) and other == piece { count } else { 0 })
 }
 
-// How many pieces are to make just this part, or to be scrapped if it's none.
-pub fn Overrides.count(self, piece: Str, part: Text?) -> Size? {
-  @all.first_where(other => other.is_for(piece, codes_of(part)))?.count
-}
-
-// How many pieces are held to just these parts.
-pub fn Overrides.held(self, piece: Str, codes: [Text]) -> Size {
-  @all.sum(other => if other.holds(piece, codes) { other.count } else { 0 })
-}
-
-fn Override.holds(self, piece: Str, codes: [Text]) -> Bool {
-  @is_for(piece, codes) and @kind != :moved and @count > 0
-}
-
-// Whether a lock on these parts holds a piece that was moved.
-pub fn Overrides.is_locked_move(self, piece: Str, codes: [Text]) -> Bool {
-  @all.any(lock => lock.holds(piece, codes) and not lock.moves.is_empty())
+// How many pieces are locked to just these parts.
+pub fn Overrides.pieces_locked(self, piece: Str, codes: [Text]) -> Size {
+  @all.sum(it => if it is :lock(lock) and lock.is_on(piece, codes) { lock.count } else { 0 })
 }
 
 // How many of a move's pieces are held by locks.
-pub fn Overrides.locked_of(self, move: Override) -> Size {
-  @all.filter(lock => lock.piece == move.piece).sum(lock => {
-    lock.moves.sum(moved => if move.part == moved.part { moved.count } else { 0 })
-  })
+pub fn Overrides.pieces_locked_of(self, moved: Moved) -> Size {
+  @all.sum(it => if it is :lock(lock) { lock.pieces_of(moved) } else { 0 })
 }
 
-// What the planner has to follow, if all of these bind. Each move has just its unlocked pieces.
-pub fn Overrides.in_force(self, can_make_several: Bool) -> Overrides {
-  holding = Overrides {
-    all: @all.filter(lock => {
-      not lock.moves.is_empty()
-        and (can_make_several or lock.shares.is_empty() or lock.from_moves > 0)
-    }),
-  }
+fn Lock.pieces_of(self, moved: Moved) -> Size {
+  if @piece != moved.piece { return 0 }
+  @moves.sum(held => if held.part == moved.part { held.count } else { 0 })
+}
 
-  var followed = copy self
-  for edit move in followed.all {
-    if move.kind == :moved { move.count = max(0, move.count - holding.locked_of(move)) }
-  }
+// Whether a lock on these parts holds a piece that was moved.
+pub fn Overrides.has_locked_move(self, piece: Str, codes: [Text]) -> Bool {
+  @all.any(it => it is :lock(lock) and lock.is_on(piece, codes) and not lock.moves.is_empty())
+}
 
-  followed.drop_empty_moves()
-  followed
+// Whether a lock, a move or a closed pairing says how many pieces make just this one part.
+pub fn Overrides.fixes_pairing(self, piece: Str, part: Text) -> Bool {
+  @all.any(it => it.fixes_pairing(piece, part))
 }
 
 pub fn Overrides.is_struck(self, piece: Str, part: Text) -> Bool {
-  @all.any(other => other.kind == :struck and other.piece == piece and other.part == part)
-}
-
-pub fn Overrides.strike(edit self, piece: Str, part: Text) {
-  @bind()
-  @add(Override { piece, part, count: 0, kind: :struck })
+  @all.any(it => it is :strike(other, struck) and other == piece and struck == part)
 }
 
 // Whether the planner has to leave this pairing alone.
-pub fn Overrides.closes(self, piece: Str, part: Text, can_make_several: Bool) -> Bool {
+pub fn Overrides.rules_out(self, piece: Str, part: Text, can_make_several: Bool) -> Bool {
   if @is_struck(piece, part) { return true }
-  if not can_make_several { return @count(piece, part) is not none }
-  @all.any(other => other.piece == piece and other.kind == :exact and other.codes().has(part))
+  if not can_make_several { return @fixes_pairing(piece, part) }
+  @all.any(it => match it {
+    :closed(other, closed) => other == piece and closed == part
+    :lock(lock) => lock.grip == :exclusive and lock.piece == piece and lock.codes().has(part)
+    else => false
+  })
 }
 
-// Keeps the planner from making these parts of this old part.
+// What the planner has to follow, if all of these bind. Each move has just its unlocked pieces,
+// but a lock that the setting passes over holds none.
+pub fn Overrides.in_force(self, can_make_several: Bool) -> Overrides {
+  var followed = copy self
+  for override in @all {
+    :lock(lock) = override else continue
+    if can_make_several or lock.makes is :one(_) or lock.unnamed_moves > 0 {
+      for held in lock.moves { followed.take_from_move(lock.piece, held.part, held.count) }
+    }
+  }
+
+  followed
+}
+
+// Puts it first, with the pieces of any that says the same.
+pub fn Overrides.add(edit self, take override: Override) {
+  id = override.id()
+  if @all.find_where(other => other.piece() == override.piece() and other.id() == id) is some(i) {
+    override.absorb(@all.remove(i))
+  }
+
+  @all.insert(0, override)
+}
+
+pub fn Overrides.strike(edit self, piece: Str, part: Text) {
+  @bind_locks()
+  @add(:strike(piece, part))
+}
+
 pub fn Overrides.close(edit self, piece: Str, parts: [Text]) {
-  for part in parts { @add(Override { piece, part, count: 0 }) }
+  for part in parts { @add(:closed(piece, part)) }
 }
 
-pub fn Overrides.release(edit self, override: Override) {
-  @all.retain(other => other.id() != override.id())
-  if override.kind == :moved { @forget_locked_moves(override.piece, override.part) }
+// Has at least this many pieces scrapped, in place of any earlier number.
+pub fn Overrides.set_scrap(edit self, piece: Str, count: Size) {
+  @bind_locks()
+  @release_scrap(piece)
+  if count > 0 { @add(:scrap(piece, count)) }
 }
 
-pub fn Overrides.unlock(edit self, piece: Str, codes: [Text]) {
-  @all.retain(other => not other.holds(piece, codes))
+// Has exactly this many pieces make just this part, in place of all that fixed the pairing before.
+pub fn Overrides.set_pairing(edit self, piece: Str, part: Text, count: Size) {
+  @bind_locks()
+  @release_pairing(piece, part)
+  if count == 0 { return @add(:closed(piece, part)) }
+  @add(:lock(Lock { piece, makes: :one(part), count, grip: :exclusive }))
 }
 
-pub fn Overrides.forget(edit self, piece: Str, part: Text?) {
-  @all.retain(other => not other.is_for(piece, codes_of(part)))
-  @forget_locked_moves(piece, part)
-}
-
-fn Overrides.forget_locked_moves(edit self, piece: Str, part: Text?) {
-  for edit lock in @all {
-    if lock.piece == piece { lock.moves.retain(moved => part != moved.part) }
-  }
-}
-
+// Takes up to this many pieces from a move, and drops it if that leaves none.
 pub fn Overrides.take_from_move(edit self, piece: Str, part: Text, count: Size) {
-  for edit move in @all {
-    if move.kind == :moved and move.is_for(piece, [part]) { move.count -= count }
+  at = @all.find_where(it => it is :move(moved) and moved.piece == piece and moved.part == part)
+    else return
+  if edit @all[at] is :move(moved) and moved.count > count {
+    moved.count -= count
+  } else {
+    _ = @all.remove(at)
   }
-
-  @drop_empty_moves()
-}
-
-fn Overrides.drop_empty_moves(edit self) {
-  @all.retain(override => override.kind != :moved or override.count > 0)
 }
 
 // Keeps an old part's moves from taking the place of a new one, whose ends have been locked. Their
 // offcuts can't make what it leaves, and a move to either end has just the pieces that are locked.
 pub fn Overrides.hold_back_moves(edit self, piece: Str, from: [Text], to: Text?) {
   locks = copy self
-  for edit move in @all {
-    if move.kind != :moved or move.piece != piece { continue }
-    if move.part == to or from.any(code => move.part == code) { move.count = locks.locked_of(move) }
-    for code in from {
-      if not move.barred.has(code) { move.barred.push(code) }
+  for edit override in @all {
+    if edit override is :move(moved) and moved.piece == piece {
+      if to == moved.part or from.has(moved.part) { moved.count = locks.pieces_locked_of(moved) }
+      for code in from {
+        if not moved.barred.has(code) { moved.barred.push(code) }
+      }
+
+      // A piece that comes back from the scrap for a part leaves no place there to take.
+      if from.is_empty() { moved.barred.retain(code => to != code) }
     }
-
-    // A piece that comes back from the scrap for a part leaves no place there to take.
-    if from.is_empty() { move.barred.retain(code => to != code) }
   }
 
-  @drop_empty_moves()
+  @all.retain(it => not (it is :move(moved) and moved.count == 0))
 }
 
-// Puts one override in place of all that there are for this pairing.
-pub fn Overrides.set(edit self, piece: Str, part: Text?, count: Size, kind: Kind = :exact) {
-  @bind()
-  @forget(piece, part)
-  if count > 0 or part is not none { @add(Override { piece, part, count, kind }) }
+pub fn Overrides.release(edit self, override: Override) {
+  @all.retain(other => other.id() != override.id())
+  if override is :move(moved) { @drop_held_moves(moved.piece, moved.part) }
 }
 
-// Puts it first, with the pieces of any that says the same.
-pub fn Overrides.add(edit self, take override: Override) {
-  if @all.find_where(other => other.id() == override.id()) is some(i) {
-    older = @all.remove(i)
-    override.count += older.count
-    override.moves += older.moves
-    override.from_moves += older.from_moves
+pub fn Overrides.release_scrap(edit self, piece: Str) {
+  @all.retain(it => not (it is :scrap(other, _) and other == piece))
+}
+
+// Releases the locks on just these parts, and leaves any moves under them.
+pub fn Overrides.release_locks(edit self, piece: Str, codes: [Text]) {
+  @all.retain(it => not (it is :lock(lock) and lock.is_on(piece, codes)))
+}
+
+// Releases each lock, move and closed pairing that's for just this one part.
+pub fn Overrides.release_pairing(edit self, piece: Str, part: Text) {
+  @all.retain(it => not it.fixes_pairing(piece, part))
+  @drop_held_moves(piece, part)
+}
+
+// Once a move is released, the pieces that locks hold are no longer put down to it.
+fn Overrides.drop_held_moves(edit self, piece: Str, part: Text) {
+  for edit override in @all {
+    if edit override is :lock(lock) and lock.piece == piece {
+      lock.moves.retain(held => held.part != part)
+    }
   }
-
-  @all.insert(0, override)
 }
 
 // Has every lock bind the planner from now on.
-pub fn Overrides.bind(edit self) {
+pub fn Overrides.bind_locks(edit self) {
   for override in reverse replace(edit @all, []) {
-    moves = if override.is_binding {
-      override.moves
+    if override is :lock(lock) and lock.grip == :nonbinding {
+      @add(:lock(Lock { ..lock, grip: :binding, moves: lock.moves + @guess_moves(lock) }))
     } else {
-      override.moves + @guess_moves(override)
+      @add(override)
     }
-
-    @add(Override { ..override, is_binding: true, moves })
   }
 }
 
-// Puts a lock's `from_moves` down to the newest moves to any of its parts.
-fn Overrides.guess_moves(self, lock: Override) -> List<Moved> {
-  var owed = lock.from_moves, moves = List<Moved>()
-  for move in @all {
-    part = move.part else continue
-    if move.kind != :moved or move.piece != lock.piece or not lock.codes().has(part) { continue }
-    count = min(owed, move.count - @locked_of(move))
+// Puts a lock's `unnamed_moves` down to the newest moves to any of its parts.
+fn Overrides.guess_moves(self, lock: Lock) -> List<HeldMove> {
+  var owed = lock.unnamed_moves, moves = List<HeldMove>()
+  for override in @all {
+    :move(moved) = override else continue
+    if moved.piece != lock.piece or not lock.codes().has(moved.part) { continue }
+    count = min(owed, moved.count - @pieces_locked_of(moved))
     if count > 0 {
-      moves.push(Moved { part, count })
+      moves.push(HeldMove { part: moved.part, count })
       owed -= count
     }
   }
@@ -231,21 +330,33 @@ fn Overrides.guess_moves(self, lock: Override) -> List<Moved> {
   moves
 }
 
+pub fn Overrides.rename_piece(edit self, from: Str, to: Str) {
+  for edit override in @all { rename(edit override.piece(), from, to) }
+}
+
 pub fn Overrides.rename_part(edit self, from: Str, to: Str) {
   for edit override in @all {
-    if override.part == from { override.part = to }
-    for edit share in override.shares {
-      if share.part == from { share.part = to }
-    }
+    match edit override {
+      :scrap(_, _) => {}
+      :lock(lock) => {
+        match edit lock.makes {
+          :one(part) => rename(edit part, from, to)
+          :several(shares, _) => for edit share in shares { rename(edit share.part, from, to) }
+        }
 
-    for edit moved in override.moves {
-      if moved.part == from { moved.part = to }
-    }
-
-    for edit code in override.barred {
-      if code == from { code = to }
+        for edit held in lock.moves { rename(edit held.part, from, to) }
+      }
+      :move(moved) => {
+        rename(edit moved.part, from, to)
+        for edit code in moved.barred { rename(edit code, from, to) }
+      }
+      :closed(_, part) | :strike(_, part) => rename(edit part, from, to)
     }
   }
+}
+
+fn rename(edit code: Text, from: Str, to: Str) {
+  if code == from { code = to }
 }
 
 // Forgets the new parts that aren't among these, and any override that's left with none.
@@ -253,12 +364,24 @@ pub fn Overrides.keep_parts(edit self, codes: [Text]) {
   claim if (old @all).is_empty() { @all.is_empty() }
 
   for override in reverse replace(edit @all, []) {
-    kept = override.codes().filter(code => codes.has(code))
-    shares = override.shares.filter(share => kept.size > 1 and codes.has(share.part))
-    moves = override.moves.filter(moved => codes.has(moved.part))
-    barred = override.barred.filter(code => codes.has(code))
-    if override.part is none or not kept.is_empty() {
-      @add(Override { ..override, part: kept.first(), shares, moves, barred })
+    if override is :scrap(_, _) or override.codes().any(code => codes.has(code)) {
+      @add(override.with_only(codes))
     }
   }
+}
+
+fn Override.with_only(self, codes: [Text]) -> Override {
+  var kept = copy self
+  match edit kept {
+    :lock(lock) => {
+      lock.moves.retain(held => codes.has(held.part))
+      if lock.makes is :several(shares, cuts) {
+        lock.makes = Makes.of(shares.filter(share => codes.has(share.part)), cuts)
+      }
+    }
+    :move(moved) => moved.barred.retain(code => codes.has(code))
+    else => {}
+  }
+
+  kept
 }

@@ -9,7 +9,7 @@ import ./layout { Layout, Placed }
 import ./locked { locked_spots }
 import ./matching { Cost, Route, cheapest_counts }
 import ./outcome { all_stacks }
-import ./overrides { Override, Overrides }
+import ./overrides { Lock, Moved, Override, Overrides }
 import ./packing { layout_of }
 import ./part { Batch, Part }
 import ./plan { Lot, Plan }
@@ -45,13 +45,13 @@ pub fn first_plan(job: Job, survey: Survey) -> Planned { plan_round(job.override
 pub fn final_plan(first: Planned, job: Job, survey: Survey) -> Planned {
   if keeps_new_locks(first.plan, job) { return first.with_new_locks(job.overrides) }
   var overrides = copy job.overrides
-  overrides.bind()
+  overrides.bind_locks()
   plan_round(overrides, job, survey)
 }
 
 fn Planned.with_new_locks(self, overrides: Overrides) -> Planned {
   var groups = copy @groups
-  for lock in overrides.all.filter(override => not override.is_binding) {
+  for lock in new_locks_in(overrides) {
     _ = change_some(
       edit groups,
       lock.count,
@@ -63,13 +63,21 @@ fn Planned.with_new_locks(self, overrides: Overrides) -> Planned {
   Planned { plan: @plan, overrides, groups }
 }
 
+fn new_locks_in(overrides: Overrides) -> List<Lock> {
+  overrides.all.filter_map(it => if it is :lock(lock) and lock.grip == :nonbinding {
+    lock
+  } else {
+    none
+  })
+}
+
 // Whether the first plan keeps to the locks that it was made without.
 fn keeps_new_locks(first: Plan, job: Job) -> Bool {
-  new_locks = job.overrides.all.filter(override => not override.is_binding)
+  new_locks = new_locks_in(job.overrides)
   if new_locks.is_empty() { return true }
   stacks = all_stacks(first)
   job.shop.can_make_several and new_locks.all(lock => {
-    held = job.overrides.held(lock.piece, lock.codes())
+    held = job.overrides.pieces_locked(lock.piece, lock.codes())
     stacks.any(stack => stack.count >= held and stack.is_cut_as(lock))
   })
 }
@@ -156,7 +164,7 @@ fn shared_lots(
   order = in_code_order(job.old_parts())
   var supplies = order.map(from => {
     barred = in_code_order(job.new_parts).filter(to => {
-      overrides.closes(job.stock[from].part.code, job.new_parts[to].code, can_make_several: true)
+      overrides.rules_out(job.stock[from].part.code, job.new_parts[to].code, can_make_several: true)
     })
 
     Supply { from, count: free[from], barred }
@@ -206,12 +214,12 @@ fn follow_overrides(
 
   var free = job.stock.map(batch => batch.count)
   for override in overrides.all {
-    from = position_of(override.piece, plan.stock) else continue
-    count = min(override.count, free[from])
-    free[from] -= if override.part is none {
-      count
-    } else {
-      follow(edit plan, edit followed, override, from, count, job, survey)
+    from = position_of(override.piece(), plan.stock) else continue
+    count = min(override.piece_count(), free[from])
+    free[from] -= match override {
+      :scrap(_, _) => count
+      :lock(_) | :move(_) => follow(edit plan, edit followed, override, from, count, job, survey)
+      :closed(_, _) | :strike(_, _) => 0
     }
   }
 
@@ -247,8 +255,8 @@ fn follow(
 }
 
 fn Followed.record(edit self, lot: Lot, override: Override, job: Job) {
-  if override.kind == :moved and job.shop.can_make_several {
-    barred = struck_off(lot.from, job) + barred_to(override, job)
+  if override is :move(moved) and job.shop.can_make_several {
+    barred = struck_off(lot.from, job) + barred_to(moved, job)
     return @moved.push(Supply {
       from: lot.from,
       count: lot.count,
@@ -258,7 +266,7 @@ fn Followed.record(edit self, lot: Lot, override: Override, job: Job) {
   }
 
   var group = Group.of(lot, job)
-  if override.kind == :moved { group.moved_to = override.part } else { group.lock = override.id() }
+  if override is :move(moved) { group.moved_to = moved.part } else { group.lock = override.id() }
   @groups.push(group)
   @lots.push(lot)
 }
@@ -274,16 +282,17 @@ fn layout_for(
   var limits: List<Size> = unmet
   for to in struck_off(from, job) { limits[to] = 0 }
 
-  if override.codes() is [code] {
-    to = try job.new_parts.find_where(part => part.code == code)
-    return if limits[to] == 0 { none } else { lot_of_one(from, to, 1, survey.fits)?.layout }
+  if override is :lock(lock) and lock.makes is :several(_, _) {
+    if not job.shop.can_make_several { return none }
+    blank = survey.blanks[from]
+    spots = locked_spots(lock, limits, job.stock[from].part, job.new_parts, blank, job.shop)
+    if spots.is_empty() { return none }
+    return layout_of(settled.get_or_insert((from, parts_in(spots)), spots), blank)
   }
 
-  if not job.shop.can_make_several { return none }
-  blank = survey.blanks[from]
-  spots = locked_spots(override, limits, job.stock[from].part, job.new_parts, blank, job.shop)
-  if spots.is_empty() { return none }
-  layout_of(settled.get_or_insert((from, parts_in(spots)), spots), blank)
+  [code] = override.codes() else panic("a move or any other lock has one part")
+  to = try job.new_parts.find_where(part => part.code == code)
+  if limits[to] == 0 { none } else { lot_of_one(from, to, 1, survey.fits)?.layout }
 }
 
 fn struck_off(from: Size, job: Job) -> List<Size> {
@@ -291,9 +300,9 @@ fn struck_off(from: Size, job: Job) -> List<Size> {
     .filter(to => job.overrides.is_struck(job.stock[from].part.code, job.new_parts[to].code))
 }
 
-fn barred_to(move: Override, job: Job) -> List<Size> {
-  move.barred
-    .filter(code => job.overrides.closes(move.piece, code, can_make_several: true))
+fn barred_to(moved: Moved, job: Job) -> List<Size> {
+  moved.barred
+    .filter(code => job.overrides.rules_out(moved.piece, code, can_make_several: true))
     .filter_map(code => job.new_parts.find_where(part => part.code == code))
 }
 
@@ -306,11 +315,7 @@ spec fn are_free(free: [Size], plan: Plan, followed: [Override]) -> Bool {
 
 spec fn condemned(from: Int, stock: [Batch], overrides: [Override]) -> Int {
   overrides.sum(override => {
-    if override.part is none and position_of(override.piece, stock) == from {
-      override.count
-    } else {
-      0
-    }
+    if override is :scrap(piece, count) and position_of(piece, stock) == from { count } else { 0 }
   })
 }
 
@@ -324,7 +329,7 @@ fn open_routes(overrides: Overrides, job: Job, fits: [List<Fit>]) -> List<Route>
   for from, batch in job.stock {
     for to, part in job.new_parts {
       :possible(_, effort) = fits[from][to] else continue
-      if not overrides.closes(batch.part.code, part.code, job.shop.can_make_several) {
+      if not overrides.rules_out(batch.part.code, part.code, job.shop.can_make_several) {
         routes.push(Route { from, to, cost: cost_of(batch.part, part, effort) })
       }
     }

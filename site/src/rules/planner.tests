@@ -1,4 +1,5 @@
 import random
+import ./jobs { set_stack }
 import ./panel { Length, Panel }
 
 fn board(code: Str, length: Length) -> Part {
@@ -46,31 +47,31 @@ test "of two pieces that take the same work, the smaller is used" {
 
 test "an override is followed exactly, and the rest is planned round it" {
   var job = example()
-  job.overrides.set("long", "shelf", 3)
+  job.overrides.set_pairing("long", "shelf", 3)
   expect outline(job) == ["long>shelf 3", "long>top 2", "shelf>shelf 1"]
-  job.overrides.set("long", "top", 0)
-  job.overrides.set("shelf", none, 3)
+  job.overrides.set_pairing("long", "top", 0)
+  job.overrides.set_scrap("shelf", 3)
   expect outline(job) == ["long>shelf 3"]
 }
 
 test "an override can't put a piece in a larger part, or use pieces that don't exist" {
   var job = example()
-  job.overrides.set("shelf", "top", 3)
-  job.overrides.set("gone", "top", 3)
-  job.overrides.set("long", "gone", 3)
-  job.overrides.set("shelf", "shelf", 50)
+  job.overrides.set_pairing("shelf", "top", 3)
+  job.overrides.set_pairing("gone", "top", 3)
+  job.overrides.set_pairing("long", "gone", 3)
+  job.overrides.set_pairing("shelf", "shelf", 50)
   expect outline(job) == outline(example())
 }
 
 test "pieces that an impossible override names are still free for another part" {
   var job = example()
-  job.overrides.set("shelf", "top", 3)
+  job.overrides.set_pairing("shelf", "top", 3)
   expect outline(job) == ["long>shelf 1", "long>top 4", "shelf>shelf 3"]
 }
 
 test "pieces beyond what an override's part needs are still free for another part" {
   var job = example()
-  job.overrides.set("long", "top", 5)
+  job.overrides.set_pairing("long", "top", 5)
   expect outline(job) == ["long>shelf 1", "long>top 4", "shelf>shelf 3"]
 }
 
@@ -85,7 +86,7 @@ fn random_job(edit rng: random.Rng) -> Job {
 
   codes: List<Text> = ["a", "b", "c", "d"]
   for _ in 0..rng.below(6) {
-    job.overrides.set(codes[rng.below(4)], codes.get(rng.below(5)), rng.below(5))
+    set_stack(edit job, codes[rng.below(4)], codes.get(rng.below(5)), rng.below(5))
   }
 
   job
@@ -124,14 +125,12 @@ fn overridden(job: Job) -> Sharing {
   }
 
   for override in job.overrides.all {
-    from = job.stock.find_where(batch => batch.part.code == override.piece) else continue
-    if override.part is none {
-      sharing.spare[from] = max(0, sharing.spare[from] - override.count)
-    }
+    from = job.stock.find_where(batch => batch.part.code == override.piece()) else continue
+    if override is :scrap(_, count) { sharing.spare[from] = max(0, sharing.spare[from] - count) }
 
-    to = job.new_parts.find_where(part => override.part == part.code) else continue
+    to = job.new_parts.find_where(part => override.codes().has(part.code)) else continue
     sharing.is_fixed[3 * from + to] = true
-    for _ in 0..override.count {
+    for _ in 0..override.piece_count() {
       if sharing.can_give(3 * from + to, job) { sharing.give(3 * from + to, 1) }
     }
   }
@@ -211,7 +210,7 @@ test "locking one stack doesn't reshuffle others that tie" {
 
   proposed = outline(job)
   expect proposed.has("b>b 3")
-  job.overrides.set("b", "b", 3)
+  job.overrides.set_pairing("b", "b", 3)
   expect outline(job) == proposed
 }
 
@@ -229,7 +228,7 @@ test "a job has one plan, whatever its lists' order, and whichever of its stacks
     plan = propose(job, Survey(job.old_parts(), job.new_parts, job.shop))
     for lot in plan.lots {
       var locked = copy job
-      locked.overrides.set(
+      locked.overrides.set_pairing(
         plan.stock[lot.from].part.code,
         plan.needs[lot.layout.parts[0].to].part.code,
         lot.count,

@@ -30,21 +30,21 @@ pub view OverrideList() {
 }
 
 fn describe(override: Override) -> Text {
-  piece = title_of(:previous, override.piece)
+  piece = title_of(:previous, override.piece())
   parts = tally_text(override.codes().map(code => title_of(:revised, code)))
-  if override.part is none { return "Scrap {override.count} × {piece}" }
-  if override.kind == :struck { return "Strike {parts} off every {piece}" }
-  if override.count == 0 {
-    is_made = override.codes().any(code => pieces_making(state.stacks, override.piece, code) > 0)
-    return "Make no {if is_made { "more " } else { "" }}{parts} from {piece}"
+  count = override.piece_count()
+  match override {
+    :scrap(_, _) => "Scrap {count} × {piece}"
+    :strike(_, _) => "Strike {parts} off every {piece}"
+    :closed(code, part) if pieces_making(state.stacks, code, part) > 0 =>
+      "Make no more {parts} from {piece}"
+    :closed(_, _) => "Make no {parts} from {piece}"
+    :move(_) if state.job.shop.can_make_several =>
+      "Make {count} × {parts} from {piece}, and use the offcuts"
+    :lock(lock) if lock.makes is :several(_, _) =>
+      "Make {parts} from {if count == 1 { "" } else { "each of " }}{count} × {piece}"
+    :move(_) | :lock(_) => "Make {count} × {parts} from {piece}"
   }
-
-  if override.kind == :moved and state.job.shop.can_make_several {
-    return "Make {override.count} × {parts} from {piece}, and use the offcuts"
-  }
-
-  if override.shares.is_empty() { return "Make {override.count} × {parts} from {piece}" }
-  "Make {parts} from {if override.count == 1 { "" } else { "each of " }}{override.count} × {piece}"
 }
 
 fn title_of(design: Design, code: Str) -> Text {
@@ -54,29 +54,29 @@ fn title_of(design: Design, code: Str) -> Text {
 // A later change to a part, a setting or a count can leave an override that the plan can't follow.
 fn trouble_with(override: Override) -> Text? {
   codes = override.codes()
-  planned = if override.kind == :moved and codes is [code] {
-    pieces_making(state.stacks, override.piece, code)
+  planned = if override is :move(moved) {
+    pieces_making(state.stacks, moved.piece, moved.part)
   } else {
-    pieces_in(state.stacks, override.piece, codes)
+    pieces_in(state.stacks, override.piece(), codes)
   }
 
-  if planned >= override.count { return none }
+  if planned >= override.piece_count() { return none }
   is_several = codes.size > 1
   if is_several and not state.job.shop.can_make_several {
     return "not followed: a piece may make only one part"
   }
 
-  for (part, fit) in state.fits_of(override.piece) {
+  for (part, fit) in state.fits_of(override.piece()) {
     if not codes.has(part.code) { continue }
     verdict: Text = if is_several { "not followed for {part.title()}" } else { "not followed" }
-    if state.job.overrides.is_struck(override.piece, part.code) {
+    if state.job.overrides.is_struck(override.piece(), part.code) {
       return "{verdict}: you struck it off"
     }
 
     if fit is :impossible(obstacle) { return "{verdict}: {obstacle.reason.lower_ascii()}" }
   }
 
-  if is_several and not state.has_room_for(override) {
+  if is_several and override is :lock(lock) and not state.has_room_for(lock) {
     return "not followed in full: no way was found to fit them on one piece, with a kerf of {mm_text(state.job.shop.kerf)} mm"
   }
 

@@ -43,8 +43,8 @@ fn keeps_mark(change: fn(edit Job)) -> Bool {
 test "the mark stays if the plan does" {
   expect keeps_mark(job => job.title = "Order 88")
   expect keeps_mark(job => job.shop.clearance = 4)
-  expect keeps_mark(job => job.overrides.set("A", "A", 2))
-  expect keeps_mark(job => job.overrides.set("D", none, 1))
+  expect keeps_mark(job => job.overrides.set_pairing("A", "A", 2))
+  expect keeps_mark(job => job.overrides.set_scrap("D", 1))
   expect keeps_mark(job => job.new_parts.reverse())
   expect keeps_mark(job => job.stock.swap(2, 3))
   expect keeps_mark(job => job.stock[3].part.panel.holes.reverse())
@@ -84,8 +84,8 @@ fn change_job(edit job: Job, edit rng: random.Rng) {
     3 => job.wardrobes = 1 + rng.below(3)
     4 => job.shop.can_flip = not job.shop.can_flip
     5 => job.shop.clearance += 20
-    6 => job.overrides.set(piece, part, rng.below(3))
-    7 => job.overrides.set(piece, none, rng.below(3))
+    6 => job.overrides.set_pairing(piece, part, rng.below(3))
+    7 => job.overrides.set_scrap(piece, rng.below(3))
     8 => rng.shuffle(edit job.stock)
     else => rng.shuffle(edit job.new_parts)
   }

@@ -1,9 +1,8 @@
 // The plan: every old part's stacks down one side, and the chosen stack beside them.
 import icons { Icon }
 import ../drawing/overlay { Thumbnail }
-import ../rules/moves { Move }
+import ../rules/moves { Move, codes_of }
 import ../rules/outcome { Stack }
-import ../rules/overrides { codes_of }
 import ../screens
 import ../state
 import ./instructions { brief_work }

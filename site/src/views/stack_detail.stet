@@ -104,8 +104,9 @@ view Steps(stack: Stack) {
 }
 
 fn why_scrapped(stack: Stack) -> Text {
-  if state.job.overrides.count(stack.piece.code, none) is some(count) {
-    return "You chose to scrap {min(count, stack.count)} of these."
+  chosen = state.job.overrides.pieces_to_scrap(stack.piece.code)
+  if chosen > 0 {
+    return "You chose to scrap {min(chosen, stack.count)} of these."
   }
 
   var reason = "No part of the new design can be made from it."
