@@ -69,7 +69,10 @@ pub fn fits_of(piece: Str) -> List<(Part, Fit)> {
 }
 
 // Whether a way is found to get all of a lock's parts out of one piece, whatever the counts.
-pub fn has_room_for(lock: Lock) -> Bool {
+pub fn has_room_for(listed: Lock) -> Bool {
+  in_force = @job.overrides.in_force(can_make_several: true)
+  some(:lock(lock)) =
+    in_force.all.first_where(it => it.id() == listed.id()) else panic("each lock is in force")
   from = position_of(lock.piece, @job.stock) else return true
   limits: List<Size> = @new_parts.map(_ => lock.codes().size)
   locked_spots(lock, limits, @old_parts[from], @new_parts, @survey.blanks[from], @shop).size

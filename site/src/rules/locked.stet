@@ -48,9 +48,8 @@ pub fn locked_spots(
   ways.append(rearranged(shapes, blank))
   ways.append(good_packings(none, wants, blank))
 
-  // A lock that an earlier release saved goes by area alone, as it did then.
   var firsts = List<Size>()
-  for moved in lock.moves.filter(_ => lock.unnamed_moves == 0) {
+  for moved in lock.moves {
     to = parts.find_where(part => part.code == moved.part) else continue
     if wants.limits[to] > 0 and blank.alone[to] is some(spot) {
       firsts.push(to)

@@ -1,6 +1,7 @@
 // What the supervisor has decided for herself. Overrides name parts by code, so that they outlast a
 // list that's loaded again. `piece` is always an old part's code, and `part` a new part's.
 import ./fit { Placement }
+import ./older_locks
 import ./saved_override { SavedOverride }
 
 pub type Override =
@@ -26,8 +27,7 @@ pub data Lock {
   grip: Grip = :binding,
   // The lock holds these pieces in place of their moves, which have them back once it's released.
   moves: List<HeldMove> = [],
-  // Earlier releases saved just how many those were. Such a lock is planned as it was then, so it
-  // has the last word even where it can't be followed.
+  // This is 0, but for the locks that older_locks.stet is about.
   unnamed_moves: Size = 0,
 }
 
@@ -200,14 +200,19 @@ pub fn Overrides.rules_out(self, piece: Str, part: Text, can_make_several: Bool)
 // but a lock that the setting passes over holds none.
 pub fn Overrides.in_force(self, can_make_several: Bool) -> Overrides {
   var followed = copy self
-  for override in @all {
-    :lock(lock) = override else continue
-    if can_make_several or lock.makes is :one(_) or lock.unnamed_moves > 0 {
-      for held in lock.moves { followed.take_from_move(lock.piece, held.part, held.count) }
+  older_locks.swallow_moves(edit followed)
+  for override in copy followed.all {
+    if override is :lock(lock) and (can_make_several or lock.makes is :one(_)) {
+      followed.take_from_moves(lock)
     }
   }
 
   followed
+}
+
+// Takes the pieces that a lock holds out of their moves.
+pub fn Overrides.take_from_moves(edit self, lock: Lock) {
+  for held in lock.moves { @take_from_move(lock.piece, held.part, held.count) }
 }
 
 // Puts it first, with the pieces of any that says the same.
@@ -305,29 +310,13 @@ fn Overrides.drop_held_moves(edit self, piece: Str, part: Text) {
 
 // Has every lock bind the planner from now on.
 pub fn Overrides.bind_locks(edit self) {
-  for override in reverse replace(edit @all, []) {
-    if override is :lock(lock) and lock.grip == :nonbinding {
-      @add(:lock(Lock { ..lock, grip: :binding, moves: lock.moves + @guess_moves(lock) }))
-    } else {
-      @add(override)
-    }
-  }
-}
-
-// Puts a lock's `unnamed_moves` down to the newest moves to any of its parts.
-fn Overrides.guess_moves(self, lock: Lock) -> List<HeldMove> {
-  var owed = lock.unnamed_moves, moves = List<HeldMove>()
-  for override in @all {
-    :move(moved) = override else continue
-    if moved.piece != lock.piece or not lock.codes().has(moved.part) { continue }
-    count = min(owed, moved.count - @pieces_locked_of(moved))
-    if count > 0 {
-      moves.push(HeldMove { part: moved.part, count })
-      owed -= count
-    }
+  older_locks.name_moves(edit self)
+  for edit override in @all {
+    if edit override is :lock(lock) and lock.grip == :nonbinding { lock.grip = :binding }
   }
 
-  moves
+  // Two locks may now say the same, and adding them again makes them one.
+  for override in reverse replace(edit @all, []) { @add(override) }
 }
 
 pub fn Overrides.rename_piece(edit self, from: Str, to: Str) {
