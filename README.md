@@ -163,12 +163,12 @@ A search suggests what each piece should make, and how to cut it. Every suggesti
 - That with the setting off, overrides are followed, and the proposal is the best one round them. Small jobs with random overrides are compared with trying every plan (planner.tests).
 - That the check accepts good layouts of several parts, and the cuts that are found for them (layout.tests, packing.tests).
 - That with the setting on, the proposal never saves less, and throws away nothing that could make a part on the cut list. Each offcut of random jobs is searched by itself (sharing.tests), and small pieces at every millimeter (packing.tests).
-- That with it on, locks, moves and strikes are followed. Locks and moves are made at random, and strikes are tried by example (locked.tests, moves.tests).
+- That with it on, locks, moves and strikes are followed. Locks and moves are made at random, and strikes are tried by example (locking.tests, moves.tests).
 - That a move takes just its own pieces, that no other piece takes their place, and that earlier moves outlast it and any lock. Runs of moves, locks and unlocks are drawn at random, with changes to the job in between, and are judged by the stacks (moves.tests).
 - That all the work on holes with one center can be seen. Random holes are drawn, and a model of the painting says which marks show (views/shared_centers.tests).
 - That a ticket's steps make its parts. A model joiner follows the sentences on random pieces, with one part and with several, in all eight poses (views/bench.tests).
 - That counts and overrides stay with their parts as the lists are edited (job.tests), and that a move does what it says (moves.tests).
-- That locking a stack or reordering a list changes no stack. Ties between single parts are settled by a hash, so an exact tie is very unlikely, but possible (planner.tests, sharing.tests, locked.tests).
+- That locking a stack or reordering a list changes no stack. Ties between single parts are settled by a hash, so an exact tie is very unlikely, but possible (planner.tests, sharing.tests, locking.tests).
 - That the mark changes just when the plan does. Randomly changed jobs are compared with a plain model, and several parts to a piece are tried by example (views/plan_mark.tests), and every paper is read back (app.tests). That the margin's mark repeats on each page was only checked by eye, in a PDF from Chromium.
 - That a job from the first release opens with its settings, its plan and its mark, as does a later one with a locked move (state.tests), and that flipping starts out off (views/job_menu.tests).
 - The form, saving, Undo, the areas, and all else that the page draws, says and prints.

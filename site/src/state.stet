@@ -7,11 +7,12 @@ import ./rules/fit { Clearance, Kerf }
 import ./rules/job { Design, Job }
 import ./rules/moves { Move }
 import ./rules/outcome { Stack, all_stacks }
-import ./rules/locked { locked_spots }
+import ./rules/locked_cuts { locked_spots }
 import ./rules/overrides { Lock, Override }
 import ./rules/part { Count, Part, codes_differ }
 import ./rules/planner { Survey, final_plan, first_plan, position_of }
 import ./rules/search { Fit }
+import ./rules/locking
 
 data Saved { job: Job }
 Saved is Json
@@ -105,12 +106,12 @@ pub fn make_move(move: Move) {
 // Keeps a stack as it is, whatever else changes.
 pub fn lock(stack: Stack) {
   shown = copy @planned
-  change(it => moves.lock(edit it, stack, shown))
+  change(it => locking.lock(edit it, stack, shown))
 }
 
-pub fn is_locked(stack: Stack) -> Bool { moves.is_locked(stack, @job) }
+pub fn is_locked(stack: Stack) -> Bool { locking.is_locked(stack, @job) }
 
-pub fn unlock(stack: Stack) { change(it => moves.unlock(edit it, stack)) }
+pub fn unlock(stack: Stack) { change(it => locking.unlock(edit it, stack)) }
 
 pub fn strike(piece: Str, part: Text) { change(it => it.overrides.strike(piece, part)) }
 pub fn release(override: Override) { change(it => it.overrides.release(override)) }

@@ -3,7 +3,8 @@ import random
 import ../lists/parts_csv { read_parts }
 import ./fit { Shop }
 import ./job { Job }
-import ./moves { Move, lock }
+import ./locking { lock }
+import ./moves { Move }
 import ./outcome { Stack, all_stacks }
 import ./panel { Bore, Bounds, Edge, Grain, Hole, Mm, Panel }
 import ./part { Batch, Part }

@@ -1,88 +1,11 @@
-// Turns "keep this stack" and "send these pieces there" into overrides. Wherever there are
+// Turns "send these pieces there" into overrides. Wherever there are
 // `stacks` or something `planned`, they're of the job's plan.
 import ./groups { Group, count_in }
 import ./job { Job }
+import ./locking { lock_for, restate_locks, stack_with }
 import ./outcome { Stack, all_stacks }
 import ./overrides { HeldMove, Lock, Moved, Overrides }
 import ./planner { Planned }
-
-// While a piece may make only one part, a move holds its pieces just as a lock does.
-pub fn is_locked(stack: Stack, job: Job) -> Bool {
-  (piece, codes) = (stack.piece.code, stack.codes())
-  if codes.is_empty() { return job.overrides.pieces_to_scrap(piece) > 0 }
-  if not job.shop.can_make_several { return job.overrides.fixes_pairing(piece, codes[0]) }
-  job.overrides.pieces_locked(piece, codes) >= stack.count
-}
-
-// Keeps a stack as it is, and leaves the plan alone.
-pub fn lock(edit job: Job, stack: Stack, planned: Planned) {
-  require stack.fate() != :scrap
-
-  if not job.shop.can_make_several {
-    return job.overrides.set_pairing(stack.piece.code, stack.codes()[0], stack.count)
-  }
-
-  // The plan that's showing has to be the one that the binding overrides give.
-  job.overrides = planned.overrides
-  stacks = all_stacks(planned.plan)
-  groups = planned.groups.filter(group => group.is_in(stack.piece.code, stack.codes()))
-  restate_locks(edit job.overrides, planned.groups, stacks, older => {
-    older.grip == :nonbinding or groups.any(group => group.lock == older.id())
-  })
-
-  for group in groups.filter(it => it.lock is none) {
-    job.overrides.add(:lock(Lock { ..lock_for(group, stacks), grip: :nonbinding }))
-  }
-}
-
-// With one part to a piece, a move is let go like any lock, unless there's a lock on top of it.
-pub fn unlock(edit job: Job, stack: Stack) {
-  (piece, codes) = (stack.piece.code, stack.codes())
-  if codes.is_empty() {
-    job.overrides.release_scrap(piece)
-  } else if job.shop.can_make_several or job.overrides.has_locked_move(piece, codes) {
-    job.overrides.release_locks(piece, codes)
-  } else {
-    job.overrides.release_pairing(piece, codes[0])
-  }
-}
-
-fn stack_with(group: Group, stacks: [Stack]) -> Stack {
-  stacks.first_where(stack => group.is_in(stack.piece.code, stack.codes()))
-    else panic("a group is part of a stack")
-}
-
-fn lock_for(group: Group, stacks: [Stack]) -> Lock {
-  var held = stack_with(group, stacks).as_lock(group.count)
-  if group.moved_to is some(part) { held.moves.push(HeldMove { part, count: group.count }) }
-  held
-}
-
-// Has each lock that's chosen say just what its pieces are making now. One that says more would
-// take other pieces to make it, as soon as those parts were needed.
-fn restate_locks(
-  edit overrides: Overrides,
-  groups: [Group],
-  stacks: [Stack],
-  is_chosen: fn(Lock) -> Bool,
-) {
-  for override in reverse replace(edit overrides.all, []) {
-    match override {
-      :lock(older) if is_chosen(older) => {
-        held = groups.filter(group => group.lock == older.id())
-        for group in held {
-          overrides.add(:lock(Lock { ..lock_for(group, stacks), grip: older.grip }))
-        }
-
-        if older.grip == :exclusive {
-          lost = older.codes().filter(code => not held.any(it => it.codes.has(code)))
-          overrides.close(older.piece, lost)
-        }
-      }
-      else => overrides.add(override)
-    }
-  }
-}
 
 // `from` has the codes of the stack that the pieces leave. `to` is a new part's, or none for the
 // scrap.
@@ -216,7 +139,7 @@ fn Move.leave_behind(self, edit overrides: Overrides, groups: [Group], stacks: [
     count = min(left, group.count)
     left -= count
     if count > 0 {
-      overrides.add(:lock(Lock { ..lock_for(Group { ..group, count }, stacks), grip: :exclusive }))
+      overrides.add(:lock(lock_for(Group { ..group, count }, stacks, grip: :exclusive)))
     }
 
     if group.moved_to is some(part) { overrides.take_from_move(@piece, part, group.count - count) }

@@ -6,6 +6,7 @@ import ./jobs {
   crowded_job, job_of, lock_stack, make_move, mm, outline_of, plain_job, planned_for, planned_with,
   sides, stacks_in, survey_of, three_parts, throws_away,
 }
+import ./locking { is_locked, unlock }
 import ./outcome { all_stacks }
 import ./overrides { Override }
 import ./part { Part }

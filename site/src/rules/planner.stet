@@ -6,7 +6,7 @@ import ./fit { Shop }
 import ./groups { Group, all_groups, change_some }
 import ./job { Job }
 import ./layout { Layout, Placed }
-import ./locked { locked_spots }
+import ./locked_cuts { locked_spots }
 import ./matching { Cost, Route, cheapest_counts }
 import ./outcome { all_stacks }
 import ./overrides { Lock, Moved, Override, Overrides }
