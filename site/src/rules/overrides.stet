@@ -260,25 +260,6 @@ pub fn Overrides.take_from_move(edit self, piece: Str, part: Text, count: Size) 
   }
 }
 
-// Keeps an old part's moves from taking the place of a new one, whose ends have been locked. Their
-// offcuts can't make what it leaves, and a move to either end has just the pieces that are locked.
-pub fn Overrides.hold_back_moves(edit self, piece: Str, from: [Text], to: Text?) {
-  locks = copy self
-  for edit override in @all {
-    if edit override is :move(moved) and moved.piece == piece {
-      if to == moved.part or from.has(moved.part) { moved.count = locks.pieces_locked_of(moved) }
-      for code in from {
-        if not moved.barred.has(code) { moved.barred.push(code) }
-      }
-
-      // A piece that comes back from the scrap for a part leaves no place there to take.
-      if from.is_empty() { moved.barred.retain(code => to != code) }
-    }
-  }
-
-  @all.retain(it => not (it is :move(moved) and moved.count == 0))
-}
-
 pub fn Overrides.release(edit self, override: Override) {
   @all.retain(other => other.id() != override.id())
   if override is :move(moved) { @drop_held_moves(moved.piece, moved.part) }
