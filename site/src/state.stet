@@ -9,9 +9,10 @@ import ./rules/moves { Move }
 import ./rules/outcome { Stack, all_stacks }
 import ./rules/locked_cuts { locked_spots }
 import ./rules/overrides { Lock, Override }
-import ./rules/part { Count, Part, codes_differ }
-import ./rules/planner { Survey, final_plan, first_plan, position_of }
+import ./rules/part { Count, Part, codes_differ, position_of }
+import ./rules/planner { final_plan, first_plan }
 import ./rules/search { Fit }
+import ./rules/survey { Survey }
 import ./rules/locking
 
 data Saved { job: Job }

@@ -9,9 +9,10 @@ import ./outcome { Stack, all_stacks }
 import ./panel { Bore, Bounds, Edge, Grain, Hole, Mm, Panel }
 import ./part { Batch, Part }
 import ./plan { Plan }
-import ./planner { Planned, Survey, final_plan, first_plan, propose }
+import ./planner { Planned, final_plan, first_plan, propose }
 import ./sawing { bits_after, sawing_for }
 import ./search { best_fit }
+import ./survey { Survey }
 
 pub const headings = "code,name,quantity,material,length,width,thickness,grain,edges,holes\n"
 

@@ -10,8 +10,9 @@ import ./locking { is_locked, unlock }
 import ./outcome { all_stacks }
 import ./overrides { Override }
 import ./part { Part }
-import ./planner { Survey, propose }
+import ./planner { propose }
 import ./search { best_fit }
+import ./survey { Survey }
 
 const one_part_each = Job { ..sample_job, shop: Shop { can_flip: false } }
 

@@ -36,3 +36,7 @@ pub fn are_well_formed(parts: [Part]) -> Bool {
 
 // So many of one part, either on the shop floor or wanted there.
 pub data Batch { part: Part, count: Size }
+
+pub fn position_of(code: Str, batches: [Batch]) -> Size? {
+  batches.find_where(batch => batch.part.code == code)
+}

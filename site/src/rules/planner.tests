@@ -1,6 +1,8 @@
 import random
 import ./jobs { set_stack }
 import ./panel { Length, Panel }
+import ./part { Batch, Part }
+import ./search { Fit }
 
 fn board(code: Str, length: Length) -> Part {
   Part { code, name: "", quantity: 2, panel: Panel { length, width: 400, thickness: 18 } }

@@ -3,7 +3,8 @@ import ../lists/parts_csv { read_parts }
 import ../rules/job { Job }
 import ../rules/jobs { crowded_job, job_of, sides, three_parts }
 import ../rules/part { Batch }
-import ../rules/planner { Survey, propose }
+import ../rules/planner { propose }
+import ../rules/survey { Survey }
 
 const headings = "code,name,quantity,material,length,width,thickness,grain,edges,holes\n"
 
