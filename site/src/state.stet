@@ -5,15 +5,16 @@ import extra/undo
 import ./lists/sample { sample_job }
 import ./rules/fit { Clearance, Kerf }
 import ./rules/job { Design, Job }
-import ./rules/moves { Move }
-import ./rules/outcome { Stack, all_stacks }
 import ./rules/locked_cuts { locked_spots }
+import ./rules/locking
+import ./rules/moves { Move }
+import ./rules/nonbinding { without_nonbinding_locks }
+import ./rules/outcome { Stack, all_stacks }
 import ./rules/overrides { Lock, Override }
 import ./rules/part { Count, Part, codes_differ, position_of }
 import ./rules/planner { final_plan, first_plan }
 import ./rules/search { Fit }
 import ./rules/survey { Survey }
-import ./rules/locking
 
 data Saved { job: Job }
 Saved is Json
@@ -57,8 +58,8 @@ live shop = @job.shop
 live survey = Survey(@old_parts, @new_parts, @shop)
 
 // These are kept apart too, so that a lock doesn't have the job planned again.
-live unlocked_job = @job.without_new_locks()
-live first = first_plan(@unlocked_job, @survey)
+live binding_job = without_nonbinding_locks(@job)
+live first = first_plan(@binding_job, @survey)
 
 pub live planned = final_plan(@first, @job, @survey)
 pub live plan = @planned.plan

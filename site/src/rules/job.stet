@@ -22,15 +22,6 @@ pub fn Job.needs(self) -> List<Batch> {
   @new_parts.map(part => Batch { part, count: part.quantity * @wardrobes })
 }
 
-pub fn Job.without_new_locks(self) -> Job {
-  Job {
-    ..self,
-    overrides: Overrides {
-      all: @overrides.all.filter(it => not (it is :lock(lock) and lock.grip == :nonbinding)),
-    },
-  }
-}
-
 pub table Design | word: Str {
   previous       | "old"
   revised        | "new"

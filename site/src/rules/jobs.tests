@@ -5,11 +5,12 @@ import ./fit { Shop }
 import ./job { Job }
 import ./locking { lock }
 import ./moves { Move }
+import ./nonbinding { without_nonbinding_locks }
 import ./outcome { Stack, all_stacks }
 import ./panel { Bore, Bounds, Edge, Grain, Hole, Mm, Panel }
 import ./part { Batch, Part }
 import ./plan { Plan }
-import ./planner { Planned, final_plan, first_plan, propose }
+import ./planner { Planned, final_plan, first_plan }
 import ./sawing { bits_after, sawing_for }
 import ./search { best_fit }
 import ./survey { Survey }
@@ -25,7 +26,7 @@ pub fn job_of(old_rows: Str, new_rows: Str, cut: Size = 1) -> Job {
   }
 }
 
-pub fn plan_of(job: Job) -> Plan { propose(job, survey_of(job)) }
+pub fn plan_of(job: Job) -> Plan { planned_for(job).plan }
 
 pub fn stacks_in(job: Job) -> List<Stack> { all_stacks(plan_of(job)) }
 
@@ -122,7 +123,7 @@ pub fn survey_of(job: Job) -> Survey { Survey(job.old_parts(), job.new_parts, jo
 pub fn planned_for(job: Job) -> Planned { planned_with(survey_of(job), job) }
 
 pub fn planned_with(survey: Survey, job: Job) -> Planned {
-  final_plan(first_plan(job.without_new_locks(), survey), job, survey)
+  final_plan(first_plan(without_nonbinding_locks(job), survey), job, survey)
 }
 
 // Locks a stack as the page does.

@@ -10,7 +10,6 @@ import ./locking { is_locked, unlock }
 import ./outcome { all_stacks }
 import ./overrides { Override }
 import ./part { Part }
-import ./planner { propose }
 import ./search { best_fit }
 import ./survey { Survey }
 
@@ -38,7 +37,7 @@ test "each of a long run of moves does what it says, and undoes none of the othe
 
     move.apply(edit job, shown)
     made += 1
-    after = all_stacks(propose(job, survey))
+    after = all_stacks(planned_with(survey, job).plan)
     for (part, change) in [(move.from.first(), 0 - count), (to, count)] {
       if part is none { continue }
       expect pieces_in(after, move.piece, codes_of(part))
@@ -63,9 +62,9 @@ test "scrapping one more piece scraps just one, though an older override asked f
   job.overrides.set_scrap("FS", 10)
   job.overrides.set_pairing("FS", "PL", 6)
   survey = Survey(job.old_parts(), job.new_parts, job.shop)
-  before = all_stacks(propose(job, survey))
+  before = all_stacks(planned_with(survey, job).plan)
   _ = make_move(edit job, Move { piece: "FS", from: ["PL"], to: none, count: 1 })
-  after = all_stacks(propose(job, survey))
+  after = all_stacks(planned_with(survey, job).plan)
   expect pieces_in(before, "FS", []) == 4 and pieces_in(after, "FS", []) == 5
 }
 
@@ -235,7 +234,7 @@ fn is_followed(override: Override, stacks: [Stack]) -> Bool {
 
 // A stack that's locked or scrapped may waste anything, and others what they're kept from making.
 fn wastes_only_by_override(job: Job, survey: Survey) -> Bool {
-  plan = propose(job, survey)
+  plan = planned_with(survey, job).plan
   all_stacks(plan).all(stack => {
     piece = stack.piece.code
     held = if stack.fate() == :scrap {
@@ -263,7 +262,7 @@ test "with several parts to a piece, each move and lock does what it says, and u
       stack = before.get(rng.below(max(1, before.size))) else break
       if stack.fate() != :scrap and rng.below(3) == 0 {
         lock_stack(edit job, stack)
-        expect all_stacks(propose(job, survey)) == before
+        expect all_stacks(planned_with(survey, job).plan) == before
         continue
       }
 
@@ -284,7 +283,7 @@ test "with several parts to a piece, each move and lock does what it says, and u
       steady = before.filter(it => not earlier.any(other => it.makes(other.part)))
       move.apply(edit job, shown)
       made += 1
-      after = all_stacks(propose(job, survey))
+      after = all_stacks(planned_with(survey, job).plan)
       if stack.fate() != :scrap {
         expect pieces_in(after, move.piece, move.from) >= stack.count - count
       }

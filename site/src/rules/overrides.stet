@@ -39,8 +39,7 @@ pub data Share { part: Text, at: Placement }
 
 // How far a lock ties the planner's hands.
 pub type Grip =
-  // Planning round a lock could lead to another plan than the one that was locked. So the planner
-  // leaves this one out, for as long as the plan keeps to it anyway.
+  // The planner leaves it out, for as long as the plan keeps to it anyway (nonbinding.stet).
   | nonbinding
   | binding
   // It binds, and its parts are also closed to the other pieces of that old part.

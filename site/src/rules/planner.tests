@@ -1,5 +1,5 @@
 import random
-import ./jobs { set_stack }
+import ./jobs { plan_of, planned_with, set_stack }
 import ./panel { Length, Panel }
 import ./part { Batch, Part }
 import ./search { Fit }
@@ -20,7 +20,7 @@ fn example() -> Job {
 }
 
 fn outline(job: Job) -> List<Text> {
-  plan = propose(job, Survey(job.old_parts(), job.new_parts, job.shop))
+  plan = plan_of(job)
   plan.lots
     .map(
       lot => "{plan.stock[lot.from].part.code}>{plan.needs[lot.layout.parts[0].to].part.code} {lot.count}"
@@ -173,7 +173,7 @@ test "any overrides are followed as far as they can be, and no plan round them i
   for _ in 0..1000 {
     job = random_job(edit rng)
     survey = Survey(job.old_parts(), job.new_parts, job.shop)
-    plan = propose(job, survey)
+    plan = planned_with(survey, job).plan
     var counts = List.filled(9, 0)
     for lot in plan.lots {
       // The page tells stacks apart by their pairing, so a pairing can have only one lot.
@@ -227,7 +227,7 @@ test "a job has one plan, whatever its lists' order, and whichever of its stacks
     }
 
     proposed = outline(job)
-    plan = propose(job, Survey(job.old_parts(), job.new_parts, job.shop))
+    plan = plan_of(job)
     for lot in plan.lots {
       var locked = copy job
       locked.overrides.set_pairing(

@@ -1,10 +1,8 @@
 import random
 import ../lists/parts_csv { read_parts }
 import ../rules/job { Job }
-import ../rules/jobs { crowded_job, job_of, sides, three_parts }
+import ../rules/jobs { crowded_job, job_of, plan_of, sides, three_parts }
 import ../rules/part { Batch }
-import ../rules/planner { propose }
-import ../rules/survey { Survey }
 
 const headings = "code,name,quantity,material,length,width,thickness,grain,edges,holes\n"
 
@@ -29,10 +27,6 @@ fn example() -> Job {
     new_parts: read_parts(headings + new_rows),
     wardrobes: 2,
   }
-}
-
-fn plan_of(job: Job) -> Plan {
-  propose(job, Survey(job.old_parts(), job.new_parts, job.shop))
 }
 
 fn keeps_mark(change: fn(edit Job)) -> Bool {
