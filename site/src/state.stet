@@ -5,16 +5,16 @@ import extra/undo
 import ./lists/sample { sample_job }
 import ./rules/fit { Clearance, Kerf }
 import ./rules/job { Design, Job }
-import ./rules/locked_cuts { locked_spots }
 import ./rules/locking
 import ./rules/moves { Move }
 import ./rules/nonbinding { without_nonbinding_locks }
 import ./rules/outcome { Stack, all_stacks }
-import ./rules/overrides { Lock, Override }
+import ./rules/overrides { Override }
 import ./rules/part { Count, Part, codes_differ, position_of }
 import ./rules/planner { final_plan, first_plan }
 import ./rules/search { Fit }
 import ./rules/survey { Survey }
+import ./rules/trouble { Trouble }
 
 data Saved { job: Job }
 Saved is Json
@@ -71,15 +71,8 @@ pub fn fits_of(piece: Str) -> List<(Part, Fit)> {
   List.filled_by(@new_parts.size, to => (@new_parts[to], @survey.fits[from][to]))
 }
 
-// Whether a way is found to get all of a lock's parts out of one piece, whatever the counts.
-pub fn has_room_for(listed: Lock) -> Bool {
-  in_force = @job.overrides.in_force(can_make_several: true)
-  some(:lock(lock)) =
-    in_force.all.first_where(it => it.id() == listed.id()) else panic("each lock is in force")
-  from = position_of(lock.piece, @job.stock) else return true
-  limits: List<Size> = @new_parts.map(_ => lock.codes().size)
-  locked_spots(lock, limits, @old_parts[from], @new_parts, @survey.blanks[from], @shop).size
-    == lock.codes().size
+pub fn trouble_with(override: Override) -> Trouble? {
+  trouble.trouble_with(override, @job, @survey, @stacks)
 }
 
 // Every change to the job goes through here, and is one step to undo.

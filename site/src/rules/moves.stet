@@ -16,16 +16,6 @@ pub fn codes_of(part: Text?) -> List<Text> {
   if part is some(code) { [code] } else { [] }
 }
 
-// How many pieces make just these parts.
-pub fn pieces_in(stacks: [Stack], piece: Str, codes: [Text]) -> Size {
-  stacks.first_where(stack => stack.piece.code == piece and stack.codes() == codes)?.count else 0
-}
-
-// How many pieces make this part, whatever else they make.
-pub fn pieces_making(stacks: [Stack], piece: Str, part: Str) -> Size {
-  stacks.sum(stack => if stack.piece.code == piece and stack.makes(part) { stack.count } else { 0 })
-}
-
 // Moves as many of the pieces as there's room for. Both ends of the move are fixed, or else the
 // planner would refill the stack that the pieces left from their twins in the scrap.
 pub fn Move.apply(self, edit job: Job, planned: Planned) {

@@ -7,7 +7,7 @@ import ./jobs {
   sides, stacks_in, survey_of, three_parts, throws_away,
 }
 import ./locking { is_locked, unlock }
-import ./outcome { all_stacks }
+import ./outcome { all_stacks, pieces_in, pieces_making }
 import ./overrides { Override }
 import ./part { Part }
 import ./search { best_fit }

@@ -196,6 +196,16 @@ pub fn count_with(fate: Fate, stacks: [Stack]) -> Int {
   stacks.sum(stack => if stack.fate() == fate { stack.count } else { 0 })
 }
 
+// How many pieces make just these parts.
+pub fn pieces_in(stacks: [Stack], piece: Str, codes: [Text]) -> Size {
+  stacks.first_where(stack => stack.piece.code == piece and stack.codes() == codes)?.count else 0
+}
+
+// How many pieces make this part, whatever else they make.
+pub fn pieces_making(stacks: [Stack], piece: Str, part: Str) -> Size {
+  stacks.sum(stack => if stack.piece.code == piece and stack.makes(part) { stack.count } else { 0 })
+}
+
 pub fn parts_made(stacks: [Stack]) -> Int { stacks.sum(stack => stack.count * stack.pairings.size) }
 
 // The new board that the salvaged pieces save, in square millimeters.

@@ -1,9 +1,11 @@
 // Everything that the supervisor has decided for herself, with a way to hand each back.
 import icons { Icon }
 import ../rules/job { Design }
-import ../rules/moves { pieces_in, pieces_making }
+import ../rules/outcome { pieces_making }
 import ../rules/overrides { Override }
 import ../rules/panel { mm_text }
+import ../rules/part { Part }
+import ../rules/trouble { Trouble }
 import ../state
 import ./words { tally_text }
 
@@ -12,10 +14,10 @@ pub view OverrideList() {
   <section class="overrides" aria-label="Your overrides">
     <h2><Icon name={icons.lock}/>"Your overrides"</h2>
     for override in state.job.overrides.all key override.id() {
-      trouble = trouble_with(override)
+      trouble = state.trouble_with(override)
       <p class.unmet={trouble is not none}>
         {describe(override)}
-        if trouble is some(why) { <strong>" ({why})"</strong> }
+        if trouble is some(why) { <strong>" ({explain(why, override)})"</strong> }
         <button
           class="ghost icon small"
           aria-label="Release: {describe(override)}"
@@ -51,34 +53,16 @@ fn title_of(design: Design, code: Str) -> Text {
   state.job.parts(design).first_where(part => part.code == code)?.title() else code
 }
 
-// A later change to a part, a setting or a count can leave an override that the plan can't follow.
-fn trouble_with(override: Override) -> Text? {
-  codes = override.codes()
-  planned = if override is :move(moved) {
-    pieces_making(state.stacks, moved.piece, moved.part)
-  } else {
-    pieces_in(state.stacks, override.piece(), codes)
+fn explain(why: Trouble, override: Override) -> Text {
+  match why {
+    :one_part_only => "not followed: a piece may make only one part"
+    :struck(part) => "{not_followed(part, override)}: you struck it off"
+    :impossible(part, obstacle) => "{not_followed(part, override)}: {obstacle.reason.lower_ascii()}"
+    :no_room => "not followed in full: no way was found to fit them on one piece, with a kerf of {mm_text(state.job.shop.kerf)} mm"
+    :too_few(planned) => "the counts allow only {planned}"
   }
+}
 
-  if planned >= override.piece_count() { return none }
-  is_several = codes.size > 1
-  if is_several and not state.job.shop.can_make_several {
-    return "not followed: a piece may make only one part"
-  }
-
-  for (part, fit) in state.fits_of(override.piece()) {
-    if not codes.has(part.code) { continue }
-    verdict: Text = if is_several { "not followed for {part.title()}" } else { "not followed" }
-    if state.job.overrides.is_struck(override.piece(), part.code) {
-      return "{verdict}: you struck it off"
-    }
-
-    if fit is :impossible(obstacle) { return "{verdict}: {obstacle.reason.lower_ascii()}" }
-  }
-
-  if is_several and override is :lock(lock) and not state.has_room_for(lock) {
-    return "not followed in full: no way was found to fit them on one piece, with a kerf of {mm_text(state.job.shop.kerf)} mm"
-  }
-
-  "the counts allow only {planned}"
+fn not_followed(part: Part, override: Override) -> Text {
+  if override.codes().size > 1 { "not followed for {part.title()}" } else { "not followed" }
 }
