@@ -1,4 +1,5 @@
 import test_tabs { BrowserTab, css, open_tab }
+import ./testing/rows { headings }
 import ./views/opening { open_with_one_part_each }
 
 with test_tabs
@@ -75,7 +76,7 @@ test "every screen fits a phone" {
 
 // Sixty parts of one board, of which every sixth is a side with a hundred shelf-pin holes.
 fn long_list(shortened_by: Int) -> Text {
-  var list = "code,name,quantity,material,length,width,thickness,grain,edges,holes\n"
+  var list = Text(headings)
   for i in 0..60 {
     (length, pairs) = if i % 6 == 0 { (2000 + i, 50) } else { (400 + 20 * i, i % 5) }
     holes =
@@ -112,7 +113,7 @@ test "a large job is planned, and all of its sorting sheet and cut list are prin
 
 test "the largest sizes and counts that the page accepts don't overflow" {
   set_time_limit(120s)
-  var list = "code,name,quantity,material,length,width,thickness,grain,edges,holes\n"
+  var list = Text(headings)
   for i in 0..12 {
     list.add("P{i},,99999,Oak,10000,10000,10000,any,,10000 10000 9999.99 W2 10000|0 0 10000\n")
   }

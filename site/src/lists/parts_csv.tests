@@ -1,8 +1,7 @@
 import random
 import ../rules/panel { Bore, Hole, Mm, Panel }
+import ../testing/rows { headings }
 import ./sample
-
-const headings = "code,name,quantity,material,length,width,thickness,grain,edges,holes\n"
 
 fn problems_in(text: Str) -> List<Text> {
   _ = read_parts(text) catch bad { return bad.problems }

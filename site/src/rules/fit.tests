@@ -1,3 +1,4 @@
+import ../testing/panels { mm }
 import ./panel { Bore, Length }
 
 const blank = Panel { length: 800, width: 400, thickness: 18, material: "Oak", grain: :lengthwise }
@@ -97,7 +98,7 @@ test "a hole in a trimmed edge has the depth that's left, and needs the gap once
 }
 
 fn dowel_at(place: (Int, Int), bore: Bore) -> Hole {
-  Hole { x: Mm.units(100 * place.0), y: Mm.units(100 * place.1), diameter: 8, bore }
+  Hole { x: mm(place.0), y: mm(place.1), diameter: 8, bore }
 }
 
 test "a hole stays only if one that's at least as large is wanted in its place and face" {

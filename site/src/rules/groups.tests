@@ -1,4 +1,5 @@
-import ./jobs { job_of, lock_stack, make_move, planned_for, sides, stacks_in, three_parts }
+import ../testing/jobs { job_of, lock_stack, make_move, planned_for, stacks_in }
+import ../testing/rows { sides, three_parts }
 import ./moves { Move }
 
 // As in "2 A+B, locked to A+B".

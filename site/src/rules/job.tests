@@ -1,12 +1,8 @@
 import random
-import ./jobs { set_stack }
-import ./panel { Panel }
+import ../testing/jobs { set_stack }
+import ../testing/panels { board }
 
 const codes: List<Text> = ["a", "b", "c"]
-
-fn part_coded(code: Str) -> Part {
-  Part { code, name: "", quantity: 2, panel: Panel { length: 600, width: 400, thickness: 18 } }
-}
 
 // A plain model of a job, in which no code or pairing can be listed twice. The scrap's code is "".
 data Ledger {
@@ -44,7 +40,7 @@ fn edit_both(edit job: Job, edit ledger: Ledger, edit rng: random.Rng) {
   match rng.below(8) {
     0 => {
       listed = codes.filter(_ => rng.below(3) > 0)
-      job.set_parts(design, listed.map(known => part_coded(known)))
+      job.set_parts(design, listed.map(known => board(known)))
       for known in codes {
         if not listed.has(known) { ledger.recode(design, known, none) }
         if listed.has(known) and not ledger.has(design, known) {
@@ -59,8 +55,7 @@ fn edit_both(edit job: Job, edit ledger: Ledger, edit rng: random.Rng) {
     2 | 3 => {
       replacing: Text? = if ledger.has(design, other) { other } else { none }
       is_free = replacing == code or not ledger.has(design, code)
-      expect job.put_part(design, replacing.map(was => part_coded(was)), part_coded(code))
-        == is_free
+      expect job.put_part(design, replacing.map(was => board(was)), board(code)) == is_free
       if is_free { ledger.recode(design, replacing, code) }
     }
     4 => {

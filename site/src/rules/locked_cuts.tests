@@ -1,5 +1,6 @@
+import ../testing/jobs { job_of, lock_stack, outline_of, stacks_in }
+import ../testing/rows { sides, three_parts }
 import ./job { Job }
-import ./jobs { job_of, lock_stack, outline_of, sides, stacks_in, three_parts }
 
 fn locked_sides() -> Job {
   var job = job_of(sides, three_parts, cut: 3)

@@ -1,6 +1,8 @@
 import random
+import ../testing/jobs { job_of, lock_stack, outline_of, stacks_in }
+import ../testing/random_jobs { crowded_job }
+import ../testing/rows { sides, three_parts }
 import ./fit { Placement }
-import ./jobs { crowded_job, job_of, lock_stack, outline_of, sides, stacks_in, three_parts }
 import ./sawing { SawCut }
 
 test "a stack that has outgrown its lock can be locked again" {

@@ -1,11 +1,14 @@
 import random
 import ../lists/sample { sample_job }
+import ../testing/jobs {
+  job_of, lock_stack, make_move, outline_of, planned_for, planned_with, stacks_in, survey_of,
+}
+import ../testing/offcuts { throws_away }
+import ../testing/panels { mm }
+import ../testing/random_jobs { crowded_job, plain_job }
+import ../testing/rows { boards, sides, three_parts }
 import ./cut_list { cut_list }
 import ./fit { Shop }
-import ./jobs {
-  crowded_job, job_of, lock_stack, make_move, mm, outline_of, plain_job, planned_for, planned_with,
-  sides, stacks_in, survey_of, three_parts, throws_away,
-}
 import ./locking { is_locked, unlock }
 import ./outcome { all_stacks, pieces_in, pieces_making }
 import ./overrides { Override }
@@ -86,12 +89,14 @@ test "a side that's scrapped makes nothing, and one that's moved to a top makes 
     == ["1 S>A+B", "1 S>B+C", "1 S>C", "cut 2 A", "cut 1 B"]
 }
 
-fn boards(rows: Str, cut: Size) -> Job {
-  job_of("S,,1,Oak,2000,500,18,l,,", rows.replace("|", ",500,18,l,,\n"), cut: cut)
+fn two_long_pieces_for(parts: [(Str, Int, Int)]) -> Job {
+  job_of(boards([("S", 1, 2000)]), boards(parts), cut: 2)
 }
 
 test "an earlier move's offcut is planned for any part but those of a stack that's since been left" {
-  var job = boards("A,,1,Oak,1300|B,,1,Oak,600|C,,1,Oak,1990|D,,0,Oak,550|E,,1,Oak,1200|", cut: 2)
+  var job = two_long_pieces_for([
+    ("A", 1, 1300), ("B", 1, 600), ("C", 1, 1990), ("D", 0, 550), ("E", 1, 1200),
+  ])
   expect after_move(edit job, ["C"], "E") == ["1 S>A+B", "1 S>E", "cut 1 C"]
   expect after_move(edit job, ["A", "B"], none)
     == ["1 S>E", "1 S>", "cut 1 A", "cut 1 B", "cut 1 C"]
@@ -105,7 +110,7 @@ test "an earlier move's offcut is planned for any part but those of a stack that
 }
 
 test "a moved piece's offcut isn't pushed out if that would put it in the stack that's left" {
-  var job = boards("A,,2,Oak,1200|B,,0,Oak,700|C,,1,Oak,1990|", cut: 2)
+  var job = two_long_pieces_for([("A", 2, 1200), ("B", 0, 700), ("C", 1, 1990)])
   _ = after_move(edit job, ["C"], "A")
   job.new_parts[1].quantity = 1
   expect outline_of(job) == ["1 S>A+B", "1 S>A", "cut 1 C"]
@@ -113,7 +118,7 @@ test "a moved piece's offcut isn't pushed out if that would put it in the stack 
 }
 
 test "a moved piece that a later move has locked keeps its own part, once the other won't fit too" {
-  var job = boards("A,,2,Oak,1300|B,,2,Oak,600|C,,1,Oak,1990|", cut: 2)
+  var job = two_long_pieces_for([("A", 2, 1300), ("B", 2, 600), ("C", 1, 1990)])
   expect after_move(edit job, ["C"], "B") == ["2 S>A+B", "cut 1 C"]
   expect after_move(edit job, ["A", "B"], none)[..2] == ["1 S>A+B", "1 S>"]
   job.new_parts[0].panel.length = 1500
@@ -121,7 +126,7 @@ test "a moved piece that a later move has locked keeps its own part, once the ot
 }
 
 test "a locked piece that can't make what it was moved to keeps that move, until it's moved again" {
-  var job = boards("A,,2,Oak,1300|B,,2,Oak,600|C,,1,Oak,1990|", cut: 2)
+  var job = two_long_pieces_for([("A", 2, 1300), ("B", 2, 600), ("C", 1, 1990)])
   _ = after_move(edit job, ["C"], "B")
   lock_stack(edit job, stacks_in(job)[0])
   job.new_parts[1].quantity = 0

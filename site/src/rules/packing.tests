@@ -1,7 +1,8 @@
 import random
+import ../testing/panels { hole_in_edge, mm, small_panel }
 import ./fit { Placement, Shop, is_sound }
 import ./layout { footprint }
-import ./panel { Bore, Edge, Grain, Hole, Panel }
+import ./panel { Bore, Edge, Hole, Panel }
 import ./part { Batch, Part }
 import ./pose { all_poses }
 import ./search { best_fit }
@@ -40,26 +41,7 @@ test "parts go on both sides of a hole, if they clear it" {
   expect most_made(top, Panel { ..top, length: 529.51, holes: [] }) == 0
 }
 
-fn mm(whole: Int) -> Mm { Mm.units(100 * whole) }
-
-// Whole millimeters and even diameters, so that trying every millimeter misses nothing.
-fn small_panel(edit rng: random.Rng, least: Int, most_holes: Int) -> Panel {
-  (length, width) = (least + rng.below(4), least + rng.below(4))
-  bores: List<Bore> = [:through, :face_a(1), :face_b(1)]
-  Panel {
-    length: mm(length),
-    width: mm(width),
-    thickness: 2,
-    grain: Grain.all[rng.below(3)],
-    finished: Edge.all.filter(_ => rng.below(2) == 0),
-    holes: List.filled_by(rng.below(most_holes + 1), _ => Hole {
-      x: mm(1 + rng.below(length - 1)),
-      y: mm(1 + rng.below(width - 1)),
-      diameter: 2,
-      bore: bores[rng.below(3)],
-    }),
-  }
-}
+const in_faces: List<Bore> = [:through, :face_a(1), :face_b(1)]
 
 fn has_room_for(part: Panel, spots: [Spot], piece: Panel, shop: Shop) -> Bool {
   for pose in all_poses {
@@ -80,10 +62,8 @@ fn has_room_for(part: Panel, spots: [Spot], piece: Panel, shop: Shop) -> Bool {
 fn add_dowels(edit panel: Panel, deepest: Int, edit rng: random.Rng) {
   for edge in Edge.all {
     if rng.below(2) == 0 { continue }
-    along = mm(1 + rng.below(panel.edge_length(edge).units / 100 - 1))
-    places = [(along, mm(0)), (along, panel.width), (mm(0), along), (panel.length, along)]
-    (x, y) = places[Int(edge)]
-    panel.holes.push(Hole { x, y, diameter: 2, bore: :edge(edge, mm(1 + rng.below(deepest))) })
+    along = 1 + rng.below(panel.edge_length(edge).units / 100 - 1)
+    panel.holes.push(hole_in_edge(panel, edge, along, 1 + rng.below(deepest)))
   }
 }
 
@@ -99,8 +79,9 @@ test "once a piece is topped up, no wanted part can be sawn from any millimeter 
       kerf: mm(rng.below(2)),
     }
 
-    var piece = small_panel(edit rng, 10, 2)
-    var parts: List<Part> = ["a", "b", "c"].map(code => part_of(small_panel(edit rng, 2, 1), code))
+    var piece = small_panel(edit rng, 10, 13, 2, in_faces)
+    var parts: List<Part> =
+      ["a", "b", "c"].map(code => part_of(small_panel(edit rng, 2, 5, 1, in_faces), code))
     if has_dowels {
       add_dowels(edit piece, 6, edit rng)
       for edit part in parts { add_dowels(edit part.panel, 2, edit rng) }

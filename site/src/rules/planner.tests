@@ -1,12 +1,9 @@
 import random
-import ./jobs { plan_of, planned_with, set_stack }
-import ./panel { Length, Panel }
+import ../testing/jobs { plan_of, planned_with, set_stack }
+import ../testing/panels { board }
+import ./panel { Length }
 import ./part { Batch, Part }
 import ./search { Fit }
-
-fn board(code: Str, length: Length) -> Part {
-  Part { code, name: "", quantity: 2, panel: Panel { length, width: 400, thickness: 18 } }
-}
 
 fn example() -> Job {
   Job {

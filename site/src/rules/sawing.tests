@@ -1,6 +1,5 @@
 import random
-
-fn mm(whole: Int) -> Mm { Mm.units(100 * whole) }
+import ../testing/panels { mm }
 
 fn box(left: Int, near: Int, length: Int, width: Int) -> Bounds {
   Bounds { left: mm(left), right: mm(left + length), near: mm(near), far: mm(near + width) }

@@ -1,6 +1,7 @@
 import random
+import ../testing/panels { hole_in_edge, mm, small_panel }
 import ./fit { is_sound }
-import ./panel { Bore, Edge, Grain, Hole }
+import ./panel { Bore, Edge, Hole }
 import ./pose { Pose }
 
 const blank = Panel { length: 800, width: 400, thickness: 18, grain: :lengthwise }
@@ -26,29 +27,7 @@ test "a part is found in a gap between holes that's only just wide enough" {
   expect best_fit(piece, Panel { ..blank, length: 600.01 }, Shop {}) == :impossible(:holes)
 }
 
-// Whole millimeters and even diameters, so that trying every millimeter misses nothing.
-fn small_panel(edit rng: random.Rng, least: Int, most_holes: Int) -> Panel {
-  (length, width) = (least + rng.below(6), least + rng.below(6))
-  bores: List<Bore> = [:through, :through, :face_a(1), :face_b(1), :edge(:w1, 2)]
-  var holes = List<Hole>()
-  for _ in 0..rng.below(most_holes + 1) {
-    bore = bores[rng.below(5)]
-    x = if bore is :edge(_, _) { 0 } else { 1 + rng.below(length - 1) }
-    holes.push(Hole { x: mm(x), y: mm(1 + rng.below(width - 1)), diameter: 2, bore })
-  }
-
-  finished = Edge.all.filter(_ => rng.below(2) == 0)
-  Panel {
-    length: mm(length),
-    width: mm(width),
-    thickness: 2,
-    grain: Grain.all[rng.below(3)],
-    finished,
-    holes,
-  }
-}
-
-fn mm(whole: Int) -> Mm { Mm.units(100 * whole) }
+const bores: List<Bore> = [:through, :through, :face_a(1), :face_b(1), :edge(:w1, 2)]
 
 fn least_effort_anywhere(
   piece: Panel,
@@ -74,7 +53,8 @@ test "the search does as well as trying every pose at every millimeter" {
   set_time_limit(120s)
   var rng = random.new(1), possible = 0, blocked_by_holes = 0
   for _ in 0..600 {
-    (piece, part) = (small_panel(edit rng, 6, 5), small_panel(edit rng, 3, 3))
+    piece = small_panel(edit rng, 6, 11, 5, bores)
+    part = small_panel(edit rng, 3, 8, 3, bores)
     shop = Shop { can_flip: rng.below(2) == 0, clearance: mm(rng.below(2)) }
     least = least_effort_anywhere(piece, part, shop)
     match best_fit(piece, part, shop) {
@@ -92,20 +72,9 @@ test "the search does as well as trying every pose at every millimeter" {
   expect possible > 100 and blocked_by_holes > 100
 }
 
-fn hole_in_edge(panel: Panel, edge: Edge, along: Int, depth: Int) -> Hole {
-  (x, y) = match edge {
-    :l1 => (mm(along), mm(0))
-    :l2 => (mm(along), panel.width)
-    :w1 => (mm(0), mm(along))
-    :w2 => (panel.length, mm(along))
-  }
-
-  Hole { x, y, diameter: 2, bore: :edge(edge, mm(depth)) }
-}
-
 // A piece with holes in its edges, and a part whose holes mostly line up with those.
 fn doweled_pair(edit rng: random.Rng) -> (Panel, Panel) {
-  var piece = small_panel(edit rng, 8, 1)
+  var piece = small_panel(edit rng, 8, 13, 1, bores)
   (x, y) = (rng.below(3), rng.below(3))
   (length, width) = (piece.length - mm(x + rng.below(3)), piece.width - mm(y + rng.below(3)))
   var part = Panel { ..piece, length, width, holes: [] }

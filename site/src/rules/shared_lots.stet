@@ -8,8 +8,9 @@ import ./packing { layout_of }
 import ./plan { Lot }
 import ./sharing { Proposal, Supply }
 
-// A good use of the free pieces and of the moved ones' offcuts. The best mix usually does better than
-// `matched` does with its offcuts used up, but only that is sure to save as much as `matched`. The moved pieces' groups are added to `followed`, once it's known what they make.
+// A good use of the free pieces and of the moved ones' offcuts. The best mix usually does better
+// than `matched` does with its offcuts used up, but only that is sure to save as much as `matched`.
+// The moved pieces' groups are added to `followed`, once it's known what they make.
 pub fn shared_lots(
   matched: [Lot],
   free: [Size],

@@ -1,12 +1,13 @@
 import random
 import ../lists/sample { sample_job }
+import ../testing/jobs { job_of, outline_of, plan_of, stacks_in }
+import ../testing/offcuts { throws_away }
+import ../testing/random_jobs { crowded_job, drilling_job }
+import ../testing/rows { sides }
 import ./job { Job }
-import ./jobs { crowded_job, drilling_job, job_of, outline_of, plan_of, stacks_in, throws_away }
 import ./outcome { Stack, all_stacks, area_saved }
 import ./panel { Hole }
 import ./part { Batch }
-
-const side = "S,Side,1,Oak,2100,580,18,lengthwise,,"
 
 fn shelves(quantity: Int) -> Job {
   job_of("S,Side,1,Oak,2100,580,18,l,L1,", "H,Shelf,{quantity},Oak,500,560,18,l,L1,", cut: 5)
@@ -60,15 +61,15 @@ test "shelves go on each side of an unwanted hole, and one keeps a hole that's w
 }
 
 test "a side makes two different parts, or two smaller ones if they save more than a larger" {
-  expect outline_of(job_of(side, "A,,1,Oak,1400,580,18,l,,\nB,,1,Oak,690,580,18,l,,"))
+  expect outline_of(job_of(sides, "A,,1,Oak,1400,580,18,l,,\nB,,1,Oak,690,580,18,l,,"))
     == ["1 S>A+B"]
-  expect outline_of(job_of(side, "A,,1,Oak,1100,580,18,l,,\nB,,2,Oak,1040,580,18,l,,"))
+  expect outline_of(job_of(sides, "A,,1,Oak,1100,580,18,l,,\nB,,2,Oak,1040,580,18,l,,"))
     == ["1 S>B+B", "cut 1 A"]
 }
 
 test "small parts are left to the pieces that can make nothing else" {
   rows = "A,,1,Oak,1500,580,18,l,,\nB,,2,Oak,1040,580,18,l,,"
-  job = job_of("{side}\nT,Top,1,Oak,2100,580,18,l,,1050 290 5", rows)
+  job = job_of("{sides}\nT,Top,1,Oak,2100,580,18,l,,1050 290 5", rows)
   expect outline_of(job) == ["1 S>A", "1 T>B+B"]
 }
 
@@ -95,7 +96,7 @@ test "several parts never save less than one, and the lists' order changes nothi
 
 test "a part that takes one cut from a piece of its own isn't sawn out of an offcut" {
   var job = sample_job
-  job.new_parts.append(job_of(side, "TF,Tray,1,Oak,180,450,18,l,W1,90 415 5").new_parts)
+  job.new_parts.append(job_of(sides, "TF,Tray,1,Oak,180,450,18,l,W1,90 415 5").new_parts)
   expect stacks_in(job).all(stack => stack.piece.code == "DF" or not stack.makes("TF"))
 }
 

@@ -1,4 +1,5 @@
-import ./jobs { job_of, lock_stack, sides, stacks_in, survey_of, three_parts }
+import ../testing/jobs { job_of, lock_stack, stacks_in, survey_of }
+import ../testing/rows { sides, three_parts }
 
 // Three sides are locked to an A and a B each, and then the job changes.
 fn trouble_after(change: fn(edit Job)) -> Trouble? {

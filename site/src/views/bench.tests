@@ -2,12 +2,14 @@
 // none of the page's geometry, so it checks all that lies between the proofs and the paper.
 import random
 import ../rules/fit { Shop }
-import ../rules/jobs { crowded_job, drilling_job, stacks_in }
 import ../rules/outcome { Pairing }
 import ../rules/panel { Bore, Edge, Grain, Hole, Mm, Panel }
 import ../rules/part { Part }
 import ../rules/pose { Pose }
 import ../rules/search { best_fit }
+import ../testing/jobs { stacks_in }
+import ../testing/panels { mm }
+import ../testing/random_jobs { crowded_job, drilling_job }
 import ./instructions { stack_steps, steps_for }
 
 fn roll_over(edit panel: Panel) {
@@ -154,8 +156,6 @@ fn follow(edit panel: Panel, step: Str) {
     else => panic("the joiner can't follow: {step}")
   }
 }
-
-fn mm(whole: Int) -> Mm { Mm.units(100 * whole) }
 
 fn drill_and_finish_at_random(edit panel: Panel, edit rng: random.Rng) {
   panel.finished = Edge.all.filter(_ => rng.below(2) == 0)

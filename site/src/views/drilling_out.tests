@@ -1,21 +1,20 @@
 // Old holes that are drilled out, from the two lists to the tickets.
 import test_tabs { BrowserTab, css, open_tab }
 import ../rules/job { Job }
-import ../rules/jobs { job_of, make_move, outline_of, stacks_in }
 import ../rules/moves { Move }
+import ../testing/jobs { job_of, make_move, outline_of, stacks_in }
+import ../testing/rows { drilled_side }
 import ./instructions { brief_work, stack_steps }
 import ./opening { plan_for }
 
 const lay = "Lay it with face A up and edge L1 nearest you."
-
-fn side(holes: Str, code: Str = "S") -> Text { "{code},Side,1,Oak,700,400,18,lengthwise,,{holes}" }
 
 fn steps_in(job: Job) -> List<Text> {
   stacks_in(job).flat_map(stack => stack_steps(stack, job.shop.kerf))
 }
 
 fn side_steps(old_holes: Str, new_holes: Str) -> List<Text> {
-  steps_in(job_of(side(old_holes), side(new_holes)))
+  steps_in(job_of(drilled_side(old_holes), drilled_side(new_holes)))
 }
 
 test "one hole is drilled out, one is kept and one is drilled afresh" {
@@ -25,9 +24,11 @@ test "one hole is drilled out, one is kept and one is drilled afresh" {
     "Drill out from Ø5 × 12 deep in face A (on top) to Ø8 × 12 deep at (100, 50).",
     "Drill Ø5 × 12 deep in face A (on top) at (500, 50).",
   ]
-  expect brief_work(stacks_in(job_of(side(was), side("100 50 8 A 12 | {others}")))[0])
-    == "Rework: 2 holes"
-  expect outline_of(job_of(side(was), side("100.01 50 8 A 12 | {others}"))) == ["1 S>", "cut 1 S"]
+  expect brief_work(
+    stacks_in(job_of(drilled_side(was), drilled_side("100 50 8 A 12 | {others}")))[0]
+  ) == "Rework: 2 holes"
+  expect outline_of(job_of(drilled_side(was), drilled_side("100.01 50 8 A 12 | {others}")))
+    == ["1 S>", "cut 1 S"]
 }
 
 test "a blind hole is drilled right through, and a through hole is widened" {
@@ -66,7 +67,7 @@ test "holes that share a center are each listed once" {
 test "a hole that's kept isn't drilled out, and nor is one that lies inside it" {
   expect side_steps("100 50 5 A 8", "100 50 5 A 8 | 100 50 10 A 8")
     == [lay, "Drill Ø10 × 8 deep in face A (on top) at (100, 50)."]
-  job = job_of(side("100 50 5 A 8 | 100 50 8"), side("100 50 8"))
+  job = job_of(drilled_side("100 50 5 A 8 | 100 50 8"), drilled_side("100 50 8"))
   expect stacks_in(job).map(stack => stack.fate()) == [:reuse]
 }
 
@@ -127,8 +128,9 @@ test "one of two shelves has the old hole drilled out, and so does a shelf by it
 }
 
 test "a piece that's right already is chosen first, but one to drill out can be moved there" {
-  old_rows = "{side("100 50 8 A 12", code: "A")}\n{side("100 50 5 A 12", code: "B")}"
-  var job = job_of(old_rows, side("100 50 8 A 12", code: "N"))
+  old_rows =
+    "{drilled_side("100 50 8 A 12", code: "A")}\n{drilled_side("100 50 5 A 12", code: "B")}"
+  var job = job_of(old_rows, drilled_side("100 50 8 A 12", code: "N"))
   job.shop.can_make_several = each(true, false)
   shown = stacks_in(job)
   expect outline_of(job) == ["1 A>N", "1 B>"] and shown[0].fate() == :reuse
@@ -171,7 +173,7 @@ test "the drawing and its key tell the four kinds of hole apart" with test_tabs 
   set_time_limit(120s)
   tab = plan_for(
     "S,Side,1,Oak,800,400,18,l,,100 50 5 | 200 50 5 | 300 50 5 | 750 50 9",
-    side("100 50 8 | 200 50 5 | 300 50 5 | 400 50 4 | 500 50 4 | 600 50 4"),
+    drilled_side("100 50 8 | 200 50 5 | 300 50 5 | 400 50 4 | 500 50 4 | 600 50 4"),
   )
   expect marks_in(tab) == [2, 1, 3, 1] and tab.count(css(".overlay .ring")) == 1
   expect tab.texts(css(".legend li:has(.hole)"))
@@ -191,8 +193,9 @@ test "a hole to drill out is drawn once on a piece that makes several parts" wit
 
 test "a move that needs a hole drilled out is offered, and gets a ticket" with test_tabs {
   set_time_limit(120s)
-  old_rows = "{side("100 50 8 A 12", code: "A")}\n{side("100 50 5 A 12", code: "B")}"
-  tab = plan_for(old_rows, side("100 50 8 A 12", code: "N"))
+  old_rows =
+    "{drilled_side("100 50 8 A 12", code: "A")}\n{drilled_side("100 50 5 A 12", code: "B")}"
+  tab = plan_for(old_rows, drilled_side("100 50 8 A 12", code: "N"))
   tab.click("1 × B Side → Scrap")
   expect tab.texts(css(".choice")) == ["N Side Rework: 1 hole"]
   tab.click("Move to N Side")

@@ -1,7 +1,7 @@
 import ../rules/fit { Placement }
-import ../rules/panel { Mm }
 import ../rules/pose { Turn }
 import ../rules/sawing { sawing_for }
+import ../testing/panels { mm }
 
 const door = Part {
   code: "DR",
@@ -60,7 +60,7 @@ test "several parts are sawn out first, and then each is finished, drilled and l
     (shelf, Turn.straight, 304, 0),
     (rail, Turn.quarter, 2, 608),
   ] {
-    at = Placement { pose: Pose { turn }, x: Mm.units(100 * x), y: Mm.units(100 * y) }
+    at = Placement { pose: Pose { turn }, x: mm(x), y: mm(y) }
     stack.pairings.push(Pairing(door, part, at))
   }
 

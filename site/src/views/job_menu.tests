@@ -1,4 +1,5 @@
 import test_tabs { css, open_tab, role }
+import ../testing/rows { headings }
 import ./opening { open_with_one_part_each }
 
 with test_tabs
@@ -60,7 +61,6 @@ test "flipping starts out off, for the sample too, and stays on once it's turned
 
 test "however a job is begun, no piece is flipped until someone allows it" {
   set_time_limit(120s)
-  headings = "code,name,quantity,material,length,width,thickness,grain,edges,holes\n"
   (saved, start) = (each("", "damaged"), each("", "New job", "Open the sample"))
   tab = open_tab("/")
   if not saved.is_empty() {

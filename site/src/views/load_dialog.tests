@@ -1,10 +1,9 @@
 import test_tabs { BrowserTab, css, open_tab }
 import ../lists/sample
+import ../testing/rows { headings }
 import ./opening { open_with_one_part_each, plan_for }
 
 with test_tabs
-
-const headings = "code,name,quantity,material,length,width,thickness,grain,edges,holes\n"
 
 test "a job goes from two lists and a count to its tickets and cut list" {
   tab = open_tab("/")

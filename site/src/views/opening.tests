@@ -1,6 +1,6 @@
 // Ways to open and read the page that several files' tests share.
 import test_tabs { BrowserTab, css, open_tab }
-import ../rules/jobs { headings }
+import ../testing/rows { headings }
 
 pub const several = "A piece may make several parts"
 

@@ -1,13 +1,9 @@
 // Moves and locks that follow one another, on the page.
 import test_tabs { BrowserTab, css, open_tab }
+import ../testing/rows { boards, sides }
 import ./opening { mark, overrides, plan_for, stacks, still_to_cut }
 
 with test_tabs
-
-// Rows for parts with no name, each from its code, quantity and length.
-fn boards(width: Int, parts: [(Str, Int, Int)]) -> Text {
-  parts.map(it => "{it.0},,{it.1},Oak,{it.2},{width},18,lengthwise,,\n").join("")
-}
 
 fn move(tab: BrowserTab, stack: Str, to: Str) {
   tab.click(stack)
@@ -19,7 +15,7 @@ test "a move outlasts its stack's lock, though another old part was overridden m
   back = "K,Back,1,HDF,900,900,3,any,,"
   tab = plan_for(
     "S,Side,1,Oak,700,400,18,lengthwise,,\n{back}",
-    boards(400, [("A", 1, 690), ("B", 1, 600), ("C", 1, 500)]) + back,
+    boards([("A", 1, 690), ("B", 1, 600), ("C", 1, 500)], width: 400) + back,
   )
   move(tab, "1 × S Side → A", "C")
   tab.click("Lock")
@@ -38,7 +34,6 @@ test "a move outlasts its stack's lock, though another old part was overridden m
   ]
 }
 
-const sides = "S,Side,1,Oak,2100,580,18,lengthwise,,"
 const shelves = "H,Shelf,2,Oak,500,560,18,lengthwise,,"
 
 fn set_wardrobes(tab: BrowserTab, count: Int) {
@@ -87,8 +82,8 @@ test "a locked stack is scrapped at once, though its part has grown" {
 test "the stack that's scrapped goes, and a piece that was moved earlier stays as it is" {
   set_time_limit(120s)
   tab = plan_for(
-    boards(500, [("P", 1, 2000)]),
-    boards(500, [("A", 1, 600), ("B", 1, 900), ("C", 3, 900)]),
+    boards([("P", 1, 2000)]),
+    boards([("A", 1, 600), ("B", 1, 900), ("C", 3, 900)]),
     cut: 2,
   )
   move(tab, "1 × P → B + C", "A")
@@ -104,7 +99,7 @@ test "the stack that's scrapped goes, and a piece that was moved earlier stays a
 
 test "a piece that was moved earlier doesn't take the place of one that's moved to a part" {
   set_time_limit(120s)
-  tab = plan_for(boards(500, [("P", 1, 1300)]), boards(500, [("A", 2, 600), ("B", 4, 400)]), cut: 2)
+  tab = plan_for(boards([("P", 1, 1300)]), boards([("A", 2, 600), ("B", 4, 400)]), cut: 2)
   move(tab, "1 × P → 2 × A", "B")
   expect stacks(tab) == ["1 3 × B from each", "1 A + B from each"]
 
@@ -115,7 +110,7 @@ test "a piece that was moved earlier doesn't take the place of one that's moved 
 
 test "a part that the moved piece still makes is listed as one to make no more of" {
   set_time_limit(120s)
-  tab = plan_for(boards(500, [("P", 1, 1300)]), boards(500, [("A", 2, 600), ("B", 4, 400)]), cut: 2)
+  tab = plan_for(boards([("P", 1, 1300)]), boards([("A", 2, 600), ("B", 4, 400)]), cut: 2)
   move(tab, "1 × P → 2 × A", "B")
   expect stacks(tab) == ["1 3 × B from each", "1 A + B from each"] and mark(tab) == "5317-3119"
   expect overrides(tab)

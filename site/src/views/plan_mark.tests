@@ -1,10 +1,10 @@
 import random
 import ../lists/parts_csv { read_parts }
 import ../rules/job { Job }
-import ../rules/jobs { crowded_job, job_of, plan_of, sides, three_parts }
 import ../rules/part { Batch }
-
-const headings = "code,name,quantity,material,length,width,thickness,grain,edges,holes\n"
+import ../testing/jobs { job_of, plan_of }
+import ../testing/random_jobs { crowded_job }
+import ../testing/rows { headings, sides, three_parts }
 
 // A is reworked, and so is B. C is used as it is, D is scrapped, and none of E has been cut.
 fn example() -> Job {

@@ -1,7 +1,7 @@
 // The page, when a piece may make several parts.
 import random
 import test_tabs { BrowserTab, css, open_tab }
-import ../rules/jobs { sides, three_parts }
+import ../testing/rows { sides, three_parts }
 import ./opening { load, mark, overrides, plan_for, several, stacks, still_to_cut }
 
 with test_tabs

@@ -1,8 +1,9 @@
 // Holes that share a center, as they can be seen in a drawing.
 import random
 import test_tabs { BrowserTab, css }
-import ../rules/jobs { job_of, stacks_in }
 import ../rules/outcome { Stack }
+import ../testing/jobs { job_of, stacks_in }
+import ../testing/rows { drilled_side }
 import ./opening { plan_for }
 
 with test_tabs
@@ -66,13 +67,15 @@ fn work_seen(tab: BrowserTab) -> List<Text> {
   seen.sorted()
 }
 
-fn side(holes: Str, part: Str = "S,Side") -> Text { "{part},1,Oak,700,400,18,lengthwise,,{holes}" }
-
 test "shelf pins to drill underneath are seen beside those that are kept on top" {
   set_time_limit(120s)
   tab = plan_for(
-    side("100 37 5 A 8 | 600 37 5 A 8"),
-    side("100 37 5 B 8 | 100 37 5 A 8 | 600 37 5 B 8 | 600 37 5 A 8", part: "D,Divider"),
+    drilled_side("100 37 5 A 8 | 600 37 5 A 8"),
+    drilled_side(
+      "100 37 5 B 8 | 100 37 5 A 8 | 600 37 5 B 8 | 600 37 5 A 8",
+      code: "D",
+      name: "Divider",
+    ),
   )
   for screen in ["Plan", "Tickets"] {
     tab.click(screen)
@@ -84,7 +87,7 @@ test "shelf pins to drill underneath are seen beside those that are kept on top"
 test "a counterbore to drill doesn't hide the hole that's drilled out in it" {
   set_time_limit(120s)
   holes = each("100 50 5 | 100 50 35 A 12", "100 50 35 A 12 | 100 50 5")
-  tab = plan_for(side("100 50 5 A 8"), side(holes))
+  tab = plan_for(drilled_side("100 50 5 A 8"), drilled_side(holes))
   expect tab.texts(css(".steps li"))[1..] == [
     "Drill out from Ø5 × 8 deep in face A (on top) to Ø5 right through at (100, 50).",
     "Drill Ø35 × 12 deep in face A (on top) at (100, 50).",

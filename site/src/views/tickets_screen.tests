@@ -1,5 +1,6 @@
 import test_tabs { BrowserTab, css, open_tab, role }
 import ../lists/sample { sample_job }
+import ../testing/rows { headings }
 import ./opening { open_with_one_part_each }
 
 with test_tabs
@@ -101,7 +102,6 @@ test "after overrides, the printouts account for every old piece and every new p
 
 // Opens the plan for one wardrobe, whose old pieces have all been cut, and may be flipped.
 fn plan_for(old_rows: Str, new_rows: Str) -> BrowserTab {
-  headings = "code,name,quantity,material,length,width,thickness,grain,edges,holes\n"
   tab = open_tab("/")
   tab.click("Start your own job")
   tab.click("Pieces may be flipped over")
