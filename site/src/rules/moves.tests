@@ -5,7 +5,7 @@ import ../testing/jobs {
 }
 import ../testing/offcuts { throws_away }
 import ../testing/panels { mm }
-import ../testing/random_jobs { crowded_job, plain_job }
+import ../testing/random_jobs { crowded_job, plain_job, random_move }
 import ../testing/rows { boards, sides, three_parts }
 import ./cut_list { cut_list }
 import ./fit { Shop }
@@ -13,7 +13,6 @@ import ./locking { is_locked, unlock }
 import ./outcome { all_stacks, pieces_in, pieces_making }
 import ./overrides { Override }
 import ./part { Part }
-import ./search { best_fit }
 import ./survey { Survey }
 
 const one_part_each = Job { ..sample_job, shop: Shop { can_flip: false } }
@@ -21,27 +20,19 @@ const one_part_each = Job { ..sample_job, shop: Shop { can_flip: false } }
 test "each of a long run of moves does what it says, and undoes none of the others" {
   set_time_limit(120s)
   var job = one_part_each, rng = random.new(3), made = 0
-  survey = Survey(job.old_parts(), job.new_parts, job.shop)
+  survey = survey_of(job)
   for _ in 0..150 {
     shown = planned_with(survey, job)
     before = all_stacks(shown.plan)
     stack = before[rng.below(before.size)]
-    from = job.stock.find_where(batch => batch.part == stack.piece) else panic("it's in stock")
-    target = rng.below(job.new_parts.size)
-    to: Text? = if survey.fits[from][target] is :possible(_, _) {
-      job.new_parts[target].code
-    } else {
-      none
-    }
-
-    move = Move { piece: stack.piece.code, from: stack.codes(), to, count: 1 + rng.below(20) }
+    move = random_move(stack, job, edit rng, most: 20)
     count = move.room(job, shown.groups)
-    if count == 0 or move.from == codes_of(to) { continue }
+    if count == 0 or move.from == codes_of(move.to) { continue }
 
     move.apply(edit job, shown)
     made += 1
     after = all_stacks(planned_with(survey, job).plan)
-    for (part, change) in [(move.from.first(), 0 - count), (to, count)] {
+    for (part, change) in [(move.from.first(), 0 - count), (move.to, count)] {
       if part is none { continue }
       expect pieces_in(after, move.piece, codes_of(part))
         == pieces_in(before, move.piece, codes_of(part)) + change
@@ -64,10 +55,9 @@ test "scrapping one more piece scraps just one, though an older override asked f
   var job = one_part_each
   job.overrides.set_scrap("FS", 10)
   job.overrides.set_pairing("FS", "PL", 6)
-  survey = Survey(job.old_parts(), job.new_parts, job.shop)
-  before = all_stacks(planned_with(survey, job).plan)
+  before = stacks_in(job)
   _ = make_move(edit job, Move { piece: "FS", from: ["PL"], to: none, count: 1 })
-  after = all_stacks(planned_with(survey, job).plan)
+  after = stacks_in(job)
   expect pieces_in(before, "FS", []) == 4 and pieces_in(after, "FS", []) == 5
 }
 
@@ -271,17 +261,9 @@ test "with several parts to a piece, each move and lock does what it says, and u
         continue
       }
 
-      from = job.stock.find_where(batch => batch.part == stack.piece) else panic("it's in stock")
-      target = rng.below(4)
-      to: Text? = if survey.fits[from][target] is :possible(_, _) and rng.below(4) > 0 {
-        job.new_parts[target].code
-      } else {
-        none
-      }
-
-      move = Move { piece: stack.piece.code, from: stack.codes(), to, count: 1 + rng.below(2) }
+      move = random_move(stack, job, edit rng)
       count = move.room(job, shown.groups)
-      if count == 0 or move.from == codes_of(to) { continue }
+      if count == 0 or move.from == codes_of(move.to) { continue }
 
       // The offcut of a piece that was moved earlier is the planner's, and may be pushed out.
       earlier = moves_of(job, move.piece)
@@ -293,7 +275,7 @@ test "with several parts to a piece, each move and lock does what it says, and u
         expect pieces_in(after, move.piece, move.from) >= stack.count - count
       }
 
-      if to is some(code) {
+      if move.to is some(code) {
         expect pieces_making(after, move.piece, code)
           >= pieces_making(steady, move.piece, code) + count
       }
@@ -321,17 +303,6 @@ test "a part that's struck off isn't made by the planner, a lock, a move or a mo
     job.shop.can_make_several = can_make_several
     expect not stacks_in(job).any(stack => stack.makes("C"))
   }
-}
-
-// Sends one or two of a stack's pieces to a part that they could make, or else to the scrap.
-fn random_move(stack: Stack, job: Job, edit rng: random.Rng) -> Move {
-  choices = job.new_parts.filter(part => {
-    not stack.makes(part.code)
-      and best_fit(stack.piece.panel, part.panel, job.shop) is :possible(_, _)
-  })
-
-  to = choices.get(rng.below(choices.size + 1))?.code
-  Move { piece: stack.piece.code, from: stack.codes(), to, count: 1 + rng.below(2) }
 }
 
 fn random_stack(job: Job, piece: Str, edit rng: random.Rng) -> Stack {

@@ -1,5 +1,5 @@
 import random
-import ../testing/jobs { plan_of, planned_with, set_stack }
+import ../testing/jobs { plan_of, planned_with, set_stack, survey_of }
 import ../testing/panels { board }
 import ./panel { Length }
 import ./part { Batch, Part }
@@ -169,7 +169,7 @@ test "any overrides are followed as far as they can be, and no plan round them i
   var rng = random.new(4)
   for _ in 0..1000 {
     job = random_job(edit rng)
-    survey = Survey(job.old_parts(), job.new_parts, job.shop)
+    survey = survey_of(job)
     plan = planned_with(survey, job).plan
     var counts = List.filled(9, 0)
     for lot in plan.lots {

@@ -1,10 +1,13 @@
-// Jobs that are drawn at random. views/plan_mark.tests has recorded the marks of some crowded ones,
+// Jobs and moves that are drawn at random. views/plan_mark.tests has recorded the marks of some crowded jobs,
 // so it fails if those are drawn in another way.
 import random
 import ../rules/fit { Shop }
 import ../rules/job { Job }
+import ../rules/moves { Move }
+import ../rules/outcome { Stack }
 import ../rules/panel { Bore, Edge, Grain, Hole, Mm, Panel }
 import ../rules/part { Batch, Part }
+import ../rules/search { best_fit }
 import ./jobs { job_of }
 import ./panels { mm }
 import ./rows { boards }
@@ -70,4 +73,15 @@ pub fn plain_job(edit rng: random.Rng) -> Job {
   new_rows =
     boards(["A", "B", "C", "D"].map(code => (code, 1 + rng.below(4), 300 + 100 * rng.below(8))))
   job_of(old_rows, new_rows, cut: 2 + rng.below(3))
+}
+
+// Sends up to `most` of a stack's pieces to a part that they could make, or else to the scrap.
+pub fn random_move(stack: Stack, job: Job, edit rng: random.Rng, most: Int = 2) -> Move {
+  choices = job.new_parts.filter(part => {
+    not stack.makes(part.code)
+      and best_fit(stack.piece.panel, part.panel, job.shop) is :possible(_, _)
+  })
+
+  to = choices.get(rng.below(choices.size + 1))?.code
+  Move { piece: stack.piece.code, from: stack.codes(), to, count: 1 + rng.below(most) }
 }
