@@ -1,6 +1,6 @@
 import test_tabs { BrowserTab, css, open_tab }
+import ./testing/page { open_with_one_part_each, overrides, paste_list, totals }
 import ./testing/rows { headings }
-import ./views/opening { open_with_one_part_each }
 
 with test_tabs
 
@@ -92,9 +92,7 @@ test "a large job is planned, and all of its sorting sheet and cut list are prin
   tab = open_tab("/")
   tab.click("Parts lists")
   for (design, shortened_by) in [("old", 0), ("new", 50)] {
-    tab.click("Load the {design} list")
-    tab.paste("Or paste from a spreadsheet", long_list(shortened_by))
-    tab.click("Load pasted list")
+    paste_list(tab, design, long_list(shortened_by))
   }
 
   tab.type("New wardrobes to build", "12")
@@ -120,11 +118,7 @@ test "the largest sizes and counts that the page accepts don't overflow" {
 
   tab = open_tab("/")
   tab.click("Parts lists")
-  for design in ["old", "new"] {
-    tab.click("Load the {design} list")
-    tab.paste("Or paste from a spreadsheet", list)
-    tab.click("Load pasted list")
-  }
+  for design in ["old", "new"] { paste_list(tab, design, list) }
 
   tab.type("New wardrobes to build", "99999")
   tab.click("Cut list")
@@ -134,7 +128,7 @@ test "the largest sizes and counts that the page accepts don't overflow" {
   tab.press("enter")
   tab.reload()
   tab.click("Plan")
-  expect tab.texts(css(".summary dd")) == ["119,997,600,012", "0", "0", "0"]
+  expect totals(tab) == ["119,997,600,012", "0", "0", "0"]
   expect tab.has_text(css(".summary"), "supply 11999760001200.00 m² of the 11999760001200.00 m²")
 }
 
@@ -229,8 +223,7 @@ test "the mark outlasts a reload and a lock, changes with a move, and is back af
   tab.reload()
   expect the_mark(tab) == first
   tab.click("Lock")
-  expect tab.texts(css(".overrides p")) == ["Make 12 × SL Left side from SL Left side"]
-    and the_mark(tab) == first
+  expect overrides(tab) == ["Make 12 × SL Left side from SL Left side"] and the_mark(tab) == first
   tab.reload()
   expect the_mark(tab) == first
   scrap_a_hat_shelf(tab)

@@ -1,5 +1,5 @@
-import test_tabs { BrowserTab, css, open_tab }
-import ./views/opening { mark, overrides, stacks, still_to_cut }
+import test_tabs { BrowserTab, css }
+import ./testing/page { flipping, gap, mark, open_saved, overrides, several, stacks, still_to_cut }
 
 with test_tabs
 
@@ -19,17 +19,10 @@ const first_release_job: List<Text> = [
   `"clearance":4.50},"overrides":{"all":[{"piece":"A","part":"B","count":2}]}}}`,
 ]
 
-fn open_first_release_job() -> BrowserTab {
-  tab = open_tab("/")
-  tab.store(:local, "salvage-job", first_release_job.join(""), is_heard: false)
-  tab.reload()
-  tab
-}
-
 test "a job from the first release opens whole, with its settings and its plan" {
   set_time_limit(120s)
-  tab = open_first_release_job()
-  expect tab.texts(css(".overrides p")) == ["Make 2 × B Side from A Top"]
+  tab = open_saved(first_release_job.join(""))
+  expect overrides(tab) == ["Make 2 × B Side from A Top"]
   expect tab.texts(css(".plan-mark")) == ["Plan mark 7487-0732"]
   tab.click("Tickets")
   expect tab.texts(css("tbody tr:has(td + td)")) == [
@@ -45,14 +38,14 @@ test "a job from the first release opens whole, with its settings and its plan" 
   ]
 
   tab.click("Parts lists")
-  expect tab.value("Job") == "Order 7" and tab.is_checked("Pieces may be flipped over")
-  expect tab.value("Least gap from cut to old hole, in mm").to_float() == 4.5
-  expect not tab.is_checked("A piece may make several parts")
+  expect tab.value("Job") == "Order 7" and tab.is_checked(flipping)
+  expect tab.value(gap).to_float() == 4.5
+  expect not tab.is_checked(several)
 }
 
 test "a saved part with an impossible hole can't be saved again until the hole is put right" {
   set_time_limit(120s)
-  tab = open_first_release_job()
+  tab = open_saved(first_release_job.join(""))
   tab.click("Parts lists")
   tab.click("Edit new B Side")
   expect tab.value("Hole 1 diameter") == "80"
@@ -68,10 +61,8 @@ test "a saved part with an impossible hole can't be saved again until the hole i
 
 test "a job from the first release has a hole drilled out" {
   set_time_limit(120s)
-  tab = open_tab("/")
   saved = first_release_job.join("").replace(`{"face_b":12.00}`, `{"face_b":13.00}`)
-  tab.store(:local, "salvage-job", saved, is_heard: false)
-  tab.reload()
+  tab = open_saved(saved)
   tab.click("Tickets")
   expect tab.texts(css("main ol li"))
     .has("Drill out from Ø5 × 12 deep in face B (underneath) to Ø5 × 13 deep at (100, 363).")
@@ -106,10 +97,7 @@ fn open_job_with_a_locked_move(a_length: Int, can_make_several: Bool) -> Browser
     `"is_binding":true,"from_moves":0}]}}}`,
   ]
 
-  tab = open_tab("/")
-  tab.store(:local, "salvage-job", pieces.join(""), is_heard: false)
-  tab.reload()
-  tab
+  open_saved(pieces.join(""))
 }
 
 test "a job that was saved with a locked move has the mark that it had, even if the lock can't hold" {
@@ -126,8 +114,7 @@ test "a move that was saved under a lock outlasts it" {
   tab.click("Strike off A")
   tab.click("Release: Strike A off every S")
   tab.click("Unlock")
-  expect tab.texts(css(".overrides p"))
-    == ["Make 1 × B from S, and use the offcuts", "Make no C from S"]
+  expect overrides(tab) == ["Make 1 × B from S, and use the offcuts", "Make no C from S"]
 }
 
 // Of 3 pieces, the one that made C was moved to A, and then one that made A + B to the scrap.
@@ -135,9 +122,7 @@ const move_under_a_lock: Str = embed "saved_jobs/move_under_a_lock.json"
 
 test "a job that was saved with a move under a lock has its plan, and Unlock leaves the move" {
   set_time_limit(120s)
-  tab = open_tab("/")
-  tab.store(:local, "salvage-job", move_under_a_lock, is_heard: false)
-  tab.reload()
+  tab = open_saved(move_under_a_lock)
   shown: List<Text> = ["1 A + B from each", "1 A", "1 Scrap"]
   listed: List<Text> = [
     "Scrap 1 × P",

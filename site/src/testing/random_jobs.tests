@@ -1,5 +1,5 @@
-// Jobs and moves that are drawn at random. views/plan_mark.tests has recorded the marks of some crowded jobs,
-// so it fails if those are drawn in another way.
+// Jobs and moves that are drawn at random. views/plan_mark.tests has recorded the marks of some
+// crowded jobs, so it fails if those are drawn in another way.
 import random
 import ../rules/fit { Shop }
 import ../rules/job { Job }

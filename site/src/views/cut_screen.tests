@@ -1,5 +1,5 @@
 import test_tabs { css, open_tab }
-import ./opening { open_with_one_part_each }
+import ../testing/page { open_with_one_part_each }
 
 with test_tabs
 

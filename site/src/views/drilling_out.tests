@@ -3,9 +3,9 @@ import test_tabs { BrowserTab, css, open_tab }
 import ../rules/job { Job }
 import ../rules/moves { Move }
 import ../testing/jobs { job_of, make_move, outline_of, stacks_in }
+import ../testing/page { plan_for, totals }
 import ../testing/rows { drilled_side }
 import ./instructions { brief_work, stack_steps }
-import ./opening { plan_for }
 
 const lay = "Lay it with face A up and edge L1 nearest you."
 
@@ -149,7 +149,7 @@ test "ten doors get one ticket, which drills both cups 1 deeper" with test_tabs 
   tab.type("New wardrobes to build", "10")
   tab.press("enter")
   tab.reload()
-  expect tab.texts(css(".summary dd")) == ["0", "10", "0", "0"]
+  expect totals(tab) == ["0", "10", "0", "0"]
   expect tab.texts(css(".stack-row")) == ["10 D Door Rework: 2 holes"]
 
   tab.click("Tickets")

@@ -1,11 +1,7 @@
 import test_tabs { css, open_tab, role }
-import ../testing/rows { headings }
-import ./opening { open_with_one_part_each }
+import ../testing/page { flipping, gap, load, open_with_one_part_each }
 
 with test_tabs
-
-const flipping = "Pieces may be flipped over"
-const gap = "Least gap from cut to old hole, in mm"
 
 test "a look at the sample doesn't turn flipping back on" {
   tab = open_tab("/")
@@ -76,9 +72,7 @@ test "however a job is begun, no piece is flipped until someone allows it" {
   // Only a flip makes this part of this piece.
   tab.click("Parts lists")
   for (design, face) in [("old", "A"), ("new", "B")] {
-    tab.click("Load the {design} list")
-    tab.paste("Or paste from a spreadsheet", "{headings}P,,1,,900,400,18,l,,50 200 5 {face} 9")
-    tab.click("Load pasted list")
+    load(tab, design, "P,,1,,900,400,18,l,,50 200 5 {face} 9")
   }
 
   tab.type("Pieces cut of P", "1")

@@ -1,7 +1,9 @@
 import test_tabs { BrowserTab, css, open_tab }
 import ../lists/sample
+import ../testing/page {
+  flipping, gap, load, open_with_one_part_each, overrides, paste_list, plan_for, totals,
+}
 import ../testing/rows { headings }
-import ./opening { open_with_one_part_each, plan_for }
 
 with test_tabs
 
@@ -35,9 +37,7 @@ test "a job goes from two lists and a count to its tickets and cut list" {
 test "a list with a mistake, or a file that isn't text, changes nothing" {
   tab = open_tab("/")
   tab.click("Parts lists")
-  tab.click("Load the new list")
-  tab.paste("Or paste from a spreadsheet", "{headings}A,,1,,9,9,9,any,,\nB,,1,,9,9,9,any,,10 5 2")
-  tab.click("Load pasted list")
+  load(tab, "new", "A,,1,,9,9,9,any,,\nB,,1,,9,9,9,any,,10 5 2")
   expect tab.texts(css(".problems p"))
     == ["Line 3: Hole 1: To be on the panel, x has to be from 0 to 9."]
   tab.add_file("list.xlsx", "application/zip", [0x50, 0xff, 0xfe])
@@ -59,15 +59,13 @@ test "a list that's loaded again keeps the counts and overrides of the codes tha
   tab.click("Edit new BK Back")
   tab.type("Name", "Back panel")
   tab.click("Save")
-  tab.click("Load the old list")
-  tab.paste("Or paste from a spreadsheet", sample.old_list.replace("SL,", "XX,"))
-  tab.click("Load pasted list")
+  paste_list(tab, "old", sample.old_list.replace("SL,", "XX,"))
   expect tab.value("Pieces cut of XX Left side") == "0"
     and tab.value("Pieces cut of DR Door") == "28"
   tab.click("Download the old list")
   expect tab.downloads()[0].text().contains("\nXX,Left side,1,Oak,2100,")
   tab.click("Plan")
-  expect tab.texts(css(".overrides p")) == ["Make 9 × HS Hat shelf from HS Hat shelf"]
+  expect overrides(tab) == ["Make 9 × HS Hat shelf from HS Hat shelf"]
 }
 
 test "a job with work in it is replaced only after a yes, and each screen copes with an empty one" {
@@ -118,12 +116,6 @@ test "a saved job that the page couldn't have made is reported, and not planned"
   expect tab.has_text(css("nav"), "couldn't be read")
 }
 
-fn load(tab: BrowserTab, design: Str, rows: Str) {
-  tab.click("Load the {design} list")
-  tab.paste("Or paste from a spreadsheet", headings + rows)
-  tab.click("Load pasted list")
-}
-
 test "a door whose grain was forgotten is refused, and is planned by the grain that it's given" {
   set_time_limit(120s)
   tab = open_tab("/")
@@ -143,7 +135,7 @@ test "a door whose grain was forgotten is refused, and is planned by the grain t
   ] {
     load(tab, "new", "B,Door,1,Oak,580,700,18,{grain},,")
     tab.click("Plan")
-    expect tab.is_visible(stack) and tab.texts(css(".summary dd"))[3] == to_cut
+    expect tab.is_visible(stack) and totals(tab)[3] == to_cut
     tab.click("Parts lists")
   }
 }
@@ -186,7 +178,6 @@ test "a title and wardrobes that were typed over the sample's stay, and so does 
 
 test "the load dialog warns just while the sample shows, whose overrides go and settings stay" {
   set_time_limit(120s)
-  (gap, flipping) = ("Least gap from cut to old hole, in mm", "Pieces may be flipped over")
   tab = open_tab("/")
   tab.click("24 × DR Door → DR Door")
   tab.click("Lock")

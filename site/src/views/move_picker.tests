@@ -1,5 +1,5 @@
 import test_tabs { css, open_tab }
-import ./opening { open_with_one_part_each }
+import ../testing/page { flipping, open_with_one_part_each, overrides, totals }
 
 with test_tabs
 
@@ -11,16 +11,16 @@ test "some of a stack is moved, and the totals, the list and the detail follow" 
   tab.type("Pieces to move", "3")
   tab.click("Move to SS Small shelf")
   expect tab.texts(css("#detail h2")) == ["3 × HS Hat shelf → SS Small shelf"]
-  expect tab.texts(css(".overrides p"))
+  expect overrides(tab)
     == ["Make 3 × SS Small shelf from HS Hat shelf", "Make 6 × HS Hat shelf from HS Hat shelf"]
 
   tab.type("Pieces to move", "1")
   tab.click("Move to Scrap")
   expect tab.is_visible("You chose to scrap 1 of these.")
   tab.reload()
-  expect tab.texts(css(".summary dd")) == ["42", "74", "13", "100"]
+  expect totals(tab) == ["42", "74", "13", "100"]
   tab.click("Release all")
-  expect tab.texts(css(".summary dd")) == ["42", "75", "12", "99"]
+  expect totals(tab) == ["42", "75", "12", "99"]
 }
 
 test "a move pushes out the planner's pieces, but not a locked stack" {
@@ -52,11 +52,11 @@ test "a double click makes one move" {
   tab = open_with_one_part_each()
   tab.resize(1400, 1200)
   tab.click("Parts lists")
-  tab.click("Pieces may be flipped over")
+  tab.click(flipping)
   tab.click("Plan")
   _ = tab.bounding_box("Move to DV Divider")
   tab.double_click("Move to DV Divider")
-  expect tab.texts(css(".overrides p"))
+  expect overrides(tab)
     == ["Make 12 × DV Divider from SL Left side", "Make no SL Left side from SL Left side"]
 }
 
@@ -86,12 +86,10 @@ test "pieces that are scrapped one at a time add up, and can be taken back out" 
     tab.click("Move to Scrap")
   }
 
-  expect tab.texts(css(".overrides p"))
-    == ["Scrap 3 × FS Filler strip", "Make 7 × PL Plinth from FS Filler strip"]
+  expect overrides(tab) == ["Scrap 3 × FS Filler strip", "Make 7 × PL Plinth from FS Filler strip"]
   tab.type("Pieces to move", "2")
   tab.click("Move to PL Plinth")
-  expect tab.texts(css(".overrides p"))
-    == ["Make 9 × PL Plinth from FS Filler strip", "Scrap 1 × FS Filler strip"]
+  expect overrides(tab) == ["Make 9 × PL Plinth from FS Filler strip", "Scrap 1 × FS Filler strip"]
 }
 
 test "on a wide screen, Scrap is in sight at first, and when the moves are scrolled through" {

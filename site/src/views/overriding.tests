@@ -1,7 +1,7 @@
 // Moves and locks that follow one another, on the page.
 import test_tabs { BrowserTab, css, open_tab }
+import ../testing/page { mark, overrides, plan_for, stacks, still_to_cut, totals }
 import ../testing/rows { boards, sides }
-import ./opening { mark, overrides, plan_for, stacks, still_to_cut }
 
 with test_tabs
 
@@ -41,9 +41,6 @@ fn set_wardrobes(tab: BrowserTab, count: Int) {
   tab.type("New wardrobes to build", "{count}")
   tab.click("Plan")
 }
-
-// How many pieces are used as they are, reworked and scrapped, and how many parts are still to cut.
-fn totals(tab: BrowserTab) -> List<Text> { tab.texts(css(".summary dd")) }
 
 test "a locked stack is scrapped at once, though fewer of its parts are needed by then" {
   set_time_limit(120s)

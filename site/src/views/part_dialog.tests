@@ -1,5 +1,5 @@
 import test_tabs { BrowserTab, css, open_tab }
-import ./opening { open_with_one_part_each }
+import ../testing/page { open_with_one_part_each, overrides }
 
 with test_tabs
 
@@ -96,7 +96,7 @@ test "a part that gets a new code keeps its count and its overrides" {
 
   expect tab.value("Pieces cut of S1 Left side") == "14"
   tab.click("Plan")
-  expect tab.texts(css(".overrides p")) == ["Make 12 × S2 Left side from S1 Left side"]
+  expect overrides(tab) == ["Make 12 × S2 Left side from S1 Left side"]
 }
 
 test "a locked pairing is dropped from the plan once one of its holes isn't wanted" {

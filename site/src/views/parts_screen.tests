@@ -1,5 +1,5 @@
 import test_tabs { BrowserTab, css, open_tab }
-import ./opening { open_with_one_part_each, plan_for }
+import ../testing/page { flipping, gap, open_with_one_part_each, plan_for, totals }
 
 with test_tabs
 
@@ -7,12 +7,6 @@ fn parts_tab() -> BrowserTab {
   tab = open_tab("/")
   tab.click("Parts lists")
   tab
-}
-
-// Returns the pieces to use as they are, to rework and to scrap, and then those to cut.
-fn totals(tab: BrowserTab) -> List<Text> {
-  tab.click("Plan")
-  tab.texts(css(".summary dd"))
 }
 
 test "the new design says how each part has changed" {
@@ -39,6 +33,7 @@ test "a count that's typed and left reaches the plan" {
   tab = open_with_one_part_each()
   tab.click("Parts lists")
   tab.type("Pieces cut of DS Drawer side", "50")
+  tab.click("Plan")
   expect totals(tab) == ["58", "75", "14", "83"]
 }
 
@@ -63,16 +58,16 @@ test "every count can be set from a number of wardrobes" {
 
 test "the workshop's settings decide what can be salvaged" {
   tab = parts_tab()
-  tab.click("Pieces may be flipped over")
+  tab.click(flipping)
   tab.click("Plan")
   expect tab.is_visible("2 × SL Left side → SR Right side")
   tab.click("Undo")
   expect not tab.is_visible("2 × SL Left side → SR Right side")
 
   // The old hinge holes end 10.5 mm from the new door.
-  for (gap, is_saved) in [("10.5", true), ("10.6", false)] {
+  for (typed, is_saved) in [("10.5", true), ("10.6", false)] {
     tab.click("Parts lists")
-    tab.type("Least gap from cut to old hole, in mm", gap)
+    tab.type(gap, typed)
     tab.click("Plan")
     expect tab.is_visible(css(`[aria-label$="DR Door → DR Door"]`)) == is_saved
   }

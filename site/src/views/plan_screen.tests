@@ -1,5 +1,5 @@
 import test_tabs { BrowserTab, css, open_tab }
-import ./opening { open_with_one_part_each }
+import ../testing/page { flipping, open_with_one_part_each }
 
 with test_tabs
 
@@ -81,7 +81,7 @@ test "scrap says what stands in the way of each new part" {
 test "a flipped piece is drawn as it will lie, under its old and new sizes" {
   tab = open_tab("/")
   tab.click("Parts lists")
-  tab.click("Pieces may be flipped over")
+  tab.click(flipping)
   tab.click("Plan")
   tab.click("2 × SL Left side → SR Right side")
   expect tab.texts(css(".stack-row"))[1]

@@ -1,8 +1,8 @@
 // The page, when a piece may make several parts.
 import random
 import test_tabs { BrowserTab, css, open_tab }
+import ../testing/page { load, mark, overrides, plan_for, several, stacks, still_to_cut, totals }
 import ../testing/rows { sides, three_parts }
-import ./opening { load, mark, overrides, plan_for, several, stacks, still_to_cut }
 
 with test_tabs
 
@@ -26,7 +26,7 @@ test "five sides make twenty shelves on one ticket, and five with the setting of
   set_time_limit(120s)
   tab = plan_for("S,Side,1,Oak,2100,580,18,l,L1,", "H,Shelf,20,Oak,500,560,18,l,L1,", cut: 5)
   expect headline(tab) == ["5 of 5 pieces saved", "20 parts made"]
-  expect tab.texts(css(".summary dd")) == ["0", "5", "0", "0"]
+  expect totals(tab) == ["0", "5", "0", "0"]
   expect tab.texts(css(".stack-row")) == ["5 4 × H Shelf from each Rework: 5 cuts New role"]
 
   tab.click("Tickets")
@@ -113,7 +113,9 @@ test "a job of 40 parts in each list and 500 wardrobes follows a change of count
   set_time_limit(120s)
   var rng = random.new(1)
   tab = open_tab("/")
-  load(tab, forty_parts("O", 2200, edit rng), forty_parts("N", 1000, edit rng))
+  tab.click("Start your own job")
+  load(tab, "old", forty_parts("O", 2200, edit rng))
+  load(tab, "new", forty_parts("N", 1000, edit rng))
   tab.type("New wardrobes to build", "500")
   tab.type("Whole wardrobes cut", "150")
   tab.press("enter")

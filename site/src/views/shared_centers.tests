@@ -3,8 +3,8 @@ import random
 import test_tabs { BrowserTab, css }
 import ../rules/outcome { Stack }
 import ../testing/jobs { job_of, stacks_in }
+import ../testing/page { mark, plan_for }
 import ../testing/rows { drilled_side }
-import ./opening { plan_for }
 
 with test_tabs
 
@@ -80,7 +80,7 @@ test "shelf pins to drill underneath are seen beside those that are kept on top"
   for screen in ["Plan", "Tickets"] {
     tab.click(screen)
     expect work_seen(tab) == ["added underneath", "added underneath"]
-    expect tab.texts(css(".plan-mark b"))[0] == "3844-1867"
+    expect mark(tab) == "3844-1867"
   }
 }
 

@@ -1,5 +1,5 @@
 import test_tabs { css, open_tab }
-import ./opening { open_with_one_part_each }
+import ../testing/page { open_with_one_part_each, totals }
 
 // Worked out by hand from the sample's lists. As they are: 10 filler strips and 32 drawer sides.
 // Reworked: 12 + 8 sides, 16 tops, 28 doors, 9 hat shelves, and the 2 left sides that are spare.
@@ -8,7 +8,7 @@ test "the sample's totals" with test_tabs {
   tab = open_with_one_part_each()
   expect tab.texts(css("h1")) == ["117 of 129 pieces saved"]
   expect tab.is_visible("117 parts made")
-  expect tab.texts(css(".summary dd")) == ["42", "75", "12", "99"]
+  expect totals(tab) == ["42", "75", "12", "99"]
   expect tab.is_visible("They supply 61.72 m² of the 102.35 m² needed for 12 wardrobes.")
 }
 

@@ -1,7 +1,6 @@
 import test_tabs { BrowserTab, css, open_tab, role }
 import ../lists/sample { sample_job }
-import ../testing/rows { headings }
-import ./opening { open_with_one_part_each }
+import ../testing/page { open_with_one_part_each, plan_for }
 
 with test_tabs
 
@@ -56,7 +55,7 @@ test "the printout has the tickets and none of the controls" {
 }
 
 // Adds up the counts on the screen, by the part that's named beside each.
-fn totals(tab: BrowserTab, names: Str, counts: Str) -> Map<Text, Int> {
+fn counts_by_part(tab: BrowserTab, names: Str, counts: Str) -> Map<Text, Int> {
   var found = Map<Text, Int>()
   figures = tab.texts(css(counts))
   for i, name in tab.texts(css(names)) {
@@ -81,7 +80,7 @@ test "after overrides, the printouts account for every old piece and every new p
   }
 
   tab.click("Tickets")
-  sorted = totals(tab, cells(1), cells(3))
+  sorted = counts_by_part(tab, cells(1), cells(3))
   for batch in sample_job.stock { expect sorted.get(batch.part.title()) == batch.count }
 
   // The hat shelves push out two filler strips. These are the only pieces that need no ticket.
@@ -89,36 +88,23 @@ test "after overrides, the printouts account for every old piece and every new p
     "FS Filler strip 864 × 80 × 18 8 Use as is PL Plinth",
     "DS Drawer side 380 × 140 × 16 29 Use as is DS Drawer side",
   ]
-  var made = totals(tab, ".route div:last-child h2", ".route .count")
+  var made = counts_by_part(tab, ".route div:last-child h2", ".route .count")
   made.get_or_insert("PL Plinth", 0) += 8
   made.get_or_insert("DS Drawer side", 0) += 29
 
   tab.click("Cut list")
-  to_cut = totals(tab, cells(1), cells(9))
+  to_cut = counts_by_part(tab, cells(1), cells(9))
   for part in sample_job.new_parts {
     expect (made.get(part.title()) else 0) + (to_cut.get(part.title()) else 0) == 12 * part.quantity
   }
 }
 
-// Opens the plan for one wardrobe, whose old pieces have all been cut, and may be flipped.
-fn plan_for(old_rows: Str, new_rows: Str) -> BrowserTab {
-  tab = open_tab("/")
-  tab.click("Start your own job")
-  tab.click("Pieces may be flipped over")
-  for (design, rows) in [("old", old_rows), ("new", new_rows)] {
-    tab.click("Load the {design} list")
-    tab.paste("Or paste from a spreadsheet", headings + rows)
-    tab.click("Load pasted list")
-  }
-
-  tab.type("Whole wardrobes cut", "1")
-  tab.press("enter")
-  tab.click("Plan")
-  tab
-}
-
 test "the printout says when a piece that's used as it is has to be flipped, or has a spare finish" {
-  tab = plan_for("SL,,1,,900,400,18,l,L1 W2,100 37 5 A 12", "SR,,1,,900,400,18,l,L1,800 37 5 B 12")
+  tab = plan_for(
+    "SL,,1,,900,400,18,l,L1 W2,100 37 5 A 12",
+    "SR,,1,,900,400,18,l,L1,800 37 5 B 12",
+    can_flip: true,
+  )
   tab.click("Tickets")
   tab.set_printing(true)
   expect tab.texts(css("main ol li")) == [
@@ -142,7 +128,11 @@ test "every step that the plan shows is printed, whatever kind of stack it's for
     ("finish,,1,,900,400,17,l,,", "finish,,1,,900,400,17,l,W1,"),
     ("drill,,1,,900,400,18,l,,", "drill,,1,,900,400,18,l,,50 50 5"),
   ]
-  tab = plan_for(pairs.map(pair => pair.0).join("\n"), pairs.map(pair => pair.1).join("\n"))
+  tab = plan_for(
+    pairs.map(pair => pair.0).join("\n"),
+    pairs.map(pair => pair.1).join("\n"),
+    can_flip: true,
+  )
   var shown = List<Text>()
   for number in 1..=pairs.size {
     tab.click(css(".stacks section:nth-child({number}) .stack-row"))
