@@ -84,40 +84,65 @@ fn cell(reader: csv.Reader, name: Str) -> Text {
   csv.unescape_formula(reader.get(name) else panic("the headings were checked")).trim()
 }
 
-// Holes may have been given a column of their own, anywhere. And a spreadsheet that splits a cell
-// of holes spills them to the right, into the next columns or into new ones with empty headings.
-// Columns before the first heading can't have come from that.
+// A hole that's outside the holes' column would be lost without a word. It may have been given a
+// column of its own, anywhere. Or a spreadsheet that splits a cell of holes may have spilled it to
+// the right, into the next columns or into new ones with empty headings.
 fn refuse_stray_holes(reader: csv.Reader) {
   for column, name in reader.names {
     (text, earlier) = (reader.row[column].trim(), reader.names[..column])
-    if not columns.has(name) and has_a_hole(text) {
-      fail Problem {
-        message: "“{text}” looks like a hole, in a column that isn't read. "
-          + "Put a part's holes in one cell, or remove the column if they aren't holes.",
-      }
-    }
-
-    if name.is_empty() and not text.is_empty() and earlier.any(other => not other.is_empty()) {
-      fail Problem {
-        message: "“{text}” is in a column with no heading. A part's holes all go in one cell.",
-      }
-    }
-
-    if earlier.has("holes") and split_holes(text).any(piece => looks_like_hole(piece)) {
-      fail Problem {
-        message: "“{text}” looks like a hole, and a part's holes all go in one cell. "
-          + "If it isn't one, move its column to the left of the holes.",
-      }
+    if text.is_empty() { continue }
+    if not columns.has(name) {
+      // A column before the first heading can't have been spilled into, and may number the rows.
+      may_be_spilled = name.is_empty() and earlier.any(other => not other.is_empty())
+      check_ignored_cell(text, may_be_spilled)
+    } else if earlier.has("holes") {
+      check_cell_right_of_holes(text)
     }
   }
 }
 
-// Nothing has checked how these holes are set apart, so it may be by lines or commas too.
-fn has_a_hole(text: Str) -> Bool {
-  lines = text.replace("\n", ";").replace("\r", ";")
-  [text, lines, lines.replace(", ", ";"), lines.replace(",", ";")].any(
-    listed => split_holes(listed).any(piece => looks_like_hole(piece))
-  )
+fn check_ignored_cell(text: Str, may_be_spilled: Bool) {
+  if ways_to_divide.any(dividers => has_a_hole(text, dividers)) {
+    fail Problem {
+      message: "“{text}” looks like a hole, in a column that isn't read. "
+        + "Put a part's holes in one cell, or remove the column if they aren't holes.",
+    }
+  }
+
+  if may_be_spilled {
+    fail Problem {
+      message: "“{text}” is in a column with no heading. A part's holes all go in one cell.",
+    }
+  }
+}
+
+// This cell is under one of the ten headings, so only a spill can have put a hole there. What's
+// spilled is divided as the holes' own cell is.
+fn check_cell_right_of_holes(text: Str) {
+  if has_a_hole(text, []) {
+    fail Problem {
+      message: "“{text}” looks like a hole, and a part's holes all go in one cell. "
+        + "If it isn't one, move its column to the left of the holes.",
+    }
+  }
+}
+
+// What else may divide the holes in a column that isn't read. A line break or a comma can come
+// between two holes or within one, so no single way finds them all. Each has an example that only
+// it finds.
+const ways_to_divide: List<List<Text>> = [
+  [],                  // "100 50\n5"
+  ["\n", "\r"],        // "100, 50, 5\nhinges"
+  ["\n", "\r", ", "],  // "100 50,5 5, 200 50,5 5"
+  ["\n", "\r", ","],   // "100 50 5,200 50 5"
+]
+
+// Whether any of the text reads as a hole, if it's split as a cell of holes is, and at these too.
+fn has_a_hole(text: Str, dividers: [Text]) -> Bool {
+  var listed = Text(text)
+  for divider in dividers { listed = listed.replace(divider, ";") }
+
+  split_holes(listed).any(piece => looks_like_hole(piece))
 }
 
 fn looks_like_hole(text: Str) -> Bool {

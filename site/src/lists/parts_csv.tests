@@ -212,6 +212,23 @@ test "a hole that has spilled under another heading isn't lost" {
   ]
 }
 
+test "a line break or a comma may be within a stray hole or beside it, and each way is needed" {
+  examples: List<Text> = [
+    "100 50\n5",
+    "100, 50, 5\nhinges",
+    "100 50,5 5, 200 50,5 5",
+    "100 50 5,200 50 5",
+  ]
+  for text in examples {
+    expect problems_in("Note,{headings}\"{text}\",A,,1,,600,400,18,any,,")
+      == ["Line 2: “{text}” {unread_hole}"]
+  }
+
+  for dividers in ways_to_divide {
+    expect examples.any(text => ways_to_divide.filter(way => has_a_hole(text, way)) == [dividers])
+  }
+}
+
 // Returns a list's rows, headings first, with its columns in any order and two more for notes.
 fn random_sheet(edit rng: random.Rng) -> (List<Part>, List<List<Text>>) {
   var order = List.filled_by(12, i => i), parts = List<Part>()
