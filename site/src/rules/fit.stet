@@ -3,7 +3,7 @@
 import unicode
 import ./panel { Edge, Hole, Mm, Panel }
 import ./pose { Pose }
-import ./solid { Spot, carried, inset, is_centered_on, is_drilled_out, is_over_hole }
+import ./solid { Point, carried, inset, is_centered_on, is_drilled_out, is_over_hole }
 
 pub type Clearance = Mm where 0 <= it <= 100, "Enter 0 to 100 mm."
 pub type Kerf = Mm where 0 <= it <= 10, "Enter 0 to 10 mm."
@@ -113,16 +113,22 @@ pub proof fn never_against_the_workshop(piece: Panel, part: Panel, at: Placement
   claim shop.can_flip or not at.pose.is_flipped
 }
 
-// Where a spot of the old piece is on the new part.
-pub spec fn on_part(spot: Spot, piece: Panel, at: Placement) -> Spot {
-  laid = carried(spot, at.pose, piece)
-  Spot { x: laid.x - at.x.units, y: laid.y - at.y.units, z: laid.z }
+// Where a point of the old piece is on the new part.
+pub spec fn on_part(point: Point, piece: Panel, at: Placement) -> Point {
+  laid = carried(point, at.pose, piece)
+  Point { x: laid.x - at.x.units, y: laid.y - at.y.units, z: laid.z }
 }
 
-pub proof fn never_over_an_edge(piece: Panel, part: Panel, at: Placement, shop: Shop, spot: Spot) {
+pub proof fn never_over_an_edge(
+  piece: Panel,
+  part: Panel,
+  at: Placement,
+  shop: Shop,
+  point: Point,
+) {
   require is_sound(piece, part, at, shop)
-  require every edge: Edge { inset(on_part(spot, piece, at), edge, part) >= 0 }
-  claim every edge: Edge { inset(spot, edge, piece) >= 0 }
+  require every edge: Edge { inset(on_part(point, piece, at), edge, part) >= 0 }
+  claim every edge: Edge { inset(point, edge, piece) >= 0 }
 }
 
 spec fn grain_runs_beside(edge: Edge, panel: Panel) -> Bool {
@@ -142,7 +148,7 @@ pub proof fn never_against_the_grain(
   claim if grain_runs_beside(at.pose.move_edge(edge), part) { grain_runs_beside(edge, piece) }
 }
 
-// If any spot inside the trimmed piece has been drilled, the new part asks for a hole there.
+// If any point inside the trimmed piece has been drilled, the new part asks for a hole there.
 pub proof fn no_unwanted_hole_remains(
   piece: Panel,
   part: Panel,
@@ -171,7 +177,7 @@ pub proof fn every_hole_is_wanted_or_clear(
   at: Placement,
   shop: Shop,
   index: Size,
-  near: Spot,
+  near: Point,
 ) {
   require is_sound(piece, part, at, shop) and index < piece.holes.size
   require is_drilled_out(near, piece.holes[index], piece)
@@ -180,14 +186,14 @@ pub proof fn every_hole_is_wanted_or_clear(
   }
 
   spec hole = piece.holes[index]
-  spec center = on_part(Spot { x: hole.x.units, y: hole.y.units, z: 0 }, piece, at)
+  spec center = on_part(Point { x: hole.x.units, y: hole.y.units, z: 0 }, piece, at)
   claim any wanted in part.holes {
     (wanted.bore is :edge(_, _)) == (hole.bore is :edge(_, _))
       and is_centered_on(center, wanted)
-      and every spot: Spot {
-        if is_drilled_out(spot, hole, piece) {
-          is_drilled_out(on_part(spot, piece, at), wanted, part)
-            or (wanted.bore is :edge(edge, _) and inset(on_part(spot, piece, at), edge, part) < 0)
+      and every point: Point {
+        if is_drilled_out(point, hole, piece) {
+          is_drilled_out(on_part(point, piece, at), wanted, part)
+            or (wanted.bore is :edge(edge, _) and inset(on_part(point, piece, at), edge, part) < 0)
         }
       }
   }

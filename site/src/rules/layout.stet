@@ -5,7 +5,7 @@ import ./panel { Bounds, Edge, Panel }
 import ./part { Batch }
 import ./pose { Pose }
 import ./sawing { SawCut, bits_after }
-import ./solid { Spot, inset }
+import ./solid { Point, inset }
 
 pub const most_parts = 12
 
@@ -63,20 +63,21 @@ pub proof fn each_part_keeps_the_rules(layout: Layout, piece: Panel, needs: [Bat
   }
 }
 
-// Whether a spot of the old piece is inside a part, and not just on its edge.
-spec fn is_inside(spot: Spot, piece: Panel, part: Panel, at: Placement) -> Bool {
-  every edge: Edge { inset(on_part(spot, piece, at), edge, part) > 0 }
+// Whether a point of the old piece is inside a part, and not just on its edge.
+spec fn is_inside(point: Point, piece: Panel, part: Panel, at: Placement) -> Bool {
+  every edge: Edge { inset(on_part(point, piece, at), edge, part) > 0 }
 }
 
 // A footprint is just the board that's checked for holes, however the part is turned or flipped.
-pub proof fn a_footprint_is_its_part(piece: Panel, part: Panel, at: Placement, spot: Spot) {
+pub proof fn a_footprint_is_its_part(piece: Panel, part: Panel, at: Placement, point: Point) {
   spec place = footprint(piece, part, at)
-  claim is_inside(spot, piece, part, at)
-    == (place.left.units < spot.x < place.right.units
-      and place.near.units < spot.y < place.far.units)
+  claim is_inside(point, piece, part, at)
+    == (place.left.units < point.x < place.right.units
+      and place.near.units < point.y < place.far.units)
 }
 
-// Any spot of one part is more than a kerf from any spot of another, along the piece or across it.
+// Any point of one part is more than a kerf from any point of another, along the piece or across
+// it.
 pub proof fn parts_are_a_kerf_apart(
   layout: Layout,
   piece: Panel,
@@ -84,8 +85,8 @@ pub proof fn parts_are_a_kerf_apart(
   shop: Shop,
   i: Size,
   j: Size,
-  a: Spot,
-  b: Spot,
+  a: Point,
+  b: Point,
 ) {
   require layout.is_sound(piece, needs, shop) and i < j < layout.parts.size
   require is_inside(a, piece, needs[layout.parts[i].to].part.panel, layout.parts[i].at)

@@ -87,12 +87,16 @@ fn Packing.squeeze_in(edit self, shape: Size, blank: Blank) -> Bool {
   if @spots.size == most_parts { return false }
   size = blank.shapes[shape]
   for space in @spaces.filter(it => size.fits_in(it)) {
-    xs = stops(
+    xs = stops_past_cuts(
       space.left,
       space.right - size.length,
       @spots.map(it => it.place.right + blank.shop.kerf),
     )
-    ys = stops(space.near, space.far - size.width, @spots.map(it => it.place.far + blank.shop.kerf))
+    ys = stops_past_cuts(
+      space.near,
+      space.far - size.width,
+      @spots.map(it => it.place.far + blank.shop.kerf),
+    )
     for x in xs {
       for y in ys {
         spot = blank.spot(shape, x, y)
@@ -125,7 +129,7 @@ fn Packing.slide_in(edit self, shape: Size, track: Track, blank: Blank) -> Bool 
   true
 }
 
-fn stops(least: Mm, most: Mm, past_cuts: [Mm]) -> Set<Mm> {
+fn stops_past_cuts(least: Mm, most: Mm, past_cuts: [Mm]) -> Set<Mm> {
   Set.of([least] + past_cuts.filter(stop => least < stop <= most))
 }
 

@@ -1,6 +1,6 @@
 // The eight ways to lay a panel on the bench, and what each does to its grain, edges and holes.
 import ./panel { Bore, Bounds, Edge, Grain, Hole, Mm, Panel }
-import ./solid { Spot, carried, inset, is_drilled_out }
+import ./solid { Point, carried, inset, is_drilled_out }
 
 // Turns are counterclockwise.
 pub type Turn = straight | quarter | half | three_quarters
@@ -139,17 +139,17 @@ pub proof fn laying_keeps_each_bore(pose: Pose, panel: Panel, index: Size) {
 
 // `lay` describes the real panel: each hole takes away the same board as it did, now in the place
 // that the board was carried to. A mirror image that didn't swap the faces would break this.
-pub proof fn holes_move_with_the_board(pose: Pose, panel: Panel, index: Size, spot: Spot) {
+pub proof fn holes_move_with_the_board(pose: Pose, panel: Panel, index: Size, point: Point) {
   require index < panel.holes.size
 
   spec laid = pose.lay(panel)
-  claim is_drilled_out(carried(spot, pose, panel), laid.holes[index], laid)
-    == is_drilled_out(spot, panel.holes[index], panel)
+  claim is_drilled_out(carried(point, pose, panel), laid.holes[index], laid)
+    == is_drilled_out(point, panel.holes[index], panel)
 }
 
 // Each edge goes where the board that's beside it goes, and takes its finish along.
-pub proof fn edges_move_with_the_board(pose: Pose, panel: Panel, edge: Edge, spot: Spot) {
+pub proof fn edges_move_with_the_board(pose: Pose, panel: Panel, edge: Edge, point: Point) {
   spec laid = pose.lay(panel)
-  claim inset(carried(spot, pose, panel), pose.move_edge(edge), laid) == inset(spot, edge, panel)
+  claim inset(carried(point, pose, panel), pose.move_edge(edge), laid) == inset(point, edge, panel)
   claim laid.finished.has(pose.move_edge(edge)) == panel.finished.has(edge)
 }

@@ -53,7 +53,7 @@ pub fn corners_that_keep_a_hole(laid: Panel, part: Panel, shop: Shop) -> List<(M
   if slides.is_empty() { return corners }
 
   // The part can slide toward less trim with no more work, so only its stops need to be tried.
-  (xs, ys) = stops_on(slides, laid, part, shop)
+  (xs, ys) = stops_along_slides(slides, laid, part, shop)
   for slide in slides {
     for x in xs.filter(it => slide.line.left <= it <= slide.line.right) {
       for y in ys.filter(it => slide.line.near <= it <= slide.line.far) { corners.push((x, y)) }
@@ -87,7 +87,12 @@ pub fn slides_for(laid: Panel, part: Panel) -> List<Slide> {
 
 // The part stops at an edge, where a slide begins, or at the gap from a hole. If it stays on holes
 // in two opposite edges, any place between their ends may do, so it also stops midway.
-fn stops_on(slides: [Slide], laid: Panel, part: Panel, shop: Shop) -> (List<Mm>, List<Mm>) {
+fn stops_along_slides(
+  slides: [Slide],
+  laid: Panel,
+  part: Panel,
+  shop: Shop,
+) -> (List<Mm>, List<Mm>) {
   starts = slides.map(slide => slide.line.strip(slide.edge, 0))
   var xs = starts.map(start => start.left) + [0, laid.length - part.length]
   var ys = starts.map(start => start.near) + [0, laid.width - part.width]
@@ -117,15 +122,18 @@ fn midway(a: Mm, b: Mm) -> Mm { Mm.units((a.units + b.units) / 2) }
 // If no hole stays, the part can slide left, and then nearer, until it meets a hole or an edge.
 // That adds no work unless it leaves the opposite edge, so only those stops need to be tried.
 fn corners_between_holes(laid: Panel, part: Panel, shop: Shop) -> List<(Mm, Mm)> {
-  xs = stops(
+  xs = stops_past_holes(
     laid.length - part.length,
     laid.holes.map(hole => hole.bounds().right + shop.clearance),
   )
-  ys = stops(laid.width - part.width, laid.holes.map(hole => hole.bounds().far + shop.clearance))
+  ys = stops_past_holes(
+    laid.width - part.width,
+    laid.holes.map(hole => hole.bounds().far + shop.clearance),
+  )
   xs.flat_map(x => ys.map(y => (x, y)))
 }
 
-fn stops(slack: Mm, past_holes: [Mm]) -> List<Mm> {
+fn stops_past_holes(slack: Mm, past_holes: [Mm]) -> List<Mm> {
   var found: List<Mm> = [0, slack]
   for stop in past_holes {
     if stop < slack and not found.has(stop) { found.push(stop) }

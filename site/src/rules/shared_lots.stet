@@ -45,9 +45,10 @@ pub fn shared_lots(
   mixed.cut_by_best_mix()
   mixed.use_up(copy followed.settled)
   var lots = List<Lot>()
-  for draft in (if mixed.score() < one_each.score() { mixed } else { one_each }).drafts {
-    Supply { from, first, .. } = supplies[draft.supply]
-    lot = Lot { from, count: draft.count, layout: layout_of(draft.spots, blanks[from]) }
+  best = if mixed.score() < one_each.score() { mixed } else { one_each }
+  for allotment in best.allotments {
+    Supply { from, first, .. } = supplies[allotment.supply]
+    lot = Lot { from, count: allotment.count, layout: layout_of(allotment.spots, blanks[from]) }
     if first is some(to) {
       followed.groups.push(Group { ..Group.of(lot, job), moved_to: job.new_parts[to].code })
     }

@@ -10,9 +10,9 @@ import ./simplex { Mix, Recipe }
 pub data Supply { from: Size, count: Size, first: Size? = none, barred: List<Size> = [] }
 
 // So many pieces of supply number `supply`, cut alike. With no spots, they're scrap.
-pub data Draft { supply: Size, count: Size, spots: List<Spot> }
+pub data Allotment { supply: Size, count: Size, spots: List<Spot> }
 
-// A proposal in the making. `spare` has the pieces of each supply that are in no draft yet, and
+// A proposal in the making. `spare` has the pieces of each supply that are in no allotment yet, and
 // `unmet` how many of each new part are still needed.
 pub type Proposal {
   blanks: [Blank],
@@ -20,11 +20,11 @@ pub type Proposal {
   supplies: [Supply],
   spare: List<Size>,
   unmet: List<Size>,
-  pub readonly drafts: List<Draft>,
+  pub readonly allotments: List<Allotment>,
 }
 
 pub fn Proposal.new(blanks: [Blank], parts: [Part], supplies: [Supply], unmet: [Size]) -> Proposal {
-  Proposal { blanks, parts, supplies, spare: supplies.map(it => it.count), unmet, drafts: [] }
+  Proposal { blanks, parts, supplies, spare: supplies.map(it => it.count), unmet, allotments: [] }
 }
 
 fn Proposal.blank(self, supply: Size) -> read Blank { @blanks[@supplies[supply].from] }
@@ -54,7 +54,7 @@ pub fn Proposal.cut(edit self, supply: Size, spots: [Spot], most: Size) -> Size 
   @spare[supply] -= count
   for to in @extras(supply, spots) { @unmet[to] -= count }
 
-  @drafts.push(Draft { supply, count, spots })
+  @allotments.push(Allotment { supply, count, spots })
   count
 }
 
@@ -76,10 +76,10 @@ fn Proposal.area_of(self, spots: [Spot]) -> Int { spots.sum(it => @parts[it.to].
 // Lower is better: the most new board saved, then the least work, and then the smallest offcuts.
 pub fn Proposal.score(self) -> (i128, i128, i128) {
   var saved = i128(0), effort = i128(0), used = i128(0)
-  for draft in @drafts {
-    saved += i128(draft.count) * @area_of(draft.spots)
-    effort += i128(draft.count) * effort_of(draft.spots, @blank(draft.supply))
-    used += i128(draft.count) * @blank(draft.supply).panel.area()
+  for allotment in @allotments {
+    saved += i128(allotment.count) * @area_of(allotment.spots)
+    effort += i128(allotment.count) * effort_of(allotment.spots, @blank(allotment.supply))
+    used += i128(allotment.count) * @blank(allotment.supply).panel.area()
   }
 
   (-saved, effort, used)
@@ -221,20 +221,20 @@ pub fn Proposal.use_up(edit self, take settled: Settled) {
   for supply in 0..@supplies.size { _ = @cut(supply, @least(supply), @spare[supply]) }
 
   areas = @areas()
-  for draft in replace(edit @drafts, []) {
-    (supply, from) = (draft.supply, @supplies[draft.supply].from)
-    var left = draft.count
+  for allotment in replace(edit @allotments, []) {
+    (supply, from) = (allotment.supply, @supplies[allotment.supply].from)
+    var left = allotment.count
     while left > 0 {
-      wants = @wants(supply, areas, has: @extras(supply, draft.spots))
-      var spots = @fullest(draft.spots, wants, @blank(supply))
+      wants = @wants(supply, areas, has: @extras(supply, allotment.spots))
+      var spots = @fullest(allotment.spots, wants, @blank(supply))
       while settled.get((from, parts_in(spots))) is some(known) and known != spots {
         spots = topped_up(known, wants, @blank(supply))
       }
 
-      count = @take_added(draft.spots, spots, left)
+      count = @take_added(allotment.spots, spots, left)
       left -= count
       if spots.is_empty() { continue }
-      @drafts.push(Draft { supply, count, spots })
+      @allotments.push(Allotment { supply, count, spots })
       settled[(from, parts_in(spots))] = spots
     }
   }

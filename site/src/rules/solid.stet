@@ -4,15 +4,15 @@ import ./panel { Edge, Hole, Panel }
 import ./pose { Pose }
 
 // x and y are measured as a hole's are, and z is the height above face B.
-pub spec data Spot { x: Int, y: Int, z: Int }
+pub spec data Point { x: Int, y: Int, z: Int }
 
-// How far a spot is inside one of the panel's edges. It's below zero for a spot beyond that edge.
-pub spec fn inset(spot: Spot, edge: Edge, panel: Panel) -> Int {
+// How far a point is inside one of the panel's edges. It's below zero for a point beyond that edge.
+pub spec fn inset(point: Point, edge: Edge, panel: Panel) -> Int {
   match edge {
-    :l1 => spot.y
-    :l2 => panel.width.units - spot.y
-    :w1 => spot.x
-    :w2 => panel.length.units - spot.x
+    :l1 => point.y
+    :l2 => panel.width.units - point.y
+    :w1 => point.x
+    :w2 => panel.length.units - point.x
   }
 }
 
@@ -31,41 +31,41 @@ pub spec fn is_over_hole(hole: Hole, x: Int, y: Int) -> Bool {
   }
 }
 
-pub spec fn is_drilled_out(spot: Spot, hole: Hole, panel: Panel) -> Bool {
+pub spec fn is_drilled_out(point: Point, hole: Hole, panel: Panel) -> Bool {
   top = panel.thickness.units
   is_in_layer = match hole.bore {
     :through => true
-    :face_a(depth) => spot.z >= top - depth.units
-    :face_b(depth) => spot.z <= depth.units
-    :edge(_, _) => -hole.diameter.units <= 2 * spot.z - top <= hole.diameter.units
+    :face_a(depth) => point.z >= top - depth.units
+    :face_b(depth) => point.z <= depth.units
+    :edge(_, _) => -hole.diameter.units <= 2 * point.z - top <= hole.diameter.units
   }
 
-  is_in_layer and is_over_hole(hole, spot.x, spot.y)
+  is_in_layer and is_over_hole(hole, point.x, point.y)
 }
 
 // Seen from above, the center of a hole in an edge is a line.
-pub spec fn is_centered_on(spot: Spot, hole: Hole) -> Bool {
-  (spot.x == hole.x.units or hole.bore is :edge(:w1 | :w2, _))
-    and (spot.y == hole.y.units or hole.bore is :edge(:l1 | :l2, _))
+pub spec fn is_centered_on(point: Point, hole: Hole) -> Bool {
+  (point.x == hole.x.units or hole.bore is :edge(:w1 | :w2, _))
+    and (point.y == hole.y.units or hole.bore is :edge(:l1 | :l2, _))
 }
 
 // A drill that goes in at this edge breaks through neither face, and stops by the opposite edge.
 pub spec fn is_buried(hole: Hole, edge: Edge, panel: Panel) -> Bool {
-  every spot: Spot {
-    if is_drilled_out(spot, hole, panel) {
-      0 < spot.z < panel.thickness.units
+  every point: Point {
+    if is_drilled_out(point, hole, panel) {
+      0 < point.z < panel.thickness.units
         and if edge is :l1 | :l2 {
-          0 <= spot.y <= panel.width.units
+          0 <= point.y <= panel.width.units
         } else {
-          0 <= spot.x <= panel.length.units
+          0 <= point.x <= panel.length.units
         }
     }
   }
 }
 
-// Where a spot of the panel ends up when someone picks the panel up and lays it in this pose.
-pub spec fn carried(spot: Spot, pose: Pose, panel: Panel) -> Spot {
-  start = if pose.is_flipped { rolled_over(spot, panel) } else { spot }
+// Where a point of the panel ends up when someone picks the panel up and lays it in this pose.
+pub spec fn carried(point: Point, pose: Pose, panel: Panel) -> Point {
+  start = if pose.is_flipped { rolled_over(point, panel) } else { point }
   once = turned(start, panel.width.units)
   twice = turned(once, panel.length.units)
   match pose.turn {
@@ -76,20 +76,22 @@ pub spec fn carried(spot: Spot, pose: Pose, panel: Panel) -> Spot {
   }
 }
 
-spec fn rolled_over(spot: Spot, panel: Panel) -> Spot {
-  Spot { x: spot.x, y: panel.width.units - spot.y, z: panel.thickness.units - spot.z }
+spec fn rolled_over(point: Point, panel: Panel) -> Point {
+  Point { x: point.x, y: panel.width.units - point.y, z: panel.thickness.units - point.z }
 }
 
 // A quarter turn, counterclockwise, of a block whose far edge is at `far`.
-spec fn turned(spot: Spot, far: Int) -> Spot { Spot { x: far - spot.y, y: spot.x, z: spot.z } }
+spec fn turned(point: Point, far: Int) -> Point {
+  Point { x: far - point.y, y: point.x, z: point.z }
+}
 
 // Hands can't make a mirror image. Steps along, across and up the panel stay right-handed, so it's
 // reversed as seen from above just when it's upside down.
-pub proof fn carrying_never_mirrors(spot: Spot, pose: Pose, panel: Panel) {
-  spec from = carried(spot, pose, panel)
-  spec along = carried(Spot { ..spot, x: spot.x + 1 }, pose, panel)
-  spec across = carried(Spot { ..spot, y: spot.y + 1 }, pose, panel)
-  spec up = carried(Spot { ..spot, z: spot.z + 1 }, pose, panel)
+pub proof fn carrying_never_mirrors(point: Point, pose: Pose, panel: Panel) {
+  spec from = carried(point, pose, panel)
+  spec along = carried(Point { ..point, x: point.x + 1 }, pose, panel)
+  spec across = carried(Point { ..point, y: point.y + 1 }, pose, panel)
+  spec up = carried(Point { ..point, z: point.z + 1 }, pose, panel)
   claim (along.x - from.x) * (across.y - from.y) - (along.y - from.y) * (across.x - from.x)
     == up.z - from.z
 }

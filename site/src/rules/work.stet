@@ -1,7 +1,7 @@
 // What has to be done to an old piece to make a new part of it.
 import ./fit { Placement, Shop, after_trim, is_sound, on_part, overhang }
 import ./panel { Edge, Hole, Mm, Panel }
-import ./solid { Spot, inset, is_drilled_out }
+import ./solid { Point, inset, is_drilled_out }
 
 // `amount` includes what the blade takes.
 pub data Cut { edge: Edge, amount: Mm }
@@ -158,13 +158,13 @@ pub proof fn the_work_leaves_just_the_listed_holes(
   part: Panel,
   at: Placement,
   shop: Shop,
-  spot: Spot,
+  point: Point,
 ) {
   require is_sound(piece, part, at, shop)
-  require every edge: Edge { inset(on_part(spot, piece, at), edge, part) > 0 }
+  require every edge: Edge { inset(on_part(point, piece, at), edge, part) > 0 }
 
-  spec there = on_part(spot, piece, at)
-  spec was_gone = any hole in piece.holes { is_drilled_out(spot, hole, piece) }
+  spec there = on_part(point, piece, at)
+  spec was_gone = any hole in piece.holes { is_drilled_out(point, hole, piece) }
   spec is_drilled = any hole in work_for(piece, part, at).to_drill {
     is_drilled_out(there, hole, part)
   }
