@@ -3,7 +3,7 @@
 import unicode
 import ./panel { Edge, Hole, Mm, Panel }
 import ./pose { Pose }
-import ./solid { Point, carried, inset, is_centered_on, is_drilled_out, is_over_hole }
+import ./solid { Point, carried, inset, is_centered_on, is_drilled_out }
 
 pub type Clearance = Mm where 0 <= it <= 100, "Enter 0 to 100 mm."
 pub type Kerf = Mm where 0 <= it <= 10, "Enter 0 to 10 mm."
@@ -148,29 +148,9 @@ pub proof fn never_against_the_grain(
   claim if grain_runs_beside(at.pose.move_edge(edge), part) { grain_runs_beside(edge, piece) }
 }
 
-// If any point inside the trimmed piece has been drilled, the new part asks for a hole there.
-pub proof fn no_unwanted_hole_remains(
-  piece: Panel,
-  part: Panel,
-  at: Placement,
-  shop: Shop,
-  index: Size,
-  x: Int,
-  y: Int,
-) {
-  require is_sound(piece, part, at, shop) and index < piece.holes.size
-  require 0 < x < part.length.units and 0 < y < part.width.units
-
-  spec hole = at.measure_from_part(at.pose.lay(piece).holes[index])
-  claim if is_over_hole(hole, x, y) {
-    any wanted in part.holes { is_over_hole(wanted, x, y) }
-  }
-}
-
-// The same from the piece as it's listed, without trusting `lay` or `measure_from_part`, and with
-// the gap round the part. If a hole comes nearer to the part than the clearance, on any side, the
+// No unwanted hole remains. If a hole comes nearer to the part than the clearance, on any side, the
 // part has a hole on the same center that takes away all the same board, but for what's trimmed
-// off.
+// off. This goes from the piece as it's listed, without trusting `lay` or `measure_from_part`.
 pub proof fn every_hole_is_wanted_or_clear(
   piece: Panel,
   part: Panel,

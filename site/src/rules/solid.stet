@@ -18,7 +18,7 @@ pub spec fn inset(point: Point, edge: Edge, panel: Panel) -> Int {
 
 // Whether (x, y) is over the board that a drill has taken away. For a hole in a face, that counts
 // the whole square round it.
-pub spec fn is_over_hole(hole: Hole, x: Int, y: Int) -> Bool {
+spec fn is_over_hole(hole: Hole, x: Int, y: Int) -> Bool {
   (dx, dy) = (x - hole.x.units, y - hole.y.units)
   is_in_column = -hole.diameter.units <= 2 * dx <= hole.diameter.units
   is_in_row = -hole.diameter.units <= 2 * dy <= hole.diameter.units
