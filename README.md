@@ -205,7 +205,7 @@ A job from before "A piece may make several parts" opens with that off, and its 
 
 **A job lives only in its browser,** and can't be saved to a file. Undo ends at a reload, a number isn't saved until its field is left, and a browser that's killed can lose its last minute. Stet's pages are experimental, and this one has been tried only in Chromium.
 
-**Long lists take time.** With 40 parts of one board in each list and 500 wardrobes, planning again took 0.3 to 0.7 s, and drawing about half a second. Planning can take twice as long after a lock. With 250 parts it took about 4.5 s, or under 1 s with one part to a piece.
+**Long lists take time.** With 40 parts of one board in each list and 500 wardrobes, planning again took 0.3 to 0.7 s, and drawing about half a second. Planning can take twice as long after a lock. With 250 parts it took about 4.5 s, or under 1 s with one part to a piece. A harder job of that size, with any grain and 125 overrides, took about 20 s and 6 s.
 
 ## Stet's parts
 
